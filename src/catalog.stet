@@ -1,0 +1,118 @@
+// What's on sale. An item has a code, and a variant for each color and size that it comes in.
+import json { Json }
+import ./allocation { Stock }
+import ./words { Phrase }
+
+// A code begins with a letter, so that it can't be taken for a quantity.
+pub type Code = Text where is_code(it), "must be a letter and then up to 15 letters or digits"
+
+fn is_code(text: Str) -> Bool {
+  1 <= text.size <= 16
+    and text[0].is_letter()
+    and text.bytes.all(b => b.is_letter() or b.is_digit())
+}
+
+pub type Name = Text where 1 <= it.size <= 200
+pub type Rupiah = Int where 0 <= it <= 100_000_000
+
+pub const max_items = 500
+pub const max_variants = 100
+
+pub data Variant { color: Phrase? = none, size: Phrase? = none, stock: Stock }
+pub type Variants = List<Variant> where 1 <= it.size <= max_variants
+pub data Item { code: Code, name: Name, price: Rupiah, variants: Variants }
+pub Item is Json
+pub type Items = List<Item> where it.size <= max_items
+
+// Says which variants are meant, in keys from `words.key`. A part that's none wasn't mentioned.
+pub data Description { code: Text? = none, color: Text? = none, size: Text? = none }
+
+pub fn describe(code: Str, color: Text?, size: Text?) -> Description {
+  Description {
+    code: words.key(code),
+    color: color.map(it => words.key(it)),
+    size: size.map(it => words.key(it)),
+  }
+}
+
+pub fn Description.is_empty(self) -> Bool { @code is none and @color is none and @size is none }
+
+pub fn Description.fits(self, variant: Description) -> Bool {
+  (@code is none or @code == variant.code)
+    and (@color is none or @color == variant.color)
+    and (@size is none or @size == variant.size)
+}
+
+// Takes the parts that weren't mentioned from `other`.
+pub fn Description.completed_by(self, other: Description) -> Description {
+  Description {
+    code: @code else other.code,
+    color: @color else other.color,
+    size: @size else other.size,
+  }
+}
+
+// A variant as the seller wrote it, for showing to people.
+pub data Label { item: Text, name: Text, color: Text?, size: Text? }
+pub Label is Json
+
+pub data Listing { label: Label, description: Description, price: Rupiah, stock: Stock }
+
+// Elsewhere, a variant is known by its position in `listings`.
+pub type Catalog { pub readonly listings: List<Listing>, by_code: Map<Text, List<Size>> }
+
+pub fn Catalog.new(items: [Item]) -> Catalog {
+  var listings = List<Listing>(), by_code = Map<Text, List<Size>>()
+  for item in items {
+    for Variant { color, size, stock } in item.variants {
+      by_code.get_or_insert(words.key(item.code), []).push(listings.size)
+      listings.push(Listing {
+        label: Label { item: item.code, name: item.name, color, size },
+        description: describe(item.code, color, size),
+        price: item.price,
+        stock,
+      })
+    }
+  }
+
+  Catalog { listings, by_code }
+}
+
+// Returns the variants that fit, of the item that the description names.
+pub fn Catalog.matching(self, wanted: Description) -> List<Size> {
+  variants = @by_code.get(wanted.code else return []) else return []
+  variants.filter(variant => wanted.fits(@listings[variant].description))
+}
+
+// Something that would leave a buyer with no way to name a variant.
+pub type Flaw = duplicate_code | duplicate_variant | uneven_variants | ambiguous_word
+
+// Returns the first item that has a flaw, by its position.
+pub fn first_flaw(items: [Item]) -> (Size, Flaw)? {
+  var codes = Set<Text>(), seen = Set<Description>(), parts = Map<Text, Part>()
+  for at, item in items {
+    if not codes.add(words.key(item.code)) { return (at, :duplicate_code) }
+    for variant in item.variants {
+      if variant.shape() != item.variants[0].shape() { return (at, :uneven_variants) }
+
+      description = describe(item.code, variant.color, variant.size)
+      if not seen.add(description) { return (at, :duplicate_variant) }
+
+      is_distinct = reserve(edit parts, description.code, :code)
+        and reserve(edit parts, description.color, :color)
+        and reserve(edit parts, description.size, :size)
+      if not is_distinct { return (at, :ambiguous_word) }
+    }
+  }
+
+  none
+}
+
+type Part = code | color | size
+
+// Returns false if the word already names another kind of part.
+fn reserve(edit parts: Map<Text, Part>, word: Text?, kind: Part) -> Bool {
+  parts.get_or_insert(word else return true, kind) == kind
+}
+
+fn Variant.shape(self) -> (Bool, Bool) { (@color is none, @size is none) }

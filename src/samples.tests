@@ -1,0 +1,17 @@
+// The sale that most tests use.
+import json
+import ./catalog { Catalog, Item }
+
+pub const items_json = `[{"code":"A3","name":"Gamis","price":150000,"variants":[`
+  + `{"color":"merah","stock":2},{"color":"biru","stock":1},{"color":"Biru Muda","stock":5}]},`
+  + `{"code":"B1","name":"Hijab","price":35000,"variants":[{"stock":3}]},`
+  + `{"code":"C7","name":"Kaos","price":60000,"variants":[{"color":"hitam","size":"M","stock":1},`
+  + `{"color":"hitam","size":"2XL","stock":1},{"color":"putih","size":"M","stock":0}]},`
+  + `{"code":"M2","name":"Celana","price":90000,"variants":[`
+  + `{"size":"4","stock":2},{"size":"30","stock":2}]}]`
+
+pub fn items() -> List<Item> {
+  json.try_decode<List<Item>>(items_json) else panic("it's valid")
+}
+
+pub fn catalog_of_items() -> Catalog { Catalog(items()) }

@@ -1,0 +1,44 @@
+// Splits what people type into words, whatever its case, lettering, punctuation and emoji.
+import unicode
+
+// Returns the words in lower case. "?" is a word, and a mark that ends a clause becomes ",".
+pub fn split(text: Str) -> List<Text> {
+  plain = if text.is_ascii() { text.lower_ascii() } else { unicode.lower(unicode.nfkc(text)) }
+  var found = List<Text>(), word = ""
+  for c in plain.chars {
+    if unicode.is_letter(c) or unicode.is_digit(c) {
+      word.push_char(c)
+      continue
+    }
+
+    if not word.is_empty() { found.push(replace(edit word, "")) }
+    mark = mark_for(c) else continue
+    if found.last() != mark { found.push(mark) }
+  }
+
+  if not word.is_empty() { found.push(word) }
+  found
+}
+
+table mark_for(c: Char) -> Str? {
+  '?'                              => "?"
+  ',' or '.' or ';' or '&' or '\n' => ","
+  '+'                              => "+"
+  else                             => none
+}
+
+// Two phrases are the same if their keys are.
+pub fn key(phrase: Str) -> Text { split(phrase).join(" ") }
+
+pub const max_phrase_words = 4
+
+// Something that can be recognized in a comment, such as a color or a piece of shorthand.
+pub type Phrase = Text where is_phrase(it), "must be 1 to 4 words, in at most 40 bytes"
+
+fn is_phrase(text: Str) -> Bool {
+  text.size <= 40 and 1 <= split(text).size <= max_phrase_words
+}
+
+expect split("MAU  a-3😍merah,,, 2??") == ["mau", "a", "3", "merah", ",", "2", "?"]
+expect key("𝐌𝐚𝐮 Ａ３") == "mau a3"
+expect is_phrase("Biru muda") and not is_phrase("❤") and not is_phrase("a b c d e")
