@@ -1,0 +1,165 @@
+// Gives each word of a comment its meaning, from the seller's shorthand, the catalog or everyday
+// Indonesian, in that order of priority.
+import json { Json }
+import ./catalog { Catalog }
+import ./words { Phrase }
+
+pub type Verb = want | add | cancel | change
+
+// A bare number has no unit such as "pcs", so it could also be a size.
+pub data Quantity { count: Size, is_bare: Bool = false, is_extra: Bool = false }
+
+// A larger number in a comment is more likely a price, a weight or a size than a quantity.
+pub const max_usual_quantity = 20
+
+pub type Token =
+  | verb(Verb)
+  | code(Text)
+  | color(Text)
+  | size(Text)
+  | quantity(Quantity)
+  | everything
+  | toward  // "ke", as in "ganti merah ke biru"
+  | question
+  | pause
+  | unlisted_code
+  | unknown
+
+// What a piece of shorthand stands for. If it's empty, the shorthand is skipped.
+pub type Meaning = Text where is_meaning(it), "must be at most 8 words, in at most 100 bytes"
+
+fn is_meaning(text: Str) -> Bool { text.size <= 100 and words.split(text).size <= 8 }
+
+pub data Shorthand { word: Phrase, means: Meaning }
+pub Shorthand is Json
+
+// `longest` has the most words in any phrase that begins with a given word.
+pub type Vocabulary { phrases: Map<Text, List<Token>> = Map(), longest: Map<Text, Int> = Map() }
+
+fn Vocabulary.define(edit self, phrase: Str, tokens: [Token]) {
+  @phrases[phrase] = copy tokens
+  edit longest = @longest.get_or_insert(phrase.cut(' ').0, 0)
+  longest = max(longest, phrase.words().count())
+}
+
+fn Vocabulary.define_each(edit self, phrases: Str, tokens: [Token]) {
+  for phrase in phrases.split('|') { @define(phrase, tokens) }
+}
+
+fn indonesian() -> Vocabulary {
+  var known = Vocabulary {}
+  known.define_each("mau|mo|mw|ambil|pesan|pesen|order|beli|keep|fix|booking", [:verb(:want)])
+  known.define_each("jadi ambil|jadi beli|jadi pesan|jadi order", [:verb(:want)])
+  known.define_each("tambah|nambah|tambahin", [:verb(:add)])
+  known.define_each("ganti|ralat|ubah|tukar|tuker|jadi|jd|jadinya|maksudnya", [:verb(:change)])
+  known.define_each("batal|batalin|batalkan|cancel|cansel", [:verb(:cancel)])
+  for no in "g ga gk gak nggak ngga engga enggak tidak tdk ndak".words() {
+    for rest in "jadi|jd|jadi ambil|jadi beli|jadi pesan|jadi order".split('|') {
+      known.define_each("{no} {rest}|{no}{rest}", [:verb(:cancel)])
+    }
+  }
+
+  for at, word in "satu dua tiga empat lima enam tujuh delapan sembilan sepuluh".words().list() {
+    known.define(word, [:quantity(Quantity { count: at + 1 })])
+  }
+
+  known.define_each("semua|semuanya", [:everything])
+  known.define_each("ke", [:toward])
+  known.define_each("?|berapa|brp|harga|harganya|apa|ada|ready|bisa|muat|spill", [:question])
+  known.define_each("tanya|mau tanya|lihat|mau lihat|liat|mau liat", [:question])
+  known.define_each(",|+|dan|sama", [:pause])
+  known.define_each("kak|ka|kk|kakak|sis|min|bun|bunda|mbak|mba|bu|saya|sy|aku|aq", [])
+  known.define_each("ya|yah|dong|donk|deh|aja|saja|nih|eh|maaf|tolong|makasih|terima kasih", [])
+  known.define_each("yang|yg|ini|nya|kode", [])
+  known
+}
+
+pub fn Vocabulary.new(for_sale: Catalog, shorthand: [Shorthand]) -> Vocabulary {
+  var known = indonesian()
+  for listing in for_sale.listings {
+    named = listing.description
+    if named.code is some(code) { known.define(code, [:code(code)]) }
+    if named.color is some(color) { known.define_detail(color, "warna", :color(color)) }
+    if named.size is some(size) { known.define_detail(size, "size ukuran uk", :size(size)) }
+  }
+
+  // Meanings are all read first, so one piece of shorthand never expands another.
+  meanings = shorthand.map(entry => known.tokens(entry.means))
+  for at, entry in shorthand { known.define(words.key(entry.word), meanings[at]) }
+
+  known
+}
+
+// A color or a size that looks like a quantity is only known after a word such as "size".
+fn Vocabulary.define_detail(edit self, detail: Str, prefixes: Str, token: Token) {
+  is_like_quantity = detail.to_int() is some(number) and number <= max_usual_quantity
+  if not is_like_quantity { @define(detail, [token]) }
+  for prefix in prefixes.words() { @define("{prefix} {detail}", [token]) }
+}
+
+pub fn Vocabulary.tokens(self, text: Str) -> List<Token> {
+  typed = words.split(text)
+  var tokens = List<Token>(), at = 0
+  while at < typed.size {
+    if @phrase_at(typed[at..]) is some((meaning, word_count)) {
+      tokens.extend(meaning)
+      at += word_count
+    } else {
+      add_unlisted(edit tokens, typed[at])
+      at += 1
+    }
+  }
+
+  tokens
+}
+
+// Returns the meaning of the longest phrase that `typed` begins with, and its number of words.
+fn Vocabulary.phrase_at(self, typed: [Text]) -> ([Token], Int)? {
+  first = typed[0]
+  next = typed.get(1) else ""
+  if first == "+" and quantity_in(next) is not none { return none }  // One more, or "me too"?
+
+  for count in reverse 1..=min(@longest.get(first) else 0, typed.size) {
+    if @phrases.get(typed[..count].join(" ")) is some(meaning) { return (meaning[..], count) }
+  }
+
+  // "A 3" or "A-3"
+  if next.to_u64() is not none and @phrases.get(first + next) is some(meaning) {
+    if meaning is [:code(_)] { return (meaning[..], 2) }
+  }
+
+  meaning = try @phrases.get(without_drawl(first))
+  (meaning[..], 1)
+}
+
+// Turns "mauuu" into "mau".
+fn without_drawl(word: Str) -> Str {
+  var end = word.size
+  while end > 2 and word[end - 1].is_letter() and word[end - 1] == word[end - 2] { end -= 1 }
+  word[..end]
+}
+
+// Reads a word that isn't in the vocabulary. A unit or "lagi" joins the number before it.
+fn add_unlisted(edit tokens: List<Token>, word: Str) {
+  if (is_unit(word) or word == "lagi") and tokens.last() is some(:quantity(number)) {
+    is_extra = number.is_extra or word == "lagi"
+    tokens[tokens.size - 1] = :quantity(Quantity { count: number.count, is_extra })
+  } else if quantity_in(word) is some(number) {
+    tokens.push(:quantity(number))
+  } else {
+    tokens.push(if looks_like_code(word) { :unlisted_code } else { :unknown })
+  }
+}
+
+fn is_unit(word: Str) -> Bool { word is "pcs" | "pc" | "biji" | "buah" | "potong" | "x" }
+
+// Reads "2", "2pcs" or "x2".
+fn quantity_in(word: Str) -> Quantity? {
+  number = word.trim_prefix("x")
+  end = number.bytes.find_where(b => not b.is_digit()) else number.size
+  if end < number.size and not is_unit(number[end..]) { return none }
+  Quantity { count: try Size.of(try number[..end].to_int()), is_bare: end == word.size }
+}
+
+// A longer word with a digit is usually a doubled one, as "hati2" is for "hati-hati".
+fn looks_like_code(word: Str) -> Bool { word.bytes.find_where(b => b.is_digit()) is some(1..=2) }

@@ -1,0 +1,39 @@
+import ./samples
+
+fn tokens(text: Str, shorthand: [(Phrase, Meaning)] = []) -> List<Token> {
+  entries = shorthand.map(((word, means)) => Shorthand { word, means })
+  Vocabulary(samples.catalog_of_items(), entries).tokens(text)
+}
+
+const bare_two: Token = :quantity(Quantity { count: 2, is_bare: true })
+
+test "a claim is read, without its pleasantries" {
+  expect tokens("Mauuu yg A-3 warna merah 2 ya kakk 😍")
+    == [:verb(:want), :code("a3"), :color("merah"), bare_two]
+}
+
+test "the longest phrase wins" {
+  expect tokens("biru muda biru") == [:color("biru muda"), :color("biru")]
+  expect tokens(each("ga jadi", "gajadi", "tdk jadi ambil")) == [:verb(:cancel)]
+}
+
+test "a quantity has many spellings" {
+  expect tokens(each("2pcs", "2 pcs", "x2", "2x", "dua")) == [:quantity(Quantity { count: 2 })]
+  expect tokens("2 pcs lagi") == [:quantity(Quantity { count: 2, is_extra: true })]
+  expect tokens("99999999999999999999999") == [:unknown]
+  expect tokens("+2") == [:unknown, bare_two]
+}
+
+test "sizes, codes and quantities aren't mixed up" {
+  expect tokens("2XL 30 size 4") == [:size("2xl"), :size("30"), :size("4")]
+  expect tokens("M2 M 2") == [:code("m2"), :size("m"), bare_two]
+  expect tokens("A33 hati2") == [:unlisted_code, :unknown]
+}
+
+test "shorthand stands for other words, and isn't expanded twice" {
+  expect tokens("gm mrh", [("GM", "mau A3"), ("mrh", "merah")]) == tokens("mau A3 merah")
+  expect tokens("fix say", [("fix", ""), ("say", "")]).is_empty()
+  expect tokens("merah biru", [("merah", "biru"), ("biru", "merah")]) == tokens("biru merah")
+}
+
+test "any text can be read" (text: Text) { expect tokens(text).size <= words.split(text).size }
