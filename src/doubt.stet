@@ -1,0 +1,20 @@
+// Why a comment is left for the seller to resolve.
+import json { Json }
+
+pub table Doubt       | explanation: Str {
+  unknown_words       | "Some words aren't in the catalog or the shorthand."
+  unknown_item        | "The item isn't in the catalog."
+  unknown_variant     | "The item doesn't come in that color or size."
+  maybe_question      | "This may be a question and not a request."
+  maybe_chatter       | "There's no item code, and no word such as mau."
+  tangled             | "The parts of the comment can be put together in more than one way."
+  which_item          | "It isn't clear which item is meant."
+  which_variant       | "It isn't clear which color or size is meant."
+  unusual_quantity    | "The number is zero, or unusually large for a quantity."
+  size_or_quantity    | "The number could be a quantity, or one of the item's sizes or colors."
+  more_or_fewer       | "The buyer already asked for more than this, and may mean to add or to reduce."
+  no_such_claim       | "The buyer has no earlier claim that fits."
+  outdated_resolution | "The seller's resolution names something that's no longer in the catalog."
+}
+
+pub Doubt is Json

@@ -1,0 +1,161 @@
+// Puts a comment's tokens together. A wrong guess would take an item from another buyer, while an
+// unclear comment keeps its place, so anything that has two readings fails with a Doubt.
+import ./catalog { Description }
+import ./doubt { Doubt }
+import ./vocabulary { Quantity, Token, Verb, max_usual_quantity }
+
+pub data Clause {
+  verb: Verb? = none,
+  about: Description = Description {},
+  quantity: Quantity? = none,
+  is_everything: Bool = false,
+}
+
+pub type Sentence = chatter | requests(List<Clause>) | change(from: Clause, to: Clause)
+
+pub const max_clauses = 10
+
+pub fn parse(tokens: [Token]) -> Sentence {
+  if is_chatter(tokens) { return :chatter }
+  if doubt_about_words(tokens) is some(found) { fail found }
+
+  if not tokens.has(:verb(:change)) { return :requests(requests_in(tokens)) }
+
+  // "ganti biru" leaves out what's replaced, and "merah ganti biru" gives it first.
+  pivot = tokens.find_last_where(it => it is :verb(:change) | :toward)
+    else panic("there's a verb of change")
+  to = side_of_change(tokens[pivot + 1..])
+  if to.verb == :cancel or (to.about.is_empty() and to.quantity is none) { fail Doubt.tangled }
+  :change(side_of_change(tokens[..pivot]), to)
+}
+
+fn is_chatter(tokens: [Token]) -> Bool {
+  // A comment with a word such as "mau" or "batal" is never dropped.
+  claim if tokens.any(it => it is :verb(_)) { not result }
+
+  if tokens.any(it => it is :verb(_)) { return false }
+
+  has_code = tokens.any(it => it is :code(_) | :unlisted_code)
+  if tokens.has(:question) {
+    return not (has_code and tokens.any(it => it is :quantity(_)))
+  }
+
+  details = tokens.count(it => it is :color(_) | :size(_) | :quantity(_))
+  not has_code and details < if tokens.has(:unknown) { 2 } else { 1 }
+}
+
+fn doubt_about_words(tokens: [Token]) -> Doubt? {
+  if tokens.has(:question) { return :maybe_question }
+  if tokens.has(:unlisted_code) { return :unknown_item }
+  if tokens.has(:unknown) { return :unknown_words }
+  if not tokens.any(it => it is :verb(_) | :code(_)) { return :maybe_chatter }
+  if tokens.has(:toward) and not tokens.has(:verb(:change)) { return :tangled }
+  if tokens.any(it => it is :quantity(number) and not 1 <= number.count <= max_usual_quantity) {
+    return :unusual_quantity
+  }
+
+  none
+}
+
+// Returns the clauses, each with its verb filled in.
+fn requests_in(tokens: [Token]) -> List<Clause> {
+  var clauses = clauses_in(tokens)
+  if clauses.size > 1 and is_tangled(clauses, starts_by_canceling: tokens[0] is :verb(:cancel)) {
+    fail Doubt.tangled
+  }
+
+  var verb = Verb.want, code: Text? = none
+  for edit clause in clauses {
+    verb = clause.verb else verb
+    code = clause.about.code else code
+    clause.about.code = code
+    clause.verb = if verb is :want and clause.quantity?.is_extra == true { :add } else { verb }
+    if clause.is_everything and verb is not :cancel { fail Doubt.tangled }
+  }
+
+  clauses
+}
+
+fn is_tangled(clauses: [Clause], starts_by_canceling: Bool) -> Bool {
+  if clauses.size > max_clauses or clauses.any(it => it.about.is_empty()) { return true }
+
+  // "A3 dan B1 batal" may or may not cancel A3.
+  shares_cancel = clauses.any(it => it.verb == :cancel) and clauses.any(it => it.verb is none)
+  if shares_cancel and not starts_by_canceling { return true }
+
+  // "A3 merah dan biru 2" may be two in all, two of each, or one and two.
+  for at in 1..clauses.size {
+    continues_item = clauses[at].verb is none and clauses[at].about.code is none
+    if continues_item and (clauses[at].quantity is none) != (clauses[at - 1].quantity is none) {
+      return true
+    }
+  }
+
+  false
+}
+
+fn side_of_change(tokens: [Token]) -> Clause {
+  clauses = clauses_in(tokens.filter(it => it is not :verb(:change)))
+  clause = clauses.first() else return Clause {}
+  is_addition = clause.verb == :add or clause.quantity?.is_extra == true
+  if clauses.size > 1 or clause.is_everything or is_addition { fail Doubt.tangled }
+
+  clause
+}
+
+// A clause ends where one of its parts comes again. Tokens bind to their neighbors before they bind
+// across a pause, so "A3, merah, 2" is one clause and "A3, 2 B1" is two.
+fn clauses_in(tokens: [Token]) -> List<Clause> {
+  var clauses = List<Clause>()
+  for piece in tokens.split_where(it => it is :pause) {
+    var inner = List<Clause>()
+    for token in piece {
+      if clause_of(token) is some(part) { attach(edit inner, part) }
+    }
+
+    // "batal, B1 aja" doesn't cancel B1.
+    if clauses.last() == Clause { verb: :cancel } {
+      clauses.append(inner)
+    } else {
+      for clause in inner { attach(edit clauses, clause) }
+    }
+  }
+
+  clauses
+}
+
+fn clause_of(token: Token) -> Clause? {
+  match token {
+    :verb(verb) => Clause { verb }
+    :code(code) => Clause { about: Description { code } }
+    :color(color) => Clause { about: Description { color } }
+    :size(size) => Clause { about: Description { size } }
+    :quantity(quantity) => Clause { quantity }
+    :everything => Clause { is_everything: true }
+    :toward | :question | :pause | :unlisted_code | :unknown => none
+  }
+}
+
+fn attach(edit clauses: List<Clause>, next: Clause) {
+  if clauses.last() is some(last) and not last.clashes_with(next) {
+    clauses[clauses.size - 1] = Clause {
+      verb: next.verb else last.verb,
+      about: next.about.completed_by(last.about),
+      quantity: next.quantity else last.quantity,
+      is_everything: next.is_everything or last.is_everything,
+    }
+  } else {
+    clauses.push(next)
+  }
+}
+
+fn Clause.clashes_with(self, next: Clause) -> Bool {
+  // In "mau batal", "mau" only introduces the real verb.
+  if self == Clause { verb: :want } { return false }
+
+  (@verb is not none and next.verb is not none)
+    or (@about.code is not none and next.about.code is not none)
+    or (@about.color is not none and next.about.color is not none)
+    or (@about.size is not none and next.about.size is not none)
+    or (@quantity is not none and next.quantity is not none)
+}
