@@ -84,6 +84,14 @@ pub fn Catalog.matching(self, wanted: Description) -> List<Size> {
   variants.filter(variant => wanted.fits(@listings[variant].description))
 }
 
+// Returns whether the item has a size or a color that's written as this number.
+pub fn Catalog.has_numbered_variant(self, code: Text?, number: Int) -> Bool {
+  @matching(Description { code }).any(variant => {
+    named = @listings[variant].description
+    named.size?.to_int() == number or named.color?.to_int() == number
+  })
+}
+
 // Something that would leave a buyer with no way to name a variant.
 pub type Flaw = duplicate_code | duplicate_variant | uneven_variants | ambiguous_word
 

@@ -1,6 +1,6 @@
 // The sale that most tests use.
 import json
-import ./catalog { Catalog, Item }
+import ./catalog { Catalog, Item, Label }
 
 pub const items_json = `[{"code":"A3","name":"Gamis","price":150000,"variants":[`
   + `{"color":"merah","stock":2},{"color":"biru","stock":1},{"color":"Biru Muda","stock":5}]},`
@@ -15,3 +15,9 @@ pub fn items() -> List<Item> {
 }
 
 pub fn catalog_of_items() -> Catalog { Catalog(items()) }
+
+// Such as "C7 hitam M".
+pub fn short_name(label: Label) -> Text {
+  parts: List<Text?> = [label.item, label.color, label.size]
+  parts.filter_map(it => it).join(" ")
+}

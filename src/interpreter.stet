@@ -1,0 +1,135 @@
+// Works out what a parsed comment does to its buyer's wishlist, or fails with a Doubt.
+import ./catalog { Catalog, Description }
+import ./doubt { Doubt }
+import ./grammar { Clause, Sentence }
+import ./showings { OnScreen }
+import ./wishlist { Wish, Wishlist }
+
+// `topic` is the code of the item that the buyer's previous request was about, if that's known.
+pub data Context {
+  for_sale: read Catalog,
+  wanted: read Wishlist,
+  topic: Text?,
+  on_screen: OnScreen,
+}
+
+// A comment counts as a whole or not at all. Each clause is read against the same wishlist, so no
+// two may be about one variant.
+pub fn Context.wishes(self, sentence: Sentence) -> List<Wish> {
+  var wishes = List<Wish>()
+  match sentence {
+    :chatter => {}
+    :change(from, to) => wishes = @change(from, to)
+    :requests(clauses) => for clause in clauses { wishes.append(@request(clause)) }
+  }
+
+  if Set.of(wishes.map(it => it.variant)).size < wishes.size { fail Doubt.tangled }
+  wishes
+}
+
+fn Context.request(self, clause: Clause) -> List<Wish> {
+  match clause.verb else :want {
+    :want => [@want(clause)]
+    :add => [@add(clause)]
+    :cancel => @cancel(clause)
+    :change => panic("a comment with a verb of change is parsed as a change")
+  }
+}
+
+// Viewers repeat themselves to be noticed, so a claim gives a total and doesn't add to one.
+fn Context.want(self, clause: Clause) -> Wish {
+  about = Description { ..clause.about, code: clause.about.code else @item_on_screen() }
+  count = @count(clause, about)
+  variant = only(@for_sale.matching(about), :unknown_variant)
+  held = @wanted.total(variant)
+  total = count else max(held, 1)
+  if total < held { fail Doubt.more_or_fewer }
+  Wish { variant, total }
+}
+
+fn Context.add(self, clause: Clause) -> Wish {
+  about = @follow_up(clause.about)
+  count = @count(clause, about) else 1
+  held = @held(about)
+  variant = only(if held.is_empty() { @for_sale.matching(about) } else { held }, :unknown_variant)
+  Wish { variant, total: @wanted.total(variant) + count }
+}
+
+fn Context.cancel(self, clause: Clause) -> List<Wish> {
+  is_bare = clause.about.is_empty() and clause.quantity is none
+  if is_bare and (clause.is_everything or @wanted.is_empty()) {
+    return @wanted.variants().map(variant => Wish { variant, total: 0 })
+  }
+
+  about = @follow_up(clause.about)
+  held = @held(about)
+  if held.is_empty() { fail Doubt.no_such_claim }
+
+  count = @count(clause, about)
+  if count is none and (clause.is_everything or clause.about.code is not none) {
+    return held.map(variant => Wish { variant, total: 0 })
+  }
+
+  variant = only(held, :no_such_claim)
+  [@giving_up(variant, count)]
+}
+
+fn Context.change(self, from: Clause, to: Clause) -> List<Wish> {
+  replaced = @follow_up(Description { ..from.about, code: from.about.code else to.about.code })
+  source = only(@held(replaced), :no_such_claim)
+  reduced = @giving_up(source, @count(from, replaced))
+  given_up = @wanted.total(source) - reduced.total
+
+  // Within one item, whichever of the color and the size isn't mentioned stays as it was.
+  is_same_item = to.about.code is none or to.about.code == replaced.code
+  kept = if is_same_item { @for_sale.listings[source].description } else { Description {} }
+  about = to.about.completed_by(kept)
+  count = @count(to, about) else given_up
+  target = only(@for_sale.matching(about), :unknown_variant)
+  if target == source {
+    return [Wish { variant: source, total: reduced.total + count }]
+  }
+
+  // After a claim for two, "ganti biru 1" may replace one of them or both.
+  if from.quantity is none and count < given_up { fail Doubt.tangled }
+  [reduced, Wish { variant: target, total: @wanted.total(target) + count }]
+}
+
+// With no count, the buyer gives up all that they asked for.
+fn Context.giving_up(self, variant: Size, count: Size?) -> Wish {
+  held = @wanted.total(variant)
+  Wish { variant, total: Size.of(held - (count else held)) else fail Doubt.no_such_claim }
+}
+
+fn Context.held(self, about: Description) -> List<Size> {
+  @for_sale.matching(about).filter(variant => @wanted.total(variant) > 0)
+}
+
+fn Context.item_on_screen(self) -> Text {
+  :one(code) = @on_screen else fail Doubt.which_item
+  code
+}
+
+// A follow-up that names no item is about the buyer's previous request. If the stream has moved on
+// to another item, it could be about either.
+fn Context.follow_up(self, about: Description) -> Description {
+  if about.code is not none { return about }
+  code = @topic else fail Doubt.which_item
+  if @on_screen != :nothing and @on_screen != :one(code) { fail Doubt.which_item }
+  Description { ..about, code }
+}
+
+// Returns the clause's quantity, unless that number could also be a size or a color of the item.
+fn Context.count(self, clause: Clause, about: Description) -> Size? {
+  quantity = try clause.quantity
+  if quantity.is_bare and @for_sale.has_numbered_variant(about.code, quantity.count) {
+    fail Doubt.size_or_quantity
+  }
+
+  quantity.count
+}
+
+fn only(variants: [Size], if_none: Doubt) -> Size {
+  if variants.size > 1 { fail Doubt.which_variant }
+  variants.first() else fail if_none
+}
