@@ -1,6 +1,7 @@
 // The sale that most tests use.
 import json
 import ./catalog { Catalog, Item, Label }
+import ./log { Comment, Entry }
 
 pub const items_json = `[{"code":"A3","name":"Gamis","price":150000,"variants":[`
   + `{"color":"merah","stock":2},{"color":"biru","stock":1},{"color":"Biru Muda","stock":5}]},`
@@ -20,4 +21,13 @@ pub fn catalog_of_items() -> Catalog { Catalog(items()) }
 pub fn short_name(label: Label) -> Text {
   parts: List<Text?> = [label.item, label.color, label.size]
   parts.filter_map(it => it).join(" ")
+}
+
+// Turns lines such as "sari: mau B1" into comments that are a minute apart.
+pub fn entries(lines: [Str]) -> List<Entry> {
+  List.filled_by(lines.size, at => {
+    (buyer, text) = lines[at].cut(':')
+    comment = Comment { buyer, at: Moment.from_seconds(at * 60), text: text else "", arrival: at }
+    Entry { id: "c{at}", comment }
+  })
 }

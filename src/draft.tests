@@ -1,0 +1,75 @@
+import ./samples
+
+const red = 0   // A3 merah, of which there are two
+const blue = 1  // A3 biru, of which there's one
+
+fn sample_setup() -> Setup { Setup { items: samples.items() } }
+
+fn replay(lines: [Str]) -> Draft { Draft(sample_setup(), samples.entries(lines)) }
+
+// Lists each share as "buyer granted+waiting".
+fn Draft.queue(self, variant: Size) -> Text {
+  @queues[variant]
+    .map(it => "{@entries[it.place].comment.buyer} {it.granted}+{it.waiting}")
+    .join(", ")
+}
+
+test "a cancellation passes the stock to the next buyer waiting" {
+  claims: List<Str> = ["sari: mau A3 merah 2", "dewi: A3 merah", "rina: A3 merah 2"]
+  expect replay(claims).queue(red) == "sari 2+0, dewi 0+1, rina 0+2"
+  expect replay(claims + ["sari: batal"]).queue(red) == "dewi 1+0, rina 1+1"
+  expect replay(claims + ["sari: ralat 1"]).queue(red) == "sari 1+0, dewi 1+0, rina 0+2"
+}
+
+test "a buyer who changes color joins the back of the other queue" {
+  sale = replay(["sari: mau A3 merah", "dewi: mau A3 biru", "sari: halo", "sari: ganti biru"])
+  expect sale.queue(red) == "" and sale.queue(blue) == "dewi 1+0, sari 0+1"
+}
+
+test "after a swap, a follow-up is about the new item" {
+  expect replay(["sari: B1", "sari: B1 ganti A3 merah", "sari: tambah 1"]).queue(red)
+    == "sari 1+0, sari 1+0"
+}
+
+test "time decides the order, and then the order of upload" {
+  var entries = samples.entries(["sari: A3 biru", "dewi: A3 biru", "ani: A3 biru"])
+  entries[0].comment.at = Moment.from_seconds(99_999_999_999)
+  entries[2].comment.at = entries[1].comment.at
+  expect Draft(sample_setup(), entries.reversed()).queue(blue) == "dewi 1+0, ani 0+1, sari 0+1"
+}
+
+test "an unclear comment holds no stock, and keeps its place until shorthand explains it" {
+  entries = samples.entries(["sari: mau A3 br", "dewi: mau A3 biru"])
+  expect Draft(sample_setup(), entries).queue(blue) == "dewi 1+0"
+
+  setup = Setup { ..sample_setup(), shorthand: [Shorthand { word: "br", means: "biru" }] }
+  expect Draft(setup, entries).queue(blue) == "sari 1+0, dewi 0+1"
+}
+
+test "a claim with no code goes by the showing at its own time" {
+  showing = Showing { item: "A3", from: Moment.from_seconds(30), until: Moment.from_seconds(90) }
+  entries = samples.entries(["sari: mau biru", "dewi: mau biru", "rina: mau biru"])
+  sale = Draft(Setup { ..sample_setup(), showings: [showing] }, entries)
+  expect sale.queue(blue) == "dewi 1+0" and sale.unclear_count() == 2
+}
+
+test "a bare cancellation after an unclear comment doesn't cancel an older claim" {
+  sale = replay(["sari: mau A3 biru", "sari: mau yang tadi", "sari: ga jadi"])
+  expect sale.queue(blue) == "sari 1+0" and sale.outcomes[2] == :unclear(:which_item)
+}
+
+const common_words: List<Text> = [
+  "mau", "batal", "ganti", "tambah", "A3", "A3", "B1", "C7", "merah", "biru", "hitam", "M", "1",
+  "2", "semua", ",", "lagi", "ke",
+]
+
+test "no jumble of words oversells, or takes stock from an earlier buyer" (jumbles: List<[u8; 4]>) {
+  lines = jumbles.map(picks => {
+    "dewi: " + picks[..1 + picks[0] % 4].map(it => common_words[it % 18]).join(" ")
+  })
+
+  opening: List<Str> = ["sari: A3 merah", "dewi: A3 merah 2"]
+  sale = replay(opening + lines.map(it => it[..]))
+  expect sale.queue(red).starts_with("sari 1+0")
+  expect sale.queues[red].sum(it => it.granted) <= 2
+}
