@@ -6,6 +6,7 @@ import ./doubt { Doubt }
 import ./grammar
 import ./interpreter { Context }
 import ./log { Entry }
+import ./resolution
 import ./showings { Schedule, Showing }
 import ./vocabulary { Shorthand, Vocabulary }
 import ./wishlist { Wish, Wishlist }
@@ -56,6 +57,11 @@ pub fn Draft.unclear_count(self) -> Int { @outcomes.count(it => it is :unclear(_
 type Reader { for_sale: read Catalog, known: Vocabulary, schedule: Schedule }
 
 fn Reader.outcome(self, entry: Entry, buyer: Buyer) -> Outcome {
+  if entry.resolution is some(actions) {
+    if actions.is_empty() { return :ignored }
+    return :applied(resolution.wishes(actions, @for_sale, buyer.wanted))
+  }
+
   sentence = grammar.parse(@known.tokens(entry.comment.text))
   if sentence is :chatter { return :ignored }
 

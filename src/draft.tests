@@ -58,6 +58,28 @@ test "a bare cancellation after an unclear comment doesn't cancel an older claim
   expect sale.queue(blue) == "sari 1+0" and sale.outcomes[2] == :unclear(:which_item)
 }
 
+fn one_blue() -> resolution.Resolution {
+  [resolution.Action { do: :add, item: "A3", color: "biru", quantity: 1 }]
+}
+
+test "a resolved comment has its original place, ahead of later claims and behind earlier ones" {
+  var entries = samples.entries(["ani: A3 biru", "sari: mau yang tadi", "dewi: A3 biru"])
+  entries[1].resolution = one_blue()
+  expect Draft(sample_setup(), entries).queue(blue) == "ani 1+0, sari 0+1, dewi 0+1"
+}
+
+test "once a comment is resolved, the cancellation that followed it applies to it" {
+  var entries = samples.entries(["sari: mau yang tadi", "dewi: A3 biru", "sari: ga jadi"])
+  entries[0].resolution = one_blue()
+  expect Draft(sample_setup(), entries).queue(blue) == "dewi 1+0"
+}
+
+test "the seller can overrule a comment that was understood" {
+  var entries = samples.entries(["sari: A3 biru", "dewi: A3 biru"])
+  entries[0].resolution = some([])
+  expect Draft(sample_setup(), entries).queue(blue) == "dewi 1+0"
+}
+
 const common_words: List<Text> = [
   "mau", "batal", "ganti", "tambah", "A3", "A3", "B1", "C7", "merah", "biru", "hitam", "M", "1",
   "2", "semua", ",", "lagi", "ke",

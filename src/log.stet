@@ -1,5 +1,6 @@
 // A sale's comments, and their order.
 import unicode
+import ./resolution { Resolution }
 
 pub type CommentId = Text where 1 <= it.size <= 100
 pub type CommentText = Text where it.size <= 2_000
@@ -13,7 +14,7 @@ pub fn buyer_for(handle: Str) -> Text { unicode.name_key(unicode.trim(handle).tr
 // `arrival` is the number of the sale's comments that were uploaded before this one.
 pub data Comment { buyer: Text, at: Moment, text: CommentText, arrival: Size }
 
-pub data Entry { id: Text, comment: Comment }
+pub data Entry { id: Text, comment: Comment, resolution: Resolution? = none }
 
 // A comment's place is its position after this sort.
 pub fn sort(edit entries: List<Entry>) {
