@@ -1,6 +1,8 @@
 // These tests run the real server on a simulated network, disk and clock.
+import server/access_test { Customer }
+import server/request_search
 import server/scenarios { anonymous }
-import ./clients { sign_up }
+import ./clients { open_sale, sign_up }
 
 with scenarios
 
@@ -11,4 +13,51 @@ test "a member opens a sale, and a guest can't" {
     expect sign_up("ann").post("/sales", `{"title":"Live"}`).text_at("title") == "Live"
     expect anonymous().post("/sales", `{"title":"Live"}`).status() == 401
   })
+}
+
+test "an assistant sees a sale until they're dismissed, and can't manage it" {
+  with_server(() => {
+    live = open_sale("ann")
+    expect live.assistant.get("/sales").text_at("results.0.role") == "assistant"
+    expect live.assistant.delete(live.path).status() == 403
+    expect live.assistant.put("{live.path}/assistants", `{"names":[]}`).status() == 403
+
+    stranger = sign_up("cyra")
+    expect stranger.put("{live.path}/assistants", `{"names":["cyra"]}`).status() == 404
+    expect stranger.get(live.path).status() == 404
+
+    expect live.seller.put("{live.path}/assistants", `{"names":["nobody"]}`).status() == 400
+    expect live.seller.put("{live.path}/assistants", `{"names":[]}`).status() == 200
+    expect live.assistant.get(live.path).status() == 404
+    expect live.assistant.get("/sales").int_at("total") == 0
+  })
+}
+
+test "sales are listed in pages, newest first, until they're deleted" {
+  with_server(() => {
+    live = open_sale("ann")
+    _ = live.seller.post("/sales", `{"title":"Later"}`)
+    expect live.seller.get("/sales?limit=1").int_at("results.size") == 1
+    expect live.seller.get("/sales?offset=1").text_at("results.0.title") == "ann"
+    expect live.seller.get("/sales?offset=9").int_at("results.size") == 0
+    expect live.seller.delete(live.path).status() == 204
+    expect live.seller.get("/sales").int_at("total") == 1
+  })
+}
+
+// The next two tests find each route by themselves, starting from the requests that this sends.
+fn set_up_customer(name: Str) -> Customer {
+  live = open_sale(name)
+  Customer { people: [live.seller, live.assistant] }
+}
+
+test "each route keeps sellers apart" {
+  set_time_limit(10m)
+
+  // A seller may name any account as an assistant. A scene above tests who may use that route.
+  access_test.run(with_server, set_up_customer, [:shared("PUT /sales/:id/assistants")])
+}
+
+test "no sequence of requests breaks a rule" (seed: request_search.Seed) {
+  request_search.run(with_server, seed, set_up_customer)
 }

@@ -20,3 +20,26 @@ test "a seller has at most 1,000 sales" {
   expect is_allowed(State {}, "ann", state => state.add_sales(1_000))
   expect not is_allowed(State {}, "ann", state => state.add_sales(1_001))
 }
+
+// Ann's sale "s", at which Bo assists.
+fn open_sale() -> State {
+  var state = State {}
+  state.save_sale(assisted_sale())
+  state
+}
+
+fn assisted_sale() -> Sale {
+  Sale { ..anns_sale(), assistants: [Assistant { id: "bo", name: "bo" }] }
+}
+
+fn State.save_sale(edit self, sale: Sale) { @sales.put("s", Private("s", sale)) }
+
+test "only its seller manages a sale" {
+  user = each("ann", "bo", "cy")
+  expect is_allowed(open_sale(), user, state => state.sales.remove("s")) == (user == "ann")
+  expect is_allowed(open_sale(), user, state => state.save_sale(anns_sale())) == (user == "ann")
+  expect not is_allowed(open_sale(), user, state => state.save_sale(Sale {
+    ..anns_sale(),
+    seller: "bo",
+  }))
+}

@@ -1,0 +1,53 @@
+// Who may do what. Handlers look inside a sale's rows only through a Viewer.
+import error
+import server/http
+import server/private_rows { Private, Reader }
+import server/saved_state { Tx }
+import ./state { Role, Sale, State }
+
+pub type Task = view | upload | decide
+
+table may(role: Role, task: Task) -> Bool {
+  :seller    | _                => true
+  :assistant | :view or :upload => true
+  :assistant | :decide          => false
+}
+
+// Someone who has been let into one sale.
+pub check Viewer { reader: Reader, pub readonly role: Role, pub readonly sale: Sale }
+
+pub fn viewer_for(state: State, caller: http.SignedIn<Text>, id: Str, task: Task) -> Viewer {
+  claim if succeeds {
+    result.reader.owner == id and result.sale.role_of(caller.id) == result.role
+  }
+
+  admit(state, caller.id, id, task)
+}
+
+pub fn writer_for(state: State, tx: Tx, id: Str, task: Task) -> Viewer {
+  claim if succeeds {
+    result.reader.owner == id and result.sale.role_of(tx.user_id) == result.role
+  }
+
+  admit(state, tx.user_id, id, task)
+}
+
+// A stranger gets 404, as if the sale didn't exist.
+fn admit(state: State, member: Str, id: Str, task: Task) -> Viewer {
+  claim if succeeds and task is :decide { result.sale.seller == member }
+  claim if succeeds {
+    result.sale.seller == member or result.sale.assistants.any(it => it.id == member)
+  }
+
+  reader = private_rows.read_as(id)
+  stored = error.found(state.sales.get(id))
+  sale: Sale = stored.read(reader) else panic("a sale's row is owned by that sale")
+  role = error.found(sale.role_of(member))
+  if not may(role, task) {
+    fail error.forbidden("Only the seller can do this.", code: "seller_only")
+  }
+
+  Viewer { reader, role, sale }
+}
+
+pub fn Viewer.sale_id(self) -> Str { @reader.owner }
