@@ -3,6 +3,7 @@ import error
 import server/http
 import server/private_rows { Private, Reader }
 import server/saved_state { Tx }
+import ./draft { Setup }
 import ./state { Role, Sale, State }
 
 pub type Task = view | upload | decide
@@ -51,3 +52,11 @@ fn admit(state: State, member: Str, id: Str, task: Task) -> Viewer {
 }
 
 pub fn Viewer.sale_id(self) -> Str { @reader.owner }
+
+fn Viewer.open<T: Copy + Owned>(self, stored: Private<T>) -> T {
+  stored.read(@reader) else panic("a row that's keyed by a sale is owned by that sale")
+}
+
+pub fn Viewer.setup(self, state: State) -> Setup {
+  @open(state.setups.get(@sale_id()) else return Setup {})
+}

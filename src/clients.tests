@@ -1,6 +1,7 @@
 // Helpers for the tests that call the server.
 import json
 import server/scenarios { TestClient, anonymous, as_user }
+import ./samples
 
 pub fn sign_up(name: Str) -> TestClient {
   as_user(name).with_login(anonymous().post("/join", "name={name}&password={name}+password", :form))
@@ -16,3 +17,16 @@ pub fn open_sale(name: Str) -> Live {
   expect seller.put("{path}/assistants", json.object().put("names", names).finish()).status() == 200
   Live { path, seller, assistant }
 }
+
+pub fn stocked_sale(name: Str) -> Live {
+  live = open_sale(name)
+  shorthand = `{"shorthand":[{"word":"mrh","means":"merah"}]}`
+  showings = `{"showings":[{"item":"A3","from":"2027-01-07T19:00:00+07:00"}]}`
+  expect live.seller.put("{live.path}/items", `{"items":` + samples.items_json + `}`).status()
+    == 200
+  expect live.assistant.put("{live.path}/shorthand", shorthand).status() == 200
+  expect live.assistant.put("{live.path}/showings", showings).status() == 200
+  live
+}
+
+pub fn Live.revision(self) -> Int { @seller.get(@path).int_at("revision") }

@@ -12,6 +12,7 @@ import server/saved_state
 import ./access
 import ./routes/accounts
 import ./routes/sales
+import ./routes/setup
 import ./state { database }
 
 // A sale's rows can only be read for one of its people, or by the rules.
@@ -24,6 +25,7 @@ claim never uses private_rows.read_as except [
 fn add_routes(edit router: http.Router<Text>) {
   accounts.add_routes(edit router)
   sales.add_routes(edit router)
+  setup.add_routes(edit router)
   router.health("/healthz", () => true)
 }
 

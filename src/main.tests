@@ -2,7 +2,7 @@
 import server/access_test { Customer }
 import server/request_search
 import server/scenarios { anonymous }
-import ./clients { open_sale, sign_up }
+import ./clients { open_sale, sign_up, stocked_sale }
 
 with scenarios
 
@@ -45,9 +45,49 @@ test "sales are listed in pages, newest first, until they're deleted" {
   })
 }
 
+test "each part of the setup is saved without disturbing the others" {
+  with_server(() => {
+    live = stocked_sale("ann")
+    saved = live.assistant.get("{live.path}/setup")
+    expect saved.int_at("items.size") == 4 and saved.text_at("shorthand.0.word") == "mrh"
+    expect saved.text_at("showings.0.from").starts_with("2027-01-07T12:00:00")
+
+    for _ in 0..2 {
+      expect live.assistant.put("{live.path}/showings", `{"showings":[]}`).int_at("revision") == 4
+    }
+  })
+}
+
+test "a bad setup is refused, and an assistant can't set stock" {
+  with_server(() => {
+    live = stocked_sale("ann")
+    expect live.assistant.put("{live.path}/items", `{"items":[]}`).status() == 403
+
+    bad: List<(Str, Str)> = [
+      ("items", `{"items":[{"code":"A1","name":"x","price":1,"variants":[{"stock":-1}]}]}`),
+      (
+        "items",
+        `{"items":[{"code":"A1","name":"x","price":1,"variants":[{"stock":1},{"stock":1}]}]}`,
+      ),
+      ("shorthand", `{"shorthand":[{"word":"a","means":"x"},{"word":"A","means":"y"}]}`),
+      (
+        "showings",
+        `{"showings":[{"item":"A3","from":"2027-01-07T12:00:00Z","until":"2027-01-07T11:00:00Z"}]}`,
+      ),
+    ]
+
+    for (list, body) in bad {
+      reply = live.seller.put("{live.path}/{list}", body)
+      expect reply.status() == 400 and reply.text_at("field").starts_with("{list}[")
+    }
+
+    expect live.revision() == 3
+  })
+}
+
 // The next two tests find each route by themselves, starting from the requests that this sends.
 fn set_up_customer(name: Str) -> Customer {
-  live = open_sale(name)
+  live = stocked_sale(name)
   Customer { people: [live.seller, live.assistant] }
 }
 

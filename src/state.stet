@@ -3,6 +3,7 @@ import json
 import server/private_rows { Private }
 import server/saved_state { Tx }
 import server/store
+import ./draft { Setup }
 
 pub type Title = Text where 1 <= it.size <= 200
 
@@ -13,7 +14,13 @@ pub const max_assistants = 20
 
 pub data Assistant { id: Text, name: Text }
 
-pub data Sale { title: Title, seller: Text, created_at: Moment, assistants: List<Assistant> = [] }
+pub data Sale {
+  title: Title,
+  seller: Text,
+  created_at: Moment,
+  assistants: List<Assistant> = [],
+  revision: Int = 0,  // It goes up with every change that could alter the draft.
+}
 
 pub fn Sale.role_of(self, member: Str) -> Role? {
   if member == @seller { return :seller }
@@ -34,6 +41,7 @@ pub SaleIndexes is store.Indexes<Text, Private<Sale>> {
 // Every key begins with a sale's id, which is also the owner of the `Private` row.
 pub type State {
   pub sales: store.Table<Text, Private<Sale>, store.InMemory, SaleIndexes> = store.Table(),
+  pub setups: store.Table<Text, Private<Setup>> = store.Table(),
 }
 
 pub State is store.Tables
@@ -41,8 +49,9 @@ pub State is store.Tables
 pub const database = saved_state.Database<State>.new()
 
 pub fn State.remove_sale(edit self, id: Str) {
-  State { sales: _ } = self  // A new table won't compile until it's listed here.
+  State { sales: _, setups: _ } = self  // A new table won't compile until it's listed here.
   @sales.remove(id)
+  @setups.remove(id)
 }
 
 pub State is saved_state.Stored {
@@ -50,7 +59,7 @@ pub State is saved_state.Stored {
 
   fn rules(before: State, after: State, edit tx: Tx) {
     // A new table won't compile until it's listed here.
-    State { sales } = after
+    State { sales, setups } = after
 
     by_the_right_people = sales.all_changes(before.sales, (id, old_row, new_row) => {
       reader = private_rows.read_as(id)
@@ -58,6 +67,21 @@ pub State is saved_state.Stored {
     })
 
     tx.guard_rule("only its seller manages a sale", by_the_right_people)
+
+    setups_in_order = setups.all_changes(before.setups, (id, old_row, new_row) => {
+      reader = private_rows.read_as(id)
+      setup = new_row?.read(reader) else return not sales.has(id)
+      match reviser(before, after, id, tx.user_id) {
+        some(:seller) => true
+        some(:assistant) => setup.items == (old_row?.read(reader)?.items else [])
+        none => false
+      }
+    })
+
+    tx.guard_rule(
+      "a setup changes in a new revision, and its items only by the seller",
+      setups_in_order,
+    )
 
     tx.guard_rule(
       "a seller has at most 1,000 sales",
@@ -68,5 +92,23 @@ pub State is saved_state.Stored {
 }
 
 fn may_change_sale(member: Str, before: Sale?, after: Sale?) -> Bool {
-  (before is none or before?.seller == member) and (after is none or after?.seller == member)
+  earlier = before else return after?.seller == member
+  match earlier.role_of(member) {
+    some(:seller) => after is none or after?.seller == member
+    some(:assistant) => after is some(later)
+      and later == Sale { ..earlier, revision: later.revision }
+    none => false
+  }
+}
+
+// Returns the member's role in the sale, if this change gives that sale a new revision.
+fn reviser(before: State, after: State, id: Str, member: Str) -> Role? {
+  (earlier, later) = (try before.sale(id), try after.sale(id))
+  if later.revision > earlier.revision { earlier.role_of(member) } else { none }
+}
+
+// This is only for the rules. Handlers go through access.stet.
+fn State.sale(self, id: Str) -> Sale? {
+  stored = try @sales.get(id)
+  stored.read(private_rows.read_as(id))
 }

@@ -1,5 +1,6 @@
 // These tests break each rule in `State.rules` on purpose. The routes never do, so nothing else
 // would notice if a rule were weakened or removed.
+import ./samples
 
 fn is_allowed(before: State, user_id: Str, make_edit: fn(edit State)) -> Bool {
   var after = copy before, tx = saved_state.fake_tx(user_id, Moment.epoch())
@@ -42,4 +43,21 @@ test "only its seller manages a sale" {
     ..anns_sale(),
     seller: "bo",
   }))
+}
+
+// Like `is_allowed`, but the change also gives the sale a new revision.
+fn may_revise(before: State, user_id: Str, make_edit: fn(edit State)) -> Bool {
+  is_allowed(before, user_id, state => {
+    sale = state.sale("s") else panic("the sale exists")
+    state.save_sale(Sale { ..sale, revision: sale.revision + 1 })
+    make_edit(edit state)
+  })
+}
+
+test "a setup changes in a new revision, and its items only by the seller" {
+  user = each("ann", "bo", "cy")
+  (empty, stocked) = (Private("s", Setup {}), Private("s", Setup { items: samples.items() }))
+  expect may_revise(open_sale(), user, state => state.setups.put("s", empty)) == (user != "cy")
+  expect may_revise(open_sale(), user, state => state.setups.put("s", stocked)) == (user == "ann")
+  expect not is_allowed(open_sale(), user, state => state.setups.put("s", empty))
 }

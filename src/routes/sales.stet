@@ -24,6 +24,7 @@ data SaleView is Json {
   created_at: Moment,
   role: Role,
   assistants: List<Text>,
+  revision: Int,
 }
 
 fn view(id: Str, sale: Sale, role: Role) -> SaleView {
@@ -33,6 +34,7 @@ fn view(id: Str, sale: Sale, role: Role) -> SaleView {
     created_at: sale.created_at,
     role,
     assistants: sale.assistants.map(it => it.name),
+    revision: sale.revision,
   }
 }
 
