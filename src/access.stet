@@ -4,6 +4,7 @@ import server/http
 import server/private_rows { Private, Reader }
 import server/saved_state { Tx }
 import ./draft { Setup }
+import ./log { Comment }
 import ./state { Role, Sale, State }
 
 pub type Task = view | upload | decide
@@ -59,4 +60,8 @@ fn Viewer.open<T: Copy + Owned>(self, stored: Private<T>) -> T {
 
 pub fn Viewer.setup(self, state: State) -> Setup {
   @open(state.setups.get(@sale_id()) else return Setup {})
+}
+
+pub fn Viewer.comment(self, state: State, id: Str) -> Comment? {
+  @open(try state.comments.get((@sale_id(), id)))
 }

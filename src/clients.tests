@@ -1,6 +1,6 @@
 // Helpers for the tests that call the server.
 import json
-import server/scenarios { TestClient, anonymous, as_user }
+import server/scenarios { Reply, TestClient, anonymous, as_user }
 import ./samples
 
 pub fn sign_up(name: Str) -> TestClient {
@@ -30,3 +30,16 @@ pub fn stocked_sale(name: Str) -> Live {
 }
 
 pub fn Live.revision(self) -> Int { @seller.get(@path).int_at("revision") }
+
+data Posted is json.Json { id: Text, buyer: Text, at: Text, text: Text }
+
+// Uploads lines such as "05 sari: mau B1", which is the comment c05, made at 19:05.
+pub fn Live.upload(self, lines: [Str]) -> Reply {
+  comments = lines.map(line => {
+    (buyer, text) = line[3..].cut_text(": ")
+    at = "2027-01-07T19:{line[..2]}:00+07:00"
+    Posted { id: "c{line[..2]}", buyer, at, text: text else "" }
+  })
+
+  @assistant.post("{@path}/comments", json.object().put("comments", comments).finish())
+}

@@ -14,6 +14,10 @@ pub fn buyer_for(handle: Str) -> Text { unicode.name_key(unicode.trim(handle).tr
 // `arrival` is the number of the sale's comments that were uploaded before this one.
 pub data Comment { buyer: Text, at: Moment, text: CommentText, arrival: Size }
 
+pub fn Comment.is_repeated_by(self, other: Comment) -> Bool {
+  @buyer == other.buyer and @at == other.at and @text == other.text
+}
+
 pub data Entry { id: Text, comment: Comment, resolution: Resolution? = none }
 
 // A comment's place is its position after this sort.

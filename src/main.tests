@@ -1,4 +1,5 @@
 // These tests run the real server on a simulated network, disk and clock.
+import tasks
 import server/access_test { Customer }
 import server/request_search
 import server/scenarios { anonymous }
@@ -85,9 +86,43 @@ test "a bad setup is refused, and an assistant can't set stock" {
   })
 }
 
+test "a comment counts once, in one upload or in two" {
+  with_server(() => {
+    live = stocked_sale("ann")
+    expect live.upload(["01 sari: tambah B1", "01 @Sari: tambah B1"]).body
+      == `{"revision":4,"added":1,"duplicates":1,"conflicts":[]}`
+    expect live.upload(["01 sari: tambah B1", "01 sari: tambah B1 3"]).body
+      == `{"revision":4,"added":0,"duplicates":1,"conflicts":["c01"]}`
+  })
+}
+
+test "one bad comment refuses its whole upload" {
+  with_server(() => {
+    live = stocked_sale("ann")
+    expect live.upload(["01 sari: B1", "02 @: B1"]).text_at("field") == "comments[1].buyer"
+    expect live.seller.get(live.path).int_at("comments") == 0
+  })
+}
+
+test "whatever fails, overlapping uploads and their retries store each comment once" {
+  with_server(() => {
+    live = stocked_sale("ann")
+    lines: List<Str> = ["01 sari: tambah B1", "02 sari: tambah B1", "03 dewi: tambah B1"]
+    replies = simulate(() => tasks.map_index(2, i => live.upload(lines[i..i + 2])))
+    for i, reply in replies {
+      retry = live.upload(lines[i..i + 2])
+      expect retry.status() == 200
+      if reply.end is :status(200) { expect retry.int_at("duplicates") == 2 }
+    }
+
+    expect live.seller.get(live.path).int_at("comments") == 3
+  })
+}
+
 // The next two tests find each route by themselves, starting from the requests that this sends.
 fn set_up_customer(name: Str) -> Customer {
   live = stocked_sale(name)
+  _ = live.upload(["01 {name}_fan: mau yang tadi", "02 {name}_friend: mau mrh 3"])
   Customer { people: [live.seller, live.assistant] }
 }
 

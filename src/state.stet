@@ -4,6 +4,7 @@ import server/private_rows { Private }
 import server/saved_state { Tx }
 import server/store
 import ./draft { Setup }
+import ./log { Comment }
 
 pub type Title = Text where 1 <= it.size <= 200
 
@@ -20,6 +21,8 @@ pub data Sale {
   created_at: Moment,
   assistants: List<Assistant> = [],
   revision: Int = 0,  // It goes up with every change that could alter the draft.
+  comment_count: Size = 0,
+  text_bytes: Size = 0,
 }
 
 pub fn Sale.role_of(self, member: Str) -> Role? {
@@ -42,6 +45,9 @@ pub SaleIndexes is store.Indexes<Text, Private<Sale>> {
 pub type State {
   pub sales: store.Table<Text, Private<Sale>, store.InMemory, SaleIndexes> = store.Table(),
   pub setups: store.Table<Text, Private<Setup>> = store.Table(),
+
+  // By the id that the platform gave the comment, so that it can't be stored twice.
+  pub comments: store.Table<(Text, Text), Private<Comment>> = store.Table(),
 }
 
 pub State is store.Tables
@@ -49,9 +55,11 @@ pub State is store.Tables
 pub const database = saved_state.Database<State>.new()
 
 pub fn State.remove_sale(edit self, id: Str) {
-  State { sales: _, setups: _ } = self  // A new table won't compile until it's listed here.
+  // A new table won't compile until it's listed here.
+  State { sales: _, setups: _, comments: _ } = self
   @sales.remove(id)
   @setups.remove(id)
+  _ = @comments.remove_range(:under(id))
 }
 
 pub State is saved_state.Stored {
@@ -59,7 +67,7 @@ pub State is saved_state.Stored {
 
   fn rules(before: State, after: State, edit tx: Tx) {
     // A new table won't compile until it's listed here.
-    State { sales, setups } = after
+    State { sales, setups, comments } = after
 
     by_the_right_people = sales.all_changes(before.sales, (id, old_row, new_row) => {
       reader = private_rows.read_as(id)
@@ -83,6 +91,13 @@ pub State is saved_state.Stored {
       setups_in_order,
     )
 
+    only_appended = comments.all_changes(before.comments, ((id, _), old_row, new_row) => {
+      if new_row is none { return not sales.has(id) }
+      old_row is none and reviser(before, after, id, tx.user_id) is not none
+    })
+
+    tx.guard_rule("a comment is added in a new revision, and never altered", only_appended)
+
     tx.guard_rule(
       "a seller has at most 1,000 sales",
       sales.count_by(it => it.seller, tx.user_id) <= 1_000,
@@ -96,7 +111,12 @@ fn may_change_sale(member: Str, before: Sale?, after: Sale?) -> Bool {
   match earlier.role_of(member) {
     some(:seller) => after is none or after?.seller == member
     some(:assistant) => after is some(later)
-      and later == Sale { ..earlier, revision: later.revision }
+      and later == Sale {
+        ..earlier,
+        revision: later.revision,
+        comment_count: later.comment_count,
+        text_bytes: later.text_bytes,
+      }
     none => false
   }
 }

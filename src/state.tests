@@ -61,3 +61,20 @@ test "a setup changes in a new revision, and its items only by the seller" {
   expect may_revise(open_sale(), user, state => state.setups.put("s", stocked)) == (user == "ann")
   expect not is_allowed(open_sale(), user, state => state.setups.put("s", empty))
 }
+
+fn State.save_comment(edit self, text: Str) {
+  comment = Comment { buyer: "sari", at: Moment.epoch(), text, arrival: 0 }
+  @comments.put(("s", "c"), Private("s", comment))
+}
+
+test "a comment is added in a new revision, and never altered" {
+  user = each("ann", "bo", "cy")
+  var before = open_sale()
+  expect may_revise(before, user, state => state.save_comment("B1")) == (user != "cy")
+  expect not is_allowed(before, user, state => state.save_comment("B1"))
+
+  before.save_comment("B1")
+  expect not may_revise(before, user, state => state.save_comment("B1 2"))
+  expect not may_revise(before, user, state => state.comments.remove(("s", "c")))
+  expect is_allowed(before, user, state => state.remove_sale("s")) == (user == "ann")
+}

@@ -25,6 +25,7 @@ data SaleView is Json {
   role: Role,
   assistants: List<Text>,
   revision: Int,
+  comments: Int,
 }
 
 fn view(id: Str, sale: Sale, role: Role) -> SaleView {
@@ -35,6 +36,7 @@ fn view(id: Str, sale: Sale, role: Role) -> SaleView {
     role,
     assistants: sale.assistants.map(it => it.name),
     revision: sale.revision,
+    comments: sale.comment_count,
   }
 }
 
