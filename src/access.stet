@@ -4,7 +4,7 @@ import server/http
 import server/private_rows { Private, Reader }
 import server/saved_state { Tx }
 import ./draft { Setup }
-import ./log { Comment }
+import ./log { Comment, Entry }
 import ./state { Role, Sale, State }
 
 pub type Task = view | upload | decide
@@ -64,4 +64,13 @@ pub fn Viewer.setup(self, state: State) -> Setup {
 
 pub fn Viewer.comment(self, state: State, id: Str) -> Comment? {
   @open(try state.comments.get((@sale_id(), id)))
+}
+
+pub fn Viewer.entries(self, state: State) -> List<Entry> {
+  var entries = List<Entry>()
+  for row in state.comments.all().under(@sale_id()) {
+    entries.push(Entry { id: row.key().1, comment: @open(row.value()) })
+  }
+
+  entries
 }

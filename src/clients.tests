@@ -43,3 +43,9 @@ pub fn Live.upload(self, lines: [Str]) -> Reply {
 
   @assistant.post("{@path}/comments", json.object().put("comments", comments).finish())
 }
+
+// Returns one field of each result in one of the sale's lists.
+pub fn Live.column(self, list: Str, field: Str) -> List<Text> {
+  page = @seller.get("{@path}/{list}")
+  List.filled_by(page.int_at("results.size"), at => page.text_at("results.{at}.{field}"))
+}

@@ -119,6 +119,37 @@ test "whatever fails, overlapping uploads and their retries store each comment o
   })
 }
 
+test "a draft shows baskets, waiting lists and stock, and follows a cancellation" {
+  with_server(() => {
+    live = stocked_sale("ann")
+    _ = live.upload(["03 rina: mau mrh", "02 dewi: A3 merah 2, B1 1"])
+    _ = live.upload(["01 sari: mau A3 merah"])
+
+    baskets = live.assistant.get("{live.path}/baskets")
+    expect baskets.int_at("revision") == 5 and baskets.int_at("results.0.amount") == 185_000
+    expect baskets.json_at("results.0.lines.0")
+      == `{"item":"A3","name":"Gamis","color":"merah","price":150000,"quantity":1,"waiting":1}`
+    expect live.seller.get("{live.path}/stock").json_at("results.0")
+      == `{"item":"A3","name":"Gamis","color":"merah","stock":2,"left":0,"waiting":2}`
+    expect live.column("waiting", "buyer") == ["dewi", "rina"]
+
+    _ = live.upload(["04 Sari: ga jadi kak"])
+    expect live.column("baskets", "buyer") == ["dewi", "rina"]
+    expect live.column("waiting", "comment") == ["c03"]
+    expect live.column("waiting", "position") == ["1"]
+  })
+}
+
+test "each comment shows how it was read" {
+  with_server(() => {
+    live = stocked_sale("ann")
+    _ = live.upload(["01 sari: halo", "02 dewi: mau A3", "03 rina: B1 2"])
+    expect live.column("comments", "status") == ["ignored", "unclear", "applied"]
+    expect live.column("comments?status=unclear&limit=5", "doubt") == ["which_variant"]
+    expect live.column("comments?status=applied", "effects.0.wants") == ["2"]
+  })
+}
+
 // The next two tests find each route by themselves, starting from the requests that this sends.
 fn set_up_customer(name: Str) -> Customer {
   live = stocked_sale(name)

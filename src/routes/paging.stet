@@ -7,7 +7,7 @@ pub type PageSize = Int where 1 <= it <= 1_000
 pub data Paging { offset: Size = 0, limit: PageSize = 100 }
 pub Paging is http.Query
 
-pub data Page<T> { total: Int, results: List<T> }
+pub data Page<T> { revision: Int? = none, total: Int, results: List<T> }
 pub Page<T: Json> is Json
 
 pub fn Paging.page<T, V: Owned, E>(self, rows: [T], view: fn(T) -> V fails E) -> Page<V> fails E {
