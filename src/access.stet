@@ -69,7 +69,8 @@ pub fn Viewer.comment(self, state: State, id: Str) -> Comment? {
 pub fn Viewer.entries(self, state: State) -> List<Entry> {
   var entries = List<Entry>()
   for row in state.comments.all().under(@sale_id()) {
-    entries.push(Entry { id: row.key().1, comment: @open(row.value()) })
+    resolution = state.resolutions.get(row.key()).map(it => @open(it))
+    entries.push(Entry { id: row.key().1, comment: @open(row.value()), resolution })
   }
 
   entries

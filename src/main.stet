@@ -12,6 +12,7 @@ import server/saved_state
 import ./access
 import ./routes/accounts
 import ./routes/comments
+import ./routes/resolutions
 import ./routes/review
 import ./routes/sales
 import ./routes/setup
@@ -30,6 +31,7 @@ fn add_routes(edit router: http.Router<Text>) {
   setup.add_routes(edit router)
   comments.add_routes(edit router)
   review.add_routes(edit router)
+  resolutions.add_routes(edit router)
   router.health("/healthz", () => true)
 }
 

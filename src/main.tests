@@ -150,10 +150,56 @@ test "each comment shows how it was read" {
   })
 }
 
+const first_means_red =
+  `{"comment":"c01","actions":[{"do":"add","item":"A3","color":"merah","quantity":1}]}`
+
+test "a preview shows who gains and loses, and resolving then does just that" {
+  with_server(() => {
+    live = stocked_sale("ann")
+    _ = live.upload(["01 sari: mau yang tadi", "02 dewi: mau A3 merah 2"])
+
+    shown = live.seller.post("{live.path}/resolutions/preview", first_means_red)
+    expect shown.text_at("changes.0.buyer") == "dewi" and shown.text_at("changes.1.buyer") == "sari"
+    expect shown.json_at("changes.0.quantity") == `{"before":2,"after":1}`
+    expect shown.json_at("changes.0.waiting") == `{"before":0,"after":1}`
+    expect shown.json_at("changes.1.quantity") == `{"before":0,"after":1}`
+    expect live.column("baskets", "buyer") == ["dewi"]
+
+    done = live.seller.post("{live.path}/resolutions", first_means_red)
+    expect done.json_at("changes") == shown.json_at("changes") and done.int_at("unclear") == 0
+    expect done.int_at("revision") == live.revision()
+
+    // Neither a second upload nor a second resolution counts again.
+    _ = live.upload(["01 sari: mau yang tadi"])
+    expect live.seller.post("{live.path}/resolutions", first_means_red).int_at("changes.size") == 0
+    expect live.column("baskets", "lines.0.quantity") == ["1", "1"]
+  })
+}
+
+test "a resolution needs the seller, a real comment, one variant and a current revision" {
+  with_server(() => {
+    live = stocked_sale("ann")
+    path = "{live.path}/resolutions"
+    expect live.seller.post(path, first_means_red).status() == 404
+
+    _ = live.upload(["01 sari: mau yang tadi"])
+    expect live.assistant.post(path, first_means_red).status() == 403
+    expect live.seller.post(path, first_means_red.replace("merah", "hijau")).status() == 400
+    expect live.seller.post(path, `{"comment":"c01","actions":[],"revision":3}`).text_at("error")
+      == "sale_changed"
+    expect live.column("comments", "status") == ["unclear"]
+  })
+}
+
 // The next two tests find each route by themselves, starting from the requests that this sends.
 fn set_up_customer(name: Str) -> Customer {
   live = stocked_sale(name)
   _ = live.upload(["01 {name}_fan: mau yang tadi", "02 {name}_friend: mau mrh 3"])
+  second_means_shirt = `{"comment":"c02","revision":4,"actions":[`
+    + `{"do":"set","item":"C7","size":"2XL","quantity":2},{"do":"remove","item":"B1","quantity":1}]}`
+  _ = live.seller.post("{live.path}/resolutions/preview", second_means_shirt)
+  _ = live.seller.post("{live.path}/resolutions", second_means_shirt.replace("c02", "c01"))
+  _ = live.seller.post("{live.path}/resolutions", first_means_red)
   Customer { people: [live.seller, live.assistant] }
 }
 

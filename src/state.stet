@@ -1,10 +1,12 @@
 // The stored data, and the rules that every change to it has to pass.
+import error
 import json
 import server/private_rows { Private }
 import server/saved_state { Tx }
 import server/store
 import ./draft { Setup }
 import ./log { Comment }
+import ./resolution { Resolution }
 
 pub type Title = Text where 1 <= it.size <= 200
 
@@ -30,6 +32,12 @@ pub fn Sale.role_of(self, member: Str) -> Role? {
   if @assistants.any(it => it.id == member) { :assistant } else { none }
 }
 
+pub fn Sale.check_revision(self, seen: Int) {
+  if seen != @revision {
+    fail error.conflict("The sale has changed. Look again, and retry.", code: "sale_changed")
+  }
+}
+
 pub data SaleIndexes { seller: store.Index<Text>, people: store.Index<Text> }
 
 pub SaleIndexes is store.Indexes<Text, Private<Sale>> {
@@ -48,6 +56,7 @@ pub type State {
 
   // By the id that the platform gave the comment, so that it can't be stored twice.
   pub comments: store.Table<(Text, Text), Private<Comment>> = store.Table(),
+  pub resolutions: store.Table<(Text, Text), Private<Resolution>> = store.Table(),
 }
 
 pub State is store.Tables
@@ -56,10 +65,11 @@ pub const database = saved_state.Database<State>.new()
 
 pub fn State.remove_sale(edit self, id: Str) {
   // A new table won't compile until it's listed here.
-  State { sales: _, setups: _, comments: _ } = self
+  State { sales: _, setups: _, comments: _, resolutions: _ } = self
   @sales.remove(id)
   @setups.remove(id)
   _ = @comments.remove_range(:under(id))
+  _ = @resolutions.remove_range(:under(id))
 }
 
 pub State is saved_state.Stored {
@@ -67,7 +77,7 @@ pub State is saved_state.Stored {
 
   fn rules(before: State, after: State, edit tx: Tx) {
     // A new table won't compile until it's listed here.
-    State { sales, setups, comments } = after
+    State { sales, setups, comments, resolutions } = after
 
     by_the_right_people = sales.all_changes(before.sales, (id, old_row, new_row) => {
       reader = private_rows.read_as(id)
@@ -97,6 +107,13 @@ pub State is saved_state.Stored {
     })
 
     tx.guard_rule("a comment is added in a new revision, and never altered", only_appended)
+
+    seller_resolves = resolutions.all_changes(before.resolutions, ((id, _), _, new_row) => {
+      if new_row is none { return not sales.has(id) }
+      reviser(before, after, id, tx.user_id) == :seller
+    })
+
+    tx.guard_rule("only the seller resolves a comment, in a new revision", seller_resolves)
 
     tx.guard_rule(
       "a seller has at most 1,000 sales",

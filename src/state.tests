@@ -78,3 +78,12 @@ test "a comment is added in a new revision, and never altered" {
   expect not may_revise(before, user, state => state.comments.remove(("s", "c")))
   expect is_allowed(before, user, state => state.remove_sale("s")) == (user == "ann")
 }
+
+test "only the seller resolves a comment, in a new revision" {
+  user = each("ann", "bo", "cy")
+  nothing: Resolution = []
+  row = Private<Resolution>.new("s", nothing)
+  expect may_revise(open_sale(), user, state => state.resolutions.put(("s", "c"), row))
+    == (user == "ann")
+  expect not is_allowed(open_sale(), user, state => state.resolutions.put(("s", "c"), row))
+}

@@ -1,0 +1,72 @@
+// The routes by which the seller says what a comment meant, and sees who gains or loses by it.
+import error
+import format { Flat }
+import json { Json }
+import server/http { Request, Response, SignedIn }
+import server/private_rows { Private }
+import server/verbs { Verbs }
+import /src/access
+import /src/baskets
+import /src/catalog { Label }
+import /src/draft { Draft }
+import /src/log { CommentId }
+import /src/resolution { Resolution }
+import /src/state { database, Sale }
+
+pub fn add_routes(edit router: http.Router<Text>) {
+  // allow(mass-assignment): the seller sets every field of an Action
+  router.read("POST /sales/:id/resolutions/preview", preview)
+
+  // allow(mass-assignment): the seller sets every field of an Action
+  router.write("POST /sales/:id/resolutions", resolve)
+}
+
+// With a `revision`, as from a preview, it's only saved if the sale is still at that one.
+data Decision is Json { comment: CommentId, actions: Resolution, revision: Int? = none }
+
+data Shift { before: Int, after: Int }
+data ChangeView { buyer: Text, variant: Flat<Label>, quantity: Shift, waiting: Shift }
+
+// `unclear` is how many comments are unclear afterward.
+data Effect is Json { revision: Int, unclear: Int, changes: List<ChangeView> }
+
+fn preview(caller: SignedIn<Text>, request: Request, id: Str, decision: Decision) -> Effect {
+  database.read(request, state => {
+    viewer = access.viewer_for(state, caller, id, :decide)
+    setup = viewer.setup(state)
+    var entries = viewer.entries(state)
+    at = error.found(entries.find_where(it => it.id == decision.comment))
+    before = baskets.gather(Draft(setup, entries))
+
+    entries[at].resolution = decision.actions
+    sale = Draft(setup, entries)
+    for i, action in decision.actions {
+      _ = error.check_field("actions[{i}]", action.variant(sale.for_sale), "must name one variant")
+    }
+
+    changes = baskets.changes(before, baskets.gather(sale)).map(it => ChangeView {
+      buyer: it.buyer,
+      variant: Flat(sale.for_sale.listings[it.variant].label),
+      quantity: Shift { before: it.before.granted, after: it.after.granted },
+      waiting: Shift { before: it.before.waiting, after: it.after.waiting },
+    })
+
+    Effect { revision: viewer.sale.revision, unclear: sale.unclear_count(), changes }
+  })
+}
+
+// The replays come before the change, so that they don't hold up other writers. The revision shows
+// that their answer still holds.
+fn resolve(caller: SignedIn<Text>, request: Request, id: Str, decision: Decision) -> Response {
+  effect = preview(caller, request, id, decision)
+  reply = http.json_of(200, Effect { ..effect, revision: effect.revision + 1 })
+  database.write(request, caller, (state, tx) => {
+    viewer = access.writer_for(state, tx, id, :decide)
+    viewer.sale.check_revision(effect.revision)
+    if decision.revision is some(seen) { viewer.sale.check_revision(seen) }
+
+    state.resolutions.put((id, decision.comment), Private(id, decision.actions))
+    state.sales.put(id, Private(id, Sale { ..viewer.sale, revision: effect.revision + 1 }))
+    reply
+  })
+}
