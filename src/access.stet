@@ -5,6 +5,7 @@ import server/private_rows { Private, Reader }
 import server/saved_state { Tx }
 import ./draft { Setup }
 import ./log { Comment, Entry }
+import ./orders { Order }
 import ./state { Role, Sale, State }
 
 pub type Task = view | upload | decide
@@ -32,6 +33,16 @@ pub fn writer_for(state: State, tx: Tx, id: Str, task: Task) -> Viewer {
   }
 
   admit(state, tx.user_id, id, task)
+}
+
+// For a change that needs the sale to be still open.
+pub fn editor_for(state: State, tx: Tx, id: Str, task: Task) -> Viewer {
+  viewer = writer_for(state, tx, id, task)
+  if viewer.sale.is_committed() {
+    fail error.conflict("The sale's orders have been committed.", code: "sale_committed")
+  }
+
+  viewer
 }
 
 // A stranger gets 404, as if the sale didn't exist.
@@ -74,4 +85,11 @@ pub fn Viewer.entries(self, state: State) -> List<Entry> {
   }
 
   entries
+}
+
+// Returns each order with its buyer, in the order of their names.
+pub fn Viewer.orders(self, state: State) -> List<(Text, Order)> {
+  var placed = List<(Text, Order)>()
+  for row in state.orders.all().under(@sale_id()) { placed.push((row.key().1, @open(row.value()))) }
+  placed
 }

@@ -58,7 +58,8 @@ pub Label is Json
 
 pub data Listing { label: Label, description: Description, price: Rupiah, stock: Stock }
 
-// Elsewhere, a variant is known by its position in `listings`.
+// Elsewhere, a variant is known by its position in `listings`. Stored orders hold those positions,
+// so `Catalog.new` must keep to the order of the items and their variants.
 pub type Catalog { pub readonly listings: List<Listing>, by_code: Map<Text, List<Size>> }
 
 pub fn Catalog.new(items: [Item]) -> Catalog {

@@ -49,3 +49,8 @@ pub fn Live.column(self, list: Str, field: Str) -> List<Text> {
   page = @seller.get("{@path}/{list}")
   List.filled_by(page.int_at("results.size"), at => page.text_at("results.{at}.{field}"))
 }
+
+pub fn Live.commit(self, revision: Int, skip_unclear: Bool = false) -> Reply {
+  body = json.object().put("revision", revision).put("skip_unclear", skip_unclear).finish()
+  @seller.post("{@path}/commit", body)
+}

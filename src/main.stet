@@ -11,6 +11,7 @@ import server/private_rows
 import server/saved_state
 import ./access
 import ./routes/accounts
+import ./routes/checkout
 import ./routes/comments
 import ./routes/resolutions
 import ./routes/review
@@ -32,6 +33,7 @@ fn add_routes(edit router: http.Router<Text>) {
   comments.add_routes(edit router)
   review.add_routes(edit router)
   resolutions.add_routes(edit router)
+  checkout.add_routes(edit router)
   router.health("/healthz", () => true)
 }
 

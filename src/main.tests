@@ -191,7 +191,73 @@ test "a resolution needs the seller, a real comment, one variant and a current r
   })
 }
 
-// The next two tests find each route by themselves, starting from the requests that this sends.
+test "a commit makes one order for each buyer who has something, and closes the sale" {
+  with_server(() => {
+    live = stocked_sale("ann")
+    _ = live.upload([
+      "01 sari: A3 merah",
+      "02 dewi: A3 merah 2",
+      "03 rina: A3 merah",
+      "04 @Sari: B1 2",
+    ])
+    expect live.commit(4).body == `{"revision":4,"orders":2,"amount":370000,"skipped_unclear":0}`
+    expect live.column("orders", "buyer") == ["dewi", "sari"]
+    expect live.column("orders", "amount") == ["150000", "220000"]
+
+    late = [
+      live.commit(4),
+      live.upload(["05 sari: batal semua"]),
+      live.seller.put("{live.path}/items", `{"items":[]}`),
+      live.seller.post("{live.path}/resolutions", first_means_red),
+    ]
+    expect late.all(reply => reply.text_at("error") == "sale_committed")
+  })
+}
+
+test "a commit is refused if the seller hasn't seen the draft, or has overlooked a comment" {
+  with_server(() => {
+    live = stocked_sale("ann")
+    _ = live.upload(["01 sari: mau yang tadi", "02 dewi: B1"])
+    expect live.commit(3, skip_unclear: true).text_at("error") == "sale_changed"
+    expect live.commit(4).text_at("error") == "unclear_comments"
+    expect live.assistant.post("{live.path}/commit", `{"revision":4}`).status() == 403
+    expect live.column("orders", "buyer").is_empty()
+    expect live.commit(4, skip_unclear: true).int_at("skipped_unclear") == 1
+  })
+}
+
+test "of two commits, an upload and a resolution at once, a commit only succeeds alone" {
+  with_server(() => {
+    live = stocked_sale("ann")
+    _ = live.upload(["01 sari: B1"])
+    statuses = simulate(only: [], () => tasks.map_index(4, i => match i {
+      0 => live.upload(["02 sari: batal B1"]).status()
+      1 => live.seller.post("{live.path}/resolutions", first_means_red).status()
+      else => live.commit(4).status()
+    }))
+
+    if statuses.has(201) {
+      expect statuses.count(it => it == 409) == 3 and live.column("orders", "amount") == ["35000"]
+    } else {
+      expect statuses[0] == 200 and live.column("orders", "buyer").is_empty()
+    }
+  })
+}
+
+test "whatever fails, a commit saves all of its orders or none" {
+  with_server(() => {
+    live = stocked_sale("ann")
+    _ = live.upload(["01 sari: B1", "02 dewi: B1"])
+    reply = simulate(() => live.commit(4))
+    if live.column("orders", "buyer").is_empty() {
+      expect reply.end is not :status(201) and live.commit(4).status() == 201
+    }
+
+    expect live.column("orders", "buyer") == ["dewi", "sari"]
+  })
+}
+
+// The tests below find each route by themselves, starting from the requests that this sends.
 fn set_up_customer(name: Str) -> Customer {
   live = stocked_sale(name)
   _ = live.upload(["01 {name}_fan: mau yang tadi", "02 {name}_friend: mau mrh 3"])
@@ -201,6 +267,18 @@ fn set_up_customer(name: Str) -> Customer {
   _ = live.seller.post("{live.path}/resolutions", second_means_shirt.replace("c02", "c01"))
   _ = live.seller.post("{live.path}/resolutions", first_means_red)
   Customer { people: [live.seller, live.assistant] }
+}
+
+fn set_up_finished_customer(name: Str) -> Customer {
+  live = stocked_sale(name)
+  _ = live.upload(["01 {name}_fan: mau B1"])
+  _ = live.commit(4)
+  Customer { people: [live.seller, live.assistant] }
+}
+
+test "committed orders are kept apart too" {
+  set_time_limit(10m)
+  access_test.run(with_server, set_up_finished_customer, [:untested("/* except /sales/:id/orders")])
 }
 
 test "each route keeps sellers apart" {

@@ -4,8 +4,10 @@ import json
 import server/private_rows { Private }
 import server/saved_state { Tx }
 import server/store
+import ./catalog { Catalog }
 import ./draft { Setup }
 import ./log { Comment }
+import ./orders { Order, are_within_stock }
 import ./resolution { Resolution }
 
 pub type Title = Text where 1 <= it.size <= 200
@@ -25,7 +27,10 @@ pub data Sale {
   revision: Int = 0,  // It goes up with every change that could alter the draft.
   comment_count: Size = 0,
   text_bytes: Size = 0,
+  committed_at: Moment? = none,
 }
+
+pub fn Sale.is_committed(self) -> Bool { @committed_at is not none }
 
 pub fn Sale.role_of(self, member: Str) -> Role? {
   if member == @seller { return :seller }
@@ -57,6 +62,9 @@ pub type State {
   // By the id that the platform gave the comment, so that it can't be stored twice.
   pub comments: store.Table<(Text, Text), Private<Comment>> = store.Table(),
   pub resolutions: store.Table<(Text, Text), Private<Resolution>> = store.Table(),
+
+  // By buyer, so that nobody can have two.
+  pub orders: store.Table<(Text, Text), Private<Order>> = store.Table(),
 }
 
 pub State is store.Tables
@@ -65,11 +73,12 @@ pub const database = saved_state.Database<State>.new()
 
 pub fn State.remove_sale(edit self, id: Str) {
   // A new table won't compile until it's listed here.
-  State { sales: _, setups: _, comments: _, resolutions: _ } = self
+  State { sales: _, setups: _, comments: _, resolutions: _, orders: _ } = self
   @sales.remove(id)
   @setups.remove(id)
   _ = @comments.remove_range(:under(id))
   _ = @resolutions.remove_range(:under(id))
+  _ = @orders.remove_range(:under(id))
 }
 
 pub State is saved_state.Stored {
@@ -77,7 +86,7 @@ pub State is saved_state.Stored {
 
   fn rules(before: State, after: State, edit tx: Tx) {
     // A new table won't compile until it's listed here.
-    State { sales, setups, comments, resolutions } = after
+    State { sales, setups, comments, resolutions, orders: placed } = after
 
     by_the_right_people = sales.all_changes(before.sales, (id, old_row, new_row) => {
       reader = private_rows.read_as(id)
@@ -115,6 +124,26 @@ pub State is saved_state.Stored {
 
     tx.guard_rule("only the seller resolves a comment, in a new revision", seller_resolves)
 
+    is_final = sales.all_changes(before.sales, (id, _, _) => {
+      (earlier, later) = (before.sale(id) else return true, after.sale(id) else return true)
+      not earlier.is_committed()
+        or (later.committed_at == earlier.committed_at and later.revision == earlier.revision)
+    })
+
+    tx.guard_rule("a committed sale is never reopened or revised", is_final)
+
+    written_once = placed.all_changes(before.orders, ((id, _), _, new_row) => {
+      if new_row is none { not sales.has(id) } else { commits(before, after, id) }
+    })
+
+    tx.guard_rule("orders are only written as their sale is committed", written_once)
+
+    within_stock = sales.all_changes(before.sales, (id, _, _) => {
+      not commits(before, after, id) or after.has_stock_for_orders(id)
+    })
+
+    tx.guard_rule("orders never exceed stock", within_stock)
+
     tx.guard_rule(
       "a seller has at most 1,000 sales",
       sales.count_by(it => it.seller, tx.user_id) <= 1_000,
@@ -142,6 +171,17 @@ fn may_change_sale(member: Str, before: Sale?, after: Sale?) -> Bool {
 fn reviser(before: State, after: State, id: Str, member: Str) -> Role? {
   (earlier, later) = (try before.sale(id), try after.sale(id))
   if later.revision > earlier.revision { earlier.role_of(member) } else { none }
+}
+
+fn commits(before: State, after: State, id: Str) -> Bool {
+  before.sale(id)?.is_committed() == false and after.sale(id)?.is_committed() == true
+}
+
+fn State.has_stock_for_orders(self, id: Str) -> Bool {
+  reader = private_rows.read_as(id)
+  setup = @setups.get(id)
+  placed: List<Order> = @orders.all().under(id).values().filter_map(it => copy it.read(reader))
+  are_within_stock(placed, Catalog(setup?.read(reader)?.items else []))
 }
 
 // This is only for the rules. Handlers go through access.stet.

@@ -87,3 +87,37 @@ test "only the seller resolves a comment, in a new revision" {
     == (user == "ann")
   expect not is_allowed(open_sale(), user, state => state.resolutions.put(("s", "c"), row))
 }
+
+// There are two of variant 0 in stock.
+fn stocked_sale() -> State {
+  var state = open_sale()
+  state.setups.put("s", Private("s", Setup { items: samples.items() }))
+  state
+}
+
+fn State.save_order(edit self, buyer: Str, quantity: Size, variant: Size = 0) {
+  @orders.put(("s", buyer), Private("s", Order { lines: [orders.Line { variant, quantity }] }))
+}
+
+fn State.commit(edit self, quantities: [Size], variant: Size = 0) {
+  for buyer, quantity in quantities { @save_order("{buyer}", quantity, variant) }
+  @save_sale(Sale { ..assisted_sale(), committed_at: Moment.epoch() })
+}
+
+test "orders never exceed stock, and only the seller commits them" {
+  expect is_allowed(stocked_sale(), "ann", state => state.commit([1, 1]))
+  expect not is_allowed(stocked_sale(), "ann", state => state.commit([1, 2]))
+  expect not is_allowed(stocked_sale(), "ann", state => state.commit([1], variant: 99))
+  expect not is_allowed(stocked_sale(), "bo", state => state.commit([1]))
+}
+
+test "a committed sale can only be deleted as a whole" {
+  var done = stocked_sale()
+  done.commit([1])
+  expect not is_allowed(done, "ann", state => state.save_order("0", 2))
+  expect not is_allowed(done, "ann", state => state.save_order("late", 1))
+  expect not is_allowed(done, "ann", state => state.orders.remove(("s", "0")))
+  expect not is_allowed(done, "ann", state => state.save_sale(assisted_sale()))
+  expect not may_revise(done, "ann", state => state.setups.put("s", Private("s", Setup {})))
+  expect is_allowed(done, "ann", state => state.remove_sale("s"))
+}

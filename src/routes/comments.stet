@@ -32,7 +32,7 @@ data Receipt is Json {
 
 fn upload(caller: SignedIn<Text>, request: Request, id: Str, sent: Upload) -> Response {
   database.write(request, caller, (state, tx) => {
-    viewer = access.writer_for(state, tx, id, :upload)
+    viewer = access.editor_for(state, tx, id, :upload)
     var sale = viewer.sale, receipt = Receipt {}
     for new in sent.comments {
       buyer = log.buyer_for(new.buyer)

@@ -61,7 +61,7 @@ fn resolve(caller: SignedIn<Text>, request: Request, id: Str, decision: Decision
   effect = preview(caller, request, id, decision)
   reply = http.json_of(200, Effect { ..effect, revision: effect.revision + 1 })
   database.write(request, caller, (state, tx) => {
-    viewer = access.writer_for(state, tx, id, :decide)
+    viewer = access.editor_for(state, tx, id, :decide)
     viewer.sale.check_revision(effect.revision)
     if decision.revision is some(seen) { viewer.sale.check_revision(seen) }
 

@@ -26,6 +26,7 @@ data SaleView is Json {
   assistants: List<Text>,
   revision: Int,
   comments: Int,
+  committed_at: Moment?,
 }
 
 fn view(id: Str, sale: Sale, role: Role) -> SaleView {
@@ -37,6 +38,7 @@ fn view(id: Str, sale: Sale, role: Role) -> SaleView {
     assistants: sale.assistants.map(it => it.name),
     revision: sale.revision,
     comments: sale.comment_count,
+    committed_at: sale.committed_at,
   }
 }
 

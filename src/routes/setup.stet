@@ -36,7 +36,7 @@ fn set_items(caller: SignedIn<Text>, request: Request, id: Str, new: NewItems) -
   }
 
   database.write(request, caller, (state, tx) => {
-    viewer = access.writer_for(state, tx, id, :decide)
+    viewer = access.editor_for(state, tx, id, :decide)
     save(edit state, viewer, Setup { ..viewer.setup(state), items: new.items })
   })
 }
@@ -62,7 +62,7 @@ fn set_shorthand(caller: SignedIn<Text>, request: Request, id: Str, new: NewShor
   }
 
   database.write(request, caller, (state, tx) => {
-    viewer = access.writer_for(state, tx, id, :upload)
+    viewer = access.editor_for(state, tx, id, :upload)
     save(edit state, viewer, Setup { ..viewer.setup(state), shorthand: new.shorthand })
   })
 }
@@ -71,7 +71,7 @@ data NewShowings is Json { showings: Showings }
 
 fn set_showings(caller: SignedIn<Text>, request: Request, id: Str, new: NewShowings) -> Response {
   database.write(request, caller, (state, tx) => {
-    viewer = access.writer_for(state, tx, id, :upload)
+    viewer = access.editor_for(state, tx, id, :upload)
     save(edit state, viewer, Setup { ..viewer.setup(state), showings: new.showings })
   })
 }

@@ -1,0 +1,71 @@
+// The routes that commit a sale's draft as orders, and list them.
+import error
+import format { Flat }
+import json { Json }
+import server/http { Request, Response, SignedIn }
+import server/private_rows { Private }
+import server/verbs { Verbs }
+import /src/access
+import /src/baskets
+import /src/catalog { Catalog, Label }
+import /src/draft { Draft }
+import /src/orders { Order }
+import /src/state { database, Sale }
+import ./paging { Page, Paging }
+
+pub fn add_routes(edit router: http.Router<Text>) {
+  router.write("POST /sales/:id/commit", commit)
+  router.read("GET /sales/:id/orders", list)
+}
+
+// `revision` is that of the draft that the seller looked at.
+data Approval is Json { revision: Int, skip_unclear: Bool = false }
+data Summary is Json { revision: Int, orders: Int, amount: Int, skipped_unclear: Int }
+
+fn commit(caller: SignedIn<Text>, request: Request, id: Str, approval: Approval) -> Response {
+  (placed, summary) = database.read(request, state => {
+    viewer = access.viewer_for(state, caller, id, :decide)
+    plan(Draft(viewer.setup(state), viewer.entries(state)), viewer.sale.revision)
+  })
+
+  database.write(request, caller, (state, tx) => {
+    sale = access.editor_for(state, tx, id, :decide).sale
+    sale.check_revision(summary.revision)
+    sale.check_revision(approval.revision)
+    if summary.skipped_unclear > 0 and not approval.skip_unclear {
+      fail error.conflict(
+        "Resolve the unclear comments, or set skip_unclear.",
+        code: "unclear_comments",
+      )
+    }
+
+    for buyer, order in placed { state.orders.insert((id, buyer), Private(id, order)) }
+    state.sales.put(id, Private(id, Sale { ..sale, committed_at: tx.now }))
+    http.json_of(201, summary)
+  })
+}
+
+fn plan(sale: Draft, revision: Int) -> (Map<Text, Order>, Summary) {
+  placed = orders.from_baskets(baskets.gather(sale))
+  amount = placed.map((_, order) => order.amount(sale.for_sale)).sum()
+  summary = Summary { revision, orders: placed.size, amount, skipped_unclear: sale.unclear_count() }
+  (placed, summary)
+}
+
+data LineView { variant: Flat<Label>, price: Int, quantity: Int }
+data OrderView is Json { buyer: Text, lines: List<LineView>, amount: Int }
+
+fn list(caller: SignedIn<Text>, request: Request, id: Str, wanted: Paging) -> Page<OrderView> {
+  database.read(request, state => {
+    viewer = access.viewer_for(state, caller, id, :view)
+    for_sale = Catalog(viewer.setup(state).items)
+    wanted.page(viewer.orders(state), ((buyer, order)) => {
+      lines = order.lines.map(line => {
+        listing = for_sale.listings[line.variant]
+        LineView { variant: Flat(listing.label), price: listing.price, quantity: line.quantity }
+      })
+
+      OrderView { buyer, lines, amount: order.amount(for_sale) }
+    })
+  })
+}
