@@ -37,12 +37,6 @@ pub fn describe(code: Str, color: Text?, size: Text?) -> Description {
 
 pub fn Description.is_empty(self) -> Bool { @code is none and @color is none and @size is none }
 
-pub fn Description.fits(self, variant: Description) -> Bool {
-  (@code is none or @code == variant.code)
-    and (@color is none or @color == variant.color)
-    and (@size is none or @size == variant.size)
-}
-
 // Takes the parts that weren't mentioned from `other`.
 pub fn Description.completed_by(self, other: Description) -> Description {
   Description {
@@ -60,37 +54,56 @@ pub data Listing { label: Label, description: Description, price: Rupiah, stock:
 
 // Elsewhere, a variant is known by its position in `listings`. Stored orders hold those positions,
 // so `Catalog.new` must keep to the order of the items and their variants.
-pub type Catalog { pub readonly listings: List<Listing>, by_code: Map<Text, List<Size>> }
+pub type Catalog {
+  pub readonly listings: List<Listing> = [],
+  by_description: Map<Description, List<Size>> = Map(),
+  numbered: Set<(Text, Int)> = Set(),
+}
 
 pub fn Catalog.new(items: [Item]) -> Catalog {
-  var listings = List<Listing>(), by_code = Map<Text, List<Size>>()
+  var for_sale = Catalog {}
   for item in items {
-    for Variant { color, size, stock } in item.variants {
-      by_code.get_or_insert(words.key(item.code), []).push(listings.size)
-      listings.push(Listing {
-        label: Label { item: item.code, name: item.name, color, size },
-        description: describe(item.code, color, size),
-        price: item.price,
-        stock,
-      })
-    }
+    for variant in item.variants { for_sale.add(item, variant) }
   }
 
-  Catalog { listings, by_code }
+  for_sale
+}
+
+fn Catalog.add(edit self, item: Item, variant: Variant) {
+  description = describe(item.code, variant.color, variant.size)
+  Description { code, color, size } = description
+  ways_to_ask = [
+    Description { code },
+    Description { code, color },
+    Description { code, size },
+    description,
+  ]
+  for way in ways_to_ask {
+    edit fitting = @by_description.get_or_insert(way, [])
+    if fitting.last() != @listings.size { fitting.push(@listings.size) }
+  }
+
+  for number in [color?.to_int(), size?.to_int()] {
+    if number is some(found) { _ = @numbered.add((words.key(item.code), found)) }
+  }
+
+  @listings.push(Listing {
+    label: Label { item: item.code, name: item.name, color: variant.color, size: variant.size },
+    description,
+    price: item.price,
+    stock: variant.stock,
+  })
 }
 
 // Returns the variants that fit, of the item that the description names.
-pub fn Catalog.matching(self, wanted: Description) -> List<Size> {
-  variants = @by_code.get(wanted.code else return []) else return []
-  variants.filter(variant => wanted.fits(@listings[variant].description))
+pub fn Catalog.matching(self, wanted: Description) -> [Size] {
+  variants = @by_description.get(wanted) else return []
+  variants
 }
 
 // Returns whether the item has a size or a color that's written as this number.
 pub fn Catalog.has_numbered_variant(self, code: Text?, number: Int) -> Bool {
-  @matching(Description { code }).any(variant => {
-    named = @listings[variant].description
-    named.size?.to_int() == number or named.color?.to_int() == number
-  })
+  @numbered.has((code else return false, number))
 }
 
 // Something that would leave a buyer with no way to name a variant.

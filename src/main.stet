@@ -13,6 +13,7 @@ import ./access
 import ./routes/accounts
 import ./routes/checkout
 import ./routes/comments
+import ./routes/limits
 import ./routes/resolutions
 import ./routes/review
 import ./routes/sales
@@ -31,9 +32,12 @@ fn add_routes(edit router: http.Router<Text>) {
   sales.add_routes(edit router)
   setup.add_routes(edit router)
   comments.add_routes(edit router)
-  review.add_routes(edit router)
-  resolutions.add_routes(edit router)
-  checkout.add_routes(edit router)
+  router.with(limits.whole_sale, group => {
+    review.add_routes(edit group)
+    resolutions.add_routes(edit group)
+    checkout.add_routes(edit group)
+  })
+
   router.health("/healthz", () => true)
 }
 

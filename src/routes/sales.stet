@@ -6,13 +6,14 @@ import server/private_rows { Private }
 import server/verbs { Verbs }
 import /src/access
 import /src/state { Assistant, database, max_assistants, Role, Sale, Title }
+import ./limits
 import ./paging { Page, Paging }
 
 pub fn add_routes(edit router: http.Router<Text>) {
   router.write("POST /sales", create)
   router.read("GET /sales", list)
   router.read("GET /sales/:id", show)
-  router.write("DELETE /sales/:id", delete)
+  router.with(limits.whole_sale, group => group.write("DELETE /sales/:id", delete))
   router.write("PUT /sales/:id/assistants", set_assistants)
 }
 
