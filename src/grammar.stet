@@ -36,11 +36,9 @@ fn is_chatter(tokens: [Token]) -> Bool {
   if tokens.any(it => it is :verb(_)) { return false }
 
   has_code = tokens.any(it => it is :code(_) | :unlisted_code)
-  if tokens.has(:question) {
-    return not (has_code and tokens.any(it => it is :quantity(_)))
-  }
-
   details = tokens.count(it => it is :color(_) | :size(_) | :quantity(_))
+  if tokens.has(:question) { return not has_code or details == 0 }
+
   not has_code and details < if tokens.has(:unknown) { 2 } else { 1 }
 }
 

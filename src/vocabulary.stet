@@ -52,7 +52,7 @@ fn indonesian() -> Vocabulary {
   known.define_each("jadi ambil|jadi beli|jadi pesan|jadi order", [:verb(:want)])
   known.define_each("tambah|nambah|tambahin", [:verb(:add)])
   known.define_each("ganti|ralat|ubah|tukar|tuker|jadi|jd|jadinya|maksudnya", [:verb(:change)])
-  known.define_each("batal|batalin|batalkan|cancel|cansel", [:verb(:cancel)])
+  known.define_each("batal|btl|batalin|batalkan|cancel|cansel", [:verb(:cancel)])
   for no in "g ga gk gak nggak ngga engga enggak tidak tdk ndak".words() {
     for rest in "jadi|jd|jadi ambil|jadi beli|jadi pesan|jadi order".split('|') {
       known.define_each("{no} {rest}|{no}{rest}", [:verb(:cancel)])
@@ -128,7 +128,7 @@ fn Vocabulary.phrase_at(self, typed: [Text]) -> ([Token], Int)? {
     if meaning is [:code(_)] { return (meaning[..], 2) }
   }
 
-  meaning = try @phrases.get(without_drawl(first))
+  meaning = try @phrases.get(without_drawl(first).trim_suffix("nya"))
   (meaning[..], 1)
 }
 
@@ -147,8 +147,16 @@ fn add_unlisted(edit tokens: List<Token>, word: Str) {
   } else if quantity_in(word) is some(number) {
     tokens.push(:quantity(number))
   } else {
+    if buried_verb(word) is some(verb) { tokens.push(:verb(verb)) }
     tokens.push(if looks_like_code(word) { :unlisted_code } else { :unknown })
   }
+}
+
+// "mauA3" and "dibatalin" aren't understood, but mustn't pass for chatter.
+fn buried_verb(word: Str) -> Verb? {
+  if word.contains("batal") or word.contains("cancel") { return :cancel }
+  if word.contains("ganti") { return :change }
+  if word.starts_with("mau") { :want } else { none }
 }
 
 fn is_unit(word: Str) -> Bool { word is "pcs" | "pc" | "biji" | "buah" | "potong" | "x" }

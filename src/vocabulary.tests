@@ -12,6 +12,8 @@ test "a claim is read, without its pleasantries" {
     == [:verb(:want), :code("a3"), :color("merah"), bare_two]
 }
 
+test "a word may end in nya" { expect tokens("merahnya A3nya") == tokens("merah A3") }
+
 test "the longest phrase wins" {
   expect tokens("biru muda biru") == [:color("biru muda"), :color("biru")]
   expect tokens(each("ga jadi", "gajadi", "tdk jadi ambil")) == [:verb(:cancel)]
@@ -36,4 +38,4 @@ test "shorthand stands for other words, and isn't expanded twice" {
   expect tokens("merah biru", [("merah", "biru"), ("biru", "merah")]) == tokens("biru merah")
 }
 
-test "any text can be read" (text: Text) { expect tokens(text).size <= words.split(text).size }
+test "any text can be read" (text: Text) { expect tokens(text).size <= 2 * words.split(text).size }

@@ -1,7 +1,8 @@
 // Splits what people type into words, whatever its case, lettering, punctuation and emoji.
 import unicode
 
-// Returns the words in lower case. "?" is a word, and a mark that ends a clause becomes ",".
+// Returns the words in lower case. "?", "+" and "/" are words too, and a mark that ends a clause
+// becomes ",".
 pub fn split(text: Str) -> List<Text> {
   plain = if text.is_ascii() { text.lower_ascii() } else { unicode.lower(unicode.nfkc(text)) }
   var found = List<Text>(), word = ""
@@ -24,6 +25,7 @@ table mark_for(c: Char) -> Str? {
   '?'                              => "?"
   ',' or '.' or ';' or '&' or '\n' => ","
   '+'                              => "+"
+  '/'                              => "/"
   else                             => none
 }
 
