@@ -17,7 +17,8 @@ pub type Showings = List<Showing> where it.size <= 1_000
 // What the comments are read against.
 pub data Setup { items: Items = [], shorthand: Glossary = [], showings: Showings = [] }
 
-pub type Outcome = ignored | unclear(Doubt) | applied(List<Wish>)
+// Chatter is ignored, and a comment that the seller resolves with no actions is dismissed.
+pub type Outcome = ignored | dismissed | unclear(Doubt) | applied(List<Wish>)
 
 // `entries` and `outcomes` are by place, and `queues` is by variant.
 pub type Draft {
@@ -58,7 +59,7 @@ type Reader { for_sale: read Catalog, known: Vocabulary, schedule: Schedule }
 
 fn Reader.outcome(self, entry: Entry, buyer: Buyer) -> Outcome {
   if entry.resolution is some(actions) {
-    if actions.is_empty() { return :ignored }
+    if actions.is_empty() { return :dismissed }
     return :applied(resolution.wishes(actions, @for_sale, buyer.wanted))
   }
 
@@ -76,7 +77,7 @@ fn Buyer.follow(edit self, outcome: Outcome, place: Size, for_sale: Catalog) {
   match outcome {
     :ignored => {}
     // A "batal" that comes next may be about this comment, and not the one before it.
-    :unclear(_) => @topic = none
+    :unclear(_) | :dismissed => @topic = none
     :applied(wishes) => {
       for wish in wishes { @wanted.apply(wish, place) }
       @topic = topic_of(wishes, for_sale)

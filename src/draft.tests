@@ -80,6 +80,12 @@ test "the seller can overrule a comment that was understood" {
   expect Draft(sample_setup(), entries).queue(blue) == "dewi 1+0"
 }
 
+test "dismissing a comment doesn't turn the cancellation after it on an older claim" {
+  var entries = samples.entries(["sari: mau A3 biru", "sari: mau yang tadi", "sari: ga jadi"])
+  entries[1].resolution = some([])
+  expect Draft(sample_setup(), entries).queue(blue) == "sari 1+0"
+}
+
 const common_words: List<Text> = [
   "mau", "batal", "ganti", "tambah", "A3", "A3", "B1", "C7", "merah", "biru", "hitam", "M", "1",
   "2", "semua", ",", "lagi", "ke",

@@ -36,9 +36,9 @@ type Status = applied | ignored | unclear
 data Filter is http.Query { status: Status? = none }
 
 table status_of(outcome: Outcome) -> Status {
-  :applied(_) => :applied
-  :ignored    => :ignored
-  :unclear(_) => :unclear
+  :applied(_)            => :applied
+  :ignored or :dismissed => :ignored
+  :unclear(_)            => :unclear
 }
 
 data WishView { variant: Flat<Label>, wants: Int }
