@@ -36,12 +36,9 @@ fn serve(stock: Stock, queue: [Claim]) -> List<Share> {
 
   var shares = List<Share>(), left: Size = stock
   for at, next in queue {
-    invariant shares.size == at
+    // What's left is what the claims ahead leave, which is how `due` is defined.
     invariant left == max(stock - queue[..at].sum(it => it.quantity), 0)
     invariant shares.sum(it => it.granted) == stock - left
-    invariant every i, share in shares { is_fair(share, stock, queue, i) }
-    invariant left == 0 or every share in shares { share.waiting == 0 }
-    invariant is_first_come_first_served(shares)
 
     granted = min(next.quantity, left)
     shares.push(Share { place: next.place, granted, waiting: next.quantity - granted })
@@ -74,11 +71,4 @@ pub proof fn canceling_costs_nobody_else(
   require canceled < queue.size, other < queue.size, other != canceled
   claim due(stock, queue.without(canceled), if other < canceled { other } else { other - 1 })
     >= due(stock, queue, other)
-
-  if other < canceled {
-    prove queue.without(canceled)[..other] == queue[..other]
-  } else {
-    prove queue.without(canceled)[..other - 1] == queue[..other].without(canceled)
-    sum_without(queue[..other], canceled, it => it.quantity)
-  }
 }

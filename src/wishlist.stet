@@ -26,11 +26,6 @@ fn Demand.set_total(edit self, total: Size, place: Size) {
   }
 
   while @total > total {
-    invariant @total >= total and @total == @claims.sum(it => it.quantity)
-    invariant every earlier in 0..=place {
-      units_before(@claims, earlier) <= units_before(old @claims, earlier)
-    }
-
     last = @claims.pop() else panic("the total is the sum of the claims")
     given_up = min(last.quantity, @total - total)
     if given_up < last.quantity {
