@@ -16,3 +16,21 @@
 5. A comment that's uploaded twice counts once.
 6. Each buyer gets one order, for the basket that the seller saw, and it never changes afterward.
 7. Only the seller and their assistants see a sale, and only the seller sets stock, resolves and commits.
+
+## Other rules that a user would notice
+
+- Buyers' names are compared without case, outer spaces or a leading `@`, and are shown that way.
+- A comment counts as a whole or not at all. If one of its clauses is unclear, all of it is.
+- An unclear comment holds no stock until it's resolved.
+- A quantity of 0 or over 20, or more than 10 clauses, makes a comment unclear. A resolution may have any quantity up to 1,000,000, and 20 actions.
+- A claim for fewer than the buyer already asked for is unclear, since it may mean "only" or "more".
+- A number up to 20 that's also one of the item's sizes is unclear, unless it's marked, as in `size 4` or `4 pcs`.
+- A cancellation or a change that fits no earlier claim is unclear. A bare `batal` from someone with no claims does nothing.
+- A follow-up that names no item is about the buyer's previous request. It's unclear if that request was unclear, dismissed or for several items, or if another item is now on screen.
+- An item counts as on screen for 10 seconds after its showing ends, because viewers see the stream late. So just after a switch, a claim with no code is unclear.
+- A comment with no word such as `mau` or `batal` is ignored if it's a question, unless it has a code and a color, a size or a number. With no code either, it's ignored unless it looks like a claim, as `merah 2` does.
+- Shorthand overrides the catalog's words, which override the built-in ones. Shorthand isn't expanded inside other shorthand.
+- Changing the items, shorthand or showings rereads every comment, except those that the seller resolved. If a resolution's variant is removed, its comment is unclear again.
+- The seller may resolve any comment, even one that was understood, and a later resolution replaces an earlier one.
+- A buyer who is only waiting gets no order. After a commit, waiting lists can be read but no longer move.
+- A seller can name any account as an assistant, without its consent. Accounts can't be deleted, but sales can, even once they're committed.

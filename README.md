@@ -1,3 +1,88 @@
 # Live Sale Comment Orders
 
-An HTTP service that turns the comment log of a live sale into orders.
+An HTTP service that turns the comment log of a live sale into orders. An assistant uploads comments such as `mau A3 merah 2`, and the service builds baskets and waiting lists. The seller resolves the unclear ones, sees who gains or loses, and commits one order for each buyer.
+
+## Running it
+
+    stet build && tmp/main
+
+It listens on `HOST` and `PORT` (127.0.0.1:8080), and keeps its data in the folder `DATA` (data/). In another shell, run a small sale:
+
+```sh
+field() { python3 -c "import json, sys; print(json.load(sys.stdin)['$1'])"; }
+token=$(curl -s 127.0.0.1:8080/join -d 'name=ayu&password=a+long+password' | field token)
+api() {
+  curl -s -X "$1" "127.0.0.1:8080$2" -w '\n' -d "$3" \
+    -H "Authorization: Bearer $token" -H 'Content-Type: application/json'
+}
+
+sale=/sales/$(api POST /sales '{"title": "Live Kamis"}' | field id)
+api PUT $sale/items '{"items": [{"code": "A3", "name": "Gamis", "price": 150000,
+  "variants": [{"color": "merah", "stock": 2}, {"color": "biru", "stock": 1}]}]}'
+api PUT $sale/shorthand '{"shorthand": [{"word": "mrh", "means": "merah"}]}'
+api PUT $sale/showings '{"showings": [{"item": "A3", "from": "2027-01-07T19:00:00+07:00"}]}'
+api POST $sale/comments '{"comments": [
+  {"id": "1", "buyer": "sari", "at": "2027-01-07T19:00:20+07:00", "text": "mau yg cabe"},
+  {"id": "2", "buyer": "dewi", "at": "2027-01-07T19:00:25+07:00", "text": "mau mrh 2"}]}'
+api GET "$sale/comments?status=unclear"
+
+# Sari meant red. She was first, so she gains one, and Dewi now waits for one.
+api POST $sale/resolutions '{"comment": "1",
+  "actions": [{"do": "add", "item": "A3", "color": "merah", "quantity": 1}]}'
+api POST $sale/commit "{\"revision\": $(api GET $sale/baskets | field revision)}"
+api GET $sale/orders
+```
+
+## What comments mean
+
+| Comment | Effect |
+|-|-|
+| `mau A3 merah 2`, `A3 merah 2 biru 1` | Claims that many in all. Repeating it changes nothing |
+| `mau merah` | Claims one of the item on screen |
+| `tambah 1`, `A3 merah 1 lagi` | Adds units, at the back of the queue |
+| `ralat 1`, `A3 merah jadi 3` | Corrects the quantity. The units that remain keep their place |
+| `ganti biru`, `A3 ganti B1` | Gives up one claim, and joins the back of the other queue |
+| `ga jadi`, `batal A3`, `batal A3 merah 1`, `batal semua` | Cancels the last request, an item, some units or everything |
+| `halo kak`, `A3 berapa?` | Ignored |
+| `mau yg cabe`, `mau A3` with no color | Unclear, with a reason, and left for the seller |
+
+NOTES.md has the finer points, and src/vocabulary.stet the built-in words.
+
+## Routes
+
+`POST /join` and `POST /login` take a `name` and a `password`, and return a bearer token, which `POST /logout` ends. `POST /sales` opens a sale with you as its seller, and `GET /sales` lists those that you sell or assist at. The rest are under `/sales/:id`:
+
+| Route | Who | What |
+|-|-|-|
+| `GET` | both | The sale, with its `revision` |
+| `DELETE` | seller | Removes it, with its comments and orders |
+| `PUT /assistants` | seller | `names`, the accounts that may help |
+| `PUT /items` | seller | `items`, priced in rupiah. A variant has `stock`, and may have a `color` and a `size` |
+| `PUT /shorthand` | both | `shorthand`. An empty `means` has a word skipped |
+| `PUT /showings` | both | `showings`. One with no `until` lasts until the next begins |
+| `GET /setup` | both | Those three lists. Each PUT replaces its whole list |
+| `POST /comments` | both | `comments`, in any order. Returns `added`, `duplicates` and `conflicts` |
+| `GET /comments` | both | How each was read. `?status=` is `applied`, `ignored` or `unclear` |
+| `GET /baskets`, `/waiting`, `/stock` | both | The draft, by buyer, by waiting list and by variant |
+| `POST /resolutions` | seller | A `comment`'s id and the `actions` that it meant, which `add`, `remove` or `set` a quantity. With none, it's dismissed. Returns the `changes` for every buyer affected. A `revision` is optional |
+| `POST /resolutions/preview` | seller | The same, without saving |
+| `POST /commit` | seller | Makes the orders and closes the sale. It needs the `revision` that you reviewed, and `"skip_unclear": true` if any comment is still unclear |
+| `GET /orders` | both | The committed orders |
+
+Lists take `offset` and `limit` (100, and at most 1,000), and return `total` and `results`. An error has an `error` code and a `message`. The codes for 409 include `sale_changed` (look again and retry), `unclear_comments`, `sale_committed` and `sale_full`.
+
+A seller may have 1,000 sales. A sale may have 20 assistants, 500 items of 100 variants, 1,000 pieces of shorthand, 1,000 showings, and 50,000 comments with 5 MB of text. An upload may have 5,000 comments, each of up to 2,000 bytes. Every view of a draft replays the log, which takes a second or two at those limits.
+
+## What's proved, and what isn't
+
+**Proved,** of the claims that are in a variant's queue:
+
+- The units given out are all of the stock or all that was claimed, whichever is less. No draft's queue gives out more than the stock.
+- Nobody waits while a later claim has a unit.
+- Withdrawing a claim never lessens another claim's share.
+
+It's also proved that sorting the log puts it in order of time and loses no comment, that changing a quantity never gains a buyer an earlier place, and that an order's lines have their basket's quantities. The check that guards a sale's rows lets in only its seller and assistants, and only the seller for a seller's task. That trusts sign-in.
+
+**Checked on every change,** which is refused if it fails: orders don't exceed stock, a stored comment is never altered, a committed sale's orders never change, and only the seller sets stock, resolves and commits. The tables' keys allow one comment for each id and one order for each buyer.
+
+**Only tested:** what a comment means, and so which claims reach a queue; that a resolved comment keeps its place; gathering queues into baskets, which is compared with a pencil-and-paper model; who gains or loses; and the replies, including under crashes and races.
