@@ -1,12 +1,5 @@
 # Notes
 
-## Open questions
-
-- Does a buyer who repeats a claim want more? Viewers repeat themselves to be noticed, so a claim gives the total that they want. Only `tambah` or `1 lagi` adds to it.
-- Does a buyer who asks for three want the two that are left? We assume so: they get two, and wait for one.
-- Who is first when two comments have the same time? The one that was uploaded first, since a log lists comments in order.
-- What makes two comments the same? The `id` that the platform gave them. If an id comes again with other contents, the first version stands and the upload's reply names the id.
-
 ## Rules that must always hold
 
 1. Orders never exceed stock.
@@ -19,6 +12,10 @@
 
 ## Other rules that a user would notice
 
+- Viewers repeat themselves to be noticed, so a claim gives the total that they want. Only `tambah` or `1 lagi` adds to it.
+- A buyer who asks for three when two are left gets those two, and waits for one.
+- Of two comments with the same time, the one that was uploaded first is first.
+- Two comments are the same if the platform gave them the same `id`. If an id comes again with other contents, the first version stands and the upload's reply names the id.
 - Buyers' names are compared without case, outer spaces or a leading `@`, and are shown that way.
 - A comment counts as a whole or not at all. If one of its clauses is unclear, all of it is.
 - An unclear comment holds no stock until it's resolved.
