@@ -93,3 +93,56 @@ test "one item is canceled, even with aja" {
   sale = replay(dewi_waits_for_b1 + ["sari: batal A3 aja"])
   expect holdings(sale) == ["dewi B1 0+1", "sari B1 1+0"] and unclear(sale).is_empty()
 }
+
+// What a buyer may write between two things that she names.
+table Gap                | text: Str     | joins: Bool | cancels: Bool {
+  space                  | " "           | false       | false
+  comma                  | ", "          | false       | false
+  period                 | ". "          | false       | false
+  new_line               | "\n"          | false       | false
+  pleasantry             | " ya kak 🙏 " | false       | false
+  dan                    | " dan "       | true        | false
+  sama                   | " sama yg "   | true        | false
+  ampersand              | "&"           | true        | false
+  plus                   | " + "         | true        | false
+  comma_and_dan          | ", dan "      | true        | false
+  comma_and_ampersand    | ", & "        | true        | false
+  ampersand_and_new_line | " &\n"        | true        | false
+  short_for_ampersand    | " n "         | true        | false
+  short_for_sama         | " sm "        | true        | false
+  batal                  | " batal "     | false       | true
+  comma_and_batal        | ", batal "    | false       | true
+}
+
+// Three things that a buyer has claimed, and how she'd name them in turn.
+table Series | claims: Str                     | first: Str | second: Str | third: Str {
+  items      | "A3 biru, B1, C7 putih"         | "A3"       | "B1"        | "C7"
+  colors     | "A3 merah, biru, biru muda"     | "merah"    | "biru"      | "biru muda"
+  sizes      | "C7 putih M, C7 2XL, M2 size 4" | "C7 M"     | "2XL"       | "size 4 M2"
+}
+
+// Ways to put a list into a cancellation.
+table Frame     | opening: Str   | closing: Str | says_only: Bool {
+  plain         | "batal"        | ""           | false
+  shorthand     | "eh gjd"       | "ya"         | false
+  aja           | "batal"        | "aja"        | true
+  saja          | "ga jadi saja" | ""           | true
+  short_for_aja | "cancel"       | ", aj"       | true
+}
+
+test "a list is canceled only if each part is joined or has its own word, and else nobody moves" {
+  (series, frame) = (each(Series.all), each(Frame.all))
+  history: List<Text> = ["sari: mau {series.claims}", "dewi: mau {series.claims}"]
+  (untouched, only_dewi) = (replay(history), replay(history[1..]))
+  for one in Gap.all {
+    for two in Gap.all {
+      list = "{series.first}{one.text}{series.second}{two.text}{series.third}"
+      sale = replay(history + ["sari: {frame.opening} {list} {frame.closing}"])
+      if [one, two].all(gap => gap.cancels or (gap.joins and not frame.says_only)) {
+        expect holdings(sale) == holdings(only_dewi) and unclear(sale).is_empty()
+      } else {
+        expect sale.queues == untouched.queues and unclear(sale) == [2]
+      }
+    }
+  }
+}
