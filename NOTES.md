@@ -27,6 +27,7 @@
 - An item counts as on screen for 10 seconds after its showing ends, because viewers see the stream late. So just after a switch, a claim with no code is unclear.
 - A comment with no word such as `mau` or `batal` is ignored if it's a question, unless it has a code and a color, a size or a number. With no code either, it's ignored unless it looks like a claim, as `merah 2` does.
 - Shorthand overrides the catalog's words, which override the built-in ones. Shorthand isn't expanded inside other shorthand.
+- Inside a color, a size or a piece of shorthand, `&` and a comma are the same. Shorthand for `&` alone doesn't apply to commas.
 - Changing the items, shorthand or showings rereads every comment, except those that the seller resolved. If a resolution's variant is removed, its comment is unclear again.
 - The seller may resolve any comment, even one that was understood, and a later resolution replaces an earlier one.
 - A buyer who is only waiting gets no order. After a commit, waiting lists can be read but no longer move.

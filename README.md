@@ -46,6 +46,10 @@ api GET $sale/orders
 | `halo kak`, `A3 berapa?` | Ignored |
 | `mau yg cabe`, `mau A3` with no color | Unclear, with a reason, and left for the seller |
 
+A change of mind is left for the seller if a wrong guess could cost the buyer what they meant to keep. Shorthand that stands for any of the words below counts as that word.
+
+**Canceling several things.** One word of canceling covers several items, colors or sizes only if `dan`, `sama`, `&` or `+` joins each to the one before, and the comment has no `aja` or `saja`. So `batal A3 dan B1` cancels both, while `batal A3, B1 aja` and `batal A3 B1` are unclear. Parts that each have their own word need no joining, as in `batal A3, batal B1` or `batal A3, mau B1`.
+
 NOTES.md has the finer points, and src/vocabulary.stet the built-in words.
 
 ## Routes

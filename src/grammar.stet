@@ -4,11 +4,20 @@ import ./catalog { Description }
 import ./doubt { Doubt }
 import ./vocabulary { Quantity, Token, Verb, max_usual_quantity }
 
+// What comes just before a clause: a word such as "dan", one such as "batal", or neither.
+pub type Lead = joiner | cancel | other
+
 pub data Clause {
   verb: Verb? = none,
   about: Description = Description {},
   quantity: Quantity? = none,
   is_everything: Bool = false,
+  lead: Lead = :other,
+}
+
+// Returns whether the clause has no item, color, size, number or "semua".
+pub fn Clause.is_bare(self) -> Bool {
+  @about.is_empty() and @quantity is none and not @is_everything
 }
 
 pub type Sentence = chatter | requests(List<Clause>) | change(from: Clause, to: Clause)
@@ -58,9 +67,9 @@ fn doubt_about_words(tokens: [Token]) -> Doubt? {
 // Returns the clauses, each with its verb filled in.
 fn requests_in(tokens: [Token]) -> List<Clause> {
   var clauses = clauses_in(tokens)
-  if clauses.size > 1 and is_tangled(clauses, starts_by_canceling: tokens[0] is :verb(:cancel)) {
-    fail Doubt.tangled
-  }
+  starts_by_canceling = tokens.first_where(it => it is not :only) is some(:verb(:cancel))
+  if clauses.size > 1 and is_tangled(clauses, starts_by_canceling) { fail Doubt.tangled }
+  if may_cancel_too_much(clauses, says_only: tokens.has(:only)) { fail Doubt.cancel_or_keep }
 
   var verb = Verb.want, code: Text? = none
   for edit clause in clauses {
@@ -92,6 +101,25 @@ fn is_tangled(clauses: [Clause], starts_by_canceling: Bool) -> Bool {
   false
 }
 
+// A word of canceling carries on only to clauses that are joined to its own, and never in a comment
+// with "aja". "batal A3, B1" and "batal A3 dan B1 aja" may both mean to keep B1.
+fn may_cancel_too_much(clauses: [Clause], says_only: Bool) -> Bool {
+  var verb = Verb.want, is_covered = false
+  for clause in clauses {
+    is_covered = verb is :cancel and not says_only and match clause.lead {
+      :joiner => true
+      // In "batal A3 dan B1 batal C7", B1's clause has the second "batal", but can spare it for C7.
+      :cancel => is_covered
+      :other => false
+    }
+
+    if verb is :cancel and clause.verb is none and not is_covered { return true }
+    verb = clause.verb else verb
+  }
+
+  false
+}
+
 fn side_of_change(tokens: [Token]) -> Clause {
   clauses = clauses_in(tokens.filter(it => it is not :verb(:change)))
   clause = clauses.first() else return Clause {}
@@ -104,22 +132,34 @@ fn side_of_change(tokens: [Token]) -> Clause {
 // A clause ends where one of its parts comes again. Tokens bind to their neighbors before they bind
 // across a pause, so "A3, merah, 2" is one clause and "A3, 2 B1" is two.
 fn clauses_in(tokens: [Token]) -> List<Clause> {
-  var clauses = List<Clause>()
-  for piece in tokens.split_where(it => it is :pause) {
-    var inner = List<Clause>()
-    for token in piece {
-      if clause_of(token) is some(part) { attach(edit inner, part) }
+  var clauses = List<Clause>(), since_pause = List<Clause>(), lead = Lead.other
+  for token in tokens {
+    if token is :pause | :joiner {
+      attach_across_pause(edit clauses, replace(edit since_pause, []))
     }
 
-    // "batal, B1 aja" doesn't cancel B1.
-    if clauses.last() == Clause { verb: :cancel } {
-      clauses.append(inner)
-    } else {
-      for clause in inner { attach(edit clauses, clause) }
-    }
+    if clause_of(token) is some(part) { attach(edit since_pause, Clause { ..part, lead }) }
+    lead = lead_after(token, lead)
   }
 
+  attach_across_pause(edit clauses, since_pause)
   clauses
+}
+
+table lead_after(token: Token, before: Lead) -> Lead {
+  :joiner        | _       => :joiner
+  :pause         | :joiner => :joiner
+  :verb(:cancel) | _       => :cancel
+  _              | _       => :other
+}
+
+fn attach_across_pause(edit clauses: List<Clause>, take later: List<Clause>) {
+  // "batal, B1 aja" doesn't cancel B1.
+  if clauses.last() is some(last) and last.verb == :cancel and last.is_bare() {
+    clauses.append(later)
+  } else {
+    for clause in later { attach(edit clauses, clause) }
+  }
 }
 
 fn clause_of(token: Token) -> Clause? {
@@ -130,7 +170,7 @@ fn clause_of(token: Token) -> Clause? {
     :size(size) => Clause { about: Description { size } }
     :quantity(quantity) => Clause { quantity }
     :everything => Clause { is_everything: true }
-    :toward | :question | :pause | :unlisted_code | :unknown => none
+    :toward | :question | :pause | :joiner | :only | :unlisted_code | :unknown => none
   }
 }
 
@@ -141,6 +181,7 @@ fn attach(edit clauses: List<Clause>, next: Clause) {
       about: next.about.completed_by(last.about),
       quantity: next.quantity else last.quantity,
       is_everything: next.is_everything or last.is_everything,
+      lead: last.lead,
     }
   } else {
     clauses.push(next)
@@ -149,7 +190,7 @@ fn attach(edit clauses: List<Clause>, next: Clause) {
 
 fn Clause.clashes_with(self, next: Clause) -> Bool {
   // In "mau batal", "mau" only introduces the real verb.
-  if self == Clause { verb: :want } { return false }
+  if @verb == :want and @is_bare() { return false }
 
   (@verb is not none and next.verb is not none)
     or (@about.code is not none and next.about.code is not none)

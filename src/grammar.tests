@@ -32,6 +32,30 @@ test "later clauses share the verb and the item" {
   expect parsed("batal A3, mau B1") == "cancel a3; want b1"
 }
 
+test "a word of canceling isn't shared without a joiner, or in a comment with aja" {
+  text = each(
+    "batal A3 merah 1 biru 1",
+    "batal A3, C7 dan hitam",
+    "batal A3 dan B1, mau C7 aja",
+    "batal A3 dan B1 batal, C7",
+    "batal A3, mau B1 dan C7 batal M2",
+  )
+
+  expect parsed(text) fails :cancel_or_keep
+  expect parsed("batal A3 dan, B1") == "cancel a3; cancel b1"
+  expect parsed("batal C7, hitam, M aja") == "cancel c7 hitam m"
+  expect parsed("batal A3, mau B1, C7 aja") == "cancel a3; want b1; want c7"
+}
+
+test "aja and joiners don't change how the other words fit together" {
+  expect parsed(each("B1 1 aja lagi", "B1 1 aja pcs lagi")) == "add b1 x1"
+  expect parsed("aja batal A3, mau B1 C7") == "cancel a3; want b1; want c7"
+  expect parsed(each("batal aja", "batal, aja", "mau aja batal")) == "cancel"
+  expect parsed("batal A3 dan mau batal B1") == "cancel a3; cancel b1"
+  expect parsed(each("batal aja, B1", "dan batal, B1", "batal dan B1")) fails :tangled
+  expect parsed(each("aja", "sama aja")) == "chatter"
+}
+
 test "mau gives way to another verb" {
   expect parsed("mau batal A3") == "cancel a3"
   expect parsed(each("mau tambah B1 1", "mau B1 1 lagi")) == "add b1 x1"

@@ -22,6 +22,8 @@ pub type Token =
   | toward  // "ke", as in "ganti merah ke biru"
   | question
   | pause
+  | joiner  // A pause such as "dan", which also joins what's on either side of it
+  | only    // "aja"
   | unlisted_code
   | unknown
 
@@ -67,9 +69,11 @@ fn indonesian() -> Vocabulary {
   known.define_each("ke", [:toward])
   known.define_each("?|berapa|brp|harga|harganya|apa|ada|ready|bisa|muat|spill", [:question])
   known.define_each("tanya|mau tanya|lihat|mau lihat|liat|mau liat", [:question])
-  known.define_each(",|+|dan|sama", [:pause])
+  known.define_each(",", [:pause])
+  known.define_each("dan|sama|&|+", [:joiner])
+  known.define_each("aja|saja", [:only])
   known.define_each("kak|ka|kk|kakak|sis|min|bun|bunda|mbak|mba|bu|saya|sy|aku|aq", [])
-  known.define_each("ya|yah|dong|donk|deh|aja|saja|nih|eh|maaf|tolong|makasih|terima kasih", [])
+  known.define_each("ya|yah|dong|donk|deh|nih|eh|maaf|tolong|makasih|terima kasih", [])
   known.define_each("yang|yg|ini|nya|kode", [])
   known
 }
@@ -120,12 +124,14 @@ fn Vocabulary.phrase_at(self, typed: [Text]) -> ([Token], Int)? {
   if first == "+" and quantity_in(next) is not none { return none }  // One more, or "me too"?
 
   for count in reverse 1..=min(@longest.get(first) else 0, typed.size) {
-    if @phrases.get(typed[..count].join(" ")) is some(meaning) { return (meaning[..], count) }
+    if @phrases.get(words.key_of_words(typed[..count])) is some(meaning) {
+      return (meaning[..], count)
+    }
   }
 
   // "A 3" or "A-3"
   if next.to_u64() is not none and @phrases.get(first + next) is some(meaning) {
-    if meaning is [:code(_)] { return (meaning[..], 2) }
+    if meaning.filter(it => it is not :only) is [:code(_)] { return (meaning[..], 2) }
   }
 
   meaning = try @phrases.get(without_drawl(first).trim_suffix("nya"))
@@ -139,11 +145,14 @@ fn without_drawl(word: Str) -> Str {
   word[..end]
 }
 
-// Reads a word that isn't in the vocabulary. A unit or "lagi" joins the number before it.
+// Reads a word that isn't in the vocabulary. A unit or "lagi" joins the number before it, even in
+// "1 aja lagi".
 fn add_unlisted(edit tokens: List<Token>, word: Str) {
-  if (is_unit(word) or word == "lagi") and tokens.last() is some(:quantity(number)) {
+  if (is_unit(word) or word == "lagi")
+      and tokens.find_last_where(it => it is not :only) is some(at)
+      and tokens[at] is :quantity(number) {
     is_extra = number.is_extra or word == "lagi"
-    tokens[tokens.size - 1] = :quantity(Quantity { count: number.count, is_extra })
+    tokens[at] = :quantity(Quantity { count: number.count, is_extra })
   } else if quantity_in(word) is some(number) {
     tokens.push(:quantity(number))
   } else {

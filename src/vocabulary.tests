@@ -38,4 +38,14 @@ test "shorthand stands for other words, and isn't expanded twice" {
   expect tokens("merah biru", [("merah", "biru"), ("biru", "merah")]) == tokens("biru merah")
 }
 
+test "an ampersand joins and a comma doesn't, even if the ampersand is shorthand" {
+  expect tokens("& B1,") == [:joiner, :code("b1"), :pause]
+  expect tokens("& B1,", [("&", "dan")]) == tokens("& B1,")
+}
+
+test "a phrase may have an ampersand" {
+  expect tokens(each("b&w", "b, w"), [("B & W", "hitam")]) == [:color("hitam")]
+  expect tokens("& juga", [("& juga", "dan")]) == [:joiner]
+}
+
 test "any text can be read" (text: Text) { expect tokens(text).size <= 2 * words.split(text).size }

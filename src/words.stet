@@ -2,7 +2,7 @@
 import unicode
 
 // Returns the words in lower case. "?", "+" and "/" are words too, and a mark that ends a clause
-// becomes ",".
+// becomes ",". A run of such marks is one word, which is "&" if that's among them.
 pub fn split(text: Str) -> List<Text> {
   plain = if text.is_ascii() { text.lower_ascii() } else { unicode.lower(unicode.nfkc(text)) }
   var found = List<Text>(), word = ""
@@ -14,7 +14,11 @@ pub fn split(text: Str) -> List<Text> {
 
     if not word.is_empty() { found.push(replace(edit word, "")) }
     mark = mark_for(c) else continue
-    if found.last() != mark { found.push(mark) }
+    if mark is "," | "&" and found.last() is some("," | "&") {
+      if mark == "&" { found[found.size - 1] = mark }
+    } else if found.last() != mark {
+      found.push(mark)
+    }
   }
 
   if not word.is_empty() { found.push(word) }
@@ -22,15 +26,22 @@ pub fn split(text: Str) -> List<Text> {
 }
 
 table mark_for(c: Char) -> Str? {
-  '?'                              => "?"
-  ',' or '.' or ';' or '&' or '\n' => ","
-  '+'                              => "+"
-  '/'                              => "/"
-  else                             => none
+  '?'                       => "?"
+  ',' or '.' or ';' or '\n' => ","
+  '&'                       => "&"
+  '+'                       => "+"
+  '/'                       => "/"
+  else                      => none
 }
 
 // Two phrases are the same if their keys are.
-pub fn key(phrase: Str) -> Text { split(phrase).join(" ") }
+pub fn key(phrase: Str) -> Text { key_of_words(split(phrase)) }
+
+// Inside a phrase, "&" is like a comma, so "hitam & putih" and "hitam, putih" are one color.
+pub fn key_of_words(phrase: [Text]) -> Text {
+  joined = phrase.join(" ")
+  if joined.has('&') { joined.replace(" &", " ,") } else { joined }
+}
 
 pub const max_phrase_words = 4
 
@@ -43,4 +54,11 @@ fn is_phrase(text: Str) -> Bool {
 
 expect split("MAU  a-3😍merah,,, 2??") == ["mau", "a", "3", "merah", ",", "2", "?"]
 expect key("𝐌𝐚𝐮 Ａ３") == "mau a3"
+expect split("a, & b &. c") == ["a", "&", "b", "&", "c"]
+expect key("hitam & putih") == key("hitam, putih") and key("&") != key(",")
 expect is_phrase("Biru muda") and not is_phrase("❤") and not is_phrase("a b c d e")
+
+// Stored phrases were accepted by their number of words, so that mustn't change.
+test "an ampersand counts as a comma does toward a phrase's words" (parts: List<Text>) {
+  expect split(parts.join("&")).size == split(parts.join(",")).size
+}
