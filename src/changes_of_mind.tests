@@ -146,3 +146,37 @@ test "a list is canceled only if each part is joined or has its own word, and el
     }
   }
 }
+
+const dewi_waits_for_red: List<Text> = ["sari: mau A3 merah 2", "dewi: mau A3 merah"]
+
+test "a bare cancellation takes back just an addition, and only once" {
+  addition = each("tambah 1", "A3 merah 1 lagi", "mau yg cabe")
+  var resolved = List<(Size, Resolution)>()
+  if addition == "mau yg cabe" { resolved.push((2, [one_a3(:add, "merah")])) }
+
+  lines = dewi_waits_for_red + ["sari: {addition}", "sari: ga jadi"]
+  (once, twice) = (replay(lines, resolved), replay(lines + ["sari: ga jadi"], resolved))
+  expect holdings(once) == ["dewi A3 merah 0+1", "sari A3 merah 2+0"] and unclear(once).is_empty()
+  expect twice.queues == once.queues and unclear(twice) == [4]
+}
+
+test "a cancellation that's repeated to be noticed takes nothing more" {
+  sale = replay([
+    "sari: mau A3 merah 2",
+    "sari: mau A3 biru",
+    "dewi: mau A3 merah",
+    "sari: batal biru",
+    "sari: batal ya kak",
+  ])
+  expect holdings(sale) == ["dewi A3 merah 0+1", "sari A3 merah 2+0"] and unclear(sale) == [4]
+}
+
+test "a bare cancellation after a swap is unclear" {
+  sale = replay(["sari: mau A3 merah", "sari: ganti biru", "sari: ga jadi"])
+  expect holdings(sale) == ["sari A3 biru 1+0"] and unclear(sale) == [2]
+}
+
+test "a bare cancellation takes all of a repeated claim, and then does nothing" {
+  sale = replay(dewi_waits_for_red + ["sari: mau A3 merah 2", "sari: ga jadi", "sari: ga jadi"])
+  expect holdings(sale) == ["dewi A3 merah 1+0"] and unclear(sale).is_empty()
+}
