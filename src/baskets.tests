@@ -30,7 +30,17 @@ table Color | stock: Int {
 }
 
 type Few = Int where 1 <= it <= 3
-type Move = want(Few) | add(Few) | correct(Few) | return_one | cancel | swap | mumble(Few)
+
+type Move =
+  | want(Few)
+  | add(Few)
+  | correct(Few)
+  | return_one
+  | cancel
+  | swap
+  | mumble(Few)
+  | take_back
+
 data Step { person: Person, color: Color, move: Move }
 
 fn Color.other(self) -> Color {
@@ -46,6 +56,7 @@ fn Step.line(self) -> Text {
     :cancel => "A3 {@color.name} ga jadi"
     :swap => "A3 {@color.name} ganti {@color.other().name}"
     :mumble(_) => "mau yang tadi"
+    :take_back => "ga jadi"
   }
 
   "{@person.name}: {text}"
@@ -53,14 +64,29 @@ fn Step.line(self) -> Text {
 
 fn on_paper(steps: [Step]) -> List<List<Person>> {
   var lists = List.filled(2, List<Person>())
-  for Step { person, color, move } in steps {
+
+  // What each buyer's last comment asked for, if it can be taken back: its color, and how many of
+  // those they'd keep.
+  var notes = Map<Person, (Color, Int)>()
+  for step in steps {
+    Step { person, move, .. } = step
+    note = notes.swap_remove(person)
+    color = if move is :take_back and note is some((noted, _)) { noted } else { step.color }
     had = lists[Int(color)].count(it => it == person)
+    has_other_color = lists[Int(color.other())].has(person)
     wants = match move {
       :want(n) => max(had, n)
       :add(n) | :mumble(n) => had + n
       :correct(n) => if had == 0 { 0 } else { n }
       :return_one => max(had - 1, 0)
       :cancel | :swap => 0
+      :take_back => if note is some((_, kept)) { kept } else { had }
+    }
+
+    match move {
+      :want(n) if n >= had and not has_other_color => notes[person] = (color, 0)
+      :add(_) | :mumble(_) => notes[person] = (color, had)
+      else => {}
     }
 
     edit names = lists[Int(color)]

@@ -180,3 +180,52 @@ test "a bare cancellation takes all of a repeated claim, and then does nothing" 
   sale = replay(dewi_waits_for_red + ["sari: mau A3 merah 2", "sari: ga jadi", "sari: ga jadi"])
   expect holdings(sale) == ["dewi A3 merah 1+0"] and unclear(sale).is_empty()
 }
+
+// Requests other than a claim on one item, and whether a bare cancellation takes each one back.
+table Request               | text: Str                      | can_be_taken_back: Bool {
+  addition                  | "tambah A3 merah 2"            | true
+  addition_of_a_new_color   | "A3 biru 1 lagi aja"           | true
+  addition_of_two_colors    | "tambah A3 merah dan biru"     | true
+  addition_of_another_item  | "tambah B1"                    | true
+  addition_of_two_items     | "tambah A3 merah, B1"          | false
+  claim_on_two_items        | "mau A3 merah, B1"             | false
+  cancellation_of_a_unit    | "batal A3 merah 1"             | false
+  cancellation_of_a_color   | "batal A3 biru"                | false
+  cancellation_of_an_item   | "batal B1"                     | false
+  correction_down           | "A3 merah jadi 1"              | false
+  correction_up             | "A3 merah jadi 9"              | false
+  swap                      | "A3 merah ganti B1"            | false
+  cancellation_and_claim    | "batal A3, mau B1"             | false
+  cancellation_and_addition | "batal B1, tambah A3 merah"    | false
+  claim_and_addition        | "mau A3 merah, tambah A3 biru" | false
+  mumble                    | "tambah yg cabe"               | false
+}
+
+test "a bare cancellation puts every queue back as it was before an addition, or moves nobody" {
+  (earlier, last) = (each(Request.all), each(Request.all))
+  history: List<Text> = ["sari: mau A3 merah 3", "dewi: A3 merah, B1", "sari: {earlier.text}"]
+  lines = history + ["sari: {last.text}"]
+  (before, after) = (replay(lines), replay(lines + ["sari: halo kak", "sari: gjd ya"]))
+  if last.can_be_taken_back {
+    expect after.queues == replay(history).queues
+      and after.unclear_count() == before.unclear_count()
+  } else {
+    expect after.queues == before.queues and after.outcomes[5] is :unclear(_)
+  }
+}
+
+test "a bare cancellation takes back a resolution only if all of its actions add" {
+  (first, second) = (each(Operation.all), each(Operation.all))
+  actions: Resolution = [
+    one_a3(first, "merah"),
+    Action { ..one_a3(second, each("merah", "biru")), quantity: each(0, 1, 30) },
+  ]
+
+  lines: List<Text> = ["sari: mau A3 merah 2, B1", "dewi: A3 merah", "sari: hmm", "sari: batal"]
+  sale = replay(lines, [(2, actions)])
+  if first is :add and second is :add {
+    expect sale.queues == replay(lines[..2]).queues and unclear(sale).is_empty()
+  } else {
+    expect sale.queues == replay(lines[..3], [(2, actions)]).queues and unclear(sale) == [3]
+  }
+}
