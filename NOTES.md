@@ -9,6 +9,8 @@
 5. A comment that's uploaded twice counts once.
 6. Each buyer gets one order, for the basket that the seller saw, and it never changes afterward.
 7. Only the seller and their assistants see a sale, and only the seller sets stock, resolves and commits.
+8. A cancellation takes away only what it names or, if it names nothing, what the buyer's previous request was for.
+9. An unclear comment changes nobody's basket or place until the seller resolves it.
 
 ## Other rules that a user would notice
 
@@ -18,11 +20,11 @@
 - Two comments are the same if the platform gave them the same `id`. If an id comes again with other contents, the first version stands and the upload's reply names the id.
 - Buyers' names are compared without case, outer spaces or a leading `@`, and are shown that way.
 - A comment counts as a whole or not at all. If one of its clauses is unclear, all of it is.
-- An unclear comment holds no stock until it's resolved.
 - A quantity of 0 or over 20, or more than 10 clauses, makes a comment unclear. A resolution may have any quantity up to 1,000,000, and 20 actions.
 - A claim for fewer than the buyer already asked for is unclear, since it may mean "only" or "more".
 - A number up to 20 that's also one of the item's sizes is unclear, unless it's marked, as in `size 4` or `4 pcs`.
-- A cancellation or a change that fits no earlier claim is unclear. A bare `batal` from someone with no claims does nothing.
+- A cancellation or a change that fits no earlier claim is unclear.
+- An addition of several colors or sizes of one item is for one item, so a bare cancellation takes back all of it.
 - A follow-up that names no item is about the buyer's previous request. It's unclear if that request was unclear, dismissed or for several items, or if another item is now on screen.
 - An item counts as on screen for 10 seconds after its showing ends, because viewers see the stream late. So just after a switch, a claim with no code is unclear.
 - A comment with no word such as `mau` or `batal` is ignored if it's a question, unless it has a code and a color, a size or a number. With no code either, it's ignored unless it looks like a claim, as `merah 2` does.

@@ -50,6 +50,16 @@ A change of mind is left for the seller if a wrong guess could cost the buyer wh
 
 **Canceling several things.** One word of canceling covers several items, colors or sizes only if `dan`, `sama`, `&` or `+` joins each to the one before, and the comment has no `aja` or `saja`. So `batal A3 dan B1` cancels both, while `batal A3, B1 aja` and `batal A3 B1` are unclear. Parts that each have their own word need no joining, as in `batal A3, batal B1` or `batal A3, mau B1`.
 
+**A bare cancellation,** such as `ga jadi`, has no item, color, size, number or `semua`. It does nothing for a buyer with no claims, and otherwise goes by their previous request:
+
+| After | A bare cancellation |
+|-|-|
+| An addition, or a resolved comment whose actions are all `add` | Takes back just the added units. The earlier ones keep their place |
+| A claim, whether first, repeated or for a larger total | Cancels all of that claim's units. It's unclear if the buyer has claims on several colors or sizes of the item |
+| A cancellation, a correction, a swap, a comment that mixes kinds of request, or any other resolution | Is unclear |
+
+It's also unclear if the previous request was unclear, dismissed or for several items, or if another item is on screen.
+
 NOTES.md has the finer points, and src/vocabulary.stet the built-in words.
 
 ## Routes

@@ -210,7 +210,8 @@ test "a bare cancellation puts every queue back as it was before an addition, or
     expect after.queues == replay(history).queues
       and after.unclear_count() == before.unclear_count()
   } else {
-    expect after.queues == before.queues and after.outcomes[5] is :unclear(_)
+    has_claims = baskets.gather(before).has("sari")
+    expect after.queues == before.queues and (after.outcomes[5] is :unclear(_)) == has_claims
   }
 }
 

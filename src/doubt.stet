@@ -9,6 +9,7 @@ pub table Doubt       | explanation: Str {
   maybe_chatter       | "There's no item code, and no word such as mau."
   tangled             | "The parts of the comment can be put together in more than one way."
   cancel_or_keep      | "The buyer may mean to cancel all that the comment names, or to keep some."
+  cancel_what         | "This names nothing to cancel, and doesn't follow a plain claim or addition."
   which_item          | "It isn't clear which item is meant."
   which_variant       | "It isn't clear which color or size is meant."
   unusual_quantity    | "The number is zero, or unusually large for a quantity."

@@ -4,11 +4,11 @@ import ./allocation { Claim, Share }
 import ./catalog { Catalog, Items }
 import ./doubt { Doubt }
 import ./grammar
-import ./interpreter { Context }
+import ./interpreter { Context, Previous }
 import ./log { Entry }
 import ./resolution
 import ./showings { Schedule, Showing }
-import ./vocabulary { Shorthand, Vocabulary }
+import ./vocabulary { Shorthand, Verb, Vocabulary }
 import ./wishlist { Wish, Wishlist }
 
 pub type Glossary = List<Shorthand> where it.size <= 1_000
@@ -17,8 +17,9 @@ pub type Showings = List<Showing> where it.size <= 1_000
 // What the comments are read against.
 pub data Setup { items: Items = [], shorthand: Glossary = [], showings: Showings = [] }
 
-// Chatter is ignored, and a comment that the seller resolves with no actions is dismissed.
-pub type Outcome = ignored | dismissed | unclear(Doubt) | applied(List<Wish>)
+// Chatter is ignored, and a comment that the seller resolves with no actions is dismissed. An
+// applied comment has no kind if it mixes kinds of request.
+pub type Outcome = ignored | dismissed | unclear(Doubt) | applied(wishes: List<Wish>, kind: Verb?)
 
 // `entries` and `outcomes` are by place, and `queues` is by variant.
 pub type Draft {
@@ -60,25 +61,41 @@ type Reader { for_sale: read Catalog, known: Vocabulary, schedule: Schedule }
 fn Reader.outcome(self, entry: Entry, buyer: Buyer) -> Outcome {
   if entry.resolution is some(actions) {
     if actions.is_empty() { return :dismissed }
-    return :applied(resolution.wishes(actions, @for_sale, buyer.wanted))
+    return :applied(resolution.wishes(actions, @for_sale, buyer.wanted), resolution.kind(actions))
   }
 
   sentence = grammar.parse(@known.tokens(entry.comment.text))
   if sentence is :chatter { return :ignored }
 
   on_screen = @schedule.on_screen(entry.comment.at)
-  context = Context { for_sale: @for_sale, wanted: buyer.wanted, topic: buyer.topic, on_screen }
-  :applied(context.wishes(sentence))
+  context = Context {
+    for_sale: @for_sale,
+    wanted: buyer.wanted,
+    topic: buyer.topic,
+    previous: buyer.previous,
+    on_screen,
+  }
+
+  :applied(context.wishes(sentence), sentence.kind())
 }
 
-type Buyer { wanted: Wishlist, topic: Text? = none }
+type Buyer { wanted: Wishlist, topic: Text? = none, previous: Previous = :other }
 
 fn Buyer.follow(edit self, outcome: Outcome, place: Size, for_sale: Catalog) {
   match outcome {
     :ignored => {}
     // A "batal" that comes next may be about this comment, and not the one before it.
-    :unclear(_) | :dismissed => @topic = none
-    :applied(wishes) => {
+    :unclear(_) | :dismissed => {
+      @topic = none
+      @previous = :other
+    }
+    :applied(wishes, kind) => {
+      @previous = match kind {
+        some(:want) => :claimed
+        some(:add) => :added(wishes.map(it => Wish { ..it, total: @wanted.total(it.variant) }))
+        some(:cancel | :change) | none => :other
+      }
+
       for wish in wishes { @wanted.apply(wish, place) }
       @topic = topic_of(wishes, for_sale)
     }

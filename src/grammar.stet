@@ -22,6 +22,18 @@ pub fn Clause.is_bare(self) -> Bool {
 
 pub type Sentence = chatter | requests(List<Clause>) | change(from: Clause, to: Clause)
 
+// The kind of request that a sentence makes, unless it mixes kinds.
+pub fn Sentence.kind(self) -> Verb? {
+  match self {
+    :chatter => none
+    :change(_, _) => :change
+    :requests(clauses) => {
+      verb = try clauses.first()?.verb
+      if clauses.all(it => it.verb == verb) { verb } else { none }
+    }
+  }
+}
+
 pub const max_clauses = 10
 
 pub fn parse(tokens: [Token]) -> Sentence {

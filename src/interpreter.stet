@@ -5,11 +5,16 @@ import ./grammar { Clause, Sentence }
 import ./showings { OnScreen }
 import ./wishlist { Wish, Wishlist }
 
+// What the buyer's previous request did, which decides what a bare cancellation takes back. An
+// addition has the totals that it added to.
+pub type Previous = claimed | added(before: List<Wish>) | other
+
 // `topic` is the code of the item that the buyer's previous request was about, if that's known.
 pub data Context {
   for_sale: read Catalog,
   wanted: read Wishlist,
   topic: Text?,
+  previous: Previous,
   on_screen: OnScreen,
 }
 
@@ -56,8 +61,8 @@ fn Context.add(self, clause: Clause) -> Wish {
 }
 
 fn Context.cancel(self, clause: Clause) -> List<Wish> {
-  is_bare = clause.about.is_empty() and clause.quantity is none
-  if is_bare and (clause.is_everything or @wanted.is_empty()) {
+  if clause.is_bare() { return @take_back() }
+  if clause.is_everything and clause.about.is_empty() and clause.quantity is none {
     return @wanted.variants().map(variant => Wish { variant, total: 0 })
   }
 
@@ -72,6 +77,18 @@ fn Context.cancel(self, clause: Clause) -> List<Wish> {
 
   variant = only(held, :no_such_claim)
   [@giving_up(variant, count)]
+}
+
+// A cancellation that names nothing is about the buyer's previous request.
+fn Context.take_back(self) -> List<Wish> {
+  if @wanted.is_empty() { return [] }
+
+  item = @follow_up(Description {})
+  match @previous {
+    :claimed => [Wish { variant: only(@held(item), :no_such_claim), total: 0 }]
+    :added(before) => before
+    :other => fail Doubt.cancel_what
+  }
 }
 
 fn Context.change(self, from: Clause, to: Clause) -> List<Wish> {

@@ -1,14 +1,16 @@
 import ./samples
 import ./vocabulary { Vocabulary }
 
-// Applies one buyer's comments in turn, and lists what they want in the end.
+// Applies one buyer's comments in turn, and lists what they want in the end. Each is read as if it
+// followed a claim, and changes_of_mind.tests has the other cases.
 fn after(comments: [Str], topic: Text? = none, on_screen: OnScreen = :nothing) -> Text {
   for_sale = samples.catalog_of_items()
   known = Vocabulary(for_sale, [])
   var wanted = Wishlist()
   for place, text in comments {
-    wishes =
-      Context { for_sale, wanted, topic, on_screen }.wishes(grammar.parse(known.tokens(text)))
+    wishes = Context { for_sale, wanted, topic, previous: :claimed, on_screen }.wishes(
+      grammar.parse(known.tokens(text))
+    )
     for wish in wishes { wanted.apply(wish, place) }
   }
 

@@ -3,6 +3,7 @@
 import json { Json }
 import ./catalog { Catalog, Code }
 import ./doubt { Doubt }
+import ./vocabulary { Verb }
 import ./wishlist { Wish, Wishlist }
 import ./words { Phrase }
 
@@ -26,6 +27,11 @@ pub type Resolution = List<Action> where it.size <= 20
 pub fn Action.variant(self, for_sale: Catalog) -> Size? {
   [variant] = for_sale.matching(catalog.describe(@item, @color, @size)) else return none
   variant
+}
+
+// The kind of request that a resolved comment counts as: an addition, or else a correction.
+pub fn kind(actions: [Action]) -> Verb {
+  if actions.all(it => it.do is :add) { :add } else { :change }
 }
 
 pub fn wishes(actions: [Action], for_sale: Catalog, wanted: Wishlist) -> List<Wish> {

@@ -36,7 +36,7 @@ type Status = applied | ignored | unclear
 data Filter is http.Query { status: Status? = none }
 
 table status_of(outcome: Outcome) -> Status {
-  :applied(_)            => :applied
+  :applied(_, _)         => :applied
   :ignored or :dismissed => :ignored
   :unclear(_)            => :unclear
 }
@@ -76,7 +76,7 @@ fn comment_view(sale: Draft, place: Size) -> CommentView {
   (entry, outcome) = (sale.entries[place], sale.outcomes[place])
   reason: Doubt? = if outcome is :unclear(found) { found } else { none }
   var effects = List<WishView>()
-  if outcome is :applied(wishes) {
+  if outcome is :applied(wishes, _) {
     effects = wishes.map(it => WishView { variant: label(sale, it.variant), wants: it.total })
   }
 
