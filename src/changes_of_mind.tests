@@ -230,3 +230,27 @@ test "a bare cancellation takes back a resolution only if all of its actions add
     expect sale.queues == replay(lines[..3], [(2, actions)]).queues and unclear(sale) == [3]
   }
 }
+
+test "just the blue one is left for the seller, and keeps its place" {
+  lines: List<Text> = ["sari: mau A3 merah", "sari: eh A3 biru aja", "dewi: mau A3 biru"]
+  sale = replay(lines)
+  expect holdings(sale) == ["dewi A3 biru 1+0", "sari A3 merah 1+0"] and unclear(sale) == [1]
+
+  resolved = replay(lines, [(1, [one_a3(:remove, "merah"), one_a3(:add, "biru")])])
+  expect holdings(resolved) == ["dewi A3 biru 0+1", "sari A3 biru 1+0"]
+}
+
+test "a claim is applied if it has no aja, or leaves no other color" {
+  runs = [
+    replay(["sari: mau B1", "sari: mau A3 biru aja"]),
+    replay(["sari: mau A3 merah", "sari: batal A3 merah, mau A3 biru aja"]),
+    replay(["sari: mau A3 merah", "sari: mau A3 biru"]),
+    replay(["sari: mau A3 merah", "sari: B1 aja"]),
+  ]
+
+  expect holdings(runs[0]) == ["sari A3 biru 1+0", "sari B1 1+0"]
+  expect holdings(runs[1]) == ["sari A3 biru 1+0"]
+  expect holdings(runs[2]) == ["sari A3 biru 1+0", "sari A3 merah 1+0"]
+  expect holdings(runs[3]) == ["sari A3 merah 1+0", "sari B1 1+0"]
+  expect runs.all(sale => unclear(sale).is_empty())
+}
