@@ -254,3 +254,29 @@ test "a claim is applied if it has no aja, or leaves no other color" {
   expect holdings(runs[3]) == ["sari A3 merah 1+0", "sari B1 1+0"]
   expect runs.all(sale => unclear(sale).is_empty())
 }
+
+table Choice | item: Str | detail: Str {
+  red        | "A3"      | "merah"
+  blue       | "A3"      | "biru"
+  hijab      | "B1"      | ""
+  medium     | "C7"      | "hitam M"
+  large      | "C7"      | "hitam 2XL"
+}
+
+// Tries every set of choices.
+fn each_selection() -> List<Choice> { Choice.all.filter(_ => each(false, true)) }
+
+fn claim_on(choices: [Choice]) -> Text {
+  "sari: " + choices.map(it => "{it.item} {it.detail}").join(" dan ")
+}
+
+test "a claim with aja leaves its buyer just what it names of its items, or moves nobody" {
+  (held, named) = (each_selection(), each_selection())
+  history: List<Text> = [claim_on(held), "dewi: A3 biru, C7 2XL"]
+  sale = replay(history + ["{claim_on(named)} {["aja", "saja", "aj"][held.size % 3]}"])
+  if held.any(kept => not named.has(kept) and named.any(it => it.item == kept.item)) {
+    expect sale.queues == replay(history).queues and sale.outcomes[2] is :unclear(_)
+  } else {
+    expect sale.queues == replay(history + [claim_on(named)]).queues and sale.unclear_count() == 0
+  }
+}
