@@ -25,6 +25,7 @@
 - A number up to 20 that's also one of the item's sizes is unclear, unless it's marked, as in `size 4` or `4 pcs`.
 - A cancellation or a change that fits no earlier claim is unclear.
 - An addition of several colors or sizes of one item is for one item, so a bare cancellation takes back all of it.
+- If a comment has several claims, an `aja` on one of them counts for them all. One on an addition or a cancellation in that comment doesn't.
 - A follow-up that names no item is about the buyer's previous request. It's unclear if that request was unclear, dismissed or for several items, or if another item is now on screen.
 - An item counts as on screen for 10 seconds after its showing ends, because viewers see the stream late. So just after a switch, a claim with no code is unclear.
 - A comment with no word such as `mau` or `batal` is ignored if it's a question, unless it has a code and a color, a size or a number. With no code either, it's ignored unless it looks like a claim, as `merah 2` does.

@@ -60,6 +60,8 @@ A change of mind is left for the seller if a wrong guess could cost the buyer wh
 
 It's also unclear if the previous request was unclear, dismissed or for several items, or if another item is on screen.
 
+**"Just this one."** A claim with `aja` or `saja` is unclear if it would leave the buyer with a claim on another color or size of the same item, which the comment doesn't name. So `A3 biru aja` is unclear after `mau A3 merah`. Those words make no difference to an addition, a correction or a swap. Claims on other items don't count, so `B1 aja` after a claim for A3 claims B1 as well.
+
 NOTES.md has the finer points, and src/vocabulary.stet the built-in words.
 
 ## Routes

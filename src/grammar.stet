@@ -12,6 +12,7 @@ pub data Clause {
   about: Description = Description {},
   quantity: Quantity? = none,
   is_everything: Bool = false,
+  says_only: Bool = false,
   lead: Lead = :other,
 }
 
@@ -150,7 +151,12 @@ fn clauses_in(tokens: [Token]) -> List<Clause> {
       attach_across_pause(edit clauses, replace(edit since_pause, []))
     }
 
-    if clause_of(token) is some(part) { attach(edit since_pause, Clause { ..part, lead }) }
+    if clause_of(token) is some(part) {
+      // "aja" goes with what's before it, even after a pause.
+      edit nearest = if token is :only and since_pause.is_empty() { clauses } else { since_pause }
+      attach(edit nearest, Clause { ..part, lead })
+    }
+
     lead = lead_after(token, lead)
   }
 
@@ -182,7 +188,8 @@ fn clause_of(token: Token) -> Clause? {
     :size(size) => Clause { about: Description { size } }
     :quantity(quantity) => Clause { quantity }
     :everything => Clause { is_everything: true }
-    :toward | :question | :pause | :joiner | :only | :unlisted_code | :unknown => none
+    :only => Clause { says_only: true }
+    :toward | :question | :pause | :joiner | :unlisted_code | :unknown => none
   }
 }
 
@@ -193,6 +200,7 @@ fn attach(edit clauses: List<Clause>, next: Clause) {
       about: next.about.completed_by(last.about),
       quantity: next.quantity else last.quantity,
       is_everything: next.is_everything or last.is_everything,
+      says_only: next.says_only or last.says_only,
       lead: last.lead,
     }
   } else {

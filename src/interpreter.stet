@@ -29,7 +29,28 @@ pub fn Context.wishes(self, sentence: Sentence) -> List<Wish> {
   }
 
   if Set.of(wishes.map(it => it.variant)).size < wishes.size { fail Doubt.tangled }
+  if sentence is :requests(clauses) and @may_mean_instead(clauses) { fail Doubt.instead_or_also }
   wishes
+}
+
+// After a claim for red, "A3 biru aja" may mean blue instead, unless the comment also says what
+// becomes of the red.
+fn Context.may_mean_instead(self, clauses: [Clause]) -> Bool {
+  if not clauses.any(it => it.verb == :want and it.says_only) { return false }
+
+  var claimed_items = List<Description>(), settled = List<Size>()
+  for clause in clauses {
+    names_variant = clause.about.color is not none or clause.about.size is not none
+    for Wish { variant, total } in @request(clause) {
+      if clause.verb == :want {
+        claimed_items.push(Description { code: @for_sale.listings[variant].description.code })
+      }
+
+      if clause.verb == :want or names_variant or total == 0 { settled.push(variant) }
+    }
+  }
+
+  claimed_items.any(item => @held(item).any(variant => not settled.has(variant)))
 }
 
 fn Context.request(self, clause: Clause) -> List<Wish> {

@@ -78,3 +78,26 @@ test "a number that's also a size has to be marked as one or the other" {
   expect after(["mau B1 4"]) == "B1 x4"
   expect after(["mau M2 4"]) fails :size_or_quantity
 }
+
+test "a claim with aja has to account for the item's other colors" {
+  red = "mau A3 merah 2"
+  text = each(
+    "mau biru aja",
+    "mau aja A3 biru",
+    "A3 biru, aja",
+    "A3 biru dan B1 aja",
+    "batal A3 1, mau biru aja",
+  )
+  expect after([red, text], on_screen: :one("a3")) fails :instead_or_also
+  expect after([red, "batal A3, mau biru aja"]) == "A3 biru x1"
+  expect after([red, "batal A3 merah 1, mau biru aja"]) == "A3 merah x1, A3 biru x1"
+}
+
+test "aja makes no difference to an addition, a correction or a swap" {
+  claims = "mau A3 merah 2 biru muda 1"
+  expect after([claims, each("tambah A3 biru aja", "A3 biru 1 lagi aja")])
+    == "A3 merah x2, A3 biru x1, A3 Biru Muda x1"
+  expect after([claims, "A3 merah jadi 1 aja"]) == "A3 merah x1, A3 Biru Muda x1"
+  expect after([claims, "A3 merah ganti biru aja"]) == "A3 biru x2, A3 Biru Muda x1"
+  expect after(["A3 merah", "tambah B1 aja, mau A3 biru"]) == "A3 merah x1, A3 biru x1, B1 x1"
+}

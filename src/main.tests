@@ -150,6 +150,29 @@ test "each comment shows how it was read" {
   })
 }
 
+test "each doubtful change of mind is explained, and can be resolved in its place" {
+  with_server(() => {
+    live = stocked_sale("ann")
+    _ = live.upload([
+      "01 sari: mau A3 merah 2, B1 1",
+      "02 sari: batal A3, B1 aja",
+      "03 sari: batal A3 merah 1",
+      "04 sari: batal ya kak",
+      "05 sari: eh A3 biru aja",
+      "06 dewi: mau A3 biru",
+    ])
+
+    unclear = "comments?status=unclear"
+    expect live.column(unclear, "doubt") == ["cancel_or_keep", "cancel_what", "instead_or_also"]
+    expect live.column(unclear, "explanation")[2].contains("another color or size")
+    expect live.column("waiting", "buyer").is_empty()
+
+    means_blue = first_means_red.replace("c01", "c05").replace("merah", "biru")
+    expect live.seller.post("{live.path}/resolutions", means_blue).int_at("unclear") == 2
+    expect live.column("waiting", "buyer") == ["dewi"]
+  })
+}
+
 const first_means_red =
   `{"comment":"c01","actions":[{"do":"add","item":"A3","color":"merah","quantity":1}]}`
 
