@@ -99,6 +99,8 @@ A seller may have 1,000 sales. A sale may have 20 assistants, 500 items of 100 v
 
 It's also proved that sorting the log puts it in order of time and loses no comment, that changing a quantity never gains a buyer an earlier place, and that an order's lines have their basket's quantities. The check that guards a sale's rows lets in only its seller and assistants, and only the seller for a seller's task. That trusts sign-in.
 
+Once a comment has been parsed, it's proved that canceling an item, a color or a size takes units only from the variants that the catalog finds for it, and that replaying an unclear comment leaves its buyer's claims and places as they were. Parsing, the catalog's lookup and what a bare cancellation takes back are only tested.
+
 **Checked on every change,** which is refused if it fails: orders don't exceed stock, a stored comment is never altered, a committed sale's orders never change, and only the seller sets stock, resolves and commits. The tables' keys allow one comment for each id and one order for each buyer.
 
 **Only tested:** what a comment means, and so which claims reach a queue; that a resolved comment keeps its place; gathering queues into baskets, which is compared with a pencil-and-paper model; who gains or loses; and the replies, including under crashes and races.

@@ -82,6 +82,9 @@ fn Reader.outcome(self, entry: Entry, buyer: Buyer) -> Outcome {
 type Buyer { wanted: Wishlist, topic: Text? = none, previous: Previous = :other }
 
 fn Buyer.follow(edit self, outcome: Outcome, place: Size, for_sale: Catalog) {
+  // An unclear comment leaves its buyer's claims, and their places, as they were.
+  claim if outcome is not :applied(_, _) { identical(@wanted, old @wanted) }
+
   match outcome {
     :ignored => {}
     // A "batal" that comes next may be about this comment, and not the one before it.

@@ -82,6 +82,14 @@ fn Context.add(self, clause: Clause) -> Wish {
 }
 
 fn Context.cancel(self, clause: Clause) -> List<Wish> {
+  // A cancellation that names something takes from nothing else, and adds nothing.
+  claim if succeeds and not clause.about.is_empty() {
+    every wish in result {
+      @for_sale.matching(clause.about.completed_by(Description { code: @topic })).has(wish.variant)
+        and wish.total <= @wanted.total(wish.variant)
+    }
+  }
+
   if clause.is_bare() { return @take_back() }
   if clause.is_everything and clause.about.is_empty() and clause.quantity is none {
     return @wanted.variants().map(variant => Wish { variant, total: 0 })
