@@ -1,5 +1,10 @@
 # Notes
 
+## Open questions
+
+- Should `batal A3, biru aja` and `batal semua, B1 aja` be unclear too? Neither names several items, colors or sizes, so each is read as one clause, and cancels just A3 biru or just B1. The buyer may mean to keep just that.
+- Should a commit freeze the draft's views too? Only the orders are stored. If a new release reads a comment differently, a committed sale's comments, baskets, waiting lists and stock show the new reading, and may differ from its orders.
+
 ## Rules that must always hold
 
 1. Orders never exceed stock.
@@ -33,5 +38,5 @@
 - Inside a color, a size or a piece of shorthand, `&` and a comma are the same. Shorthand for `&` alone doesn't apply to commas.
 - Changing the items, shorthand or showings rereads every comment, except those that the seller resolved. If a resolution's variant is removed, its comment is unclear again.
 - The seller may resolve any comment, even one that was understood, and a later resolution replaces an earlier one.
-- A buyer who is only waiting gets no order. After a commit, waiting lists can be read but no longer move.
+- A buyer who is only waiting gets no order. After a commit, waiting lists can be read, but no upload or resolution moves them.
 - A seller can name any account as an assistant, without its consent. Accounts can't be deleted, but sales can, even once they're committed.
