@@ -20,12 +20,21 @@ pub fn Comment.is_repeated_by(self, other: Comment) -> Bool {
 
 pub data Entry { id: Text, comment: Comment, resolution: Resolution? = none }
 
+// Earlier comments come first. Of two with the same time, the one that was uploaded first does.
+pub spec fn is_in_order(entries: [Entry]) -> Bool {
+  every late in 0..entries.size {
+    every early in 0..late {
+      entries[early].comment.at < entries[late].comment.at
+        or (entries[early].comment.at == entries[late].comment.at
+          and entries[early].comment.arrival <= entries[late].comment.arrival)
+    }
+  }
+}
+
 // A comment's place is its position after this sort.
 pub fn sort(edit entries: List<Entry>) {
   claim is_permutation(entries, old entries)
-  claim every late in 0..entries.size {
-    every early in 0..late { entries[early].comment.at <= entries[late].comment.at }
-  }
+  claim is_in_order(entries)
 
   entries.sort_by(entry => (entry.comment.at, entry.comment.arrival))
 }

@@ -96,6 +96,20 @@ test "a comment counts once, in one upload or in two" {
   })
 }
 
+test "of comments with the same time, the first uploaded is first, even if it comes again" {
+  with_server(() => {
+    live = stocked_sale("ann")
+    upload = `{"comments":[{"id":"z","buyer":"z","at":"2027-01-07T12:00:00Z","text":"A3 biru"},`
+      + `{"id":"y","buyer":"y","at":"2027-01-07T19:00:00+07:00","text":"A3 biru"}]}`
+    for body in [upload, upload.replace(`"y"`, `"x"`), upload.replace(`"z"`, `"w"`)] {
+      expect live.assistant.post("{live.path}/comments", body).status() == 200
+    }
+
+    expect live.column("comments", "id") == ["z", "y", "x", "w"]
+    expect live.column("waiting", "buyer") == ["y", "x", "w"]
+  })
+}
+
 test "one bad comment refuses its whole upload" {
   with_server(() => {
     live = stocked_sale("ann")
