@@ -44,6 +44,8 @@ pub fn Draft.new(setup: Setup, take entries: List<Entry>) -> Draft {
 
   var buyers = Map<Text, Buyer>(), outcomes = List<Outcome>()
   for place, entry in entries {
+    invariant every _, known in buyers { known.wanted.is_up_to(place) }
+
     edit buyer = buyers.get_or_insert_by(entry.comment.buyer, () => Buyer { wanted: Wishlist() })
     outcome = reader.outcome(entry, buyer) catch reason { Outcome.unclear(reason) }
     buyer.follow(outcome, place, for_sale)
@@ -82,6 +84,9 @@ fn Reader.outcome(self, entry: Entry, buyer: Buyer) -> Outcome {
 type Buyer { wanted: Wishlist, topic: Text? = none, previous: Previous = :other }
 
 fn Buyer.follow(edit self, outcome: Outcome, place: Size, for_sale: Catalog) {
+  proved require @wanted.is_up_to(place)
+  claim @wanted.is_up_to(place)
+
   // An unclear comment leaves its buyer's claims, and their places, as they were.
   claim if outcome is not :applied(_, _) { identical(@wanted, old @wanted) }
 

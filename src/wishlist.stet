@@ -1,23 +1,27 @@
 // What one buyer has asked for so far, and when. It doesn't depend on stock or on other buyers.
-import ./allocation { Claim }
+import ./allocation { Claim, units_before }
 
 // A buyer's claims on one variant, earliest first.
 type Demand { claims: List<Claim> = [], total: Size = 0 }
   claim @total == @claims.sum(it => it.quantity)
+  claim every late in 0..@claims.size {
+    every early in 0..late { @claims[early].place <= @claims[late].place }
+  }
 
-// How many units were claimed earlier than `place`.
-spec fn units_before(claims: [Claim], place: Int) -> Int {
-  claims.sum(it => if it.place < place { it.quantity } else { 0 })
+// What a new total at `place` does to a buyer's claims on a variant. No unit gets an earlier place,
+// those that remain keep theirs, and any extra ones are at `place`.
+pub spec fn is_retotaled(before: [Claim], after: [Claim], total: Int, place: Int) -> Bool {
+  after.all(it => it.place <= place) and every cutoff: Int {
+    units_before(after, cutoff)
+      == if cutoff <= place { min(units_before(before, cutoff), total) } else { total }
+  }
 }
 
 // Extra units join the queue at `place`. Units that are given up are the ones claimed last.
 fn Demand.set_total(edit self, total: Size, place: Size) {
+  proved require @claims.all(it => it.place <= place)
   claim @total == total
-
-  // Changing your mind never gets you further ahead in the queue.
-  claim every earlier in 0..=place {
-    units_before(@claims, earlier) <= units_before(old @claims, earlier)
-  }
+  claim is_retotaled(old @claims, @claims, total, place)
 
   if total > @total {
     @claims.push(Claim { place, quantity: total - @total })
@@ -26,6 +30,9 @@ fn Demand.set_total(edit self, total: Size, place: Size) {
   }
 
   while @total > total {
+    invariant @total >= total and @total == @claims.sum(it => it.quantity)
+    invariant is_retotaled(old @claims, @claims, @total, place)
+
     last = @claims.pop() else panic("the total is the sum of the claims")
     given_up = min(last.quantity, @total - total)
     if given_up < last.quantity {
@@ -40,23 +47,46 @@ fn Demand.set_total(edit self, total: Size, place: Size) {
 pub data Wish { variant: Size, total: Size }
 
 pub type Wishlist { demands: Map<Size, Demand> = Map() }
+  claim every _, demand in @demands { demand.total > 0 }
 
 pub fn Wishlist.new() -> Wishlist { Wishlist {} }
 
-pub fn Wishlist.is_empty(self) -> Bool { @demands.is_empty() }
+pub fn Wishlist.is_empty(self) -> Bool {
+  claim result == every variant: Size { @total(variant) == 0 }
 
-pub fn Wishlist.variants(self) -> List<Size> { @demands.keys().sorted() }
+  @demands.is_empty()
+}
 
-pub fn Wishlist.total(self, variant: Size) -> Size { @demands.get(variant)?.total else 0 }
+pub fn Wishlist.variants(self) -> List<Size> {
+  claim every variant: Size {
+    result.count_of(variant) == if @total(variant) > 0 { 1 } else { 0 }
+  }
+
+  @demands.keys().sorted()
+}
+
+pub fn Wishlist.total(self, variant: Size) -> Size {
+  claim result == @claims(variant).sum(it => it.quantity)
+
+  @demands.get(variant)?.total else 0
+}
 
 pub fn Wishlist.claims(self, variant: Size) -> [Claim] {
   demand = @demands.get(variant) else return []
   demand.claims
 }
 
-// Wishes have to be applied in the order of their places.
+// No claim is later than `place`.
+pub spec fn Wishlist.is_up_to(self, place: Int) -> Bool {
+  every variant: Size { @claims(variant).all(it => it.place <= place) }
+}
+
 pub fn Wishlist.apply(edit self, wish: Wish, place: Size) {
+  // Wishes have to be applied in the order of their places.
+  proved require @is_up_to(place)
+  claim @is_up_to(place)
   claim @total(wish.variant) == wish.total
+  claim is_retotaled((old self).claims(wish.variant), @claims(wish.variant), wish.total, place)
   claim every other: Size {
     other == wish.variant or @demands.get(other) == (old @demands).get(other)
   }
@@ -65,5 +95,19 @@ pub fn Wishlist.apply(edit self, wish: Wish, place: Size) {
     _ = @demands.swap_remove(wish.variant)
   } else {
     @demands.get_or_insert(wish.variant, Demand {}).set_total(wish.total, place)
+  }
+}
+
+// A lower total is a cancellation, in the sense of `allocation.canceling_costs_nobody_else`.
+pub proof fn lower_total_only_reduces(before: [Claim], after: [Claim], total: Size, place: Size) {
+  require before.all(it => it.place <= place), total <= before.sum(it => it.quantity)
+  require is_retotaled(before, after, total, place)
+  claim allocation.is_reduced(before, after)
+
+  prove every at: Int {
+    allocation.units_at(after, at) <= allocation.units_at(before, at)
+  } by {
+    allocation.next_place(before, at)
+    allocation.next_place(after, at)
   }
 }
