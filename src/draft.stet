@@ -1,6 +1,8 @@
 // Replays a sale's log from the start, to find who gets what. A draft is never stored, so a comment
 // that's uploaded or understood late has the effect that it would have had on time.
-import ./allocation { Claim, Share }
+part proofs/draft
+
+import ./allocation { Claim, Share, units_before }
 import ./catalog { Catalog, Items }
 import ./doubt { Doubt }
 import ./grammar
@@ -28,12 +30,30 @@ pub type Draft {
   pub readonly outcomes: List<Outcome>,
   pub readonly queues: List<List<Share>>,
 }
-  claim @queues.size == @for_sale.listings.size
+  claim @queues.size == @for_sale.listings.size and @outcomes.size == @entries.size
   claim every variant, queue in @queues {
     queue.sum(it => it.granted) <= @for_sale.listings[variant].stock
   }
+  // The stock goes to the earliest comments.
+  claim log.is_in_order(@entries)
+  claim every variant, queue in @queues {
+    allocation.is_served_in_order(@for_sale.listings[variant].stock, queue)
+  }
+  // A queue has just the units that each buyer's applied comments leave them, each in its place.
+  claim every queue in @queues { queue.all(it => it.place < @entries.size) }
+  claim every variant, queue in @queues {
+    every buyer: Text {
+      every cutoff: Size {
+        queued(queue, @entries, buyer, cutoff)
+          == standing(@entries, @outcomes, buyer, variant, cutoff)
+      }
+    }
+  }
 
 pub fn Draft.new(setup: Setup, take entries: List<Entry>) -> Draft {
+  claim is_permutation(result.entries, old entries)
+  claim identical(result.for_sale, Catalog(setup.items))
+
   log.sort(edit entries)
   for_sale = Catalog(setup.items)
   reader = Reader {
@@ -44,7 +64,10 @@ pub fn Draft.new(setup: Setup, take entries: List<Entry>) -> Draft {
 
   var buyers = Map<Text, Buyer>(), outcomes = List<Outcome>()
   for place, entry in entries {
+    invariant outcomes.size == place
     invariant every _, known in buyers { known.wanted.is_up_to(place) }
+    invariant every name, known in buyers { is_own(known.wanted, entries, name) }
+    invariant has_replayed(buyers, entries, outcomes)
 
     edit buyer = buyers.get_or_insert_by(entry.comment.buyer, () => Buyer { wanted: Wishlist() })
     outcome = reader.outcome(entry, buyer) catch reason { Outcome.unclear(reason) }
@@ -52,7 +75,18 @@ pub fn Draft.new(setup: Setup, take entries: List<Entry>) -> Draft {
     outcomes.push(outcome)
   }
 
-  queues = queues_for(for_sale, claims_by_variant(buyers, for_sale.listings.size))
+  claims = claims_by_variant(buyers, for_sale.listings.size, proof_only(entries))
+  queues = queues_for(for_sale, claims)
+  prove every variant, queue in queues {
+    every buyer: Text {
+      every cutoff: Size {
+        queued(queue, entries, buyer, cutoff) == claimed(claims[variant], entries, buyer, cutoff)
+      }
+    }
+  } by {
+    queue_has_the_claims(queue, claims[variant], entries, buyer, cutoff)
+  }
+
   Draft { for_sale, entries, outcomes, queues }
 }
 
@@ -86,6 +120,7 @@ type Buyer { wanted: Wishlist, topic: Text? = none, previous: Previous = :other 
 fn Buyer.follow(edit self, outcome: Outcome, place: Size, for_sale: Catalog) {
   proved require @wanted.is_up_to(place)
   claim @wanted.is_up_to(place)
+  claim if outcome is :applied(wishes, _) { has_followed(old @wanted, @wanted, wishes, place) }
 
   // An unclear comment leaves its buyer's claims, and their places, as they were.
   claim if outcome is not :applied(_, _) { identical(@wanted, old @wanted) }
@@ -104,7 +139,13 @@ fn Buyer.follow(edit self, outcome: Outcome, place: Size, for_sale: Catalog) {
         some(:cancel | :change) | none => :other
       }
 
-      for wish in wishes { @wanted.apply(wish, place) }
+      for at, wish in wishes {
+        invariant @wanted.is_up_to(place)
+          and has_followed(old @wanted, @wanted, wishes[..at], place)
+
+        @wanted.apply(wish, place)
+      }
+
       @topic = topic_of(wishes, for_sale)
     }
   }
@@ -120,19 +161,77 @@ fn topic_of(wishes: [Wish], for_sale: Catalog) -> Text? {
   if codes.all(code => code == first) { first } else { none }
 }
 
-fn claims_by_variant(buyers: Map<Text, Buyer>, variant_count: Size) -> List<List<Claim>> {
+fn claims_by_variant(
+  buyers: Map<Text, Buyer>,
+  variant_count: Size,
+  entries: ProofOnly<List<Entry>>,
+) -> List<List<Claim>> {
+  proved require every name, buyer in buyers { is_own(buyer.wanted, entries, name) }
+  claim result.size == variant_count
+  claim every listed in result { listed.all(it => it.place < entries.size) }
+  claim every variant, listed in result {
+    every name: Text {
+      every cutoff: Size {
+        claimed(listed, entries, name, cutoff) == wished(buyers, name, variant, cutoff)
+      }
+    }
+  }
+
   var claims = List.filled(variant_count, List<Claim>())
-  for _, buyer in buyers {
-    for variant in buyer.wanted.variants() { claims[variant].extend(buyer.wanted.claims(variant)) }
+  for owner, buyer in buyers {
+    invariant claims.size == variant_count
+    invariant every listed in claims { listed.all(it => it.place < entries.size) }
+    invariant every variant, listed in claims {
+      every name: Text {
+        every cutoff: Size {
+          claimed(listed, entries, name, cutoff)
+            == if _rest.has(name) { 0 } else { wished(buyers, name, variant, cutoff) }
+        }
+      }
+    }
+
+    spec before = claims
+    add_claims(edit claims, buyer.wanted)
+    prove every variant, listed in claims {
+      every name: Text {
+        every cutoff: Size {
+          claimed(listed, entries, name, cutoff)
+            == claimed(before[variant], entries, name, cutoff)
+              + if name == owner { wished(buyers, name, variant, cutoff) } else { 0 }
+        }
+      }
+    } by {
+      own_claims(before[variant], buyer.wanted.claims(variant), entries, owner, name, cutoff)
+    }
   }
 
   claims
 }
 
+fn add_claims(edit claims: List<List<Claim>>, wanted: Wishlist) {
+  claim claims.size == old claims.size
+  claim every variant, listed in claims { listed == (old claims)[variant] + wanted.claims(variant) }
+
+  variants = wanted.variants()
+  for at, variant in variants {
+    invariant claims.size == old claims.size
+    invariant every other, listed in claims {
+      listed
+        == if variants[..at].has(other) {
+          (old claims)[other] + wanted.claims(other)
+        } else {
+          (old claims)[other]
+        }
+    }
+
+    claims[variant].extend(wanted.claims(variant))
+  }
+}
+
 fn queues_for(for_sale: Catalog, claims: [List<Claim>]) -> List<List<Share>> {
-  claim result.size == for_sale.listings.size
+  claim result.size == for_sale.listings.size and result.size <= claims.size
   claim every variant, queue in result {
-    queue.sum(it => it.granted) <= for_sale.listings[variant].stock
+    queue == allocation.allocate(for_sale.listings[variant].stock, claims[variant])
   }
 
   var queues = List<List<Share>>()
@@ -141,4 +240,54 @@ fn queues_for(for_sale: Catalog, claims: [List<Claim>]) -> List<List<Share>> {
   }
 
   queues
+}
+
+// ## The terms of a Draft's claims
+
+pub spec fn is_by(entries: [Entry], place: Int, buyer: Str) -> Bool {
+  entries.get(place) is some(entry) and entry.comment.buyer == buyer
+}
+
+// The buyer's units in the queue, granted or waiting, whose places are before `cutoff`.
+pub spec fn queued(queue: [Share], entries: [Entry], buyer: Str, cutoff: Int) -> Int {
+  queue.sum(it => if it.place < cutoff and is_by(entries, it.place, buyer) {
+    it.granted + it.waiting
+  } else {
+    0
+  })
+}
+
+// How many of those there should be. Only the buyer's own applied comments count.
+pub spec fn standing(
+  entries: [Entry],
+  outcomes: [Outcome],
+  buyer: Str,
+  variant: Int,
+  cutoff: Int,
+) -> Int {
+  claim result >= 0
+
+  last = outcomes.last() else return 0
+  place = outcomes.size - 1
+  earlier = standing(entries, outcomes[..place], buyer, variant, cutoff)
+  if last is :applied(wishes, _) and is_by(entries, place, buyer) {
+    after_wishes(earlier, wishes, variant, place < cutoff)
+  } else {
+    earlier
+  }
+}
+
+// A wish that's ahead of the cutoff gives the total. One that's behind it can only lower it.
+pub spec fn after_wishes(units: Int, wishes: [Wish], variant: Int, is_ahead: Bool) -> Int {
+  claim if units >= 0 { result >= 0 }
+
+  last = wishes.last() else return units
+  earlier = after_wishes(units, wishes[..wishes.size - 1], variant, is_ahead)
+  if last.variant != variant {
+    earlier
+  } else if is_ahead {
+    last.total
+  } else {
+    min(earlier, last.total)
+  }
 }

@@ -11,10 +11,11 @@ type Demand { claims: List<Claim> = [], total: Size = 0 }
 // What a new total at `place` does to a buyer's claims on a variant. No unit gets an earlier place,
 // those that remain keep theirs, and any extra ones are at `place`.
 pub spec fn is_retotaled(before: [Claim], after: [Claim], total: Int, place: Int) -> Bool {
-  after.all(it => it.place <= place) and every cutoff: Int {
-    units_before(after, cutoff)
-      == if cutoff <= place { min(units_before(before, cutoff), total) } else { total }
-  }
+  after.all(mine => mine.place == place or before.any(it => it.place == mine.place))
+    and every cutoff: Int {
+      units_before(after, cutoff)
+        == if cutoff <= place { min(units_before(before, cutoff), total) } else { total }
+    }
 }
 
 // Extra units join the queue at `place`. Units that are given up are the ones claimed last.

@@ -1,0 +1,96 @@
+// The steps from each buyer's wishlist to the queues, for the proof of a Draft's claims.
+part of draft
+
+// Each claim is at the place of one of the buyer's own comments.
+spec fn is_own(wanted: Wishlist, entries: [Entry], buyer: Str) -> Bool {
+  every variant: Size {
+    wanted.claims(variant).all(it => is_by(entries, it.place, buyer))
+  }
+}
+
+spec fn wished(buyers: Map<Text, Buyer>, name: Str, variant: Size, cutoff: Int) -> Int {
+  buyer = buyers.get(name) else return 0
+  units_before(buyer.wanted.claims(variant), cutoff)
+}
+
+// The wishlists so far agree with the comments so far.
+spec fn has_replayed(buyers: Map<Text, Buyer>, entries: [Entry], outcomes: [Outcome]) -> Bool {
+  every name: Text {
+    every variant: Size {
+      every cutoff: Size {
+        wished(buyers, name, variant, cutoff) == standing(entries, outcomes, name, variant, cutoff)
+      }
+    }
+  }
+}
+
+// `after` is `before` with the wishes of the comment at `place`.
+spec fn has_followed(before: Wishlist, after: Wishlist, wishes: [Wish], place: Int) -> Bool {
+  every variant: Size {
+    after.claims(variant).all(
+      mine => mine.place == place or before.claims(variant).any(it => it.place == mine.place)
+    )
+      and every cutoff: Size {
+        units_before(after.claims(variant), cutoff) == after_wishes(
+          units_before(before.claims(variant), cutoff),
+          wishes,
+          variant,
+          place < cutoff,
+        )
+      }
+  }
+}
+
+// Like `queued`, before the stock is shared out.
+spec fn claimed(claims: [Claim], entries: [Entry], buyer: Str, cutoff: Int) -> Int {
+  claims.sum(it => if it.place < cutoff and is_by(entries, it.place, buyer) {
+    it.quantity
+  } else {
+    0
+  })
+}
+
+proof fn own_claims(
+  others: [Claim],
+  own: [Claim],
+  entries: [Entry],
+  owner: Str,
+  name: Str,
+  cutoff: Int,
+) {
+  require own.all(it => is_by(entries, it.place, owner))
+  claim claimed(others + own, entries, name, cutoff)
+    == claimed(others, entries, name, cutoff)
+      + if name == owner { units_before(own, cutoff) } else { 0 }
+}
+
+proof fn queue_has_the_claims(
+  queue: [Share],
+  claims: [Claim],
+  entries: [Entry],
+  buyer: Str,
+  cutoff: Size,
+) {
+  require every place: Int {
+    allocation.granted_at(queue, place) + allocation.waiting_at(queue, place)
+      == allocation.units_at(claims, place)
+  }
+
+  claim queued(queue, entries, buyer, cutoff) == claimed(claims, entries, buyer, cutoff)
+
+  if cutoff > 0 {
+    place = cutoff - 1
+    queue_has_the_claims(queue, claims, entries, buyer, place)
+    prove queued(queue, entries, buyer, cutoff)
+      == queued(queue, entries, buyer, place)
+        + if is_by(entries, place, buyer) {
+          allocation.granted_at(queue, place) + allocation.waiting_at(queue, place)
+        } else {
+          0
+        }
+
+    prove claimed(claims, entries, buyer, cutoff)
+      == claimed(claims, entries, buyer, place)
+        + if is_by(entries, place, buyer) { allocation.units_at(claims, place) } else { 0 }
+  }
+}
