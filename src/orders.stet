@@ -1,10 +1,27 @@
 // Turns baskets into orders.
-import ./baskets { Basket, Baskets }
+import ./baskets { Basket, Baskets, granted_in }
 import ./catalog { Catalog }
+import ./draft { Draft }
 
 // `variant` is a position in the sale's catalog, which can't change once the sale is committed.
 pub data Line { variant: Size, quantity: Size }
 pub data Order { lines: List<Line> }
+
+pub spec fn units_in(lines: [Line], variant: Size) -> Int {
+  lines.sum(it => if it.variant == variant { it.quantity } else { 0 })
+}
+
+pub spec fn units_ordered(placed: [Order], variant: Size) -> Int {
+  placed.sum(order => units_in(order.lines, variant))
+}
+
+// The order has one line for each variant that the basket has any of, for that many, and no others.
+spec fn is_for(lines: [Line], basket: Basket) -> Bool {
+  every variant: Size {
+    units_in(lines, variant) == granted_in(basket, variant)
+      and lines.count(it => it.variant == variant) == min(granted_in(basket, variant), 1)
+  }
+}
 
 // A buyer who is only waiting gets no order.
 pub fn order_for(basket: Basket) -> Order? {
@@ -13,8 +30,18 @@ pub fn order_for(basket: Basket) -> Order? {
     every line in order.lines { basket.get(line.variant)?.granted == line.quantity }
   }
 
+  claim if result is some(order) { is_for(order.lines, basket) }
+
   var lines = List<Line>()
   for variant, held in basket {
+    invariant every other: Size {
+      units_in(lines, other) == if _rest.has(other) { 0 } else { granted_in(basket, other) }
+    }
+
+    invariant every other: Size {
+      lines.count(it => it.variant == other) == min(units_in(lines, other), 1)
+    }
+
     if held.granted > 0 { lines.push(Line { variant, quantity: held.granted }) }
   }
 
@@ -22,7 +49,33 @@ pub fn order_for(basket: Basket) -> Order? {
 }
 
 // Returns the orders by buyer.
-pub fn from_baskets(by_buyer: Baskets) -> Map<Text, Order> {
+pub fn for_draft(sale: Draft) -> Map<Text, Order> {
+  // Each buyer orders just what the queues grant them.
+  claim every buyer: Text {
+    every variant: Size {
+      units_in(lines_for(result, buyer), variant)
+        == baskets.granted_to(baskets.queue_of(sale.queues, variant), sale.entries, buyer)
+    }
+  }
+
+  claim fits_stock(result.values(), sale.for_sale)
+
+  from_baskets(baskets.gather(sale))
+}
+
+spec fn lines_for(placed: Map<Text, Order>, buyer: Str) -> [Line] {
+  order = placed.get(buyer) else return []
+  order.lines
+}
+
+fn from_baskets(by_buyer: Baskets) -> Map<Text, Order> {
+  claim every buyer, basket in by_buyer { is_for(lines_for(result, buyer), basket) }
+  claim every buyer, order in result { by_buyer.has(buyer) and not order.lines.is_empty() }
+  claim every _, order in result { order.lines.all(it => it.quantity > 0) }
+  claim every variant: Size {
+    units_ordered(result.values(), variant) == baskets.granted_in_all(by_buyer, variant)
+  }
+
   var placed = Map<Text, Order>()
   for buyer, basket in by_buyer {
     if order_for(basket) is some(order) { placed[buyer] = order }
@@ -36,10 +89,45 @@ pub fn Order.amount(self, for_sale: Catalog) -> Int {
   @lines.sum(line => for_sale.listings[line.variant].price * line.quantity)
 }
 
+// There's no stock of a variant that isn't in the catalog.
+pub spec fn stock_of(for_sale: Catalog, variant: Size) -> Int {
+  for_sale.listings.get(variant)?.stock else 0
+}
+
+pub spec fn fits_stock(placed: [Order], for_sale: Catalog) -> Bool {
+  placed.all(order => order.lines.all(it => it.variant < for_sale.listings.size))
+    and every variant: Size {
+      units_ordered(placed, variant) <= stock_of(for_sale, variant)
+    }
+}
+
 pub fn are_within_stock(placed: [Order], for_sale: Catalog) -> Bool {
+  claim result == fits_stock(placed, for_sale)
+
   var left: List<Int> = for_sale.listings.map(it => Int(it.stock))
-  for order in placed {
-    for line in order.lines {
+  for done, order in placed {
+    invariant left.size == for_sale.listings.size
+    invariant every variant, units in left {
+      0 <= units and units == stock_of(for_sale, variant) - units_ordered(placed[..done], variant)
+    }
+
+    invariant fits_stock(placed[..done], for_sale)
+
+    for at, line in order.lines {
+      invariant left.size == for_sale.listings.size
+      invariant order.lines[..at].all(it => it.variant < left.size)
+      invariant every variant, units in left {
+        0 <= units
+          and units
+            == stock_of(for_sale, variant)
+              - units_ordered(placed[..done], variant)
+              - units_in(order.lines[..at], variant)
+      }
+
+      prove units_ordered(placed, line.variant)
+        >= units_ordered(placed[..done], line.variant)
+          + units_in(order.lines[..at], line.variant)
+          + line.quantity
       if line.variant >= left.size or line.quantity > left[line.variant] { return false }
       left[line.variant] -= line.quantity
     }

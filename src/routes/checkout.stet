@@ -46,7 +46,7 @@ fn commit(caller: SignedIn<Text>, request: Request, id: Str, approval: Approval)
 }
 
 fn plan(sale: Draft, revision: Int) -> (Map<Text, Order>, Summary) {
-  placed = orders.from_baskets(baskets.gather(sale))
+  placed = orders.for_draft(sale)
   amount = placed.map((_, order) => order.amount(sale.for_sale)).sum()
   summary = Summary { revision, orders: placed.size, amount, skipped_unclear: sale.unclear_count() }
   (placed, summary)
