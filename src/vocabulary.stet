@@ -30,7 +30,8 @@ pub type Token =
 // What a piece of shorthand stands for. If it's empty, the shorthand is skipped.
 pub type Meaning = Text where is_meaning(it), "must be at most 8 words, in at most 100 bytes"
 
-fn is_meaning(text: Str) -> Bool { text.size <= 100 and words.split(text).size <= 8 }
+// With `words.split(text).size` here, the prover can't follow an edit of a stored Setup.
+fn is_meaning(text: Str) -> Bool { text.size <= 100 and words.key(text).words().count() <= 8 }
 
 pub data Shorthand { word: Phrase, means: Meaning }
 pub Shorthand is Json
