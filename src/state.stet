@@ -93,7 +93,8 @@ pub State is saved_state.Stored {
       may_change_sale(tx.user_id, old_row?.read(reader), new_row?.read(reader))
     })
 
-    tx.guard_rule("only its seller manages a sale", by_the_right_people)
+    kept_by_the_right_people = tx.keeps_rule("only its seller manages a sale", by_the_right_people)
+    proved require kept_by_the_right_people
 
     setups_in_order = setups.all_changes(before.setups, (id, old_row, new_row) => {
       reader = private_rows.read_as(id)
@@ -105,24 +106,42 @@ pub State is saved_state.Stored {
       }
     })
 
-    tx.guard_rule(
+    kept_setups_in_order = tx.keeps_rule(
       "a setup changes in a new revision, and its items only by the seller",
       setups_in_order,
     )
+    proved require kept_setups_in_order
 
     only_appended = comments.all_changes(before.comments, ((id, _), old_row, new_row) => {
       if new_row is none { return not sales.has(id) }
       old_row is none and reviser(before, after, id, tx.user_id) is not none
     })
 
-    tx.guard_rule("a comment is added in a new revision, and never altered", only_appended)
+    kept_only_appended =
+      tx.keeps_rule("a comment is added in a new revision, and never altered", only_appended)
+    proved require kept_only_appended
 
     seller_resolves = resolutions.all_changes(before.resolutions, ((id, _), _, new_row) => {
       if new_row is none { return not sales.has(id) }
       reviser(before, after, id, tx.user_id) == :seller
     })
 
-    tx.guard_rule("only the seller resolves a comment, in a new revision", seller_resolves)
+    kept_seller_resolves =
+      tx.keeps_rule("only the seller resolves a comment, in a new revision", seller_resolves)
+    proved require kept_seller_resolves
+
+    // With the three rules above, this makes a revision stand for just one draft.
+    moves_forward = sales.all_changes(before.sales, (id, _, _) => {
+      (earlier, later) = (before.sale(id) else return true, after.sale(id) else return true)
+      later.revision == earlier.revision
+        or (later.revision > earlier.revision and not later.is_committed())
+    })
+
+    kept_moves_forward = tx.keeps_rule(
+      "a revision never goes back, and a commit doesn't make a new one",
+      moves_forward,
+    )
+    proved require kept_moves_forward
 
     is_final = sales.all_changes(before.sales, (id, _, _) => {
       (earlier, later) = (before.sale(id) else return true, after.sale(id) else return true)
@@ -130,13 +149,16 @@ pub State is saved_state.Stored {
         or (later.committed_at == earlier.committed_at and later.revision == earlier.revision)
     })
 
-    tx.guard_rule("a committed sale is never reopened or revised", is_final)
+    kept_is_final = tx.keeps_rule("a committed sale is never reopened or revised", is_final)
+    proved require kept_is_final
 
     written_once = placed.all_changes(before.orders, ((id, _), _, new_row) => {
       if new_row is none { not sales.has(id) } else { commits(before, after, id) }
     })
 
-    tx.guard_rule("orders are only written as their sale is committed", written_once)
+    kept_written_once =
+      tx.keeps_rule("orders are only written as their sale is committed", written_once)
+    proved require kept_written_once
 
     within_stock = sales.all_changes(before.sales, (id, _, _) => {
       not commits(before, after, id) or after.has_stock_for_orders(id)

@@ -111,6 +111,17 @@ test "orders never exceed stock, and only the seller commits them" {
   expect not is_allowed(stocked_sale(), "bo", state => state.commit([1]))
 }
 
+test "a revision never goes back, and a commit doesn't make a new one" {
+  user = each("ann", "bo")
+  var revised = stocked_sale()
+  revised.save_sale(Sale { ..assisted_sale(), revision: 1 })
+  expect not is_allowed(revised, user, state => state.save_sale(assisted_sale()))
+  expect not is_allowed(stocked_sale(), "ann", state => {
+    state.save_comment("batal semua")
+    state.save_sale(Sale { ..assisted_sale(), revision: 1, committed_at: Moment.epoch() })
+  })
+}
+
 test "a committed sale can only be deleted as a whole" {
   var done = stocked_sale()
   done.commit([1])

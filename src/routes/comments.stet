@@ -4,9 +4,9 @@ import json { Json }
 import server/http { Request, Response, SignedIn }
 import server/private_rows { Private }
 import server/verbs { Verbs }
-import /src/access
+import /src/access { Viewer }
 import /src/log { Comment, CommentId, CommentText, Handle }
-import /src/state { database }
+import /src/state { database, Sale, State }
 
 pub fn add_routes(edit router: http.Router<Text>) {
   router.with(http.Options { max_body: 4_000_000, cpu: 2s }, group => {
@@ -33,22 +33,8 @@ data Receipt is Json {
 fn upload(caller: SignedIn<Text>, request: Request, id: Str, sent: Upload) -> Response {
   database.write(request, caller, (state, tx) => {
     viewer = access.editor_for(state, tx, id, :upload)
-    var sale = viewer.sale, receipt = Receipt {}
-    for new in sent.comments {
-      buyer = log.buyer_for(new.buyer)
-      comment = Comment { buyer, at: new.at, text: new.text, arrival: sale.comment_count }
-      match viewer.comment(state, new.id) {
-        some(first) if first.is_repeated_by(comment) => receipt.duplicates += 1
-        some(_) => receipt.conflicts.push(new.id)
-        none => {
-          state.comments.insert((id, new.id), Private(id, comment))
-          sale.comment_count += 1
-          sale.text_bytes += new.text.size
-          receipt.added += 1
-        }
-      }
-    }
-
+    var sale = viewer.sale
+    receipt = add_new(edit state, viewer, edit sale, sent.comments)
     if sale.comment_count > max_comments or sale.text_bytes > max_text_bytes {
       fail error.conflict("The sale has no room for these comments.", code: "sale_full")
     }
@@ -60,4 +46,75 @@ fn upload(caller: SignedIn<Text>, request: Request, id: Str, sent: Upload) -> Re
 
     http.json_of(200, Receipt { ..receipt, revision: sale.revision })
   })
+}
+
+// Stores the comments whose ids are new, and counts them in `sale`.
+fn add_new(edit state: State, viewer: Viewer, edit sale: Sale, sent: [NewComment]) -> Receipt {
+  claim identical(state, State { ..old state, comments: state.comments })
+  claim identical(sale, Sale {
+    ..old sale,
+    comment_count: old sale.comment_count + result.added,
+    text_bytes: sale.text_bytes,
+  })
+
+  claim result.added + result.duplicates + result.conflicts.size == sent.size
+  claim state.comments.count_in(:all) == (old state).comments.count_in(:all) + result.added
+  claim has_just_added(old state, state, viewer.sale_id(), sent, result.added)
+
+  // A comment that's uploaded again changes nothing.
+  claim if sent.all(it => (old state).comments.row((viewer.sale_id(), it.id)) is not none) {
+    result.added == 0
+  }
+
+  id = viewer.sale_id()
+  var receipt = Receipt {}
+  for at, new in sent {
+    invariant identical(state, State { ..old state, comments: state.comments })
+    invariant identical(sale, Sale {
+      ..old sale,
+      comment_count: old sale.comment_count + receipt.added,
+      text_bytes: sale.text_bytes,
+    })
+
+    invariant receipt.added + receipt.duplicates + receipt.conflicts.size == at
+    invariant state.comments.count_in(:all) == (old state).comments.count_in(:all) + receipt.added
+    invariant has_just_added(old state, state, id, sent[..at], receipt.added)
+    invariant if sent.all(it => (old state).comments.row((id, it.id)) is not none) {
+      receipt.added == 0
+    }
+
+    buyer = log.buyer_for(new.buyer)
+    comment = Comment { buyer, at: new.at, text: new.text, arrival: sale.comment_count }
+    match viewer.comment(state, new.id) {
+      some(first) if first.is_repeated_by(comment) => receipt.duplicates += 1
+      some(_) => receipt.conflicts.push(new.id)
+      none => {
+        state.comments.insert((id, new.id), Private(id, comment))
+        sale.comment_count += 1
+        sale.text_bytes += new.text.size
+        receipt.added += 1
+      }
+    }
+  }
+
+  receipt
+}
+
+// Every comment that was sent is stored. No stored comment has changed, and no other was added.
+spec fn has_just_added(
+  before: State,
+  after: State,
+  id: Str,
+  sent: [NewComment],
+  added: Int,
+) -> Bool {
+  added >= 0
+    and sent.all(it => after.comments.row((id, it.id)) is not none)
+    and every key: (Text, Text) {
+      identical(after.comments.row(key), before.comments.row(key))
+        or (added > 0
+          and before.comments.row(key) is none
+          and key.0 == id
+          and sent.any(it => it.id == key.1))
+    }
 }
