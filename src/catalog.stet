@@ -60,16 +60,32 @@ pub type Catalog {
   numbered: Set<(Text, Int)> = Set(),
 }
 
+// The stock of each variant, by its position.
+pub spec fn stocks_of(items: [Item]) -> [Stock] {
+  items.flat_map(item => item.variants.map(it => it.stock))
+}
+
 pub fn Catalog.new(items: [Item]) -> Catalog {
+  claim result.listings.map(it => it.stock) == stocks_of(items)
+
   var for_sale = Catalog {}
-  for item in items {
-    for variant in item.variants { for_sale.add(item, variant) }
+  for done, item in items {
+    invariant for_sale.listings.map(it => it.stock) == stocks_of(items[..done])
+
+    for at, variant in item.variants {
+      invariant for_sale.listings.map(it => it.stock)
+        == stocks_of(items[..done]) + item.variants[..at].map(it => it.stock)
+
+      for_sale.add(item, variant)
+    }
   }
 
   for_sale
 }
 
 fn Catalog.add(edit self, item: Item, variant: Variant) {
+  claim @listings.map(it => it.stock) == (old @listings).map(it => it.stock) + [variant.stock]
+
   description = describe(item.code, variant.color, variant.size)
   Description { code, color, size } = description
   ways_to_ask = [

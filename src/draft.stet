@@ -53,6 +53,7 @@ pub type Draft {
 pub fn Draft.new(setup: Setup, take entries: List<Entry>) -> Draft {
   claim is_permutation(result.entries, old entries)
   claim identical(result.for_sale, Catalog(setup.items))
+  claim result.for_sale.listings.map(it => it.stock) == catalog.stocks_of(setup.items)
 
   log.sort(edit entries)
   for_sale = Catalog(setup.items)

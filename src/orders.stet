@@ -1,17 +1,20 @@
 // Turns baskets into orders.
+part proofs/orders
+
+import ./allocation { Stock }
 import ./baskets { Basket, Baskets, granted_in }
-import ./catalog { Catalog }
+import ./catalog { Catalog, Item, Items, stocks_of }
 import ./draft { Draft }
 
 // `variant` is a position in the sale's catalog, which can't change once the sale is committed.
 pub data Line { variant: Size, quantity: Size }
 pub data Order { lines: List<Line> }
 
-pub spec fn units_in(lines: [Line], variant: Size) -> Int {
+pub spec fn units_in(lines: [Line], variant: Int) -> Int {
   lines.sum(it => if it.variant == variant { it.quantity } else { 0 })
 }
 
-pub spec fn units_ordered(placed: [Order], variant: Size) -> Int {
+pub spec fn units_ordered(placed: [Order], variant: Int) -> Int {
   placed.sum(order => units_in(order.lines, variant))
 }
 
@@ -48,19 +51,23 @@ pub fn order_for(basket: Basket) -> Order? {
   if lines.is_empty() { none } else { Order { lines } }
 }
 
-// Returns the orders by buyer.
-pub fn for_draft(sale: Draft) -> Map<Text, Order> {
+// A draft's orders, and the items that they were worked out for.
+pub type Plan { pub readonly items: Items, pub readonly by_buyer: Map<Text, Order> }
+  claim fits_stock(@by_buyer.values(), stocks_of(@items))
+
+pub fn Plan.new(sale: Draft, take items: Items) -> Plan {
+  proved require sale.for_sale.listings.map(it => it.stock) == stocks_of(items)
+  claim result.items == old items
+
   // Each buyer orders just what the queues grant them.
   claim every buyer: Text {
     every variant: Size {
-      units_in(lines_for(result, buyer), variant)
+      units_in(lines_for(result.by_buyer, buyer), variant)
         == baskets.granted_to(baskets.queue_of(sale.queues, variant), sale.entries, buyer)
     }
   }
 
-  claim fits_stock(result.values(), sale.for_sale)
-
-  from_baskets(baskets.gather(sale))
+  Plan { items, by_buyer: from_baskets(baskets.gather(sale)) }
 }
 
 spec fn lines_for(placed: Map<Text, Order>, buyer: Str) -> [Line] {
@@ -89,37 +96,32 @@ pub fn Order.amount(self, for_sale: Catalog) -> Int {
   @lines.sum(line => for_sale.listings[line.variant].price * line.quantity)
 }
 
-// There's no stock of a variant that isn't in the catalog.
-pub spec fn stock_of(for_sale: Catalog, variant: Size) -> Int {
-  for_sale.listings.get(variant)?.stock else 0
+// Every line is for a variant that's on sale, and no more of each is ordered than there is.
+pub spec fn fits_stock(placed: [Order], stocks: [Stock]) -> Bool {
+  placed.all(order => order.lines.all(it => it.variant < stocks.size))
+    and every variant, stock in stocks { units_ordered(placed, variant) <= stock }
 }
 
-pub spec fn fits_stock(placed: [Order], for_sale: Catalog) -> Bool {
-  placed.all(order => order.lines.all(it => it.variant < for_sale.listings.size))
-    and every variant: Size {
-      units_ordered(placed, variant) <= stock_of(for_sale, variant)
-    }
-}
+pub fn are_within_stock(placed: [Order], items: [Item]) -> Bool {
+  claim result == fits_stock(placed, stocks_of(items))
 
-pub fn are_within_stock(placed: [Order], for_sale: Catalog) -> Bool {
-  claim result == fits_stock(placed, for_sale)
-
-  var left: List<Int> = for_sale.listings.map(it => Int(it.stock))
+  stocks = items.flat_map(item => item.variants.map(it => it.stock))
+  var left = stocks.map(it => Int(it))
   for done, order in placed {
-    invariant left.size == for_sale.listings.size
+    invariant left.size == stocks.size
     invariant every variant, units in left {
-      0 <= units and units == stock_of(for_sale, variant) - units_ordered(placed[..done], variant)
+      0 <= units and units == stocks[variant] - units_ordered(placed[..done], variant)
     }
 
-    invariant fits_stock(placed[..done], for_sale)
+    invariant fits_stock(placed[..done], stocks)
 
     for at, line in order.lines {
-      invariant left.size == for_sale.listings.size
+      invariant left.size == stocks.size
       invariant order.lines[..at].all(it => it.variant < left.size)
       invariant every variant, units in left {
         0 <= units
           and units
-            == stock_of(for_sale, variant)
+            == stocks[variant]
               - units_ordered(placed[..done], variant)
               - units_in(order.lines[..at], variant)
       }

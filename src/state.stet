@@ -4,10 +4,10 @@ import json
 import server/private_rows { Private }
 import server/saved_state { Tx }
 import server/store
-import ./catalog { Catalog }
+import ./catalog { Item, stocks_of }
 import ./draft { Setup }
 import ./log { Comment }
-import ./orders { Order, are_within_stock }
+import ./orders { Order, Plan, are_within_stock, fits_stock }
 import ./resolution { Resolution }
 
 pub type Title = Text where 1 <= it.size <= 200
@@ -79,6 +79,31 @@ pub fn State.remove_sale(edit self, id: Str) {
   _ = @comments.remove_range(:under(id))
   _ = @resolutions.remove_range(:under(id))
   _ = @orders.remove_range(:under(id))
+}
+
+pub fn State.add_orders(edit self, id: Str, plan: Plan) {
+  claim identical(self, State { ..old self, orders: @orders })
+  claim every key: (Text, Text) {
+    key.0 == id or identical(@orders.row(key), (old @orders).row(key))
+  }
+
+  claim every key: (Text, Text) {
+    @orders.row(key) is not none or (old @orders).row(key) is none
+  }
+
+  claim if (old self).has_orders(id, Map()) { @has_orders(id, plan.by_buyer) }
+
+  for buyer, order in plan.by_buyer {
+    invariant every name: Text {
+      if not _rest.has(name) and plan.by_buyer.get(name) is some(placed) {
+        @saved_order((id, name)) == placed
+      } else {
+        identical(@orders.row((id, name)), (old @orders).row((id, name)))
+      }
+    }
+
+    @orders.insert((id, buyer), Private(id, order))
+  }
 }
 
 pub State is saved_state.Stored {
@@ -164,7 +189,12 @@ pub State is saved_state.Stored {
       not commits(before, after, id) or after.has_stock_for_orders(id)
     })
 
+    // A commit is proved to keep this rule, since an open sale has no orders yet.
     tx.guard_rule("orders never exceed stock", within_stock)
+    if not tx.skips_proof {
+      proved require if before.is_valid() { after.is_valid() }
+      proved require if before.is_valid() { within_stock }
+    }
 
     tx.guard_rule(
       "a seller has at most 1,000 sales",
@@ -200,14 +230,74 @@ fn commits(before: State, after: State, id: Str) -> Bool {
 }
 
 fn State.has_stock_for_orders(self, id: Str) -> Bool {
-  reader = private_rows.read_as(id)
-  setup = @setups.get(id)
-  placed: List<Order> = @orders.all().under(id).values().filter_map(it => copy it.read(reader))
-  are_within_stock(placed, Catalog(setup?.read(reader)?.items else []))
+  claim every by_buyer: Map<Text, Order> {
+    if @has_orders(id, by_buyer) {
+      result == fits_stock(by_buyer.values(), stocks_of(@items(id)))
+    }
+  }
+
+  keys = @orders.keys_in(:under(id))
+  placed = keys.map(key => @order(key))
+
+  prove every key in keys { key.0 == id }
+  prove keys.map(key => key.1).all_distinct(it => it)
+  prove every at, key in keys { @saved_order((id, key.1)) == placed[at] }
+  prove every by_buyer: Map<Text, Order> {
+    if @has_orders(id, by_buyer) {
+      fits_stock(placed, stocks_of(@items(id)))
+        == fits_stock(by_buyer.values(), stocks_of(@items(id)))
+    }
+  } by {
+    prove every buyer, _ in by_buyer { keys.has((id, buyer)) }
+    orders.order_of_buyers_is_ignored(
+      keys.map(key => key.1),
+      placed,
+      by_buyer,
+      stocks_of(@items(id)),
+    )
+  }
+
+  are_within_stock(placed, @items(id))
 }
 
-// This is only for the rules. Handlers go through access.stet.
+// These three are only for the rules. Handlers go through access.stet.
+fn State.order(self, key: (Text, Text)) -> Order {
+  claim @saved_order(key) == result
+
+  stored = @orders.get(key) else panic("it's one of the keys")
+  stored.read(private_rows.read_as(key.0)) else panic("an order is owned by its sale")
+}
+
+fn State.items(self, id: Str) -> List<Item> {
+  stored = @setups.get(id) else return []
+  stored.read(private_rows.read_as(id))?.items else []
+}
+
 fn State.sale(self, id: Str) -> Sale? {
   stored = try @sales.get(id)
   stored.read(private_rows.read_as(id))
 }
+
+// ## The terms of the claims
+
+// The sale's stored orders are just these.
+spec fn State.has_orders(self, id: Str, by_buyer: Map<Text, Order>) -> Bool {
+  every buyer: Text {
+    (@orders.row((id, buyer)) is not none) == by_buyer.has(buyer)
+      and @saved_order((id, buyer)) == by_buyer.get(buyer)
+  }
+}
+
+spec fn State.saved_order(self, key: (Text, Text)) -> Order? {
+  stored = try @orders.row(key)
+  stored.read(private_rows.read_as(key.0))
+}
+
+// Only a committed sale has orders.
+spec fn State.is_valid(self) -> Bool {
+  every key: (Text, Text) {
+    @orders.row(key) is none or @sale(key.0)?.is_committed() == true
+  }
+}
+
+pub proof fn new_state_is_valid() { claim State {}.is_valid() }

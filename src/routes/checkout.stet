@@ -8,8 +8,9 @@ import server/verbs { Verbs }
 import /src/access
 import /src/baskets
 import /src/catalog { Catalog, Label }
-import /src/draft { Draft }
-import /src/orders { Order }
+import /src/draft { Draft, Setup }
+import /src/log { Entry }
+import /src/orders { Plan }
 import /src/state { database, Sale }
 import ./paging { Page, Paging }
 
@@ -23,15 +24,16 @@ data Approval is Json { revision: Int, skip_unclear: Bool = false }
 data Summary is Json { revision: Int, orders: Int, amount: Int, skipped_unclear: Int }
 
 fn commit(caller: SignedIn<Text>, request: Request, id: Str, approval: Approval) -> Response {
-  (placed, summary) = database.read(request, state => {
+  (planned, summary) = database.read(request, state => {
     viewer = access.viewer_for(state, caller, id, :decide)
-    plan(Draft(viewer.setup(state), viewer.entries(state)), viewer.sale.revision)
+    plan(viewer.setup(state), viewer.entries(state), viewer.sale.revision)
   })
 
   database.write(request, caller, (state, tx) => {
-    sale = access.editor_for(state, tx, id, :decide).sale
-    sale.check_revision(summary.revision)
-    sale.check_revision(approval.revision)
+    viewer = access.editor_for(state, tx, id, :decide)
+    viewer.sale.check_revision(summary.revision)
+    viewer.sale.check_revision(approval.revision)
+    if viewer.setup(state).items != planned.items { panic("items only change in a new revision") }
     if summary.skipped_unclear > 0 and not approval.skip_unclear {
       fail error.conflict(
         "Resolve the unclear comments, or set skip_unclear.",
@@ -39,17 +41,24 @@ fn commit(caller: SignedIn<Text>, request: Request, id: Str, approval: Approval)
       )
     }
 
-    for buyer, order in placed { state.orders.insert((id, buyer), Private(id, order)) }
-    state.sales.put(id, Private(id, Sale { ..sale, committed_at: tx.now }))
+    state.add_orders(id, planned)
+    state.sales.put(id, Private(id, Sale { ..viewer.sale, committed_at: tx.now }))
     http.json_of(201, summary)
   })
 }
 
-fn plan(sale: Draft, revision: Int) -> (Map<Text, Order>, Summary) {
-  placed = orders.for_draft(sale)
-  amount = placed.map((_, order) => order.amount(sale.for_sale)).sum()
-  summary = Summary { revision, orders: placed.size, amount, skipped_unclear: sale.unclear_count() }
-  (placed, summary)
+fn plan(setup: Setup, take entries: List<Entry>, revision: Int) -> (Plan, Summary) {
+  sale = Draft(setup, entries)
+  planned = Plan(sale, setup.items)
+  amount = planned.by_buyer.map((_, order) => order.amount(sale.for_sale)).sum()
+  summary = Summary {
+    revision,
+    orders: planned.by_buyer.size,
+    amount,
+    skipped_unclear: sale.unclear_count(),
+  }
+
+  (planned, summary)
 }
 
 data LineView { variant: Flat<Label>, price: Int, quantity: Int }
