@@ -46,6 +46,14 @@ pub fn Description.completed_by(self, other: Description) -> Description {
   }
 }
 
+// A variant fits if it's of the item that's named, and has any color and size that are.
+pub spec fn Description.fits(self, wanted: Description) -> Bool {
+  wanted.code is not none
+    and @code == wanted.code
+    and (wanted.color is none or @color == wanted.color)
+    and (wanted.size is none or @size == wanted.size)
+}
+
 // A variant as the seller wrote it, for showing to people.
 pub data Label { item: Text, name: Text, color: Text?, size: Text? }
 pub Label is Json
@@ -58,6 +66,20 @@ pub type Catalog {
   pub readonly listings: List<Listing> = [],
   by_description: Map<Description, List<Size>> = Map(),
   numbered: Set<(Text, Int)> = Set(),
+}
+  claim every wanted: Description {
+    are_fitting(@by_description.get(wanted) else [], @listings, wanted)
+  }
+
+// `variants` has each one that fits, in order, and no others.
+pub spec fn are_fitting(variants: [Size], listings: [Listing], wanted: Description) -> Bool {
+  (every late in 0..variants.size {
+    every early in 0..late { variants[early] < variants[late] }
+  })
+    and every variant: Size {
+      variants.has(variant)
+        == (variant < listings.size and listings[variant].description.fits(wanted))
+    }
 }
 
 // The stock of each variant, by its position.
@@ -94,7 +116,13 @@ fn Catalog.add(edit self, item: Item, variant: Variant) {
     Description { code, size },
     description,
   ]
-  for way in ways_to_ask {
+  for at, way in ways_to_ask {
+    invariant every wanted: Description {
+      (@by_description.get(wanted) else [])
+        == ((old @by_description).get(wanted) else [])
+          + if ways_to_ask[..at].has(wanted) { [@listings.size] } else { [] }
+    }
+
     edit fitting = @by_description.get_or_insert(way, [])
     if fitting.last() != @listings.size { fitting.push(@listings.size) }
   }
@@ -113,6 +141,8 @@ fn Catalog.add(edit self, item: Item, variant: Variant) {
 
 // Returns the variants that fit, of the item that the description names.
 pub fn Catalog.matching(self, wanted: Description) -> [Size] {
+  claim are_fitting(result, @listings, wanted)
+
   variants = @by_description.get(wanted) else return []
   variants
 }
