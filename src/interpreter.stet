@@ -3,7 +3,7 @@ import ./catalog { Catalog, Description }
 import ./doubt { Doubt }
 import ./grammar { Clause, Sentence }
 import ./showings { OnScreen }
-import ./wishlist { Wish, Wishlist }
+import ./wishlist { Wish, Wishlist, only_lowers }
 
 // What the buyer's previous request did, which decides what a bare cancellation takes back. An
 // addition has the totals that it added to.
@@ -16,6 +16,10 @@ pub data Context {
   topic: Text?,
   previous: Previous,
   on_screen: OnScreen,
+}
+
+pub spec fn Previous.can_be_taken_back(self, wanted: Wishlist) -> Bool {
+  if self is :added(before) { only_lowers(before, wanted) } else { true }
 }
 
 // A comment counts as a whole or not at all. Each clause is read against the same wishlist, so no
@@ -90,6 +94,26 @@ fn Context.cancel(self, clause: Clause) -> List<Wish> {
     }
   }
 
+  claim if succeeds { @is_cancellation(clause, result) }
+  claim if succeeds and @previous.can_be_taken_back(@wanted) { only_lowers(result, @wanted) }
+
+  // What the buyer holds can be canceled by its code, and so can everything.
+  claim if clause.about.code is not none and clause.quantity is none {
+    succeeds == any variant: Size { @holds(clause.about, variant) }
+  }
+
+  claim every variant: Size {
+    if clause.quantity is some(quantity)
+        and not quantity.is_bare
+        and @holds_just(clause.about, variant) {
+      succeeds == (quantity.count <= @wanted.total(variant))
+    }
+  }
+
+  claim if clause.is_everything and clause.about == Description {} and clause.quantity is none {
+    succeeds
+  }
+
   if clause.is_bare() { return @take_back() }
   if clause.is_everything and clause.about.is_empty() and clause.quantity is none {
     return @wanted.variants().map(variant => Wish { variant, total: 0 })
@@ -110,6 +134,8 @@ fn Context.cancel(self, clause: Clause) -> List<Wish> {
 
 // A cancellation that names nothing is about the buyer's previous request.
 fn Context.take_back(self) -> List<Wish> {
+  claim if succeeds { @is_taking_back(result) }
+
   if @wanted.is_empty() { return [] }
 
   item = @follow_up(Description {})
@@ -148,6 +174,9 @@ fn Context.giving_up(self, variant: Size, count: Size?) -> Wish {
 }
 
 fn Context.held(self, about: Description) -> List<Size> {
+  claim every variant: Size { result.has(variant) == @holds(about, variant) }
+  claim result.all_distinct(it => it)
+
   @for_sale.matching(about).filter(variant => @wanted.total(variant) > 0)
 }
 
@@ -178,4 +207,52 @@ fn Context.count(self, clause: Clause, about: Description) -> Size? {
 fn only(variants: [Size], if_none: Doubt) -> Size {
   if variants.size > 1 { fail Doubt.which_variant }
   variants.first() else fail if_none
+}
+
+// ## The terms of the claims
+
+// With a number, that many are canceled of the one variant that fits. With none, all that fits is.
+spec fn Context.is_cancellation(self, clause: Clause, wishes: [Wish]) -> Bool {
+  named = Description { ..clause.about, code: clause.about.code else @topic }
+  if clause.quantity is some(quantity) {
+    wishes is [wish]
+      and @holds_just(named, wish.variant)
+      and wish.total == @wanted.total(wish.variant) - quantity.count
+  } else if clause.about != Description {} {
+    gives_up(wishes, variant => @holds(named, variant))
+      and (wishes.size == 1 or clause.is_everything or clause.about.code is not none)
+  } else if clause.is_everything {
+    gives_up(wishes, variant => @wanted.total(variant) > 0)
+  } else {
+    @is_taking_back(wishes)
+  }
+}
+
+// After a claim, that item's one variant is given up. After an addition, the totals go back.
+spec fn Context.is_taking_back(self, wishes: [Wish]) -> Bool {
+  if every variant: Size { @wanted.total(variant) == 0 } { return wishes.is_empty() }
+
+  match @previous {
+    :claimed => wishes is [wish]
+      and @holds_just(Description { code: @topic }, wish.variant)
+      and wish.total == 0
+    :added(before) => wishes == before
+    :other => false
+  }
+}
+
+spec fn Context.holds(self, about: Description, variant: Size) -> Bool {
+  @for_sale.listings.get(variant) is some(listing)
+    and listing.description.fits(about)
+    and @wanted.total(variant) > 0
+}
+
+spec fn Context.holds_just(self, about: Description, variant: Size) -> Bool {
+  @holds(about, variant) and every other: Size { other == variant or not @holds(about, other) }
+}
+
+spec fn gives_up(wishes: [Wish], is_named: fn(Size) -> Bool) -> Bool {
+  wishes.all(it => it.total == 0 and is_named(it.variant)) and every variant: Size {
+    not is_named(variant) or wishes.any(it => it.variant == variant)
+  }
 }
