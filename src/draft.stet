@@ -11,7 +11,7 @@ import ./log { Entry }
 import ./resolution
 import ./showings { Schedule, Showing }
 import ./vocabulary { Shorthand, Verb, Vocabulary }
-import ./wishlist { Wish, Wishlist }
+import ./wishlist { Wish, Wishlist, only_lowers, only_raises }
 
 pub type Glossary = List<Shorthand> where it.size <= 1_000
 pub type Showings = List<Showing> where it.size <= 1_000
@@ -55,6 +55,11 @@ pub fn Draft.new(setup: Setup, take entries: List<Entry>) -> Draft {
   claim identical(result.for_sale, Catalog(setup.items))
   claim result.for_sale.listings.map(it => it.stock) == catalog.stocks_of(setup.items)
 
+  // A resolved comment is dismissed or applied in its own place, unless the catalog has changed.
+  claim every place, entry in result.entries {
+    follows_resolution(entry, result.outcomes[place], result.for_sale)
+  }
+
   log.sort(edit entries)
   for_sale = Catalog(setup.items)
   reader = Reader {
@@ -67,7 +72,12 @@ pub fn Draft.new(setup: Setup, take entries: List<Entry>) -> Draft {
   for place, entry in entries {
     invariant outcomes.size == place
     invariant every _, known in buyers { known.wanted.is_up_to(place) }
+    invariant every _, known in buyers { known.previous.can_be_taken_back(known.wanted) }
     invariant every name, known in buyers { is_own(known.wanted, entries, name) }
+    invariant every done, outcome in outcomes {
+      follows_resolution(entries[done], outcome, for_sale)
+    }
+
     invariant has_replayed(buyers, entries, outcomes)
 
     edit buyer = buyers.get_or_insert_by(entry.comment.buyer, () => Buyer { wanted: Wishlist() })
@@ -96,6 +106,27 @@ pub fn Draft.unclear_count(self) -> Int { @outcomes.count(it => it is :unclear(_
 type Reader { for_sale: read Catalog, known: Vocabulary, schedule: Schedule }
 
 fn Reader.outcome(self, entry: Entry, buyer: Buyer) -> Outcome {
+  proved require buyer.previous.can_be_taken_back(buyer.wanted)
+
+  // A resolved comment does what the seller said, whatever its text is.
+  claim if entry.resolution is some(actions) {
+    if actions.is_empty() {
+      succeeds and result is :dismissed
+    } else if actions.all(it => it.variant(@for_sale) is not none) {
+      succeeds
+        and result is :applied(wishes, _)
+        and wishes == resolution.wishes(actions, @for_sale, buyer.wanted)
+    }
+  }
+
+  claim if succeeds and result is :applied(wishes, some(:cancel)) {
+    only_lowers(wishes, buyer.wanted)
+  }
+
+  claim if succeeds and result is :applied(wishes, some(:want | :add)) {
+    only_raises(wishes, buyer.wanted)
+  }
+
   if entry.resolution is some(actions) {
     if actions.is_empty() { return :dismissed }
     return :applied(resolution.wishes(actions, @for_sale, buyer.wanted), resolution.kind(actions))
@@ -120,11 +151,32 @@ type Buyer { wanted: Wishlist, topic: Text? = none, previous: Previous = :other 
 
 fn Buyer.follow(edit self, outcome: Outcome, place: Size, for_sale: Catalog) {
   proved require @wanted.is_up_to(place)
+  proved require @previous.can_be_taken_back(@wanted)
+  proved require if outcome is :applied(wishes, some(:add)) { only_raises(wishes, @wanted) }
+  claim @previous.can_be_taken_back(@wanted)
   claim @wanted.is_up_to(place)
   claim if outcome is :applied(wishes, _) { has_followed(old @wanted, @wanted, wishes, place) }
 
   // An unclear comment leaves its buyer's claims, and their places, as they were.
   claim if outcome is not :applied(_, _) { identical(@wanted, old @wanted) }
+
+  // A bare cancellation goes by the last comment that wasn't chatter, and only if that was a plain
+  // claim or addition. Taking back an addition restores the totals that it found.
+  claim match outcome {
+    :ignored => identical(self, old self)
+    :applied(_, some(:want)) => @previous is :claimed
+    :applied(wishes, some(:add)) => @previous is :added(before)
+      and before.size == wishes.size
+      and every at, wish in before {
+        wish.variant == wishes[at].variant and wish.total == (old @wanted).total(wish.variant)
+      }
+    else => @previous is :other
+  }
+
+  // A follow-up is only about an item that this comment was about.
+  claim if outcome is not :ignored and @topic is some(code) {
+    outcome is :applied(wishes, _) and is_just_about(wishes, code, for_sale)
+  }
 
   match outcome {
     :ignored => {}
@@ -144,6 +196,10 @@ fn Buyer.follow(edit self, outcome: Outcome, place: Size, for_sale: Catalog) {
         invariant @wanted.is_up_to(place)
           and has_followed(old @wanted, @wanted, wishes[..at], place)
 
+        invariant if kind == :add {
+          every variant: Size { @wanted.total(variant) >= (old @wanted).total(variant) }
+        }
+
         @wanted.apply(wish, place)
       }
 
@@ -154,6 +210,8 @@ fn Buyer.follow(edit self, outcome: Outcome, place: Size, for_sale: Catalog) {
 
 // The item that the wishes are about, if there's just one. After a swap, it's the new one.
 fn topic_of(wishes: [Wish], for_sale: Catalog) -> Text? {
+  claim if result is some(code) { is_just_about(wishes, code, for_sale) }
+
   only_cancels = wishes.all(it => it.total == 0)
   codes = wishes
     .filter(it => only_cancels or it.total > 0)
@@ -245,6 +303,12 @@ fn queues_for(for_sale: Catalog, claims: [List<Claim>]) -> List<List<Share>> {
 
 // ## The terms of a Draft's claims
 
+spec fn follows_resolution(entry: Entry, outcome: Outcome, for_sale: Catalog) -> Bool {
+  actions = entry.resolution else return true
+  if actions.is_empty() { return outcome is :dismissed }
+  actions.any(it => it.variant(for_sale) is none) or outcome is :applied(_, _)
+}
+
 pub spec fn is_by(entries: [Entry], place: Int, buyer: Str) -> Bool {
   entries.get(place) is some(entry) and entry.comment.buyer == buyer
 }
@@ -291,4 +355,12 @@ pub spec fn after_wishes(units: Int, wishes: [Wish], variant: Int, is_ahead: Boo
   } else {
     min(earlier, last.total)
   }
+}
+
+// The wishes name this item, and leave the buyer wanting no other that they name.
+spec fn is_just_about(wishes: [Wish], code: Text, for_sale: Catalog) -> Bool {
+  wishes.any(it => for_sale.listings.get(it.variant)?.description.code == code)
+    and wishes.all(
+      it => it.total == 0 or for_sale.listings.get(it.variant)?.description.code == code
+    )
 }

@@ -3,7 +3,7 @@ import ./catalog { Catalog, Description }
 import ./doubt { Doubt }
 import ./grammar { Clause, Sentence }
 import ./showings { OnScreen }
-import ./wishlist { Wish, Wishlist, only_lowers }
+import ./wishlist { Wish, Wishlist, only_lowers, only_raises }
 
 // What the buyer's previous request did, which decides what a bare cancellation takes back. An
 // addition has the totals that it added to.
@@ -25,11 +25,30 @@ pub spec fn Previous.can_be_taken_back(self, wanted: Wishlist) -> Bool {
 // A comment counts as a whole or not at all. Each clause is read against the same wishlist, so no
 // two may be about one variant.
 pub fn Context.wishes(self, sentence: Sentence) -> List<Wish> {
+  // A comment does what its clauses ask, and nothing else.
+  claim if succeeds and sentence is :requests(clauses) { @are_requested(clauses, result) }
+
+  // Canceling never gets a buyer more, and claiming or adding never costs them anything.
+  claim if succeeds and sentence.kind() == :cancel and @previous.can_be_taken_back(@wanted) {
+    only_lowers(result, @wanted)
+  }
+
+  claim if succeeds and sentence.kind() is some(:want | :add) { only_raises(result, @wanted) }
+
   var wishes = List<Wish>()
   match sentence {
     :chatter => {}
     :change(from, to) => wishes = @change(from, to)
-    :requests(clauses) => for clause in clauses { wishes.append(@request(clause)) }
+    :requests(clauses) => for at, clause in clauses {
+      invariant @are_requested(clauses[..at], wishes)
+      invariant if sentence.kind() == :cancel and @previous.can_be_taken_back(@wanted) {
+        only_lowers(wishes, @wanted)
+      }
+
+      invariant if sentence.kind() is some(:want | :add) { only_raises(wishes, @wanted) }
+
+      wishes.append(@request(clause))
+    }
   }
 
   if Set.of(wishes.map(it => it.variant)).size < wishes.size { fail Doubt.tangled }
@@ -58,6 +77,13 @@ fn Context.may_mean_instead(self, clauses: [Clause]) -> Bool {
 }
 
 fn Context.request(self, clause: Clause) -> List<Wish> {
+  claim if succeeds and clause.verb == :cancel {
+    @is_cancellation(clause, result)
+      and if @previous.can_be_taken_back(@wanted) { only_lowers(result, @wanted) }
+  }
+
+  claim if succeeds and clause.verb != :cancel { only_raises(result, @wanted) }
+
   match clause.verb else :want {
     :want => [@want(clause)]
     :add => [@add(clause)]
@@ -210,6 +236,14 @@ fn only(variants: [Size], if_none: Doubt) -> Size {
 }
 
 // ## The terms of the claims
+
+spec fn Context.are_requested(self, clauses: [Clause], wishes: [Wish]) -> Bool {
+  last = clauses.last() else return wishes.is_empty()
+  @request(last) returns own
+    and own.size <= wishes.size
+    and wishes[wishes.size - own.size..] == own
+    and @are_requested(clauses[..clauses.size - 1], wishes[..wishes.size - own.size])
+}
 
 // With a number, that many are canceled of the one variant that fits. With none, all that fits is.
 spec fn Context.is_cancellation(self, clause: Clause, wishes: [Wish]) -> Bool {

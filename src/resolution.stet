@@ -4,7 +4,7 @@ import json { Json }
 import ./catalog { Catalog, Code }
 import ./doubt { Doubt }
 import ./vocabulary { Verb }
-import ./wishlist { Wish, Wishlist }
+import ./wishlist { Wish, Wishlist, only_raises }
 import ./words { Phrase }
 
 pub type Operation = add | remove | set
@@ -35,8 +35,38 @@ pub fn kind(actions: [Action]) -> Verb {
 }
 
 pub fn wishes(actions: [Action], for_sale: Catalog, wanted: Wishlist) -> List<Wish> {
+  // There's a wish for each variant that's named, and it's what the actions make of the total.
+  claim succeeds == actions.all(it => it.variant(for_sale) is not none)
+  claim if succeeds {
+    every variant: Size {
+      result.any(it => it.variant == variant) == actions.any(it => it.variant(for_sale) == variant)
+    }
+  }
+
+  claim if succeeds {
+    result.all(
+      it => it.total == after_actions(wanted.total(it.variant), actions, for_sale, it.variant)
+    )
+  }
+
+  claim if succeeds and kind(actions) == :add { only_raises(result, wanted) }
+
   var totals = Map<Size, Size>()
-  for action in actions {
+  for at, action in actions {
+    invariant actions[..at].all(it => it.variant(for_sale) is not none)
+    invariant every other: Size {
+      totals.has(other) == actions[..at].any(it => it.variant(for_sale) == other)
+    }
+
+    invariant every other: Size {
+      (totals.get(other) else wanted.total(other))
+        == after_actions(wanted.total(other), actions[..at], for_sale, other)
+    }
+
+    invariant if kind(actions) == :add {
+      every other, units in totals { units >= wanted.total(other) }
+    }
+
     variant = action.variant(for_sale) else fail Doubt.outdated_resolution
     edit total = totals.get_or_insert(variant, wanted.total(variant))
     total = match action.do {
@@ -48,4 +78,16 @@ pub fn wishes(actions: [Action], for_sale: Catalog, wanted: Wishlist) -> List<Wi
   }
 
   totals.map((variant, total) => Wish { variant, total })
+}
+
+spec fn after_actions(total: Int, actions: [Action], for_sale: Catalog, variant: Size) -> Int {
+  last = actions.last() else return total
+  earlier = after_actions(total, actions[..actions.size - 1], for_sale, variant)
+  if last.variant(for_sale) != variant { return earlier }
+
+  match last.do {
+    :add => earlier + last.quantity
+    :set => last.quantity
+    :remove => max(earlier - last.quantity, 0)
+  }
 }

@@ -81,6 +81,10 @@ pub spec fn only_lowers(wishes: [Wish], wanted: Wishlist) -> Bool {
   wishes.all(it => it.total <= wanted.total(it.variant))
 }
 
+pub spec fn only_raises(wishes: [Wish], wanted: Wishlist) -> Bool {
+  wishes.all(it => it.total >= wanted.total(it.variant))
+}
+
 // No claim is later than `place`.
 pub spec fn Wishlist.is_up_to(self, place: Int) -> Bool {
   every variant: Size { @claims(variant).all(it => it.place <= place) }
