@@ -1,4 +1,6 @@
 // Who may do what. Handlers look inside a sale's rows only through a Viewer.
+part proofs/access
+
 import error
 import server/http
 import server/private_rows { Private, Reader }
@@ -50,6 +52,13 @@ fn admit(state: State, member: Str, id: Str, task: Task) -> Viewer {
   claim if succeeds and task is :decide { result.sale.seller == member }
   claim if succeeds {
     result.sale.seller == member or result.sale.assistants.any(it => it.id == member)
+  }
+
+  // The seller is always let in, and so is an assistant unless the task is the seller's.
+  claim if state.sales.row(id)?.read(private_rows.read_as(id)) is some(stored_sale) {
+    succeeds
+      == (stored_sale.seller == member
+        or (task is not :decide and stored_sale.assistants.any(it => it.id == member)))
   }
 
   reader = private_rows.read_as(id)

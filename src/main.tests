@@ -3,6 +3,7 @@ import tasks
 import server/access_test { Customer }
 import server/request_search
 import server/scenarios { anonymous }
+import server/two_worlds
 import ./clients { open_sale, sign_up, stocked_sale }
 
 with scenarios
@@ -323,6 +324,38 @@ test "each route keeps sellers apart" {
 
   // A seller may name any account as an assistant. A scene above tests who may use that route.
   access_test.run(with_server, set_up_customer, [:shared("PUT /sales/:id/assistants")])
+}
+
+test "another seller and a guest can't tell that a sale exists" {
+  set_time_limit(10m)
+  two_worlds.run(with_server, worlds => {
+    (ann, rival) = (sign_up("ann"), stocked_sale("cyra"))
+    created = worlds.secretly(
+      owner: ann,
+      outsiders: [rival.seller, anonymous()],
+      () => ann.post("/sales", `{"title":"Live"}`),
+    )
+    _ = rival.seller.post("/sales/{created.text_at("id")}/resolutions", first_means_red)
+    _ = rival.seller.post("/sales", `{"title":"Later"}`)
+  })
+}
+
+test "another seller and a former assistant can't tell what's claimed or ordered" {
+  set_time_limit(10m)
+  two_worlds.run(with_server, worlds => {
+    (live, rival) = (stocked_sale("ann"), stocked_sale("cyra"))
+    _ = live.seller.put("{live.path}/assistants", `{"names":[]}`)
+    _ = worlds.secretly(owner: live.seller, outsiders: [rival.seller, live.assistant], () => {
+      uploader = clients.Live { ..live, assistant: live.seller }
+      _ = uploader.upload(["01 sari: mau yang tadi", "02 dewi: mau A3 merah 2"])
+      _ = live.seller.post("{live.path}/resolutions", first_means_red)
+      live.commit(5)
+    })
+
+    // The same ids and buyers, in the rival's own sale.
+    _ = rival.upload(["01 sari: mau yang tadi", "02 dewi: mau A3 merah 2"])
+    _ = rival.seller.post("{rival.path}/resolutions", first_means_red)
+  })
 }
 
 test "no sequence of requests breaks a rule" (seed: request_search.Seed) {

@@ -33,6 +33,10 @@ pub data Sale {
 pub fn Sale.is_committed(self) -> Bool { @committed_at is not none }
 
 pub fn Sale.role_of(self, member: Str) -> Role? {
+  // The rules and the routes both call this, so the rules' proofs wouldn't notice a mistake in it.
+  claim (result == :seller) == (member == @seller)
+  claim (result is none) == (member != @seller and @assistants.all(it => it.id != member))
+
   if member == @seller { return :seller }
   if @assistants.any(it => it.id == member) { :assistant } else { none }
 }
