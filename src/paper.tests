@@ -1,0 +1,170 @@
+// A sale as its seller would run it on paper, written from README.md and NOTES.md. There's a sheet
+// for each variant, with a line for each unit. Lines are crossed out from the bottom, and those on
+// top get the stock. It mustn't call the code that it checks.
+import ./script { Card, Color, Goods, Kind, Mention, Move, Person, Script }
+
+pub data Unit { person: Person, comment: Text }
+
+pub type Status = applied | ignored | unclear
+
+// What a bare cancellation would undo. An addition has how many were wanted before it.
+type Undo = the_claim | the_addition(Map<Goods, Int>)
+
+// What the seller remembers of a buyer's previous request.
+data Note { item: Kind? = none, undo: Undo? = none }
+
+pub type Paper {
+  sheets: Map<Goods, List<Unit>> = Map.of(Goods.all, it => (it, List<Unit>())),
+  notes: Map<Person, Note> = Map(),
+  pub statuses: List<(Text, Status)> = [],
+}
+
+pub fn Paper.new(sale: Script) -> Paper {
+  var paper = Paper {}
+
+  // The sort is stable, so comments with the same time stay in the order of their upload.
+  for card in sale.cards.sorted_by(it => it.second) {
+    paper.statuses.push((card.id, paper.enter(card, sale.on_screen(card.second))))
+  }
+
+  paper
+}
+
+pub fn Paper.served(self, goods: Goods) -> [Unit] { @sheets[goods].first_items(goods.stock) }
+
+pub fn Paper.waiting(self, goods: Goods) -> [Unit] { @sheets[goods][@served(goods).size..] }
+
+// Returns how many the person gets, and how many they wait for.
+pub fn Paper.holding(self, person: Person, goods: Goods) -> (Int, Int) {
+  (
+    @served(goods).count(it => it.person == person),
+    @waiting(goods).count(it => it.person == person),
+  )
+}
+
+fn Paper.enter(edit self, card: Card, on_screen: [Kind]) -> Status {
+  Card { id, person, move, .. } = card
+  if move is :chat { return :ignored }
+
+  had = Map.of(Goods.all, goods => (goods, Int(@sheets[goods].count(it => it.person == person))))
+  note = @notes.swap_remove(person) else Note {}
+  if move is :resolved(actions) and actions.is_empty() { return :ignored }
+
+  wants = Asker { had, note, on_screen }.wants(move) else return :unclear
+  for goods, total in wants {
+    edit sheet = @sheets[goods]
+    for _ in had[goods]..total { sheet.push(Unit { person, comment: id }) }
+    for _ in total..had[goods] {
+      _ = sheet.remove(
+        sheet.find_last_where(it => it.person == person) else panic("it was counted")
+      )
+    }
+  }
+
+  only_adds = move is :add(_) or (move is :resolved(actions) and actions.all(it => it.do is :add))
+  var undo: Undo? = if move is :want(_) { :the_claim } else { none }
+  if only_adds {
+    undo = :the_addition(Map.of(wants.keys(), goods => (goods, had[goods])))
+  }
+
+  still_wanted = wants.keys().filter(goods => wants[goods] > 0)
+  about = if still_wanted.is_empty() { wants.keys() } else { still_wanted }
+  @notes[person] = Note { item: the_one(Set.of(about.map(it => it.item)).keys()), undo }
+  :applied
+}
+
+// A buyer as they write a comment.
+type Asker { had: Map<Goods, Int>, note: Note, on_screen: List<Kind> }
+
+// Returns the buyer's new total of each variant that the comment is about, or none if it's unclear.
+fn Asker.wants(self, move: Move) -> Map<Goods, Int>? {
+  match move {
+    :chat | :mumble => none
+    :want(Mention { item, color, count }) => {
+      goods = try the_one(fitting(try (item else the_one(@on_screen)), color))
+      total = if count is some(n) { Int(n) } else { max(@had[goods], 1) }
+      if total < @had[goods] { none } else { just(goods, total) }
+    }
+    :add(Mention { item, color, count }) => {
+      kind = try @follow_up(item)
+      goods = try (the_one(@held(kind, color)) else the_one(fitting(kind, color)))
+      just(goods, @had[goods] + (count else 1))
+    }
+    :cancel(mention) => @cancel(mention)
+    :cancel_everything => none_of(Goods.all.filter(goods => @had[goods] > 0))
+    :take_back => @take_back()
+    :change(from, to) => @change(from, to)
+    :resolved(actions) => {
+      var totals = Map<Goods, Int>()
+      for action in actions {
+        total = totals.get(action.goods) else @had[action.goods]
+        totals[action.goods] = match action.do {
+          :add => total + action.count
+          :remove => max(total - action.count, 0)
+          :set => action.count
+        }
+      }
+
+      totals
+    }
+  }
+}
+
+fn Asker.cancel(self, mention: Mention) -> Map<Goods, Int>? {
+  if mention == Mention {} { return @take_back() }
+
+  held = @held(try @follow_up(mention.item), mention.color)
+  count = mention.count else return if held.is_empty() { none } else { none_of(held) }
+  goods = try the_one(held)
+  if count > @had[goods] { none } else { just(goods, @had[goods] - count) }
+}
+
+fn Asker.take_back(self) -> Map<Goods, Int>? {
+  if @had.all((_, total) => total == 0) { return none_of([]) }
+
+  kind = try @follow_up(none)
+  match try @note.undo {
+    :the_claim => just(try the_one(@held(kind, none)), 0)
+    :the_addition(before) => before
+  }
+}
+
+fn Asker.change(self, from: Mention, to: Mention) -> Map<Goods, Int>? {
+  if to == Mention {} { return none }
+
+  source = try the_one(@held(try @follow_up(from.item else to.item), from.color))
+  given_up = if from.count is some(n) { Int(n) } else { @had[source] }
+  taken = if to.count is some(n) { Int(n) } else { given_up }
+  if given_up > @had[source] { return none }
+
+  kind = to.item else source.item
+  target = try the_one(
+    fitting(kind, if kind == source.item { to.color else source.color } else { to.color })
+  )
+  if target != source and from.count is none and taken < given_up { return none }
+
+  var totals = just(source, @had[source] - given_up)
+  totals.get_or_insert(target, @had[target]) += taken
+  totals
+}
+
+fn Asker.follow_up(self, named: Kind?) -> Kind? {
+  if named is not none { return named }
+  if @on_screen.all(it => it == @note.item) { @note.item } else { none }
+}
+
+fn Asker.held(self, item: Kind, color: Color?) -> List<Goods> {
+  fitting(item, color).filter(goods => @had[goods] > 0)
+}
+
+fn fitting(item: Kind, color: Color?) -> List<Goods> {
+  Goods.all.filter(it => it.item == item and (color is none or color == it.color))
+}
+
+fn just(goods: Goods, total: Int) -> Map<Goods, Int> { Map.of_pairs([(goods, total)]) }
+
+fn none_of(all: [Goods]) -> Map<Goods, Int> { Map.of(all, it => (it, 0)) }
+
+fn the_one<T: Copy>(choices: [T]) -> T? {
+  if choices.size == 1 { choices[0] } else { none }
+}
