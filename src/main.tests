@@ -4,7 +4,9 @@ import server/access_test { Customer }
 import server/request_search
 import server/scenarios { anonymous }
 import server/two_worlds
-import ./clients { open_sale, sign_up, stocked_sale }
+import ./clients { Live, open_sale, sign_up, stocked_sale }
+import ./script
+import ./whole_sale
 
 with scenarios
 
@@ -295,6 +297,11 @@ test "whatever fails, a commit saves all of its orders or none" {
   })
 }
 
+test "from upload to orders, every reply agrees with the paper model" (seed: u64) {
+  set_time_limit(120s)
+  with_server(() => whole_sale.expect_as_on_paper(script.Script(script.busy_steps(seed, 30))))
+}
+
 // The tests below find each route by themselves, starting from the requests that this sends.
 fn set_up_customer(name: Str) -> Customer {
   live = stocked_sale(name)
@@ -346,7 +353,7 @@ test "another seller and a former assistant can't tell what's claimed or ordered
     (live, rival) = (stocked_sale("ann"), stocked_sale("cyra"))
     _ = live.seller.put("{live.path}/assistants", `{"names":[]}`)
     _ = worlds.secretly(owner: live.seller, outsiders: [rival.seller, live.assistant], () => {
-      uploader = clients.Live { ..live, assistant: live.seller }
+      uploader = Live { ..live, assistant: live.seller }
       _ = uploader.upload(["01 sari: mau yang tadi", "02 dewi: mau A3 merah 2"])
       _ = live.seller.post("{live.path}/resolutions", first_means_red)
       live.commit(5)

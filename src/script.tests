@@ -21,6 +21,8 @@ pub table Goods | item: Kind | color: Color | stock: Int {
   red_hijab     | :hijab     | :merah       | 3
 }
 
+pub const price = 1_000
+
 pub type Few = Int where 1 <= it <= 3
 pub type UpToThree = Int where 0 <= it <= 3
 
@@ -95,7 +97,7 @@ pub fn Script.setup(self) -> Setup {
   items = Kind.all.map(item => Item {
     code: item.code,
     name: item.name,
-    price: 1_000,
+    price,
     variants: Goods.all
       .filter(it => it.item == item)
       .map(it => Variant { color: it.color.name, stock: it.stock }),
