@@ -284,6 +284,25 @@ test "of two commits, an upload and a resolution at once, a commit only succeeds
   })
 }
 
+test "of a commit and a cut in stock at once, only one succeeds" {
+  with_server(() => {
+    live = stocked_sale("ann")
+    _ = live.upload(["01 sari: B1 3"])
+    fewer = `{"items":[{"code":"B1","name":"Hijab","price":35000,"variants":[{"stock":1}]}]}`
+    replies = simulate(only: [], () => tasks.map_index(2, i => {
+      if i == 0 { live.commit(4) } else { live.seller.put("{live.path}/items", fewer) }
+    }))
+
+    if replies[0].status() == 201 {
+      expect replies[1].text_at("error") == "sale_committed"
+      expect live.column("orders", "lines.0.quantity") == ["3"]
+    } else {
+      expect replies[0].text_at("error") == "sale_changed" and replies[1].status() == 200
+      expect live.commit(5).status() == 201 and live.column("orders", "lines.0.quantity") == ["1"]
+    }
+  })
+}
+
 test "whatever fails, a commit saves all of its orders or none" {
   with_server(() => {
     live = stocked_sale("ann")
