@@ -150,6 +150,6 @@ proof fn fewer_ahead(before: [Claim], after: [Claim], place: Size) {
   if place > 0 {
     fewer_ahead(before, after, place - 1)
     next_place(before, place - 1)
-    next_place(after, place - 1)
+    next_place(after, place - 1)  // Both sums grow by their units at that one place.
   }
 }

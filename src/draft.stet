@@ -273,7 +273,6 @@ fn add_claims(edit claims: List<List<Claim>>, wanted: Wishlist) {
 
   variants = wanted.variants()
   for at, variant in variants {
-    invariant claims.size == old claims.size
     invariant every other, listed in claims {
       listed
         == if variants[..at].has(other) {

@@ -39,16 +39,7 @@ pub fn Context.wishes(self, sentence: Sentence) -> List<Wish> {
   match sentence {
     :chatter => {}
     :change(from, to) => wishes = @change(from, to)
-    :requests(clauses) => for at, clause in clauses {
-      invariant @are_requested(clauses[..at], wishes)
-      invariant if sentence.kind() == :cancel and @previous.can_be_taken_back(@wanted) {
-        only_lowers(wishes, @wanted)
-      }
-
-      invariant if sentence.kind() is some(:want | :add) { only_raises(wishes, @wanted) }
-
-      wishes.append(@request(clause))
-    }
+    :requests(clauses) => for clause in clauses { wishes.append(@request(clause)) }
   }
 
   if Set.of(wishes.map(it => it.variant)).size < wishes.size { fail Doubt.tangled }

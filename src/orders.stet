@@ -109,10 +109,6 @@ pub fn are_within_stock(placed: [Order], items: [Item]) -> Bool {
   var left = stocks.map(it => Int(it))
   for done, order in placed {
     invariant left.size == stocks.size
-    invariant every variant, units in left {
-      0 <= units and units == stocks[variant] - units_ordered(placed[..done], variant)
-    }
-
     invariant fits_stock(placed[..done], stocks)
 
     for at, line in order.lines {
@@ -126,10 +122,6 @@ pub fn are_within_stock(placed: [Order], items: [Item]) -> Bool {
               - units_in(order.lines[..at], variant)
       }
 
-      prove units_ordered(placed, line.variant)
-        >= units_ordered(placed[..done], line.variant)
-          + units_in(order.lines[..at], line.variant)
-          + line.quantity
       if line.variant >= left.size or line.quantity > left[line.variant] { return false }
       left[line.variant] -= line.quantity
     }

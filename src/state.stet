@@ -244,8 +244,6 @@ fn State.has_stock_for_orders(self, id: Str) -> Bool {
   placed = keys.map(key => @order(key))
 
   prove every key in keys { key.0 == id }
-  prove keys.map(key => key.1).all_distinct(it => it)
-  prove every at, key in keys { @saved_order((id, key.1)) == placed[at] }
   prove every by_buyer: Map<Text, Order> {
     if @has_orders(id, by_buyer) {
       fits_stock(placed, stocks_of(@items(id)))

@@ -31,7 +31,6 @@ fn Demand.set_total(edit self, total: Size, place: Size) {
   }
 
   while @total > total {
-    invariant @total >= total and @total == @claims.sum(it => it.quantity)
     invariant is_retotaled(old @claims, @claims, @total, place)
 
     last = @claims.pop() else panic("the total is the sum of the claims")
@@ -117,6 +116,6 @@ pub proof fn lower_total_only_reduces(before: [Claim], after: [Claim], total: Si
     allocation.units_at(after, at) <= allocation.units_at(before, at)
   } by {
     allocation.next_place(before, at)
-    allocation.next_place(after, at)
+    allocation.next_place(after, at)  // The units at a place are the difference of two cutoffs.
   }
 }

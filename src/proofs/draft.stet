@@ -89,6 +89,7 @@ proof fn queue_has_the_claims(
           0
         }
 
+    // The claims grow by the same units as the queue does.
     prove claimed(claims, entries, buyer, cutoff)
       == claimed(claims, entries, buyer, place)
         + if is_by(entries, place, buyer) { allocation.units_at(claims, place) } else { 0 }

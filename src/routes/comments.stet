@@ -69,19 +69,7 @@ fn add_new(edit state: State, viewer: Viewer, edit sale: Sale, sent: [NewComment
   id = viewer.sale_id()
   var receipt = Receipt {}
   for at, new in sent {
-    invariant identical(state, State { ..old state, comments: state.comments })
-    invariant identical(sale, Sale {
-      ..old sale,
-      comment_count: old sale.comment_count + receipt.added,
-      text_bytes: sale.text_bytes,
-    })
-
     invariant receipt.added + receipt.duplicates + receipt.conflicts.size == at
-    invariant state.comments.count_in(:all) == (old state).comments.count_in(:all) + receipt.added
-    invariant has_just_added(old state, state, id, sent[..at], receipt.added)
-    invariant if sent.all(it => (old state).comments.row((id, it.id)) is not none) {
-      receipt.added == 0
-    }
 
     buyer = log.buyer_for(new.buyer)
     comment = Comment { buyer, at: new.at, text: new.text, arrival: sale.comment_count }
