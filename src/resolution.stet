@@ -25,6 +25,13 @@ pub type Resolution = List<Action> where it.size <= 20
 
 // Returns none unless the action names exactly one variant.
 pub fn Action.variant(self, for_sale: Catalog) -> Size? {
+  spec named = catalog.describe(@item, @color, @size)
+  claim every position in 0..for_sale.listings.size {
+    (result == position) == every other, listing in for_sale.listings {
+      listing.description.fits(named) == (other == position)
+    }
+  }
+
   [variant] = for_sale.matching(catalog.describe(@item, @color, @size)) else return none
   variant
 }
