@@ -32,6 +32,7 @@
 - An addition of several colors or sizes of one item is for one item, so a bare cancellation takes back all of it.
 - If a comment has several claims, an `aja` on one of them counts for them all. One on an addition or a cancellation in that comment doesn't.
 - A follow-up that names no item is about the buyer's previous request. It's unclear if that request was unclear, dismissed or for several items, or if another item is now on screen.
+- A request that gives up variants of one item altogether and asks for another, as `A3 ganti B1` does, counts as being for the new item.
 - An item counts as on screen for 10 seconds after its showing ends, because viewers see the stream late. So just after a switch, a claim with no code is unclear.
 - A comment with no word such as `mau` or `batal` is ignored if it's a question, unless it has a code and a color, a size or a number. With no code either, it's ignored unless it looks like a claim, as `merah 2` does.
 - Shorthand overrides the catalog's words, which override the built-in ones. Shorthand isn't expanded inside other shorthand.

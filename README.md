@@ -91,16 +91,53 @@ A seller may have 1,000 sales. A sale may have 20 assistants, 500 items of 100 v
 
 ## What's proved, and what isn't
 
-**Proved,** of the claims that are in a variant's queue:
+`stet prove --list-claims` prints the claims themselves. They're about calls that return, so they don't rule out a request that panics or runs out of time.
 
-- The units given out are all of the stock or all that was claimed, whichever is less. No draft's queue gives out more than the stock.
-- Nobody waits while a later claim has a unit.
-- Withdrawing a claim never lessens another claim's share.
+### Proved
 
-It's also proved that sorting the log puts it in order of time and loses no comment, that changing a quantity never gains a buyer an earlier place, and that an order's lines have their basket's quantities. The check that guards a sale's rows lets in only its seller and assistants, and only the seller for a seller's task. That trusts sign-in.
+**From comments to orders.** Whatever each comment is taken to mean:
 
-Once a comment has been parsed, it's proved that canceling an item, a color or a size takes units only from the variants that the catalog finds for it, and that replaying an unclear comment leaves its buyer's claims and places as they were. Parsing, the catalog's lookup and what a bare cancellation takes back are only tested.
+- The log is in order of time, and then of upload, and no comment is lost from it.
+- A variant's queue has just the units that each buyer's applied comments leave them wanting. Extra units join at their comment's place, the latest are given up first, and the rest keep their places. An unclear comment adds, removes and moves none.
+- The stock goes down each queue in order. Nobody waits while a later claim has a unit, or while any is left.
+- A basket is the sum of its buyer's shares of the queues. An order has one line for each variant that its basket has any of, for that many, and a buyer who is only waiting gets none. Together, the orders fit the stock.
+- A comparison of two sets of baskets lists each holding that differs, once, with its numbers before and after.
 
-**Checked on every change,** which is refused if it fails: orders don't exceed stock, a stored comment is never altered, a committed sale's orders never change, and only the seller sets stock, resolves and commits. The tables' keys allow one comment for each id and one order for each buyer.
+**When claims are canceled,** whole or in part, no other claim in that queue gets less, and the first that's waiting gains all that was canceled ahead of it, up to what it waits for. That's proved of sharing out one queue. Comparing two whole replays is only tested.
 
-**Only tested:** what a comment means, and so which claims reach a queue; that a resolved comment keeps its place; gathering queues into baskets, which is compared with a pencil-and-paper model; who gains or loses; and the replies, including under crashes and races.
+**Once a comment has been parsed,** given the item and the kind of the buyer's previous request:
+
+- A cancellation with a number takes just that many, from the one variant that fits. With no number, it takes all that fits what it names, and nothing else. `batal semua` takes everything.
+- A bare cancellation gives up the one variant of the item just claimed, or restores the totals from before an addition. After any other request it's unclear, unless the buyer has no claims.
+- A clause that cancels everything, or a held item by its code with no number, is never refused, though the comment as a whole may be unclear.
+- A comment that only cancels never gets its buyer more. One that only claims, or only adds, never lowers a total.
+
+Finding the catalog's variants that fit a code, a color and a size is proved too, apart from matching their spelling. That a follow-up is unclear when the screen has moved on, or after a cancellation of several items, is only tested.
+
+**A resolution** gives the totals that its actions work out to. Its comment is applied in its own place, as long as the catalog still has each variant that it names.
+
+**For every route,** including any that's added later:
+
+- A commit's stored orders don't exceed the sale's stored stock. Orders are written only by a commit, and are removed only with their sale. A committed sale is never reopened or revised.
+- A stored comment is never altered, and is removed only with its sale.
+- Only the seller sets stock, resolves, commits, names assistants and deletes.
+- Short of deleting the sale, every change to its setup, comments or resolutions makes a new revision. A revision never goes back, and a commit doesn't make one.
+
+These trust the store's library and sign-in. The proof about stock starts from an empty server, and shows that an open sale never has orders. Nothing checks that of data from an earlier release, but all of these rules also guard each change as it's saved.
+
+**An upload** stores a comment for each new id, and none for an id that the sale already has. What it stores under that id is only tested.
+
+**Access.** The check that guards a sale's rows lets in its seller, and its assistants except for a seller's task, and nobody else. It answers a stranger just as if the sale didn't exist. The compiler checks that no route reads those rows without it. That each route asks for the right task, and that no other part of a reply gives a sale away, are only tested. Timing isn't covered.
+
+### Checked at run time
+
+A seller has at most 1,000 sales, and a sale's comments stay within their limits. A commit is refused unless the sale is still at the revision that the seller saw, and that its orders were worked out for. The tables' keys allow one comment for each id and one order for each buyer.
+
+### Only tested
+
+- Parsing, shorthand, the `aja` rules, which item is on screen, and what a claim, an addition, a correction or a swap comes to.
+- That the replay reads each comment against its own buyer's history.
+- The routes' own work: loading a sale's rows, passing them to the proved code, and making the replies, with their amounts and positions.
+- Crashes, retries and races.
+
+Generated sales are compared with a pencil-and-paper model in src/paper.tests, both as drafts and through the server. They have two items, showings, ties, late uploads, every kind of follow-up and every kind of resolution. Sizes, shorthand and comments with several clauses aren't in the model, and have tests of their own.
