@@ -1,0 +1,60 @@
+// Comments that could be read in two ways. Each has to do what its buyer meant, or be unclear.
+import ./baskets
+import ./catalog { Item, Variant }
+import ./draft { Draft, Setup }
+import ./samples
+import ./showings { Showing }
+
+// An empty color or size is left out.
+fn item(code: Str, colors: Str = "", sizes: Str = "") -> Item {
+  var variants = List<Variant>()
+  for color in colors.split(' ') {
+    for size in sizes.split(' ') {
+      var variant = Variant { stock: 9 }
+      if not color.is_empty() { variant.color = color }
+      if not size.is_empty() { variant.size = size }
+      variants.push(variant)
+    }
+  }
+
+  Item { code, name: "Baju", price: 1, variants }
+}
+
+fn shop() -> Setup {
+  Setup {
+    items: [
+      item("A3", "merah biru"),
+      item("B1"),
+      item("B2", "merah biru"),
+      item("C7", "hitam putih", "M L"),
+      item("D4"),
+    ],
+  }
+}
+
+// What one buyer wants after these comments, followed by "?" if the last one is unclear.
+fn after(comments: [Text], setup: Setup = shop()) -> Text {
+  lines = comments.map(it => "sari:{it}")
+  sale = Draft(setup, samples.entries(lines.map(it => it[..])))
+  var wanted = List<Text>()
+  for _, basket in baskets.gather(sale) {
+    for variant, held in basket {
+      name = samples.short_name(sale.for_sale.listings[variant].label)
+      wanted.push("{name} x{held.granted + held.waiting}")
+    }
+  }
+
+  wanted.join(", ") + if sale.outcomes.last() is some(:unclear(_)) { "?" } else { "" }
+}
+
+test "a verb between two things isn't given to the first of them" {
+  text = each(
+    "batal A3 dan B1 mau D4",
+    "batal A3 dan B1 tambah D4",
+    "batal A3 dan B1 mau tambah D4",
+    "A3 merah tambah B1",
+    "A3 merah 2 tambah biru 1",
+  )
+
+  expect after(["mau A3 merah 2, B1", text]) == "A3 merah x2, B1 x1?"
+}
