@@ -58,3 +58,22 @@ test "a verb between two things isn't given to the first of them" {
 
   expect after(["mau A3 merah 2, B1", text]) == "A3 merah x2, B1 x1?"
 }
+
+const verbs: List<Text> = ["", "mau", "tambah", "batal", "mau tambah"]
+
+test "a list with its verbs in front does what its parts would do one by one, or nothing" {
+  history: List<Text> = ["mau A3 merah 2, biru 2, B1 2, D4 2"]
+  things: List<Str> = each(["A3 merah", "B1", "D4"], ["A3 merah 2", "biru 2", "2 B1"])
+  said: List<Text> = [each(verbs), each(verbs), each(verbs)]
+  gap = each(" ", " dan ", ", ")
+
+  var one_by_one = copy history, verb = ""
+  for at, thing in things {
+    if not said[at].is_empty() { verb = said[at] }
+    one_by_one.push("{verb} {if thing == "biru 2" { "A3" } else { "" }} {thing}")
+  }
+
+  found = after(history + [List.filled_by(3, at => "{said[at]} {things[at]}").join(gap)])
+  expect found == after(one_by_one) or found == after(history) + "?"
+  if gap != " " and not said.has("") { expect found == after(one_by_one) }
+}
