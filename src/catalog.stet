@@ -37,6 +37,8 @@ pub fn describe(code: Str, color: Text?, size: Text?) -> Description {
 
 pub fn Description.is_empty(self) -> Bool { @code is none and @color is none and @size is none }
 
+pub fn Description.has_detail(self) -> Bool { @color is not none or @size is not none }
+
 // Takes the parts that weren't mentioned from `other`.
 pub fn Description.completed_by(self, other: Description) -> Description {
   Description {

@@ -4,8 +4,9 @@ import ./catalog { Description }
 import ./doubt { Doubt }
 import ./vocabulary { Quantity, Token, Verb, max_usual_quantity }
 
-// What comes just before a clause: a word such as "dan", one such as "batal", or neither.
-pub type Lead = joiner | cancel | other
+// What comes just before a clause: a word such as "dan", a comma, a word such as "batal", or none
+// of those.
+pub type Lead = joiner | pause | cancel | other
 
 pub data Clause {
   verb: Verb? = none,
@@ -14,6 +15,7 @@ pub data Clause {
   is_everything: Bool = false,
   says_only: Bool = false,
   lead: Lead = :other,
+  ahead_of_verb: Description = Description {},  // The part of `about` that came before the verb
 }
 
 // Returns whether the clause has no item, color, size, number or "semua".
@@ -83,6 +85,7 @@ fn requests_in(tokens: [Token]) -> List<Clause> {
   starts_by_canceling = tokens.first_where(it => it is not :only) is some(:verb(:cancel))
   if clauses.size > 1 and is_tangled(clauses, starts_by_canceling) { fail Doubt.tangled }
   if may_cancel_too_much(clauses, says_only: tokens.has(:only)) { fail Doubt.cancel_or_keep }
+  if has_verb_between_clauses(clauses) { fail Doubt.tangled }
 
   var verb = Verb.want, code: Text? = none
   for edit clause in clauses {
@@ -123,7 +126,7 @@ fn may_cancel_too_much(clauses: [Clause], says_only: Bool) -> Bool {
       :joiner => true
       // In "batal A3 dan B1 batal C7", B1's clause has the second "batal", but can spare it for C7.
       :cancel => is_covered
-      :other => false
+      :pause | :other => false
     }
 
     if verb is :cancel and clause.verb is none and not is_covered { return true }
@@ -131,6 +134,33 @@ fn may_cancel_too_much(clauses: [Clause], says_only: Bool) -> Bool {
   }
 
   false
+}
+
+// In "batal A3 dan B1 mau C7", B1's clause has the "mau", which may be meant for C7 alone. That
+// matters unless B1 would have had the same verb anyway.
+fn has_verb_between_clauses(clauses: [Clause]) -> Bool {
+  var carried = Verb.want
+  for at, clause in clauses {
+    verb = clause.verb else continue
+    if verb != carried and may_pass_verb_on(clauses[at..]) { return true }
+    carried = verb
+  }
+
+  false
+}
+
+// Returns whether the first clause's verb could begin the second.
+fn may_pass_verb_on(clauses: [Clause]) -> Bool {
+  [first, second, ..] = clauses else return false
+  if first.ahead_of_verb.is_empty() or second.lead is :joiner | :pause { return false }
+
+  // "mau" may introduce another verb, as in "mau tambah C7".
+  if second.verb is not none and second.ahead_of_verb.is_empty() { return first.verb == :want }
+
+  // In "A3 tambah merah 1 biru 1", what's on both sides of the verb is one item.
+  if not first.ahead_of_verb.has_detail() and second.about.code is none { return false }
+
+  second.verb is none or may_pass_verb_on(clauses[1..])
 }
 
 fn side_of_change(tokens: [Token]) -> Clause {
@@ -167,6 +197,7 @@ fn clauses_in(tokens: [Token]) -> List<Clause> {
 table lead_after(token: Token, before: Lead) -> Lead {
   :joiner        | _       => :joiner
   :pause         | :joiner => :joiner
+  :pause         | _       => :pause
   :verb(:cancel) | _       => :cancel
   _              | _       => :other
 }
@@ -202,6 +233,11 @@ fn attach(edit clauses: List<Clause>, next: Clause) {
       is_everything: next.is_everything or last.is_everything,
       says_only: next.says_only or last.says_only,
       lead: last.lead,
+      ahead_of_verb: if next.verb is none {
+        last.ahead_of_verb
+      } else {
+        next.ahead_of_verb.completed_by(last.about)
+      },
     }
   } else {
     clauses.push(next)

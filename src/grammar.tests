@@ -56,6 +56,13 @@ test "aja and joiners don't change how the other words fit together" {
   expect parsed(each("aja", "sama aja")) == "chatter"
 }
 
+test "a verb may follow what it's about, unless it could begin what comes next" {
+  expect parsed(each("A3 batal B1 tambah", "A3 batal, tambah B1")) == "cancel a3; add b1"
+  expect parsed("A3 tambah merah 1 biru 1") == "add a3 merah x1; add a3 biru x1"
+  expect parsed("batal A3 dan B1 mau, C7") == "cancel a3; want b1; want c7"
+  expect parsed(each("A3 tambah 1 B1", "batal A3 dan B1 tambah C7 tambah M2")) fails :tangled
+}
+
 test "mau gives way to another verb" {
   expect parsed("mau batal A3") == "cancel a3"
   expect parsed(each("mau tambah B1 1", "mau B1 1 lagi")) == "add b1 x1"

@@ -54,13 +54,12 @@ fn Context.may_mean_instead(self, clauses: [Clause]) -> Bool {
 
   var claimed_items = List<Description>(), settled = List<Size>()
   for clause in clauses {
-    names_variant = clause.about.color is not none or clause.about.size is not none
     for Wish { variant, total } in @request(clause) {
       if clause.verb == :want {
         claimed_items.push(Description { code: @for_sale.listings[variant].description.code })
       }
 
-      if clause.verb == :want or names_variant or total == 0 { settled.push(variant) }
+      if clause.verb == :want or clause.about.has_detail() or total == 0 { settled.push(variant) }
     }
   }
 

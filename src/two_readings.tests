@@ -3,7 +3,6 @@ import ./baskets
 import ./catalog { Item, Variant }
 import ./draft { Draft, Setup }
 import ./samples
-import ./showings { Showing }
 
 // An empty color or size is left out.
 fn item(code: Str, colors: Str = "", sizes: Str = "") -> Item {
