@@ -3,6 +3,7 @@ import ./baskets
 import ./catalog { Item, Variant }
 import ./draft { Draft, Setup }
 import ./samples
+import ./showings
 
 // An empty color or size is left out.
 fn item(code: Str, colors: Str = "", sizes: Str = "") -> Item {
@@ -75,4 +76,18 @@ test "a list with its verbs in front does what its parts would do one by one, or
   found = after(history + [List.filled_by(3, at => "{said[at]} {things[at]}").join(gap)])
   expect found == after(one_by_one) or found == after(history) + "?"
   if gap != " " and not said.has("") { expect found == after(one_by_one) }
+}
+
+fn showing(code: Str) -> Setup {
+  Setup { ..shop(), showings: [showings.Showing { item: code, from: Moment.from_seconds(0) }] }
+}
+
+test "a color, a size or a code that's said once for a list isn't dropped from its other parts" {
+  expect after(["mau C7 hitam M, hitam L, putih L", "batal C7 hitam M dan L"])
+    == "C7 hitam M x1, C7 hitam L x1, C7 putih L x1?"
+  expect after(["mau merah dan biru A3"], showing("B2")) == "?"
+
+  var no_white_l = shop()
+  _ = no_white_l.items[3].variants.pop()
+  expect after(["mau C7 putih M dan L"], no_white_l) == "?"
 }
