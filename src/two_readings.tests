@@ -91,3 +91,28 @@ test "a color, a size or a code that's said once for a list isn't dropped from i
   _ = no_white_l.items[3].variants.pop()
   expect after(["mau C7 putih M dan L"], no_white_l) == "?"
 }
+
+// Ways to name two variants while saying what they share just once.
+table Shortcut | text: Str              | in_full: Str {
+  color_first  | "C7 hitam M dan L"     | "C7 hitam M dan C7 hitam L"
+  color_last   | "C7 M dan L hitam"     | "C7 hitam M dan C7 hitam L"
+  size_first   | "C7 M hitam dan putih" | "C7 hitam M dan C7 putih M"
+  size_last    | "C7 hitam dan putih M" | "C7 hitam M dan C7 putih M"
+  code_first   | "A3 merah dan biru"    | "A3 merah dan A3 biru"
+  code_last    | "merah dan biru A3"    | "A3 merah dan A3 biru"
+}
+
+test "a shortened list does what it would do in full, or nothing" {
+  (list, verb) = (each(Shortcut.all), each("mau", "tambah", "batal"))
+  var history: List<Text> = ["mau A3 merah, biru"]
+  for variant in ["hitam M", "hitam L", "putih M", "putih L"] {
+    if each(false, true) { history.push("mau C7 {variant}") }
+  }
+
+  latest = each("A3", "B2")
+  history.push("mau {latest} merah")
+  found = after(history + ["{verb} {list.text}"], showing(latest))
+  in_full = after(history + ["{verb} {list.in_full}"], showing(latest))
+  expect found == in_full or found == after(history) + "?"
+  if list is :code_first or (list is :code_last and latest == "A3") { expect found == in_full }
+}
