@@ -26,6 +26,7 @@
 - Buyers' names are compared without case, outer spaces or a leading `@`, and are shown that way.
 - A comment counts as a whole or not at all. If one of its clauses is unclear, all of it is.
 - A verb between two things, with no comma or `dan` beside it, is unclear if it matters which one it's for, as in `batal A3 dan B1 mau C7` or `A3 merah tambah B1`.
+- In a list such as `C7 hitam M dan L` or `merah dan biru A3`, a color, a size or a closing code may be meant for every part. The comment is unclear if a part would otherwise touch a variant that doesn't have it.
 - A quantity of 0 or over 20, or more than 10 clauses, makes a comment unclear. A resolution may have any quantity up to 1,000,000, and 20 actions.
 - A claim for fewer than the buyer already asked for is unclear, since it may mean "only" or "more".
 - A number up to 20 that's also one of the item's sizes is unclear, unless it's marked, as in `size 4` or `4 pcs`.

@@ -16,12 +16,19 @@ pub data Clause {
   says_only: Bool = false,
   lead: Lead = :other,
   ahead_of_verb: Description = Description {},  // The part of `about` that came before the verb
+  has_late_code: Bool = false,                  // The code came after a color or a size.
+  may_share: Description = Description {},      // What its neighbors name, perhaps for it too
 }
 
 // Returns whether the clause has no item, color, size, number or "semua".
 pub fn Clause.is_bare(self) -> Bool {
   @about.is_empty() and @quantity is none and not @is_everything
 }
+
+fn Clause.continues_item(self) -> Bool { @verb is none and @about.code is none }
+
+// What the clause is about, if its neighbors do speak for it too.
+pub fn Clause.in_full(self) -> Description { @about.completed_by(@may_share) }
 
 pub type Sentence = chatter | requests(List<Clause>) | change(from: Clause, to: Clause)
 
@@ -87,6 +94,8 @@ fn requests_in(tokens: [Token]) -> List<Clause> {
   if may_cancel_too_much(clauses, says_only: tokens.has(:only)) { fail Doubt.cancel_or_keep }
   if has_verb_between_clauses(clauses) { fail Doubt.tangled }
 
+  note_what_may_be_shared(edit clauses)
+
   var verb = Verb.want, code: Text? = none
   for edit clause in clauses {
     verb = clause.verb else verb
@@ -108,10 +117,8 @@ fn is_tangled(clauses: [Clause], starts_by_canceling: Bool) -> Bool {
 
   // "A3 merah dan biru 2" may be two in all, two of each, or one and two.
   for at in 1..clauses.size {
-    continues_item = clauses[at].verb is none and clauses[at].about.code is none
-    if continues_item and (clauses[at].quantity is none) != (clauses[at - 1].quantity is none) {
-      return true
-    }
+    is_uneven = (clauses[at].quantity is none) != (clauses[at - 1].quantity is none)
+    if clauses[at].continues_item() and is_uneven { return true }
   }
 
   false
@@ -161,6 +168,22 @@ fn may_pass_verb_on(clauses: [Clause]) -> Bool {
   if not first.ahead_of_verb.has_detail() and second.about.code is none { return false }
 
   second.verb is none or may_pass_verb_on(clauses[1..])
+}
+
+// "C7 hitam M dan L" may give one color for both sizes, and "merah dan biru A3" one code for both
+// colors.
+fn note_what_may_be_shared(edit clauses: List<Clause>) {
+  for at in 1..clauses.size {
+    if clauses[at].continues_item() { clauses[at].may_share = clauses[at - 1].in_full() }
+  }
+
+  first_code = clauses.find_where(it => it.about.code is not none)
+  for at in reverse 1..clauses.size {
+    later = clauses[at]
+    if later.continues_item() or (later.verb is none and later.has_late_code and first_code == at) {
+      clauses[at - 1].may_share = clauses[at - 1].may_share.completed_by(later.in_full())
+    }
+  }
 }
 
 fn side_of_change(tokens: [Token]) -> Clause {
@@ -233,6 +256,9 @@ fn attach(edit clauses: List<Clause>, next: Clause) {
       is_everything: next.is_everything or last.is_everything,
       says_only: next.says_only or last.says_only,
       lead: last.lead,
+      has_late_code: last.has_late_code
+        or next.has_late_code
+        or (next.about.code is not none and last.about.has_detail()),
       ahead_of_verb: if next.verb is none {
         last.ahead_of_verb
       } else {

@@ -44,6 +44,7 @@ pub fn Context.wishes(self, sentence: Sentence) -> List<Wish> {
 
   if Set.of(wishes.map(it => it.variant)).size < wishes.size { fail Doubt.tangled }
   if sentence is :requests(clauses) and @may_mean_instead(clauses) { fail Doubt.instead_or_also }
+  if sentence is :requests(clauses) and @may_reach_too_far(clauses) { fail Doubt.tangled }
   wishes
 }
 
@@ -64,6 +65,19 @@ fn Context.may_mean_instead(self, clauses: [Clause]) -> Bool {
   }
 
   claimed_items.any(item => @held(item).any(variant => not settled.has(variant)))
+}
+
+// "batal C7 hitam M dan L" mustn't cancel a white L, since "hitam" may be meant for both sizes.
+fn Context.may_reach_too_far(self, clauses: [Clause]) -> Bool {
+  for clause in clauses {
+    if clause.may_share.is_empty() { continue }
+    for wish in @request(clause) {
+      reached = @for_sale.listings[wish.variant].description
+      if clause.in_full().completed_by(reached) != reached { return true }
+    }
+  }
+
+  false
 }
 
 fn Context.request(self, clause: Clause) -> List<Wish> {

@@ -85,7 +85,9 @@ fn showing(code: Str) -> Setup {
 test "a color, a size or a code that's said once for a list isn't dropped from its other parts" {
   expect after(["mau C7 hitam M, hitam L, putih L", "batal C7 hitam M dan L"])
     == "C7 hitam M x1, C7 hitam L x1, C7 putih L x1?"
+  expect after(["mau C7 hitam M, hitam L", "batal C7 hitam M dan L"]) == ""
   expect after(["mau merah dan biru A3"], showing("B2")) == "?"
+  expect after(["mau merah dan A3 biru"], showing("B2")) == "A3 biru x1, B2 merah x1"
 
   var no_white_l = shop()
   _ = no_white_l.items[3].variants.pop()
