@@ -118,3 +118,11 @@ test "a shortened list does what it would do in full, or nothing" {
   expect found == in_full or found == after(history) + "?"
   if list is :code_first or (list is :code_last and latest == "A3") { expect found == in_full }
 }
+
+test "an item that's named after something else isn't merged with it" {
+  history: List<Text> = ["mau B1", "mau B2 merah", "mau A3 merah"]
+  expect after(history + [each("batal semua, B1 aja", "batal merah, B2 aja")])
+    == "A3 merah x1, B1 x1, B2 merah x1?"
+  expect after(history + ["batal merah dan B2"]) == "B1 x1"
+  expect after([each("mau ini dan B1", "mau 2 dan B1")], showing("D4")) == "?"
+}
