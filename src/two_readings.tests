@@ -126,3 +126,18 @@ test "an item that's named after something else isn't merged with it" {
   expect after(history + ["batal merah dan B2"]) == "B1 x1"
   expect after([each("mau ini dan B1", "mau 2 dan B1")], showing("D4")) == "?"
 }
+
+test "something with no code, and then an item, are taken one by one or not at all" {
+  history: List<Text> = ["mau B2 merah 2", "mau A3 merah 2"]
+  (verb, earlier) = (each("mau", "tambah", "batal"), each("", "A3 biru"))
+  (first, gap) = (each("merah", "merah 2", "semua", "semua merah"), each(", ", " dan ", " & "))
+
+  // "mau merah, B2" is one request.
+  if gap == ", " and earlier.is_empty() and verb != "batal" { return }
+
+  parts: List<Text> = [earlier, first, "B2"]
+  named = parts.filter(it => not it.is_empty())
+  found = after(history + ["{verb} {named.join(gap)}"], showing("A3"))
+  expect found == after(history + named.map(it => "{verb} {it}"), showing("A3"))
+    or found == after(history) + "?"
+}
