@@ -2,7 +2,7 @@
 
 ## Open questions
 
-- Should `batal A3, biru aja` and `batal semua, B1 aja` be unclear too? Neither names several items, colors or sizes, so each is read as one clause, and cancels just A3 biru or just B1. The buyer may mean to keep just that.
+- Should `batal A3, biru aja` and `batal A3 merah, 1 aja` be unclear too? Neither names several items, colors or sizes, so each is read as one clause, and cancels just A3 biru or just one unit. The buyer may mean to keep just that.
 - Should a commit freeze the draft's views too? Only the orders are stored. If a new release reads a comment differently, a committed sale's comments, baskets, waiting lists and stock show the new reading, and may differ from its orders.
 
 ## Rules that must always hold
@@ -27,6 +27,7 @@
 - A comment counts as a whole or not at all. If one of its clauses is unclear, all of it is.
 - A verb between two things, with no comma or `dan` beside it, is unclear if it matters which one it's for, as in `batal A3 dan B1 mau C7` or `A3 merah tambah B1`.
 - In a list such as `C7 hitam M dan L` or `merah dan biru A3`, a color, a size or a closing code may be meant for every part. The comment is unclear if a part would otherwise touch a variant that doesn't have it.
+- A code after `dan` begins a new request, so `batal merah dan B1` cancels two things. After a comma it completes a first claim, as in `mau merah, A3`, but `batal merah, B1` and `batal semua, B1 aja` are unclear.
 - A quantity of 0 or over 20, or more than 10 clauses, makes a comment unclear. A resolution may have any quantity up to 1,000,000, and 20 actions.
 - A claim for fewer than the buyer already asked for is unclear, since it may mean "only" or "more".
 - A number up to 20 that's also one of the item's sizes is unclear, unless it's marked, as in `size 4` or `4 pcs`.

@@ -226,12 +226,26 @@ table lead_after(token: Token, before: Lead) -> Lead {
 }
 
 fn attach_across_pause(edit clauses: List<Clause>, take later: List<Clause>) {
-  // "batal, B1 aja" doesn't cancel B1.
-  if clauses.last() is some(last) and last.verb == :cancel and last.is_bare() {
+  if later.first() is some(next) and stands_apart(clauses, next) {
     clauses.append(later)
   } else {
     for clause in later { attach(edit clauses, clause) }
   }
+}
+
+// Returns whether `next`, which follows a pause, is a clause of its own even if it would fit the
+// last one.
+fn stands_apart(clauses: [Clause], next: Clause) -> Bool {
+  last = clauses.last() else return false
+
+  // "batal, B1 aja" doesn't cancel B1.
+  if last.verb == :cancel and last.is_bare() { return true }
+  if next.about.code is none { return false }
+  if next.lead is :joiner { return true }
+
+  // "mau merah, B2" is one request, but "batal semua, B1" and "mau A3 merah, biru, B2" aren't.
+  (last.is_everything or last.about.has_detail())
+    and (clauses.size > 1 or last.verb == :cancel or next.verb == :cancel)
 }
 
 fn clause_of(token: Token) -> Clause? {

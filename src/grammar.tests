@@ -21,7 +21,8 @@ fn parsed(text: Str) -> Text {
 }
 
 test "a claim's parts may come in any order" {
-  text = each("mau A3 merah 2", "2 merah A3 mau", "A3 merah 2", "mau, A3, merah, 2.")
+  text =
+    each("mau A3 merah 2", "2 merah A3 mau", "A3 merah 2", "mau, A3, merah, 2.", "mau merah, A3 2")
   expect parsed(text) == "want a3 merah x2"
 }
 
