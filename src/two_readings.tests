@@ -141,3 +141,8 @@ test "something with no code, and then an item, are taken one by one or not at a
   expect found == after(history + named.map(it => "{verb} {it}"), showing("A3"))
     or found == after(history) + "?"
 }
+
+test "a correction that's repeated to be noticed adds nothing" {
+  expect after(["mau B1", "B1 1 jadi 2", "B1 1 jadi 2", "B1 1 jadi 2"]) == "B1 x2"
+  expect after(["mau B1 3", "B1 2 jadi 1"]) == "B1 x3?"
+}
