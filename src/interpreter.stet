@@ -177,6 +177,11 @@ fn Context.take_back(self) -> List<Wish> {
 }
 
 fn Context.change(self, from: Clause, to: Clause) -> List<Wish> {
+  // A correction ends at the number that it gives, however many the buyer had.
+  claim if succeeds and result is [wish] and to.quantity is some(quantity) {
+    wish.total == quantity.count
+  }
+
   replaced = @follow_up(Description { ..from.about, code: from.about.code else to.about.code })
   source = only(@held(replaced), :no_such_claim)
   reduced = @giving_up(source, @count(from, replaced))
