@@ -194,7 +194,12 @@ fn Context.change(self, from: Clause, to: Clause) -> List<Wish> {
   count = @count(to, about) else given_up
   target = only(@for_sale.matching(about), :unknown_variant)
   if target == source {
-    return [Wish { variant: source, total: reduced.total + count }]
+    held = @wanted.total(source)
+    total = if to.quantity is none { held } else { count }
+
+    // "2 jadi 3" is for a buyer who has two, or who has three and is repeating it.
+    if given_up != held and total != held { fail Doubt.no_such_claim }
+    return [Wish { variant: source, total }]
   }
 
   // After a claim for two, "ganti biru 1" may replace one of them or both.

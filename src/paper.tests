@@ -141,6 +141,10 @@ fn Asker.change(self, from: Mention, to: Mention) -> Map<Goods, Int>? {
   target = try the_one(
     fitting(kind, if kind == source.item { to.color else source.color } else { to.color })
   )
+  if target == source and to.count is not none {
+    return if [given_up, taken].has(@had[source]) { just(source, taken) } else { none }
+  }
+
   if target != source and from.count is none and taken < given_up { return none }
 
   var totals = just(source, @had[source] - given_up)
