@@ -146,3 +146,9 @@ test "a correction that's repeated to be noticed adds nothing" {
   expect after(["mau B1", "B1 1 jadi 2", "B1 1 jadi 2", "B1 1 jadi 2"]) == "B1 x2"
   expect after(["mau B1 3", "B1 2 jadi 1"]) == "B1 x3?"
 }
+
+test "a swap for an item that the buyer already has doesn't lose sight of what it replaces" {
+  history: List<Text> = ["mau B2 merah", "mau A3 merah"]
+  text = each("ganti B2", "ga jadi, ganti B2 biru", "merah ganti B2 biru")
+  expect after(history + [text]) == "A3 merah x1, B2 merah x1?"
+}
