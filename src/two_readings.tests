@@ -152,3 +152,21 @@ test "a swap for an item that the buyer already has doesn't lose sight of what i
   text = each("ganti B2", "ga jadi, ganti B2 biru", "merah ganti B2 biru")
   expect after(history + [text]) == "A3 merah x1, B2 merah x1?"
 }
+
+test "a swap that doesn't name the old item gives up the previous request, or is unclear" {
+  earlier = each("", "B2 merah", "B2 merah 2", "B2 biru", "B2 merah, biru")
+  history: List<Text> = [earlier, "mau A3 merah"]
+  (from, to) = (each("", "ga jadi,", "batal", "merah", "1"), each("B2", "B2 merah", "B2 biru 2"))
+  found = after(history + ["{from} ganti {to}"])
+
+  // With nothing before "ganti", it may also be a real change within B2.
+  if from.is_empty() and found != after(history) { return }
+
+  expect found == after(history + ["{from} A3 ganti {to}"]) or found == after(history) + "?"
+}
+
+test "a change within an earlier item needs only its code" {
+  history: List<Text> = ["mau B2 merah", "mau A3 merah"]
+  expect after(history + ["ganti B2 biru", "ganti B2 biru"]) == "A3 merah x1, B2 biru x1"
+  expect after(history + ["ralat B2 2"]) == "A3 merah x1, B2 merah x2"
+}
