@@ -31,6 +31,7 @@
 - A quantity of 0 or over 20, or more than 10 clauses, makes a comment unclear. A resolution may have any quantity up to 1,000,000, and 20 actions.
 - A claim for fewer than the buyer already asked for is unclear, since it may mean "only" or "more".
 - A correction such as `B1 2 jadi 3` is unclear unless the buyer has asked for two, or already for three.
+- After a request for another item, `ganti B1 biru` changes a B1 that the buyer has. It's unclear if it would change nothing, or if it begins with a cancellation, a color, a size or a number.
 - A number up to 20 that's also one of the item's sizes is unclear, unless it's marked, as in `size 4` or `4 pcs`.
 - A cancellation or a change that fits no earlier claim is unclear.
 - An addition of several colors or sizes of one item is for one item, so a bare cancellation takes back all of it.

@@ -184,6 +184,12 @@ fn Context.change(self, from: Clause, to: Clause) -> List<Wish> {
 
   replaced = @follow_up(Description { ..from.about, code: from.about.code else to.about.code })
   source = only(@held(replaced), :no_such_claim)
+
+  // After a claim for A3, "ganti B2 biru" is about a B2 that the buyer has. But in "ga jadi, ganti
+  // B2" or "merah ganti B2", or if nothing would change, it may be the A3 that's replaced.
+  may_replace_topic = from.about.code is none and replaced.code != @topic
+  if may_replace_topic and (from.verb == :cancel or not from.is_bare()) { fail Doubt.which_item }
+
   reduced = @giving_up(source, @count(from, replaced))
   given_up = @wanted.total(source) - reduced.total
 
@@ -199,6 +205,7 @@ fn Context.change(self, from: Clause, to: Clause) -> List<Wish> {
 
     // "2 jadi 3" is for a buyer who has two, or who has three and is repeating it.
     if given_up != held and total != held { fail Doubt.no_such_claim }
+    if may_replace_topic and total == held { fail Doubt.which_item }
     return [Wish { variant: source, total }]
   }
 

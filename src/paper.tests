@@ -141,6 +141,10 @@ fn Asker.change(self, from: Mention, to: Mention) -> Map<Goods, Int>? {
   target = try the_one(
     fitting(kind, if kind == source.item { to.color else source.color } else { to.color })
   )
+  if from.item is none and source.item != @note.item {
+    if from != Mention {} or (target == source and taken == given_up) { return none }
+  }
+
   if target == source and to.count is not none {
     return if [given_up, taken].has(@had[source]) { just(source, taken) } else { none }
   }
