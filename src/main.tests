@@ -231,6 +231,28 @@ test "a resolution needs the seller, a real comment, one variant and a current r
   })
 }
 
+test "a resolution stays with the variant that the seller saw" {
+  with_server(() => {
+    live = stocked_sale("ann")
+    _ = live.upload(["01 sari: mau yang gede"])
+    means_2xl = `{"comment":"c01","actions":[{"do":"add","item":"C7","size":"2XL","quantity":1}]}`
+    _ = live.seller.post("{live.path}/resolutions", means_2xl)
+
+    black = `{"color":"hitam","size":"2XL","stock":1}`
+    white = black.replace("hitam", "putih")
+    sell_shirts(live, [black, white])
+    expect live.column("baskets", "lines.0.color") == ["hitam"]
+    sell_shirts(live, [white])
+    expect live.column("comments", "status") == ["unclear"]
+  })
+}
+
+// Replaces the catalog with one item, C7.
+fn sell_shirts(live: Live, variants: [Text]) {
+  shirt = `{"code":"C7","name":"Kaos","price":1,"variants":[` + variants.join(",") + `]}`
+  expect live.seller.put("{live.path}/items", `{"items":[` + shirt + `]}`).status() == 200
+}
+
 test "a commit makes one order for each buyer who has something, and closes the sale" {
   with_server(() => {
     live = stocked_sale("ann")
