@@ -247,6 +247,39 @@ test "a resolution stays with the variant that the seller saw" {
   })
 }
 
+test "however it names its variant, a resolution applies just while that one is on sale" {
+  with_server(() => {
+    live = open_sale("ann")
+    shirts: List<Text> = [
+      `{"color":"hitam","size":"M","stock":1}`,
+      `{"color":"hitam","size":"L","stock":1}`,
+      `{"color":"putih","size":"M","stock":1}`,
+      `{"color":"putih","size":"L","stock":1}`,
+    ]
+
+    sell_shirts(live, shirts[..1])
+    _ = live.upload(["01 sari: mau yang tadi"])
+    details = each("", `"color":"Hitam",`) + each("", `"size":"m",`)
+    body = `{"comment":"c01","actions":[{"do":"add","item":"C7",` + details + `"quantity":1}]}`
+    expect live.seller.post("{live.path}/resolutions", body).status() == 200
+
+    for chosen in 1..16 {
+      var on_sale = List<Text>()
+      for bit, shirt in shirts {
+        if (chosen >> bit) % 2 == 1 { on_sale.push(shirt) }
+      }
+
+      sell_shirts(live, on_sale.reversed())
+      if on_sale.has(shirts[0]) {
+        expect live.column("baskets", "lines.0.color") == ["hitam"]
+        expect live.column("baskets", "lines.0.size") == ["M"]
+      } else {
+        expect live.column("comments", "doubt") == ["outdated_resolution"]
+      }
+    }
+  })
+}
+
 // Replaces the catalog with one item, C7.
 fn sell_shirts(live: Live, variants: [Text]) {
   shirt = `{"code":"C7","name":"Kaos","price":1,"variants":[` + variants.join(",") + `]}`
