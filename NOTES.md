@@ -43,6 +43,7 @@
 - Shorthand overrides the catalog's words, which override the built-in ones. Shorthand isn't expanded inside other shorthand.
 - Inside a color, a size or a piece of shorthand, `&` and a comma are the same. Shorthand for `&` alone doesn't apply to commas.
 - Changing the items, shorthand or showings rereads every comment, except those that the seller resolved. If a resolution's variant is removed, its comment is unclear again.
+- An action may leave out a color or a size if only one variant fits, and then stays with that variant. Those that an earlier release stored go by whichever one fits now, until they're resolved again.
 - The seller may resolve any comment, even one that was understood, and a later resolution replaces an earlier one.
 - A buyer who is only waiting gets no order. After a commit, waiting lists can be read, but no upload or resolution moves them.
 - A seller can name any account as an assistant, without its consent. Accounts can't be deleted, but sales can, even once they're committed.

@@ -36,6 +36,13 @@ pub fn Action.variant(self, for_sale: Catalog) -> Size? {
   variant
 }
 
+// Fills in a color or a size that was left out, so that the action means the same variant whatever
+// else is put on sale later. Returns none unless it names exactly one variant.
+pub fn Action.in_full(self, for_sale: Catalog) -> Action? {
+  label = for_sale.listings[try @variant(for_sale)].label
+  Action { ..self, color: label.color, size: label.size }
+}
+
 // The kind of request that a resolved comment counts as: an addition, or else a correction.
 pub fn kind(actions: [Action]) -> Verb {
   if actions.all(it => it.do is :add) { :add } else { :change }

@@ -7,7 +7,7 @@ import server/private_rows { Private }
 import server/verbs { Verbs }
 import /src/access
 import /src/baskets
-import /src/catalog { Label }
+import /src/catalog { Catalog, Label }
 import /src/draft { Draft }
 import /src/log { CommentId }
 import /src/resolution { Resolution }
@@ -31,19 +31,26 @@ data ChangeView { buyer: Text, variant: Flat<Label>, quantity: Shift, waiting: S
 data Effect is Json { revision: Int, unclear: Int, changes: List<ChangeView> }
 
 fn preview(caller: SignedIn<Text>, request: Request, id: Str, decision: Decision) -> Effect {
+  try_out(caller, request, id, decision).0
+}
+
+// Returns the decision's effect, and its actions as they're to be stored.
+fn try_out(
+  caller: SignedIn<Text>,
+  request: Request,
+  id: Str,
+  decision: Decision,
+) -> (Effect, Resolution) {
   database.read(request, state => {
     viewer = access.viewer_for(state, caller, id, :decide)
     setup = viewer.setup(state)
     var entries = viewer.entries(state)
     at = error.found(entries.find_where(it => it.id == decision.comment))
+    actions = in_full(decision.actions, Catalog(setup.items))
     before = baskets.gather(Draft(setup, entries))
 
-    entries[at].resolution = decision.actions
+    entries[at].resolution = actions
     sale = Draft(setup, entries)
-    for i, action in decision.actions {
-      _ = error.check_field("actions[{i}]", action.variant(sale.for_sale), "must name one variant")
-    }
-
     changes = baskets.changes(before, baskets.gather(sale)).map(it => ChangeView {
       buyer: it.buyer,
       variant: Flat(sale.for_sale.listings[it.variant].label),
@@ -51,21 +58,30 @@ fn preview(caller: SignedIn<Text>, request: Request, id: Str, decision: Decision
       waiting: Shift { before: it.before.waiting, after: it.after.waiting },
     })
 
-    Effect { revision: viewer.sale.revision, unclear: sale.unclear_count(), changes }
+    (Effect { revision: viewer.sale.revision, unclear: sale.unclear_count(), changes }, actions)
   })
+}
+
+fn in_full(take actions: Resolution, for_sale: Catalog) -> Resolution {
+  for at in 0..actions.size {
+    actions[at] =
+      error.check_field("actions[{at}]", actions[at].in_full(for_sale), "must name one variant")
+  }
+
+  actions
 }
 
 // The replays come before the change, so that they don't hold up other writers. The revision shows
 // that their answer still holds.
 fn resolve(caller: SignedIn<Text>, request: Request, id: Str, decision: Decision) -> Response {
-  effect = preview(caller, request, id, decision)
+  (effect, actions) = try_out(caller, request, id, decision)
   reply = http.json_of(200, Effect { ..effect, revision: effect.revision + 1 })
   database.write(request, caller, (state, tx) => {
     viewer = access.editor_for(state, tx, id, :decide)
     viewer.sale.check_revision(effect.revision)
     if decision.revision is some(seen) { viewer.sale.check_revision(seen) }
 
-    state.resolutions.put((id, decision.comment), Private(id, decision.actions))
+    state.resolutions.put((id, decision.comment), Private(id, actions))
     state.sales.put(id, Private(id, Sale { ..viewer.sale, revision: effect.revision + 1 }))
     reply
   })
