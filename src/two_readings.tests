@@ -4,6 +4,7 @@ import ./catalog { Item, Variant }
 import ./draft { Draft, Setup }
 import ./samples
 import ./showings
+import ./vocabulary { Shorthand }
 
 // An empty color or size is left out.
 fn item(code: Str, colors: Str = "", sizes: Str = "") -> Item {
@@ -169,4 +170,16 @@ test "a change within an earlier item needs only its code" {
   history: List<Text> = ["mau B2 merah", "mau A3 merah"]
   expect after(history + ["ganti B2 biru", "ganti B2 biru"]) == "A3 merah x1, B2 biru x1"
   expect after(history + ["ralat B2 2"]) == "A3 merah x1, B2 merah x2"
+}
+
+test "shorthand counts as its word, even where that's part of a phrase" {
+  var setup = shop()
+  setup.items[3].variants.push(Variant { color: "hitam putih", size: "M", stock: 9 })
+  setup.shorthand = [
+    Shorthand { word: "htm", means: "hitam" },
+    Shorthand { word: "lg", means: "lagi" },
+  ]
+  expect after(["mau C7 htm putih M"], setup) == "C7 hitam putih M x1"
+  expect after(["mau B1", "B1 1 lg"], setup) == "B1 x2"
+  expect after(["mau B1", "1 lg"], setup) == "B1 x1?"
 }
