@@ -38,6 +38,21 @@ test "shorthand stands for other words, and isn't expanded twice" {
   expect tokens("merah biru", [("merah", "biru"), ("biru", "merah")]) == tokens("biru merah")
 }
 
+test "shorthand for any run of a comment's words is read as they are" {
+  text = each(
+    "mau A3 warna biru muda 2 pcs lagi aja",
+    "ga jadi ambil M2 size 4 & A 3 + B1",
+    "mau tanya , terima kasih",
+    "jadi ambil A3 merah + 2",
+  )
+
+  typed = words.split(text)
+  start = each(0..typed.size)
+  end = each(start + 1..=min(start + 3, typed.size))
+  short = "{typed[..start].join(" ")} zz {typed[end..].join(" ")}"
+  expect tokens(short, [("zz", typed[start..end].join(" "))]) == tokens(text)
+}
+
 test "an ampersand joins and a comma doesn't, even if the ampersand is shorthand" {
   expect tokens("& B1,") == [:joiner, :code("b1"), :pause]
   expect tokens("& B1,", [("&", "dan")]) == tokens("& B1,")
