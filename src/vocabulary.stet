@@ -36,11 +36,19 @@ fn is_meaning(text: Str) -> Bool { text.size <= 100 and words.key(text).words().
 pub data Shorthand { word: Phrase, means: Meaning }
 pub Shorthand is Json
 
-// `longest` has the most words in any phrase that begins with a given word.
-pub type Vocabulary { phrases: Map<Text, List<Token>> = Map(), longest: Map<Text, Int> = Map() }
+pub type Vocabulary {
+  phrases: Map<Text, List<Token>> = Map(),
+  shorthand: Map<Text, List<Text>> = Map(),  // The words that each piece stands for
+  longest: Map<Text, Int> = Map(),  // The most words in a phrase or a piece that begins with a word
+  codes: Set<Text> = Set(),  // Codes, and shorthand for them
+}
 
 fn Vocabulary.define(edit self, phrase: Str, tokens: [Token]) {
   @phrases[phrase] = copy tokens
+  @note_length(phrase)
+}
+
+fn Vocabulary.note_length(edit self, phrase: Str) {
   edit longest = @longest.get_or_insert(phrase.cut(' ').0, 0)
   longest = max(longest, phrase.words().count())
 }
@@ -83,16 +91,26 @@ pub fn Vocabulary.new(for_sale: Catalog, shorthand: [Shorthand]) -> Vocabulary {
   var known = indonesian()
   for listing in for_sale.listings {
     named = listing.description
-    if named.code is some(code) { known.define(code, [:code(code)]) }
+    if named.code is some(code) {
+      known.define(code, [:code(code)])
+      known.codes.add(code)
+    }
+
     if named.color is some(color) { known.define_detail(color, "warna", :color(color)) }
     if named.size is some(size) { known.define_detail(size, "size ukuran uk", :size(size)) }
   }
 
-  // Meanings are all read first, so one piece of shorthand never expands another.
-  meanings = shorthand.map(entry => known.tokens(entry.means))
-  for at, entry in shorthand { known.define(words.key(entry.word), meanings[at]) }
+  for entry in shorthand {
+    known.define_shorthand(words.key(entry.word), words.split(entry.means))
+  }
 
   known
+}
+
+fn Vocabulary.define_shorthand(edit self, piece: Str, meaning: [Text]) {
+  if @tokens_of(meaning).filter(it => it is not :only) is [:code(_)] { @codes.add(piece) }
+  @shorthand[piece] = copy meaning
+  @note_length(piece)
 }
 
 // A color or a size that looks like a quantity is only known after a word such as "size".
@@ -103,14 +121,35 @@ fn Vocabulary.define_detail(edit self, detail: Str, prefixes: Str, token: Token)
 }
 
 pub fn Vocabulary.tokens(self, text: Str) -> List<Token> {
-  typed = words.split(text)
-  var tokens = List<Token>(), at = 0
+  @tokens_of(@spelled_out(words.split(text)))
+}
+
+// Replaces shorthand with its words, so that they can form a phrase with their neighbors.
+fn Vocabulary.spelled_out(self, typed: [Text]) -> List<Text> {
+  var spelled = List<Text>(), at = 0
   while at < typed.size {
-    if @phrase_at(typed[at..]) is some((meaning, word_count)) {
-      tokens.extend(meaning)
+    found = @phrase_at(typed[at..], key => @shorthand.has(key) or @phrases.has(key))
+    (phrase, word_count) = found else (typed[at], 1)
+    if found is not none and @shorthand.get(phrase) is some(meaning) {
+      spelled.extend(meaning)
+    } else {
+      spelled.extend(typed[at..at + word_count])
+    }
+
+    at += word_count
+  }
+
+  spelled
+}
+
+fn Vocabulary.tokens_of(self, spelled: [Text]) -> List<Token> {
+  var tokens = List<Token>(), at = 0
+  while at < spelled.size {
+    if @phrase_at(spelled[at..], key => @phrases.has(key)) is some((phrase, word_count)) {
+      tokens.extend(@phrases[phrase])
       at += word_count
     } else {
-      add_unlisted(edit tokens, typed[at])
+      add_unlisted(edit tokens, spelled[at])
       at += 1
     }
   }
@@ -118,25 +157,24 @@ pub fn Vocabulary.tokens(self, text: Str) -> List<Token> {
   tokens
 }
 
-// Returns the meaning of the longest phrase that `typed` begins with, and its number of words.
-fn Vocabulary.phrase_at(self, typed: [Text]) -> ([Token], Int)? {
+// Returns the key of the longest known phrase that `typed` begins with, and its number of words.
+fn Vocabulary.phrase_at(self, typed: [Text], is_known: fn(Str) -> Bool) -> (Text, Int)? {
   first = typed[0]
   next = typed.get(1) else ""
   if first == "+" and quantity_in(next) is not none { return none }  // One more, or "me too"?
 
   for count in reverse 1..=min(@longest.get(first) else 0, typed.size) {
-    if @phrases.get(words.key_of_words(typed[..count])) is some(meaning) {
-      return (meaning[..], count)
-    }
+    key = words.key_of_words(typed[..count])
+    if is_known(key) { return (key, count) }
   }
 
   // "A 3" or "A-3"
-  if next.to_u64() is not none and @phrases.get(first + next) is some(meaning) {
-    if meaning.filter(it => it is not :only) is [:code(_)] { return (meaning[..], 2) }
+  if next.to_u64() is not none and @codes.has(first + next) and is_known(first + next) {
+    return (first + next, 2)
   }
 
-  meaning = try @phrases.get(without_drawl(first).trim_suffix("nya"))
-  (meaning[..], 1)
+  stem = without_drawl(first).trim_suffix("nya")
+  if is_known(stem) { (stem, 1) } else { none }
 }
 
 // Turns "mauuu" into "mau".

@@ -34,6 +34,7 @@ test "sizes, codes and quantities aren't mixed up" {
 
 test "shorthand stands for other words, and isn't expanded twice" {
   expect tokens("gm mrh", [("GM", "mau A3"), ("mrh", "merah")]) == tokens("mau A3 merah")
+  expect tokens("G-1 mrhh", [("G1", "A3"), ("mrh", "merah")]) == tokens("A3 merah")
   expect tokens("fix say", [("fix", ""), ("say", "")]).is_empty()
   expect tokens("merah biru", [("merah", "biru"), ("biru", "merah")]) == tokens("biru merah")
 }
