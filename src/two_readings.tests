@@ -183,3 +183,8 @@ test "shorthand counts as its word, even where that's part of a phrase" {
   expect after(["mau B1", "B1 1 lg"], setup) == "B1 x2"
   expect after(["mau B1", "1 lg"], setup) == "B1 x1?"
 }
+
+test "a heart or a face isn't a quantity, and a question mark may be an emoji" {
+  expect after(["mau B1 <3"]) == "B1 x1"
+  expect after([each("mau B1 :3", "A3 merah❓")]) == "?"
+}
