@@ -188,3 +188,27 @@ test "a heart or a face isn't a quantity, and a question mark may be an emoji" {
   expect after(["mau B1 <3"]) == "B1 x1"
   expect after([each("mau B1 :3", "A3 merah❓")]) == "?"
 }
+
+const decorations = "<3 <3<3 <33 </3 :3 :-3 ;3 =3 :) :D :* ^^ ^_^ -_- T_T !!! ~ 😍 ❤️ 🙏 ‼️"
+
+test "a decoration leaves a request as it was, or makes it unclear" {
+  history: List<Text> = ["mau B1 4"]
+  (text, gap) = (each("mau A3 merah", "tambah", "batal B1", "ga jadi"), each("", " "))
+  for decoration in decorations.words() {
+    found = after(history + ["{text}{gap}{decoration}"])
+    expect found == after(history + [text]) or found == "B1 x4?"
+  }
+}
+
+test "a symbol counts as what it stands for" {
+  for (symbol, plain) in [
+    ("❓", "?"),
+    ("❔", "?"),
+    ("⁉️", "?"),
+    ("？", "?"),
+    ("3️⃣", "3"),
+    ("🔟", "10"),
+  ] {
+    expect after(["B1 {symbol}"]) == after(["B1 {plain}"])
+  }
+}
