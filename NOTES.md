@@ -40,6 +40,7 @@
 - A request that gives up variants of one item altogether and asks for another, as `A3 ganti B1` does, counts as being for the new item.
 - An item counts as on screen for 10 seconds after its showing ends, because viewers see the stream late. So just after a switch, a claim with no code is unclear.
 - A comment with no word such as `mau` or `batal` is ignored if it's a question, unless it has a code and a color, a size or a number. With no code either, it's ignored unless it looks like a claim, as `merah 2` does.
+- Emoji and hearts such as `<3` are skipped, except that ❓ is a question mark and a keycap is its number. A request with `:3` or `=3` is unclear, since that may be a face or a quantity.
 - Shorthand overrides the catalog's words, which override the built-in ones. A longer phrase comes before any of those. Shorthand isn't expanded inside other shorthand.
 - Inside a color, a size or a piece of shorthand, `&` and a comma are the same. Shorthand for `&` alone doesn't apply to commas.
 - Changing the items, shorthand or showings rereads every comment, except those that the seller resolved. If a resolution's variant is removed, its comment is unclear again.

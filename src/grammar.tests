@@ -86,6 +86,7 @@ test "a comment that might be a request is neither dropped nor guessed at" {
   expect parsed(each("ga mau A3", "jangan batal", "merah 2 bungkus")) fails :unknown_words
   expect parsed(each("mau A3 merah?", "A3 merah 2 bisa cod")) fails :maybe_question
   expect parsed(each("mauA3 merah", "dibatalin aja", "mau A3 merah/biru")) fails :unknown_words
+  expect parsed(each("tambahT_T", "ga jadiT_T", "ga jadilah", "tambahB1")) fails :unknown_words
   expect parsed("A3 merah bisa cod?") fails :maybe_question
   expect parsed("A33 merah") fails :unknown_item
   expect parsed("merah 2") fails :maybe_chatter

@@ -121,7 +121,7 @@ fn Vocabulary.define_detail(edit self, detail: Str, prefixes: Str, token: Token)
 }
 
 pub fn Vocabulary.tokens(self, text: Str) -> List<Token> {
-  @tokens_of(@spelled_out(words.split(text)))
+  @tokens_of(@spelled_out(words.split_comment(text)))
 }
 
 // Replaces shorthand with its words, so that they can form a phrase with their neighbors.
@@ -200,10 +200,11 @@ fn add_unlisted(edit tokens: List<Token>, word: Str) {
   }
 }
 
-// "mauA3" and "dibatalin" aren't understood, but mustn't pass for chatter.
+// "mauA3", "dibatalin" and "jadilah" aren't understood, but mustn't pass for chatter.
 fn buried_verb(word: Str) -> Verb? {
   if word.contains("batal") or word.contains("cancel") { return :cancel }
-  if word.contains("ganti") { return :change }
+  if word.contains("ganti") or word.contains("jadi") { return :change }
+  if word.contains("tambah") { return :add }
   if word.starts_with("mau") { :want } else { none }
 }
 

@@ -64,7 +64,9 @@ test "a phrase may have an ampersand" {
   expect tokens("& juga", [("& juga", "dan")]) == [:joiner]
 }
 
-test "any text can be read" (text: Text) { expect tokens(text).size <= 2 * words.split(text).size }
+test "any text can be read" (text: Text) {
+  expect tokens(text).size <= 2 * words.split_comment(text).size
+}
 
 // Stored shorthand was accepted by its number of words, so that mustn't change.
 test "a meaning may have up to eight words" (text: Text, picks: List<u8>) {

@@ -25,6 +25,45 @@ pub fn split(text: Str) -> List<Text> {
   found
 }
 
+// Like `split`, but first reads the symbols that it would get wrong. Stored phrases were accepted
+// by what `split` makes of them, so this is only for comments.
+pub fn split_comment(text: Str) -> List<Text> {
+  var plain = copy text
+  for (symbol, reading) in symbols {
+    if plain.contains(symbol) { plain = replace_symbol(plain, symbol, reading) }
+  }
+
+  split(plain)
+}
+
+// A heart is skipped. ":3" may be a face or a quantity, and the "/" makes its comment unclear.
+const symbols: List<(Text, Text)> = [
+  ("<333", " "),
+  ("<33", " "),
+  ("<3", " "),
+  ("</3", " "),
+  (":3", "/3"),
+  (":-3", "/3"),
+  (";3", "/3"),
+  ("=3", "/3"),
+  ("❓", "?"),
+  ("❔", "?"),
+  ("🔟", " 10 "),
+]
+
+// A 3 that begins a longer word, as in ":30" or "=3pcs", isn't part of a symbol.
+fn replace_symbol(text: Str, symbol: Str, reading: Str) -> Text {
+  parts = text.split_text(symbol).list()
+  var replaced = copy parts[0]
+  for rest in parts[1..] {
+    runs_on = symbol.ends_with("3") and rest.get(0) is some(b) and (b.is_digit() or b.is_letter())
+    replaced.add(if runs_on { symbol } else { reading })
+    replaced.add(rest)
+  }
+
+  replaced
+}
+
 table mark_for(c: Char) -> Str? {
   '?'                       => "?"
   ',' or '.' or ';' or '\n' => ","
@@ -53,6 +92,7 @@ fn is_phrase(text: Str) -> Bool {
 }
 
 expect split("MAU  a-3😍merah,,, 2??") == ["mau", "a", "3", "merah", ",", "2", "?"]
+expect split_comment("a<3<33 size:30 b=3pcs c: 3") == ["a", "size", "30", "b", "3pcs", "c", "3"]
 expect key("𝐌𝐚𝐮 Ａ３") == "mau a3"
 expect split("a, & b &. c") == ["a", "&", "b", "&", "c"]
 expect key("hitam & putih") == key("hitam, putih") and key("&") != key(",")
