@@ -212,3 +212,10 @@ test "a symbol counts as what it stands for" {
     expect after(["B1 {symbol}"]) == after(["B1 {plain}"])
   }
 }
+
+test "a word isn't misread because of what else is in the catalog" {
+  setup = Setup { items: [item("E12"), item("G"), item("K1", sizes: "2 4")] }
+  expect after(["mau E1 2"], setup) == "?"
+  expect after(["mau G 3", "G jadi 1"], setup) == "G x3?"
+  expect after(["mau K1 size 2", "ganti empat"], setup) == "K1 2 x1?"
+}
