@@ -219,3 +219,30 @@ test "a word isn't misread because of what else is in the catalog" {
   expect after(["mau G 3", "G jadi 1"], setup) == "G x3?"
   expect after(["mau K1 size 2", "ganti empat"], setup) == "K1 2 x1?"
 }
+
+test "what an item is called makes no difference, or makes a comment unclear" {
+  name = each("G", "GA", "TDK", "X", "X2", "M", "E1", "KAK")
+  text = each("mau # 4", "# 1 lagi", "# jadi 1", "# jd 5", "# ga jadi", "batal # 2", "# jadi ambil")
+  plain = after(["mau B1 3", text.replace("#", "B1")]).replace("B1", "Z9")
+  as_code =
+    after(["mau {name} 3", text.replace("#", name)], Setup { items: [item(name), item("E12")] })
+  as_shorthand = after(["mau Z9 3", text.replace("#", name)], Setup {
+    items: [item("Z9"), item("E12")],
+    shorthand: [Shorthand { word: name, means: "Z9" }],
+  })
+
+  expect [as_code.replace(name, "Z9"), as_shorthand].all(it => it == plain or it == "Z9 x3?")
+}
+
+test "a code that isn't on sale orders nothing, whatever number follows it" {
+  setup = Setup { items: [item("E10"), item("E12"), item("E21"), item("E112")] }
+  expect after(["mau {each("E1", "E2", "E11")} {each(0..13)}"], setup) == "?"
+}
+
+test "a number is read the same in words as in digits" {
+  setup = Setup { items: [item("K1", sizes: "2 4")] }
+  (opening, number) = (each("ganti", "tambah", "batal", "mau K1 size 2"), each(1..=5))
+  word = ["satu", "dua", "tiga", "empat", "lima"][number - 1]
+  expect after(["mau K1 size 2 3", "{opening} {word}"], setup)
+    == after(["mau K1 size 2 3", "{opening} {number}"], setup)
+}
