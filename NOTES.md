@@ -32,7 +32,7 @@
 - A claim for fewer than the buyer already asked for is unclear, since it may mean "only" or "more".
 - A correction such as `B1 2 jadi 3` is unclear unless the buyer has asked for two, or already for three.
 - After a request for another item, `ganti B1 biru` changes a B1 that the buyer has. It's unclear if it would change nothing, or if it begins with a cancellation, a color, a size or a number.
-- A number up to 20 that's also one of the item's sizes is unclear, unless it's marked, as in `size 4` or `4 pcs`.
+- A number up to 20, in digits or in words, that's also one of the item's sizes is unclear, unless it's marked, as in `size 4` or `4 pcs`.
 - A cancellation or a change that fits no earlier claim is unclear.
 - An addition of several colors or sizes of one item is for one item, so a bare cancellation takes back all of it.
 - If a comment has several claims, an `aja` on one of them counts for them all. One on an addition or a cancellation in that comment doesn't.
@@ -41,7 +41,7 @@
 - An item counts as on screen for 10 seconds after its showing ends, because viewers see the stream late. So just after a switch, a claim with no code is unclear.
 - A comment with no word such as `mau` or `batal` is ignored if it's a question, unless it has a code and a color, a size or a number. With no code either, it's ignored unless it looks like a claim, as `merah 2` does.
 - Emoji and hearts such as `<3` are skipped, except that ❓ is a question mark and a keycap is its number. A request with `:3` or `=3` is unclear, since that may be a face or a quantity.
-- Shorthand overrides the catalog's words, which override the built-in ones. A longer phrase comes before any of those. Shorthand isn't expanded inside other shorthand.
+- Shorthand overrides the catalog's words, which override the built-in ones. A longer phrase comes before any of those, but a built-in one is unclear if it begins with a code, a color or a size, as `g jadi` does when there's an item G. Shorthand isn't expanded inside other shorthand.
 - Inside a color, a size or a piece of shorthand, `&` and a comma are the same. Shorthand for `&` alone doesn't apply to commas.
 - Changing the items, shorthand or showings rereads every comment, except those that the seller resolved. If a resolution's variant is removed, its comment is unclear again.
 - An action may leave out a color or a size if only one variant fits, and then stays with that variant. Those that an earlier release stored go by whichever one fits now, until they're resolved again.

@@ -71,7 +71,7 @@ fn indonesian() -> Vocabulary {
   }
 
   for at, word in "satu dua tiga empat lima enam tujuh delapan sembilan sepuluh".words().list() {
-    known.define(word, [:quantity(Quantity { count: at + 1 })])
+    known.define(word, [:quantity(Quantity { count: at + 1, is_bare: true })])
   }
 
   known.define_each("semua|semuanya", [:everything])
@@ -102,6 +102,16 @@ pub fn Vocabulary.new(for_sale: Catalog, shorthand: [Shorthand]) -> Vocabulary {
 
   for entry in shorthand {
     known.define_shorthand(words.key(entry.word), words.split(entry.means))
+  }
+
+  // If there's an item G, "g jadi 2" may be a correction or a cancellation.
+  for phrase, tokens in indonesian().phrases {
+    (first, rest) = phrase.cut(' ')
+    if rest is not none
+        and known.tokens(first).any(it => it is :code(_) | :color(_) | :size(_))
+        and known.phrases[phrase] == tokens {
+      known.phrases[phrase].push(:unknown)
+    }
   }
 
   known
@@ -168,9 +178,9 @@ fn Vocabulary.phrase_at(self, typed: [Text], is_known: fn(Str) -> Bool) -> (Text
     if is_known(key) { return (key, count) }
   }
 
-  // "A 3" or "A-3"
-  if next.to_u64() is not none and @codes.has(first + next) and is_known(first + next) {
-    return (first + next, 2)
+  // "A 3" or "A-3" is A3, but "A1 2" isn't A12.
+  if next.to_u64() is not none and not first.bytes.any(b => b.is_digit()) {
+    if @codes.has(first + next) and is_known(first + next) { return (first + next, 2) }
   }
 
   stem = without_drawl(first).trim_suffix("nya")

@@ -20,7 +20,8 @@ test "the longest phrase wins" {
 }
 
 test "a quantity has many spellings" {
-  expect tokens(each("2pcs", "2 pcs", "x2", "2x", "dua")) == [:quantity(Quantity { count: 2 })]
+  expect tokens(each("2pcs", "2 pcs", "x2", "2x", "dua pcs")) == [:quantity(Quantity { count: 2 })]
+  expect tokens("dua") == [bare_two]
   expect tokens("2 pcs lagi") == [:quantity(Quantity { count: 2, is_extra: true })]
   expect tokens("99999999999999999999999") == [:unknown]
   expect tokens("+2") == [:unknown, bare_two]
