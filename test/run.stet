@@ -13,7 +13,7 @@ const batch_size = 5_000
 const items_per_comment = 10
 const price = 100_000_000
 
-data Variant { color: Text, stock: Int }
+data Variant { color: Text, size: Text? = none, stock: Int }
 data Item is Json { code: Text, name: Text, price: Int, variants: List<Variant> }
 data Shorthand is Json { word: Text, means: Text }
 data Showing is Json { item: Text, from: Moment }
@@ -105,6 +105,25 @@ fn run_sale(api: web.Client, id: Str) {
   verify(summary, "amount", (comment_count - 1) * items_per_comment * price)
 }
 
+// Sends a catalog with every field at its limit, and all of a sale's text in one upload.
+fn send_largest_requests(api: web.Client) {
+  id = call(api, "POST", "/sales", `{"title":"Long"}`).at("id").text()
+  variants = List.filled_by(variants_per_item, i => Variant {
+    color: "c{i.zero_pad(39)}",
+    size: "s".repeat(40),
+    stock: 1_000_000,
+  })
+
+  name = "n".repeat(200)
+  items = List.filled_by(item_count, i => Item { code: "A{i.zero_pad(15)}", name, price, variants })
+  _ = call(api, "PUT", "/sales/{id}/items", json.object().put("items", items).finish())
+
+  comments = List.filled_by(batch_size, i => Comment { ..comment(i), text: "halo ".repeat(200) })
+  _ = call(api, "POST", "/sales/{id}/comments", json.object().put("comments", comments).finish())
+  verify(call(api, "GET", "/sales/{id}/stock"), "total", item_count * variants_per_item)
+  verify(call(api, "GET", "/sales/{id}"), "comments", batch_size)
+}
+
 fn main() {
   url = settings.url("URL") else panic("URL isn't set")
   var api = web.Client { site: web.site(url), timeout: 2m }, server = start()
@@ -113,6 +132,7 @@ fn main() {
   api.auth = web.bearer_from_secret(copy token, url)
   id = call(api, "POST", "/sales", `{"title":"Live"}`).at("id").text()
   run_sale(api, id)
+  send_largest_requests(api)
 
   _ = exec.stop(server, :kill, 0s)
   server = start()
