@@ -7,11 +7,10 @@ import server/verbs { Verbs }
 import /src/access { Viewer }
 import /src/log { Comment, CommentId, CommentText, Handle }
 import /src/state { database, Sale, State }
+import ./limits
 
 pub fn add_routes(edit router: http.Router<Text>) {
-  router.with(http.Options { max_body: 4_000_000, cpu: 2s }, group => {
-    group.write("POST /sales/:id/comments", upload)
-  })
+  router.with(limits.whole_list, group => group.write("POST /sales/:id/comments", upload))
 }
 
 // Every draft replays the whole log, so these bound how long that takes.

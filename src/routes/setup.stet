@@ -9,10 +9,11 @@ import /src/catalog { Flaw, Items }
 import /src/draft { Glossary, Setup, Showings }
 import /src/state { database, State }
 import /src/words
+import ./limits
 
 pub fn add_routes(edit router: http.Router<Text>) {
   router.read("GET /sales/:id/setup", show)
-  router.with(http.Options { max_body: 2_000_000, cpu: 2s }, group => {
+  router.with(limits.whole_list, group => {
     group.write("PUT /sales/:id/items", set_items)
     group.write("PUT /sales/:id/shorthand", set_shorthand)
     group.write("PUT /sales/:id/showings", set_showings)
