@@ -156,18 +156,22 @@ fn has_verb_between_clauses(clauses: [Clause]) -> Bool {
   false
 }
 
-// Returns whether the first clause's verb could begin the second.
+// Returns whether the first clause's verb could begin the second. If that has a verb of its own, it
+// has to be able to pass that on in turn.
 fn may_pass_verb_on(clauses: [Clause]) -> Bool {
-  [first, second, ..] = clauses else return false
-  if first.ahead_of_verb.is_empty() or second.lead is :joiner | :pause { return false }
+  for at in 1..clauses.size {
+    (clause, next) = (clauses[at - 1], clauses[at])
+    if clause.ahead_of_verb.is_empty() or next.lead is :joiner | :pause { return false }
 
-  // "mau" may introduce another verb, as in "mau tambah C7".
-  if second.verb is not none and second.ahead_of_verb.is_empty() { return first.verb == :want }
+    // "mau" may introduce another verb, as in "mau tambah C7".
+    if next.verb is not none and next.ahead_of_verb.is_empty() { return clause.verb == :want }
 
-  // In "A3 tambah merah 1 biru 1", what's on both sides of the verb is one item.
-  if not first.ahead_of_verb.has_detail() and second.about.code is none { return false }
+    // In "A3 tambah merah 1 biru 1", what's on both sides of the verb is one item.
+    if not clause.ahead_of_verb.has_detail() and next.about.code is none { return false }
+    if next.verb is none { return true }
+  }
 
-  second.verb is none or may_pass_verb_on(clauses[1..])
+  false
 }
 
 // "C7 hitam M dan L" may give one color for both sizes, and "merah dan biru A3" one code for both

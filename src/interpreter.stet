@@ -35,6 +35,11 @@ pub fn Context.wishes(self, sentence: Sentence) -> List<Wish> {
 
   claim if succeeds and sentence.kind() is some(:want | :add) { only_raises(result, @wanted) }
 
+  // A change is read by `change`, so its claim holds of the comment.
+  claim if succeeds and sentence is :change(from, to) {
+    @change(from, to) returns own and own == result
+  }
+
   var wishes = List<Wish>()
   match sentence {
     :chatter => {}
