@@ -3,7 +3,9 @@
 ## Open questions
 
 - Should `batal A3, biru aja` and `batal A3 merah, 1 aja` be unclear too? Neither names several items, colors or sizes, so each is read as one clause, and cancels just A3 biru or just one unit. The buyer may mean to keep just that.
-- Should a commit freeze the draft's views too? Only the orders are stored. If a new release reads a comment differently, a committed sale's comments, baskets, waiting lists and stock show the new reading, and may differ from its orders.
+- Should a commit freeze the draft's views too? Only the orders are stored. If a new release reads a comment differently, a committed sale's comments, baskets, waiting lists and stock show the new reading, and may differ from its orders. An open sale is reread too, and keeps its revision, so a seller who reviewed it before an upgrade could commit other baskets after it.
+- Should a repeated `tambah 1`, `batal A3 merah 1` or `A3 merah 1 ganti biru` count again? Each does, though viewers repeat themselves to be noticed. It could be unclear instead.
+- Should a cross or an arrow make a comment unclear? Both are skipped, so `B1 ❌` claims B1, and `A3 merah -> biru` claims both colors.
 
 ## Rules that must always hold
 

@@ -87,7 +87,7 @@ NOTES.md has the finer points, and src/vocabulary.stet the built-in words.
 
 Lists take `offset` and `limit` (100, and at most 1,000), and return `total` and `results`. An error has an `error` code and a `message`. The codes for 409 include `sale_changed` (look again and retry), `unclear_comments`, `sale_committed` and `sale_full`.
 
-A seller may have 1,000 sales. A sale may have 20 assistants, 500 items of 100 variants, 1,000 pieces of shorthand, 1,000 showings, and 50,000 comments with 5 MB of text. An upload may have 5,000 comments, each of up to 2,000 bytes. A catalog or an upload may be 8 MB of JSON. Every view of a draft replays the log, which takes a second or two at those limits.
+A seller may have 1,000 sales. A sale may have 20 assistants, 500 items of 100 variants, 1,000 pieces of shorthand, 1,000 showings, and 50,000 comments with 5 MB of text. An upload may have 5,000 comments, each of up to 2,000 bytes. A catalog or an upload may be 8 MB of JSON. Every view of a draft replays the log, which takes a second or two at those limits, or several if most of the text is shorthand.
 
 ## What's proved, and what isn't
 
@@ -111,10 +111,11 @@ A seller may have 1,000 sales. A sale may have 20 assistants, 500 items of 100 v
 - A bare cancellation gives up the one variant of the item just claimed, or restores the totals from before an addition. After any other request it's unclear, unless the buyer has no claims.
 - A clause that cancels everything, or a held item by its code with no number, is never refused, though the comment as a whole may be unclear.
 - A comment that only cancels never gets its buyer more. One that only claims, or only adds, never lowers a total.
+- A correction that gives a number, as `A3 merah jadi 3` does, ends at that number or is unclear.
 
 Finding the catalog's variants that fit a code, a color and a size is proved too, apart from matching their spelling. That a follow-up is unclear when the screen has moved on, or after a cancellation of several items, is only tested.
 
-**A resolution** gives the totals that its actions work out to. Its comment is applied in its own place, as long as the catalog still has each variant that it names.
+**A resolution** gives the totals that its actions work out to. Its comment is applied in its own place, as long as the catalog still has each variant that it names. That it stays with the same variant when the catalog changes is only tested.
 
 **For every route,** including any that's added later:
 
@@ -135,9 +136,9 @@ A seller has at most 1,000 sales, and a sale's comments stay within their limits
 
 ### Only tested
 
-- Parsing, shorthand, the `aja` rules, which item is on screen, and what a claim, an addition, a correction or a swap comes to.
+- Parsing, shorthand, the `aja` rules, which item is on screen, and what a claim, an addition or a swap comes to. So is which variant a correction is about.
 - That the replay reads each comment against its own buyer's history.
 - The routes' own work: loading a sale's rows, passing them to the proved code, and making the replies, with their amounts and positions.
 - Crashes, retries and races.
 
-Generated sales are compared with a pencil-and-paper model in src/paper.tests, both as drafts and through the server. They have two items, showings, ties, late uploads, every kind of follow-up and every kind of resolution. Sizes, shorthand and comments with several clauses aren't in the model, and have tests of their own.
+Generated sales are compared with a pencil-and-paper model in src/paper.tests, both as drafts and through the server. They have two items, showings, ties, late uploads, every kind of follow-up and every kind of resolution. Sizes, shorthand and comments with several clauses aren't in the model, and have tests of their own. In src/two_readings.tests, a comment that could be read in two ways has to do what its plain wording does, or be unclear.
