@@ -27,10 +27,10 @@ fn replay(lines: [Text], resolved: [(Size, Resolution)] = []) -> Draft {
   Draft(scarce_setup(), entries)
 }
 
-fn one_a3(do: Operation, color: Str) -> Action { Action { do, item: "A3", color, quantity: 1 } }
+pub fn one_a3(do: Operation, color: Str) -> Action { Action { do, item: "A3", color, quantity: 1 } }
 
 // Lists each holding as "buyer variant granted+waiting".
-fn holdings(sale: Draft) -> List<Text> {
+pub fn holdings(sale: Draft) -> List<Text> {
   var found = List<Text>()
   for buyer, basket in baskets.gather(sale) {
     for variant, held in basket {
@@ -43,7 +43,7 @@ fn holdings(sale: Draft) -> List<Text> {
 }
 
 // Returns the places of the comments that are unclear. All the others have to be applied.
-fn unclear(sale: Draft) -> List<Int> {
+pub fn unclear(sale: Draft) -> List<Int> {
   var places = List<Int>()
   for place, outcome in sale.outcomes {
     expect outcome is not :ignored | :dismissed

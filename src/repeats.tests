@@ -1,0 +1,77 @@
+// Viewers repeat themselves to be noticed, and that mustn't change what they've asked for.
+import ./changes_of_mind { holdings, one_a3, unclear }
+import ./draft { Draft, Setup }
+import ./resolution { Resolution }
+import ./samples
+import ./vocabulary { Shorthand }
+
+// There are two of A3 merah, one of A3 biru and three of B1.
+fn replay(lines: [Text], resolved: [(Size, Resolution)] = []) -> Draft {
+  var entries = samples.entries(lines.map(it => it[..]))
+  for (at, actions) in resolved { entries[at].resolution = actions }
+  shorthand = [
+    Shorthand { word: "tmb", means: "tambah" },
+    Shorthand { word: "mrh", means: "merah" },
+  ]
+  Draft(Setup { items: samples.items(), shorthand }, entries)
+}
+
+const sari_added_one: List<Text> = [
+  "sari: mau A3 merah", "sari: tambah 1", "dewi: mau A3 merah", "sari: halo kak",
+]
+
+test "a repeated addition is left for the seller, and keeps its place" {
+  lines = sari_added_one + ["sari: {each("tambah 1", "TAMBAH satu ya kak 🙏", "mau 1 lagi")}"]
+  sale = replay(lines)
+  expect holdings(sale) == ["dewi A3 merah 0+1", "sari A3 merah 2+0"]
+  expect sale.outcomes[4] is :unclear(_)
+
+  resolved = replay(lines + ["rina: mau A3 merah"], [(4, [one_a3(:add, "merah")])])
+  waiting = resolved.queues[0].filter(it => it.waiting > 0)
+  expect waiting.map(it => resolved.entries[it.place].comment.buyer) == ["dewi", "sari", "rina"]
+}
+
+test "an addition that names another number, or names more, counts again" {
+  expect holdings(replay(sari_added_one + ["sari: tambah 2"]))
+    == ["dewi A3 merah 0+1", "sari A3 merah 2+2"]
+  expect holdings(replay(sari_added_one + ["sari: tambah A3 merah 1"]))
+    == ["dewi A3 merah 0+1", "sari A3 merah 2+1"]
+}
+
+test "a repeat of an unclear or a dismissed request is unclear too" {
+  lines: List<Text> = [
+    "sari: mau B1", "sari: tambah B1 1", "sari: tambah B1 1", "sari: tambah B1 1",
+  ]
+  sale = replay(lines)
+  expect holdings(sale) == ["sari B1 2+0"] and unclear(sale) == [2, 3]
+
+  dismissed = replay(lines, [(2, [])])
+  expect holdings(dismissed) == ["sari B1 2+0"] and dismissed.outcomes[3] is :unclear(_)
+}
+
+test "an addition counts again after another request" {
+  sale = replay(["sari: mau B1", "sari: tambah B1 1", "sari: mau A3 biru", "sari: tambah B1 1"])
+  expect holdings(sale) == ["sari A3 biru 1+0", "sari B1 3+0"] and unclear(sale).is_empty()
+}
+
+test "a repeated cancellation or swap is left for the seller" {
+  canceled = replay(["sari: mau B1 3", "dewi: mau B1 2", "sari: batal B1 1", "sari: batal B1 1"])
+  expect holdings(canceled) == ["dewi B1 1+1", "sari B1 2+0"] and unclear(canceled) == [3]
+
+  swap = "sari: A3 merah 1 ganti biru"
+  swapped = replay(["sari: mau A3 merah 2", swap, swap])
+  expect holdings(swapped) == ["sari A3 biru 1+0", "sari A3 merah 1+0"] and unclear(swapped) == [2]
+}
+
+test "a repeat that changes nothing is applied" {
+  runs = [
+    replay(["sari: mau A3 merah", "sari: ganti biru", "sari: ganti biru"]),
+    replay(["sari: mau B1", "sari: B1 1 jadi 2", "sari: B1 1 jadi 2"]),
+    replay(["sari: mau B1", "sari: ga jadi", "sari: ga jadi"]),
+  ]
+
+  expect holdings(runs[0]) == ["sari A3 biru 1+0"]
+  expect holdings(runs[1]) == ["sari B1 2+0"]
+  expect holdings(runs[2]).is_empty()
+  expect runs.all(sale => unclear(sale).is_empty())
+}
