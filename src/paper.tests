@@ -16,6 +16,7 @@ data Note { item: Kind? = none, undo: Undo? = none }
 pub type Paper {
   sheets: Map<Goods, List<Unit>> = Map.of(Goods.all, it => (it, List<Unit>())),
   notes: Map<Person, Note> = Map(),
+  last_requests: Map<Person, Move> = Map(),
   pub statuses: List<(Text, Status)> = [],
 }
 
@@ -48,9 +49,16 @@ fn Paper.enter(edit self, card: Card, on_screen: [Kind]) -> Status {
 
   had = Map.of(Goods.all, goods => (goods, Int(@sheets[goods].count(it => it.person == person))))
   note = @notes.swap_remove(person) else Note {}
+  is_repeat = @last_requests.get(person) is some(earlier) and repeats(move, earlier)
+  @last_requests[person] = move
   if move is :resolved(actions) and actions.is_empty() { return :ignored }
 
   wants = Asker { had, note, on_screen }.wants(move) else return :unclear
+  is_correction = move is :change(_, _) and wants.size == 1
+  if is_repeat and not is_correction and wants.any((goods, total) => total != had[goods]) {
+    return :unclear
+  }
+
   for goods, total in wants {
     edit sheet = @sheets[goods]
     for _ in had[goods]..total { sheet.push(Unit { person, comment: id }) }
@@ -72,6 +80,22 @@ fn Paper.enter(edit self, card: Card, on_screen: [Kind]) -> Status {
   @notes[person] = Note { item: the_one(Set.of(about.map(it => it.item)).keys()), undo }
   :applied
 }
+
+// Returns whether an addition, a cancellation or a change is the earlier request over again.
+fn repeats(move: Move, earlier: Move) -> Bool {
+  match (move, earlier) {
+    (:want(_), _) | (:resolved(_), _) => false
+    (:take_back, :cancel(mention)) | (:cancel(mention), :take_back) => mention == Mention {}
+    (:change(from, to), :change(old_from, old_to)) => in_turn(from.item, to.item)
+        == in_turn(old_from.item, old_to.item)
+      and in_turn(from.color, to.color) == in_turn(old_from.color, old_to.color)
+      and in_turn(from.count, to.count) == in_turn(old_from.count, old_to.count)
+    else => move == earlier
+  }
+}
+
+// What's said just once in a change may be on either side of it.
+fn in_turn<T: Copy>(from: T?, to: T?) -> (T?, T?) { (from else to, to else from) }
 
 // A buyer as they write a comment.
 type Asker { had: Map<Goods, Int>, note: Note, on_screen: List<Kind> }

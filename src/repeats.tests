@@ -75,3 +75,52 @@ test "a repeat that changes nothing is applied" {
   expect holdings(runs[2]).is_empty()
   expect runs.all(sale => unclear(sale).is_empty())
 }
+
+// Requests that all differ, each in several wordings. The last wording is unclear by itself.
+const requests: List<Text> = [
+  "tambah B1 1|mau 1 lagi B1|B-1 nambah satu pcs ya kak 🙏|tmb B1 x1 aja|tambah B1 1 cepetan",
+  "tambah B1 2|B1 dua lagi|tambah B1 2?",
+  "tambah B1|mau tambah B1nya|tambah B1 cepetan",
+  "tambah A3 merah 1|tambah mrh, A3 1|tambah A3 merah 1?",
+  "tambah A3 merah 1, B1 2|tambah B1 2 dan tambah A3 mrh 1|A3 merah 1 lagi, B1 2 lagi?",
+  "tambah A3 merah 2, B1 1|tambah B1 1, A3 merah 2?",
+  "tambah A3 merah dan biru|tambah A3 biru & A3 merah|tambah merah dan biru A3?",
+  "batal B1 1|B1 satu ga jadi|mau cancel 1pcs B1|dibatalin B1 1",
+  "batal B1 1, tambah A3 merah 1|A3 merah 1 lagi, batal B1 1|batal B1 1 tambah A3 merah 1?",
+  "batal A3 merah 1, tambah B1 1|batal A3 merah 1, tambah B1 1?",
+  "A3 merah 1 ganti biru|tukar A3 mrh 1 ke A3 biru 1|merah 1 jadi biru A3|tukar A3 merah 1 sama biru",
+  "A3 biru 1 ganti merah|A3 biru 1 ganti merah?",
+  "C7 hitam M 1 ganti putih|ganti C7 M hitam 1 jadi M putih|C7 hitam M 1 ganti putih?",
+]
+
+const plenty = "sari: mau A3 merah 5, biru 5, B1 5, C7 hitam M 5"
+
+test "a request moves nobody if it's the previous one in other words, and else is applied" {
+  set_time_limit(120s)
+  (earlier, later) = (each(requests), each(requests))
+  ruling = each<Resolution?>(none, some([]), some([one_a3(:add, "merah")]))
+  var resolved = List<(Size, Resolution)>()
+  if ruling is some(actions) { resolved.push((1, actions)) }
+
+  wordings = later.split('|').list()
+  for first in earlier.split('|') {
+    history: List<Text> = [plenty, "sari: {first}", "sari: halo kak", "dewi: mau A3 merah, B1"]
+    before = replay(history, resolved)
+    for second in wordings[..wordings.size - 1] {
+      sale = replay(history + ["sari: {second}"], resolved)
+      expect (sale.queues == before.queues) == (earlier == later)
+      expect (sale.outcomes[4] is :unclear(_)) == (earlier == later)
+    }
+  }
+}
+
+test "chatter only separates two requests if the seller makes a request of it" {
+  lines: List<Text> = ["sari: mau B1", "sari: tambah B1 1", "sari: halo", "sari: tambah B1 1"]
+  expect replay(lines, [(2, [])]).outcomes[3] is :unclear(_)
+  expect replay(lines, [(2, [one_a3(:add, "merah")])]).outcomes[3] is :applied(_, _)
+}
+
+test "a claim or a correction is applied even if it repeats one that was dismissed" {
+  text = each("sari: mau B1 3", "sari: B1 jadi 3", "sari: B1 1 jadi 3")
+  expect holdings(replay(["sari: mau B1", text, text], [(1, [])])) == ["sari B1 3+0"]
+}

@@ -142,16 +142,19 @@ fn Mention.text(self) -> Text {
   "{@item?.code else ""} {@color?.name else ""} {@count.map(it => "{it}") else ""}"
 }
 
-// Generated lists are short, and mostly unclear. In these, buyers go on to change what they hold.
+// Generated lists are short, and mostly unclear. In these, buyers go on to change what they hold,
+// and repeat themselves.
 pub fn busy_steps(seed: u64, count: Size) -> List<Step> {
   var rng = random.new(seed), steps = List<Step>(), person = Person.ani
   for _ in 0..count {
     if rng.below(3) == 0 { person = pick(edit rng, Person.all) }
+    var move = any_move(edit rng)
+    if rng.below(5) == 0 { move = steps.last()?.move else move }
     steps.push(Step {
       cue: pick<Cue>(edit rng, [:carry_on, :hide, :hide, :show(pick(edit rng, Kind.all))]),
       pause: pick(edit rng, Pause.all),
       person,
-      move: any_move(edit rng),
+      move,
       is_late: rng.below(4) == 0,
     })
   }
