@@ -2,9 +2,9 @@
 
 ## Open questions
 
+- Is a swap back a repeat? `A3 biru ganti merah` after `A3 merah ganti biru` names the same things, but asks for the opposite, so it's applied. So is `batal B1, mau A3` after `batal A3, mau B1`, and a list that gives the same numbers to other items.
 - Should `batal A3, biru aja` and `batal A3 merah, 1 aja` be unclear too? Neither names several items, colors or sizes, so each is read as one clause, and cancels just A3 biru or just one unit. The buyer may mean to keep just that.
 - Should a commit freeze the draft's views too? Only the orders are stored. If a new release reads a comment differently, a committed sale's comments, baskets, waiting lists and stock show the new reading, and may differ from its orders. An open sale is reread too, and keeps its revision, so a seller who reviewed it before an upgrade could commit other baskets after it.
-- Should a repeated `tambah 1`, `batal A3 merah 1` or `A3 merah 1 ganti biru` count again? Each does, though viewers repeat themselves to be noticed. It could be unclear instead.
 - Should a cross or an arrow make a comment unclear? Both are skipped, so `B1 ❌` claims B1, and `A3 merah -> biru` claims both colors.
 
 ## Rules that must always hold
@@ -18,10 +18,12 @@
 7. Only the seller and their assistants see a sale, and only the seller sets stock, resolves and commits.
 8. A cancellation takes away only what it names or, if it names nothing, what the buyer's previous request was for.
 9. An unclear comment changes nobody's basket or place until the seller resolves it.
+10. A repeated addition, cancellation or swap changes nothing until the seller resolves it.
 
 ## Other rules that a user would notice
 
 - Viewers repeat themselves to be noticed, so a claim gives the total that they want. Only `tambah` or `1 lagi` adds to it.
+- In telling a repeat, unknown words, question marks and the order of a list don't count, so `tambah B1 1` repeats `tambah B1 1?`. `batal semua` doesn't repeat `ga jadi`, nor `tambah 1` a bare `tambah`. Chatter separates two requests only if the seller resolves it with an action.
 - A buyer who asks for three when two are left gets those two, and waits for one.
 - Of two comments with the same time, the one that was uploaded first is first.
 - Two comments are the same if the platform gave them the same `id`. If an id comes again with other contents, the first version stands and the upload's reply names the id.

@@ -62,6 +62,8 @@ It's also unclear if the previous request was unclear, dismissed or for several 
 
 **"Just this one."** A claim with `aja` or `saja` is unclear if it would leave the buyer with a claim on another color or size of the same item, which the comment doesn't name. So `A3 biru aja` is unclear after `mau A3 merah`. Those words make no difference to an addition, a correction or a swap. Claims on other items don't count, so `B1 aja` after a claim for A3 claims B1 as well.
 
+**A repeat.** A comment with an addition, a cancellation or a swap is unclear if it repeats the buyer's previous request and would change what they've asked for. It repeats if its words make the same kinds of request and name the same items, colors, sizes and numbers, however they're spelled, shortened or decorated. So `mau 1 lagi` repeats `tambah satu ya kak`. Time and chatter in between don't matter, nor whether the previous request was unclear, resolved or dismissed. Only the words are compared, so `tambah A3 merah 1` after `tambah 1` names more, and counts again.
+
 NOTES.md has the finer points, and src/vocabulary.stet the built-in words.
 
 ## Routes

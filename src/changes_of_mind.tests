@@ -206,7 +206,8 @@ test "a bare cancellation puts every queue back as it was before an addition, or
   history: List<Text> = ["sari: mau A3 merah 3", "dewi: A3 merah, B1", "sari: {earlier.text}"]
   lines = history + ["sari: {last.text}"]
   (before, after) = (replay(lines), replay(lines + ["sari: halo kak", "sari: gjd ya"]))
-  if last.can_be_taken_back {
+  is_repeat = last == earlier
+  if last.can_be_taken_back and not is_repeat {
     expect after.queues == replay(history).queues
       and after.unclear_count() == before.unclear_count()
   } else {

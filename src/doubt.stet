@@ -16,6 +16,7 @@ pub table Doubt       | explanation: Str {
   size_or_quantity    | "The number could be a quantity, or one of the item's sizes or colors."
   more_or_fewer       | "The buyer already asked for more than this, and may mean to add or to reduce."
   instead_or_also     | "The buyer already asked for another color or size, and may want this instead."
+  repeated            | "This repeats the buyer's previous request, and may not be meant to count again."
   no_such_claim       | "The buyer has no earlier claim that fits."
   outdated_resolution | "The seller's resolution names something that's no longer in the catalog."
 }

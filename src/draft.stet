@@ -5,12 +5,13 @@ part proofs/draft
 import ./allocation { Claim, Share, units_before }
 import ./catalog { Catalog, Items }
 import ./doubt { Doubt }
+import ./gist { Gist }
 import ./grammar
 import ./interpreter { Context, Previous }
 import ./log { Entry }
 import ./resolution
 import ./showings { Schedule, Showing }
-import ./vocabulary { Shorthand, Verb, Vocabulary }
+import ./vocabulary { Shorthand, Token, Verb, Vocabulary }
 import ./wishlist { Wish, Wishlist, only_lowers, only_raises }
 
 pub type Glossary = List<Shorthand> where it.size <= 1_000
@@ -81,8 +82,21 @@ pub fn Draft.new(setup: Setup, take entries: List<Entry>) -> Draft {
     invariant has_replayed(buyers, entries, outcomes)
 
     edit buyer = buyers.get_or_insert_by(entry.comment.buyer, () => Buyer { wanted: Wishlist() })
-    outcome = reader.outcome(entry, buyer) catch reason { Outcome.unclear(reason) }
+    tokens = reader.known.tokens(entry.comment.text)
+    said = Gist.of(tokens)
+    is_repeat = said is not none and said == buyer.last_said
+    outcome = reader.outcome(entry, tokens, is_repeat, buyer) catch reason {
+      Outcome.unclear(reason)
+    }
+
     buyer.follow(outcome, place, for_sale)
+
+    // Chatter that the seller dismisses is still chatter.
+    if outcome is :applied(_, _) or not grammar.is_chatter(tokens) {
+      buyer.last_said = said
+      buyer.is_repeating = outcome is :unclear(:repeated)
+    }
+
     outcomes.push(outcome)
   }
 
@@ -105,7 +119,7 @@ pub fn Draft.unclear_count(self) -> Int { @outcomes.count(it => it is :unclear(_
 
 type Reader { for_sale: read Catalog, known: Vocabulary, schedule: Schedule }
 
-fn Reader.outcome(self, entry: Entry, buyer: Buyer) -> Outcome {
+fn Reader.outcome(self, entry: Entry, tokens: [Token], is_repeat: Bool, buyer: Buyer) -> Outcome {
   proved require buyer.previous.can_be_taken_back(buyer.wanted)
 
   // A resolved comment does what the seller said, whatever its text is.
@@ -127,13 +141,25 @@ fn Reader.outcome(self, entry: Entry, buyer: Buyer) -> Outcome {
     only_raises(wishes, buyer.wanted)
   }
 
+  // A repeat leaves its buyer's totals alone, unless it's a correction or the seller resolves it.
+  claim if is_repeat
+      and entry.resolution is none
+      and succeeds
+      and result is :applied(wishes, kind) {
+    (kind == :change and wishes.size == 1)
+      or (only_lowers(wishes, buyer.wanted) and only_raises(wishes, buyer.wanted))
+  }
+
   if entry.resolution is some(actions) {
     if actions.is_empty() { return :dismissed }
     return :applied(resolution.wishes(actions, @for_sale, buyer.wanted), resolution.kind(actions))
   }
 
-  sentence = grammar.parse(@known.tokens(entry.comment.text))
+  sentence = grammar.parse(tokens)
   if sentence is :chatter { return :ignored }
+
+  // A third "tambah 1" has no item to go by, since the second is unclear, but that's not the point.
+  if is_repeat and buyer.is_repeating { fail Doubt.repeated }
 
   on_screen = @schedule.on_screen(entry.comment.at)
   context = Context {
@@ -144,10 +170,21 @@ fn Reader.outcome(self, entry: Entry, buyer: Buyer) -> Outcome {
     on_screen,
   }
 
-  :applied(context.wishes(sentence), sentence.kind())
+  wishes = context.wishes(sentence)
+  is_correction = sentence is :change(_, _) and wishes.size == 1
+  has_effect = wishes.any(it => it.total != buyer.wanted.total(it.variant))
+  if is_repeat and has_effect and not is_correction { fail Doubt.repeated }
+
+  :applied(wishes, sentence.kind())
 }
 
-type Buyer { wanted: Wishlist, topic: Text? = none, previous: Previous = :other }
+type Buyer {
+  wanted: Wishlist,
+  topic: Text? = none,
+  previous: Previous = :other,
+  last_said: Gist? = none,     // The words of their previous request, whatever became of it
+  is_repeating: Bool = false,  // That request was left for the seller as a repeat.
+}
 
 fn Buyer.follow(edit self, outcome: Outcome, place: Size, for_sale: Catalog) {
   proved require @wanted.is_up_to(place)

@@ -60,7 +60,7 @@ pub fn parse(tokens: [Token]) -> Sentence {
   :change(side_of_change(tokens[..pivot]), to)
 }
 
-fn is_chatter(tokens: [Token]) -> Bool {
+pub fn is_chatter(tokens: [Token]) -> Bool {
   // A comment with a word such as "mau" or "batal" is never dropped.
   claim if tokens.any(it => it is :verb(_)) { not result }
 
@@ -94,6 +94,21 @@ fn requests_in(tokens: [Token]) -> List<Clause> {
   if may_cancel_too_much(clauses, says_only: tokens.has(:only)) { fail Doubt.cancel_or_keep }
   if has_verb_between_clauses(clauses) { fail Doubt.tangled }
 
+  fill_in(edit clauses)
+  if clauses.any(it => it.is_everything and it.verb != :cancel) { fail Doubt.tangled }
+
+  clauses
+}
+
+// Returns the clauses as they seem to be, with no check that they have just one reading.
+pub fn loose_clauses(tokens: [Token]) -> List<Clause> {
+  var clauses = clauses_in(tokens)
+  fill_in(edit clauses)
+  clauses
+}
+
+// Gives each clause the verb and the code that it leaves to its neighbors.
+fn fill_in(edit clauses: List<Clause>) {
   note_what_may_be_shared(edit clauses)
 
   var verb = Verb.want, code: Text? = none
@@ -102,10 +117,7 @@ fn requests_in(tokens: [Token]) -> List<Clause> {
     code = clause.about.code else code
     clause.about.code = code
     clause.verb = if verb is :want and clause.quantity?.is_extra == true { :add } else { verb }
-    if clause.is_everything and verb is not :cancel { fail Doubt.tangled }
   }
-
-  clauses
 }
 
 fn is_tangled(clauses: [Clause], starts_by_canceling: Bool) -> Bool {

@@ -49,6 +49,17 @@ test "a repeat of an unclear or a dismissed request is unclear too" {
   expect holdings(dismissed) == ["sari B1 2+0"] and dismissed.outcomes[3] is :unclear(_)
 }
 
+test "each of a run of repeats is explained as one" {
+  text = each("sari: tambah 1", "sari: batal 1", "sari: merah 1 ganti biru")
+  sale = replay(["sari: mau A3 merah 5", text, text, text])
+  expect sale.outcomes[2..].all(it => it is :unclear(:repeated))
+}
+
+test "a repeat that was unclear anyway keeps its reason" {
+  expect replay(["sari: mau B1", "sari: batal B1", "sari: batal B1"]).outcomes[2]
+    == :unclear(:no_such_claim)
+}
+
 test "an addition counts again after another request" {
   sale = replay(["sari: mau B1", "sari: tambah B1 1", "sari: mau A3 biru", "sari: tambah B1 1"])
   expect holdings(sale) == ["sari A3 biru 1+0", "sari B1 3+0"] and unclear(sale).is_empty()
@@ -86,9 +97,9 @@ const requests: List<Text> = [
   "tambah A3 merah 2, B1 1|tambah B1 1, A3 merah 2?",
   "tambah A3 merah dan biru|tambah A3 biru & A3 merah|tambah merah dan biru A3?",
   "batal B1 1|B1 satu ga jadi|mau cancel 1pcs B1|dibatalin B1 1",
-  "batal B1 1, tambah A3 merah 1|A3 merah 1 lagi, batal B1 1|batal B1 1 tambah A3 merah 1?",
+  "batal B1 1, tambah A3 merah 1|tambah A3 mrh 1, batal B1 1|batal B1 1 tambah A3 merah 1?",
   "batal A3 merah 1, tambah B1 1|batal A3 merah 1, tambah B1 1?",
-  "A3 merah 1 ganti biru|tukar A3 mrh 1 ke A3 biru 1|merah 1 jadi biru A3|tukar A3 merah 1 sama biru",
+  "A3 merah 1 ganti biru|tukar A3 mrh 1 ke A3 biru 1|1 merah A3 jadi biru|tukar A3 merah 1 sama biru",
   "A3 biru 1 ganti merah|A3 biru 1 ganti merah?",
   "C7 hitam M 1 ganti putih|ganti C7 M hitam 1 jadi M putih|C7 hitam M 1 ganti putih?",
 ]
