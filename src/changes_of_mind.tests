@@ -94,6 +94,31 @@ test "one item is canceled, even with aja" {
   expect holdings(sale) == ["dewi B1 0+1", "sari B1 1+0"] and unclear(sale).is_empty()
 }
 
+const dewi_waits_for_blue: List<Text> = [
+  "sari: mau A3 merah", "sari: mau A3 biru", "dewi: mau A3 biru",
+]
+
+test "cancel the item, just the blue is left for the seller" {
+  text = each("batal A3, biru aja", "A3 batal, biru aja", "batal A3 dan biru saja")
+  lines = dewi_waits_for_blue + ["sari: {text}"]
+  sale = replay(lines)
+  expect holdings(sale) == ["dewi A3 biru 0+1", "sari A3 biru 1+0", "sari A3 merah 1+0"]
+  expect unclear(sale) == [3] and sale.outcomes[3] == :unclear(:cancel_or_keep)
+  expect holdings(replay(lines, [(3, [one_a3(:remove, "merah")])]))
+    == ["dewi A3 biru 0+1", "sari A3 biru 1+0"]
+}
+
+test "so is cancel the item, just one" {
+  sale = replay(["sari: mau B1 3", "sari: batal B1, 1 aja"])
+  expect holdings(sale) == ["sari B1 1+2"] and unclear(sale) == [1]
+}
+
+test "a color is canceled if there's no aja, or no pause between it and its item" {
+  text = each("batal A3 biru aja", "A3 biru, batal aja", "batal A3, biru")
+  sale = replay(dewi_waits_for_blue + ["sari: {text}"])
+  expect holdings(sale) == ["dewi A3 biru 1+0", "sari A3 merah 1+0"] and unclear(sale).is_empty()
+}
+
 // What a buyer may write between two things that she names.
 table Gap                | text: Str     | joins: Bool | cancels: Bool {
   space                  | " "           | false       | false
