@@ -172,6 +172,43 @@ test "a list is canceled only if each part is joined or has its own word, and el
   }
 }
 
+test "a cancellation with aja moves nobody if there's a break in what it names, and else ignores it" {
+  set_time_limit(120s)
+  names = each("C7 hitam", "M C7", "B1 2", "A3 biru 1", "hitam 1", "C7 M 1").words().list()
+  (verb_at, only_at) = (each(0..=names.size), each(0..=names.size + 1))
+  var plain = names.map(it => Text(it))
+  plain.insert(verb_at, "batal")
+
+  history: List<Text> = ["dewi: A3 biru", "sari: A3 merah 2, biru 2, B1 3", "sari: C7 hitam M 2"]
+  untouched = replay(history)
+  for gap in Gap.all.filter(it => not it.cancels) {
+    for gap_at in 1..plain.size {
+      var typed = copy plain
+      typed[gap_at] = gap.text + typed[gap_at]
+      without = replay(history + ["sari: {typed.join(" ")}"])
+      typed.insert(only_at, ["aja", "saja", "aj"][gap_at % 3])
+      sale = replay(history + ["sari: {typed.join(" ")}"])
+
+      is_between_names = [plain[..gap_at], plain[gap_at..]].all(it => it != ["batal"])
+      if is_between_names and gap is not :space | :pleasantry {
+        expect sale.queues == untouched.queues and unclear(sale) == [3]
+      } else {
+        expect sale.outcomes == without.outcomes
+      }
+    }
+  }
+}
+
+test "aja counts for the part of a comment that it's in" {
+  for text in ["batal A3, biru aja, mau B1", "mau B1, batal A3, biru aja"] {
+    expect unclear(replay(dewi_waits_for_blue + ["sari: {text}"])) == [3]
+  }
+
+  for text in ["batal A3, mau A3 biru muda aja", "batal A3, biru, mau B1 aja", "mau B1, 2 aja"] {
+    expect unclear(replay(dewi_waits_for_blue + ["sari: {text}"])).is_empty()
+  }
+}
+
 const dewi_waits_for_red: List<Text> = ["sari: mau A3 merah 2", "dewi: mau A3 merah"]
 
 test "a bare cancellation takes back just an addition, and only once" {
