@@ -3,7 +3,7 @@
 ## Open questions
 
 - Is a swap back a repeat? `A3 biru ganti merah` after `A3 merah ganti biru` names the same things, but asks for the opposite, so it's applied. So is `batal B1, mau A3` after `batal A3, mau B1`, and a list that gives the same numbers to other items.
-- Should `batal A3, biru aja` and `batal A3 merah, 1 aja` be unclear too? Neither names several items, colors or sizes, so each is read as one clause, and cancels just A3 biru or just one unit. The buyer may mean to keep just that.
+- Should `batal semua, biru aja` be unclear, as `batal A3, biru aja` is? `semua` isn't an item, a color, a size or a number, so it still cancels the blue, which the buyer may mean to keep. So does `batal A3! biru aja`, since only a comma, a full stop, a semicolon or a new line is a pause.
 - Should a commit freeze the draft's views too? Only the orders are stored. If a new release reads a comment differently, a committed sale's comments, baskets, waiting lists and stock show the new reading, and may differ from its orders. An open sale is reread too, and keeps its revision, so a seller who reviewed it before an upgrade could commit other baskets after it.
 - Should a cross or an arrow make a comment unclear? Both are skipped, so `B1 ❌` claims B1, and `A3 merah -> biru` claims both colors.
 
@@ -40,6 +40,7 @@
 - A cancellation or a change that fits no earlier claim is unclear.
 - An addition of several colors or sizes of one item is for one item, so a bare cancellation takes back all of it.
 - If a comment has several claims, an `aja` on one of them counts for them all. One on an addition or a cancellation in that comment doesn't.
+- An `aja` on another part of a comment doesn't count for a cancellation of one thing, so `batal A3, biru, mau B1 aja` cancels the blue.
 - A follow-up that names no item is about the buyer's previous request. It's unclear if that request was unclear, dismissed or for several items, or if another item is now on screen.
 - A request that gives up variants of one item altogether and asks for another, as `A3 ganti B1` does, counts as being for the new item.
 - An item counts as on screen for 10 seconds after its showing ends, because viewers see the stream late. So just after a switch, a claim with no code is unclear.

@@ -50,6 +50,8 @@ A change of mind is left for the seller if a wrong guess could cost the buyer wh
 
 **Canceling several things.** One word of canceling covers several items, colors or sizes only if `dan`, `sama`, `&` or `+` joins each to the one before, and the comment has no `aja` or `saja`. So `batal A3 dan B1` cancels both, while `batal A3, B1 aja` and `batal A3 B1` are unclear. Parts that each have their own word need no joining, as in `batal A3, batal B1` or `batal A3, mau B1`.
 
+**Canceling with `aja`.** A cancellation with `aja` or `saja` is unclear if a pause, such as a comma or a full stop, or a joining word comes between any two of the item, color, size and number that it names. So `batal A3, biru aja` and `batal B1, 1 aja` are unclear. It takes both the word and the break: `batal A3 biru aja` and `batal A3, biru` cancel the blue. Parts that each have their own verb, as in `batal A3, mau biru aja`, are read one by one.
+
 **A bare cancellation,** such as `ga jadi`, has no item, color, size, number or `semua`. It does nothing for a buyer with no claims, and otherwise goes by their previous request:
 
 | After | A bare cancellation |

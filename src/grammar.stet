@@ -16,14 +16,17 @@ pub data Clause {
   says_only: Bool = false,
   lead: Lead = :other,
   ahead_of_verb: Description = Description {},  // The part of `about` that came before the verb
-  has_late_code: Bool = false,                  // The code came after a color or a size.
-  may_share: Description = Description {},      // What its neighbors name, perhaps for it too
+  has_late_code: Bool = false,  // The code came after a color or a size.
+  is_split: Bool = false,  // A pause or a joiner comes between two things that it names.
+  may_share: Description = Description {},  // What its neighbors name, perhaps for it too
 }
 
 // Returns whether the clause has no item, color, size, number or "semua".
 pub fn Clause.is_bare(self) -> Bool {
   @about.is_empty() and @quantity is none and not @is_everything
 }
+
+fn Clause.names_something(self) -> Bool { not @about.is_empty() or @quantity is not none }
 
 fn Clause.continues_item(self) -> Bool { @verb is none and @about.code is none }
 
@@ -93,6 +96,11 @@ fn requests_in(tokens: [Token]) -> List<Clause> {
   if clauses.size > 1 and is_tangled(clauses, starts_by_canceling) { fail Doubt.tangled }
   if may_cancel_too_much(clauses, says_only: tokens.has(:only)) { fail Doubt.cancel_or_keep }
   if has_verb_between_clauses(clauses) { fail Doubt.tangled }
+
+  // "batal A3, biru aja" may mean to keep the blue.
+  if clauses.any(it => it.verb == :cancel and it.says_only and it.is_split) {
+    fail Doubt.cancel_or_keep
+  }
 
   fill_in(edit clauses)
   if clauses.any(it => it.is_everything and it.verb != :cancel) { fail Doubt.tangled }
@@ -245,7 +253,7 @@ fn attach_across_pause(edit clauses: List<Clause>, take later: List<Clause>) {
   if later.first() is some(next) and stands_apart(clauses, next) {
     clauses.append(later)
   } else {
-    for clause in later { attach(edit clauses, clause) }
+    for clause in later { attach(edit clauses, clause, after_pause: true) }
   }
 }
 
@@ -277,7 +285,7 @@ fn clause_of(token: Token) -> Clause? {
   }
 }
 
-fn attach(edit clauses: List<Clause>, next: Clause) {
+fn attach(edit clauses: List<Clause>, next: Clause, after_pause: Bool = false) {
   if clauses.last() is some(last) and not last.clashes_with(next) {
     clauses[clauses.size - 1] = Clause {
       verb: next.verb else last.verb,
@@ -285,6 +293,9 @@ fn attach(edit clauses: List<Clause>, next: Clause) {
       quantity: next.quantity else last.quantity,
       is_everything: next.is_everything or last.is_everything,
       says_only: next.says_only or last.says_only,
+      is_split: last.is_split
+        or next.is_split
+        or (after_pause and last.names_something() and next.names_something()),
       lead: last.lead,
       has_late_code: last.has_late_code
         or next.has_late_code

@@ -37,6 +37,7 @@ test "a word of canceling isn't shared without a joiner, or in a comment with aj
   text = each(
     "batal A3 merah 1 biru 1",
     "batal A3, C7 dan hitam",
+    "batal C7, hitam, M aja",
     "batal A3 dan B1, mau C7 aja",
     "batal A3 dan B1 batal, C7",
     "batal A3, mau B1 dan C7 batal M2",
@@ -44,7 +45,7 @@ test "a word of canceling isn't shared without a joiner, or in a comment with aj
 
   expect parsed(text) fails :cancel_or_keep
   expect parsed("batal A3 dan, B1") == "cancel a3; cancel b1"
-  expect parsed("batal C7, hitam, M aja") == "cancel c7 hitam m"
+  expect parsed(each("batal C7, hitam, M", "batal C7 hitam M aja")) == "cancel c7 hitam m"
   expect parsed("batal A3, mau B1, C7 aja") == "cancel a3; want b1; want c7"
 }
 
