@@ -6,7 +6,7 @@ import ./samples
 import ./vocabulary { Shorthand }
 
 // There are two of A3 merah, one of A3 biru and three of B1.
-fn replay(lines: [Text], resolved: [(Size, Resolution)] = []) -> Draft {
+pub fn replay(lines: [Text], resolved: [(Size, Resolution)] = []) -> Draft {
   var entries = samples.entries(lines.map(it => it[..]))
   for (at, actions) in resolved { entries[at].resolution = actions }
   shorthand = [
