@@ -20,3 +20,47 @@ test "chatter with a cross is ignored, and a tick is skipped" {
   sale = replay(["rina: halo kak ❌", "rina: mau B1 x2 ✅"])
   expect sale.outcomes[0] is :ignored and holdings(sale) == ["rina B1 2+0"]
 }
+
+const comments: List<Text> = [
+  "mau A3 biru 1",
+  "tambah 2",
+  "ga jadi",
+  "batal semua",
+  "A3 merah ganti biru",
+  "A3 merah jadi 2",
+  "batal A3 , mau B1",
+  "mau yg cabe",
+  "batal B1",
+  "A3 berapa ?",
+  "halo kak",
+]
+
+// Returns the comment with the symbol in each gap between its words, and at either end.
+fn with_symbol(comment: Str, symbol: Str) -> List<Text> {
+  typed = comment.words().list()
+  List.filled_by(typed.size + 1, at => typed[..at].join(" ") + symbol + typed[at..].join(" "))
+}
+
+const history: List<Text> = ["sari: mau A3 merah 2", "dewi: mau A3 merah"]
+
+test "a comment with a cross or an arrow moves nobody, and is unclear if it would be applied" {
+  comment = each(comments)
+  (untouched, plain) = (replay(history), replay(history + ["sari: {comment}"]).outcomes[2])
+  for symbol in "❌ ❎ ✖ ✖️ 🚫 -> => → ➡ ➡️ --> ==> －＞ ＝＞ <3->".words() {
+    for text in with_symbol(comment, symbol) + with_symbol(comment, " {symbol} ") {
+      sale = replay(history + ["sari: {text}"])
+      expect sale.queues == untouched.queues
+      expect if plain is :applied(_, _) { unclear(sale) == [2] } else { sale.outcomes[2] == plain }
+    }
+  }
+}
+
+test "other symbols are skipped" {
+  comment = each(comments)
+  plain = replay(history + ["sari: {comment}"])
+  for symbol in ["✅", "-", ">", "- >", "<-", "⬅", "👉", ">_<"] {
+    for text in with_symbol(comment, " {symbol} ") {
+      expect replay(history + ["sari: {text}"]).outcomes == plain.outcomes
+    }
+  }
+}
