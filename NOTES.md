@@ -5,7 +5,6 @@
 - Is a swap back a repeat? `A3 biru ganti merah` after `A3 merah ganti biru` names the same things, but asks for the opposite, so it's applied. So is `batal B1, mau A3` after `batal A3, mau B1`, and a list that gives the same numbers to other items.
 - Should `batal semua, biru aja` be unclear, as `batal A3, biru aja` is? `semua` isn't an item, a color, a size or a number, so it still cancels the blue, which the buyer may mean to keep. So does `batal A3! biru aja`, since only a comma, a full stop, a semicolon or a new line is a pause.
 - Should a commit freeze the draft's views too? Only the orders are stored. If a new release reads a comment differently, a committed sale's comments, baskets, waiting lists and stock show the new reading, and may differ from its orders. An open sale is reread too, and keeps its revision, so a seller who reviewed it before an upgrade could commit other baskets after it.
-- Should a cross or an arrow make a comment unclear? Both are skipped, so `B1 ❌` claims B1, and `A3 merah -> biru` claims both colors.
 
 ## Rules that must always hold
 
@@ -45,7 +44,7 @@
 - A request that gives up variants of one item altogether and asks for another, as `A3 ganti B1` does, counts as being for the new item.
 - An item counts as on screen for 10 seconds after its showing ends, because viewers see the stream late. So just after a switch, a claim with no code is unclear.
 - A comment with no word such as `mau` or `batal` is ignored if it's a question, unless it has a code and a color, a size or a number. With no code either, it's ignored unless it looks like a claim, as `merah 2` does.
-- Emoji and hearts such as `<3` are skipped, except that ❓ is a question mark and a keycap is its number. A request with `:3` or `=3` is unclear, since that may be a face or a quantity.
+- Apart from README.md's crosses and arrows, emoji and hearts such as `<3` are skipped, except that ❓ is a question mark and a keycap is its number. An arrow in full-width letters, `－＞` or `＝＞`, is an arrow too. A request with `:3` or `=3` is unclear, since that may be a face or a quantity.
 - Shorthand overrides the catalog's words, which override the built-in ones. A longer phrase comes before any of those, but a built-in one is unclear if it begins with a code, a color or a size, as `g jadi` does when there's an item G. Shorthand isn't expanded inside other shorthand.
 - Inside a color, a size or a piece of shorthand, `&` and a comma are the same. Shorthand for `&` alone doesn't apply to commas.
 - Changing the items, shorthand or showings rereads every comment, except those that the seller resolved. If a resolution's variant is removed, its comment is unclear again.

@@ -66,6 +66,8 @@ It's also unclear if the previous request was unclear, dismissed or for several 
 
 **A repeat.** A comment with an addition, a cancellation or a swap is unclear if it repeats the buyer's previous request and would change what they've asked for. It repeats if its words make the same kinds of request and name the same items, colors, sizes and numbers, however they're spelled, shortened or decorated. So `mau 1 lagi` repeats `tambah satu ya kak`. Time and chatter in between don't matter, nor whether the previous request was unclear, resolved or dismissed. Only the words are compared, so `tambah A3 merah 1` after `tambah 1` names more, and counts again.
 
+**A cross or an arrow** makes a comment unclear if it would otherwise be applied, as in `B1 ❌` or `A3 merah -> biru`. The crosses are ❌, ❎, ✖ and 🚫, and the arrows are `->`, `=>`, → and ➡. Chatter with one is still ignored.
+
 NOTES.md has the finer points, and src/vocabulary.stet the built-in words.
 
 ## Routes

@@ -17,6 +17,8 @@ pub table Doubt       | explanation: Str {
   more_or_fewer       | "The buyer already asked for more than this, and may mean to add or to reduce."
   instead_or_also     | "The buyer already asked for another color or size, and may want this instead."
   repeated            | "This repeats the buyer's previous request, and may not be meant to count again."
+  cross               | "The comment has a cross, so the buyer may not want what it names."
+  arrow               | "The comment has an arrow, so the buyer may want one thing in place of another."
   no_such_claim       | "The buyer has no earlier claim that fits."
   outdated_resolution | "The seller's resolution names something that's no longer in the catalog."
 }

@@ -13,6 +13,7 @@ import ./resolution
 import ./showings { Schedule, Showing }
 import ./vocabulary { Shorthand, Token, Verb, Vocabulary }
 import ./wishlist { Wish, Wishlist, only_lowers, only_raises }
+import ./words
 
 pub type Glossary = List<Shorthand> where it.size <= 1_000
 pub type Showings = List<Showing> where it.size <= 1_000
@@ -171,6 +172,9 @@ fn Reader.outcome(self, entry: Entry, tokens: [Token], is_repeat: Bool, buyer: B
   }
 
   wishes = context.wishes(sentence)
+  if words.has_cross(entry.comment.text) { fail Doubt.cross }
+  if words.has_arrow(entry.comment.text) { fail Doubt.arrow }
+
   is_correction = sentence is :change(_, _) and wishes.size == 1
   has_effect = wishes.any(it => it.total != buyer.wanted.total(it.variant))
   if is_repeat and has_effect and not is_correction { fail Doubt.repeated }

@@ -91,6 +91,7 @@ test "a repeat that changes nothing is applied" {
 const requests: List<Text> = [
   "tambah B1 1|mau 1 lagi B1|B-1 nambah satu pcs ya kak 🙏|tmb B1 x1 aja|tambah B1 1 cepetan",
   "tambah B1 2|B1 dua lagi|tambah B1 2?",
+  "tambah B1 3|tambah B1 3 ❌",
   "tambah B1|mau tambah B1nya|tambah B1 cepetan",
   "tambah A3 merah 1|tambah mrh, A3 1|tambah A3 merah 1?",
   "tambah A3 merah 1, B1 2|tambah B1 2 dan tambah A3 mrh 1|A3 merah 1 lagi, B1 2 lagi?",

@@ -4,7 +4,7 @@ import ./repeats { replay }
 
 test "a claim with a cross is left for the seller" {
   sale = replay(["sari: B1 ❌"])
-  expect holdings(sale).is_empty() and unclear(sale) == [0]
+  expect holdings(sale).is_empty() and sale.outcomes == [:unclear(:cross)]
 }
 
 test "so is a claim with an arrow, which keeps its place" {
@@ -12,6 +12,7 @@ test "so is a claim with an arrow, which keeps its place" {
   lines: List<Text> = ["dewi: mau A3 merah", "dewi: A3 merah {arrow} biru", "rina: mau A3 biru"]
   sale = replay(lines)
   expect holdings(sale) == ["dewi A3 merah 1+0", "rina A3 biru 1+0"] and unclear(sale) == [1]
+  expect sale.outcomes[1] == :unclear(:arrow)
   expect holdings(replay(lines, [(1, [one_a3(:remove, "merah"), one_a3(:add, "biru")])]))
     == ["dewi A3 biru 1+0", "rina A3 biru 0+1"]
 }
