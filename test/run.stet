@@ -5,6 +5,7 @@ import json { Json }
 import settings
 import unix
 import web
+import ./built { call, start, verify }
 
 const item_count = 500
 const variants_per_item = 100
@@ -18,29 +19,6 @@ data Item is Json { code: Text, name: Text, price: Int, variants: List<Variant> 
 data Shorthand is Json { word: Text, means: Text }
 data Showing is Json { item: Text, from: Moment }
 data Comment is Json { id: Text, buyer: Text, at: Moment, text: Text }
-
-// Starts the server, and waits until it says that it's ready.
-fn start() -> exec.Child {
-  program = settings.program("PROGRAM") else panic("PROGRAM isn't set")
-  options = exec.Start { output: :pipe, error: :inherit, overrides: exec.any_environment() }
-  :started(server) = exec.start(program, options) else panic("the server didn't start")
-  if Exec.stream(server, :output)?.next() is none { panic("the server didn't start") }
-  server
-}
-
-fn call(api: web.Client, method: Str, path: Url, body: Str = "") -> json.Doc {
-  began = Clock.monotonic()
-  var request = web.Request { method }
-  if not body.is_empty() { request.body = :bytes("application/json", body.bytes) }
-  reply = api.request(path, request)
-  Console.print("{method} {Str(path)} took {Clock.monotonic() - began}")
-  json.parse(if reply.body.is_empty() { "null".bytes } else { reply.body })
-}
-
-fn verify(reply: json.Doc, field: Str, expected: Int) {
-  found = reply.at(field).int()
-  if found != expected { panic("{field} is {found}, and should be {expected}") }
-}
 
 // Each variant is claimed by ten buyers, and there's enough for all of them.
 fn set_up(api: web.Client, id: Str) {

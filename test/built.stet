@@ -1,0 +1,28 @@
+// Helpers for the scripts, which run the built server whose path is in PROGRAM.
+import exec
+import json
+import settings
+import web
+
+// Starts the server, and waits until it says that it's ready.
+pub fn start() -> exec.Child {
+  program = settings.program("PROGRAM") else panic("PROGRAM isn't set")
+  options = exec.Start { output: :pipe, error: :inherit, overrides: exec.any_environment() }
+  :started(server) = exec.start(program, options) else panic("the server didn't start")
+  if Exec.stream(server, :output)?.next() is none { panic("the server didn't start") }
+  server
+}
+
+pub fn call(api: web.Client, method: Str, path: Url, body: Str = "") -> json.Doc {
+  began = Clock.monotonic()
+  var request = web.Request { method }
+  if not body.is_empty() { request.body = :bytes("application/json", body.bytes) }
+  reply = api.request(path, request)
+  Console.print("{method} {Str(path)} took {Clock.monotonic() - began}")
+  json.parse(if reply.body.is_empty() { "null".bytes } else { reply.body })
+}
+
+pub fn verify(reply: json.Doc, field: Str, expected: Int) {
+  found = reply.at(field).int()
+  if found != expected { panic("{field} is {found}, and should be {expected}") }
+}
