@@ -15,6 +15,9 @@ import ./vocabulary { Shorthand, Token, Verb, Vocabulary }
 import ./wishlist { Wish, Wishlist, only_lowers, only_raises }
 import ./words
 
+// Add 1 to this in any release that would make a different draft of the same sale.
+pub const reading_version = 1
+
 pub type Glossary = List<Shorthand> where it.size <= 1_000
 pub type Showings = List<Showing> where it.size <= 1_000
 

@@ -5,7 +5,7 @@ import server/private_rows { Private }
 import server/saved_state { Tx }
 import server/store
 import ./catalog { Item, stocks_of }
-import ./draft { Setup }
+import ./draft { Setup, reading_version }
 import ./log { Comment }
 import ./orders { Order, Plan, are_within_stock, fits_stock }
 import ./resolution { Resolution }
@@ -28,6 +28,7 @@ pub data Sale {
   comment_count: Size = 0,
   text_bytes: Size = 0,
   committed_at: Moment? = none,
+  reading_version: Int = 0,  // How comments are read at this revision
 }
 
 pub fn Sale.is_committed(self) -> Bool { @committed_at is not none }
@@ -159,7 +160,8 @@ pub State is saved_state.Stored {
       tx.keeps_rule("only the seller resolves a comment, in a new revision", seller_resolves)
     proved require kept_seller_resolves
 
-    // With the three rules above, this makes a revision stand for just one draft.
+    // With the three rules above and `read_as_seen`, this makes a revision stand for just one
+    // draft.
     moves_forward = sales.all_changes(before.sales, (id, _, _) => {
       (earlier, later) = (before.sale(id) else return true, after.sale(id) else return true)
       later.revision == earlier.revision
@@ -180,6 +182,18 @@ pub State is saved_state.Stored {
 
     kept_is_final = tx.keeps_rule("a committed sale is never reopened or revised", is_final)
     proved require kept_is_final
+
+    read_as_seen = sales.all_changes(before.sales, (id, _, _) => {
+      (earlier, later) = (before.sale(id) else return true, after.sale(id) else return true)
+      (later.reading_version == earlier.reading_version or later.revision > earlier.revision)
+        and (later.reading_version == reading_version or not commits(before, after, id))
+    })
+
+    kept_read_as_seen = tx.keeps_rule(
+      "a revision is read in one way, and is only committed by a release that reads it so",
+      read_as_seen,
+    )
+    proved require kept_read_as_seen
 
     written_once = placed.all_changes(before.orders, ((id, _), _, new_row) => {
       if new_row is none { not sales.has(id) } else { commits(before, after, id) }

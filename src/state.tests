@@ -10,7 +10,7 @@ fn is_allowed(before: State, user_id: Str, make_edit: fn(edit State)) -> Bool {
 }
 
 fn anns_sale() -> Sale {
-  Sale { title: "Live", seller: "ann", created_at: Moment.epoch() }
+  Sale { title: "Live", seller: "ann", created_at: Moment.epoch(), reading_version }
 }
 
 fn State.add_sales(edit self, count: Int) {
@@ -119,6 +119,18 @@ test "a revision never goes back, and a commit doesn't make a new one" {
   expect not is_allowed(stocked_sale(), "ann", state => {
     state.save_comment("batal semua")
     state.save_sale(Sale { ..assisted_sale(), revision: 1, committed_at: Moment.epoch() })
+  })
+}
+
+test "a revision is read in one way, and is only committed by a release that reads it so" {
+  outdated = Sale { ..assisted_sale(), reading_version: reading_version + each(-1, 1) }
+  var before = stocked_sale()
+  before.save_sale(outdated)
+  expect not is_allowed(before, "ann", state => state.save_sale(assisted_sale()))
+  expect not is_allowed(before, "ann", state => state.commit([1]))
+  expect not is_allowed(before, "ann", state => {
+    state.commit([1])
+    state.save_sale(Sale { ..outdated, committed_at: Moment.epoch() })
   })
 }
 

@@ -5,6 +5,7 @@ import server/http { Created, Reply, Request, Response, SignedIn }
 import server/private_rows { Private }
 import server/verbs { Verbs }
 import /src/access
+import /src/draft { reading_version }
 import /src/state { Assistant, database, max_assistants, Role, Sale, Title }
 import ./limits
 import ./paging { Page, Paging }
@@ -46,7 +47,7 @@ fn view(id: Str, sale: Sale, role: Role) -> SaleView {
 fn create(caller: SignedIn<Text>, request: Request, new: NewSale) -> Response {
   database.write(request, caller, (state, tx) => {
     id = tx.new_id()
-    sale = Sale { title: new.title, seller: tx.user_id, created_at: tx.now }
+    sale = Sale { title: new.title, seller: tx.user_id, created_at: tx.now, reading_version }
     state.sales.insert(id, Private(id, sale))
     Created(view(id, sale, :seller)).respond()
   })
