@@ -18,6 +18,7 @@
 8. A cancellation takes away only what it names or, if it names nothing, what the buyer's previous request was for.
 9. An unclear comment changes nobody's basket or place until the seller resolves it.
 10. A repeated addition, cancellation or swap changes nothing until the seller resolves it.
+11. A commit makes orders for just the baskets that the seller saw at that revision, even across an upgrade.
 
 ## Other rules that a user would notice
 

@@ -95,6 +95,12 @@ Lists take `offset` and `limit` (100, and at most 1,000), and return `total` and
 
 A seller may have 1,000 sales. A sale may have 20 assistants, 500 items of 100 variants, 1,000 pieces of shorthand, 1,000 showings, and 50,000 comments with 5 MB of text. An upload may have 5,000 comments, each of up to 2,000 bytes. A catalog or an upload may be 8 MB of JSON. Every view of a draft replays the log, which takes a second or two at those limits, or several if most of the text is shorthand.
 
+## Upgrades
+
+When a release that reads comments differently first starts, it gives every open sale a new revision. A commit or a resolution with a revision from before then gets 409 `sale_changed`, and the seller looks again. A plain restart changes no revision, and a committed sale always keeps its orders and its revision.
+
+**A release that could make a different draft of the same sale has to add 1 to `reading_version`** in src/draft.stet. That goes for a new word or rule, for a change to how stock is shared out, and for a version of Stet with other Unicode tables. A test in src/draft.tests notices many such changes, but not all.
+
 ## What's proved, and what isn't
 
 `stet prove --list-claims` prints the claims themselves. They're about calls that return, so they don't rule out a request that panics or runs out of time.
@@ -129,6 +135,7 @@ Finding the catalog's variants that fit a code, a color and a size is proved too
 - A stored comment is never altered, and is removed only with its sale.
 - Only the seller sets stock, resolves, commits, names assistants and deletes.
 - Short of deleting the sale, every change to its setup, comments or resolutions makes a new revision. A revision never goes back, and a commit doesn't make one.
+- A sale's `reading_version` only changes in a new revision, and a release only commits a sale that has its own. That outdated sales are renewed at the start is only tested, and raising the number is up to each release.
 
 These trust the store's library and sign-in. The proof about stock starts from an empty server, and shows that an open sale never has orders. Nothing checks that of data from an earlier release, but all of these rules also guard each change as it's saved.
 

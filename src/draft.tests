@@ -1,3 +1,6 @@
+import codec
+import random
+import sha256
 import ./samples
 
 const red = 0   // A3 merah, of which there are two
@@ -100,4 +103,28 @@ test "no jumble of words oversells, or takes stock from an earlier buyer" (jumbl
   sale = replay(opening + lines.map(it => it[..]))
   expect sale.queue(red).starts_with("sari 1+0")
   expect sale.queues[red].sum(it => it.granted) <= 2
+}
+
+const rarer_words: List<Text> = [
+  "aja", "dan", "ga jadi", "dua", "pcs", "?", "cabe", "kak", "❌", "->",
+]
+
+// One for each `reading_version` from 1. If the test fails, raise that and add one. Never edit one.
+const fingerprints: List<Text> = ["11e0632de7b46e63"]
+
+test "a release that reads comments differently has a new reading_version" {
+  var rng = random.new(1), lines = List<Text>(), text = ""
+  choices = common_words + common_words + rarer_words
+  for at in 0..20_000 {
+    if rng.below(5) > 0 {
+      text = List.filled_by(1 + rng.below(5), _ => choices[rng.below(choices.size)]).join(" ")
+    }
+
+    if at % 4 == 0 { lines.push("{at / 4}: mau A3 merah 3, biru 2, B1 2") }
+    lines.push("{at / 4}: {text}")
+  }
+
+  sale = replay(lines.map(it => it[..]))
+  fingerprint = codec.hex(sha256.sha256("{sale.outcomes} {sale.queues}"))
+  expect fingerprint.first_bytes(16) == fingerprints[reading_version - 1]
 }

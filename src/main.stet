@@ -20,11 +20,12 @@ import ./routes/sales
 import ./routes/setup
 import ./state { database }
 
-// A sale's rows can only be read for one of its people, or by the rules.
+// A sale's rows can only be read for one of its people, by the rules, or to renew its revision.
 claim never uses private_rows.read_as except [
   access.viewer_for,
   access.writer_for,
   state.State.rules,
+  state.State.renew_revision,
 ]
 
 fn add_routes(edit router: http.Router<Text>) {
@@ -59,6 +60,8 @@ fn main() {
   // Check the settings first, since opening the data may upgrade it, and that can't be undone.
   http_config.validate(host)
   with saved_state.Store = database.open() {
+    state.renew_revisions()
+
     // Up to four cores serve requests. They share what's provided above, and each has its own
     // copy of anything that's created inside this call (`stet doc SERVICE.cores`).
     cores.each(config.core_count(port), _ => {

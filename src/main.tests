@@ -2,7 +2,7 @@
 import tasks
 import server/access_test { Customer }
 import server/request_search
-import server/scenarios { anonymous }
+import server/scenarios { anonymous, kill, set_disk_fault, start }
 import server/two_worlds
 import ./clients { Live, open_sale, sign_up, stocked_sale }
 import ./script
@@ -318,6 +318,21 @@ test "a commit is refused if the seller hasn't seen the draft, or has overlooked
     expect live.assistant.post("{live.path}/commit", `{"revision":4}`).status() == 403
     expect live.column("orders", "buyer").is_empty()
     expect live.commit(4, skip_unclear: true).int_at("skipped_unclear") == 1
+  })
+}
+
+test "a restart puts no revision out of date" {
+  with_server(() => {
+    live = stocked_sale("ann")
+    _ = live.upload(["01 sari: B1"])
+    kill()
+    set_disk_fault(:full)
+    start([])
+    expect live.revision() == 4
+
+    set_disk_fault(:ok)
+    start([])
+    expect live.commit(4).status() == 201
   })
 }
 

@@ -2,6 +2,7 @@
 import error
 import json
 import server/private_rows { Private }
+import server/rules
 import server/saved_state { Tx }
 import server/store
 import ./catalog { Item, stocks_of }
@@ -42,8 +43,17 @@ pub fn Sale.role_of(self, member: Str) -> Role? {
   if @assistants.any(it => it.id == member) { :assistant } else { none }
 }
 
+// Returns whether the sale is open, and its revision dates from a release that read it differently.
+fn Sale.is_outdated(self) -> Bool {
+  not @is_committed() and @reading_version != draft.reading_version
+}
+
+fn Sale.renewed(self) -> Sale {
+  Sale { ..self, revision: @revision + 1, reading_version: draft.reading_version }
+}
+
 pub fn Sale.check_revision(self, seen: Int) {
-  if seen != @revision {
+  if seen != @revision or @is_outdated() {
     fail error.conflict("The sale has changed. Look again, and retry.", code: "sale_changed")
   }
 }
@@ -75,6 +85,22 @@ pub type State {
 pub State is store.Tables
 
 pub const database = saved_state.Database<State>.new()
+
+// Gives each outdated sale a new revision. This runs at every start, before any request is served,
+// so one that's cut short is finished by the next.
+pub fn renew_revisions() {
+  for ids in database.state().sales.all().keys().chunks(1_000) {
+    database.change(rules.no_caller(), (state, tx) => {
+      tx.allow_when_full()
+      for id in ids { state.renew_revision(id) }
+    })
+  }
+}
+
+pub fn State.renew_revision(edit self, id: Str) {
+  sale = @sale(id) else return
+  if sale.is_outdated() { @sales.put(id, Private(id, sale.renewed())) }
+}
 
 pub fn State.remove_sale(edit self, id: Str) {
   // A new table won't compile until it's listed here.
@@ -233,7 +259,7 @@ fn may_change_sale(member: Str, before: Sale?, after: Sale?) -> Bool {
         comment_count: later.comment_count,
         text_bytes: later.text_bytes,
       }
-    none => false
+    none => earlier.is_outdated() and after == earlier.renewed()
   }
 }
 
@@ -276,7 +302,7 @@ fn State.has_stock_for_orders(self, id: Str) -> Bool {
   are_within_stock(placed, @items(id))
 }
 
-// These three are only for the rules. Handlers go through access.stet.
+// These three are only for this module. Handlers go through access.stet.
 fn State.order(self, key: (Text, Text)) -> Order {
   claim @saved_order(key) == result
 

@@ -134,6 +134,34 @@ test "a revision is read in one way, and is only committed by a release that rea
   })
 }
 
+test "an upgrade gives an open sale one new revision, and leaves any other sale alone" {
+  (version, is_committed) = (reading_version + each(-1, 0, 1), each(false, true))
+  var sale = Sale { ..assisted_sale(), revision: 7, reading_version: version }
+  if is_committed { sale.committed_at = Moment.epoch() }
+
+  var state = State {}
+  state.save_sale(sale)
+  expect is_allowed(state, "", after => after.renew_revision("s"))
+
+  is_renewed = version != reading_version and not is_committed
+  expected = if is_renewed { Sale { ..sale, revision: 8, reading_version } } else { sale }
+  for _ in 0..2 {
+    state.renew_revision("s")
+    expect state.sale("s") == expected
+  }
+}
+
+test "a change that's made for nobody can do no more than renew an outdated revision" {
+  var outdated = State {}
+  outdated.save_sale(Sale { ..assisted_sale(), reading_version: 0 })
+  expect may_revise(open_sale(), "ann", _ => {}) and not may_revise(open_sale(), "", _ => {})
+  expect not is_allowed(outdated, "", state => state.save_sale(Sale { ..anns_sale(), revision: 1 }))
+  expect not is_allowed(outdated, "", state => {
+    state.renew_revision("s")
+    state.save_comment("B1")
+  })
+}
+
 test "a committed sale can only be deleted as a whole" {
   var done = stocked_sale()
   done.commit([1])
