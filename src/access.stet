@@ -5,9 +5,10 @@ import error
 import server/http
 import server/private_rows { Private, Reader }
 import server/saved_state { Tx }
-import ./draft { Setup }
+import ./draft { Draft, Setup }
 import ./log { Comment, Entry }
 import ./orders { Order }
+import ./snapshot { Review }
 import ./state { Role, Sale, State }
 
 pub type Task = view | upload | decide
@@ -95,6 +96,9 @@ pub fn Viewer.entries(self, state: State) -> List<Entry> {
 
   entries
 }
+
+// What the sale's comments, baskets, waiting lists and stock show.
+pub fn Viewer.review(self, state: State) -> Review { Review(Draft(@setup(state), @entries(state))) }
 
 // Returns each order with its buyer, in the order of their names.
 pub fn Viewer.orders(self, state: State) -> List<(Text, Order)> {

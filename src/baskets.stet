@@ -24,31 +24,38 @@ pub fn gather(sale: Draft) -> Baskets {
     }
   }
 
-  var baskets = Map<Text, Basket>()
-  for variant, queue in sale.queues {
-    invariant every other: Size {
-      has_queue(baskets, other, queue_of(sale.queues[..variant], other), sale.entries)
-    }
-
-    for at, share in queue {
-      invariant every other: Size {
-        other == variant
-          or has_queue(baskets, other, queue_of(sale.queues[..variant], other), sale.entries)
-      }
-
-      invariant has_queue(baskets, variant, queue[..at], sale.entries)
-
-      buyer = sale.entries[share.place].comment.buyer
-      edit holding = baskets.get_or_insert(buyer, Map()).get_or_insert(variant, Holding {})
-      holding.granted += share.granted
-      holding.waiting += share.waiting
-    }
-  }
-
   prove every buyer: Text {
     every queue in sale.queues {
       granted_to(queue, sale.entries, buyer) + awaited_by(queue, sale.entries, buyer)
         == draft.queued(queue, sale.entries, buyer, sale.entries.size)
+    }
+  }
+
+  from_queues(sale.queues, sale.entries)
+}
+
+pub fn from_queues(queues: [List<Share>], entries: [Entry]) -> Baskets {
+  claim every variant: Size {
+    has_queue(result, variant, queue_of(queues, variant), entries)
+  }
+
+  var baskets = Map<Text, Basket>()
+  for variant, queue in queues {
+    invariant every other: Size {
+      has_queue(baskets, other, queue_of(queues[..variant], other), entries)
+    }
+
+    for at, share in queue {
+      invariant every other: Size {
+        other == variant or has_queue(baskets, other, queue_of(queues[..variant], other), entries)
+      }
+
+      invariant has_queue(baskets, variant, queue[..at], entries)
+
+      buyer = entries[share.place].comment.buyer
+      edit holding = baskets.get_or_insert(buyer, Map()).get_or_insert(variant, Holding {})
+      holding.granted += share.granted
+      holding.waiting += share.waiting
     }
   }
 

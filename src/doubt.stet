@@ -1,5 +1,4 @@
 // Why a comment is left for the seller to resolve.
-import json { Json }
 
 pub table Doubt       | explanation: Str {
   unknown_words       | "Some words aren't in the catalog or the shorthand."
@@ -22,5 +21,3 @@ pub table Doubt       | explanation: Str {
   no_such_claim       | "The buyer has no earlier claim that fits."
   outdated_resolution | "The seller's resolution names something that's no longer in the catalog."
 }
-
-pub Doubt is Json

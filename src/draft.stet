@@ -121,6 +121,11 @@ pub fn Draft.new(setup: Setup, take entries: List<Entry>) -> Draft {
 
 pub fn Draft.unclear_count(self) -> Int { @outcomes.count(it => it is :unclear(_)) }
 
+pub fn Draft.into_inputs(take self) -> (Catalog, List<Entry>) {
+  Draft { for_sale, entries, .. } = take self
+  (for_sale, entries)
+}
+
 type Reader { for_sale: read Catalog, known: Vocabulary, schedule: Schedule }
 
 fn Reader.outcome(self, entry: Entry, tokens: [Token], is_repeat: Bool, buyer: Buyer) -> Outcome {

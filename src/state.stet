@@ -112,7 +112,12 @@ pub fn State.remove_sale(edit self, id: Str) {
   _ = @orders.remove_range(:under(id))
 }
 
-pub fn State.add_orders(edit self, id: Str, plan: Plan) {
+pub fn State.close_sale(edit self, id: Str, sale: Sale, plan: Plan, now: Moment) {
+  @add_orders(id, plan)
+  @sales.put(id, Private(id, Sale { ..sale, committed_at: now }))
+}
+
+fn State.add_orders(edit self, id: Str, plan: Plan) {
   claim identical(self, State { ..old self, orders: @orders })
   claim every key: (Text, Text) {
     key.0 == id or identical(@orders.row(key), (old @orders).row(key))

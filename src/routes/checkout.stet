@@ -3,7 +3,6 @@ import error
 import format { Flat }
 import json { Json }
 import server/http { Request, Response, SignedIn }
-import server/private_rows { Private }
 import server/verbs { Verbs }
 import /src/access
 import /src/baskets
@@ -11,7 +10,7 @@ import /src/catalog { Catalog, Label }
 import /src/draft { Draft, Setup }
 import /src/log { Entry }
 import /src/orders { Plan }
-import /src/state { database, Sale }
+import /src/state { database }
 import ./paging { Page, Paging }
 
 pub fn add_routes(edit router: http.Router<Text>) {
@@ -41,8 +40,7 @@ fn commit(caller: SignedIn<Text>, request: Request, id: Str, approval: Approval)
       )
     }
 
-    state.add_orders(id, planned)
-    state.sales.put(id, Private(id, Sale { ..viewer.sale, committed_at: tx.now }))
+    state.close_sale(id, viewer.sale, planned, tx.now)
     http.json_of(201, summary)
   })
 }

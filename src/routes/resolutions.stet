@@ -47,7 +47,7 @@ fn try_out(
     var entries = viewer.entries(state)
     at = error.found(entries.find_where(it => it.id == decision.comment))
     actions = in_full(decision.actions, Catalog(setup.items))
-    before = baskets.gather(Draft(setup, entries))
+    before = viewer.review(state).baskets()
 
     entries[at].resolution = actions
     sale = Draft(setup, entries)

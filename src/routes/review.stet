@@ -7,8 +7,7 @@ import /src/access
 import /src/allocation { Share }
 import /src/baskets { Basket }
 import /src/catalog { Label }
-import /src/doubt { Doubt }
-import /src/draft { Draft, Outcome }
+import /src/snapshot { Review, Status }
 import /src/state { database }
 import ./paging { Page, Paging }
 
@@ -19,27 +18,19 @@ pub fn add_routes(edit router: http.Router<Text>) {
   router.read("GET /sales/:id/stock", list_stock)
 }
 
-fn from_draft<T: Copy + Owned>(
+fn from_review<T: Copy + Owned>(
   caller: SignedIn<Text>,
   request: Request,
   id: Str,
-  page_of: pure fn(Draft) -> Page<T>,
+  page_of: pure fn(Review) -> Page<T>,
 ) -> Page<T> {
   database.read(request, state => {
     viewer = access.viewer_for(state, caller, id, :view)
-    sale = Draft(viewer.setup(state), viewer.entries(state))
-    Page { ..page_of(sale), revision: viewer.sale.revision }
+    Page { ..page_of(viewer.review(state)), revision: viewer.sale.revision }
   })
 }
 
-type Status = applied | ignored | unclear
 data Filter is http.Query { status: Status? = none }
-
-table status_of(outcome: Outcome) -> Status {
-  :applied(_, _)         => :applied
-  :ignored or :dismissed => :ignored
-  :unclear(_)            => :unclear
-}
 
 data WishView { variant: Flat<Label>, wants: Int }
 
@@ -50,7 +41,7 @@ data CommentView is Json {
   text: Text,
   status: Status,
   resolved: Bool,
-  doubt: Doubt?,
+  doubt: Text?,
   explanation: Text?,
   effects: List<WishView>,
 }
@@ -62,38 +53,35 @@ fn list_comments(
   filter: Filter,
   wanted: Paging,
 ) -> Page<CommentView> {
-  from_draft(caller, request, id, sale => {
+  from_review(caller, request, id, sale => {
     var places = List<Size>()
-    for place, outcome in sale.outcomes {
-      if filter.status is none or filter.status == status_of(outcome) { places.push(place) }
+    for place, reading in sale.shown.readings {
+      if filter.status is none or filter.status == reading.status { places.push(place) }
     }
 
     wanted.page(places, place => comment_view(sale, place))
   })
 }
 
-fn comment_view(sale: Draft, place: Size) -> CommentView {
-  (entry, outcome) = (sale.entries[place], sale.outcomes[place])
-  reason: Doubt? = if outcome is :unclear(found) { found } else { none }
-  var effects = List<WishView>()
-  if outcome is :applied(wishes, _) {
-    effects = wishes.map(it => WishView { variant: label(sale, it.variant), wants: it.total })
-  }
-
+fn comment_view(sale: Review, place: Size) -> CommentView {
+  (entry, reading) = (sale.entries[place], sale.shown.readings[place])
   CommentView {
     id: entry.id,
     buyer: entry.comment.buyer,
     at: entry.comment.at,
     text: entry.comment.text,
-    status: status_of(outcome),
+    status: reading.status,
     resolved: entry.resolution is not none,
-    doubt: reason,
-    explanation: reason?.explanation,
-    effects,
+    doubt: reading.doubt,
+    explanation: reading.explanation,
+    effects: reading.wishes.map(it => WishView {
+      variant: label(sale, it.variant),
+      wants: it.total,
+    }),
   }
 }
 
-fn label(sale: Draft, variant: Size) -> Flat<Label> { Flat(sale.for_sale.listings[variant].label) }
+fn label(sale: Review, variant: Size) -> Flat<Label> { Flat(sale.for_sale.listings[variant].label) }
 
 data LineView { variant: Flat<Label>, price: Int, quantity: Int, waiting: Int }
 data BasketView is Json { buyer: Text, lines: List<LineView>, amount: Int }
@@ -104,15 +92,15 @@ fn list_baskets(
   id: Str,
   wanted: Paging,
 ) -> Page<BasketView> {
-  from_draft(caller, request, id, sale => {
-    by_buyer = baskets.gather(sale)
+  from_review(caller, request, id, sale => {
+    by_buyer = sale.baskets()
     wanted.page(by_buyer.keys().sorted(), buyer => {
       basket_view(sale, buyer, by_buyer.get(buyer) else panic("it's one of the keys"))
     })
   })
 }
 
-fn basket_view(sale: Draft, buyer: Str, basket: Basket) -> BasketView {
+fn basket_view(sale: Review, buyer: Str, basket: Basket) -> BasketView {
   lines = basket.map((variant, held) => LineView {
     variant: label(sale, variant),
     price: sale.for_sale.listings[variant].price,
@@ -139,9 +127,9 @@ fn list_waiting(
   id: Str,
   wanted: Paging,
 ) -> Page<WaitingView> {
-  from_draft(caller, request, id, sale => {
+  from_review(caller, request, id, sale => {
     var waiters = List<Waiter>()
-    for variant, queue in sale.queues {
+    for variant, queue in sale.shown.queues {
       for ahead, share in queue.filter(it => it.waiting > 0) {
         waiters.push(Waiter { variant, position: ahead + 1, share })
       }
@@ -165,14 +153,14 @@ fn list_stock(
   id: Str,
   wanted: Paging,
 ) -> Page<StockView> {
-  from_draft(caller, request, id, sale => {
-    wanted.page(List.filled_by(sale.queues.size, at => at), variant => {
+  from_review(caller, request, id, sale => {
+    wanted.page(List.filled_by(sale.shown.queues.size, at => at), variant => {
       stock = sale.for_sale.listings[variant].stock
       StockView {
         variant: label(sale, variant),
         stock,
-        left: stock - sale.queues[variant].sum(it => it.granted),
-        waiting: sale.queues[variant].sum(it => it.waiting),
+        left: stock - sale.shown.queues[variant].sum(it => it.granted),
+        waiting: sale.shown.queues[variant].sum(it => it.waiting),
       }
     })
   })
