@@ -1,0 +1,60 @@
+// What a committed sale shows on a later release. To stand in for one, these tests change the
+// sale's shorthand on a bare State, where no rule stops them.
+import server/private_rows { Private }
+import server/saved_state
+import ./access { Viewer }
+import ./draft { Draft, Setup }
+import ./log { Entry }
+import ./orders { Plan }
+import ./samples
+import ./state { Sale, State }
+import ./vocabulary { Shorthand }
+
+// Returns a State with Ann's sale "s".
+fn open_sale(setup: Setup, entries: [Entry]) -> State {
+  var state = State {}
+  state.sales.put("s", Private("s", Sale {
+    title: "Live",
+    seller: "ann",
+    created_at: Moment.epoch(),
+  }))
+
+  state.setups.put("s", Private("s", setup))
+  for entry in entries {
+    state.comments.put(("s", entry.id), Private("s", entry.comment))
+    if entry.resolution is some(actions) {
+      state.resolutions.put(("s", entry.id), Private("s", actions))
+    }
+  }
+
+  state
+}
+
+fn ann(state: State) -> Viewer {
+  access.writer_for(state, saved_state.fake_tx("ann", Moment.epoch()), "s", :decide)
+}
+
+fn commit(edit state: State) {
+  viewer = ann(state)
+  setup = viewer.setup(state)
+  plan = Plan(Draft(setup, viewer.entries(state)), setup.items)
+  state.close_sale("s", viewer.sale, plan, Moment.epoch())
+}
+
+fn read_as(edit state: State, word: Str, means: Str) {
+  var setup = ann(state).setup(state)
+  setup.shorthand.push(Shorthand { word, means })
+  state.setups.put("s", Private("s", setup))
+}
+
+test "a committed sale shows the same on a release that reads cabe as merah" {
+  lines: List<Str> = ["sari: mau A3 biru", "dewi: mau A3 biru", "rina: mau A3 yg cabe"]
+  var state = open_sale(Setup { items: samples.items() }, samples.entries(lines))
+  seen = ann(state).review(state)
+  commit(edit state)
+  read_as(edit state, "cabe", "merah")
+
+  review = ann(state).review(state)
+  expect review.shown.readings.map(it => it.status.name) == ["applied", "applied", "unclear"]
+  expect review.shown == seen.shown
+}
