@@ -321,6 +321,24 @@ test "a commit is refused if the seller hasn't seen the draft, or has overlooked
   })
 }
 
+test "a commit and a restart leave every view of the draft as it was" {
+  with_server(() => {
+    live = stocked_sale("ann")
+    _ = live.upload(["02 dewi: mau A3 biru", "01 sari: mau A3 biru", "03 rina: mau yg cabe"])
+    views = ["comments", "comments?status=unclear", "baskets", "waiting", "stock"]
+    seen = views.map(view => live.seller.get("{live.path}/{view}").body)
+    expect live.commit(4, skip_unclear: true).status() == 201
+    for _ in 0..2 {
+      expect views.map(view => live.seller.get("{live.path}/{view}").body) == seen
+      kill()
+      start([])
+    }
+
+    expect live.column("waiting", "buyer") == ["dewi"]
+    expect live.column("comments?status=unclear", "buyer") == ["rina"]
+  })
+}
+
 test "a restart puts no revision out of date" {
   with_server(() => {
     live = stocked_sale("ann")

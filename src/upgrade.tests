@@ -7,6 +7,7 @@ import ./draft { Draft, Setup }
 import ./log { Entry }
 import ./orders { Plan }
 import ./samples
+import ./script
 import ./state { Sale, State }
 import ./vocabulary { Shorthand }
 
@@ -57,4 +58,31 @@ test "a committed sale shows the same on a release that reads cabe as merah" {
   review = ann(state).review(state)
   expect review.shown.readings.map(it => it.status.name) == ["applied", "applied", "unclear"]
   expect review.shown == seen.shown
+}
+
+test "however a later release reads a committed sale, it shows what was seen and ordered" (
+  seed: u64,
+) {
+  generated = script.Script(script.busy_steps(seed, 40))
+  var state = open_sale(generated.setup(), generated.entries())
+  seen = ann(state).review(state)
+  commit(edit state)
+  for (word, means) in [("tadi", "B1"), ("batal", "mau"), ("merah", "biru"), ("mau", "berapa")] {
+    read_as(edit state, word, means)
+    review = ann(state).review(state)
+    expect review.shown == seen.shown and review.entries == seen.entries
+
+    var in_baskets = Set<(Text, Size, Size)>(), ordered = Set<(Text, Size, Size)>()
+    for buyer, basket in review.baskets() {
+      for variant, held in basket {
+        if held.granted > 0 { in_baskets.add((buyer, variant, held.granted)) }
+      }
+    }
+
+    for (buyer, order) in ann(state).orders(state) {
+      for line in order.lines { ordered.add((buyer, line.variant, line.quantity)) }
+    }
+
+    expect in_baskets == ordered
+  }
 }

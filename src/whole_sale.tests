@@ -30,6 +30,7 @@ pub fn expect_as_on_paper(generated: Script) {
   kill()
   start([])
   expect lines(live, "orders", ["quantity"]) == holdings(model, with_waiting: false)
+  expect_draft(live, model)
 }
 
 data Sent is json.Json { id: Text, buyer: Text, at: Moment, text: Text }
