@@ -4,7 +4,6 @@
 
 - Is a swap back a repeat? `A3 biru ganti merah` after `A3 merah ganti biru` names the same things, but asks for the opposite, so it's applied. So is `batal B1, mau A3` after `batal A3, mau B1`, and a list that gives the same numbers to other items.
 - Should `batal semua, biru aja` be unclear, as `batal A3, biru aja` is? `semua` isn't an item, a color, a size or a number, so it still cancels the blue, which the buyer may mean to keep. So does `batal A3! biru aja`, since only a comma, a full stop, a semicolon or a new line is a pause.
-- Should a commit freeze the draft's views too? Only the orders are stored. If a new release reads a comment differently, a committed sale's comments, baskets, waiting lists and stock show the new reading, and may differ from its orders. An open sale is reread too, and keeps its revision, so a seller who reviewed it before an upgrade could commit other baskets after it.
 
 ## Rules that must always hold
 
@@ -19,6 +18,7 @@
 9. An unclear comment changes nobody's basket or place until the seller resolves it.
 10. A repeated addition, cancellation or swap changes nothing until the seller resolves it.
 11. A commit makes orders for just the baskets that the seller saw at that revision, even across an upgrade.
+12. What a committed sale shows always agrees with its orders, unless it was committed before snapshots were stored.
 
 ## Other rules that a user would notice
 
@@ -52,4 +52,5 @@
 - An action may leave out a color or a size if only one variant fits, and then stays with that variant. Those that an earlier release stored go by whichever one fits now, until they're resolved again.
 - The seller may resolve any comment, even one that was understood, and a later resolution replaces an earlier one.
 - A buyer who is only waiting gets no order. After a commit, waiting lists can be read, but no upload or resolution moves them.
+- A resolution can be previewed after a commit. Its `before` numbers are those that the sale shows, and its `after` numbers are what today's release would make of the log.
 - A seller can name any account as an assistant, without its consent. Accounts can't be deleted, but sales can, even once they're committed.

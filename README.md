@@ -93,11 +93,13 @@ NOTES.md has the finer points, and src/vocabulary.stet the built-in words.
 
 Lists take `offset` and `limit` (100, and at most 1,000), and return `total` and `results`. An error has an `error` code and a `message`. The codes for 409 include `sale_changed` (look again and retry), `unclear_comments`, `sale_committed` and `sale_full`.
 
-A seller may have 1,000 sales. A sale may have 20 assistants, 500 items of 100 variants, 1,000 pieces of shorthand, 1,000 showings, and 50,000 comments with 5 MB of text. An upload may have 5,000 comments, each of up to 2,000 bytes. A catalog or an upload may be 8 MB of JSON. Every view of a draft replays the log, which takes a second or two at those limits, or several if most of the text is shorthand.
+A seller may have 1,000 sales. A sale may have 20 assistants, 500 items of 100 variants, 1,000 pieces of shorthand, 1,000 showings, and 50,000 comments with 5 MB of text. An upload may have 5,000 comments, each of up to 2,000 bytes. A catalog or an upload may be 8 MB of JSON. Every view of an open sale replays the log, which takes a second or two at those limits, or several if most of the text is shorthand.
 
 ## Upgrades
 
 When a release that reads comments differently first starts, it gives every open sale a new revision. A commit or a resolution with a revision from before then gets 409 `sale_changed`, and the seller looks again. A plain restart changes no revision, and a committed sale always keeps its orders and its revision.
+
+A commit also saves the sale's comments, baskets, waiting lists and stock as they're shown, and no later release rereads them. A sale that was committed before `reading_version` 1 has only its orders saved. Its other views are still reread, and may differ from its orders.
 
 **A release that could make a different draft of the same sale has to add 1 to `reading_version`** in src/draft.stet. That goes for a new word or rule, for a change to how stock is shared out, and for a version of Stet with other Unicode tables. A test in src/draft.tests notices many such changes, but not all.
 
@@ -113,6 +115,7 @@ When a release that reads comments differently first starts, it gives every open
 - A variant's queue has just the units that each buyer's applied comments leave them wanting. Extra units join at their comment's place, the latest are given up first, and the rest keep their places. An unclear comment adds, removes and moves none.
 - The stock goes down each queue in order. Nobody waits while a later claim has a unit, or while any is left.
 - A basket is the sum of its buyer's shares of the queues. An order has one line for each variant that its basket has any of, for that many, and a buyer who is only waiting gets none. Together, the orders fit the stock.
+- The baskets in the snapshot that's worked out for a commit have just what's in its orders. That this is the snapshot that's stored, and that the views show it, are only tested.
 - A comparison of two sets of baskets lists each holding that differs, once, with its numbers before and after.
 
 **When claims are canceled,** whole or in part, no other claim in that queue gets less, and the first that's waiting gains all that was canceled ahead of it, up to what it waits for. That's proved of sharing out one queue. Comparing two whole replays is only tested.
@@ -123,6 +126,7 @@ When a release that reads comments differently first starts, it gives every open
 - A bare cancellation gives up the one variant of the item just claimed, or restores the totals from before an addition. After any other request it's unclear, unless the buyer has no claims.
 - A clause that cancels everything, or a held item by its code with no number, is never refused, though the comment as a whole may be unclear.
 - A comment that only cancels never gets its buyer more. One that only claims, or only adds, never lowers a total.
+- A comment that's found to be a repeat changes none of its buyer's totals, unless it's a correction or the seller resolves it.
 - A correction that gives a number, as `A3 merah jadi 3` does, ends at that number or is unclear.
 
 Finding the catalog's variants that fit a code, a color and a size is proved too, apart from matching their spelling. That a follow-up is unclear when the screen has moved on, or after a cancellation of several items, is only tested.
@@ -132,6 +136,7 @@ Finding the catalog's variants that fit a code, a color and a size is proved too
 **For every route,** including any that's added later:
 
 - A commit's stored orders don't exceed the sale's stored stock. Orders are written only by a commit, and are removed only with their sale. A committed sale is never reopened or revised.
+- A commit stores a snapshot for the sale's views, which is never altered, and is removed only with its sale.
 - A stored comment is never altered, and is removed only with its sale.
 - Only the seller sets stock, resolves, commits, names assistants and deletes.
 - Short of deleting the sale, every change to its setup, comments or resolutions makes a new revision. A revision never goes back, and a commit doesn't make one.
@@ -149,9 +154,9 @@ A seller has at most 1,000 sales, and a sale's comments stay within their limits
 
 ### Only tested
 
-- Parsing, shorthand, the `aja` rules, which item is on screen, and what a claim, an addition or a swap comes to. So is which variant a correction is about.
+- Parsing, shorthand, the `aja` rules, crosses and arrows, which comments are repeats, which item is on screen, and what a claim, an addition or a swap comes to. So is which variant a correction is about.
 - That the replay reads each comment against its own buyer's history.
 - The routes' own work: loading a sale's rows, passing them to the proved code, and making the replies, with their amounts and positions.
-- Crashes, retries and races.
+- Crashes, retries and races, and opening an earlier release's data.
 
-Generated sales are compared with a pencil-and-paper model in src/paper.tests, both as drafts and through the server. They have two items, showings, ties, late uploads, every kind of follow-up and every kind of resolution. Sizes, shorthand and comments with several clauses aren't in the model, and have tests of their own. In src/two_readings.tests, a comment that could be read in two ways has to do what its plain wording does, or be unclear.
+Generated sales are compared with a pencil-and-paper model in src/paper.tests, both as drafts and through the server. They have two items, showings, ties, late uploads, repeats, every kind of follow-up and every kind of resolution. Sizes, shorthand and comments with several clauses aren't in the model, and have tests of their own. In src/two_readings.tests, a comment that could be read in two ways has to do what its plain wording does, or be unclear.

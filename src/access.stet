@@ -5,6 +5,7 @@ import error
 import server/http
 import server/private_rows { Private, Reader }
 import server/saved_state { Tx }
+import ./catalog { Catalog }
 import ./draft { Draft, Setup }
 import ./log { Comment, Entry }
 import ./orders { Order }
@@ -97,8 +98,13 @@ pub fn Viewer.entries(self, state: State) -> List<Entry> {
   entries
 }
 
-// What the sale's comments, baskets, waiting lists and stock show.
-pub fn Viewer.review(self, state: State) -> Review { Review(Draft(@setup(state), @entries(state))) }
+// What the sale's comments, baskets, waiting lists and stock show. The log is replayed if the sale
+// is open, or was committed by a release that stored no snapshot.
+pub fn Viewer.review(self, state: State) -> Review {
+  (setup, entries) = (@setup(state), @entries(state))
+  stored = state.snapshots.get(@sale_id()) else return Review(Draft(setup, entries))
+  Review.restored(Catalog(setup.items), entries, @open(stored))
+}
 
 // Returns each order with its buyer, in the order of their names.
 pub fn Viewer.orders(self, state: State) -> List<(Text, Order)> {

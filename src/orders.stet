@@ -5,6 +5,7 @@ import ./allocation { Stock }
 import ./baskets { Basket, Baskets, granted_in }
 import ./catalog { Catalog, Item, Items, stocks_of }
 import ./draft { Draft }
+import ./snapshot { Snapshot }
 
 // `variant` is a position in the sale's catalog, which can't change once the sale is committed.
 pub data Line { variant: Size, quantity: Size }
@@ -51,8 +52,12 @@ pub fn order_for(basket: Basket) -> Order? {
   if lines.is_empty() { none } else { Order { lines } }
 }
 
-// A draft's orders, and the items that they were worked out for.
-pub type Plan { pub readonly items: Items, pub readonly by_buyer: Map<Text, Order> }
+// A draft's orders, the items that they were worked out for, and what the draft shows.
+pub type Plan {
+  pub readonly items: Items,
+  pub readonly by_buyer: Map<Text, Order>,
+  pub readonly shown: Snapshot,
+}
   claim fits_stock(@by_buyer.values(), stocks_of(@items))
 
 pub fn Plan.new(sale: Draft, take items: Items) -> Plan {
@@ -67,7 +72,18 @@ pub fn Plan.new(sale: Draft, take items: Items) -> Plan {
     }
   }
 
-  Plan { items, by_buyer: from_baskets(baskets.gather(sale)) }
+  // The baskets in the snapshot have just what's ordered.
+  claim every buyer: Text {
+    every variant: Size {
+      baskets.holding_of(
+        baskets.from_queues(result.shown.queues, sale.entries),
+        buyer,
+        variant,
+      ).granted == units_in(lines_for(result.by_buyer, buyer), variant)
+    }
+  }
+
+  Plan { items, by_buyer: from_baskets(baskets.gather(sale)), shown: Snapshot(sale) }
 }
 
 spec fn lines_for(placed: Map<Text, Order>, buyer: Str) -> [Line] {

@@ -1,4 +1,5 @@
-// What a sale's views show, as plain data that doesn't depend on how comments are read.
+// What a sale's views show, as plain data that doesn't depend on how comments are read. A commit
+// stores it, so that no later release can make the sale disagree with its orders.
 import ./allocation { Share }
 import ./baskets { Baskets }
 import ./catalog { Catalog }
@@ -9,19 +10,29 @@ import ./wishlist { Wish }
 
 pub type Status = applied | ignored | unclear
 
-// How one comment was read.
-pub data Reading { status: Status, doubt: Text?, explanation: Text?, wishes: List<Wish> }
+// How the comment with this `arrival` was read. A doubt is in words, since a later release may
+// reword it or drop it.
+pub data Reading {
+  arrival: Size,
+  status: Status,
+  doubt: Text?,
+  explanation: Text?,
+  wishes: List<Wish>,
+}
 
 // `readings` is by place, and `queues` is by variant.
 pub data Snapshot { readings: List<Reading>, queues: List<List<Share>> }
 
 pub fn Snapshot.new(sale: Draft) -> Snapshot {
-  Snapshot { readings: sale.outcomes.map(reading_of), queues: sale.queues }
+  readings =
+    List.filled_by(sale.entries.size, at => reading_of(sale.entries[at], sale.outcomes[at]))
+  Snapshot { readings, queues: sale.queues }
 }
 
-fn reading_of(outcome: Outcome) -> Reading {
+fn reading_of(entry: Entry, outcome: Outcome) -> Reading {
   reason: Doubt? = if outcome is :unclear(found) { found } else { none }
   Reading {
+    arrival: entry.comment.arrival,
     status: status_of(outcome),
     doubt: reason?.name,
     explanation: reason?.explanation,
@@ -41,6 +52,18 @@ pub data Review { for_sale: Catalog, entries: List<Entry>, shown: Snapshot }
 pub fn Review.new(take sale: Draft) -> Review {
   shown = Snapshot(sale)
   (for_sale, entries) = sale.into_inputs()
+  Review { for_sale, entries, shown }
+}
+
+// Puts a committed sale's entries back in the places that they had.
+pub fn Review.restored(
+  take for_sale: Catalog,
+  take entries: List<Entry>,
+  take shown: Snapshot,
+) -> Review {
+  var places = List<Int>.filled(entries.size, 0)
+  for place, reading in shown.readings { places[reading.arrival] = place }
+  entries.sort_by_int(it => places[it.comment.arrival])
   Review { for_sale, entries, shown }
 }
 

@@ -10,6 +10,7 @@ import ./draft { Setup, reading_version }
 import ./log { Comment }
 import ./orders { Order, Plan, are_within_stock, fits_stock }
 import ./resolution { Resolution }
+import ./snapshot { Snapshot }
 
 pub type Title = Text where 1 <= it.size <= 200
 
@@ -80,6 +81,7 @@ pub type State {
 
   // By buyer, so that nobody can have two.
   pub orders: store.Table<(Text, Text), Private<Order>> = store.Table(),
+  pub snapshots: store.Table<Text, Private<Snapshot>> = store.Table(),
 }
 
 pub State is store.Tables
@@ -104,9 +106,10 @@ pub fn State.renew_revision(edit self, id: Str) {
 
 pub fn State.remove_sale(edit self, id: Str) {
   // A new table won't compile until it's listed here.
-  State { sales: _, setups: _, comments: _, resolutions: _, orders: _ } = self
+  State { sales: _, setups: _, comments: _, resolutions: _, orders: _, snapshots: _ } = self
   @sales.remove(id)
   @setups.remove(id)
+  @snapshots.remove(id)
   _ = @comments.remove_range(:under(id))
   _ = @resolutions.remove_range(:under(id))
   _ = @orders.remove_range(:under(id))
@@ -114,6 +117,7 @@ pub fn State.remove_sale(edit self, id: Str) {
 
 pub fn State.close_sale(edit self, id: Str, sale: Sale, plan: Plan, now: Moment) {
   @add_orders(id, plan)
+  @snapshots.insert(id, Private(id, plan.shown))
   @sales.put(id, Private(id, Sale { ..sale, committed_at: now }))
 }
 
@@ -147,7 +151,7 @@ pub State is saved_state.Stored {
 
   fn rules(before: State, after: State, edit tx: Tx) {
     // A new table won't compile until it's listed here.
-    State { sales, setups, comments, resolutions, orders: placed } = after
+    State { sales, setups, comments, resolutions, orders: placed, snapshots } = after
 
     by_the_right_people = sales.all_changes(before.sales, (id, old_row, new_row) => {
       reader = private_rows.read_as(id)
@@ -233,6 +237,16 @@ pub State is saved_state.Stored {
     kept_written_once =
       tx.keeps_rule("orders are only written as their sale is committed", written_once)
     proved require kept_written_once
+
+    frozen = sales.all_changes(before.sales, (id, _, _) => {
+      not commits(before, after, id) or snapshots.has(id)
+    })
+      and snapshots.all_changes(before.snapshots, (id, _, new_row) => {
+        if new_row is none { not sales.has(id) } else { commits(before, after, id) }
+      })
+
+    kept_frozen = tx.keeps_rule("a commit saves a snapshot, which never changes", frozen)
+    proved require kept_frozen
 
     within_stock = sales.all_changes(before.sales, (id, _, _) => {
       not commits(before, after, id) or after.has_stock_for_orders(id)

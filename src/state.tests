@@ -1,5 +1,6 @@
 // These tests break each rule in `State.rules` on purpose. The routes never do, so nothing else
 // would notice if a rule were weakened or removed.
+import ./allocation
 import ./samples
 
 fn is_allowed(before: State, user_id: Str, make_edit: fn(edit State)) -> Bool {
@@ -99,8 +100,13 @@ fn State.save_order(edit self, buyer: Str, quantity: Size, variant: Size = 0) {
   @orders.put(("s", buyer), Private("s", Order { lines: [orders.Line { variant, quantity }] }))
 }
 
+fn State.save_snapshot(edit self, queues: [List<allocation.Share>]) {
+  @snapshots.put("s", Private("s", Snapshot { readings: [], queues }))
+}
+
 fn State.commit(edit self, quantities: [Size], variant: Size = 0) {
   for buyer, quantity in quantities { @save_order("{buyer}", quantity, variant) }
+  @save_snapshot([])
   @save_sale(Sale { ..assisted_sale(), committed_at: Moment.epoch() })
 }
 
@@ -118,6 +124,7 @@ test "a revision never goes back, and a commit doesn't make a new one" {
   expect not is_allowed(revised, user, state => state.save_sale(assisted_sale()))
   expect not is_allowed(stocked_sale(), "ann", state => {
     state.save_comment("batal semua")
+    state.save_snapshot([])
     state.save_sale(Sale { ..assisted_sale(), revision: 1, committed_at: Moment.epoch() })
   })
 }
@@ -160,6 +167,21 @@ test "a change that's made for nobody can do no more than renew an outdated revi
     state.renew_revision("s")
     state.save_comment("B1")
   })
+}
+
+test "a commit saves a snapshot, which never changes" {
+  expect not is_allowed(stocked_sale(), "ann", state => state.save_snapshot([]))
+  expect not is_allowed(stocked_sale(), "ann", state => {
+    state.commit([1])
+    state.snapshots.remove("s")
+  })
+
+  var done = stocked_sale()
+  done.commit([1])
+  expect not is_allowed(done, "ann", state => state.save_snapshot([[]]))
+  expect not is_allowed(done, "ann", state => state.snapshots.remove("s"))
+  done.remove_sale("s")
+  expect done.snapshots.size() == 0
 }
 
 test "a committed sale can only be deleted as a whole" {

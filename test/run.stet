@@ -1,5 +1,5 @@
 // Runs the largest sale that the limits allow through the built server, whose path is in PROGRAM,
-// and checks that its orders outlast a kill.
+// and checks that its orders and views outlast a kill.
 import exec
 import json { Json }
 import settings
@@ -115,6 +115,10 @@ fn main() {
   _ = exec.stop(server, :kill, 0s)
   server = start()
   verify(call(api, "GET", "/sales/{id}/orders?limit=1000"), "total", comment_count - 1)
+  verify(call(api, "GET", "/sales/{id}/comments?status=ignored"), "total", 1)
+  verify(call(api, "GET", "/sales/{id}/baskets?limit=1000"), "total", comment_count - 1)
+  verify(call(api, "GET", "/sales/{id}/stock?limit=1000"), "total", item_count * variants_per_item)
+  verify(call(api, "GET", "/sales/{id}/waiting"), "total", 0)
   _ = call(api, "DELETE", "/sales/{id}")
 
   // On Windows, :term is a kill.

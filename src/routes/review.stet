@@ -1,4 +1,4 @@
-// The routes that show a sale's draft. Each replays the log, and says which revision it shows.
+// The routes that show a sale's draft. Each says which revision it shows.
 import format { Flat }
 import json { Json }
 import server/http { Request, SignedIn }
