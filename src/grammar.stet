@@ -224,6 +224,9 @@ fn side_of_change(tokens: [Token]) -> Clause {
 fn clauses_in(tokens: [Token]) -> List<Clause> {
   var clauses = List<Clause>(), since_pause = List<Clause>(), lead = Lead.other
   for token in tokens {
+    // There are too many already, even if the two on either side of the last pause become one.
+    if clauses.size + since_pause.size > max_clauses + 1 { break }
+
     if token is :pause | :joiner {
       attach_across_pause(edit clauses, replace(edit since_pause, []))
     }

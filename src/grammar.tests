@@ -102,6 +102,17 @@ test "a comment with two readings is tangled" {
   expect parsed("B1 ".repeat(max_clauses + 1)) fails :tangled
 }
 
+test "a comment may have ten clauses, wherever its pauses are" {
+  (count, pause_at) = (each(9..=13), each(0..=14))
+  var typed = "mau {"B1 ".repeat(count)}".words().map(it => Text(it))
+  typed.insert(min(pause_at, typed.size), ",")
+  if count <= 10 {
+    expect parsed(typed.join(" ")).count("want b1") == count
+  } else {
+    expect parsed(typed.join(" ")) fails :tangled
+  }
+}
+
 test "every request has a verb and a usual quantity" (tokens: List<Token>) {
   sentence = parse(tokens) catch _ { return }
   if sentence is :requests(clauses) {
