@@ -25,7 +25,7 @@ claim never uses private_rows.read_as except [
   access.viewer_for,
   access.writer_for,
   state.State.rules,
-  state.State.renew_revision,
+  state.State.renew_outdated,
 ]
 
 fn add_routes(edit router: http.Router<Text>) {

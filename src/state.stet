@@ -94,14 +94,24 @@ pub fn renew_revisions() {
   for ids in database.state().sales.all().keys().chunks(1_000) {
     database.change(rules.no_caller(), (state, tx) => {
       tx.allow_when_full()
-      for id in ids { state.renew_revision(id) }
+      state.renew_outdated(ids)
     })
   }
 }
 
-pub fn State.renew_revision(edit self, id: Str) {
-  sale = @sale(id) else return
-  if sale.is_outdated() { @sales.put(id, Private(id, sale.renewed())) }
+pub fn State.renew_outdated(edit self, ids: [Text]) {
+  claim identical(self, State { ..old self, sales: @sales })
+  claim every id: Text { is_renewed(old self, self, id, is_listed: ids.has(id)) }
+
+  for done, id in ids {
+    invariant every other: Text {
+      is_renewed(old self, self, other, is_listed: ids[..done].has(other))
+    }
+
+    if @sale(id) is some(sale) and sale.is_outdated() {
+      @sales.put(id, Private(id, sale.renewed()))
+    }
+  }
 }
 
 pub fn State.remove_sale(edit self, id: Str) {
@@ -269,6 +279,8 @@ pub State is saved_state.Stored {
 
 fn may_change_sale(member: Str, before: Sale?, after: Sale?) -> Bool {
   earlier = before else return after?.seller == member
+  if earlier.is_outdated() and after == earlier.renewed() { return true }
+
   match earlier.role_of(member) {
     some(:seller) => after is none or after?.seller == member
     some(:assistant) => after is some(later)
@@ -278,7 +290,7 @@ fn may_change_sale(member: Str, before: Sale?, after: Sale?) -> Bool {
         comment_count: later.comment_count,
         text_bytes: later.text_bytes,
       }
-    none => earlier.is_outdated() and after == earlier.renewed()
+    none => false
   }
 }
 
@@ -340,6 +352,21 @@ fn State.sale(self, id: Str) -> Sale? {
 }
 
 // ## The terms of the claims
+
+// A listed sale that was outdated has the next revision, and any other is as it was.
+spec fn is_renewed(before: State, after: State, id: Text, is_listed: Bool) -> Bool {
+  earlier = before.sales.row(id)?.read(private_rows.read_as(id))
+  if is_listed
+      and earlier is some(sale)
+      and sale.committed_at is none
+      and sale.reading_version != reading_version {
+    after.sales.row(id)?.read(private_rows.read_as(id)) is some(later)
+      and later.revision == sale.revision + 1
+      and later == Sale { ..sale, revision: later.revision, reading_version }
+  } else {
+    identical(after.sales.row(id), before.sales.row(id))
+  }
+}
 
 // The sale's stored orders are just these.
 spec fn State.has_orders(self, id: Str, by_buyer: Map<Text, Order>) -> Bool {

@@ -148,12 +148,12 @@ test "an upgrade gives an open sale one new revision, and leaves any other sale 
 
   var state = State {}
   state.save_sale(sale)
-  expect is_allowed(state, "", after => after.renew_revision("s"))
+  expect is_allowed(state, "", after => after.renew_outdated(["s"]))
 
   is_renewed = version != reading_version and not is_committed
   expected = if is_renewed { Sale { ..sale, revision: 8, reading_version } } else { sale }
   for _ in 0..2 {
-    state.renew_revision("s")
+    state.renew_outdated(["s"])
     expect state.sale("s") == expected
   }
 }
@@ -164,7 +164,7 @@ test "a change that's made for nobody can do no more than renew an outdated revi
   expect may_revise(open_sale(), "ann", _ => {}) and not may_revise(open_sale(), "", _ => {})
   expect not is_allowed(outdated, "", state => state.save_sale(Sale { ..anns_sale(), revision: 1 }))
   expect not is_allowed(outdated, "", state => {
-    state.renew_revision("s")
+    state.renew_outdated(["s"])
     state.save_comment("B1")
   })
 }
