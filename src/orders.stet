@@ -83,7 +83,9 @@ pub fn Plan.new(sale: Draft, take items: Items) -> Plan {
     }
   }
 
-  Plan { items, by_buyer: from_baskets(baskets.gather(sale)), shown: Snapshot(sale) }
+  by_buyer = from_baskets(baskets.gather(sale))
+  prove fits_stock(by_buyer.values(), stocks_of(items))
+  Plan { items, by_buyer, shown: Snapshot(sale) }
 }
 
 spec fn lines_for(placed: Map<Text, Order>, buyer: Str) -> [Line] {

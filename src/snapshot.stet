@@ -24,6 +24,8 @@ pub data Reading {
 pub data Snapshot { readings: List<Reading>, queues: List<List<Share>> }
 
 pub fn Snapshot.new(sale: Draft) -> Snapshot {
+  claim result.queues == sale.queues
+
   readings =
     List.filled_by(sale.entries.size, at => reading_of(sale.entries[at], sale.outcomes[at]))
   Snapshot { readings, queues: sale.queues }
