@@ -24,6 +24,7 @@ pub fn gather(sale: Draft) -> Baskets {
     }
   }
 
+  // A buyer's shares of a queue are the units that the draft's claims count.
   prove every buyer: Text {
     every queue in sale.queues {
       granted_to(queue, sale.entries, buyer) + awaited_by(queue, sale.entries, buyer)
