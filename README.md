@@ -97,7 +97,7 @@ A seller may have 1,000 sales. A sale may have 20 assistants, 500 items of 100 v
 
 ## Upgrades
 
-When a release that reads comments differently first starts, it gives every open sale a new revision. A commit or a resolution with a revision from before then gets 409 `sale_changed`, and the seller looks again. A plain restart changes no revision, and a committed sale always keeps its orders and its revision.
+When a release that reads comments differently first starts, it gives every open sale a new revision. A commit or a resolution with a revision from before then gets 409 `sale_changed`, and the seller looks again. A plain restart changes no revision, and a committed sale always keeps its orders and its revision. Take a backup first, since a release from before `reading_version` 1 won't start on data that a later one has written to.
 
 A commit also saves the sale's comments, baskets, waiting lists and stock as they're shown, and no later release rereads them. A sale that was committed before `reading_version` 1 has only its orders saved. Its other views are still reread, and may differ from its orders.
 

@@ -17,8 +17,8 @@ pub type Gist {
 
 pub Gist is Equal
 
-// Returns none for chatter and plain claims, which can be repeated freely, and for a comment with
-// more clauses than one that's understood can have.
+// Returns none if no word adds, cancels or changes, since a plain claim can be repeated freely, or
+// if there are more clauses than a comment that's understood can have.
 pub fn Gist.of(tokens: [Token]) -> Gist? {
   if not tokens.any(is_beyond_claiming) { return none }
 
