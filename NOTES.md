@@ -2,8 +2,8 @@
 
 ## Open questions
 
-- Is a swap back a repeat? `A3 biru ganti merah` after `A3 merah ganti biru` names the same things, but asks for the opposite, so it's applied. So is `batal B1, mau A3` after `batal A3, mau B1`, and a list that gives the same numbers to other items.
-- Should `batal semua, biru aja` be unclear, as `batal A3, biru aja` is? `semua` isn't an item, a color, a size or a number, so it still cancels the blue, which the buyer may mean to keep. So does `batal A3! biru aja`, since only a comma, a full stop, a semicolon or a new line is a pause.
+- What should a sale from before waiting lists were saved show? No upgrade may change its views, but they may already disagree with its orders, and the lists that the seller saw are lost. It goes on showing what the last release did.
+- Should a void of a free item be refused once the buyer has paid for the rest? It doesn't lower her amount, so it's allowed.
 
 ## Rules that must always hold
 
@@ -12,18 +12,25 @@
 3. A cancellation passes the stock to the next buyer waiting, and costs nobody else anything.
 4. An unclear comment keeps its original place once it's resolved.
 5. A comment that's uploaded twice counts once.
-6. Each buyer gets one order, for the basket that the seller saw, and it never changes afterward.
-7. Only the seller and their assistants see a sale, and only the seller sets stock, resolves and commits.
+6. Each buyer gets at most one order. It's just what was committed for the basket that the seller saw, changed by the ledger.
+7. Only the seller and their assistants see a sale, and only the seller sets stock, resolves, commits, refunds and voids.
 8. A cancellation takes away only what it names or, if it names nothing, what the buyer's previous request was for.
 9. An unclear comment changes nobody's basket or place until the seller resolves it.
 10. A repeated addition, cancellation or swap changes nothing until the seller resolves it.
 11. A commit makes orders for just the baskets that the seller saw at that revision, even across an upgrade.
 12. What a committed sale shows always agrees with its orders, unless it was committed before snapshots were stored.
+13. Only a void changes a committed sale's order lines, baskets, waiting lists and stock. No upgrade does, and its comments and revision never change.
+14. A void passes stock to the earliest claims waiting, and costs no other buyer a unit or a place.
+15. A void never takes away what a buyer has paid for.
+16. A payment or a void that's sent twice counts once.
+17. A ledger's entries never change, and are removed only with their sale.
 
 ## Other rules that a user would notice
 
 - Viewers repeat themselves to be noticed, so a claim gives the total that they want. Only `tambah` or `1 lagi` adds to it.
 - In telling a repeat, unknown words, question marks and the order of a list don't count, so `tambah B1 1` repeats `tambah B1 1?`. `batal semua` doesn't repeat `ga jadi`, nor `tambah 1` a bare `tambah`. Chatter separates two requests only if the seller resolves it with an action.
+- A swap back isn't a repeat, so `A3 biru ganti merah` after `A3 merah ganti biru` is applied. So is `batal B1, mau A3` after `batal A3, mau B1`, and a list that gives the same numbers to other items.
+- `semua` counts among what a cancellation with `aja` names, so `batal semua, biru aja` is unclear.
 - A buyer who asks for three when two are left gets those two, and waits for one.
 - Of two comments with the same time, the one that was uploaded first is first.
 - Two comments are the same if the platform gave them the same `id`. If an id comes again with other contents, the first version stands and the upload's reply names the id.
@@ -51,6 +58,9 @@
 - Changing the items, shorthand or showings rereads every comment, except those that the seller resolved. If a resolution's variant is removed, its comment is unclear again.
 - An action may leave out a color or a size if only one variant fits, and then stays with that variant. Those that an earlier release stored go by whichever one fits now, until they're resolved again.
 - The seller may resolve any comment, even one that was understood, and a later resolution replaces an earlier one.
-- A buyer who is only waiting gets no order. After a commit, waiting lists can be read, but no upload or resolution moves them.
-- A resolution can be previewed after a commit. Its `before` numbers are those that the sale shows, and its `after` numbers are what today's release would make of the log.
+- A buyer who is only waiting gets no order, until a void passes her a unit.
+- A void's lines for one variant add up. Two voids have the same contents if they ask for the same units of the same buyer, however their lines are spelled, ordered or split. One whose `lines` is left out or null never matches one that has them.
+- Who sends a payment isn't part of its contents, but an assistant who repeats the seller's refund still gets 403.
+- A void's preview may have an `id`. If that's in use, it gives the first entry's `changes` or `id_conflict`, as the void would.
+- A void that doesn't lower the buyer's amount, as when she only stops waiting, is allowed even if she has overpaid.
 - A seller can name any account as an assistant, without its consent. Accounts can't be deleted, but sales can, even once they're committed.
