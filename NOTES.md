@@ -30,7 +30,6 @@
 - Viewers repeat themselves to be noticed, so a claim gives the total that they want. Only `tambah` or `1 lagi` adds to it.
 - In telling a repeat, unknown words, question marks and the order of a list don't count, so `tambah B1 1` repeats `tambah B1 1?`. `batal semua` doesn't repeat `ga jadi`, nor `tambah 1` a bare `tambah`. Chatter separates two requests only if the seller resolves it with an action.
 - A swap back isn't a repeat, so `A3 biru ganti merah` after `A3 merah ganti biru` is applied. So is `batal B1, mau A3` after `batal A3, mau B1`, and a list that gives the same numbers to other items.
-- `semua` counts among what a cancellation with `aja` names, so `batal semua, biru aja` is unclear.
 - A buyer who asks for three when two are left gets those two, and waits for one.
 - Of two comments with the same time, the one that was uploaded first is first.
 - Two comments are the same if the platform gave them the same `id`. If an id comes again with other contents, the first version stands and the upload's reply names the id.

@@ -50,7 +50,7 @@ A change of mind is left for the seller if a wrong guess could cost the buyer wh
 
 **Canceling several things.** One word of canceling covers several items, colors or sizes only if `dan`, `sama`, `&` or `+` joins each to the one before, and the comment has no `aja` or `saja`. So `batal A3 dan B1` cancels both, while `batal A3, B1 aja` and `batal A3 B1` are unclear. Parts that each have their own word need no joining, as in `batal A3, batal B1` or `batal A3, mau B1`.
 
-**Canceling with `aja`.** A cancellation with `aja` or `saja` is unclear if a pause, such as a comma or a full stop, or a joining word comes between any two of the item, color, size and number that it names. So `batal A3, biru aja` and `batal B1, 1 aja` are unclear. It takes both the word and the break: `batal A3 biru aja` and `batal A3, biru` cancel the blue. Parts that each have their own verb, as in `batal A3, mau biru aja`, are read one by one.
+**Canceling with `aja`.** A cancellation with `aja` or `saja` is unclear if a pause, such as a comma or a full stop, or a joining word comes between any two of the item, color, size, number and `semua` that it names. So `batal A3, biru aja`, `batal semua, biru aja` and `batal B1, 1 aja` are unclear. It takes both the word and the break: `batal A3 biru aja` and `batal A3, biru` cancel the blue. Parts that each have their own verb, as in `batal A3, mau biru aja`, are read one by one. Only a comma, a full stop, a semicolon or a new line is a pause. `!` isn't, so `batal A3! biru aja` cancels the blue, though the buyer may mean to keep it.
 
 **A bare cancellation,** such as `ga jadi`, has no item, color, size, number or `semua`. It does nothing for a buyer with no claims, and otherwise goes by their previous request:
 
@@ -99,9 +99,9 @@ A seller may have 1,000 sales. A sale may have 20 assistants, 500 items of 100 v
 
 When a release that reads comments differently first starts, it gives every open sale a new revision. A commit or a resolution with a revision from before then gets 409 `sale_changed`, and the seller looks again. A plain restart changes no revision, and a committed sale always keeps its orders and its revision. Take a backup first, since a release from before `reading_version` 1 won't start on data that a later one has written to.
 
-A commit also saves the sale's comments, baskets, waiting lists and stock as they're shown, and no later release rereads them. A sale that was committed before `reading_version` 1 has only its orders saved. Its other views are still reread, and may differ from its orders.
+A commit also saves the sale's comments, baskets, waiting lists and stock as they're shown, and no later release rereads them. A sale that was committed before `reading_version` 1 has only its orders saved. Its other views are reread as version 1 read them, whatever the release, and may differ from its orders.
 
-**A release that could make a different draft of the same sale has to add 1 to `reading_version`** in src/draft.stet. That goes for a new word or rule, for a change to how stock is shared out, and for a version of Stet with other Unicode tables. A test in src/draft.tests notices many such changes, but not all.
+**A release that could make a different draft of the same sale has to add 1 to `reading_version`** in src/draft.stet. That goes for a new word or rule, for a change to how stock is shared out, and for a version of Stet with other Unicode tables. It also has to keep version 1's reading for those old sales. A test in src/draft.tests notices many such changes, but not all.
 
 ## What's proved, and what isn't
 

@@ -102,7 +102,10 @@ pub fn Viewer.entries(self, state: State) -> List<Entry> {
 // is open, or was committed by a release that stored no snapshot.
 pub fn Viewer.review(self, state: State) -> Review {
   (setup, entries) = (@setup(state), @entries(state))
-  stored = state.snapshots.get(@sale_id()) else return Review(Draft(setup, entries))
+  if not @sale.is_committed() { return Review(Draft(setup, entries)) }
+
+  stored = state.snapshots.get(@sale_id())
+    else return Review(Draft(setup, entries, draft.version_without_snapshot))
   Review.restored(Catalog(setup.items), entries, @open(stored))
 }
 

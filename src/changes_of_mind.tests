@@ -119,6 +119,21 @@ test "a color is canceled if there's no aja, or no pause between it and its item
   expect holdings(sale) == ["dewi A3 biru 1+0", "sari A3 merah 1+0"] and unclear(sale).is_empty()
 }
 
+test "cancel everything, just the blue is left for the seller" {
+  text = each("batal semua, biru aja", "batal semuanya dan biru saja", "batal biru, semua aja")
+  sale = replay(dewi_waits_for_blue + ["sari: {text}"])
+  expect holdings(sale) == ["dewi A3 biru 0+1", "sari A3 biru 1+0", "sari A3 merah 1+0"]
+  expect sale.outcomes[3] == :unclear(:cancel_or_keep)
+}
+
+test "with no pause, semua and aja still cancel, and an exclamation mark is no pause" {
+  expect holdings(replay(dewi_waits_for_blue + ["sari: batal semua aja"])) == ["dewi A3 biru 1+0"]
+
+  text = each("batal semua biru aja", "batal A3! biru aja")
+  sale = replay(dewi_waits_for_blue + ["sari: {text}"])
+  expect holdings(sale) == ["dewi A3 biru 1+0", "sari A3 merah 1+0"]
+}
+
 // What a buyer may write between two things that she names.
 table Gap                | text: Str     | joins: Bool | cancels: Bool {
   space                  | " "           | false       | false
@@ -174,7 +189,9 @@ test "a list is canceled only if each part is joined or has its own word, and el
 
 test "a cancellation with aja moves nobody if there's a break in what it names, and else ignores it" {
   set_time_limit(120s)
-  names = each("C7 hitam", "M C7", "B1 2", "A3 biru 1", "hitam 1", "C7 M 1").words().list()
+  named =
+    each("C7 hitam", "M C7", "B1 2", "A3 biru 1", "hitam 1", "C7 M 1", "semua hitam", "A3 semua")
+  names = named.words().list()
   (verb_at, only_at) = (each(0..=names.size), each(0..=names.size + 1))
   var plain = names.map(it => Text(it))
   plain.insert(verb_at, "batal")

@@ -16,7 +16,10 @@ import ./wishlist { Wish, Wishlist, only_lowers, only_raises }
 import ./words
 
 // Add 1 to this in any release that would make a different draft of the same sale.
-pub const reading_version = 1
+pub const reading_version = 2
+
+// How a sale that was committed without a snapshot is read, so that no upgrade changes its views.
+pub const version_without_snapshot = 1
 
 pub type Glossary = List<Shorthand> where it.size <= 1_000
 pub type Showings = List<Showing> where it.size <= 1_000
@@ -55,7 +58,7 @@ pub type Draft {
     }
   }
 
-pub fn Draft.new(setup: Setup, take entries: List<Entry>) -> Draft {
+pub fn Draft.new(setup: Setup, take entries: List<Entry>, version: Int = reading_version) -> Draft {
   claim is_permutation(result.entries, old entries)
   claim identical(result.for_sale, Catalog(setup.items))
   claim result.for_sale.listings.map(it => it.stock) == catalog.stocks_of(setup.items)
@@ -71,6 +74,7 @@ pub fn Draft.new(setup: Setup, take entries: List<Entry>) -> Draft {
     for_sale,
     known: Vocabulary(for_sale, setup.shorthand),
     schedule: Schedule(setup.showings),
+    version,
   }
 
   var buyers = Map<Text, Buyer>(), outcomes = List<Outcome>()
@@ -126,7 +130,7 @@ pub fn Draft.into_inputs(take self) -> (Catalog, List<Entry>) {
   (for_sale, entries)
 }
 
-type Reader { for_sale: read Catalog, known: Vocabulary, schedule: Schedule }
+type Reader { for_sale: read Catalog, known: Vocabulary, schedule: Schedule, version: Int }
 
 fn Reader.outcome(self, entry: Entry, tokens: [Token], is_repeat: Bool, buyer: Buyer) -> Outcome {
   proved require buyer.previous.can_be_taken_back(buyer.wanted)
@@ -164,7 +168,7 @@ fn Reader.outcome(self, entry: Entry, tokens: [Token], is_repeat: Bool, buyer: B
     return :applied(resolution.wishes(actions, @for_sale, buyer.wanted), resolution.kind(actions))
   }
 
-  sentence = grammar.parse(tokens)
+  sentence = grammar.parse(tokens, @version)
   if sentence is :chatter { return :ignored }
 
   // A third "tambah 1" has no item to go by, since the second is unclear, but that's not the point.

@@ -110,7 +110,7 @@ const rarer_words: List<Text> = [
 ]
 
 // One for each `reading_version` from 1. If the test fails, raise that and add one. Never edit one.
-const fingerprints: List<Text> = ["11e0632de7b46e63"]
+const fingerprints: List<Text> = ["11e0632de7b46e63", "11e0632de7b46e63"]
 
 test "a release that reads comments differently has a new reading_version" {
   var rng = random.new(1), lines = List<Text>(), text = ""
@@ -124,7 +124,8 @@ test "a release that reads comments differently has a new reading_version" {
     lines.push("{at / 4}: {text}")
   }
 
-  sale = replay(lines.map(it => it[..]))
+  version = each(version_without_snapshot, reading_version)
+  sale = Draft(sample_setup(), samples.entries(lines.map(it => it[..])), version)
   fingerprint = codec.hex(sha256.sha256("{sale.outcomes} {sale.queues}"))
-  expect fingerprint.first_bytes(16) == fingerprints[reading_version - 1]
+  expect fingerprint.first_bytes(16) == fingerprints[version - 1]
 }

@@ -18,6 +18,7 @@ pub data Clause {
   ahead_of_verb: Description = Description {},  // The part of `about` that came before the verb
   has_late_code: Bool = false,  // The code came after a color or a size.
   is_split: Bool = false,  // A pause or a joiner comes between two things that it names.
+  is_everything_split: Bool = false,  // It does if "semua" counts as one of them.
   may_share: Description = Description {},  // What its neighbors name, perhaps for it too
 }
 
@@ -49,11 +50,12 @@ pub fn Sentence.kind(self) -> Verb? {
 
 pub const max_clauses = 10
 
-pub fn parse(tokens: [Token]) -> Sentence {
+// `version` is a `draft.reading_version`.
+pub fn parse(tokens: [Token], version: Int) -> Sentence {
   if is_chatter(tokens) { return :chatter }
   if doubt_about_words(tokens) is some(found) { fail found }
 
-  if not tokens.has(:verb(:change)) { return :requests(requests_in(tokens)) }
+  if not tokens.has(:verb(:change)) { return :requests(requests_in(tokens, version)) }
 
   // "ganti biru" leaves out what's replaced, and "merah ganti biru" gives it first.
   pivot = tokens.find_last_where(it => it is :verb(:change) | :toward)
@@ -90,16 +92,17 @@ fn doubt_about_words(tokens: [Token]) -> Doubt? {
 }
 
 // Returns the clauses, each with its verb filled in.
-fn requests_in(tokens: [Token]) -> List<Clause> {
+fn requests_in(tokens: [Token], version: Int) -> List<Clause> {
   var clauses = clauses_in(tokens)
   starts_by_canceling = tokens.first_where(it => it is not :only) is some(:verb(:cancel))
   if clauses.size > 1 and is_tangled(clauses, starts_by_canceling) { fail Doubt.tangled }
   if may_cancel_too_much(clauses, says_only: tokens.has(:only)) { fail Doubt.cancel_or_keep }
   if has_verb_between_clauses(clauses) { fail Doubt.tangled }
 
-  // "batal A3, biru aja" may mean to keep the blue.
-  if clauses.any(it => it.verb == :cancel and it.says_only and it.is_split) {
-    fail Doubt.cancel_or_keep
+  // "batal A3, biru aja" and "batal semua, biru aja" may both mean to keep the blue.
+  for clause in clauses {
+    is_split = clause.is_split or (version >= 2 and clause.is_everything_split)
+    if clause.verb == :cancel and clause.says_only and is_split { fail Doubt.cancel_or_keep }
   }
 
   fill_in(edit clauses)
@@ -299,6 +302,9 @@ fn attach(edit clauses: List<Clause>, next: Clause, after_pause: Bool = false) {
       is_split: last.is_split
         or next.is_split
         or (after_pause and last.names_something() and next.names_something()),
+      is_everything_split: last.is_everything_split
+        or next.is_everything_split
+        or (after_pause and not last.is_bare() and not next.is_bare()),
       lead: last.lead,
       has_late_code: last.has_late_code
         or next.has_late_code

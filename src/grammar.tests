@@ -1,3 +1,4 @@
+import ./draft
 import ./samples
 import ./vocabulary { Vocabulary }
 
@@ -13,7 +14,7 @@ fn Clause.summary(self) -> Text {
 }
 
 fn parsed(text: Str) -> Text {
-  match parse(Vocabulary(samples.catalog_of_items(), []).tokens(text)) {
+  match parse(Vocabulary(samples.catalog_of_items(), []).tokens(text), draft.reading_version) {
     :chatter => "chatter"
     :requests(clauses) => clauses.map(it => it.summary()).join("; ")
     :change(from, to) => "{from.summary()} > {to.summary()}"
@@ -114,7 +115,7 @@ test "a comment may have ten clauses, wherever its pauses are" {
 }
 
 test "every request has a verb and a usual quantity" (tokens: List<Token>) {
-  sentence = parse(tokens) catch _ { return }
+  sentence = parse(tokens, draft.reading_version) catch _ { return }
   if sentence is :requests(clauses) {
     expect 1 <= clauses.size <= max_clauses
     expect clauses.all(it => it.verb is not none and 1 <= (it.quantity?.count else 1) <= 20)

@@ -1,3 +1,4 @@
+import ./draft
 import ./samples
 import ./vocabulary { Vocabulary }
 
@@ -9,7 +10,7 @@ fn after(comments: [Str], topic: Text? = none, on_screen: OnScreen = :nothing) -
   var wanted = Wishlist()
   for place, text in comments {
     wishes = Context { for_sale, wanted, topic, previous: :claimed, on_screen }.wishes(
-      grammar.parse(known.tokens(text))
+      grammar.parse(known.tokens(text), draft.reading_version)
     )
     for wish in wishes { wanted.apply(wish, place) }
   }

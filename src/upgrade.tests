@@ -60,6 +60,16 @@ test "a committed sale shows the same on a release that reads cabe as merah" {
   expect review.shown == seen.shown
 }
 
+test "a sale that was committed without a snapshot isn't read by a later rule" {
+  lines: List<Str> = ["sari: mau A3 merah", "sari: mau A3 biru", "sari: batal semua, biru aja"]
+  var state = open_sale(Setup { items: samples.items() }, samples.entries(lines))
+  expect ann(state).review(state).shown.readings[2].status is :unclear
+
+  state.sales.put("s", Private("s", Sale { ..ann(state).sale, committed_at: Moment.epoch() }))
+  review = ann(state).review(state)
+  expect review.shown.readings[2].status is :applied and review.baskets()["sari"].keys() == [0]
+}
+
 test "however a later release reads a committed sale, it shows what was seen and ordered" (
   seed: u64,
 ) {
