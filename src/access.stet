@@ -42,10 +42,7 @@ pub fn writer_for(state: State, tx: Tx, id: Str, task: Task) -> Viewer {
 // For a change that needs the sale to be still open.
 pub fn editor_for(state: State, tx: Tx, id: Str, task: Task) -> Viewer {
   viewer = writer_for(state, tx, id, task)
-  if viewer.sale.is_committed() {
-    fail error.conflict("The sale's orders have been committed.", code: "sale_committed")
-  }
-
+  viewer.sale.check_open()
   viewer
 }
 

@@ -304,6 +304,7 @@ test "a commit makes one order for each buyer who has something, and closes the 
       live.upload(["05 sari: batal semua"]),
       live.seller.put("{live.path}/items", `{"items":[]}`),
       live.seller.post("{live.path}/resolutions", first_means_red),
+      live.seller.post("{live.path}/resolutions/preview", first_means_red),
     ]
     expect late.all(reply => reply.text_at("error") == "sale_committed")
   })

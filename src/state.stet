@@ -53,6 +53,12 @@ fn Sale.renewed(self) -> Sale {
   Sale { ..self, revision: @revision + 1, reading_version: draft.reading_version }
 }
 
+pub fn Sale.check_open(self) {
+  if @is_committed() {
+    fail error.conflict("The sale's orders have been committed.", code: "sale_committed")
+  }
+}
+
 pub fn Sale.check_revision(self, seen: Int) {
   if seen != @revision or @is_outdated() {
     fail error.conflict("The sale has changed. Look again, and retry.", code: "sale_changed")

@@ -5,13 +5,13 @@ import json { Json }
 import server/http { Request, Response, SignedIn }
 import server/private_rows { Private }
 import server/verbs { Verbs }
-import /src/access
+import /src/access { Viewer }
 import /src/baskets
 import /src/catalog { Catalog, Label }
 import /src/draft { Draft }
 import /src/log { CommentId }
 import /src/resolution { Resolution }
-import /src/state { database, Sale }
+import /src/state { database, Sale, State }
 
 pub fn add_routes(edit router: http.Router<Text>) {
   // allow(mass-assignment): the seller sets every field of an Action
@@ -31,35 +31,31 @@ data ChangeView { buyer: Text, variant: Flat<Label>, quantity: Shift, waiting: S
 data Effect is Json { revision: Int, unclear: Int, changes: List<ChangeView> }
 
 fn preview(caller: SignedIn<Text>, request: Request, id: Str, decision: Decision) -> Effect {
-  try_out(caller, request, id, decision).0
+  database.read(request, state => {
+    viewer = access.viewer_for(state, caller, id, :decide)
+    viewer.sale.check_open()
+    try_out(state, viewer, decision).0
+  })
 }
 
 // Returns the decision's effect, and its actions as they're to be stored.
-fn try_out(
-  caller: SignedIn<Text>,
-  request: Request,
-  id: Str,
-  decision: Decision,
-) -> (Effect, Resolution) {
-  database.read(request, state => {
-    viewer = access.viewer_for(state, caller, id, :decide)
-    setup = viewer.setup(state)
-    var entries = viewer.entries(state)
-    at = error.found(entries.find_where(it => it.id == decision.comment))
-    actions = in_full(decision.actions, Catalog(setup.items))
-    before = viewer.review(state).baskets()
+fn try_out(state: State, viewer: Viewer, decision: Decision) -> (Effect, Resolution) {
+  setup = viewer.setup(state)
+  var entries = viewer.entries(state)
+  at = error.found(entries.find_where(it => it.id == decision.comment))
+  actions = in_full(decision.actions, Catalog(setup.items))
+  before = viewer.review(state).baskets()
 
-    entries[at].resolution = actions
-    sale = Draft(setup, entries)
-    changes = baskets.changes(before, baskets.gather(sale)).map(it => ChangeView {
-      buyer: it.buyer,
-      variant: Flat(sale.for_sale.listings[it.variant].label),
-      quantity: Shift { before: it.before.granted, after: it.after.granted },
-      waiting: Shift { before: it.before.waiting, after: it.after.waiting },
-    })
-
-    (Effect { revision: viewer.sale.revision, unclear: sale.unclear_count(), changes }, actions)
+  entries[at].resolution = actions
+  sale = Draft(setup, entries)
+  changes = baskets.changes(before, baskets.gather(sale)).map(it => ChangeView {
+    buyer: it.buyer,
+    variant: Flat(sale.for_sale.listings[it.variant].label),
+    quantity: Shift { before: it.before.granted, after: it.after.granted },
+    waiting: Shift { before: it.before.waiting, after: it.after.waiting },
   })
+
+  (Effect { revision: viewer.sale.revision, unclear: sale.unclear_count(), changes }, actions)
 }
 
 fn in_full(take actions: Resolution, for_sale: Catalog) -> Resolution {
@@ -74,7 +70,10 @@ fn in_full(take actions: Resolution, for_sale: Catalog) -> Resolution {
 // The replays come before the change, so that they don't hold up other writers. The revision shows
 // that their answer still holds.
 fn resolve(caller: SignedIn<Text>, request: Request, id: Str, decision: Decision) -> Response {
-  (effect, actions) = try_out(caller, request, id, decision)
+  (effect, actions) = database.read(request, state => {
+    try_out(state, access.viewer_for(state, caller, id, :decide), decision)
+  })
+
   reply = http.json_of(200, Effect { ..effect, revision: effect.revision + 1 })
   database.write(request, caller, (state, tx) => {
     viewer = access.editor_for(state, tx, id, :decide)
