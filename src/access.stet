@@ -7,17 +7,18 @@ import server/private_rows { Private, Reader }
 import server/saved_state { Tx }
 import ./catalog { Catalog }
 import ./draft { Draft, Setup }
+import ./ledger { LedgerEntry }
 import ./log { Comment, Entry }
 import ./orders { Order }
 import ./snapshot { Review }
 import ./state { Role, Sale, State }
 
-pub type Task = view | upload | decide
+pub type Task = view | upload | collect | decide
 
 table may(role: Role, task: Task) -> Bool {
-  :seller    | _                => true
-  :assistant | :view or :upload => true
-  :assistant | :decide          => false
+  :seller    | _                            => true
+  :assistant | :view or :upload or :collect => true
+  :assistant | :decide                      => false
 }
 
 // Someone who has been let into one sale.
@@ -112,3 +113,19 @@ pub fn Viewer.orders(self, state: State) -> List<(Text, Order)> {
   for row in state.orders.all().under(@sale_id()) { placed.push((row.key().1, @open(row.value()))) }
   placed
 }
+
+pub fn Viewer.order(self, state: State, buyer: Str) -> Order? {
+  @open(try state.orders.get((@sale_id(), buyer)))
+}
+
+pub fn Viewer.ledger_entry(self, state: State, id: Str) -> LedgerEntry? {
+  (_, stored) = try state.ledger.find(it => it.id, (@sale_id(), id))
+  @open(stored)
+}
+
+pub fn Viewer.ledger_entries(self, state: State, offset: Size, limit: Size) -> List<LedgerEntry> {
+  rows = state.ledger.all().under(@sale_id()).from((@sale_id(), offset)).limit(limit)
+  rows.map(row => @open(row.value()))
+}
+
+pub fn Viewer.record(self, edit state: State, entry: LedgerEntry) { state.record(@reader, entry) }

@@ -54,3 +54,26 @@ pub fn Live.commit(self, revision: Int, skip_unclear: Bool = false) -> Reply {
   body = json.object().put("revision", revision).put("skip_unclear", skip_unclear).finish()
   @seller.post("{@path}/commit", body)
 }
+
+// Returns each result in one of the sale's lists as these fields, with spaces between them.
+pub fn Live.rows(self, list: Str, fields: Str) -> List<Text> {
+  rows_at(@seller.get("{@path}/{list}"), "results", fields)
+}
+
+pub fn rows_at(reply: Reply, path: Str, fields: Str) -> List<Text> {
+  List.filled_by(reply.int_at("{path}.size"), at => {
+    fields.words().map(field => reply.text_at("{path}.{at}.{field}")).join(" ")
+  })
+}
+
+pub fn payment(id: Str, buyer: Str, amount: Int) -> Text {
+  json.object().put("id", id).put("buyer", buyer).put("amount", amount).finish()
+}
+
+pub fn Live.pay(self, id: Str, buyer: Str, amount: Int) -> Reply {
+  @assistant.post("{@path}/payments", payment(id, buyer, amount))
+}
+
+pub fn Live.refund(self, id: Str, buyer: Str, amount: Int) -> Reply {
+  @seller.post("{@path}/payments", payment(id, buyer, -amount))
+}

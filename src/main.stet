@@ -17,6 +17,7 @@ import ./routes/limits
 import ./routes/resolutions
 import ./routes/review
 import ./routes/sales
+import ./routes/settlement
 import ./routes/setup
 import ./state { database }
 
@@ -37,6 +38,7 @@ fn add_routes(edit router: http.Router<Text>) {
     review.add_routes(edit group)
     resolutions.add_routes(edit group)
     checkout.add_routes(edit group)
+    settlement.add_routes(edit group)
   })
 
   router.health("/healthz", () => true)

@@ -426,12 +426,15 @@ fn set_up_finished_customer(name: Str) -> Customer {
   live = stocked_sale(name)
   _ = live.upload(["01 {name}_fan: mau B1"])
   _ = live.commit(4)
+  _ = live.pay("{name}_transfer", "{name}_fan", 1_000)
   Customer { people: [live.seller, live.assistant] }
 }
 
 test "committed orders are kept apart too" {
   set_time_limit(10m)
-  access_test.run(with_server, set_up_finished_customer, [:untested("/* except /sales/:id/orders")])
+  access_test.run(with_server, set_up_finished_customer, [
+    :untested("/* except /sales/:id/orders /sales/:id/payments /sales/:id/ledger"),
+  ])
 }
 
 test "each route keeps sellers apart" {
@@ -464,7 +467,8 @@ test "another seller and a former assistant can't tell what's claimed or ordered
       uploader = Live { ..live, assistant: live.seller }
       _ = uploader.upload(["01 sari: mau yang tadi", "02 dewi: mau A3 merah 2"])
       _ = live.seller.post("{live.path}/resolutions", first_means_red)
-      live.commit(5)
+      _ = live.commit(5)
+      uploader.pay("p1", "dewi", 1_000)
     })
 
     // The same ids and buyers, in the rival's own sale.

@@ -9,7 +9,9 @@ import ./snapshot { Snapshot }
 
 // `variant` is a position in the sale's catalog, which can't change once the sale is committed.
 pub data Line { variant: Size, quantity: Size }
-pub data Order { lines: List<Line> }
+
+// `paid` is in rupiah, less refunds.
+pub data Order { lines: List<Line>, paid: Size = 0 }
 
 pub spec fn units_in(lines: [Line], variant: Int) -> Int {
   lines.sum(it => if it.variant == variant { it.quantity } else { 0 })
@@ -112,6 +114,17 @@ fn from_baskets(by_buyer: Baskets) -> Map<Text, Order> {
 // The limits on prices, stock and variants keep even a whole sale's amount within an Int.
 pub fn Order.amount(self, for_sale: Catalog) -> Int {
   @lines.sum(line => for_sale.listings[line.variant].price * line.quantity)
+}
+
+pub type Standing = unpaid | overpaid | paid | void
+
+pub fn Order.due(self, for_sale: Catalog) -> Int { @amount(for_sale) - @paid }
+
+pub fn Order.standing(self, for_sale: Catalog) -> Standing {
+  due = @due(for_sale)
+  if due > 0 { return :unpaid }
+  if due < 0 { return :overpaid }
+  if @lines.is_empty() { :void } else { :paid }
 }
 
 // Every line is for a variant that's on sale, and no more of each is ordered than there is.

@@ -1,12 +1,13 @@
 // The stored data, and the rules that every change to it has to pass.
 import error
 import json
-import server/private_rows { Private }
+import server/private_rows { Private, Reader }
 import server/rules
 import server/saved_state { Tx }
 import server/store
 import ./catalog { Item, stocks_of }
 import ./draft { Setup, reading_version }
+import ./ledger { LedgerEntry }
 import ./log { Comment }
 import ./orders { Order, Plan, are_within_stock, fits_stock }
 import ./resolution { Resolution }
@@ -59,6 +60,12 @@ pub fn Sale.check_open(self) {
   }
 }
 
+pub fn Sale.check_committed(self) {
+  if not @is_committed() {
+    fail error.conflict("The sale's orders haven't been committed.", code: "sale_open")
+  }
+}
+
 pub fn Sale.check_revision(self, seen: Int) {
   if seen != @revision or @is_outdated() {
     fail error.conflict("The sale has changed. Look again, and retry.", code: "sale_changed")
@@ -76,6 +83,14 @@ pub SaleIndexes is store.Indexes<Text, Private<Sale>> {
   }
 }
 
+pub data LedgerIndexes { id: store.Index<(Text, Text)> }
+
+pub LedgerIndexes is store.Indexes<(Text, Int), Private<LedgerEntry>> {
+  fn add_keys(edit self, key: (Text, Int), stored: Private<LedgerEntry>) {
+    @id.add_unique((key.0, stored.read_for_index(@id).id))
+  }
+}
+
 // Every key begins with a sale's id, which is also the owner of the `Private` row.
 pub type State {
   pub sales: store.Table<Text, Private<Sale>, store.InMemory, SaleIndexes> = store.Table(),
@@ -88,6 +103,10 @@ pub type State {
   // By buyer, so that nobody can have two.
   pub orders: store.Table<(Text, Text), Private<Order>> = store.Table(),
   pub snapshots: store.Table<Text, Private<Snapshot>> = store.Table(),
+
+  // By position, from 0.
+  pub ledger: store.Table<(Text, Int), Private<LedgerEntry>, store.InMemory, LedgerIndexes> =
+    store.Table(),
 }
 
 pub State is store.Tables
@@ -122,13 +141,15 @@ pub fn State.renew_outdated(edit self, ids: [Text]) {
 
 pub fn State.remove_sale(edit self, id: Str) {
   // A new table won't compile until it's listed here.
-  State { sales: _, setups: _, comments: _, resolutions: _, orders: _, snapshots: _ } = self
+  State { sales: _, setups: _, comments: _, resolutions: _, orders: _, snapshots: _, ledger: _ } =
+    self
   @sales.remove(id)
   @setups.remove(id)
   @snapshots.remove(id)
   _ = @comments.remove_range(:under(id))
   _ = @resolutions.remove_range(:under(id))
   _ = @orders.remove_range(:under(id))
+  _ = @ledger.remove_range(:under(id))
 }
 
 pub fn State.close_sale(edit self, id: Str, sale: Sale, plan: Plan, now: Moment) {
@@ -162,12 +183,36 @@ fn State.add_orders(edit self, id: Str, plan: Plan) {
   }
 }
 
+pub fn State.ledger_size(self, id: Str) -> Int { @ledger.count_under(id) }
+
+// Adds an entry to the ledger of the reader's sale, and changes its orders to match.
+pub fn State.record(edit self, reader: Reader, entry: LedgerEntry) {
+  id = reader.owner
+  @update_orders(reader, entry)
+  @ledger.insert((id, @ledger_size(id)), Private(id, entry))
+}
+
+fn State.update_orders(edit self, reader: Reader, entry: LedgerEntry) {
+  id = reader.owner
+  for buyer in entry.affected() {
+    if entry.applied_to(buyer, @order_of(reader, buyer)) is some(order) {
+      @orders.put((id, buyer), Private(id, order))
+    }
+  }
+}
+
+fn State.order_of(self, reader: Reader, buyer: Str) -> Order? {
+  stored = try @orders.get((reader.owner, buyer))
+  stored.read(reader)
+}
+
 pub State is saved_state.Stored {
   keeps_members = true
 
   fn rules(before: State, after: State, edit tx: Tx) {
     // A new table won't compile until it's listed here.
-    State { sales, setups, comments, resolutions, orders: placed, snapshots } = after
+    State { sales, setups, comments, resolutions, orders: placed, snapshots, ledger: recorded } =
+      after
 
     by_the_right_people = sales.all_changes(before.sales, (id, old_row, new_row) => {
       reader = private_rows.read_as(id)
@@ -246,13 +291,37 @@ pub State is saved_state.Stored {
     )
     proved require kept_read_as_seen
 
-    written_once = placed.all_changes(before.orders, ((id, _), _, new_row) => {
-      if new_row is none { not sales.has(id) } else { commits(before, after, id) }
+    accounted_for = placed.all_changes(before.orders, ((id, _), _, new_row) => {
+      if new_row is none { return not sales.has(id) }
+      commits(before, after, id) or records(before, after, id)
     })
 
-    kept_written_once =
-      tx.keeps_rule("orders are only written as their sale is committed", written_once)
-    proved require kept_written_once
+    kept_accounted_for =
+      tx.keeps_rule("orders are only written by a commit, or with a ledger entry", accounted_for)
+    proved require kept_accounted_for
+
+    only_grows = recorded.all_changes(before.ledger, ((id, position), old_row, new_row) => {
+      entry = new_row?.read(private_rows.read_as(id)) else return not sales.has(id)
+      sale = before.sale(id) else return false
+      old_row is none and position == before.ledger_size(id) and may_record(tx.user_id, sale, entry)
+    })
+
+    kept_only_grows = tx.keeps_rule(
+      "a ledger only grows, after the commit, and an assistant only adds payments",
+      only_grows,
+    )
+    proved require kept_only_grows
+
+    as_recorded = recorded.all_changes(before.ledger, ((id, _), _, new_row) => {
+      entry = new_row?.read(private_rows.read_as(id)) else return true
+      entry.affected().all(buyer => follows_entry(before, after, id, buyer, entry))
+        and placed.all_changes(before.orders, ((other, buyer), _, _) => {
+          other != id or follows_entry(before, after, id, buyer, entry)
+        })
+    })
+
+    kept_as_recorded = tx.keeps_rule("an entry changes orders just as it says", as_recorded)
+    proved require kept_as_recorded
 
     frozen = sales.all_changes(before.sales, (id, _, _) => {
       not commits(before, after, id) or snapshots.has(id)
@@ -308,6 +377,23 @@ fn reviser(before: State, after: State, id: Str, member: Str) -> Role? {
 
 fn commits(before: State, after: State, id: Str) -> Bool {
   before.sale(id)?.is_committed() == false and after.sale(id)?.is_committed() == true
+}
+
+fn records(before: State, after: State, id: Str) -> Bool {
+  after.ledger_size(id) > before.ledger_size(id)
+}
+
+fn may_record(member: Str, sale: Sale, entry: LedgerEntry) -> Bool {
+  sale.is_committed() and match sale.role_of(member) {
+    some(:seller) => true
+    some(:assistant) => entry.deed is :payment(amount) and amount > 0
+    none => false
+  }
+}
+
+fn follows_entry(before: State, after: State, id: Str, buyer: Str, entry: LedgerEntry) -> Bool {
+  reader = private_rows.read_as(id)
+  after.order_of(reader, buyer) == entry.applied_to(buyer, before.order_of(reader, buyer))
 }
 
 fn State.has_stock_for_orders(self, id: Str) -> Bool {

@@ -194,3 +194,50 @@ test "a committed sale can only be deleted as a whole" {
   expect not may_revise(done, "ann", state => state.setups.put("s", Private("s", Setup {})))
   expect is_allowed(done, "ann", state => state.remove_sale("s"))
 }
+
+// The buyer "0" has an order for one of variant 0.
+fn committed_sale() -> State {
+  var state = stocked_sale()
+  state.commit([1])
+  state
+}
+
+fn payment_of(amount: ledger.Amount) -> LedgerEntry {
+  LedgerEntry { id: "p{amount}", buyer: "0", deed: :payment(amount), at: Moment.epoch(), by: "" }
+}
+
+fn State.pay(edit self, amount: ledger.Amount) {
+  @record(private_rows.read_as("s"), payment_of(amount))
+}
+
+test "a ledger only grows, after the commit, and an assistant only adds payments" {
+  user = each("ann", "bo", "cy")
+  var paid = committed_sale()
+  paid.pay(5)
+  expect is_allowed(paid, user, state => state.pay(1)) == (user != "cy")
+  expect is_allowed(paid, user, state => state.pay(-1)) == (user == "ann")
+  expect not is_allowed(stocked_sale(), user, state => state.pay(1))
+  expect not is_allowed(paid, user, state => state.ledger.remove(("s", 0)))
+
+  idle = Private("s", LedgerEntry { ..payment_of(1), buyer: "nobody" })
+  position = each(0, 1, 2)
+  expect is_allowed(paid, "ann", state => state.ledger.put(("s", position), idle))
+    == (position == 1)
+
+  paid.remove_sale("s")
+  expect paid.ledger.size() == 0
+}
+
+test "an entry changes orders just as it says" {
+  done = committed_sale()
+  expect not is_allowed(
+    done,
+    "ann",
+    state => state.ledger.put(("s", 0), Private("s", payment_of(1))),
+  )
+  buyer = each("0", "late")
+  expect not is_allowed(done, "ann", state => {
+    state.pay(1)
+    state.save_order(buyer, 1)
+  })
+}

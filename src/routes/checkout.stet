@@ -9,7 +9,7 @@ import /src/baskets
 import /src/catalog { Catalog, Label }
 import /src/draft { Draft, Setup }
 import /src/log { Entry }
-import /src/orders { Plan }
+import /src/orders { Plan, Standing }
 import /src/state { database }
 import ./paging { Page, Paging }
 
@@ -60,19 +60,45 @@ fn plan(setup: Setup, take entries: List<Entry>, revision: Int) -> (Plan, Summar
 }
 
 data LineView { variant: Flat<Label>, price: Int, quantity: Int }
-data OrderView is Json { buyer: Text, lines: List<LineView>, amount: Int }
 
-fn list(caller: SignedIn<Text>, request: Request, id: Str, wanted: Paging) -> Page<OrderView> {
+data OrderView is Json {
+  buyer: Text,
+  lines: List<LineView>,
+  amount: Int,
+  paid: Int,
+  due: Int,
+  status: Standing,
+}
+
+data Filter is http.Query { status: Standing? = none }
+
+fn list(
+  caller: SignedIn<Text>,
+  request: Request,
+  id: Str,
+  filter: Filter,
+  wanted: Paging,
+) -> Page<OrderView> {
   database.read(request, state => {
     viewer = access.viewer_for(state, caller, id, :view)
     for_sale = Catalog(viewer.setup(state).items)
-    wanted.page(viewer.orders(state), ((buyer, order)) => {
+    var placed = viewer.orders(state)
+    if filter.status is some(status) { placed.retain(it => it.1.standing(for_sale) == status) }
+
+    wanted.page(placed, ((buyer, order)) => {
       lines = order.lines.map(line => {
         listing = for_sale.listings[line.variant]
         LineView { variant: Flat(listing.label), price: listing.price, quantity: line.quantity }
       })
 
-      OrderView { buyer, lines, amount: order.amount(for_sale) }
+      OrderView {
+        buyer,
+        lines,
+        amount: order.amount(for_sale),
+        paid: order.paid,
+        due: order.due(for_sale),
+        status: order.standing(for_sale),
+      }
     })
   })
 }

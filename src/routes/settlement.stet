@@ -1,0 +1,83 @@
+// The routes that record what happens after a commit, and list it.
+import error
+import json { Json }
+import server/http { Request, Response, SignedIn }
+import server/saved_state { Tx }
+import server/verbs { Verbs }
+import /src/access { Viewer }
+import /src/ledger { Amount, Deed, EntryId, LedgerEntry, Refusal }
+import /src/log { Handle }
+import /src/state { database, State }
+import ./paging { Page, Paging }
+
+pub fn add_routes(edit router: http.Router<Text>) {
+  router.write("POST /sales/:id/payments", record_payment)
+  router.read("GET /sales/:id/ledger", list)
+}
+
+data NewPayment is Json { id: EntryId, buyer: Handle, amount: Amount }
+
+fn record_payment(caller: SignedIn<Text>, request: Request, id: Str, new: NewPayment) -> Response {
+  (buyer, deed) = (log.buyer_for(new.buyer), Deed.payment(new.amount))
+  database.write(request, caller, (state, tx) => {
+    viewer = access.writer_for(state, tx, id, if new.amount < 0 { :decide } else { :collect })
+    viewer.sale.check_committed()
+    if first_entry(state, viewer, new.id, buyer, deed) is some(first) {
+      return http.json_of(200, view(first))
+    }
+
+    check_room(state, viewer)
+    if ledger.payment_refusal(viewer.order(state, buyer), new.amount) is some(reason) {
+      fail refusal(reason)
+    }
+
+    entry = LedgerEntry { id: new.id, buyer, deed, at: tx.now, by: account_name(tx) }
+    viewer.record(edit state, entry)
+    http.json_of(201, view(entry))
+  })
+}
+
+// Returns the entry that a request repeats, or none if its id is new.
+fn first_entry(state: State, viewer: Viewer, id: Str, buyer: Str, deed: Deed) -> LedgerEntry? {
+  first = try viewer.ledger_entry(state, id)
+  if first.buyer != buyer or first.deed != deed {
+    fail error.conflict("That id was used for something else.", code: "id_conflict")
+  }
+
+  first
+}
+
+fn check_room(state: State, viewer: Viewer) {
+  if state.ledger_size(viewer.sale_id()) >= ledger.max_entries {
+    fail error.conflict("The sale's ledger has no room for another entry.", code: "sale_full")
+  }
+}
+
+fn refusal(reason: Refusal) -> error.Error {
+  match reason {
+    :no_order => error.conflict("The buyer has no order.", code: "no_order")
+    :refund_too_large =>
+      error.conflict("The refund is more than the buyer has paid.", code: "refund_too_large")
+  }
+}
+
+fn account_name(tx: Tx) -> Text {
+  tx.members.get(tx.user_id)?.name else panic("accounts can't be deleted")
+}
+
+fn list(caller: SignedIn<Text>, request: Request, id: Str, wanted: Paging) -> Page<EntryView> {
+  database.read(request, state => {
+    viewer = access.viewer_for(state, caller, id, :view)
+    results = viewer.ledger_entries(state, wanted.offset, wanted.limit).map(it => view(it))
+    Page { total: state.ledger_size(id), results }
+  })
+}
+
+data EntryView is Json { id: Text, kind: Text, buyer: Text, at: Moment, by: Text, amount: Int }
+
+fn view(entry: LedgerEntry) -> EntryView {
+  LedgerEntry { id, buyer, deed, at, by } = entry
+  match deed {
+    :payment(amount) => EntryView { id, kind: "payment", buyer, at, by, amount }
+  }
+}
