@@ -5,6 +5,7 @@ import error
 import server/http
 import server/private_rows { Private, Reader }
 import server/saved_state { Tx }
+import ./allocation { Share }
 import ./catalog { Catalog }
 import ./draft { Draft, Setup }
 import ./ledger { LedgerEntry }
@@ -12,6 +13,7 @@ import ./log { Comment, Entry }
 import ./orders { Order }
 import ./snapshot { Review }
 import ./state { Role, Sale, State }
+import ./voiding { Queues }
 
 pub type Task = view | upload | collect | decide
 
@@ -104,7 +106,14 @@ pub fn Viewer.review(self, state: State) -> Review {
 
   stored = state.snapshots.get(@sale_id())
     else return Review(Draft(setup, entries, draft.version_without_snapshot))
-  Review.restored(Catalog(setup.items), entries, @open(stored))
+  var shown = @open(stored)
+  for row in state.queues.all().under(@sale_id()) { shown.queues[row.key().1] = @open(row.value()) }
+  Review.restored(Catalog(setup.items), entries, shown)
+}
+
+// Returns none unless a void has changed the queue.
+pub fn Viewer.changed_queue(self, state: State, variant: Size) -> List<Share>? {
+  @open(try state.queues.get((@sale_id(), variant)))
 }
 
 // Returns each order with its buyer, in the order of their names.
@@ -128,4 +137,6 @@ pub fn Viewer.ledger_entries(self, state: State, offset: Size, limit: Size) -> L
   rows.map(row => @open(row.value()))
 }
 
-pub fn Viewer.record(self, edit state: State, entry: LedgerEntry) { state.record(@reader, entry) }
+pub fn Viewer.record(self, edit state: State, entry: LedgerEntry, queues: Queues = Map()) {
+  state.record(@reader, entry, queues)
+}

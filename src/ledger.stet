@@ -1,5 +1,9 @@
 // What's recorded after a sale's commit, and what that does to its orders.
+import ./baskets { Basket }
+import ./catalog { Catalog }
+import ./log { Entry }
 import ./orders { Order }
+import ./voiding { Difference, Queues, Removals, Voided }
 
 pub const max_entries = 100_000
 
@@ -8,26 +12,62 @@ pub type EntryId = Text where 1 <= it.size <= 100
 // In rupiah. A negative amount is a refund.
 pub type Amount = Int where -10_000_000_000 <= it <= 10_000_000_000 and it != 0
 
-// What was asked for.
-pub type Deed = | payment(Amount)
+// What was asked for. A void with no removals is of all that its buyer has or waits for.
+pub type Deed = payment(Amount) | void(Removals?)
 
 // `by` is the name of the account that recorded it.
-pub data LedgerEntry { id: EntryId, buyer: Text, deed: Deed, at: Moment, by: Text }
+pub data LedgerEntry {
+  id: EntryId,
+  buyer: Text,
+  deed: Deed,
+  at: Moment,
+  by: Text,
+  difference: Difference = Difference {},
+}
 
-pub type Refusal = no_order | refund_too_large
+pub type Refusal = no_order | refund_too_large | no_such_claim | already_paid
 
 pub fn payment_refusal(order: Order?, amount: Amount) -> Refusal? {
   paid = order?.paid else return :no_order
   if -amount > paid { :refund_too_large } else { none }
 }
 
+// Works out a void of the buyer whose order this is, or fails with a Refusal.
+pub fn void(
+  queues: Queues,
+  entries: [Entry],
+  for_sale: Catalog,
+  buyer: Str,
+  order: Order?,
+  asked: Removals?,
+) -> Voided {
+  voided = voiding.remove(queues, entries, buyer, asked) else fail Refusal.no_such_claim
+  if order is some(placed) {
+    amount = placed.updated(voided.difference.after[buyer]).amount(for_sale)
+    if amount < placed.amount(for_sale) and amount < placed.paid { fail Refusal.already_paid }
+  }
+
+  voided
+}
+
 // The buyers whose orders the entry may change.
-pub fn LedgerEntry.affected(self) -> List<Text> { [@buyer] }
+pub fn LedgerEntry.affected(self) -> List<Text> {
+  match @deed {
+    :payment(_) => [@buyer]
+    :void(_) => @difference.after.keys()
+  }
+}
 
 // Returns what the entry makes of one buyer's order.
 pub fn LedgerEntry.applied_to(self, buyer: Str, order: Order?) -> Order? {
   match @deed {
     :payment(amount) if buyer == @buyer => order.map(it => Order { ..it, paid: it.paid + amount })
     :payment(_) => order
+    :void(_) => after_void(order, @difference.after.get(buyer) else return order)
   }
+}
+
+// A first unit starts an order, and an emptied order stays.
+fn after_void(order: Order?, held: Basket) -> Order? {
+  if order is some(placed) { placed.updated(held) } else { orders.order_for(held) }
 }

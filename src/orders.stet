@@ -116,6 +116,14 @@ pub fn Order.amount(self, for_sale: Catalog) -> Int {
   @lines.sum(line => for_sale.listings[line.variant].price * line.quantity)
 }
 
+// Returns the order with what's now held of these variants, and its other lines as they were.
+pub fn Order.updated(self, held: Basket) -> Order {
+  var lines = @lines.filter(it => not held.has(it.variant))
+  if order_for(held) is some(added) { lines.extend(added.lines) }
+  lines.sort_by(it => it.variant)
+  Order { lines, paid: @paid }
+}
+
 pub type Standing = unpaid | overpaid | paid | void
 
 pub fn Order.due(self, for_sale: Catalog) -> Int { @amount(for_sale) - @paid }

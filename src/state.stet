@@ -5,6 +5,7 @@ import server/private_rows { Private, Reader }
 import server/rules
 import server/saved_state { Tx }
 import server/store
+import ./allocation { Share }
 import ./catalog { Item, stocks_of }
 import ./draft { Setup, reading_version }
 import ./ledger { LedgerEntry }
@@ -12,6 +13,7 @@ import ./log { Comment }
 import ./orders { Order, Plan, are_within_stock, fits_stock }
 import ./resolution { Resolution }
 import ./snapshot { Snapshot }
+import ./voiding { Queues }
 
 pub type Title = Text where 1 <= it.size <= 200
 
@@ -104,6 +106,9 @@ pub type State {
   pub orders: store.Table<(Text, Text), Private<Order>> = store.Table(),
   pub snapshots: store.Table<Text, Private<Snapshot>> = store.Table(),
 
+  // By variant. A queue that a void has changed is shown in place of the snapshot's.
+  pub queues: store.Table<(Text, Int), Private<List<Share>>> = store.Table(),
+
   // By position, from 0.
   pub ledger: store.Table<(Text, Int), Private<LedgerEntry>, store.InMemory, LedgerIndexes> =
     store.Table(),
@@ -141,14 +146,24 @@ pub fn State.renew_outdated(edit self, ids: [Text]) {
 
 pub fn State.remove_sale(edit self, id: Str) {
   // A new table won't compile until it's listed here.
-  State { sales: _, setups: _, comments: _, resolutions: _, orders: _, snapshots: _, ledger: _ } =
-    self
+  State {
+    sales: _,
+    setups: _,
+    comments: _,
+    resolutions: _,
+    orders: _,
+    snapshots: _,
+    queues: _,
+    ledger: _,
+  } = self
+
   @sales.remove(id)
   @setups.remove(id)
   @snapshots.remove(id)
   _ = @comments.remove_range(:under(id))
   _ = @resolutions.remove_range(:under(id))
   _ = @orders.remove_range(:under(id))
+  _ = @queues.remove_range(:under(id))
   _ = @ledger.remove_range(:under(id))
 }
 
@@ -185,9 +200,11 @@ fn State.add_orders(edit self, id: Str, plan: Plan) {
 
 pub fn State.ledger_size(self, id: Str) -> Int { @ledger.count_under(id) }
 
-// Adds an entry to the ledger of the reader's sale, and changes its orders to match.
-pub fn State.record(edit self, reader: Reader, entry: LedgerEntry) {
+// Adds an entry to the ledger of the reader's sale, and changes its orders to match. A void also
+// has the queues that it changed.
+pub fn State.record(edit self, reader: Reader, entry: LedgerEntry, queues: Queues) {
   id = reader.owner
+  for variant, queue in queues { @queues.put((id, variant), Private(id, queue)) }
   @update_orders(reader, entry)
   @ledger.insert((id, @ledger_size(id)), Private(id, entry))
 }
@@ -211,8 +228,16 @@ pub State is saved_state.Stored {
 
   fn rules(before: State, after: State, edit tx: Tx) {
     // A new table won't compile until it's listed here.
-    State { sales, setups, comments, resolutions, orders: placed, snapshots, ledger: recorded } =
-      after
+    State {
+      sales,
+      setups,
+      comments,
+      resolutions,
+      orders: placed,
+      snapshots,
+      queues,
+      ledger: recorded,
+    } = after
 
     by_the_right_people = sales.all_changes(before.sales, (id, old_row, new_row) => {
       reader = private_rows.read_as(id)
@@ -323,6 +348,17 @@ pub State is saved_state.Stored {
     kept_as_recorded = tx.keeps_rule("an entry changes orders just as it says", as_recorded)
     proved require kept_as_recorded
 
+    only_voids_move = queues.all_changes(before.queues, ((id, _), _, new_row) => {
+      if new_row is none { not sales.has(id) } else { records(before, after, id) }
+    })
+      and recorded.all_changes(before.ledger, ((id, _), _, new_row) => {
+        new_row?.read(private_rows.read_as(id))?.deed is not some(:payment(_))
+          or queues.all_changes(before.queues, ((other, _), _, _) => other != id)
+      })
+
+    kept_only_voids_move = tx.keeps_rule("only a void changes a saved queue", only_voids_move)
+    proved require kept_only_voids_move
+
     frozen = sales.all_changes(before.sales, (id, _, _) => {
       not commits(before, after, id) or snapshots.has(id)
     })
@@ -343,6 +379,13 @@ pub State is saved_state.Stored {
       proved require if before.is_valid() { after.is_valid() }
       proved require if before.is_valid() { within_stock }
     }
+
+    still_within_stock = recorded.all_changes(before.ledger, ((id, _), _, new_row) => {
+      new_row?.read(private_rows.read_as(id))?.deed is not some(:void(_))
+        or after.has_stock_for_orders(id)
+    })
+
+    tx.guard_rule("orders still fit the stock after a void", still_within_stock)
 
     tx.guard_rule(
       "a seller has at most 1,000 sales",

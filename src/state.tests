@@ -1,6 +1,7 @@
 // These tests break each rule in `State.rules` on purpose. The routes never do, so nothing else
 // would notice if a rule were weakened or removed.
 import ./allocation
+import ./baskets
 import ./samples
 
 fn is_allowed(before: State, user_id: Str, make_edit: fn(edit State)) -> Bool {
@@ -207,7 +208,7 @@ fn payment_of(amount: ledger.Amount) -> LedgerEntry {
 }
 
 fn State.pay(edit self, amount: ledger.Amount) {
-  @record(private_rows.read_as("s"), payment_of(amount))
+  @record(private_rows.read_as("s"), payment_of(amount), Map())
 }
 
 test "a ledger only grows, after the commit, and an assistant only adds payments" {
@@ -240,4 +241,33 @@ test "an entry changes orders just as it says" {
     state.pay(1)
     state.save_order(buyer, 1)
   })
+}
+
+// Voids the unit that "0" has, and gives "1" this many.
+fn State.void(edit self, gained: Size) {
+  var entry = LedgerEntry { ..payment_of(1), deed: :void(none) }
+  entry.difference.after["0"] = Map.of_pairs([(0, baskets.Holding {})])
+  entry.difference.after["1"] = Map.of_pairs([(0, baskets.Holding { granted: gained })])
+  @record(private_rows.read_as("s"), entry, Map.of_pairs([(0, List<Share>())]))
+}
+
+test "only the seller voids, and orders still fit the stock afterward" {
+  user = each("ann", "bo", "cy")
+  expect is_allowed(committed_sale(), user, state => state.void(2)) == (user == "ann")
+  expect not is_allowed(committed_sale(), user, state => state.void(3))
+}
+
+test "only a void changes a saved queue" {
+  var voided = committed_sale()
+  voided.void(1)
+  emptied = Private("s", List<Share>())
+  expect not is_allowed(voided, "ann", state => state.queues.put(("s", 1), emptied))
+  expect not is_allowed(voided, "ann", state => state.queues.remove(("s", 0)))
+  expect not is_allowed(voided, "ann", state => {
+    state.pay(2)
+    state.queues.put(("s", 1), emptied)
+  })
+
+  voided.remove_sale("s")
+  expect voided.queues.size() == 0
 }

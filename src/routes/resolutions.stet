@@ -1,6 +1,5 @@
 // The routes by which the seller says what a comment meant, and sees who gains or loses by it.
 import error
-import format { Flat }
 import json { Json }
 import server/http { Request, Response, SignedIn }
 import server/private_rows { Private }
@@ -12,6 +11,7 @@ import /src/draft { Draft }
 import /src/log { CommentId }
 import /src/resolution { Resolution }
 import /src/state { database, Sale, State }
+import ./change_view { ChangeView }
 
 pub fn add_routes(edit router: http.Router<Text>) {
   // allow(mass-assignment): the seller sets every field of an Action
@@ -23,9 +23,6 @@ pub fn add_routes(edit router: http.Router<Text>) {
 
 // With a `revision`, as from a preview, it's only saved if the sale is still at that one.
 data Decision is Json { comment: CommentId, actions: Resolution, revision: Int? = none }
-
-data Shift { before: Int, after: Int }
-data ChangeView { buyer: Text, variant: Flat<Label>, quantity: Shift, waiting: Shift }
 
 // `unclear` is how many comments are unclear afterward.
 data Effect is Json { revision: Int, unclear: Int, changes: List<ChangeView> }
@@ -48,13 +45,7 @@ fn try_out(state: State, viewer: Viewer, decision: Decision) -> (Effect, Resolut
 
   entries[at].resolution = actions
   sale = Draft(setup, entries)
-  changes = baskets.changes(before, baskets.gather(sale)).map(it => ChangeView {
-    buyer: it.buyer,
-    variant: Flat(sale.for_sale.listings[it.variant].label),
-    quantity: Shift { before: it.before.granted, after: it.after.granted },
-    waiting: Shift { before: it.before.waiting, after: it.after.waiting },
-  })
-
+  changes = change_view.between(before, baskets.gather(sale), sale.for_sale)
   (Effect { revision: viewer.sale.revision, unclear: sale.unclear_count(), changes }, actions)
 }
 

@@ -5,9 +5,11 @@ import server/http { Request, Response, SignedIn }
 import server/saved_state { Tx }
 import server/verbs { Verbs }
 import /src/access { Viewer }
+import /src/catalog { Catalog }
 import /src/ledger { Amount, Deed, EntryId, LedgerEntry, Refusal }
 import /src/log { Handle }
 import /src/state { database, State }
+import ./change_view { ChangeView }
 import ./paging { Page, Paging }
 
 pub fn add_routes(edit router: http.Router<Text>) {
@@ -23,7 +25,7 @@ fn record_payment(caller: SignedIn<Text>, request: Request, id: Str, new: NewPay
     viewer = access.writer_for(state, tx, id, if new.amount < 0 { :decide } else { :collect })
     viewer.sale.check_committed()
     if first_entry(state, viewer, new.id, buyer, deed) is some(first) {
-      return http.json_of(200, view(first))
+      return http.json_of(200, payment_view(first, new.amount))
     }
 
     check_room(state, viewer)
@@ -33,7 +35,7 @@ fn record_payment(caller: SignedIn<Text>, request: Request, id: Str, new: NewPay
 
     entry = LedgerEntry { id: new.id, buyer, deed, at: tx.now, by: account_name(tx) }
     viewer.record(edit state, entry)
-    http.json_of(201, view(entry))
+    http.json_of(201, payment_view(entry, new.amount))
   })
 }
 
@@ -58,6 +60,10 @@ fn refusal(reason: Refusal) -> error.Error {
     :no_order => error.conflict("The buyer has no order.", code: "no_order")
     :refund_too_large =>
       error.conflict("The refund is more than the buyer has paid.", code: "refund_too_large")
+    :no_such_claim =>
+      error.conflict("The buyer doesn't have or wait for that.", code: "no_such_claim")
+    :already_paid =>
+      error.conflict("The buyer has paid for that. Refund it first.", code: "already_paid")
   }
 }
 
@@ -68,16 +74,38 @@ fn account_name(tx: Tx) -> Text {
 fn list(caller: SignedIn<Text>, request: Request, id: Str, wanted: Paging) -> Page<EntryView> {
   database.read(request, state => {
     viewer = access.viewer_for(state, caller, id, :view)
-    results = viewer.ledger_entries(state, wanted.offset, wanted.limit).map(it => view(it))
+    for_sale = Catalog(viewer.setup(state).items)
+    results =
+      viewer.ledger_entries(state, wanted.offset, wanted.limit).map(it => view(it, for_sale))
     Page { total: state.ledger_size(id), results }
   })
 }
 
-data EntryView is Json { id: Text, kind: Text, buyer: Text, at: Moment, by: Text, amount: Int }
+data EntryView is Json {
+  id: Text,
+  kind: Text,
+  buyer: Text,
+  at: Moment,
+  by: Text,
+  amount: Int? = none,
+  changes: List<ChangeView>? = none,
+}
 
-fn view(entry: LedgerEntry) -> EntryView {
-  LedgerEntry { id, buyer, deed, at, by } = entry
-  match deed {
-    :payment(amount) => EntryView { id, kind: "payment", buyer, at, by, amount }
+fn view(entry: LedgerEntry, for_sale: Catalog) -> EntryView {
+  if entry.deed is :payment(amount) { return payment_view(entry, amount) }
+
+  LedgerEntry { id, buyer, at, by, difference, deed: _ } = entry
+  changes = change_view.between(difference.before, difference.after, for_sale)
+  EntryView { id, kind: "void", buyer, at, by, changes }
+}
+
+fn payment_view(entry: LedgerEntry, amount: Amount) -> EntryView {
+  EntryView {
+    id: entry.id,
+    kind: "payment",
+    buyer: entry.buyer,
+    at: entry.at,
+    by: entry.by,
+    amount,
   }
 }
