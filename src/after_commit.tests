@@ -1,6 +1,6 @@
 // Payments and voids, through the real server.
-import server/scenarios { Reply }
-import ./clients { Live, payment, sign_up, stocked_sale }
+import server/scenarios { Reply, kill, start }
+import ./clients { Live, payment, sign_up, stocked_sale, void_of }
 import ./main
 
 with scenarios
@@ -42,6 +42,7 @@ test "payments and refunds add up, and one that's sent twice counts once" {
     expect again.status() == 200 and again.body == first.body
     expect conflict(live.pay("p1", "Dewi", 60_000)) == "id_conflict"
     expect conflict(live.pay("p1", "Sari", 50_000)) == "id_conflict"
+    expect conflict(live.void("p1", "Sari")) == "id_conflict"
     expect balances(live)[0] == "dewi 70000 50000 20000 unpaid"
 
     _ = live.pay("p2", "Dewi", 25_000)
@@ -102,5 +103,165 @@ test "an open sale records nothing, and each sale has its own ids" {
     expect other.column("ledger", "amount") == ["1"]
     expect other.seller.delete(other.path).status() == 204
     expect live.column("ledger", "amount") == ["2"]
+  })
+}
+
+fn merah(quantity: Int) -> Text { `{"item":"A3","color":"merah","quantity":` + "{quantity}}" }
+
+fn b1(quantity: Int) -> Text { `{"item":"B1","quantity":` + "{quantity}}" }
+
+fn changes(reply: Reply) -> List<Text> {
+  fields = "buyer item quantity.before quantity.after waiting.before waiting.after"
+  clients.rows_at(reply, "changes", fields)
+}
+
+fn waiting(live: Live) -> List<Text> { live.rows("waiting", "item position buyer quantity") }
+
+// The first two are those that no void changes.
+fn views(live: Live) -> List<Text> {
+  ["", "/comments", "/baskets", "/waiting", "/stock", "/orders", "/ledger"].map(
+    view => live.seller.get("{live.path}{view}").body
+  )
+}
+
+test "a void passes an unpaid order to those who wait, as its preview showed" {
+  with_sale(comments, live => {
+    _ = live.pay("p1", "Dewi", 70_000)
+    before = views(live)
+    shown = live.preview_void("Sari")
+    expect views(live) == before
+
+    done = live.void("v1", "Sari")
+    expect done.status() == 201 and done.json_at("changes") == shown.json_at("changes")
+    expect changes(done) == [
+      "dewi A3 0 1 1 0", "rina A3 0 1 2 1", "sari A3 2 0 0 0", "ani B1 0 1 1 0", "sari B1 1 0 1 0",
+    ]
+
+    expect balances(live) == [
+      "ani 35000 0 35000 unpaid",
+      "dewi 220000 70000 150000 unpaid",
+      "rina 150000 0 150000 unpaid",
+      "sari 0 0 0 void",
+    ]
+
+    expect live.rows("orders?status=void", "buyer lines.size") == ["sari 0"]
+    expect live.column("baskets", "buyer") == ["ani", "dewi", "rina"]
+    expect waiting(live) == ["A3 1 rina 1"] and views(live)[..2] == before[..2]
+  })
+}
+
+test "units pass on again, and repeats, a late payment and a restart move nothing" {
+  with_sale(comments, live => {
+    _ = live.pay("p1", "Dewi", 70_000)
+    firsts = [live.void("v1", "Sari"), live.void("v2", "Dewi", [merah(1)])]
+    expect balances(live)[1..3] == ["dewi 70000 70000 0 paid", "rina 300000 0 300000 unpaid"]
+    for at, again in [live.void("v1", "@sari"), live.void("v2", "Dewi", [merah(1)])] {
+      expect again.status() == 200 and again.body == firsts[at].body
+    }
+
+    _ = live.void("v3", "Ani")
+    expect live.rows("stock", "item left waiting").has("B1 1 0")
+    _ = live.pay("p2", "Sari", 335_000)
+    expect live.rows("orders?status=overpaid", "buyer due lines.size") == ["sari -335000 0"]
+    expect live.rows("ledger", "id kind")
+      == ["p1 payment", "v1 void", "v2 void", "v3 void", "p2 payment"]
+
+    before = views(live)
+    kill()
+    start([])
+    expect live.pay("p2", "Sari", 335_000).status() == 200 and views(live) == before
+    expect live.seller.delete(live.path).status() == 204
+  })
+}
+
+test "what's paid for can't be voided until it's refunded" {
+  with_sale(comments, live => {
+    _ = live.pay("p1", "Sari", 335_000)
+    expect changes(live.void("v1", "Sari", [b1(1)])) == ["sari B1 1 1 1 0"]
+    expect balances(live)[1] == "sari 335000 335000 0 paid" and waiting(live).has("B1 1 ani 1")
+
+    before = views(live)
+    expect conflict(live.void("v2", "Sari", [b1(1)])) == "already_paid"
+    expect conflict(live.preview_void("Sari", [b1(1)])) == "already_paid"
+    expect views(live) == before
+
+    _ = live.refund("p2", "Sari", 35_000)
+    expect live.void("v2", "Sari", [b1(1)]).status() == 201
+    expect balances(live)
+      == ["ani 35000 0 35000 unpaid", "dewi 70000 0 70000 unpaid", "sari 300000 300000 0 paid"]
+  })
+}
+
+test "a buyer who has overpaid can still stop waiting" {
+  with_sale(comments, live => {
+    _ = live.pay("p1", "Dewi", 70_001)
+    expect changes(live.void("v1", "Dewi", [merah(1)])) == ["dewi A3 0 0 1 0"]
+  })
+}
+
+test "a void and its preview need the seller, a commit, good lines and enough to remove" {
+  with_sale(comments, live => {
+    (before, open) = (views(live), stocked_sale("cyra"))
+    route = each("voids", "voids/preview")
+    path = "{live.path}/{route}"
+    for body in [
+      void_of("v", "Sari", [merah(1), b1(3)]),
+      void_of("v", "Sari", [merah(2), merah(1)]),
+      void_of("v", "Rina", [merah(1), b1(1_000_000)]),
+      void_of("v", "Tuti"),
+    ] {
+      expect conflict(live.seller.post(path, body)) == "no_such_claim"
+    }
+
+    too_many = List.filled(21, b1(1)).join(",")
+    for lines in ["", b1(1).replace("B1", "A3"), b1(0), b1(1_000_001), too_many] {
+      expect live.seller.post(path, void_of("v", "Sari", [lines])).status() == 400
+    }
+
+    whole = void_of("v", "Sari")
+    expect live.assistant.post(path, whole).status() == 403
+    expect open.seller.post(path, whole).status() == 404
+    expect conflict(open.seller.post("{open.path}/{route}", whole)) == "sale_open"
+    expect views(live) == before
+  })
+}
+
+test "a buyer who only waited gets no order, and what nobody waits for is left in stock" {
+  with_sale(comments, live => {
+    expect live.void("v1", "Rina").status() == 201
+    expect live.column("orders", "buyer") == ["dewi", "sari"]
+    expect changes(live.void("v2", "Sari"))
+      == ["dewi A3 0 1 1 0", "sari A3 2 0 0 0", "ani B1 0 1 1 0", "sari B1 1 0 1 0"]
+    expect live.column("stock", "left")[0] == "1" and waiting(live).is_empty()
+    expect conflict(live.void("v3", "Sari")) == "no_such_claim"
+  })
+}
+
+test "a void is a repeat if it asks for the same units, however it's written" {
+  with_sale(comments, live => {
+    first = live.void("v1", "Sari", [merah(2), b1(2)])
+    path = "{live.path}/{each("voids", "voids/preview")}"
+    again = live.seller.post(path, void_of("v1", "sari", [b1(2), merah(1), merah(1).lower_ascii()]))
+    expect again.status() == 200 and changes(again) == changes(first)
+    for other in [void_of("v1", "Sari"), void_of("v1", "Sari", [merah(2), b1(1)])] {
+      expect conflict(live.seller.post(path, other)) == "id_conflict"
+    }
+
+    expect conflict(live.pay("v1", "Sari", 1)) == "id_conflict"
+  })
+}
+
+const three_want_b1: List<Text> = [
+  "01 Sari: mau B1 3",
+  "02 Dewi: mau B1",
+  "03 Rina: mau B1",
+  "04 Dewi: tambah B1 1",
+]
+
+test "freed units go by claim, and not by buyer" {
+  with_sale(three_want_b1, live => {
+    _ = live.void("v1", "Sari", [b1(2)])
+    expect live.rows("orders", "buyer lines.0.quantity") == ["dewi 1", "rina 1", "sari 1"]
+    expect waiting(live) == ["B1 1 dewi 1"]
   })
 }

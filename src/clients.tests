@@ -77,3 +77,17 @@ pub fn Live.pay(self, id: Str, buyer: Str, amount: Int) -> Reply {
 pub fn Live.refund(self, id: Str, buyer: Str, amount: Int) -> Reply {
   @seller.post("{@path}/payments", payment(id, buyer, -amount))
 }
+
+// Each of `lines` is JSON. With none, it's a void of everything.
+pub fn void_of(id: Str, buyer: Str, lines: [Text] = []) -> Text {
+  whole = json.object().put("id", id).put("buyer", buyer).finish()
+  if lines.is_empty() { whole } else { whole.replace("}", `,"lines":[` + lines.join(",") + "]}") }
+}
+
+pub fn Live.void(self, id: Str, buyer: Str, lines: [Text] = []) -> Reply {
+  @seller.post("{@path}/voids", void_of(id, buyer, lines))
+}
+
+pub fn Live.preview_void(self, buyer: Str, lines: [Text] = []) -> Reply {
+  @seller.post("{@path}/voids/preview", void_of("", buyer, lines).replace(`"id":"",`, ""))
+}

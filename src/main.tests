@@ -422,18 +422,24 @@ fn set_up_customer(name: Str) -> Customer {
   Customer { people: [live.seller, live.assistant] }
 }
 
+const one_shirt = `{"item":"C7","color":"hitam","size":"M","quantity":1}`
+
 fn set_up_finished_customer(name: Str) -> Customer {
   live = stocked_sale(name)
-  _ = live.upload(["01 {name}_fan: mau B1"])
+  _ = live.upload(["01 {name}_fan: mau B1, C7 hitam M 20"])
   _ = live.commit(4)
   _ = live.pay("{name}_transfer", "{name}_fan", 1_000)
+  _ = live.preview_void("{name}_fan", [one_shirt])
+  _ = live.void("{name}_void", "{name}_fan", [one_shirt])
   Customer { people: [live.seller, live.assistant] }
 }
 
 test "committed orders are kept apart too" {
   set_time_limit(10m)
   access_test.run(with_server, set_up_finished_customer, [
-    :untested("/* except /sales/:id/orders /sales/:id/payments /sales/:id/ledger"),
+    :untested(
+      "/* except /sales/:id/orders /sales/:id/payments /sales/:id/voids/* /sales/:id/ledger"
+    ),
   ])
 }
 
@@ -454,6 +460,8 @@ test "another seller and a guest can't tell that a sale exists" {
       () => ann.post("/sales", `{"title":"Live"}`),
     )
     _ = rival.seller.post("/sales/{created.text_at("id")}/resolutions", first_means_red)
+    prying = Live { ..rival, path: "/sales/{created.text_at("id")}" }
+    _ = [prying.pay("p1", "sari", 1), prying.preview_void("sari"), prying.void("v1", "sari")]
     _ = rival.seller.post("/sales", `{"title":"Later"}`)
   })
 }
@@ -468,15 +476,24 @@ test "another seller and a former assistant can't tell what's claimed or ordered
       _ = uploader.upload(["01 sari: mau yang tadi", "02 dewi: mau A3 merah 2"])
       _ = live.seller.post("{live.path}/resolutions", first_means_red)
       _ = live.commit(5)
-      uploader.pay("p1", "dewi", 1_000)
+      _ = uploader.pay("p1", "dewi", 1_000)
+      live.void("v1", "sari")
     })
 
     // The same ids and buyers, in the rival's own sale.
     _ = rival.upload(["01 sari: mau yang tadi", "02 dewi: mau A3 merah 2"])
     _ = rival.seller.post("{rival.path}/resolutions", first_means_red)
+    _ = rival.commit(5)
+    _ = rival.pay("p1", "dewi", 2_000)
+    _ = rival.preview_void("sari")
+    _ = rival.void("v1", "sari")
   })
 }
 
 test "no sequence of requests breaks a rule" (seed: request_search.Seed) {
   request_search.run(with_server, seed, set_up_customer)
+}
+
+test "no sequence of requests after a commit breaks a rule" (seed: request_search.Seed) {
+  request_search.run(with_server, seed, set_up_finished_customer)
 }

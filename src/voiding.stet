@@ -16,6 +16,18 @@ pub data Difference { before: Baskets = Map(), after: Baskets = Map() }
 
 pub data Voided { queues: Queues = Map(), difference: Difference = Difference {} }
 
+// Returns the queues of the variants that are asked for, or else all that the buyer is in.
+pub fn queues_for(all: [List<Share>], entries: [Entry], buyer: Str, asked: Removals?) -> Queues {
+  if asked is some(removals) { return Map.of(removals.keys(), it => (it, all[it])) }
+
+  var queues: Queues = Map()
+  for variant, queue in all {
+    if units_of(queue, entries, buyer) > 0 { queues[variant] = queue }
+  }
+
+  queues
+}
+
 // Removes what's asked from these queues, or else all that the buyer has or waits for in them.
 // Returns none if that's nothing, or more than she has and waits for.
 pub fn remove(queues: Queues, entries: [Entry], buyer: Str, asked: Removals?) -> Voided? {
@@ -35,7 +47,7 @@ pub fn remove(queues: Queues, entries: [Entry], buyer: Str, asked: Removals?) ->
 }
 
 // How many the buyer has and waits for.
-pub fn units_of(queue: [Share], entries: [Entry], buyer: Str) -> Size {
+fn units_of(queue: [Share], entries: [Entry], buyer: Str) -> Size {
   var units: Size = 0
   for share in queue {
     if entries[share.place].comment.buyer == buyer { units += share.granted + share.waiting }

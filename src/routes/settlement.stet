@@ -5,15 +5,21 @@ import server/http { Request, Response, SignedIn }
 import server/saved_state { Tx }
 import server/verbs { Verbs }
 import /src/access { Viewer }
-import /src/catalog { Catalog }
+import /src/catalog { Catalog, Code }
 import /src/ledger { Amount, Deed, EntryId, LedgerEntry, Refusal }
-import /src/log { Handle }
+import /src/log { Entry, Handle }
+import /src/resolution { Action }
+import /src/snapshot { Review }
 import /src/state { database, State }
+import /src/voiding { Queues, Removals, Voided }
+import /src/words { Phrase }
 import ./change_view { ChangeView }
 import ./paging { Page, Paging }
 
 pub fn add_routes(edit router: http.Router<Text>) {
   router.write("POST /sales/:id/payments", record_payment)
+  router.write("POST /sales/:id/voids", record_void)
+  router.read("POST /sales/:id/voids/preview", preview_void)
   router.read("GET /sales/:id/ledger", list)
 }
 
@@ -37,6 +43,98 @@ fn record_payment(caller: SignedIn<Text>, request: Request, id: Str, new: NewPay
     viewer.record(edit state, entry)
     http.json_of(201, payment_view(entry, new.amount))
   })
+}
+
+type Quantity = Int where 1 <= it <= 1_000_000
+data VoidLine { item: Code, color: Phrase? = none, size: Phrase? = none, quantity: Quantity }
+type VoidLines = List<VoidLine> where 1 <= it.size <= 20
+data NewVoid is Json { id: EntryId, buyer: Handle, lines: VoidLines? = none }
+
+fn record_void(caller: SignedIn<Text>, request: Request, id: Str, new: NewVoid) -> Response {
+  proposal = database.read(request, state => {
+    Proposal(state, access.viewer_for(state, caller, id, :decide), new.buyer, new.lines)
+  })
+
+  (buyer, deed) = (proposal.buyer, Deed.void(proposal.asked))
+  database.write(request, caller, (state, tx) => {
+    viewer = access.writer_for(state, tx, id, :decide)
+    viewer.sale.check_committed()
+    if first_entry(state, viewer, new.id, buyer, deed) is some(first) {
+      return http.json_of(200, view(first, proposal.for_sale))
+    }
+
+    Voided { queues, difference } = proposal.work_out(state, viewer)
+    entry = LedgerEntry { id: new.id, buyer, deed, at: tx.now, by: account_name(tx), difference }
+    viewer.record(edit state, entry, queues)
+    http.json_of(201, view(entry, proposal.for_sale))
+  })
+}
+
+data TrialVoid is Json { id: EntryId? = none, buyer: Handle, lines: VoidLines? = none }
+data Preview is Json { changes: List<ChangeView> }
+
+fn preview_void(caller: SignedIn<Text>, request: Request, id: Str, trial: TrialVoid) -> Preview {
+  database.read(request, state => {
+    viewer = access.viewer_for(state, caller, id, :decide)
+    proposal = Proposal(state, viewer, trial.buyer, trial.lines)
+    (buyer, deed) = (proposal.buyer, Deed.void(proposal.asked))
+    difference = if trial.id is some(entry_id)
+        and first_entry(state, viewer, entry_id, buyer, deed) is some(first) {
+      first.difference
+    } else {
+      proposal.work_out(state, viewer).difference
+    }
+
+    Preview { changes: change_view.between(difference.before, difference.after, proposal.for_sale) }
+  })
+}
+
+// A void, with the queues that it may touch. It's loaded before the change, so that it doesn't hold
+// up other writers. Only those queues can go out of date, and `work_out` rereads any that have.
+type Proposal {
+  buyer: Text,
+  asked: Removals?,
+  queues: Queues,
+  for_sale: Catalog,
+  entries: List<Entry>,
+}
+
+fn Proposal.new(state: State, viewer: Viewer, handle: Str, lines: VoidLines?) -> Proposal {
+  viewer.sale.check_committed()
+  if not state.snapshots.has(viewer.sale_id()) {
+    fail error.conflict("The sale's waiting lists were never saved.", code: "no_waiting_lists")
+  }
+
+  Review { for_sale, entries, shown } = viewer.review(state)
+  buyer = log.buyer_for(handle)
+  asked: Removals? = if lines is some(listed) { removals(listed, for_sale) } else { none }
+  queues = voiding.queues_for(shown.queues, entries, buyer, asked)
+  Proposal { buyer, asked, queues, for_sale, entries }
+}
+
+fn removals(lines: [VoidLine], for_sale: Catalog) -> Removals {
+  var asked: Removals = Map()
+  for at, VoidLine { item, color, size, quantity } in lines {
+    named = Action { do: :remove, item, color, size, quantity }.variant(for_sale)
+    variant = error.check_field("lines[{at}]", named, "must name one variant")
+    asked.get_or_insert(variant, 0) += quantity
+  }
+
+  asked
+}
+
+fn Proposal.work_out(self, state: State, viewer: Viewer) -> Voided {
+  check_room(state, viewer)
+
+  var queues: Queues = Map()
+  for variant, queue in @queues {
+    queues[variant] = viewer.changed_queue(state, variant) else queue
+  }
+
+  order = viewer.order(state, @buyer)
+  ledger.void(queues, @entries, @for_sale, @buyer, order, @asked) catch reason {
+    fail refusal(reason)
+  }
 }
 
 // Returns the entry that a request repeats, or none if its id is new.
