@@ -405,9 +405,9 @@ test "whatever fails, a commit saves all of its orders or none" {
   })
 }
 
-test "from upload to orders, every reply agrees with the paper model" (seed: u64) {
+test "from upload to voids, every reply agrees with the paper model" (seed: u64) {
   set_time_limit(120s)
-  with_server(() => whole_sale.expect_as_on_paper(script.Script(script.busy_steps(seed, 30))))
+  with_server(() => whole_sale.expect_as_on_paper(script.Script(script.busy_steps(seed, 30)), seed))
 }
 
 // The tests below find each route by themselves, starting from the requests that this sends.

@@ -18,6 +18,7 @@ pub type Paper {
   notes: Map<Person, Note> = Map(),
   last_requests: Map<Person, Move> = Map(),
   pub statuses: List<(Text, Status)> = [],
+  pub paid: Map<Person, Int> = Map(),  // By each person who has an order
 }
 
 pub fn Paper.new(sale: Script) -> Paper {
@@ -41,6 +42,46 @@ pub fn Paper.holding(self, person: Person, goods: Goods) -> (Int, Int) {
     @served(goods).count(it => it.person == person),
     @waiting(goods).count(it => it.person == person),
   )
+}
+
+// Starts an order for anyone who is served and has none yet.
+pub fn Paper.write_orders(edit self) {
+  for person in Person.all {
+    if @amount(person) > 0 and not @paid.has(person) { @paid[person] = 0 }
+  }
+}
+
+pub fn Paper.amount(self, person: Person) -> Int {
+  Goods.all.sum(goods => @holding(person, goods).0) * script.price
+}
+
+// This and `void` return the code of their refusal, if there is one.
+pub fn Paper.pay(edit self, person: Person, amount: Int) -> Text? {
+  total = (@paid.get(person) else return "no_order") + amount
+  if total < 0 { return "refund_too_large" }
+  @paid[person] = total
+  none
+}
+
+// `units` lists a variant once for each line to cross out. If it's empty, they all are.
+pub fn Paper.void(edit self, person: Person, units: [Goods]) -> Text? {
+  var after = copy self
+  for goods in units {
+    last =
+      after.sheets[goods].find_last_where(it => it.person == person) else return "no_such_claim"
+    _ = after.sheets[goods].remove(last)
+  }
+
+  if units.is_empty() {
+    for goods in Goods.all { after.sheets[goods].retain(it => it.person != person) }
+  }
+
+  if after.sheets == @sheets { return "no_such_claim" }
+  if after.amount(person) < min(@amount(person), @paid.get(person) else 0) { return "already_paid" }
+
+  @sheets = after.sheets
+  @write_orders()
+  none
 }
 
 fn Paper.enter(edit self, card: Card, on_screen: [Kind]) -> Status {

@@ -1,11 +1,12 @@
 // Runs a generated sale through the server, and compares its replies with the paper model.
 import json
+import random { Rng }
 import server/scenarios { Reply, kill, start }
 import ./clients { Live, open_sale }
 import ./paper { Paper }
 import ./script { Goods, Person, Script }
 
-pub fn expect_as_on_paper(generated: Script) {
+pub fn expect_as_on_paper(generated: Script, seed: u64) {
   live = open_sale("ann")
   upload_twice(live, generated)
 
@@ -20,16 +21,63 @@ pub fn expect_as_on_paper(generated: Script) {
     before = Paper(so_far)
     so_far.cards[at] = card
     body = json.object().put("comment", card.id).put("actions", actions).finish()
-    expect_changes(live.seller.post("{live.path}/resolutions", body), before, Paper(so_far))
+    (reply, after) = (live.seller.post("{live.path}/resolutions", body), Paper(so_far))
+    expect_changes(reply, before, after)
+    expect reply.int_at("unclear") == after.statuses.count(it => it.1 is :unclear)
   }
 
-  model = Paper(generated)
+  var model = Paper(generated)
   expect_draft(live, model)
   expect live.commit(live.revision(), skip_unclear: true).status() == 201
 
   kill()
   start([])
+  model.write_orders()
+  expect_committed(live, model)
+
+  var rng = random.new(seed), recorded = List<Text>()
+  for id in 0..16 {
+    reply = pay_or_void(live, "{id}", edit model, edit rng)
+    if reply.status() == 201 { recorded.push(reply.body) }
+    expect_committed(live, model)
+  }
+
+  expect live.seller.get("{live.path}/ledger").json_at("results") == "[{recorded.join(",")}]"
+}
+
+// Makes a random request of both the server and the model.
+fn pay_or_void(live: Live, id: Str, edit model: Paper, edit rng: Rng) -> Reply {
+  person = script.pick(edit rng, Person.all)
+  if rng.below(3) == 0 {
+    amount = script.pick(edit rng, [-2, -1, 1, 2, 3]) * script.price
+    reply = live.seller.post("{live.path}/payments", clients.payment(id, person.name, amount))
+    expect_refusal(reply, model.pay(person, amount))
+    return reply
+  }
+
+  units = List.filled_by(script.pick(edit rng, [0, 1, 1, 1, 2, 2]), _ => {
+    script.pick(edit rng, Goods.all)
+  })
+
+  asked = units.map(it => {
+    json.object().put("item", it.item.code).put("color", it.color.name).put("quantity", 1).finish()
+  })
+
+  (before, reply) = (copy model, live.void(id, person.name, asked))
+  expect_refusal(reply, model.void(person, units))
+  if reply.status() == 201 { expect_changes(reply, before, model) }
+  reply
+}
+
+fn expect_refusal(reply: Reply, code: Text?) {
+  if code is none { expect reply.status() == 201 } else { expect reply.text_at("error") == code }
+}
+
+fn expect_committed(live: Live, model: Paper) {
   expect lines(live, "orders", ["quantity"]) == holdings(model, with_waiting: false)
+  expect live.rows("orders", "buyer paid due") == Person.all
+    .filter(it => model.paid.has(it))
+    .map(it => "{it.name} {model.paid[it]} {model.amount(it) - model.paid[it]}")
   expect_draft(live, model)
 }
 
@@ -75,8 +123,6 @@ fn expect_changes(reply: Reply, before: Paper, after: Paper) {
   expect expected == List.filled_by(reply.int_at("changes.size"), at => {
     fields.words().map(field => reply.text_at("changes.{at}.{field}")).join(" ")
   })
-
-  expect reply.int_at("unclear") == after.statuses.count(it => it.1 is :unclear)
 }
 
 fn expect_draft(live: Live, model: Paper) {
