@@ -1,4 +1,5 @@
 // Payments and voids, through the real server.
+import tasks
 import server/scenarios { Reply, kill, start }
 import ./clients { Live, payment, sign_up, stocked_sale, void_of }
 import ./main
@@ -263,5 +264,57 @@ test "freed units go by claim, and not by buyer" {
     _ = live.void("v1", "Sari", [b1(2)])
     expect live.rows("orders", "buyer lines.0.quantity") == ["dewi 1", "rina 1", "sari 1"]
     expect waiting(live) == ["B1 1 dewi 1"]
+  })
+}
+
+test "of a payment and a void at once, the void only succeeds if it's first" {
+  with_sale(three_want_b1, live => {
+    replies = simulate(only: [], () => tasks.map_index(2, i => {
+      if i == 0 { live.void("v1", "Sari") } else { live.pay("p1", "Sari", 105_000) }
+    }))
+
+    saris = live.rows("orders", "buyer status lines.size").last()
+    if replies[0].status() == 201 {
+      expect live.column("ledger", "id") == ["v1", "p1"] and saris == "sari overpaid 0"
+    } else {
+      expect conflict(replies[0]) == "already_paid" and saris == "sari paid 1"
+    }
+  })
+}
+
+// Two of these three voids are the same. In any order, they leave Sari one and Rina one.
+fn send_void(live: Live, which: Int) -> Reply {
+  if which == 0 { live.void("v1", "Dewi") } else { live.void("v2", "Sari", [b1(2)]) }
+}
+
+fn expect_both_voided(live: Live) {
+  expect live.rows("baskets", "buyer amount") == ["rina 35000", "sari 35000"]
+  expect live.rows("orders?status=unpaid", "buyer amount") == ["rina 35000", "sari 35000"]
+  expect live.rows("stock", "item left waiting").has("B1 1 0")
+}
+
+test "voids of one queue at once each see the other, and a twin counts once" {
+  with_sale(three_want_b1, live => {
+    statuses = simulate(only: [], () => tasks.map_index(3, i => send_void(live, i).status()))
+    expect statuses.sorted() == [200, 201, 201]
+    expect_both_voided(live)
+  })
+}
+
+fn send_entry(live: Live, which: Int) -> Reply {
+  if which == 2 { live.pay("p1", "Sari", 1_000) } else { send_void(live, which) }
+}
+
+test "whatever fails, payments, voids and their retries each count once" {
+  with_sale(three_want_b1, live => {
+    replies = simulate(() => tasks.map_index(3, i => send_entry(live, i)))
+    for i, reply in replies {
+      status = send_entry(live, i).status()
+      expect status == 200 or (status == 201 and reply.end is not :status(200 | 201))
+    }
+
+    expect live.column("ledger", "id").sorted() == ["p1", "v1", "v2"]
+    expect balances(live).last() == "sari 35000 1000 34000 unpaid"
+    expect_both_voided(live)
   })
 }
