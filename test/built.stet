@@ -26,3 +26,20 @@ pub fn verify(reply: json.Doc, field: Str, expected: Int) {
   found = reply.at(field).int()
   if found != expected { panic("{field} is {found}, and should be {expected}") }
 }
+
+pub fn verify_conflict(api: web.Client, path: Url, body: Str, code: Str) {
+  request = web.Request { method: "POST", body: :bytes("application/json", body.bytes) }
+  :response(response) = api.send(path, request) else panic("there was no reply")
+  if response.status != 409 or json.parse(response.body).at("error").text() != code {
+    panic("{Str(path)} got {response.status}, and should get {code}")
+  }
+}
+
+// Returns a client for Ann. `route` is /join or /login.
+pub fn sign_in(route: Url) -> web.Client {
+  url = settings.url("URL") else panic("URL isn't set")
+  var api = web.Client { site: web.site(url), timeout: 2m }
+  token = call(api, "POST", route, `{"name":"ann","password":"a long password"}`).at("token").text()
+  api.auth = web.bearer_from_secret(copy token, url)
+  api
+}

@@ -6,23 +6,13 @@
 import exec
 import io
 import json
-import settings
-import web
-import ./built { call, start, verify }
+import ./built { call, start, verify, verify_conflict }
 
 const old_store = embed "before_upgrade/"
 const seen = 2
 
 fn approval(revision: Int) -> Text {
   json.object().put("revision", revision).put("skip_unclear", true).finish()
-}
-
-fn verify_outdated(api: web.Client, path: Url, body: Str) {
-  request = web.Request { method: "POST", body: :bytes("application/json", body.bytes) }
-  :response(response) = api.send(path, request) else panic("there was no reply")
-  if response.status != 409 or json.parse(response.body).at("error").text() != "sale_changed" {
-    panic("a revision from before the upgrade got {response.status}")
-  }
 }
 
 // Checks how many each buyer has in a list of baskets or orders.
@@ -39,17 +29,19 @@ fn main() {
   io.make_folders("data")
   for (name, contents) in old_store { io.save("data/{name}", contents) }
 
-  url = settings.url("URL") else panic("URL isn't set")
-  var api = web.Client { site: web.site(url) }, server = start()
-  token =
-    call(api, "POST", "/login", `{"name":"ann","password":"a long password"}`).at("token").text()
-  api.auth = web.bearer_from_secret(copy token, url)
+  var server = start()
+  api = built.sign_in("/login")
   sales = call(api, "GET", "/sales")
   open = sales.at("results").item(0).at("id").text()
   committed = sales.at("results").item(1).at("id").text()
 
-  verify_outdated(api, "/sales/{open}/commit", approval(seen))
-  verify_outdated(api, "/sales/{open}/resolutions", `{"comment":"1","actions":[],"revision":2}`)
+  verify_conflict(api, "/sales/{open}/commit", approval(seen), "sale_changed")
+  verify_conflict(
+    api,
+    "/sales/{open}/resolutions",
+    `{"comment":"1","actions":[],"revision":2}`,
+    "sale_changed",
+  )
   verify_lines(call(api, "GET", "/sales/{open}/orders"), "")
 
   baskets = call(api, "GET", "/sales/{open}/baskets")
@@ -64,5 +56,14 @@ fn main() {
   verify_lines(call(api, "GET", "/sales/{committed}/orders"), "dewi 2, sari 1")
   verify(call(api, "GET", "/sales/{committed}"), "revision", seen)
   verify(call(api, "GET", "/sales/{committed}/comments"), "total", 2)
+
+  // That release saved no waiting lists.
+  _ = call(api, "POST", "/sales/{committed}/payments", `{"id":"p1","buyer":"Dewi","amount":500}`)
+  paid = call(api, "GET", "/sales/{committed}/orders").at("results").item(0).at("paid").int()
+  if paid != 500 { panic("Dewi has paid {paid}") }
+
+  void = `{"id":"v1","buyer":"Sari"}`
+  verify_conflict(api, "/sales/{committed}/voids", void, "no_waiting_lists")
+  verify_conflict(api, "/sales/{committed}/voids/preview", void, "no_waiting_lists")
   _ = exec.stop(server, :kill, 0s)
 }
