@@ -157,7 +157,7 @@ pub spec fn granted_to(queue: [Share], entries: [Entry], buyer: Str) -> Int {
   queue.sum(it => if is_by(entries, it.place, buyer) { it.granted } else { 0 })
 }
 
-spec fn awaited_by(queue: [Share], entries: [Entry], buyer: Str) -> Int {
+pub spec fn awaited_by(queue: [Share], entries: [Entry], buyer: Str) -> Int {
   queue.sum(it => if is_by(entries, it.place, buyer) { it.waiting } else { 0 })
 }
 

@@ -41,6 +41,11 @@ pub fn void(
   order: Order?,
   asked: Removals?,
 ) -> Voided {
+  // What she keeps is worth all that she has paid, or else as much as it was.
+  claim if succeeds and order is some(placed) and result.difference.after.get(buyer) is some(held) {
+    placed.updated(held).amount(for_sale) >= min(placed.paid, placed.amount(for_sale))
+  }
+
   voided = voiding.remove(queues, entries, buyer, asked) else fail Refusal.no_such_claim
   if order is some(placed) {
     amount = placed.updated(voided.difference.after[buyer]).amount(for_sale)
@@ -52,6 +57,8 @@ pub fn void(
 
 // The buyers whose orders the entry may change.
 pub fn LedgerEntry.affected(self) -> List<Text> {
+  claim result.all_distinct(it => it)
+
   match @deed {
     :payment(_) => [@buyer]
     :void(_) => @difference.after.keys()

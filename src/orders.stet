@@ -118,6 +118,11 @@ pub fn Order.amount(self, for_sale: Catalog) -> Int {
 
 // Returns the order with what's now held of these variants, and its other lines as they were.
 pub fn Order.updated(self, held: Basket) -> Order {
+  claim result.paid == @paid
+  claim every variant: Size {
+    units_in(result.lines, variant) == (held.get(variant)?.granted else units_in(@lines, variant))
+  }
+
   var lines = @lines.filter(it => not held.has(it.variant))
   if order_for(held) is some(added) { lines.extend(added.lines) }
   lines.sort_by(it => it.variant)

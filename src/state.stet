@@ -204,14 +204,42 @@ pub fn State.ledger_size(self, id: Str) -> Int { @ledger.count_under(id) }
 // has the queues that it changed.
 pub fn State.record(edit self, reader: Reader, entry: LedgerEntry, queues: Queues) {
   id = reader.owner
-  for variant, queue in queues { @queues.put((id, variant), Private(id, queue)) }
+  @replace_queues(id, queues)
   @update_orders(reader, entry)
   @ledger.insert((id, @ledger_size(id)), Private(id, entry))
 }
 
+fn State.replace_queues(edit self, id: Str, queues: Queues) {
+  claim identical(self, State { ..old self, queues: @queues })
+  claim every key: (Text, Int) {
+    identical(@queues.row(key), (old @queues).row(key))
+      or (key.0 == id and not queues.is_empty() and @queues.row(key) is not none)
+  }
+
+  for variant, queue in queues { @queues.put((id, variant), Private(id, queue)) }
+}
+
 fn State.update_orders(edit self, reader: Reader, entry: LedgerEntry) {
-  id = reader.owner
-  for buyer in entry.affected() {
+  claim identical(self, State { ..old self, orders: @orders })
+  claim every key: (Text, Text) {
+    identical(@orders.row(key), (old @orders).row(key))
+      or (key.0 == reader.owner and @orders.row(key) is not none)
+  }
+
+  claim every buyer: Text {
+    @order_of(reader, buyer) == entry.applied_to(buyer, (old self).order_of(reader, buyer))
+  }
+
+  (id, buyers) = (reader.owner, entry.affected())
+  for done, buyer in buyers {
+    invariant every name: Text {
+      if buyers[..done].has(name) {
+        @order_of(reader, name) == entry.applied_to(name, (old self).order_of(reader, name))
+      } else {
+        identical(@orders.row((id, name)), (old @orders).row((id, name)))
+      }
+    }
+
     if entry.applied_to(buyer, @order_of(reader, buyer)) is some(order) {
       @orders.put((id, buyer), Private(id, order))
     }

@@ -1,8 +1,9 @@
 // Works out what a void does to a committed sale's queues and baskets.
 import ./allocation { Share }
-import ./baskets { Baskets, Holding }
+import ./baskets { Baskets, Holding, awaited_by, granted_to }
+import ./draft
 import ./log { Entry }
-import ./withdrawal
+import ./withdrawal { claimed_by }
 
 // Some of a sale's queues, by variant.
 pub type Queues = Map<Size, List<Share>>
@@ -31,8 +32,36 @@ pub fn queues_for(all: [List<Share>], entries: [Entry], buyer: Str, asked: Remov
 // Removes what's asked from these queues, or else all that the buyer has or waits for in them.
 // Returns none if that's nothing, or more than she has and waits for.
 pub fn remove(queues: Queues, entries: [Entry], buyer: Str, asked: Removals?) -> Voided? {
+  claim (result is none)
+    == (queues.any(
+      (variant, queue) => units_for(variant, queue, entries, buyer, asked)
+        > claimed_by(queue, entries, buyer)
+    ) or queues.all((variant, queue) => units_for(variant, queue, entries, buyer, asked) == 0))
+
+  // She gives up just what's asked.
+  claim if result is some(done) {
+    every variant, queue in queues {
+      claimed_by(done.queues.get(variant) else queue, entries, buyer)
+        == claimed_by(queue, entries, buyer) - units_for(variant, queue, entries, buyer, asked)
+    }
+  }
+
+  claim if result is some(done) { done.is_fair(queues, entries, buyer) }
+  claim if result is some(done) { done.is_accurate(queues, entries) }
+
   var voided = Voided {}
   for variant, queue in queues {
+    invariant voided.is_fair(queues, entries, buyer)
+    invariant voided.is_accurate(queues, entries)
+    invariant every other, _ in voided.queues { queues.has(other) and not _rest.has(other) }
+    invariant every other, earlier in queues {
+      _rest.has(other)
+        or (voided.queues.has(other) == (units_for(other, earlier, entries, buyer, asked) > 0)
+          and claimed_by(voided.queues.get(other) else earlier, entries, buyer)
+            == claimed_by(earlier, entries, buyer)
+              - units_for(other, earlier, entries, buyer, asked))
+    }
+
     claimed = units_of(queue, entries, buyer)
     units = if asked is some(removals) { removals[variant] } else { claimed }
     if units > claimed { return none }
@@ -48,6 +77,8 @@ pub fn remove(queues: Queues, entries: [Entry], buyer: Str, asked: Removals?) ->
 
 // How many the buyer has and waits for.
 fn units_of(queue: [Share], entries: [Entry], buyer: Str) -> Size {
+  claim result == claimed_by(queue, entries, buyer)
+
   var units: Size = 0
   for share in queue {
     if entries[share.place].comment.buyer == buyer { units += share.granted + share.waiting }
@@ -60,8 +91,12 @@ fn units_of(queue: [Share], entries: [Entry], buyer: Str) -> Size {
 type Holders = Map<Text, Holding>
 
 fn holders(queue: [Share], entries: [Entry]) -> Holders {
+  claim are_holders(result, queue, entries)
+
   var found: Holders = Map()
-  for share in queue {
+  for at, share in queue {
+    invariant are_holders(found, queue[..at], entries)
+
     edit holding = found.get_or_insert(entries[share.place].comment.buyer, Holding {})
     holding.granted += share.granted
     holding.waiting += share.waiting
@@ -72,11 +107,106 @@ fn holders(queue: [Share], entries: [Entry]) -> Holders {
 
 // Nobody joins a queue by a void, so `had` lists everyone.
 fn Difference.add(edit self, variant: Size, had: Holders, has: Holders) {
+  claim @has_added(old self, variant, had, has, name => had.has(name))
+
   for buyer, held in had {
+    invariant @has_added(old self, variant, had, has, name => had.has(name) and not _rest.has(name))
+
     now = has.get(buyer) else Holding {}
     if now != held {
       @before.get_or_insert(buyer, Map())[variant] = held
       @after.get_or_insert(buyer, Map())[variant] = now
+    }
+  }
+}
+
+// ## The terms of the claims
+
+spec fn units_for(
+  variant: Size,
+  queue: [Share],
+  entries: [Entry],
+  buyer: Str,
+  asked: Removals?,
+) -> Int {
+  removals = asked else return claimed_by(queue, entries, buyer)
+  removals.get(variant) else 0
+}
+
+spec fn is_share_of(held: Holding, queue: [Share], entries: [Entry], buyer: Str) -> Bool {
+  held.granted == granted_to(queue, entries, buyer)
+    and held.waiting == awaited_by(queue, entries, buyer)
+}
+
+spec fn are_holders(found: Holders, queue: [Share], entries: [Entry]) -> Bool {
+  every buyer: Text {
+    is_share_of(found.get(buyer) else Holding {}, queue, entries, buyer)
+      and found.has(buyer) == queue.any(it => draft.is_by(entries, it.place, buyer))
+  }
+}
+
+spec fn listed(by_buyer: Baskets, buyer: Str, variant: Size) -> Holding? {
+  basket = try by_buyer.get(buyer)
+  basket.get(variant)
+}
+
+spec fn Voided.is_fair(self, earlier: Queues, entries: [Entry], buyer: Str) -> Bool {
+  every variant, queue in @queues {
+    earlier.get(variant) is some(was) and withdrawal.is_fair(was, queue, entries, buyer)
+  }
+}
+
+// The difference has each holding that the new queues change, as it was and is, and no other.
+spec fn Voided.is_accurate(self, earlier: Queues, entries: [Entry]) -> Bool {
+  every buyer: Text {
+    every variant: Size {
+      @difference.describes(
+        buyer,
+        variant,
+        earlier.get(variant) else [],
+        @queues.get(variant) else earlier.get(variant) else [],
+        entries,
+      )
+    }
+  }
+}
+
+spec fn Difference.describes(
+  self,
+  buyer: Str,
+  variant: Size,
+  was: [Share],
+  now: [Share],
+  entries: [Entry],
+) -> Bool {
+  match (listed(@before, buyer, variant), listed(@after, buyer, variant)) {
+    (some(had), some(has)) =>
+      had != has and is_share_of(had, was, entries, buyer) and is_share_of(has, now, entries, buyer)
+    (none, none) => granted_to(was, entries, buyer) == granted_to(now, entries, buyer)
+      and awaited_by(was, entries, buyer) == awaited_by(now, entries, buyer)
+    else => false
+  }
+}
+
+// This is `earlier`, with the variant's change for each buyer who is done and has one.
+spec fn Difference.has_added(
+  self,
+  earlier: Difference,
+  variant: Size,
+  had: Holders,
+  has: Holders,
+  is_done: fn(Text) -> Bool,
+) -> Bool {
+  every buyer: Text {
+    every other: Size {
+      (listed(@before, buyer, other), listed(@after, buyer, other))
+        == if other == variant
+            and is_done(buyer)
+            and had.get(buyer) != (has.get(buyer) else Holding {}) {
+              (had.get(buyer), some(has.get(buyer) else Holding {}))
+            } else {
+              (listed(earlier.before, buyer, other), listed(earlier.after, buyer, other))
+            }
     }
   }
 }

@@ -1,19 +1,47 @@
 // Takes one buyer's units out of a queue whose stock has already been shared out.
-import ./allocation { Share }
+import ./allocation { Share, granted_at, is_served_in_order, waiting_at }
+import ./draft { is_by }
 import ./log { Entry }
 
 // Her latest units go first. Those that she held go down the waiting list.
 pub fn withdraw(queue: [Share], entries: [Entry], buyer: Str, units: Size) -> List<Share> {
+  claim is_fair(queue, result, entries, buyer)
+  claim claimed_by(result, entries, buyer) == max(claimed_by(queue, entries, buyer) - units, 0)
+  claim every share in result { queue.any(it => it.place == share.place) }
+
   var shares = copy queue
   freed = remove_latest(edit shares, entries, buyer, units)
+  prove if is_in_turn(queue) { is_in_turn(shares) }
+  prove queue.sum(it => it.granted + it.waiting)
+    == queue.sum(it => it.granted) + queue.sum(it => it.waiting)
+  prove shares.sum(it => it.granted + it.waiting)
+    == shares.sum(it => it.granted) + shares.sum(it => it.waiting)
   pass_down(edit shares, freed)
-  shares.filter(it => it.granted + it.waiting > 0)
+  without_empty(shares)
 }
 
 // Returns how many of the removed units she held.
 fn remove_latest(edit queue: List<Share>, entries: [Entry], buyer: Str, units: Size) -> Size {
+  claim only_shrinks(old queue, queue)
+  claim queue.sum(it => it.granted) == (old queue).sum(it => it.granted) - result
+  claim queue.sum(it => it.waiting) <= (old queue).sum(it => it.waiting)
+  claim claimed_by(queue, entries, buyer) == max(claimed_by(old queue, entries, buyer) - units, 0)
+  claim every place: Int {
+    is_by(entries, place, buyer) or is_no_worse(old queue, queue, place)
+  }
+
   var left = units, freed: Size = 0
   for at in reverse 0..queue.size {
+    invariant only_shrinks(old queue, queue)
+    invariant queue.sum(it => it.granted) == (old queue).sum(it => it.granted) - freed
+    invariant queue.sum(it => it.waiting) <= (old queue).sum(it => it.waiting)
+    invariant claimed_by(queue, entries, buyer) - left
+      == claimed_by(old queue, entries, buyer) - units
+    invariant left == 0 or claimed_by(queue[at..], entries, buyer) == 0
+    invariant every other: Int {
+      is_by(entries, other, buyer) or is_no_worse(old queue, queue, other)
+    }
+
     Share { place, granted, waiting } = queue[at]
     if entries[place].comment.buyer == buyer {
       awaited = min(left, waiting)
@@ -28,11 +56,83 @@ fn remove_latest(edit queue: List<Share>, entries: [Entry], buyer: Str, units: S
 }
 
 fn pass_down(edit queue: List<Share>, freed: Size) {
+  claim only_gains(old queue, queue)
+  claim every place: Int { is_no_worse(old queue, queue, place) }
+  claim queue.sum(it => it.granted + it.waiting) == (old queue).sum(it => it.granted + it.waiting)
+  claim queue.sum(it => it.granted)
+    == (old queue).sum(it => it.granted) + min(freed, (old queue).sum(it => it.waiting))
+  claim if is_in_turn(old queue) { is_in_turn(queue) }
+
   var left = freed
   for at in 0..queue.size {
+    invariant only_gains(old queue, queue) and queue[at..] == (old queue)[at..]
+    invariant left == max(freed - (old queue)[..at].sum(it => it.waiting), 0)
+    invariant queue.sum(it => it.granted) == (old queue).sum(it => it.granted) + freed - left
+    invariant left == 0 or queue[..at].all(it => it.waiting == 0)
+    invariant if is_in_turn(old queue) { is_in_turn(queue) }
+
     Share { place, granted, waiting } = queue[at]
     gained = min(left, waiting)
     queue[at] = Share { place, granted: granted + gained, waiting: waiting - gained }
     left -= gained
+  }
+}
+
+fn without_empty(queue: [Share]) -> List<Share> {
+  claim if is_in_turn(queue) { is_in_turn(result) }
+  claim result.sum(it => it.granted) == queue.sum(it => it.granted)
+  claim result.sum(it => it.granted + it.waiting) == queue.sum(it => it.granted + it.waiting)
+
+  queue.filter(it => it.granted + it.waiting > 0)
+}
+
+// ## The terms of the claims
+
+pub spec fn claimed_by(queue: [Share], entries: [Entry], buyer: Str) -> Int {
+  queue.sum(it => if is_by(entries, it.place, buyer) { it.granted + it.waiting } else { 0 })
+}
+
+// Nobody but the buyer loses a unit or a place, no more of the stock is given out than before, and
+// it still goes to the earliest claims.
+pub spec fn is_fair(before: [Share], after: [Share], entries: [Entry], buyer: Str) -> Bool {
+  (every place: Int {
+    is_by(entries, place, buyer) or is_no_worse(before, after, place)
+  })
+    and after.sum(it => it.granted) <= before.sum(it => it.granted)
+    and every stock: Int {
+      if is_served_in_order(stock, before) { is_served_in_order(stock, after) }
+    }
+}
+
+// The comment at `place` claims just what it did, and has at least as much of that.
+spec fn is_no_worse(before: [Share], after: [Share], place: Int) -> Bool {
+  granted_at(after, place) >= granted_at(before, place)
+    and granted_at(after, place) + waiting_at(after, place)
+      == granted_at(before, place) + waiting_at(before, place)
+}
+
+// Nobody waits while a later claim has a unit.
+spec fn is_in_turn(queue: [Share]) -> Bool {
+  every late in 0..queue.size {
+    every early in 0..late {
+      queue[early].place <= queue[late].place
+        and (queue[early].waiting == 0 or queue[late].granted == 0)
+    }
+  }
+}
+
+spec fn only_shrinks(before: [Share], after: [Share]) -> Bool {
+  after.size == before.size and every at, share in after {
+    share.place == before[at].place
+      and share.granted <= before[at].granted
+      and share.waiting <= before[at].waiting
+  }
+}
+
+spec fn only_gains(before: [Share], after: [Share]) -> Bool {
+  after.size == before.size and every at, share in after {
+    share.place == before[at].place
+      and share.granted >= before[at].granted
+      and share.granted + share.waiting == before[at].granted + before[at].waiting
   }
 }
