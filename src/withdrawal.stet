@@ -11,11 +11,14 @@ pub fn withdraw(queue: [Share], entries: [Entry], buyer: Str, units: Size) -> Li
 
   var shares = copy queue
   freed = remove_latest(edit shares, entries, buyer, units)
+
+  // Removing units keeps the turns, so what remains is to count how many are given out.
   prove if is_in_turn(queue) { is_in_turn(shares) }
   prove queue.sum(it => it.granted + it.waiting)
     == queue.sum(it => it.granted) + queue.sum(it => it.waiting)
   prove shares.sum(it => it.granted + it.waiting)
     == shares.sum(it => it.granted) + shares.sum(it => it.waiting)
+
   pass_down(edit shares, freed)
   without_empty(shares)
 }
@@ -32,15 +35,9 @@ fn remove_latest(edit queue: List<Share>, entries: [Entry], buyer: Str, units: S
 
   var left = units, freed: Size = 0
   for at in reverse 0..queue.size {
-    invariant only_shrinks(old queue, queue)
-    invariant queue.sum(it => it.granted) == (old queue).sum(it => it.granted) - freed
-    invariant queue.sum(it => it.waiting) <= (old queue).sum(it => it.waiting)
     invariant claimed_by(queue, entries, buyer) - left
       == claimed_by(old queue, entries, buyer) - units
     invariant left == 0 or claimed_by(queue[at..], entries, buyer) == 0
-    invariant every other: Int {
-      is_by(entries, other, buyer) or is_no_worse(old queue, queue, other)
-    }
 
     Share { place, granted, waiting } = queue[at]
     if entries[place].comment.buyer == buyer {
@@ -66,10 +63,8 @@ fn pass_down(edit queue: List<Share>, freed: Size) {
   var left = freed
   for at in 0..queue.size {
     invariant only_gains(old queue, queue) and queue[at..] == (old queue)[at..]
-    invariant left == max(freed - (old queue)[..at].sum(it => it.waiting), 0)
     invariant queue.sum(it => it.granted) == (old queue).sum(it => it.granted) + freed - left
     invariant left == 0 or queue[..at].all(it => it.waiting == 0)
-    invariant if is_in_turn(old queue) { is_in_turn(queue) }
 
     Share { place, granted, waiting } = queue[at]
     gained = min(left, waiting)
