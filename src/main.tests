@@ -460,8 +460,11 @@ test "another seller and a guest can't tell that a sale exists" {
       () => ann.post("/sales", `{"title":"Live"}`),
     )
     _ = rival.seller.post("/sales/{created.text_at("id")}/resolutions", first_means_red)
-    prying = Live { ..rival, path: "/sales/{created.text_at("id")}" }
-    _ = [prying.pay("p1", "sari", 1), prying.preview_void("sari"), prying.void("v1", "sari")]
+    for outsider in [rival.seller, anonymous()] {
+      live = Live { path: "/sales/{created.text_at("id")}", seller: outsider, assistant: outsider }
+      _ = [live.pay("p1", "sari", 1), live.preview_void("sari"), live.void("v1", "sari")]
+    }
+
     _ = rival.seller.post("/sales", `{"title":"Later"}`)
   })
 }
