@@ -6,7 +6,7 @@ import server/private_rows { Private }
 import server/verbs { Verbs }
 import /src/access { Viewer }
 import /src/baskets
-import /src/catalog { Catalog, Label }
+import /src/catalog { Catalog }
 import /src/draft { Draft }
 import /src/log { CommentId }
 import /src/resolution { Resolution }
