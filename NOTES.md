@@ -2,8 +2,7 @@
 
 ## Open questions
 
-- What should a sale from before waiting lists were saved show? No upgrade may change its views, but they may already disagree with its orders, and the lists that the seller saw are lost. It goes on showing what the last release did.
-- Should a void of a free item be refused once the buyer has paid for the rest? It doesn't lower her amount, so it's allowed.
+- What should an undo do once the voided units have gone to other buyers? The ticket has no such case. Her claims are the earlier ones, so by rule 2 she takes the units back, and the others wait again in their old places. But if that would lower anyone's amount to less than they've paid, the whole undo gets `cannot_undo` until the seller refunds them. That extends rule 15, which only spoke of voids.
 
 ## Rules that must always hold
 
@@ -13,17 +12,19 @@
 4. An unclear comment keeps its original place once it's resolved.
 5. A comment that's uploaded twice counts once.
 6. Each buyer gets at most one order. It's just what was committed for the basket that the seller saw, changed by the ledger.
-7. Only the seller and their assistants see a sale, and only the seller sets stock, resolves, commits, refunds and voids.
+7. Only the seller and their assistants see a sale, and only the seller sets stock, resolves, commits, refunds, voids and undoes a void.
 8. A cancellation takes away only what it names or, if it names nothing, what the buyer's previous request was for.
 9. An unclear comment changes nobody's basket or place until the seller resolves it.
 10. A repeated addition, cancellation or swap changes nothing until the seller resolves it.
 11. A commit makes orders for just the baskets that the seller saw at that revision, even across an upgrade.
 12. What a committed sale shows always agrees with its orders, unless it was committed before snapshots were stored.
-13. Only a void changes a committed sale's order lines, baskets, waiting lists and stock. No upgrade does, and its comments and revision never change.
+13. Only a void or an undo changes a committed sale's order lines, baskets, waiting lists and stock. No upgrade does, and its comments and revision never change.
 14. A void passes stock to the earliest claims waiting, and costs no other buyer a unit or a place.
-15. A void never takes away what a buyer has paid for.
-16. A payment or a void that's sent twice counts once.
+15. A void or an undo never takes away what a buyer has paid for.
+16. A payment, a void or an undo that's sent twice counts once.
 17. A ledger's entries never change, and are removed only with their sale.
+18. A void is undone at most once.
+19. An undo gives its buyer back as many claims as the void removed, in the places that they had at the commit, her earliest missing ones first. Everyone else keeps their claims, and only a later one can lose a unit to hers.
 
 ## Other rules that a user would notice
 
@@ -57,9 +58,11 @@
 - Changing the items, shorthand or showings rereads every comment, except those that the seller resolved. If a resolution's variant is removed, its comment is unclear again.
 - An action may leave out a color or a size if only one variant fits, and then stays with that variant. Those that an earlier release stored go by whichever one fits now, until they're resolved again.
 - The seller may resolve any comment, even one that was understood, and a later resolution replaces an earlier one.
-- A buyer who is only waiting gets no order, until a void passes her a unit.
+- A buyer who is only waiting gets no order, until a void or an undo gives her a unit. If an undo takes back all that she gained, her order stays, with no lines and the status `void`.
 - A void's lines for one variant add up. Two voids have the same contents if they ask for the same units of the same buyer, however their lines are spelled, ordered or split. One whose `lines` is left out or null never matches one that has them.
 - Who sends a payment isn't part of its contents, but an assistant who repeats the seller's refund still gets 403.
 - A void's preview may have an `id`. If that's in use, it gives the first entry's `changes` or `id_conflict`, as the void would.
-- A void that doesn't lower the buyer's amount, as when she only stops waiting, is allowed even if she has overpaid.
+- A void that doesn't lower the buyer's amount, as when she only stops waiting, is allowed even if she has overpaid. So a free item may be voided from a paid order, or taken back by an undo.
+- Voids may be undone in any order. Two undos have the same contents if they name the same void.
+- A sale from before waiting lists were saved goes on showing what it does today, even where that disagrees with its orders. It has no voids, so an undo gets `no_such_void`.
 - A seller can name any account as an assistant, without its consent. Accounts can't be deleted, but sales can, even once they're committed.
