@@ -3,7 +3,7 @@ import ./baskets { Basket }
 import ./catalog { Catalog }
 import ./log { Entry }
 import ./orders { Order }
-import ./voiding { Difference, Queues, Removals, Voided }
+import ./voiding { Difference, Effect, Queues, Removals }
 
 pub const max_entries = 100_000
 
@@ -40,7 +40,7 @@ pub fn void(
   buyer: Str,
   order: Order?,
   asked: Removals?,
-) -> Voided {
+) -> Effect {
   // What she keeps is worth all that she has paid, or else as much as it was.
   claim if succeeds and order is some(placed) and result.difference.after.get(buyer) is some(held) {
     placed.updated(held).amount(for_sale) >= min(placed.paid, placed.amount(for_sale))

@@ -1,8 +1,10 @@
-// Works out what a void does to a committed sale's queues and baskets.
+// Works out what a void, or undoing one, does to a committed sale's queues and baskets.
 import ./allocation { Share }
 import ./baskets { Baskets, Holding, awaited_by, granted_to }
+import ./catalog { Catalog }
 import ./draft
 import ./log { Entry }
+import ./restoration
 import ./withdrawal { claimed_by }
 
 // Some of a sale's queues, by variant.
@@ -11,11 +13,11 @@ pub type Queues = Map<Size, List<Share>>
 // How many units to remove, by variant.
 pub type Removals = Map<Size, Size>
 
-// The holdings that a void changed. They're by buyer, since a list of changes could repeat the
-// names more often than one write has room for.
+// The holdings that a void or an undo changed. They're by buyer, since a list of changes could
+// repeat the names more often than one write has room for.
 pub data Difference { before: Baskets = Map(), after: Baskets = Map() }
 
-pub data Voided { queues: Queues = Map(), difference: Difference = Difference {} }
+pub data Effect { queues: Queues = Map(), difference: Difference = Difference {} }
 
 // Returns the queues of the variants that are asked for, or else all that the buyer is in.
 pub fn queues_for(all: [List<Share>], entries: [Entry], buyer: Str, asked: Removals?) -> Queues {
@@ -31,7 +33,7 @@ pub fn queues_for(all: [List<Share>], entries: [Entry], buyer: Str, asked: Remov
 
 // Removes what's asked from these queues, or else all that the buyer has or waits for in them.
 // Returns none if that's nothing, or more than she has and waits for.
-pub fn remove(queues: Queues, entries: [Entry], buyer: Str, asked: Removals?) -> Voided? {
+pub fn remove(queues: Queues, entries: [Entry], buyer: Str, asked: Removals?) -> Effect? {
   claim (result is none)
     == (queues.any(
       (variant, queue) => units_for(variant, queue, entries, buyer, asked)
@@ -49,7 +51,7 @@ pub fn remove(queues: Queues, entries: [Entry], buyer: Str, asked: Removals?) ->
   claim if result is some(done) { done.is_fair(queues, entries, buyer) }
   claim if result is some(done) { done.is_accurate(queues, entries) }
 
-  var voided = Voided {}
+  var voided = Effect {}
   for variant, queue in queues {
     invariant voided.is_fair(queues, entries, buyer)
     invariant voided.is_accurate(queues, entries)
@@ -73,6 +75,39 @@ pub fn remove(queues: Queues, entries: [Entry], buyer: Str, asked: Removals?) ->
   }
 
   if voided.queues.is_empty() { none } else { voided }
+}
+
+// Returns what the buyer's void removed, even if it asked for everything.
+pub fn Difference.removed_from(self, buyer: Str) -> Removals {
+  var removed: Removals = Map()
+  for variant, had in @before[buyer] {
+    kept = @after[buyer][variant]
+    removed[variant] = had.granted + had.waiting - kept.granted - kept.waiting
+  }
+
+  removed
+}
+
+// Gives the buyer back what was removed from these queues. `committed` has every queue as it was at
+// the commit.
+pub fn put_back(
+  queues: Queues,
+  committed: [List<Share>],
+  entries: [Entry],
+  for_sale: Catalog,
+  buyer: Str,
+  removed: Removals,
+) -> Effect {
+  var undone = Effect {}
+  for variant, queue in queues {
+    stock = for_sale.listings[variant].stock
+    total = units_of(queue, entries, buyer) + removed[variant]
+    restored = restoration.restore(queue, committed[variant], stock, entries, buyer, total)
+    undone.difference.add(variant, holders(queue, entries), holders(restored, entries))
+    undone.queues[variant] = restored
+  }
+
+  undone
 }
 
 // How many the buyer has and waits for.
@@ -105,18 +140,25 @@ fn holders(queue: [Share], entries: [Entry]) -> Holders {
   found
 }
 
-// Nobody joins a queue by a void, so `had` lists everyone.
 fn Difference.add(edit self, variant: Size, had: Holders, has: Holders) {
-  claim @has_added(old self, variant, had, has, name => had.has(name))
+  claim @has_added(old self, variant, had, has, name => had.has(name) or has.has(name))
 
   for buyer, held in had {
     invariant @has_added(old self, variant, had, has, name => had.has(name) and not _rest.has(name))
 
-    now = has.get(buyer) else Holding {}
-    if now != held {
-      @before.get_or_insert(buyer, Map())[variant] = held
-      @after.get_or_insert(buyer, Map())[variant] = now
-    }
+    @note(buyer, variant, held, has.get(buyer) else Holding {})
+  }
+
+  // An undo's buyer may have rejoined the queue.
+  for buyer, now in has {
+    if not had.has(buyer) { @note(buyer, variant, Holding {}, now) }
+  }
+}
+
+fn Difference.note(edit self, buyer: Str, variant: Size, held: Holding, now: Holding) {
+  if now != held {
+    @before.get_or_insert(buyer, Map())[variant] = held
+    @after.get_or_insert(buyer, Map())[variant] = now
   }
 }
 
@@ -150,14 +192,14 @@ spec fn listed(by_buyer: Baskets, buyer: Str, variant: Size) -> Holding? {
   basket.get(variant)
 }
 
-spec fn Voided.is_fair(self, earlier: Queues, entries: [Entry], buyer: Str) -> Bool {
+spec fn Effect.is_fair(self, earlier: Queues, entries: [Entry], buyer: Str) -> Bool {
   every variant, queue in @queues {
     earlier.get(variant) is some(was) and withdrawal.is_fair(was, queue, entries, buyer)
   }
 }
 
 // The difference has each holding that the new queues change, as it was and is, and no other.
-spec fn Voided.is_accurate(self, earlier: Queues, entries: [Entry]) -> Bool {
+spec fn Effect.is_accurate(self, earlier: Queues, entries: [Entry]) -> Bool {
   every buyer: Text {
     every variant: Size {
       @difference.describes(
@@ -202,8 +244,8 @@ spec fn Difference.has_added(
       (listed(@before, buyer, other), listed(@after, buyer, other))
         == if other == variant
             and is_done(buyer)
-            and had.get(buyer) != (has.get(buyer) else Holding {}) {
-              (had.get(buyer), some(has.get(buyer) else Holding {}))
+            and (had.get(buyer) else Holding {}) != (has.get(buyer) else Holding {}) {
+              (some(had.get(buyer) else Holding {}), some(has.get(buyer) else Holding {}))
             } else {
               (listed(earlier.before, buyer, other), listed(earlier.after, buyer, other))
             }

@@ -4,12 +4,20 @@ import ./samples
 const red = 0
 const hijab = 3
 
+fn committed_sale() -> Draft {
+  lines: List<Str> = ["sari: A3 merah 2, B1 4", "dewi: A3 merah", "rina: A3 merah 2"]
+  Draft(Setup { items: samples.items() }, samples.entries(lines))
+}
+
+fn void_of(buyer: Str, asked: Removals?) -> Effect? {
+  sale = committed_sale()
+  queues = Map.of(asked?.keys() else [red, hijab], it => (it, sale.queues[it]))
+  remove(queues, sale.entries, buyer, asked)
+}
+
 // Lists each change as "buyer variant before>after", where a holding is "granted+waiting".
 fn changes_by(buyer: Str, asked: Removals? = none) -> List<Text>? {
-  lines: List<Str> = ["sari: A3 merah 2, B1 4", "dewi: A3 merah", "rina: A3 merah 2"]
-  sale = Draft(Setup { items: samples.items() }, samples.entries(lines))
-  queues = Map.of(asked?.keys() else [red, hijab], it => (it, sale.queues[it]))
-  Difference { before, after } = try remove(queues, sale.entries, buyer, asked)?.difference
+  Difference { before, after } = try void_of(buyer, asked)?.difference
   baskets.changes(before, after)
     .map(it => "{it.buyer} {it.variant} {as_sum(it.before)}>{as_sum(it.after)}")
 }
@@ -27,4 +35,16 @@ test "a void can't remove nothing, or more than the buyer has and waits for" {
   expect changes_by("tuti") is none
   expect changes_by("sari", Map.of_pairs([(red, 1), (hijab, 5)])) is none
   expect changes_by("dewi", Map.of_pairs([(red, 1), (hijab, 1)])) is none
+}
+
+test "an undo straight after its void reverses each of its changes" {
+  (sale, buyer) = (committed_sale(), each("sari", "dewi", "rina"))
+  one_red: Removals = Map.of_pairs([(red, 1)])
+  voided = void_of(buyer, each(none, some(one_red))) else panic("each of them claimed a red")
+  removed = voided.difference.removed_from(buyer)
+  undone = put_back(voided.queues, sale.queues, sale.entries, sale.for_sale, buyer, removed)
+
+  expect undone.queues == Map.of(voided.queues.keys(), it => (it, sale.queues[it]))
+  expect undone.difference
+    == Difference { before: voided.difference.after, after: voided.difference.before }
 }

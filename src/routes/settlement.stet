@@ -11,7 +11,7 @@ import /src/log { Entry, Handle }
 import /src/resolution { Action }
 import /src/snapshot { Review }
 import /src/state { database, State }
-import /src/voiding { Queues, Removals, Voided }
+import /src/voiding { Effect, Queues, Removals }
 import /src/words { Phrase }
 import ./change_view { ChangeView }
 import ./paging { Page, Paging }
@@ -63,7 +63,7 @@ fn record_void(caller: SignedIn<Text>, request: Request, id: Str, new: NewVoid) 
       return http.json_of(200, view(first, proposal.for_sale))
     }
 
-    Voided { queues, difference } = proposal.work_out(state, viewer)
+    Effect { queues, difference } = proposal.work_out(state, viewer)
     entry = LedgerEntry { id: new.id, buyer, deed, at: tx.now, by: account_name(tx), difference }
     viewer.record(edit state, entry, queues)
     http.json_of(201, view(entry, proposal.for_sale))
@@ -123,7 +123,7 @@ fn removals(lines: [VoidLine], for_sale: Catalog) -> Removals {
   asked
 }
 
-fn Proposal.work_out(self, state: State, viewer: Viewer) -> Voided {
+fn Proposal.work_out(self, state: State, viewer: Viewer) -> Effect {
   check_room(state, viewer)
 
   var queues: Queues = Map()
