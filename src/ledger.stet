@@ -12,8 +12,9 @@ pub type EntryId = Text where 1 <= it.size <= 100
 // In rupiah. A negative amount is a refund.
 pub type Amount = Int where -10_000_000_000 <= it <= 10_000_000_000 and it != 0
 
-// What was asked for. A void with no removals is of all that its buyer has or waits for.
-pub type Deed = payment(Amount) | void(Removals?)
+// What was asked for. A void with no removals is of all that its buyer has or waits for. An undo
+// has the id of its void.
+pub type Deed = payment(Amount) | void(Removals?) | undo(EntryId)
 
 // `by` is the name of the account that recorded it.
 pub data LedgerEntry {
@@ -61,7 +62,7 @@ pub fn LedgerEntry.affected(self) -> List<Text> {
 
   match @deed {
     :payment(_) => [@buyer]
-    :void(_) => @difference.after.keys()
+    :void(_) | :undo(_) => @difference.after.keys()
   }
 }
 
@@ -70,11 +71,11 @@ pub fn LedgerEntry.applied_to(self, buyer: Str, order: Order?) -> Order? {
   match @deed {
     :payment(amount) if buyer == @buyer => order.map(it => Order { ..it, paid: it.paid + amount })
     :payment(_) => order
-    :void(_) => after_void(order, @difference.after.get(buyer) else return order)
+    :void(_) | :undo(_) => with_holdings(order, @difference.after.get(buyer) else return order)
   }
 }
 
 // A first unit starts an order, and an emptied order stays.
-fn after_void(order: Order?, held: Basket) -> Order? {
+fn with_holdings(order: Order?, held: Basket) -> Order? {
   if order is some(placed) { placed.updated(held) } else { orders.order_for(held) }
 }

@@ -85,11 +85,14 @@ pub SaleIndexes is store.Indexes<Text, Private<Sale>> {
   }
 }
 
-pub data LedgerIndexes { id: store.Index<(Text, Text)> }
+// `undone` finds an undo by its void's id, which no other undo may have.
+pub data LedgerIndexes { id: store.Index<(Text, Text)>, undone: store.Index<(Text, Text)> }
 
 pub LedgerIndexes is store.Indexes<(Text, Int), Private<LedgerEntry>> {
   fn add_keys(edit self, key: (Text, Int), stored: Private<LedgerEntry>) {
-    @id.add_unique((key.0, stored.read_for_index(@id).id))
+    entry = stored.read_for_index(@id)
+    @id.add_unique((key.0, entry.id))
+    if entry.deed is :undo(void) { @undone.add_unique((key.0, void)) }
   }
 }
 
@@ -106,7 +109,7 @@ pub type State {
   pub orders: store.Table<(Text, Text), Private<Order>> = store.Table(),
   pub snapshots: store.Table<Text, Private<Snapshot>> = store.Table(),
 
-  // By variant. A queue that a void has changed is shown in place of the snapshot's.
+  // By variant. A queue that a void or an undo has changed is shown in place of the snapshot's.
   pub queues: store.Table<(Text, Int), Private<List<Share>>> = store.Table(),
 
   // By position, from 0.
@@ -200,8 +203,12 @@ fn State.add_orders(edit self, id: Str, plan: Plan) {
 
 pub fn State.ledger_size(self, id: Str) -> Int { @ledger.count_under(id) }
 
-// Adds an entry to the ledger of the reader's sale, and changes its orders to match. A void also
-// has the queues that it changed.
+pub fn State.is_undone(self, id: Str, void: Str) -> Bool {
+  @ledger.count_by(it => it.undone, (id, void)) > 0
+}
+
+// Adds an entry to the ledger of the reader's sale, and changes its orders to match. A void or an
+// undo also has the queues that it changed.
 pub fn State.record(edit self, reader: Reader, entry: LedgerEntry, queues: Queues) {
   id = reader.owner
   @replace_queues(id, queues)
@@ -384,8 +391,19 @@ pub State is saved_state.Stored {
           or queues.all_changes(before.queues, ((other, _), _, _) => other != id)
       })
 
-    kept_only_voids_move = tx.keeps_rule("only a void changes a saved queue", only_voids_move)
+    kept_only_voids_move =
+      tx.keeps_rule("only a void or an undo changes a saved queue", only_voids_move)
     proved require kept_only_voids_move
+
+    undone_once = recorded.all_changes(before.ledger, ((id, _), _, new_row) => {
+      entry = new_row?.read(private_rows.read_as(id)) else return true
+      :undo(void) = entry.deed else return true
+      before.has_void(id, void, entry.buyer) and not before.is_undone(id, void)
+    })
+
+    kept_undone_once =
+      tx.keeps_rule("an undo is of a void of its buyer's, which isn't undone yet", undone_once)
+    proved require kept_undone_once
 
     frozen = sales.all_changes(before.sales, (id, _, _) => {
       not commits(before, after, id) or snapshots.has(id)
@@ -409,11 +427,11 @@ pub State is saved_state.Stored {
     }
 
     still_within_stock = recorded.all_changes(before.ledger, ((id, _), _, new_row) => {
-      new_row?.read(private_rows.read_as(id))?.deed is not some(:void(_))
+      new_row?.read(private_rows.read_as(id))?.deed is not some(:void(_) | :undo(_))
         or after.has_stock_for_orders(id)
     })
 
-    tx.guard_rule("orders still fit the stock after a void", still_within_stock)
+    tx.guard_rule("orders still fit the stock after a void or an undo", still_within_stock)
 
     tx.guard_rule(
       "a seller has at most 1,000 sales",
@@ -465,6 +483,12 @@ fn may_record(member: Str, sale: Sale, entry: LedgerEntry) -> Bool {
 fn follows_entry(before: State, after: State, id: Str, buyer: Str, entry: LedgerEntry) -> Bool {
   reader = private_rows.read_as(id)
   after.order_of(reader, buyer) == entry.applied_to(buyer, before.order_of(reader, buyer))
+}
+
+fn State.has_void(self, id: Str, void: Str, buyer: Str) -> Bool {
+  (_, stored) = @ledger.find(it => it.id, (id, void)) else return false
+  entry = stored.read(private_rows.read_as(id)) else return false
+  entry.deed is :void(_) and entry.buyer == buyer
 }
 
 fn State.has_stock_for_orders(self, id: Str) -> Bool {

@@ -245,7 +245,7 @@ test "an entry changes orders just as it says" {
 
 // Voids the unit that "0" has, and gives "1" this many.
 fn State.void(edit self, gained: Size) {
-  var entry = LedgerEntry { ..payment_of(1), deed: :void(none) }
+  var entry = LedgerEntry { ..payment_of(1), id: "v1", deed: :void(none) }
   entry.difference.after["0"] = Map.of_pairs([(0, baskets.Holding {})])
   entry.difference.after["1"] = Map.of_pairs([(0, baskets.Holding { granted: gained })])
   @record(private_rows.read_as("s"), entry, Map.of_pairs([(0, List<Share>())]))
@@ -257,7 +257,33 @@ test "only the seller voids, and orders still fit the stock afterward" {
   expect not is_allowed(committed_sale(), user, state => state.void(3))
 }
 
-test "only a void changes a saved queue" {
+// Gives "0" a unit again, and leaves "1" with what she has.
+fn State.undo(edit self, id: Str, void: Str, buyer: Str = "0") {
+  var entry = LedgerEntry { id, buyer, deed: :undo(void), at: Moment.epoch(), by: "" }
+  entry.difference.after["0"] = Map.of_pairs([(0, baskets.Holding { granted: 1 })])
+  @record(private_rows.read_as("s"), entry, Map.of_pairs([(0, List<Share>())]))
+}
+
+test "only the seller undoes a void, and orders still fit the stock afterward" {
+  (user, gained) = (each("ann", "bo", "cy"), each(1, 2))
+  var voided = committed_sale()
+  voided.void(gained)
+  expect is_allowed(voided, user, state => state.undo("u1", "v1"))
+    == (user == "ann" and gained == 1)
+}
+
+test "an undo is of a void of its buyer's, which isn't undone yet" {
+  var voided = committed_sale()
+  voided.void(1)
+  voided.pay(2)
+  expect not is_allowed(voided, "ann", state => state.undo("u1", "v1", buyer: "1"))
+
+  voided.undo("u1", "v1")
+  void = each("v1", "p2", "u1", "nope")
+  expect not is_allowed(voided, "ann", state => state.undo("u2", void))
+}
+
+test "only a void or an undo changes a saved queue" {
   var voided = committed_sale()
   voided.void(1)
   emptied = Private("s", List<Share>())
