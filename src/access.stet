@@ -98,20 +98,28 @@ pub fn Viewer.entries(self, state: State) -> List<Entry> {
   entries
 }
 
-// What the sale's comments, baskets, waiting lists and stock show. The log is replayed if the sale
-// is open, or was committed by a release that stored no snapshot.
+// What the sale's comments, baskets, waiting lists and stock show.
 pub fn Viewer.review(self, state: State) -> Review {
+  var sale = @review_before_ledger(state)
+  for row in state.queues.all().under(@sale_id()) {
+    sale.shown.queues[row.key().1] = @open(row.value())
+  }
+
+  sale
+}
+
+// What they showed before any void. The log is replayed if the sale is open, or was committed by a
+// release that stored no snapshot.
+pub fn Viewer.review_before_ledger(self, state: State) -> Review {
   (setup, entries) = (@setup(state), @entries(state))
   if not @sale.is_committed() { return Review(Draft(setup, entries)) }
 
   stored = state.snapshots.get(@sale_id())
     else return Review(Draft(setup, entries, draft.version_without_snapshot))
-  var shown = @open(stored)
-  for row in state.queues.all().under(@sale_id()) { shown.queues[row.key().1] = @open(row.value()) }
-  Review.restored(Catalog(setup.items), entries, shown)
+  Review.restored(Catalog(setup.items), entries, @open(stored))
 }
 
-// Returns none unless a void has changed the queue.
+// Returns none unless a void or an undo has changed the queue.
 pub fn Viewer.changed_queue(self, state: State, variant: Size) -> List<Share>? {
   @open(try state.queues.get((@sale_id(), variant)))
 }

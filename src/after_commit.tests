@@ -16,7 +16,7 @@ const comments: List<Text> = [
   "07 Ani: mau B1",
 ]
 
-fn with_sale(lines: [Text], scene: fn(Live)) {
+pub fn with_sale(lines: [Text], scene: fn(Live)) {
   scenarios.run(main.main, () => {
     live = stocked_sale("ann")
     _ = live.upload(lines.map(it => it[..]))
@@ -26,9 +26,9 @@ fn with_sale(lines: [Text], scene: fn(Live)) {
 }
 
 // Lists each order as its buyer, amount, paid, due and status.
-fn balances(live: Live) -> List<Text> { live.rows("orders", "buyer amount paid due status") }
+pub fn balances(live: Live) -> List<Text> { live.rows("orders", "buyer amount paid due status") }
 
-fn conflict(reply: Reply) -> Text {
+pub fn conflict(reply: Reply) -> Text {
   expect reply.status() == 409
   reply.text_at("error")
 }
@@ -107,11 +107,11 @@ test "an open sale records nothing, and each sale has its own ids" {
   })
 }
 
-fn merah(quantity: Int) -> Text { `{"item":"A3","color":"merah","quantity":` + "{quantity}}" }
+pub fn merah(quantity: Int) -> Text { `{"item":"A3","color":"merah","quantity":` + "{quantity}}" }
 
-fn b1(quantity: Int) -> Text { `{"item":"B1","quantity":` + "{quantity}}" }
+pub fn b1(quantity: Int) -> Text { `{"item":"B1","quantity":` + "{quantity}}" }
 
-fn changes(reply: Reply) -> List<Text> {
+pub fn changes(reply: Reply) -> List<Text> {
   fields = "buyer item quantity.before quantity.after waiting.before waiting.after"
   clients.rows_at(reply, "changes", fields)
 }
@@ -119,7 +119,7 @@ fn changes(reply: Reply) -> List<Text> {
 fn waiting(live: Live) -> List<Text> { live.rows("waiting", "item position buyer quantity") }
 
 // The first two are those that no void changes.
-fn views(live: Live) -> List<Text> {
+pub fn views(live: Live) -> List<Text> {
   ["", "/comments", "/baskets", "/waiting", "/stock", "/orders", "/ledger"].map(
     view => live.seller.get("{live.path}{view}").body
   )

@@ -91,3 +91,11 @@ pub fn Live.void(self, id: Str, buyer: Str, lines: [Text] = []) -> Reply {
 pub fn Live.preview_void(self, buyer: Str, lines: [Text] = []) -> Reply {
   @seller.post("{@path}/voids/preview", void_of("", buyer, lines).replace(`"id":"",`, ""))
 }
+
+pub fn undo_of(id: Str, void: Str) -> Text {
+  json.object().put("id", id).put("void", void).finish()
+}
+
+pub fn Live.undo(self, id: Str, void: Str) -> Reply {
+  @seller.post("{@path}/undos", undo_of(id, void))
+}

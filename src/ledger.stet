@@ -1,4 +1,5 @@
 // What's recorded after a sale's commit, and what that does to its orders.
+import ./allocation { Share }
 import ./baskets { Basket }
 import ./catalog { Catalog }
 import ./log { Entry }
@@ -26,7 +27,14 @@ pub data LedgerEntry {
   difference: Difference = Difference {},
 }
 
-pub type Refusal = no_order | refund_too_large | no_such_claim | already_paid
+pub type Refusal =
+  | no_order
+  | refund_too_large
+  | no_such_claim
+  | already_paid
+  | no_such_void
+  | already_undone
+  | paid_by_another
 
 pub fn payment_refusal(order: Order?, amount: Amount) -> Refusal? {
   paid = order?.paid else return :no_order
@@ -48,12 +56,39 @@ pub fn void(
   }
 
   voided = voiding.remove(queues, entries, buyer, asked) else fail Refusal.no_such_claim
-  if order is some(placed) {
-    amount = placed.updated(voided.difference.after[buyer]).amount(for_sale)
-    if amount < placed.amount(for_sale) and amount < placed.paid { fail Refusal.already_paid }
+  if order is some(placed)
+      and loses_what_is_paid(placed, voided.difference.after[buyer], for_sale) {
+    fail Refusal.already_paid
   }
 
   voided
+}
+
+// Works out the undo of a void that removed these units of the buyer's, or fails with a Refusal.
+pub fn undo(
+  queues: Queues,
+  committed: [List<Share>],
+  entries: [Entry],
+  for_sale: Catalog,
+  buyer: Str,
+  removed: Removals,
+  order_of: pure fn(Str) -> Order?,
+) -> Effect {
+  undone = voiding.put_back(queues, committed, entries, for_sale, buyer, removed)
+
+  // To let someone keep a unit because she has paid would put a later claim first.
+  for name, held in undone.difference.after {
+    if order_of(name) is some(placed) and loses_what_is_paid(placed, held, for_sale) {
+      fail Refusal.paid_by_another
+    }
+  }
+
+  undone
+}
+
+fn loses_what_is_paid(order: Order, held: Basket, for_sale: Catalog) -> Bool {
+  amount = order.updated(held).amount(for_sale)
+  amount < order.amount(for_sale) and amount < order.paid
 }
 
 // The buyers whose orders the entry may change.

@@ -431,6 +431,8 @@ fn set_up_finished_customer(name: Str) -> Customer {
   _ = live.pay("{name}_transfer", "{name}_fan", 1_000)
   _ = live.preview_void("{name}_fan", [one_shirt])
   _ = live.void("{name}_void", "{name}_fan", [one_shirt])
+  _ = live.void("{name}_slip", "{name}_fan", [one_shirt])
+  _ = live.undo("{name}_undo", "{name}_slip")
   Customer { people: [live.seller, live.assistant] }
 }
 
@@ -438,7 +440,7 @@ test "committed orders are kept apart too" {
   set_time_limit(10m)
   access_test.run(with_server, set_up_finished_customer, [
     :untested(
-      "/* except /sales/:id/orders /sales/:id/payments /sales/:id/voids/* /sales/:id/ledger"
+      "/* except /sales/:id/orders /sales/:id/payments /sales/:id/voids/* /sales/:id/undos /sales/:id/ledger"
     ),
   ])
 }
@@ -463,6 +465,7 @@ test "another seller and a guest can't tell that a sale exists" {
     for outsider in [rival.seller, anonymous()] {
       live = Live { path: "/sales/{created.text_at("id")}", seller: outsider, assistant: outsider }
       _ = [live.pay("p1", "sari", 1), live.preview_void("sari"), live.void("v1", "sari")]
+      _ = live.undo("u1", "v1")
     }
 
     _ = rival.seller.post("/sales", `{"title":"Later"}`)
@@ -480,7 +483,8 @@ test "another seller and a former assistant can't tell what's claimed or ordered
       _ = live.seller.post("{live.path}/resolutions", first_means_red)
       _ = live.commit(5)
       _ = uploader.pay("p1", "dewi", 1_000)
-      live.void("v1", "sari")
+      _ = live.void("v1", "sari")
+      live.undo("u1", "v1")
     })
 
     // The same ids and buyers, in the rival's own sale.
@@ -490,6 +494,7 @@ test "another seller and a former assistant can't tell what's claimed or ordered
     _ = rival.pay("p1", "dewi", 2_000)
     _ = rival.preview_void("sari")
     _ = rival.void("v1", "sari")
+    _ = rival.undo("u1", "v1")
   })
 }
 

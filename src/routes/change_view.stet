@@ -1,4 +1,4 @@
-// How a resolution or a void shows who gains and who loses.
+// How a resolution, a void or an undo shows who gains and who loses.
 import format { Flat }
 import /src/baskets { Baskets }
 import /src/catalog { Catalog, Label }

@@ -20,6 +20,7 @@ pub fn add_routes(edit router: http.Router<Text>) {
   router.write("POST /sales/:id/payments", record_payment)
   router.write("POST /sales/:id/voids", record_void)
   router.read("POST /sales/:id/voids/preview", preview_void)
+  router.write("POST /sales/:id/undos", record_undo)
   router.read("GET /sales/:id/ledger", list)
 }
 
@@ -137,10 +138,65 @@ fn Proposal.work_out(self, state: State, viewer: Viewer) -> Effect {
   }
 }
 
-// Returns the entry that a request repeats, or none if its id is new.
-fn first_entry(state: State, viewer: Viewer, id: Str, buyer: Str, deed: Deed) -> LedgerEntry? {
+data NewUndo is Json { id: EntryId, void: EntryId }
+
+fn record_undo(caller: SignedIn<Text>, request: Request, id: Str, new: NewUndo) -> Response {
+  // This can't go out of date, so it's loaded where it doesn't hold up other writers.
+  committed = database.read(request, state => {
+    viewer = access.viewer_for(state, caller, id, :decide)
+    viewer.sale.check_committed()
+    viewer.review_before_ledger(state)
+  })
+
+  deed = Deed.undo(new.void)
+  database.write(request, caller, (state, tx) => {
+    viewer = access.writer_for(state, tx, id, :decide)
+    viewer.sale.check_committed()
+    if first_entry(state, viewer, new.id, none, deed) is some(first) {
+      return http.json_of(200, view(first, committed.for_sale))
+    }
+
+    check_room(state, viewer)
+    (buyer, removed) = void_to_undo(state, viewer, new.void)
+    Effect { queues, difference } = work_out_undo(state, viewer, committed, buyer, removed)
+    entry = LedgerEntry { id: new.id, buyer, deed, at: tx.now, by: account_name(tx), difference }
+    viewer.record(edit state, entry, queues)
+    http.json_of(201, view(entry, committed.for_sale))
+  })
+}
+
+// Returns the void's buyer, and what it removed.
+fn void_to_undo(state: State, viewer: Viewer, id: Str) -> (Text, Removals) {
+  void = viewer.ledger_entry(state, id) else fail refusal(:no_such_void)
+  if void.deed is not :void(_) { fail refusal(:no_such_void) }
+  if state.is_undone(viewer.sale_id(), id) { fail refusal(:already_undone) }
+  (void.buyer, void.difference.removed_from(void.buyer))
+}
+
+fn work_out_undo(
+  state: State,
+  viewer: Viewer,
+  committed: Review,
+  buyer: Str,
+  removed: Removals,
+) -> Effect {
+  Review { for_sale, entries, shown } = committed
+  var queues: Queues = Map()
+  for variant, _ in removed {
+    queues[variant] = viewer.changed_queue(state, variant) else shown.queues[variant]
+  }
+
+  ledger.undo(queues, shown.queues, entries, for_sale, buyer, removed, name => {
+    viewer.order(state, name)
+  }) catch reason {
+    fail refusal(reason)
+  }
+}
+
+// Returns the entry that a request repeats, or none if its id is new. An undo names no buyer.
+fn first_entry(state: State, viewer: Viewer, id: Str, buyer: Str?, deed: Deed) -> LedgerEntry? {
   first = try viewer.ledger_entry(state, id)
-  if first.buyer != buyer or first.deed != deed {
+  if (buyer is some(name) and first.buyer != name) or first.deed != deed {
     fail error.conflict("That id was used for something else.", code: "id_conflict")
   }
 
@@ -162,6 +218,12 @@ fn refusal(reason: Refusal) -> error.Error {
       error.conflict("The buyer doesn't have or wait for that.", code: "no_such_claim")
     :already_paid =>
       error.conflict("The buyer has paid for that. Refund it first.", code: "already_paid")
+    :no_such_void => error.conflict("The sale has no void with that id.", code: "no_such_void")
+    :already_undone => error.conflict("That void has already been undone.", code: "cannot_undo")
+    :paid_by_another => error.conflict(
+      "Another buyer has paid for a unit that this would take back. Refund it first.",
+      code: "cannot_undo",
+    )
   }
 }
 
@@ -186,14 +248,19 @@ data EntryView is Json {
   at: Moment,
   by: Text,
   amount: Int? = none,
+  void: Text? = none,
   changes: List<ChangeView>? = none,
 }
 
 fn view(entry: LedgerEntry, for_sale: Catalog) -> EntryView {
   if entry.deed is :payment(amount) { return payment_view(entry, amount) }
 
-  LedgerEntry { id, buyer, at, by, difference, deed: _ } = entry
+  LedgerEntry { id, buyer, at, by, difference, deed } = entry
   changes = change_view.between(difference.before, difference.after, for_sale)
+  if deed is :undo(void) {
+    return EntryView { id, kind: "undo", buyer, at, by, void, changes }
+  }
+
   EntryView { id, kind: "void", buyer, at, by, changes }
 }
 

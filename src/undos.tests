@@ -1,0 +1,150 @@
+// Undoing voids, through the real server.
+import server/scenarios { kill, start }
+import ./after_commit { b1, balances, changes, conflict, merah, views, with_sale }
+import ./clients { Live, stocked_sale, undo_of }
+
+with scenarios
+
+// Dewi has both reds. Rina, Ani and Rina again wait for one each.
+const comments: List<Text> = [
+  "01 Sari: mau A3 biru",
+  "02 Sari: mau B1 2",
+  "03 Dewi: mau A3 merah 2",
+  "04 Rina: mau A3 merah",
+  "05 Ani: mau A3 merah",
+  "06 Rina: tambah A3 merah 1",
+]
+
+fn waiting(live: Live) -> List<Text> { live.rows("waiting", "position buyer quantity comment") }
+
+test "an undo gives a buyer who paid late her order back, and outlasts a kill" {
+  with_sale(comments, live => {
+    committed = views(live)
+    (voided, paid) = (live.void("v1", "Sari"), live.pay("p1", "Sari", 220_000))
+    expect live.rows("orders?status=overpaid", "buyer lines.size") == ["sari 0"]
+
+    done = live.undo("u1", "v1")
+    expect done.status() == 201 and done.text_at("at").starts_with("2027-03-01T09:")
+    expect ["id", "kind", "buyer", "by", "void"].map(it => done.text_at(it)).join(" ")
+      == "u1 undo sari ann v1"
+    expect changes(done) == ["sari A3 0 1 0 0", "sari B1 0 2 0 0"]
+    expect done.text_at("changes.0.color") == "biru"
+    expect balances(live)[1] == "sari 220000 220000 0 paid"
+
+    // The revision, comments, baskets, waiting lists and stock are as they were committed.
+    after = views(live)
+    expect after[..5] == committed[..5]
+      and live.column("stock", "left")[..4] == ["0", "0", "5", "1"]
+    expect live.seller.get("{live.path}/ledger").json_at("results")
+      == "[{voided.body},{paid.body},{done.body}]"
+
+    kill()
+    start([])
+    expect views(live) == after and conflict(live.undo("u2", "v1")) == "cannot_undo"
+  })
+}
+
+test "a void is undone once, and neither it nor its undo counts again" {
+  with_sale(comments, live => {
+    voided = live.void("v1", "Sari")
+    _ = live.pay("p1", "Sari", 220_000)
+    firsts = [live.undo("u1", "v1"), voided]
+    before = views(live)
+    for at, again in [live.undo("u1", "v1"), live.void("v1", "Sari")] {
+      expect again.status() == 200 and again.body == firsts[at].body
+    }
+
+    reused = [
+      live.undo("u1", "p1"),
+      live.undo("v1", "v1"),
+      live.undo("p1", "v1"),
+      live.void("u1", "Sari"),
+      live.pay("u1", "Sari", 1),
+    ]
+    expect reused.all(reply => conflict(reply) == "id_conflict")
+
+    second = live.undo("u2", "v1")
+    expect conflict(second) == "cannot_undo" and second.contains("already been undone")
+    for void in ["p1", "u1", "nope"] { expect conflict(live.undo("u2", void)) == "no_such_void" }
+    expect conflict(live.void("v2", "Sari")) == "already_paid"
+    expect views(live) == before and live.column("ledger", "id") == ["v1", "p1", "u1"]
+  })
+}
+
+test "each undo gives back what its own void removed, and the buyer can be voided afresh" {
+  with_sale(comments, live => {
+    committed = views(live)
+    _ = [live.void("v1", "Sari", [b1(1)]), live.void("v2", "Sari")]
+    expect changes(live.undo("u1", "v1")) == ["sari B1 0 1 0 0"]
+    expect balances(live)[1] == "sari 35000 0 35000 unpaid"
+
+    _ = live.undo("u2", "v2")
+    expect views(live)[..6] == committed[..6] and balances(live)[1] == "sari 220000 0 220000 unpaid"
+
+    expect live.void("v3", "Sari").status() == 201 and balances(live)[1] == "sari 0 0 0 void"
+    expect live.undo("u2", "v2").status() == 200 and balances(live)[1] == "sari 0 0 0 void"
+  })
+}
+
+test "a waiting buyer gets her earliest missing place back first, and no order" {
+  with_sale(comments, live => {
+    _ = [live.void("v1", "Rina", [merah(1)]), live.void("v2", "Rina", [merah(1)])]
+    expect waiting(live) == ["1 ani 1 c05"]
+    _ = live.undo("u1", "v1")
+    expect waiting(live) == ["1 rina 1 c04", "2 ani 1 c05"]
+    _ = live.undo("u2", "v2")
+    expect waiting(live) == ["1 rina 1 c04", "2 ani 1 c05", "3 rina 1 c06"]
+    expect live.column("orders", "buyer") == ["dewi", "sari"]
+  })
+}
+
+test "an undo needs the seller, a commit and one of that sale's voids" {
+  with_sale(comments, live => {
+    _ = live.void("v1", "Sari")
+    (before, other, path) = (views(live), stocked_sale("cyra"), "{live.path}/undos")
+    expect live.assistant.post(path, undo_of("u1", "v1")).status() == 403
+    expect other.seller.post(path, undo_of("u1", "v1")).status() == 404
+    for body in [
+      `{"id":"u1"}`,
+      `{"void":"v1"}`,
+      undo_of("", "v1"),
+      undo_of("u".repeat(101), "v1"),
+    ] {
+      expect live.seller.post(path, body).status() == 400
+    }
+
+    expect conflict(other.undo("u1", "v1")) == "sale_open"
+    _ = [other.upload(["01 Sari: mau B1"]), other.commit(4)]
+    expect conflict(other.undo("u1", "v1")) == "no_such_void"
+    _ = other.void("v1", "Sari")
+    expect other.undo("u1", "v1").status() == 201 and views(live) == before
+
+    expect live.undo("u1", "v1").status() == 201
+    expect live.assistant.post(path, undo_of("u1", "v1")).status() == 403
+  })
+}
+
+test "an undo takes back unpaid units that were passed on, and their gainers wait again" {
+  with_sale(comments, live => {
+    committed = views(live)
+    _ = live.void("v1", "Dewi")
+    expect changes(live.undo("u1", "v1"))
+      == ["ani A3 1 0 0 1", "dewi A3 0 2 0 0", "rina A3 1 0 1 2"]
+    expect views(live)[..5] == committed[..5]
+    expect balances(live)[..3]
+      == ["ani 0 0 0 void", "dewi 300000 0 300000 unpaid", "rina 0 0 0 void"]
+  })
+}
+
+test "what another buyer has paid for, even in part, isn't taken back until it's refunded" {
+  with_sale(comments, live => {
+    amount = each(1, 150_000)
+    _ = [live.void("v1", "Dewi"), live.pay("p1", "Ani", amount)]
+    (before, refused) = (views(live), live.undo("u1", "v1"))
+    expect conflict(refused) == "cannot_undo" and refused.contains("Another buyer has paid")
+    expect views(live) == before
+
+    _ = live.refund("p2", "Ani", amount)
+    expect live.undo("u1", "v1").status() == 201
+  })
+}
