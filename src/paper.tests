@@ -13,12 +13,17 @@ type Undo = the_claim | the_addition(Map<Goods, Int>)
 // What the seller remembers of a buyer's previous request.
 data Note { item: Kind? = none, undo: Undo? = none }
 
+// How many of a person's lines a void crossed out.
+data Crossing { person: Person, counts: Map<Goods, Int>, is_undone: Bool = false }
+
 pub type Paper {
   sheets: Map<Goods, List<Unit>> = Map.of(Goods.all, it => (it, List<Unit>())),
   notes: Map<Person, Note> = Map(),
   last_requests: Map<Person, Move> = Map(),
   pub statuses: List<(Text, Status)> = [],
   pub paid: Map<Person, Int> = Map(),  // By each person who has an order
+  committed: Map<Goods, List<Unit>> = Map(),
+  voids: Map<Text, Crossing> = Map(),
 }
 
 pub fn Paper.new(sale: Script) -> Paper {
@@ -29,6 +34,7 @@ pub fn Paper.new(sale: Script) -> Paper {
     paper.statuses.push((card.id, paper.enter(card, sale.on_screen(card.second))))
   }
 
+  paper.committed = paper.sheets
   paper
 }
 
@@ -55,7 +61,7 @@ pub fn Paper.amount(self, person: Person) -> Int {
   Goods.all.sum(goods => @holding(person, goods).0) * script.price
 }
 
-// This and `void` return the code of their refusal, if there is one.
+// This, `void` and `undo` return the code of their refusal, if there is one.
 pub fn Paper.pay(edit self, person: Person, amount: Int) -> Text? {
   total = (@paid.get(person) else return "no_order") + amount
   if total < 0 { return "refund_too_large" }
@@ -64,7 +70,7 @@ pub fn Paper.pay(edit self, person: Person, amount: Int) -> Text? {
 }
 
 // `units` lists a variant once for each line to cross out. If it's empty, they all are.
-pub fn Paper.void(edit self, person: Person, units: [Goods]) -> Text? {
+pub fn Paper.void(edit self, id: Str, person: Person, units: [Goods]) -> Text? {
   var after = copy self
   for goods in units {
     last =
@@ -79,6 +85,37 @@ pub fn Paper.void(edit self, person: Person, units: [Goods]) -> Text? {
   if after.sheets == @sheets { return "no_such_claim" }
   if after.amount(person) < min(@amount(person), @paid.get(person) else 0) { return "already_paid" }
 
+  counts = Map.of(Goods.all, it => (it, @sheets[it].size - after.sheets[it].size))
+  @voids[id] = Crossing { person, counts }
+  @sheets = after.sheets
+  @write_orders()
+  none
+}
+
+// Goes down each sheet as it was committed, and writes the person's missing lines back in.
+pub fn Paper.undo(edit self, void: Str) -> Text? {
+  Crossing { person, counts, is_undone } = @voids.get(void) else return "no_such_void"
+  if is_undone { return "cannot_undo" }
+
+  var after = copy self
+  for goods, count in counts {
+    var line = 0, left = count
+    for unit in @committed[goods] {
+      if after.sheets[goods].get(line) != unit {
+        if unit.person != person or left == 0 { continue }
+        after.sheets[goods].insert(line, unit)
+        left -= 1
+      }
+
+      line += 1
+    }
+  }
+
+  if @paid.any((payer, paid) => after.amount(payer) < min(@amount(payer), paid)) {
+    return "cannot_undo"
+  }
+
+  @voids[void].is_undone = true
   @sheets = after.sheets
   @write_orders()
   none

@@ -35,11 +35,20 @@ pub fn expect_as_on_paper(generated: Script, seed: u64) {
   model.write_orders()
   expect_committed(live, model)
 
-  var rng = random.new(seed), recorded = List<Text>()
+  var rng = random.new(seed), recorded = List<Text>(), voids = List<Text>()
   for id in 0..16 {
     reply = pay_or_void(live, "{id}", edit model, edit rng)
     if reply.status() == 201 { recorded.push(reply.body) }
+    if reply.contains(`"kind":"void"`) { voids.push("{id}") }
     expect_committed(live, model)
+
+    if rng.below(2) == 0 {
+      undone = undo(live, "u{id}", script.pick(edit rng, voids + ["{id}"]), edit model)
+      if undone.status() == 201 {
+        recorded.push(undone.body)
+        expect_committed(live, model)
+      }
+    }
   }
 
   expect live.seller.get("{live.path}/ledger").json_at("results") == "[{recorded.join(",")}]"
@@ -64,7 +73,14 @@ fn pay_or_void(live: Live, id: Str, edit model: Paper, edit rng: Rng) -> Reply {
   })
 
   (before, reply) = (copy model, live.void(id, person.name, asked))
-  expect_refusal(reply, model.void(person, units))
+  expect_refusal(reply, model.void(id, person, units))
+  if reply.status() == 201 { expect_changes(reply, before, model) }
+  reply
+}
+
+fn undo(live: Live, id: Str, void: Str, edit model: Paper) -> Reply {
+  (before, reply) = (copy model, live.undo(id, void))
+  expect_refusal(reply, model.undo(void))
   if reply.status() == 201 { expect_changes(reply, before, model) }
   reply
 }
