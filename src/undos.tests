@@ -1,5 +1,6 @@
 // Undoing voids, through the real server.
-import server/scenarios { kill, start }
+import tasks
+import server/scenarios { Reply, kill, start }
 import ./after_commit { b1, balances, changes, conflict, merah, views, with_sale }
 import ./clients { Live, stocked_sale, undo_of }
 
@@ -146,5 +147,74 @@ test "what another buyer has paid for, even in part, isn't taken back until it's
 
     _ = live.refund("p2", "Ani", amount)
     expect live.undo("u1", "v1").status() == 201
+  })
+}
+
+test "a gainer who has only paid for the rest of her order gives the unit back" {
+  with_sale(comments + ["07 Ani: mau B1"], live => {
+    _ = [live.pay("p1", "Ani", 35_000), live.void("v1", "Dewi")]
+    expect live.undo("u1", "v1").status() == 201 and balances(live)[0] == "ani 35000 35000 0 paid"
+  })
+}
+
+test "a buyer who only waited gets what has been freed since, and other voids stand" {
+  with_sale(comments, live => {
+    _ = [live.void("v1", "Ani"), live.void("v2", "Dewi")]
+    expect changes(live.undo("u1", "v1")) == ["ani A3 0 1 0 0", "rina A3 2 1 0 1"]
+    expect live.rows("orders", "buyer amount")[..3] == ["ani 150000", "dewi 0", "rina 150000"]
+    expect waiting(live) == ["1 rina 1 c06"]
+  })
+}
+
+test "of two undos of one void at once, one is refused, and a twin counts once" {
+  with_sale(comments, live => {
+    _ = live.void("v1", "Sari")
+    ids = ["u1", each("u1", "u2")]
+    replies = simulate(only: [], () => tasks.map_index(2, i => live.undo(ids[i], "v1")))
+    [other] = replies.filter(it => it.status() != 201) else panic("just one should get 201")
+    if ids[1] == "u1" {
+      expect other.status() == 200
+    } else {
+      expect conflict(other) == "cannot_undo"
+    }
+
+    expect balances(live)[1] == "sari 220000 0 220000 unpaid"
+  })
+}
+
+test "of a gainer's payment and an undo at once, the undo only succeeds if it's first" {
+  with_sale(comments, live => {
+    _ = live.void("v1", "Dewi")
+    replies = simulate(only: [], () => tasks.map_index(2, i => {
+      if i == 0 { live.undo("u1", "v1") } else { live.pay("p1", "Ani", 150_000) }
+    }))
+
+    if replies[0].status() == 201 {
+      expect live.column("ledger", "id") == ["v1", "u1", "p1"]
+      expect balances(live)[0] == "ani 0 150000 -150000 overpaid"
+    } else {
+      expect conflict(replies[0]) == "cannot_undo"
+      expect balances(live)[0] == "ani 150000 150000 0 paid"
+    }
+  })
+}
+
+// In either order, these leave Dewi with both reds, and Ani waiting alone.
+fn undo_or_void(live: Live, which: Int) -> Reply {
+  if which == 0 { live.undo("u1", "v1") } else { live.void("v2", "Rina") }
+}
+
+test "whatever fails, an undo and a void of one queue each count once, and see the other" {
+  with_sale(comments, live => {
+    _ = live.void("v1", "Dewi")
+    replies = simulate(() => tasks.map_index(2, i => undo_or_void(live, i)))
+    for i, reply in replies {
+      status = undo_or_void(live, i).status()
+      expect status == 200 or (status == 201 and reply.end is not :status(200 | 201))
+    }
+
+    expect live.column("ledger", "id").sorted() == ["u1", "v1", "v2"]
+    expect live.rows("orders?status=unpaid", "buyer amount") == ["dewi 300000", "sari 220000"]
+    expect waiting(live) == ["1 ani 1 c05"]
   })
 }
