@@ -27,6 +27,15 @@ pub fn verify(reply: json.Doc, field: Str, expected: Int) {
   if found != expected { panic("{field} is {found}, and should be {expected}") }
 }
 
+pub fn verify_rows(list: json.Node, fields: [Str], expected: Str) {
+  var found = List<Text>()
+  for row in list.items() {
+    found.push(fields.map(field => row.at(field).json().replace(`"`, "")).join(" "))
+  }
+
+  if found.join(", ") != expected { panic("found {found}, and should find {expected}") }
+}
+
 pub fn verify_conflict(api: web.Client, path: Url, body: Str, code: Str) {
   request = web.Request { method: "POST", body: :bytes("application/json", body.bytes) }
   :response(response) = api.send(path, request) else panic("there was no reply")

@@ -65,5 +65,6 @@ fn main() {
   void = `{"id":"v1","buyer":"Sari"}`
   verify_conflict(api, "/sales/{committed}/voids", void, "no_waiting_lists")
   verify_conflict(api, "/sales/{committed}/voids/preview", void, "no_waiting_lists")
+  verify_conflict(api, "/sales/{committed}/undos", `{"id":"u1","void":"v1"}`, "no_such_void")
   _ = exec.stop(server, :kill, 0s)
 }

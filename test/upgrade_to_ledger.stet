@@ -5,9 +5,8 @@
 // and in blue, and wrote "batal semua, biru aja".
 import exec
 import io
-import json
 import web
-import ./built { call, start, verify, verify_conflict }
+import ./built { call, start, verify, verify_conflict, verify_rows }
 
 const old_store = embed "before_ledger/"
 
@@ -37,15 +36,6 @@ fn verify_committed(api: web.Client, id: Str) {
   if call(api, "GET", "/sales/{id}/comments").root().json() != comments {
     panic("the comments changed")
   }
-}
-
-fn verify_rows(list: json.Node, fields: [Str], expected: Str) {
-  var found = List<Text>()
-  for row in list.items() {
-    found.push(fields.map(field => row.at(field).json().replace(`"`, "")).join(" "))
-  }
-
-  if found.join(", ") != expected { panic("found {found}, and should find {expected}") }
 }
 
 fn main() {
