@@ -1,4 +1,5 @@
-// Runs a void that changes 500,000 holdings through the built server, and then fills the ledger.
+// Runs a void and an undo that each change 500,000 holdings through the built server, and then
+// fills the ledger.
 import exec
 import json { Json }
 import system
@@ -69,7 +70,10 @@ fn main() {
 
   _ = post(api, "/sales/{id}/voids/preview", void_of(0))
   _ = post(api, "/sales/{id}/voids", void_of(0))
-  _ = tasks.map_index(max_entries - 1, max_tasks: 32, i => {
+  _ = post(api, "/sales/{id}/undos", `{"id":"u0","void":"v0"}`)
+  verify(call(api, "GET", "/sales/{id}/waiting"), "total", (buyer_count - 1) * item_count)
+  _ = post(api, "/sales/{id}/voids", void_of(0).replace("v0", "afresh"))
+  _ = tasks.map_index(max_entries - 3, max_tasks: 32, i => {
     _ = post(api, "/sales/{id}/payments", payment(i))
   })
 
@@ -81,7 +85,9 @@ fn main() {
   verify_conflict(api, "/sales/{id}/payments", payment(max_entries), "sale_full")
   verify_conflict(api, "/sales/{id}/voids", void_of(1), "sale_full")
   verify_conflict(api, "/sales/{id}/voids/preview", void_of(1), "sale_full")
+  verify_conflict(api, "/sales/{id}/undos", `{"id":"u1","void":"afresh"}`, "sale_full")
   _ = call(api, "POST", "/sales/{id}/payments", payment(0))
+  _ = post(api, "/sales/{id}/undos", `{"id":"u0","void":"v0"}`)
   _ = call(api, "DELETE", "/sales/{id}")
   _ = exec.stop(server, :kill, 0s)
 }

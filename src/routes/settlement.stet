@@ -14,13 +14,14 @@ import /src/state { database, State }
 import /src/voiding { Effect, Queues, Removals }
 import /src/words { Phrase }
 import ./change_view { ChangeView }
+import ./limits
 import ./paging { Page, Paging }
 
 pub fn add_routes(edit router: http.Router<Text>) {
   router.write("POST /sales/:id/payments", record_payment)
   router.write("POST /sales/:id/voids", record_void)
   router.read("POST /sales/:id/voids/preview", preview_void)
-  router.write("POST /sales/:id/undos", record_undo)
+  router.with(limits.undo, group => group.write("POST /sales/:id/undos", record_undo))
   router.read("GET /sales/:id/ledger", list)
 }
 
