@@ -74,6 +74,15 @@ pub fn undo(
   removed: Removals,
   order_of: pure fn(Str) -> Order?,
 ) -> Effect {
+  // What each buyer keeps is worth all that she has paid, or else as much as it was.
+  claim if succeeds {
+    every name, held in result.difference.after {
+      if order_of(name) is some(placed) {
+        placed.updated(held).amount(for_sale) >= min(placed.paid, placed.amount(for_sale))
+      }
+    }
+  }
+
   undone = voiding.put_back(queues, committed, entries, for_sale, buyer, removed)
 
   // To let someone keep a unit because she has paid would put a later claim first.

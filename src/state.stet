@@ -396,14 +396,20 @@ pub State is saved_state.Stored {
     proved require kept_only_voids_move
 
     undone_once = recorded.all_changes(before.ledger, ((id, _), _, new_row) => {
-      entry = new_row?.read(private_rows.read_as(id)) else return true
-      :undo(void) = entry.deed else return true
-      before.has_void(id, void, entry.buyer) and not before.is_undone(id, void)
+      some(:undo(void)) = new_row?.read(private_rows.read_as(id))?.deed else return true
+      not before.is_undone(id, void)
     })
 
-    kept_undone_once =
-      tx.keeps_rule("an undo is of a void of its buyer's, which isn't undone yet", undone_once)
+    kept_undone_once = tx.keeps_rule("a void is undone at most once", undone_once)
     proved require kept_undone_once
+
+    undoes_a_void = recorded.all_changes(before.ledger, ((id, _), _, new_row) => {
+      entry = new_row?.read(private_rows.read_as(id)) else return true
+      :undo(void) = entry.deed else return true
+      before.has_void(id, void, entry.buyer)
+    })
+
+    tx.guard_rule("an undo is of one of its buyer's voids", undoes_a_void)
 
     frozen = sales.all_changes(before.sales, (id, _, _) => {
       not commits(before, after, id) or snapshots.has(id)

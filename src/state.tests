@@ -272,7 +272,7 @@ test "only the seller undoes a void, and orders still fit the stock afterward" {
     == (user == "ann" and gained == 1)
 }
 
-test "an undo is of a void of its buyer's, which isn't undone yet" {
+test "an undo is of one of its buyer's voids, and a void is undone at most once" {
   var voided = committed_sale()
   voided.void(1)
   voided.pay(2)

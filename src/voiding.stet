@@ -79,6 +79,16 @@ pub fn remove(queues: Queues, entries: [Entry], buyer: Str, asked: Removals?) ->
 
 // Returns what the buyer's void removed, even if it asked for everything.
 pub fn Difference.removed_from(self, buyer: Str) -> Removals {
+  claim every variant: Size {
+    if listed(@before, buyer, variant) is some(had) {
+      listed(@after, buyer, variant) is some(kept)
+        and result.get(variant) is some(units)
+        and kept.granted + kept.waiting + units == had.granted + had.waiting
+    } else {
+      not result.has(variant)
+    }
+  }
+
   var removed: Removals = Map()
   for variant, had in @before[buyer] {
     kept = @after[buyer][variant]
@@ -98,8 +108,31 @@ pub fn put_back(
   buyer: Str,
   removed: Removals,
 ) -> Effect {
+  // She gets back just what was removed.
+  claim every variant, queue in queues {
+    variant < committed.size
+      and variant < for_sale.listings.size
+      and removed.has(variant)
+      and result.queues.get(variant) is some(now)
+      and restoration.is_restored(
+        queue,
+        now,
+        committed[variant],
+        for_sale.listings[variant].stock,
+        entries,
+        buyer,
+        claimed_by(queue, entries, buyer) + removed[variant],
+      )
+  }
+
+  claim every variant, _ in result.queues { queues.has(variant) }
+  claim result.is_accurate(queues, entries)
+
   var undone = Effect {}
   for variant, queue in queues {
+    invariant undone.is_accurate(queues, entries)
+    invariant every other, _ in undone.queues { queues.has(other) and not _rest.has(other) }
+
     stock = for_sale.listings[variant].stock
     total = units_of(queue, entries, buyer) + removed[variant]
     restored = restoration.restore(queue, committed[variant], stock, entries, buyer, total)
@@ -151,6 +184,14 @@ fn Difference.add(edit self, variant: Size, had: Holders, has: Holders) {
 
   // An undo's buyer may have rejoined the queue.
   for buyer, now in has {
+    invariant @has_added(
+      old self,
+      variant,
+      had,
+      has,
+      name => had.has(name) or (has.has(name) and not _rest.has(name)),
+    )
+
     if not had.has(buyer) { @note(buyer, variant, Holding {}, now) }
   }
 }

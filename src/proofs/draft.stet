@@ -42,7 +42,7 @@ spec fn has_followed(before: Wishlist, after: Wishlist, wishes: [Wish], place: I
 }
 
 // Like `queued`, before the stock is shared out.
-spec fn claimed(claims: [Claim], entries: [Entry], buyer: Str, cutoff: Int) -> Int {
+pub spec fn claimed(claims: [Claim], entries: [Entry], buyer: Str, cutoff: Int) -> Int {
   claims.sum(it => if it.place < cutoff and is_by(entries, it.place, buyer) {
     it.quantity
   } else {
@@ -50,7 +50,7 @@ spec fn claimed(claims: [Claim], entries: [Entry], buyer: Str, cutoff: Int) -> I
   })
 }
 
-proof fn own_claims(
+pub proof fn own_claims(
   others: [Claim],
   own: [Claim],
   entries: [Entry],
@@ -64,7 +64,7 @@ proof fn own_claims(
       + if name == owner { units_before(own, cutoff) } else { 0 }
 }
 
-proof fn queue_has_the_claims(
+pub proof fn queue_has_the_claims(
   queue: [Share],
   claims: [Claim],
   entries: [Entry],
