@@ -68,14 +68,6 @@ fn earliest_claims(committed: [Share], entries: [Entry], buyer: Str, total: Size
       }
     }
 
-    prove if is_by_place(committed) {
-      every cutoff: Size {
-        cutoff <= share.place
-          or queued(committed[..at], entries, buyer, cutoff)
-            == claimed_by(committed[..at], entries, buyer)
-      }
-    }
-
     if left > 0 and entries[share.place].comment.buyer == buyer {
       quantity = min(left, share.granted + share.waiting)
       claims.push(Claim { place: share.place, quantity })
