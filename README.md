@@ -1,6 +1,6 @@
 # Live Sale Comment Orders
 
-An HTTP service that turns the comment log of a live sale into orders. An assistant uploads comments such as `mau A3 merah 2`, and the service builds baskets and waiting lists. The seller resolves the unclear ones, sees who gains or loses, and commits one order for each buyer. After that, a ledger records payments, and voids that pass unpaid units to those who are waiting.
+An HTTP service that turns the comment log of a live sale into orders. An assistant uploads comments such as `mau A3 merah 2`, and the service builds baskets and waiting lists. The seller resolves the unclear ones, sees who gains or loses, and commits one order for each buyer. After that, a ledger records payments, and voids that pass unpaid units to those who are waiting. The seller can undo a void.
 
 ## Running it
 
@@ -89,7 +89,7 @@ NOTES.md has the finer points, and src/vocabulary.stet the built-in words.
 | `GET /setup` | both | Those three lists. Each PUT replaces its whole list |
 | `POST /comments` | both | `comments`, in any order. Returns `added`, `duplicates` and `conflicts` |
 | `GET /comments` | both | How each was read. `?status=` is `applied`, `ignored` or `unclear` |
-| `GET /baskets`, `/waiting`, `/stock` | both | The draft, or the commit as voids have changed it, by buyer, by waiting list and by variant |
+| `GET /baskets`, `/waiting`, `/stock` | both | The draft, or the commit as voids and undos have changed it, by buyer, by waiting list and by variant |
 | `POST /resolutions` | seller | A `comment`'s id and the `actions` that it meant, which `add`, `remove` or `set` a quantity. With none, it's dismissed. Returns the `changes` for every buyer affected. A `revision` is optional |
 | `POST /resolutions/preview` | seller | The same, without saving. Neither works after the commit |
 | `POST /commit` | seller | Makes the orders and closes the sale. It needs the `revision` that you reviewed, and `"skip_unclear": true` if any comment is still unclear |
@@ -97,19 +97,22 @@ NOTES.md has the finer points, and src/vocabulary.stet the built-in words.
 | `POST /payments` | both | An `id`, a `buyer` and an `amount` in rupiah. A negative one is a refund, for the seller alone |
 | `POST /voids` | seller | An `id` and a `buyer`. It removes all that she has or waits for, or just the `lines`, each with an `item`, a `quantity` and any `color` and `size` |
 | `POST /voids/preview` | seller | The same `changes` or refusal, without saving. It needs no `id` |
-| `GET /ledger` | both | Payments and voids, oldest first. Each has its `id`, `kind`, `buyer`, `at` and `by`, and its `amount` or `changes` |
+| `POST /undos` | seller | An `id` of its own, and `void`, the id of the void to undo |
+| `GET /ledger` | both | Payments, voids and undos, oldest first. Each has its `id`, `kind`, `buyer`, `at` and `by`, and its `amount` or `changes`. An undo also has its `void` |
 
 Lists take `offset` and `limit` (100, and at most 1,000), and return `total` and `results`. An error has an `error` code and a `message`. The codes for 409 include `sale_changed` (look again and retry), `unclear_comments`, `sale_committed` and `sale_full`.
 
 A seller may have 1,000 sales. A sale may have 20 assistants, 500 items of 100 variants, 1,000 pieces of shorthand, 1,000 showings, and 50,000 comments with 5 MB of text. An upload may have 5,000 comments, each of up to 2,000 bytes. A catalog or an upload may be 8 MB of JSON. Every view of an open sale replays the log, which takes a second or two at those limits, or several if most of the text is shorthand.
 
-## Payments and voids
+## Payments, voids and undos
 
 An order is `unpaid` if something is due, and `overpaid` if `due` is negative. Otherwise it's `paid`, or `void` if it has no lines. An emptied order stays listed, and can still take a payment.
 
 A void removes a buyer's latest units first, so those that she waits for go before those that she has. Freed units go down the waiting list, and join the gainer's order, or start it, at the committed price. Any that nobody waits for are left in stock. Comments that were unclear at the commit stay out, and the revision doesn't change.
 
-Recording a payment or a void returns 201 and its entry. The same `id` and contents again returns 200 and the first entry. A refused request changes nothing, and leaves its id free.
+An undo gives the buyer back her claims on as many units of each variant as its void removed. They return to the places that they had at the commit, her earliest missing ones first, and the stock goes down the queue again. So later claims that gained those units lose them, and wait in their old places, unless they've been paid for, which refuses the undo. What anyone has paid stays as it is. So does the void's entry, and voiding her again takes a new id.
+
+Recording a payment, a void or an undo returns 201 and its entry. The same `id` and contents again returns 200 and the first entry. A refused request changes nothing, and leaves its id free.
 
 | 409 | When |
 |-|-|
@@ -120,15 +123,17 @@ Recording a payment or a void returns 201 and its entry. The same `id` and conte
 | `no_such_claim` | A void would remove nothing, or more than she has and waits for |
 | `already_paid` | A void would lower her amount to less than she has paid. Refund her first |
 | `no_waiting_lists` | A void's sale was committed before waiting lists were saved |
+| `no_such_void` | An undo's `void` isn't one of the sale's voids |
+| `cannot_undo` | The void has already been undone, or undoing it would lower another buyer's amount to less than she has paid, until she's refunded. The message says which |
 | `sale_full` | The ledger has 100,000 entries |
 
-An id has 1 to 100 bytes. An amount isn't 0, and is up to 10,000,000,000 either way. `lines` has 1 to 20 lines, each of 1 to 1,000,000 units.
+An id has 1 to 100 bytes. An amount isn't 0, and is up to 10,000,000,000 either way. `lines` has 1 to 20 lines, each of 1 to 1,000,000 units. A page of the ledger with about two million `changes` gets 507, and needs a smaller `limit`.
 
 ## Upgrades
 
 When a release that reads comments differently first starts, it gives every open sale a new revision. A commit or a resolution with a revision from before then gets 409 `sale_changed`, and the seller looks again. A plain restart changes no revision, and a committed sale always keeps its orders and its revision. Take a backup first, since an earlier release may not start on data that a later one has written to.
 
-A commit also saves the sale's comments, baskets, waiting lists and stock as they're shown, and a void saves the orders and waiting lists that it changes. No later release works them out again. A sale that was committed before `reading_version` 1 has only its orders saved. Its other views are reread as version 1 read them, whatever the release, and may differ from its orders.
+A commit also saves the sale's comments, baskets, waiting lists and stock as they're shown, and a void or an undo saves the orders and waiting lists that it changes. No later release works them out again. A sale that was committed before `reading_version` 1 has only its orders saved. Its other views are reread as version 1 read them, whatever the release, and may differ from its orders.
 
 **A release that could make a different draft of the same sale has to add 1 to `reading_version`** in src/draft.stet. That goes for a new word or rule, for a change to how stock is shared out, and for a version of Stet with other Unicode tables. It also has to keep version 1's reading for those old sales. A test in src/draft.tests notices many such changes, but not all.
 
@@ -171,13 +176,22 @@ Finding the catalog's variants that fit a code, a color and a size is proved too
 
 That it's given the right queues, that her latest units go first, and that the saved orders go on agreeing with the saved queues, are only tested.
 
+**An undo,** given its void's changes, and the queues as they are and as they were committed:
+
+- Its buyer gets back just as many units of each variant as those changes took from her. She then has or waits for her first units from the commit, each in its old place.
+- Every other comment claims what it did, in the same place. The stock goes to the earliest claims, no more is given out than there is, and none is left while anyone waits.
+- It reports each holding that it changes, with its numbers before and after, and no other.
+
+That it's given the right void and queues is only tested.
+
 **For every route,** including any that's added later:
 
 - A commit's stored orders don't exceed the sale's stored stock. After the commit, an order only changes with a new ledger entry, and is only removed with its sale. Each entry is applied to the orders just once. That this adds a payment's amount, or starts a gainer's order, is only tested. A committed sale is never reopened or revised.
-- A commit stores a snapshot for the sale's views, which is never altered, and is removed only with its sale. Only a void stores a queue to be shown in place of the snapshot's.
+- A commit stores a snapshot for the sale's views, which is never altered, and is removed only with its sale. Only a void or an undo stores a queue to be shown in place of the snapshot's.
 - A ledger's entries are added at its end, and only after the commit. They're never altered, and are removed only with their sale.
+- An undo is never added for a void that the ledger's index lists as undone. That the index lists every undo is only tested.
 - A stored comment is never altered, and is removed only with its sale.
-- Only the seller sets stock, resolves, commits, refunds, voids, names assistants and deletes.
+- Only the seller sets stock, resolves, commits, refunds, voids, undoes, names assistants and deletes.
 - Short of deleting the sale, every change to its setup, comments or resolutions makes a new revision. A revision never goes back, and a commit doesn't make one.
 - A sale's `reading_version` only changes in a new revision, and a release only commits a sale that has its own. That outdated sales are renewed at the start is only tested, and raising the number is up to each release.
 
@@ -189,14 +203,14 @@ These trust the store's library and sign-in. The proof about stock starts from a
 
 ### Checked at run time
 
-A seller has at most 1,000 sales, and a sale's comments and ledger stay within their limits. Each void is checked to leave the stored orders within the stock, and not to lower its buyer's amount below what she has paid. A commit is refused unless the sale is still at the revision that the seller saw, and that its orders were worked out for. The tables' keys allow one comment and one ledger entry for each id, and one order for each buyer.
+A seller has at most 1,000 sales, and a sale's comments and ledger stay within their limits. Each void is checked to leave the stored orders within the stock, and not to lower its buyer's amount below what she has paid. Each undo is checked in the same ways, for every buyer that it affects, and to be of one of its buyer's voids. A commit is refused unless the sale is still at the revision that the seller saw, and that its orders were worked out for. The tables' keys allow one comment and one ledger entry for each id, one undo for each void, and one order for each buyer.
 
 ### Only tested
 
 - Parsing, shorthand, the `aja` rules, crosses and arrows, which comments are repeats, which item is on screen, and what a claim, an addition or a swap comes to. So is which variant a correction is about.
 - That the replay reads each comment against its own buyer's history.
 - The routes' own work: loading a sale's rows, passing them to the proved code, and making the replies, with their amounts and positions.
-- Which payments are refused, which requests repeat a ledger entry, and an order's `due` and `status`.
+- Which payments are refused, that no undo is refused without cause, which requests repeat a ledger entry, and an order's `due` and `status`.
 - Crashes, retries and races, and opening an earlier release's data.
 
-Generated sales are compared with a pencil-and-paper model in src/paper.tests, both as drafts and through the server. They have two items, showings, ties, late uploads, repeats, every kind of follow-up and every kind of resolution. Through the server, they go on to payments, refunds and voids. Sizes, shorthand and comments with several clauses aren't in the model, and have tests of their own. In src/two_readings.tests, a comment that could be read in two ways has to do what its plain wording does, or be unclear.
+Generated sales are compared with a pencil-and-paper model in src/paper.tests, both as drafts and through the server. They have two items, showings, ties, late uploads, repeats, every kind of follow-up and every kind of resolution. Through the server, they go on to payments, refunds, voids and undos. Sizes, shorthand and comments with several clauses aren't in the model, and have tests of their own. In src/two_readings.tests, a comment that could be read in two ways has to do what its plain wording does, or be unclear.
