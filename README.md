@@ -189,7 +189,7 @@ That it's given the right void and queues is only tested.
 - A commit's stored orders don't exceed the sale's stored stock. After the commit, an order only changes with a new ledger entry, and is only removed with its sale. Each entry is applied to the orders just once. That this adds a payment's amount, or starts a gainer's order, is only tested. A committed sale is never reopened or revised.
 - A commit stores a snapshot for the sale's views, which is never altered, and is removed only with its sale. Only a void or an undo stores a queue to be shown in place of the snapshot's.
 - A ledger's entries are added at its end, and only after the commit. They're never altered, and are removed only with their sale.
-- An undo is never added for a void that the ledger's index lists as undone. That the index lists every undo is only tested.
+- A void isn't undone again once an undo of it is found in the ledger. Finding that undo is only tested.
 - A stored comment is never altered, and is removed only with its sale.
 - Only the seller sets stock, resolves, commits, refunds, voids, undoes, names assistants and deletes.
 - Short of deleting the sale, every change to its setup, comments or resolutions makes a new revision. A revision never goes back, and a commit doesn't make one.
