@@ -110,7 +110,7 @@ An order is `unpaid` if something is due, and `overpaid` if `due` is negative. O
 
 A void removes a buyer's latest units first, so those that she waits for go before those that she has. Freed units go down the waiting list, and join the gainer's order, or start it, at the committed price. Any that nobody waits for are left in stock. Comments that were unclear at the commit stay out, and the revision doesn't change.
 
-An undo gives the buyer back her claims on as many units of each variant as its void removed. They return to the places that they had at the commit, her earliest missing ones first, and the stock goes down the queue again. So later claims that gained those units lose them, and wait in their old places, unless they've been paid for, which refuses the undo. What anyone has paid stays as it is. So does the void's entry, and voiding her again takes a new id.
+An undo gives the buyer back her claims on as many units of each variant as its void removed. They return to the places that they had at the commit, her earliest missing ones first, and the stock goes down the queue again. So later claims that gained those units lose them, and wait in their old places, unless they've been paid for, which refuses the undo. That goes by each order's amount, as `cannot_undo` says below. What anyone has paid stays as it is. So does the void's entry, and voiding her again takes a new id.
 
 Recording a payment, a void or an undo returns 201 and its entry. The same `id` and contents again returns 200 and the first entry. A refused request changes nothing, and leaves its id free.
 
@@ -145,48 +145,47 @@ A commit also saves the sale's comments, baskets, waiting lists and stock as the
 
 **From comments to orders.** Whatever each comment is taken to mean:
 
-- The log is in order of time, and then of upload, and no comment is lost from it.
-- A variant's queue has just the units that each buyer's applied comments leave them wanting. Extra units join at their comment's place, the latest are given up first, and the rest keep their places. An unclear comment adds, removes and moves none.
+- The comments are put in order of time, and then of upload, and none is lost in doing so.
+- Each variant has a queue of claims, both held and waiting. It has just the units that each buyer's applied comments leave them wanting. Extra units join at their comment's place, the latest are given up first, and the rest keep their places. An unclear comment adds, removes and moves none.
 - The stock goes down each queue in order. Nobody waits while a later claim has a unit, or while any is left.
 - A basket is the sum of its buyer's shares of the queues. An order has one line for each variant that its basket has any of, for that many, and a buyer who is only waiting gets none. Together, the orders fit the stock.
-- The baskets in the snapshot that's worked out for a commit have just what's in its orders. That this is the snapshot that's stored, and that the views show it, are only tested.
-- A comparison of two sets of baskets lists each holding that differs, once, with its numbers before and after.
+- A commit works out a snapshot of the sale, whose baskets have just what's in the orders. That this is the snapshot that's stored, and that the views show it, are only tested.
+- A list of who gains and loses has each holding that differs, once, with its numbers before and after. A holding is what one buyer has and waits for of one variant.
 
 **When claims are canceled,** whole or in part, no other claim in that queue gets less, and the first that's waiting gains all that was canceled ahead of it, up to what it waits for. That's proved of sharing out one queue. Comparing two whole replays is only tested.
 
-**Once a comment has been parsed,** given the item and the kind of the buyer's previous request:
+**What a request does,** if it isn't left unclear. These rules start from what the comment was read as. Nothing proves that this is what the buyer meant, and REVIEWS.md has comments that are misread.
 
 - A cancellation with a number takes just that many, from the one variant that fits. With no number, it takes all that fits what it names, and nothing else. `batal semua` takes everything.
 - A bare cancellation gives up the one variant of the item just claimed, or restores the totals from before an addition. After any other request it's unclear, unless the buyer has no claims.
-- A clause that cancels everything, or a held item by its code with no number, is never refused, though the comment as a whole may be unclear.
+- Canceling everything, or a claimed item by its code with no number, is never unclear in itself. The rest of the comment may still make it so.
 - A comment that only cancels never gets its buyer more. One that only claims, or only adds, never lowers a total.
 - A comment that's found to be a repeat changes none of its buyer's totals, unless it's a correction or the seller resolves it.
-- A correction that gives a number, as `A3 merah jadi 3` does, ends at that number or is unclear.
+- A correction of one variant's quantity, such as `A3 merah jadi 3`, ends at the number that it gives. Telling a correction from a swap is only tested, and a swap adds its number to any that the buyer already has.
 
 Finding the catalog's variants that fit a code, a color and a size is proved too, apart from matching their spelling. That a follow-up is unclear when the screen has moved on, or after a cancellation of several items, is only tested.
 
 **A resolution** gives the totals that its actions work out to. Its comment is applied in its own place, as long as the catalog still has each variant that it names. That it stays with the same variant when the catalog changes is only tested.
 
-**A void,** given the queues that it may touch:
+**A void:**
 
-- Its buyer gives up just the units that it asks for, or all of hers. It finds no such claim just when that's nothing, or more than she has and waits for.
+- Its buyer gives up just the units that it asks for, or all of hers. It's refused if that's nothing, or more than she has and waits for.
 - No other buyer's claim loses a unit or its place, and no more stock is given out than before.
 - If a queue's stock went to the earliest claims, it still does, and none is left while anyone waits.
 - It reports each holding that it changes, with its numbers before and after, and no other. An order that's updated from such holdings has just those quantities, and keeps its other lines and what was paid.
 
-That it's given the right queues, that her latest units go first, and that the saved orders go on agreeing with the saved queues, are only tested.
+**An undo:**
 
-**An undo,** given its void's changes, and the queues as they are and as they were committed:
-
-- Its buyer gets back just as many units of each variant as those changes took from her. She then has or waits for her first units from the commit, each in its old place.
-- Every other comment claims what it did, in the same place. The stock goes to the earliest claims, no more is given out than there is, and none is left while anyone waits.
+- Its buyer gets back just as many units of each variant as its void took from her. She then has or waits for her first units from the commit, each in its old place.
+- Everyone else keeps their claims and places, but may lose a unit to her and wait for it again. The stock goes to the earliest claims, no more is given out than there is, and none is left while anyone waits.
 - It reports each holding that it changes, with its numbers before and after, and no other.
 
-That it's given the right void and queues is only tested.
+Both are proved of working out the new queues. Loading the right queues and the right void, and keeping the saved orders in step with the saved queues, are only tested. So is that a void takes her latest units first.
 
 **For every route,** including any that's added later:
 
-- A commit's stored orders don't exceed the sale's stored stock. After the commit, an order only changes with a new ledger entry, and is only removed with its sale. Each entry is applied to the orders just once. That this adds a payment's amount, or starts a gainer's order, is only tested. A committed sale is never reopened or revised.
+- A commit's stored orders don't exceed the sale's stored stock. After the commit, an order only changes with a new ledger entry, and is only removed with its sale. A committed sale is never reopened or revised.
+- Each ledger entry is applied to the orders just once. What that does to an order, such as adding a payment or giving a gainer her units, is only tested.
 - A commit stores a snapshot for the sale's views, which is never altered, and is removed only with its sale. Only a void or an undo stores a queue to be shown in place of the snapshot's.
 - A ledger's entries are added at its end, and only after the commit. They're never altered, and are removed only with their sale.
 - A void isn't undone again once an undo of it is found in the ledger. Finding that undo is only tested.
@@ -199,18 +198,18 @@ These trust the store's library and sign-in. The proof about stock starts from a
 
 **An upload** stores a comment for each new id, and none for an id that the sale already has. What it stores under that id is only tested.
 
-**Access.** The check that guards a sale's rows lets in its seller, and its assistants except for a seller's task, and nobody else. It answers a stranger just as if the sale didn't exist. The compiler checks that no route reads those rows without it. That each route asks for the right task, and that no other part of a reply gives a sale away, are only tested. Timing isn't covered.
+**Access.** The check that guards a sale's rows lets in its seller, and its assistants except for a seller's task, and nobody else. It answers a stranger just as if the sale didn't exist. The compiler checks that no route reads those rows without it, though not their keys, which include buyers' names. That each route asks for the right task, and that no key or other part of a reply gives a sale away, are only tested. Timing isn't covered.
 
 ### Checked at run time
 
-A seller has at most 1,000 sales, and a sale's comments and ledger stay within their limits. Each void is checked to leave the stored orders within the stock, and not to lower its buyer's amount below what she has paid. Each undo is checked in the same ways, for every buyer that it affects, and to be of one of its buyer's voids. A commit is refused unless the sale is still at the revision that the seller saw, and that its orders were worked out for. The tables' keys allow one comment and one ledger entry for each id, one undo for each void, and one order for each buyer.
+A seller has at most 1,000 sales, and a sale's comments and ledger stay within their limits. Each void is checked to leave the stored orders within the stock, and not to lower its buyer's amount below what she has paid. Each undo is checked in the same ways, for every buyer that it affects, and to be of one of its buyer's voids. Payments aren't tied to units, so a buyer can lose the one that she paid for if the rest of her order is worth as much. A commit is refused unless the sale is still at the revision that the seller saw, and that its orders were worked out for. The tables' keys allow one comment and one ledger entry for each id, one undo for each void, and one order for each buyer.
 
 ### Only tested
 
 - Parsing, shorthand, the `aja` rules, crosses and arrows, which comments are repeats, which item is on screen, and what a claim, an addition or a swap comes to. So is which variant a correction is about.
-- That the replay reads each comment against its own buyer's history.
+- That the replay reads each comment against its own buyer's history, and applies just what that comes to.
 - The routes' own work: loading a sale's rows, passing them to the proved code, and making the replies, with their amounts and positions.
-- Which payments are refused, that no undo is refused without cause, which requests repeat a ledger entry, and an order's `due` and `status`.
+- Which payments are refused, that no void or undo is refused without cause, which requests repeat a ledger entry, and an order's `due` and `status`.
 - Crashes, retries and races, and opening an earlier release's data.
 
 Generated sales are compared with a pencil-and-paper model in src/paper.tests, both as drafts and through the server. They have two items, showings, ties, late uploads, repeats, every kind of follow-up and every kind of resolution. Through the server, they go on to payments, refunds, voids and undos. Sizes, shorthand and comments with several clauses aren't in the model, and have tests of their own. In src/two_readings.tests, a comment that could be read in two ways has to do what its plain wording does, or be unclear.
