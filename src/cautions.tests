@@ -1,4 +1,5 @@
-import ./market { after }
+import ./draft { Draft }
+import ./market { after, replay, stall }
 
 test "a correction beside a new claim is left for the seller" {
   gap = each(", ", ". ", "\n", " ")
@@ -20,5 +21,47 @@ test "a plain swap or correction is applied" {
 
   for text in ["B1 jadi 2, makasih kak", "ralat, B1 2", "jadi 2 B1", "B1 jadi mau 2"] {
     expect after(["mau B1", text]) == "sari B1 2+0"
+  }
+}
+
+// Each variant's queue, as the buyer of each unit in turn.
+fn lineup(sale: Draft) -> List<Text> {
+  sale.queues.map(
+    queue => queue
+      .map(it => "{sale.entries[it.place].comment.buyer} ".repeat(it.granted + it.waiting))
+      .join("")
+  )
+}
+
+fn is_left_for_seller(sale: Draft) -> Bool { sale.outcomes.last() is some(:unclear(_)) }
+
+// "#" stands for what the buyer has.
+const changes: List<Text> = [
+  "# jadi 2", "# jd dua pcs", "# 1 jadi 3", "ralat # 2", "# ganti 2", "ubah # ke 2", "jadinya 2",
+  "# 2 maksudnya", "# jadi 2 aja", "# ganti D4",
+]
+
+test "a change and a claim in one comment do what they would one by one, or nothing" {
+  (held, name) = each(("B1", "B1"), ("A3 merah", "merah"), ("A3 merah", "A3"), ("S1 38", "38"))
+  history: List<Text> = [each("halo", "mau D4"), "mau {held}", "dewi: mau {held} 9"]
+  (change, setup) = (each(changes).replace("#", name), stall(on_screen: held[..2]))
+  for thing in ["D4", "D4 2", "2 D4", "yg biru", "A3 biru", "size 39"] {
+    for gap in [", ", ". ", "\n", " dan ", " & ", ", sama ", " mau ", ", ambil ", " 🙏 keep "] {
+      if replay(history + ["mau {thing}"], setup).unclear_count() > 0 { continue }
+      together = replay(history + ["{change}{gap}{thing}"], setup)
+      one_by_one = replay(history + [change, "mau {thing}"], setup)
+      expect is_left_for_seller(together) or lineup(together) == lineup(one_by_one)
+    }
+  }
+}
+
+test "raising a quantity costs no unit and no place, wherever the new claim is" {
+  (held, other) = each(("B1", "D4"), ("A3 merah", "biru"), ("S1 38", "39"))
+  history: List<Text> = ["mau {held}", "dewi: mau {held} 9"]
+  raise = "{held} {each("jadi", "jd", "jadinya", "ralat", "ubah ke")} {each("2", "tiga", "2pcs")}"
+  gap = each(" ", "! ", " 🙏 ", " - ", " ya kak ", ", ", " dan ")
+  sale = replay(history + [each("{raise}{gap}{other}", "mau {other}{gap}{raise}")])
+  for variant, before in lineup(replay(history)) {
+    expect lineup(sale)[variant].starts_with(before)
   }
 }
