@@ -25,6 +25,7 @@
 17. A ledger's entries never change, and are removed only with their sale.
 18. A void is undone at most once.
 19. An undo gives its buyer back as many claims as the void removed, in the places that they had at the commit, her earliest missing ones first. Everyone else keeps their claims, and only a later one can lose a unit to hers.
+20. A buyer who raises a quantity and claims something else in the same comment loses no unit and no place.
 
 ## Other rules that a user would notice
 
@@ -43,6 +44,8 @@
 - A claim for fewer than the buyer already asked for is unclear, since it may mean "only" or "more".
 - A correction such as `B1 2 jadi 3` is unclear unless the buyer has asked for two, or already for three.
 - After a request for another item, `ganti B1 biru` changes a B1 that the buyer has. It's unclear if it would change nothing, or if it begins with a cancellation, a color, a size or a number.
+- A break that only leads in to a change doesn't make it unclear. That's any straight after `ganti` or `tukar`, as in `B1 tukar sama D4`, or a single one after a word of change that opens the comment, as in `ralat, biru`. After any other break, a word such as `mau` counts as naming the item on screen.
+- A swap is unclear if a number that's more than the buyer has comes before the new thing, as in `B1 jadi 2 D4`. With `ganti` or `tukar` it's a plain swap, so `B1 ganti 2 D4` gives up B1 for two D4.
 - A number up to 20, in digits or in words, that's also one of the item's sizes is unclear, unless it's marked, as in `size 4` or `4 pcs`.
 - A cancellation or a change that fits no earlier claim is unclear.
 - An addition of several colors or sizes of one item is for one item, so a bare cancellation takes back all of it.

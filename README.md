@@ -72,6 +72,8 @@ It's also unclear if the previous request was unclear, dismissed or for several 
 
 **A cross or an arrow** makes a comment unclear if it would otherwise be applied, as in `B1 ❌` or `A3 merah -> biru`. The crosses are ❌, ❎, ✖ and 🚫, and the arrows are `->`, `=>`, → and ➡. Chatter with one is still ignored.
 
+**A change beside a claim.** A correction or a swap is unclear if, after its word of change, there's a break and then an item, a color or a size. A break is a pause, a joining word or a word such as `mau`. So `B1 jadi 2, mau D4`, `merah jadi 2 sama biru` and `B1 jadi ya kak, mau D4 2` are unclear, while `B1 ganti D4 2` and `ga jadi, ganti biru` are swaps.
+
 NOTES.md has the finer points, and src/vocabulary.stet the built-in words.
 
 ## Routes

@@ -4,6 +4,7 @@ part proofs/draft
 
 import ./allocation { Claim, Share, units_before }
 import ./catalog { Catalog, Items }
+import ./cautions
 import ./doubt { Doubt }
 import ./gist { Gist }
 import ./grammar
@@ -11,12 +12,12 @@ import ./interpreter { Context, Previous }
 import ./log { Entry }
 import ./resolution
 import ./showings { Schedule, Showing }
-import ./vocabulary { Shorthand, Token, Verb, Vocabulary }
+import ./vocabulary { Shorthand, Verb, Vocabulary, Wording }
 import ./wishlist { Wish, Wishlist, only_lowers, only_raises }
 import ./words
 
 // Add 1 to this in any release that would make a different draft of the same sale.
-pub const reading_version = 2
+pub const reading_version = 3
 
 // How a sale that was committed without a snapshot is read, so that no upgrade changes its views.
 pub const version_without_snapshot = 1
@@ -90,17 +91,17 @@ pub fn Draft.new(setup: Setup, take entries: List<Entry>, version: Int = reading
     invariant has_replayed(buyers, entries, outcomes)
 
     edit buyer = buyers.get_or_insert_by(entry.comment.buyer, () => Buyer { wanted: Wishlist() })
-    tokens = reader.known.tokens(entry.comment.text)
-    said = Gist.of(tokens)
+    wording = reader.known.wording(entry.comment.text)
+    said = Gist.of(wording.tokens)
     is_repeat = said is not none and said == buyer.last_said
-    outcome = reader.outcome(entry, tokens, is_repeat, buyer) catch reason {
+    outcome = reader.outcome(entry, wording, is_repeat, buyer) catch reason {
       Outcome.unclear(reason)
     }
 
     buyer.follow(outcome, place, for_sale)
 
     // Chatter that the seller dismisses is still chatter.
-    if outcome is :applied(_, _) or not grammar.is_chatter(tokens) {
+    if outcome is :applied(_, _) or not grammar.is_chatter(wording.tokens) {
       buyer.last_said = said
       buyer.is_repeating = outcome is :unclear(:repeated)
     }
@@ -132,7 +133,7 @@ pub fn Draft.into_inputs(take self) -> (Catalog, List<Entry>) {
 
 type Reader { for_sale: read Catalog, known: Vocabulary, schedule: Schedule, version: Int }
 
-fn Reader.outcome(self, entry: Entry, tokens: [Token], is_repeat: Bool, buyer: Buyer) -> Outcome {
+fn Reader.outcome(self, entry: Entry, wording: Wording, is_repeat: Bool, buyer: Buyer) -> Outcome {
   proved require buyer.previous.can_be_taken_back(buyer.wanted)
 
   // A resolved comment does what the seller said, whatever its text is.
@@ -168,7 +169,7 @@ fn Reader.outcome(self, entry: Entry, tokens: [Token], is_repeat: Bool, buyer: B
     return :applied(resolution.wishes(actions, @for_sale, buyer.wanted), resolution.kind(actions))
   }
 
-  sentence = grammar.parse(tokens, @version)
+  sentence = grammar.parse(wording.tokens, @version)
   if sentence is :chatter { return :ignored }
 
   // A third "tambah 1" has no item to go by, since the second is unclear, but that's not the point.
@@ -190,6 +191,7 @@ fn Reader.outcome(self, entry: Entry, tokens: [Token], is_repeat: Bool, buyer: B
   is_correction = sentence is :change(_, _) and wishes.size == 1
   has_effect = wishes.any(it => it.total != buyer.wanted.total(it.variant))
   if is_repeat and has_effect and not is_correction { fail Doubt.repeated }
+  if @version >= 3 and cautions.doubt_about(wording, wishes, context) is some(found) { fail found }
 
   :applied(wishes, sentence.kind())
 }

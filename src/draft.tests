@@ -110,7 +110,7 @@ const rarer_words: List<Text> = [
 ]
 
 // One for each `reading_version` from 1. If the test fails, raise that and add one. Never edit one.
-const fingerprints: List<Text> = ["11e0632de7b46e63", "11e0632de7b46e63"]
+const fingerprints: List<Text> = ["11e0632de7b46e63", "11e0632de7b46e63", "11e0632de7b46e63"]
 
 test "a release that reads comments differently has a new reading_version" {
   var rng = random.new(1), lines = List<Text>(), text = ""

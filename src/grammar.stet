@@ -55,14 +55,18 @@ pub fn parse(tokens: [Token], version: Int) -> Sentence {
   if is_chatter(tokens) { return :chatter }
   if doubt_about_words(tokens) is some(found) { fail found }
 
-  if not tokens.has(:verb(:change)) { return :requests(requests_in(tokens, version)) }
+  pivot = pivot_of_change(tokens) else return :requests(requests_in(tokens, version))
 
   // "ganti biru" leaves out what's replaced, and "merah ganti biru" gives it first.
-  pivot = tokens.find_last_where(it => it is :verb(:change) | :toward)
-    else panic("there's a verb of change")
   to = side_of_change(tokens[pivot + 1..])
   if to.verb == :cancel or (to.about.is_empty() and to.quantity is none) { fail Doubt.tangled }
   :change(side_of_change(tokens[..pivot]), to)
+}
+
+// If the comment is a change, returns the position of the word between its two sides.
+pub fn pivot_of_change(tokens: [Token]) -> Size? {
+  if not tokens.has(:verb(:change)) { return none }
+  tokens.find_last_where(it => it is :verb(:change) | :toward)
 }
 
 pub fn is_chatter(tokens: [Token]) -> Bool {

@@ -5,6 +5,7 @@ import server/saved_state
 import ./access { Viewer }
 import ./draft { Draft, Setup }
 import ./log { Entry }
+import ./market
 import ./orders { Plan }
 import ./samples
 import ./script
@@ -68,6 +69,15 @@ test "a sale that was committed without a snapshot isn't read by a later rule" {
   state.sales.put("s", Private("s", Sale { ..ann(state).sale, committed_at: Moment.epoch() }))
   review = ann(state).review(state)
   expect review.shown.readings[2].status is :applied and review.baskets()["sari"].keys() == [0]
+}
+
+test "nor does such a sale gain the warnings of version 3" {
+  text = each("B1 jadi 2, mau D4", "B1 jadi 2 D4")
+  var state = open_sale(market.stall(), samples.entries(["sari: mau B1", "sari: {text}"]))
+  expect ann(state).review(state).shown.readings[1].status is :unclear
+
+  state.sales.put("s", Private("s", Sale { ..ann(state).sale, committed_at: Moment.epoch() }))
+  expect ann(state).review(state).shown.readings[1].status is :applied
 }
 
 test "however a later release reads a committed sale, it shows what was seen and ordered" (

@@ -130,8 +130,36 @@ fn Vocabulary.define_detail(edit self, detail: Str, prefixes: Str, token: Token)
   for prefix in prefixes.words() { @define("{prefix} {detail}", [token]) }
 }
 
-pub fn Vocabulary.tokens(self, text: Str) -> List<Token> {
-  @tokens_of(@spelled_out(words.split_comment(text)))
+// A comment's words, with its shorthand spelled out, and what they mean.
+pub type Wording { spelled: List<Text>, pub readonly tokens: List<Token> }
+
+pub fn Vocabulary.wording(self, text: Str) -> Wording {
+  spelled = @spelled_out(words.split_comment(text))
+  tokens = @tokens_of(spelled)
+  Wording { spelled, tokens }
+}
+
+pub fn Vocabulary.tokens(self, text: Str) -> List<Token> { @wording(text).tokens }
+
+// Returns whether the comment has these words in a row. "|" separates the choices for one word.
+pub fn Wording.has(self, phrase: [Str]) -> Bool { has_phrase(@spelled, phrase) }
+
+fn has_phrase(said: [Text], phrase: [Str]) -> Bool {
+  for start in 0..=said.size - phrase.size {
+    var matched = 0
+    while matched < phrase.size and is_one_of(said[start + matched], phrase[matched]) {
+      matched += 1
+    }
+
+    if matched == phrase.size { return true }
+  }
+
+  false
+}
+
+fn is_one_of(word: Str, choices: Str) -> Bool {
+  short = without_drawl(word)
+  choices.split('|').any(it => it == short or it == short.trim_suffix("nya"))
 }
 
 // Replaces shorthand with its words, so that they can form a phrase with their neighbors.

@@ -1,0 +1,49 @@
+// Reasons to leave a comment for the seller, though it has a reading that could be applied. They're
+// in parts of its wording that the grammar passes over.
+import ./doubt { Doubt }
+import ./grammar
+import ./interpreter { Context }
+import ./vocabulary { Token, Wording }
+import ./wishlist { Wish }
+
+// `wishes` is what the comment would do.
+pub fn doubt_about(wording: Wording, wishes: [Wish], context: Context) -> Doubt? {
+  if may_be_two_requests(wording, wishes, context) { return :one_request_or_two }
+
+  none
+}
+
+// The grammar takes all that follows a word of change as one thing, so "B1 jadi 2, mau D4" would
+// swap B1 for two D4.
+fn may_be_two_requests(wording: Wording, wishes: [Wish], context: Context) -> Bool {
+  pivot = grammar.pivot_of_change(wording.tokens) else return false
+  rest = wording.tokens[pivot + 1..]
+  says_swap = wording.has(["ganti|tukar|tuker"])
+
+  // In "B1 jadi 2 D4", the number may raise B1, with nothing to mark where the claim begins.
+  if not says_swap
+      and wishes is [given_up, _]
+      and rest.find_where(it => it is :quantity(_)) is some(at)
+      and rest[at] is :quantity(number)
+      and number.count > context.wanted.total(given_up.variant)
+      and rest[at..].any(is_name) {
+    return true
+  }
+
+  // A break only leads in to the new thing in "B1 tukar sama D4" or "ralat, biru".
+  opens_comment = not wording.tokens[..pivot].any(is_name_or_number)
+  var has_named = false
+  for at, token in rest {
+    if is_name_or_number(token) { has_named = true }
+    leads_in = if says_swap { not has_named } else { opens_comment and at == 0 }
+    if token is :pause | :joiner | :verb(:want) and not leads_in {
+      return rest[at + 1..].any(it => is_name(it) or it is :verb(:want))
+    }
+  }
+
+  false
+}
+
+fn is_name(token: Token) -> Bool { token is :code(_) | :color(_) | :size(_) }
+
+fn is_name_or_number(token: Token) -> Bool { is_name(token) or token is :quantity(_) }
