@@ -1,4 +1,4 @@
-import ./market { after, stall }
+import ./market { after, replay, stall }
 
 test "shorthand with a sign leaves plain numbers alone" {
   comments: List<Text> = ["mau D4 2", "dewi: mau B2 3", "rina: mau #1 2", "ani: mau #2"]
@@ -15,4 +15,37 @@ test "it only applies as a word of its own" {
 
 test "shorthand that's a plain number stands for that number everywhere" {
   expect after([each("mau 21 2", "mau #21 2")], stall([("21", "B1")])) == "sari B1 2+0"
+}
+
+// "N" stands for the number.
+const signed_forms = "#N -N +N *N @N =N :N <N /N .N ,N &N ?N ##N N# N+ (N) ❤️N ＃N N\u{20e3}"
+
+const plain_comments: List<Text> = [
+  "mau D4 N", "B1 N", "mau D4-N", "mau D4, N", "mau D4.N", "mau D4 N.", "mau D4 N!", "D4 N?", "N",
+  "mau D4 N, B1", "mau D4 + N B1", "mau D4 N + B1", "ganti ke N", "mau K1 size N", "B1 Npcs",
+  "mau A3 merah N",
+]
+
+test "no shorthand with a sign changes how a plain number is read" {
+  number = each("1", "2", "3", "dua")
+  others = "N.|N,|N!|N?|# N|- N|ke-N|mau D4 #N|D4#N|merah-N|#N B1|-Npcs|②|２"
+  for form in signed_forms.words().list() + others.split('|').list() {
+    setup = stall([(form.replace("N", number), "B2")])
+    for plain in plain_comments {
+      comments: List<Text> = ["mau B1", plain.replace("N", number)]
+      expect replay(comments, setup).outcomes == replay(comments).outcomes
+    }
+  }
+}
+
+test "shorthand with a sign counts as its words wherever it's typed" {
+  (number, meaning) = (each("1", "3", "21"), each("B2", "mau 2", "batal 1", ""))
+  for form in signed_forms.words() {
+    piece = form.replace("N", number)
+    setup = stall([(piece, meaning), (number, "A3"), ("~{number}", "S1")], on_screen: "B1")
+    for text in ["_", "mau _ 2", "B1 _", "mau D4, _!", "😍_😍", "_ berapa?", "mau\n_, D4"] {
+      expect replay(["mau B1", text.replace("_", piece)], setup).outcomes
+        == replay(["mau B1", text.replace("_", meaning)], stall(on_screen: "B1")).outcomes
+    }
+  }
 }
