@@ -73,7 +73,7 @@ pub fn Draft.new(setup: Setup, take entries: List<Entry>, version: Int = reading
   for_sale = Catalog(setup.items)
   reader = Reader {
     for_sale,
-    known: Vocabulary(for_sale, setup.shorthand),
+    known: Vocabulary(for_sale, setup.shorthand, version),
     schedule: Schedule(setup.showings),
     version,
   }

@@ -14,7 +14,10 @@ fn Clause.summary(self) -> Text {
 }
 
 fn parsed(text: Str) -> Text {
-  match parse(Vocabulary(samples.catalog_of_items(), []).tokens(text), draft.reading_version) {
+  match parse(
+    Vocabulary(samples.catalog_of_items(), [], draft.reading_version).tokens(text),
+    draft.reading_version,
+  ) {
     :chatter => "chatter"
     :requests(clauses) => clauses.map(it => it.summary()).join("; ")
     :change(from, to) => "{from.summary()} > {to.summary()}"

@@ -6,7 +6,7 @@ import ./vocabulary { Vocabulary }
 // followed a claim, and changes_of_mind.tests has the other cases.
 fn after(comments: [Str], topic: Text? = none, on_screen: OnScreen = :nothing) -> Text {
   for_sale = samples.catalog_of_items()
-  known = Vocabulary(for_sale, [])
+  known = Vocabulary(for_sale, [], draft.reading_version)
   var wanted = Wishlist()
   for place, text in comments {
     wishes = Context { for_sale, wanted, topic, previous: :claimed, on_screen }.wishes(

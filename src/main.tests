@@ -1,11 +1,13 @@
 // These tests run the real server on a simulated network, disk and clock.
+import json
 import tasks
 import server/access_test { Customer }
 import server/request_search
-import server/scenarios { anonymous, kill, set_disk_fault, start }
+import server/scenarios { Reply, anonymous, kill, set_disk_fault, start }
 import server/two_worlds
 import ./clients { Live, open_sale, sign_up, stocked_sale }
 import ./script
+import ./vocabulary { Shorthand }
 import ./whole_sale
 
 with scenarios
@@ -86,6 +88,23 @@ test "a bad setup is refused, and an assistant can't set stock" {
     }
 
     expect live.revision() == 3
+  })
+}
+
+fn Live.put_shorthand(self, pieces: [Str]) -> Reply {
+  shorthand = pieces.map(word => Shorthand { word, means: "B1" })
+  @assistant.put("{@path}/shorthand", json.object().put("shorthand", shorthand).finish())
+}
+
+test "shorthand may differ by just its sign, but can't pass for a plain number" {
+  with_server(() => {
+    live = stocked_sale("ann")
+    for piece in ["2.", "2 ?", "Dua!", "②", "＃2"] {
+      reply = live.put_shorthand(["#2", piece])
+      expect reply.status() == 400 and reply.text_at("field") == "shorthand[1].word"
+    }
+
+    expect live.put_shorthand(["#2", "-2", "+2", " 2 ", "Dua"]).int_at("revision") == 4
   })
 }
 

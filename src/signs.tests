@@ -22,13 +22,13 @@ const signed_forms = "#N -N +N *N @N =N :N <N /N .N ,N &N ?N ##N N# N+ (N) ❤�
 
 const plain_comments: List<Text> = [
   "mau D4 N", "B1 N", "mau D4-N", "mau D4, N", "mau D4.N", "mau D4 N.", "mau D4 N!", "D4 N?", "N",
-  "mau D4 N, B1", "mau D4 + N B1", "mau D4 N + B1", "ganti ke N", "mau K1 size N", "B1 Npcs",
+  "mau D4 N, B1", "mau D4 + N B1", "mau D4 N + B1", "ganti ke N", "mau K1 size N", "B1 2pcs",
   "mau A3 merah N",
 ]
 
 test "no shorthand with a sign changes how a plain number is read" {
   number = each("1", "2", "3", "dua")
-  others = "N.|N,|N!|N?|# N|- N|ke-N|mau D4 #N|D4#N|merah-N|#N B1|-Npcs|②|２"
+  others = "N.|N,|N!|N?|# N|- N|ke-N|mau D4 #N|D4#N|merah-N|#N B1|-2pcs|②|２"
   for form in signed_forms.words().list() + others.split('|').list() {
     setup = stall([(form.replace("N", number), "B2")])
     for plain in plain_comments {
@@ -48,4 +48,22 @@ test "shorthand with a sign counts as its words wherever it's typed" {
         == replay(["mau B1", text.replace("_", meaning)], stall(on_screen: "B1")).outcomes
     }
   }
+}
+
+test "a piece isn't found inside a longer word" {
+  text = each("mau B1--1", "mau B1#2", "mau #21", "mau #2a", "mau #2,5", "mau #2#2", "mau B1...2")
+  setup = stall([("#2", "B2"), ("-1", "batal 1"), (".2", "B2")])
+  expect replay(["mau B1", text], setup).outcomes == replay(["mau B1", text]).outcomes
+}
+
+test "a longer piece may be typed in other ways, where that's no plain number" {
+  setup = stall([("G-1", "B1"), ("no. 2", "B2"), ("kode #4", "D4"), ("38,5", "39")])
+  expect after(["mau G 1 2", "mau no.2", "mau KODE  #4", "mau S1 size 38.5"], setup)
+    == "sari B1 2+0, sari B2 1+0, sari D4 1+0, sari S1 39 1+0"
+}
+
+test "a color that has a piece in its name is still that color" {
+  var setup = stall([("#2", "B2")])
+  setup.items[0].variants[1].color = "merah #2"
+  expect after(["mau A3 merah #2, #2"], setup) == "sari A3 merah #2 1+0, sari B2 1+0"
 }

@@ -80,6 +80,15 @@ test "nor does such a sale gain the warnings of version 3" {
   expect ann(state).review(state).shown.readings[1].status is :applied
 }
 
+test "nor does its shorthand stop replacing plain numbers" {
+  setup = market.stall([(each("#2", "②"), "B2")])
+  var state = open_sale(setup, samples.entries(["sari: mau D4 2"]))
+  expect ann(state).review(state).baskets()["sari"].size == 1
+
+  state.sales.put("s", Private("s", Sale { ..ann(state).sale, committed_at: Moment.epoch() }))
+  expect ann(state).review(state).baskets()["sari"].size == 2
+}
+
 test "however a later release reads a committed sale, it shows what was seen and ordered" (
   seed: u64,
 ) {

@@ -2,6 +2,7 @@
 // Indonesian, in that order of priority.
 import json { Json }
 import ./catalog { Catalog }
+import ./signs
 import ./words { Phrase }
 
 pub type Verb = want | add | cancel | change
@@ -41,6 +42,8 @@ pub type Vocabulary {
   shorthand: Map<Text, List<Text>> = Map(),  // The words that each piece stands for
   longest: Map<Text, Int> = Map(),  // The most words in a phrase or a piece that begins with a word
   codes: Set<Text> = Set(),  // Codes, and shorthand for them
+  signed: Map<Text, List<Text>> = Map(),  // Like `shorthand`, for pieces such as "#2"
+  finder: signs.Finder = signs.Finder(),  // Finds those pieces
 }
 
 fn Vocabulary.define(edit self, phrase: Str, tokens: [Token]) {
@@ -70,7 +73,7 @@ fn indonesian() -> Vocabulary {
     }
   }
 
-  for at, word in "satu dua tiga empat lima enam tujuh delapan sembilan sepuluh".words().list() {
+  for at, word in words.one_to_ten {
     known.define(word, [:quantity(Quantity { count: at + 1, is_bare: true })])
   }
 
@@ -87,7 +90,8 @@ fn indonesian() -> Vocabulary {
   known
 }
 
-pub fn Vocabulary.new(for_sale: Catalog, shorthand: [Shorthand]) -> Vocabulary {
+// `version` is a `draft.reading_version`.
+pub fn Vocabulary.new(for_sale: Catalog, shorthand: [Shorthand], version: Int) -> Vocabulary {
   var known = indonesian()
   for listing in for_sale.listings {
     named = listing.description
@@ -100,9 +104,19 @@ pub fn Vocabulary.new(for_sale: Catalog, shorthand: [Shorthand]) -> Vocabulary {
     if named.size is some(size) { known.define_detail(size, "size ukuran uk", :size(size)) }
   }
 
+  var signed = List<Shorthand>()
   for entry in shorthand {
-    known.define_shorthand(words.key(entry.word), words.split(entry.means))
+    // An earlier release accepted such pieces.
+    if version >= 3 and signs.mimics_plain_number(entry.word) { continue }
+
+    if version >= 3 and signs.is_signed(entry.word) {
+      signed.push(entry)
+    } else {
+      known.define_shorthand(words.key(entry.word), words.split(entry.means))
+    }
   }
+
+  if not signed.is_empty() { known.define_all_signed(signed, for_sale) }
 
   // If there's an item G, "g jadi 2" may be a correction or a cancellation.
   for phrase, tokens in indonesian().phrases {
@@ -123,6 +137,35 @@ fn Vocabulary.define_shorthand(edit self, piece: Str, meaning: [Text]) {
   @note_length(piece)
 }
 
+fn Vocabulary.define_all_signed(edit self, shorthand: [Shorthand], for_sale: Catalog) {
+  for entry in shorthand {
+    @define_signed(entry.word, entry.means)
+
+    // "G-1" may also be typed as "G 1", as long as that has no meaning of its own.
+    unsigned = words.split(entry.word).filter(it => it.chars.all(c => words.is_letter_or_digit(c)))
+    if not words.begins_with_number(unsigned[0])
+        and @tokens_of(@spelled_out(unsigned)).has(:unknown) {
+      @define_shorthand(words.key(entry.word), words.split(entry.means))
+    }
+  }
+
+  // A color such as "merah #2" is a longer phrase than the piece "#2", so it comes first.
+  for listing in for_sale.listings {
+    for detail in [listing.label.color, listing.label.size] {
+      if detail is some(name)
+          and @finder.parts(name).size > 1
+          and not @signed.has(signs.key(name)) {
+        @define_signed(name, name)
+      }
+    }
+  }
+}
+
+fn Vocabulary.define_signed(edit self, piece: Str, meaning: Str) {
+  @signed[signs.key(piece)] = words.split(meaning)
+  @finder.add(piece)
+}
+
 // A color or a size that looks like a quantity is only known after a word such as "size".
 fn Vocabulary.define_detail(edit self, detail: Str, prefixes: Str, token: Token) {
   is_like_quantity = detail.to_int() is some(number) and number <= max_usual_quantity
@@ -134,7 +177,14 @@ fn Vocabulary.define_detail(edit self, detail: Str, prefixes: Str, token: Token)
 pub type Wording { spelled: List<Text>, pub readonly tokens: List<Token> }
 
 pub fn Vocabulary.wording(self, text: Str) -> Wording {
-  spelled = @spelled_out(words.split_comment(text))
+  var spelled = List<Text>()
+  for part in @finder.parts(text) {
+    match part {
+      :plain(plain) => spelled.append(@spelled_out(words.split_comment(plain)))
+      :piece(key) => spelled.extend(@signed[key])
+    }
+  }
+
   tokens = @tokens_of(spelled)
   Wording { spelled, tokens }
 }

@@ -81,6 +81,28 @@ table mark_for(c: Char) -> Str? {
   else                      => none
 }
 
+// The text as `split` sees it, in lower case and ordinary lettering.
+pub fn plain_letters(text: Str) -> Text {
+  if text.is_ascii() { text.lower_ascii() } else { unicode.lower(unicode.nfkc(text)) }
+}
+
+pub fn is_letter_or_digit(c: Char) -> Bool { unicode.is_letter(c) or unicode.is_digit(c) }
+
+pub const one_to_ten: List<Text> = [
+  "satu", "dua", "tiga", "empat", "lima", "enam", "tujuh", "delapan", "sembilan", "sepuluh",
+]
+
+// Such as "2", "x2" or "dua".
+pub fn is_number(word: Str) -> Bool {
+  digits = word.trim_prefix("x")
+  (not digits.is_empty() and digits.bytes.all(b => b.is_digit())) or one_to_ten.has(word)
+}
+
+// Those, and words such as "2pcs", "2xl" or "duanya".
+pub fn begins_with_number(word: Str) -> Bool {
+  word.get(0) is some('0'..='9') or is_number(word.trim_suffix("nya"))
+}
+
 // Two phrases are the same if their keys are.
 pub fn key(phrase: Str) -> Text { key_of_words(split(phrase)) }
 

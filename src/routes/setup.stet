@@ -7,6 +7,7 @@ import server/verbs { Verbs }
 import /src/access { Viewer }
 import /src/catalog { Flaw, Items }
 import /src/draft { Glossary, Setup, Showings }
+import /src/signs
 import /src/state { database, State }
 import /src/words
 import ./limits
@@ -57,8 +58,14 @@ data NewShorthand is Json { shorthand: Glossary }
 fn set_shorthand(caller: SignedIn<Text>, request: Request, id: Str, new: NewShorthand) -> Response {
   var defined = Set<Text>()
   for at, entry in new.shorthand {
-    if not defined.add(words.key(entry.word)) {
-      fail error.with_field(error.bad_request("is defined twice"), "shorthand[{at}].word")
+    field = "shorthand[{at}].word"
+    if signs.mimics_plain_number(entry.word) {
+      fail error.with_field(error.bad_request("can't be told from a plain number"), field)
+    }
+
+    key = if signs.is_signed(entry.word) { signs.key(entry.word) } else { words.key(entry.word) }
+    if not defined.add(key) {
+      fail error.with_field(error.bad_request("is defined twice"), field)
     }
   }
 
