@@ -65,3 +65,24 @@ test "raising a quantity costs no unit and no place, wherever the new claim is" 
     expect lineup(sale)[variant].starts_with(before)
   }
 }
+
+const has_b1_and_d4: List<Text> = ["mau B1", "mau D4", "dewi: mau B1 3"]
+
+test "this one isn't taken for another item that the comment names" {
+  text = each(
+    "B1 aja, yg ini batal",
+    "batal B1 sama yg ini",
+    "B1 ganti yg ini 2",
+    "mau B1 sama yg ini 2",
+  )
+
+  expect after(has_b1_and_d4 + [text], stall(on_screen: "D4"))
+    == "dewi B1 2+1, sari B1 1+0, sari D4 1+0, unclear"
+}
+
+test "this one may be asked about, or claimed with the code on screen or with none" {
+  setup = stall(on_screen: "D4")
+  expect after(has_b1_and_d4 + ["B1 yg ini berapa?"], setup)
+    == "dewi B1 2+1, sari B1 1+0, sari D4 1+0, ignored"
+  expect after([each("mau yg ini 2", "mau D4 yg ini 2")], setup) == "sari D4 2+0"
+}
