@@ -86,3 +86,19 @@ test "this one may be asked about, or claimed with the code on screen or with no
     == "dewi B1 2+1, sari B1 1+0, sari D4 1+0, ignored"
   expect after([each("mau yg ini 2", "mau D4 yg ini 2")], setup) == "sari D4 2+0"
 }
+
+test "a comment about this one changes no item but the only one on screen" {
+  (shown, named) = (each("", "B1", "D4", "B1 D4"), each("B1", "hijab", "D4 dan B1"))
+  setup = stall([("hijab", "B1"), ("ni", "ini"), ("model ini", "")], on_screen: shown)
+  before = lineup(replay(has_b1_and_d4))
+  for this in ["ini", "yang INI", "yg iniii", "ininya", "yg ni", "model ini"] {
+    for form in [
+      "# aja, _ batal", "batal _, # aja", "batal # _", "# ganti _ 2", "tambah # dan _ 2",
+    ] {
+      sale = replay(has_b1_and_d4 + [form.replace("#", named).replace("_", this)], setup)
+      for variant, queue in lineup(sale) {
+        expect queue == before[variant] or sale.for_sale.listings[variant].label.item == shown
+      }
+    }
+  }
+}
