@@ -74,6 +74,8 @@ It's also unclear if the previous request was unclear, dismissed or for several 
 
 **A change beside a claim.** A correction or a swap is unclear if, after its word of change, there's a break and then an item, a color or a size. A break is a pause, a joining word or a word such as `mau`. So `B1 jadi 2, mau D4`, `merah jadi 2 sama biru` and `B1 jadi ya kak, mau D4 2` are unclear, while `B1 ganti D4 2` and `ga jadi, ganti biru` are swaps.
 
+**"This one."** A comment with `ini` that names an item, and would otherwise be applied, is unclear unless it names only that item and that's the only one on screen. So with D4 on screen, `B1 aja, yg ini batal` is unclear, while `mau yg ini 2` and `mau D4 yg ini 2` claim two D4.
+
 **Shorthand with a sign and a number,** such as `#2`, `-1` or `+1`, applies just where it's typed that way, as a word of its own. So `-1` applies in `B1 -1`, and not in `B1 1` or `B1-1`. A piece that can't be told from a plain number, such as `2.` or `②`, gets 400 with its position in `field`, and has no effect in an open sale that already has it. A piece that is a plain number, such as `21`, replaces that number.
 
 NOTES.md has the finer points, and src/vocabulary.stet the built-in words.

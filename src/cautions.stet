@@ -3,12 +3,14 @@
 import ./doubt { Doubt }
 import ./grammar
 import ./interpreter { Context }
+import ./showings { OnScreen }
 import ./vocabulary { Token, Wording }
 import ./wishlist { Wish }
 
 // `wishes` is what the comment would do.
 pub fn doubt_about(wording: Wording, wishes: [Wish], context: Context) -> Doubt? {
   if may_be_two_requests(wording, wishes, context) { return :one_request_or_two }
+  if may_point_elsewhere(wording, context.on_screen) { return :this_one }
 
   none
 }
@@ -42,6 +44,11 @@ fn may_be_two_requests(wording: Wording, wishes: [Wish], context: Context) -> Bo
   }
 
   false
+}
+
+// "ini" has no token, so "B1 aja, yg ini batal" would cancel B1.
+fn may_point_elsewhere(wording: Wording, on_screen: OnScreen) -> Bool {
+  wording.has(["ini"]) and wording.tokens.any(it => it is :code(code) and on_screen != :one(code))
 }
 
 fn is_name(token: Token) -> Bool { token is :code(_) | :color(_) | :size(_) }

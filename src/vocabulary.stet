@@ -173,26 +173,32 @@ fn Vocabulary.define_detail(edit self, detail: Str, prefixes: Str, token: Token)
   for prefix in prefixes.words() { @define("{prefix} {detail}", [token]) }
 }
 
-// A comment's words, with its shorthand spelled out, and what they mean.
-pub type Wording { spelled: List<Text>, pub readonly tokens: List<Token> }
+// A comment's words, both as typed and with its shorthand spelled out, and what they mean.
+pub type Wording { typed: List<Text>, spelled: List<Text>, pub readonly tokens: List<Token> }
 
 pub fn Vocabulary.wording(self, text: Str) -> Wording {
-  var spelled = List<Text>()
+  var typed = List<Text>(), spelled = List<Text>()
   for part in @finder.parts(text) {
     match part {
-      :plain(plain) => spelled.append(@spelled_out(words.split_comment(plain)))
+      :plain(plain) => {
+        found = words.split_comment(plain)
+        spelled.append(@spelled_out(found))
+        typed.append(found)
+      }
       :piece(key) => spelled.extend(@signed[key])
     }
   }
 
   tokens = @tokens_of(spelled)
-  Wording { spelled, tokens }
+  Wording { typed, spelled, tokens }
 }
 
 pub fn Vocabulary.tokens(self, text: Str) -> List<Token> { @wording(text).tokens }
 
 // Returns whether the comment has these words in a row. "|" separates the choices for one word.
-pub fn Wording.has(self, phrase: [Str]) -> Bool { has_phrase(@spelled, phrase) }
+pub fn Wording.has(self, phrase: [Str]) -> Bool {
+  has_phrase(@typed, phrase) or has_phrase(@spelled, phrase)
+}
 
 fn has_phrase(said: [Text], phrase: [Str]) -> Bool {
   for start in 0..=said.size - phrase.size {
