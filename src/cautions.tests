@@ -1,3 +1,4 @@
+import ./catalog { Variant }
 import ./draft { Draft }
 import ./market { after, replay, stall }
 
@@ -101,4 +102,26 @@ test "a comment about this one changes no item but the only one on screen" {
       }
     }
   }
+}
+
+test "a half size or a range isn't a quantity" {
+  sale = replay(["mau S1 size 38,5", "dewi: mau S1 38"])
+  expect sale.outcomes[0] is :unclear(_) and lineup(sale).join("") == "dewi "
+  expect after([each("mau S1 size 38.5", "mau S1 38-39", "mau K1 uk 6-7")]) == "unclear"
+  expect after(["mau S1 38", "ganti 38,5"]) == "sari S1 38 1+0, unclear"
+}
+
+test "a quantity may follow a size after a space, or a code with none" {
+  expect after([each("mau S1 38 2", "mau S1 38, 2")]) == "sari S1 38 2+0"
+  for text in ["mau B1-2", "mau B1,2", "mau B-1-2", "mau B 1.2", "mau G-1-2"] {
+    expect after([text], stall([("G-1", "B1")])) == "sari B1 2+0"
+  }
+}
+
+test "a half size or a range may be in the catalog" {
+  var setup = stall()
+  setup.items[4].variants.push(Variant { size: "38,5", stock: 5 })
+  setup.items[5].variants.push(Variant { size: "6-7", stock: 5 })
+  expect after(["mau S1 size 38,5", "mau K1 uk 6-7 3"], setup)
+    == "sari K1 6-7 3+0, sari S1 38,5 1+0"
 }
