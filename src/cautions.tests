@@ -1,5 +1,5 @@
 import ./catalog { Variant }
-import ./draft { Draft }
+import ./draft { Draft, Setup }
 import ./market { after, replay, stall }
 
 test "a correction beside a new claim is left for the seller" {
@@ -124,4 +124,22 @@ test "a half size or a range may be in the catalog" {
   setup.items[5].variants.push(Variant { size: "6-7", stock: 5 })
   expect after(["mau S1 size 38,5", "mau K1 uk 6-7 3"], setup)
     == "sari K1 6-7 3+0, sari S1 38,5 1+0"
+}
+
+test "two numbers that are written as one order the size of that name, or nothing" {
+  (code, first) = each(("S1", "38"), ("K1", "6"), ("K1", "6\u{fe0f}\u{20e3}"), ("S1", "dua"))
+  pair = first + each(",", ".", "-", "–", "，") + each("5", "7", "39", "tiga", "3pcs")
+  var setup = stall([("tengah", pair), ("th", "tahun"), (each("zz", "5"), "B1")])
+  expect after(["mau {code} size tengah"], setup) == "unclear"
+  for form in ["mau # _", "# uk _ ya", "tambah _ #", "mau D4, # size _", "mau # _ D4"] {
+    expect after([form.replace("#", code).replace("_", pair)], setup) == "unclear"
+  }
+
+  expect after(["ada size {pair}?"]) == "ignored"
+
+  setup.items[5].variants.push(Variant { size: "{pair} tahun", stock: 5 })
+  for size in ["{pair} tahun", "{pair} th", "tengah tahun"] {
+    expect after(["mau K1 {size}"], Setup { ..setup, shorthand: setup.shorthand[..2] })
+      == "sari K1 {pair} tahun 1+0"
+  }
 }
