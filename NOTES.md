@@ -49,6 +49,7 @@
 - A break that only leads in to a change doesn't make it unclear. That's any straight after `ganti` or `tukar`, as in `B1 tukar sama D4`, or a single one after a word of change that opens the comment, as in `ralat, biru`. After any other break, a word such as `mau` counts as naming the item on screen.
 - A swap is unclear if a number that's more than the buyer has comes before the new thing, as in `B1 jadi 2 D4`. With `ganti` or `tukar` it's a plain swap, so `B1 ganti 2 D4` gives up B1 for two D4.
 - A number up to 20, in digits or in words, that's also one of the item's sizes is unclear, unless it's marked, as in `size 4` or `4 pcs`.
+- Joined numbers may be in words, as in `dua-tiga`, or come from shorthand, and the second may run into letters, as in `2-3pcs` or `2-3XL`. Any dash counts as a hyphen.
 - A cancellation or a change that fits no earlier claim is unclear.
 - An addition of several colors or sizes of one item is for one item, so a bare cancellation takes back all of it.
 - If a comment has several claims, an `aja` on one of them counts for them all. One on an addition or a cancellation in that comment doesn't.

@@ -11,6 +11,7 @@ import ./wishlist { Wish }
 pub fn doubt_about(wording: Wording, wishes: [Wish], context: Context) -> Doubt? {
   if may_be_two_requests(wording, wishes, context) { return :one_request_or_two }
   if may_point_elsewhere(wording, context.on_screen) { return :this_one }
+  if wording.has_stray_pair { return :joined_numbers }
 
   none
 }

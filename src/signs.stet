@@ -55,8 +55,9 @@ pub fn Finder.parts(self, text: Str) -> List<Part> {
   plain = words.plain_letters(text)
   var parts = List<Part>(), done = 0, before = ' '
   for (at, c) in unicode.char_indices(plain) {
-    // There's no "-1" in "B1-1" or "B1--1".
-    begins_word = not words.is_letter_or_digit(before) and before != c
+    // There's no "-1" in "B1-1" or "B1--1", and no "6-7" in "5-6-7".
+    follows_number = c.is_digit() and not before.is_space() and plain.get(at - 2) is some('0'..='9')
+    begins_word = not words.is_letter_or_digit(before) and before != c and not follows_number
     if at >= done and begins_word and @longest_at(plain[at..]) is some((found, size)) {
       parts.push(:plain(plain[done..at]))
       parts.push(:piece(found))

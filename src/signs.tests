@@ -51,8 +51,17 @@ test "shorthand with a sign counts as its words wherever it's typed" {
 }
 
 test "a piece isn't found inside a longer word" {
-  text = each("mau B1--1", "mau B1#2", "mau #21", "mau #2a", "mau #2,5", "mau #2#2", "mau B1...2")
-  setup = stall([("#2", "B2"), ("-1", "batal 1"), (".2", "B2")])
+  text = each(
+    "mau B1--1",
+    "mau B1#2",
+    "mau #21",
+    "mau #2a",
+    "mau #2,5",
+    "mau #2#2",
+    "mau B1...2",
+    "mau S1 37-38,5",
+  )
+  setup = stall([("#2", "B2"), ("-1", "batal 1"), (".2", "B2"), ("38,5", "39")])
   expect replay(["mau B1", text], setup).outcomes == replay(["mau B1", text]).outcomes
 }
 

@@ -3,7 +3,7 @@
 import json { Json }
 import ./catalog { Catalog }
 import ./signs
-import ./words { Phrase }
+import ./words { Phrase, Words }
 
 pub type Verb = want | add | cancel | change
 
@@ -39,10 +39,10 @@ pub Shorthand is Json
 
 pub type Vocabulary {
   phrases: Map<Text, List<Token>> = Map(),
-  shorthand: Map<Text, List<Text>> = Map(),  // The words that each piece stands for
+  shorthand: Map<Text, Words> = Map(),  // The words that each piece stands for
   longest: Map<Text, Int> = Map(),  // The most words in a phrase or a piece that begins with a word
   codes: Set<Text> = Set(),  // Codes, and shorthand for them
-  signed: Map<Text, List<Text>> = Map(),  // Like `shorthand`, for pieces such as "#2"
+  signed: Map<Text, Words> = Map(),  // Like `shorthand`, for pieces such as "#2"
   finder: signs.Finder = signs.Finder(),  // Finds those pieces
 }
 
@@ -112,7 +112,7 @@ pub fn Vocabulary.new(for_sale: Catalog, shorthand: [Shorthand], version: Int) -
     if version >= 3 and signs.is_signed(entry.word) {
       signed.push(entry)
     } else {
-      known.define_shorthand(words.key(entry.word), words.split(entry.means))
+      known.define_shorthand(words.key(entry.word), Words.of(entry.means))
     }
   }
 
@@ -131,8 +131,8 @@ pub fn Vocabulary.new(for_sale: Catalog, shorthand: [Shorthand], version: Int) -
   known
 }
 
-fn Vocabulary.define_shorthand(edit self, piece: Str, meaning: [Text]) {
-  if @tokens_of(meaning).filter(it => it is not :only) is [:code(_)] { @codes.add(piece) }
+fn Vocabulary.define_shorthand(edit self, piece: Str, meaning: Words) {
+  if @tokens_of(meaning.all).filter(it => it is not :only) is [:code(_)] { @codes.add(piece) }
   @shorthand[piece] = copy meaning
   @note_length(piece)
 }
@@ -142,10 +142,10 @@ fn Vocabulary.define_all_signed(edit self, shorthand: [Shorthand], for_sale: Cat
     @define_signed(entry.word, entry.means)
 
     // "G-1" may also be typed as "G 1", as long as that has no meaning of its own.
-    unsigned = words.split(entry.word).filter(it => it.chars.all(c => words.is_letter_or_digit(c)))
+    unsigned = words.split(entry.word).filter(it => not words.is_mark(it))
     if not words.begins_with_number(unsigned[0])
-        and @tokens_of(@spelled_out(unsigned)).has(:unknown) {
-      @define_shorthand(words.key(entry.word), words.split(entry.means))
+        and @tokens_of(@spelled_out(Words { all: unsigned }).all).has(:unknown) {
+      @define_shorthand(words.key(entry.word), Words.of(entry.means))
     }
   }
 
@@ -162,7 +162,7 @@ fn Vocabulary.define_all_signed(edit self, shorthand: [Shorthand], for_sale: Cat
 }
 
 fn Vocabulary.define_signed(edit self, piece: Str, meaning: Str) {
-  @signed[signs.key(piece)] = words.split(meaning)
+  @signed[signs.key(piece)] = Words.of(meaning)
   @finder.add(piece)
 }
 
@@ -174,23 +174,45 @@ fn Vocabulary.define_detail(edit self, detail: Str, prefixes: Str, token: Token)
 }
 
 // A comment's words, both as typed and with its shorthand spelled out, and what they mean.
-pub type Wording { typed: List<Text>, spelled: List<Text>, pub readonly tokens: List<Token> }
+pub type Wording {
+  typed: List<Text>,
+  spelled: List<Text>,
+  pub readonly tokens: List<Token>,
+  pub readonly has_stray_pair: Bool,  // Two numbers are joined, and have no meaning together.
+}
 
 pub fn Vocabulary.wording(self, text: Str) -> Wording {
-  var typed = List<Text>(), spelled = List<Text>()
+  var typed = List<Text>(), spelled = Words {}
   for part in @finder.parts(text) {
     match part {
       :plain(plain) => {
         found = words.split_comment(plain)
-        spelled.append(@spelled_out(found))
-        typed.append(found)
+        spelled.extend(@spelled_out(found))
+        typed.append(found.all)
       }
-      :piece(key) => spelled.extend(@signed[key])
+      :piece(key) => {
+        spelled.extend(@signed[key])
+        typed.append(words.split(key))
+      }
     }
   }
 
-  tokens = @tokens_of(spelled)
-  Wording { typed, spelled, tokens }
+  tokens = @tokens_of(spelled.all)
+  has_stray_pair = @has_stray_pair(spelled)
+  Wording { typed, spelled: spelled.all, tokens, has_stray_pair }
+}
+
+// Returns whether any joint is between two phrases, and not inside one.
+fn Vocabulary.has_stray_pair(self, spelled: Words) -> Bool {
+  if spelled.joints.is_empty() { return false }
+
+  var at = 0
+  while at < spelled.all.size {
+    if spelled.joints.has(at) { return true }
+    at += @phrase_at(spelled.all[at..], key => @phrases.has(key))?.1 else 1
+  }
+
+  false
 }
 
 pub fn Vocabulary.tokens(self, text: Str) -> List<Token> { @wording(text).tokens }
@@ -219,18 +241,23 @@ fn is_one_of(word: Str, choices: Str) -> Bool {
 }
 
 // Replaces shorthand with its words, so that they can form a phrase with their neighbors.
-fn Vocabulary.spelled_out(self, typed: [Text]) -> List<Text> {
-  var spelled = List<Text>(), at = 0
-  while at < typed.size {
-    found = @phrase_at(typed[at..], key => @shorthand.has(key) or @phrases.has(key))
-    (phrase, word_count) = found else (typed[at], 1)
+fn Vocabulary.spelled_out(self, typed: Words) -> Words {
+  var spelled = Words {}, at = 0
+  while at < typed.all.size {
+    found = @phrase_at(typed.all[at..], key => @shorthand.has(key) or @phrases.has(key))
+    (phrase, word_count) = found else (typed.all[at], 1)
     if found is not none and @shorthand.get(phrase) is some(meaning) {
       spelled.extend(meaning)
     } else {
-      spelled.extend(typed[at..at + word_count])
+      spelled.all.extend(typed.all[at..at + word_count])
     }
 
     at += word_count
+
+    // In "B-1-2", the 1 is part of a code.
+    if typed.joints.has(at) and not (@codes.has(phrase) and phrase[0].is_letter()) {
+      spelled.joints.add(spelled.all.size)
+    }
   }
 
   spelled

@@ -67,7 +67,7 @@ test "a phrase may have an ampersand" {
 }
 
 test "any text can be read" (text: Text) {
-  expect tokens(text).size <= 2 * words.split_comment(text).size
+  expect tokens(text).size <= 2 * words.split_comment(text).all.size
 }
 
 // Stored shorthand was accepted by its number of words, so that mustn't change.

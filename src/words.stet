@@ -25,15 +25,54 @@ pub fn split(text: Str) -> List<Text> {
   found
 }
 
-// Like `split`, but first reads the symbols that it would get wrong. Stored phrases were accepted
-// by what `split` makes of them, so this is only for comments.
-pub fn split_comment(text: Str) -> List<Text> {
+// Words from `split`. A joint is the position after a number that's joined to another with no
+// space, as in "38,5" or "6-7".
+pub data Words { all: List<Text> = [], joints: Set<Size> = Set() }
+
+pub fn Words.of(text: Str) -> Words {
+  all = split(text)
+  joints = joints_in(text, all)
+  Words { all, joints }
+}
+
+pub fn Words.extend(edit self, more: Words) {
+  for joint in more.joints { @joints.add(@all.size + joint) }
+  @all.extend(more.all)
+}
+
+fn joints_in(text: Str, all: [Text]) -> Set<Size> {
+  var joints = Set<Size>()
+  if all.count(it => begins_with_number(it)) < 2 { return joints }
+
+  plain = plain_letters(text)
+  var rest = plain[..]
+  for at, word in all {
+    if is_mark(word) { continue }
+    rest = rest.cut_text(word).1 else panic("the words come from the text")
+    if is_number(word) and joins_a_number(rest) { joints.add(at + 1) }
+  }
+
+  joints
+}
+
+// `rest` is what follows a number, which may have been a keycap.
+fn joins_a_number(rest: Str) -> Bool {
+  gap = rest.trim_prefix("\u{fe0f}").trim_prefix("\u{20e3}")
+  (mark, size) = gap.bytes.decode_char(0) else return false
+  is_hyphen = mark is '-' | '\u{2010}'..='\u{2015}' | '\u{2212}'
+  (is_hyphen or mark is ',' | '.')
+    and begins_with_number(unicode.split_prefix_where(gap[size..], is_letter_or_digit).0)
+}
+
+// Like `Words.of`, but first reads the symbols that it would get wrong. Stored phrases were
+// accepted by what `split` makes of them, so this is only for comments.
+pub fn split_comment(text: Str) -> Words {
   var plain = copy text
   for (symbol, reading) in symbols {
     if plain.contains(symbol) { plain = replace_symbol(plain, symbol, reading) }
   }
 
-  split(plain)
+  Words.of(plain)
 }
 
 // A heart is skipped. ":3" may be a face or a quantity, and the "/" makes its comment unclear.
@@ -88,6 +127,8 @@ pub fn plain_letters(text: Str) -> Text {
 
 pub fn is_letter_or_digit(c: Char) -> Bool { unicode.is_letter(c) or unicode.is_digit(c) }
 
+pub fn is_mark(word: Str) -> Bool { not word.chars.any(is_letter_or_digit) }
+
 pub const one_to_ten: List<Text> = [
   "satu", "dua", "tiga", "empat", "lima", "enam", "tujuh", "delapan", "sembilan", "sepuluh",
 ]
@@ -122,7 +163,7 @@ fn is_phrase(text: Str) -> Bool {
 }
 
 expect split("MAU  a-3😍merah,,, 2??") == ["mau", "a", "3", "merah", ",", "2", "?"]
-expect split_comment("a<3<33 size:30 b=3pcs c: 3") == ["a", "size", "30", "b", "3pcs", "c", "3"]
+expect split_comment("a<3<33 size:30 b=3pcs c: 3").all == ["a", "size", "30", "b", "3pcs", "c", "3"]
 expect key("𝐌𝐚𝐮 Ａ３") == "mau a3"
 expect split("a, & b &. c") == ["a", "&", "b", "&", "c"]
 expect key("hitam & putih") == key("hitam, putih") and key("&") != key(",")
