@@ -143,3 +143,18 @@ test "two numbers that are written as one order the size of that name, or nothin
       == "sari K1 {pair} tahun 1+0"
   }
 }
+
+test "the other one isn't one of the same" {
+  text = each("batal yg satunya", "batal yg satu lagi")
+  expect after(["mau B1", "mau D4", "dewi: mau D4 3", text])
+    == "dewi D4 2+1, sari B1 1+0, sari D4 1+0, unclear"
+  expect after(["mau A3 merah 2", each("ganti yg satunya", "tambah yg satunya")])
+    == "sari A3 merah 2+0, unclear"
+}
+
+test "a buyer may still ask the price of one, or for one more" {
+  expect after(["satunya berapa kak?"]) == "ignored"
+  text =
+    each("tambah satu", "mau satu lagi", "yg B1 satu lagi", "mau yg ini satu lagi", "B 1 nya 2")
+  expect after(["mau B1", text]) == "sari B1 2+0"
+}
