@@ -158,3 +158,21 @@ test "a buyer may still ask the price of one, or for one more" {
     each("tambah satu", "mau satu lagi", "yg B1 satu lagi", "mau yg ini satu lagi", "B 1 nya 2")
   expect after(["mau B1", text]) == "sari B1 2+0"
 }
+
+const the_other: List<Text> = [
+  "satunya", "yang SATUNYAAA", "yg satu nya", "yg satu-nya", "yg 1 nya", "yg stny", "yg satu lagi",
+  "yang satuuu lagi", "yg 1 lagi", "yng satu lg",
+]
+
+test "a request about the other one moves nobody, however it's spelled or shortened" {
+  setup = stall([
+    ("stny", "satunya"),
+    ("yng", "yang"),
+    ("lg", "lagi"),
+    each(("zz", ""), ("yg", ""), ("satu", "1")),
+  ])
+
+  form = each("batal _", "_ ga jadi", "ganti _", "tambah _", "mau D4 _", "batal B1 dan D4 _")
+  sale = replay(has_b1_and_d4 + [form.replace("_", each(the_other))], setup)
+  expect is_left_for_seller(sale) and lineup(sale) == lineup(replay(has_b1_and_d4))
+}
