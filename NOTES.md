@@ -27,7 +27,7 @@
 19. An undo gives its buyer back as many claims as the void removed, in the places that they had at the commit, her earliest missing ones first. Everyone else keeps their claims, and only a later one can lose a unit to hers.
 20. A buyer who raises a quantity and claims something else in the same comment loses no unit and no place.
 21. Shorthand with a sign never changes the reading of a comment that has only the plain number.
-22. "This one" never cancels the wrong item.
+22. "This one" and "the other one" never cancel the wrong item.
 
 ## Other rules that a user would notice
 
@@ -61,7 +61,7 @@
 - Apart from README.md's crosses and arrows, emoji and hearts such as `<3` are skipped, except that ❓ is a question mark and a keycap is its number. An arrow in full-width letters, `－＞` or `＝＞`, is an arrow too. A request with `:3` or `=3` is unclear, since that may be a face or a quantity.
 - Shorthand overrides the catalog's words, which override the built-in ones. A longer phrase comes before any of those, but a built-in one is unclear if it begins with a code, a color or a size, as `g jadi` does when there's an item G. Shorthand isn't expanded inside other shorthand.
 - Shorthand with a sign and a number is a word of its own unless a letter or a digit touches it, its sign is doubled, or it runs on to another number, as `#2` does in `#2,5`. Pieces may differ by just their signs. One such as `G-1` also applies to `G 1`, if that would otherwise have an unknown word.
-- A comment has `ini` if the buyer typed it, whatever the shorthand makes of it, or typed shorthand for it.
+- A comment has `ini`, `satunya` or `yg satu lagi` if the buyer typed it, whatever the shorthand makes of it, or typed shorthand for it. `satu nya`, `yg 1 nya` and `yg 1 lagi` also mean "the other one".
 - Inside a color, a size or a piece of shorthand, `&` and a comma are the same. Shorthand for `&` alone doesn't apply to commas.
 - Changing the items, shorthand or showings rereads every comment, except those that the seller resolved. If a resolution's variant is removed, its comment is unclear again.
 - An action may leave out a color or a size if only one variant fits, and then stays with that variant. Those that an earlier release stored go by whichever one fits now, until they're resolved again.

@@ -76,6 +76,8 @@ It's also unclear if the previous request was unclear, dismissed or for several 
 
 **"This one."** A comment with `ini` that names an item, and would otherwise be applied, is unclear unless it names only that item and that's the only one on screen. So with D4 on screen, `B1 aja, yg ini batal` is unclear, while `mau yg ini 2` and `mau D4 yg ini 2` claim two D4.
 
+**"The other one."** A comment with `satunya`, or with `satu lagi` straight after `yg` or `yang`, is unclear if it would otherwise be applied. `mau satu lagi` adds one, and `satunya berapa?` is ignored.
+
 **A half size or a range.** Two numbers that are joined by a comma, a full stop or a hyphen, with no space, make a comment unclear if it would otherwise be applied, unless the catalog or the shorthand gives them a meaning together. So `size 38,5` and `uk 6-7` are unclear unless there's such a size, while `38, 2` is two of size 38. A code's digits aren't a number here, so `B1-2` is two B1.
 
 **Shorthand with a sign and a number,** such as `#2`, `-1` or `+1`, applies just where it's typed that way, as a word of its own. So `-1` applies in `B1 -1`, and not in `B1 1` or `B1-1`. A piece that can't be told from a plain number, such as `2.` or `②`, gets 400 with its position in `field`, and has no effect in an open sale that already has it. A piece that is a plain number, such as `21`, replaces that number.

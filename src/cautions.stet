@@ -11,6 +11,7 @@ import ./wishlist { Wish }
 pub fn doubt_about(wording: Wording, wishes: [Wish], context: Context) -> Doubt? {
   if may_be_two_requests(wording, wishes, context) { return :one_request_or_two }
   if may_point_elsewhere(wording, context.on_screen) { return :this_one }
+  if says_the_other(wording) { return :the_other_one }
   if wording.has_stray_pair { return :joined_numbers }
 
   none
@@ -50,6 +51,13 @@ fn may_be_two_requests(wording: Wording, wishes: [Wish], context: Context) -> Bo
 // "ini" has no token, so "B1 aja, yg ini batal" would cancel B1.
 fn may_point_elsewhere(wording: Wording, on_screen: OnScreen) -> Bool {
   wording.has(["ini"]) and wording.tokens.any(it => it is :code(code) and on_screen != :one(code))
+}
+
+// The grammar would take the number in these for a quantity.
+fn says_the_other(wording: Wording) -> Bool {
+  wording.has(["satunya"])
+    or wording.has(["satu", "nya"])
+    or wording.has(["yg|yang", "satu|1", "lagi|nya"])
 }
 
 fn is_name(token: Token) -> Bool { token is :code(_) | :color(_) | :size(_) }

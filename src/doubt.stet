@@ -20,6 +20,7 @@ pub table Doubt       | explanation: Str {
   arrow               | "The comment has an arrow, so the buyer may want one thing in place of another."
   one_request_or_two  | "This may be one change, or a change and a claim for something else."
   this_one            | "The comment says ini, which may mean another item than it names."
+  the_other_one       | "The comment may be about the other one, and doesn't say which that is."
   joined_numbers      | "Two numbers are written as one, and may be a half size or a range."
   no_such_claim       | "The buyer has no earlier claim that fits."
   outdated_resolution | "The seller's resolution names something that's no longer in the catalog."

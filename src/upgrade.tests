@@ -72,7 +72,13 @@ test "a sale that was committed without a snapshot isn't read by a later rule" {
 }
 
 test "nor does such a sale gain the warnings of version 3" {
-  text = each("B1 jadi 2, mau D4", "B1 jadi 2 D4", "B1 aja, yg ini batal", "mau S1 38,5")
+  text = each(
+    "B1 jadi 2, mau D4",
+    "B1 jadi 2 D4",
+    "B1 aja, yg ini batal",
+    "mau S1 38,5",
+    "batal yg satunya",
+  )
   var state = open_sale(market.stall(), samples.entries(["sari: mau B1", "sari: {text}"]))
   expect ann(state).review(state).shown.readings[1].status is :unclear
 
