@@ -143,8 +143,7 @@ fn Vocabulary.define_all_signed(edit self, shorthand: [Shorthand], for_sale: Cat
 
     // "G-1" may also be typed as "G 1", as long as that has no meaning of its own.
     unsigned = words.split(entry.word).filter(it => not words.is_mark(it))
-    if not words.begins_with_number(unsigned[0])
-        and @tokens_of(@spelled_out(Words { all: unsigned }).all).has(:unknown) {
+    if not words.begins_with_number(unsigned[0]) and @tokens(unsigned.join(" ")).has(:unknown) {
       @define_shorthand(words.key(entry.word), Words.of(entry.means))
     }
   }
@@ -187,7 +186,7 @@ pub fn Vocabulary.wording(self, text: Str) -> Wording {
     match part {
       :plain(plain) => {
         found = words.split_comment(plain)
-        spelled.extend(@spelled_out(found))
+        @spell_out(found, edit spelled)
         typed.append(found.all)
       }
       :piece(key) => {
@@ -223,26 +222,29 @@ pub fn Wording.has(self, phrase: [Str]) -> Bool {
 }
 
 fn has_phrase(said: [Text], phrase: [Str]) -> Bool {
-  for start in 0..=said.size - phrase.size {
-    var matched = 0
-    while matched < phrase.size and is_one_of(said[start + matched], phrase[matched]) {
-      matched += 1
+  for first in phrase[0].split('|') {
+    for at, word in said {
+      if word.starts_with(first) and begins_with_phrase(said[at..], phrase) { return true }
     }
-
-    if matched == phrase.size { return true }
   }
 
   false
 }
 
-fn is_one_of(word: Str, choices: Str) -> Bool {
-  short = without_drawl(word)
-  choices.split('|').any(it => it == short or it == short.trim_suffix("nya"))
+fn begins_with_phrase(said: [Text], phrase: [Str]) -> Bool {
+  for at, choices in phrase {
+    word = without_drawl(said.get(at) else return false)
+    if not choices.split('|').any(it => it == word or it == word.trim_suffix("nya")) {
+      return false
+    }
+  }
+
+  true
 }
 
 // Replaces shorthand with its words, so that they can form a phrase with their neighbors.
-fn Vocabulary.spelled_out(self, typed: Words) -> Words {
-  var spelled = Words {}, at = 0
+fn Vocabulary.spell_out(self, typed: Words, edit spelled: Words) {
+  var at = 0
   while at < typed.all.size {
     found = @phrase_at(typed.all[at..], key => @shorthand.has(key) or @phrases.has(key))
     (phrase, word_count) = found else (typed.all[at], 1)
@@ -259,8 +261,6 @@ fn Vocabulary.spelled_out(self, typed: Words) -> Words {
       spelled.joints.add(spelled.all.size)
     }
   }
-
-  spelled
 }
 
 fn Vocabulary.tokens_of(self, spelled: [Text]) -> List<Token> {
