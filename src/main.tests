@@ -108,6 +108,15 @@ test "shorthand may differ by just its sign, but can't pass for a plain number" 
   })
 }
 
+test "a doubt about this one is explained, and holds up the commit" {
+  with_server(() => {
+    live = stocked_sale("ann")
+    _ = live.upload(["01 sari: mau B1", "02 sari: mau merah", "03 sari: B1 aja, yg ini batal"])
+    expect live.column("comments?status=unclear", "doubt") == ["this_one"]
+    expect live.commit(live.revision()).text_at("error") == "unclear_comments"
+  })
+}
+
 test "a comment counts once, in one upload or in two" {
   with_server(() => {
     live = stocked_sale("ann")
