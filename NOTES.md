@@ -2,7 +2,8 @@
 
 ## Open questions
 
-- What should an undo do once the voided units have gone to other buyers? The ticket has no such case. Her claims are the earlier ones, so by rule 2 she takes the units back, and the others wait again in their old places. But if that would lower anyone's amount to less than they've paid, the whole undo gets `cannot_undo` until the seller refunds them. That extends rule 15, which only spoke of voids.
+- Should a cancellation with `ini` and no item be unclear if it has `aja` or `semua`? The ticket has it read as before. So `merah aja, yg ini batal` cancels the red, and `batal semua yg ini` cancels every item, which falls short of rule 22.
+- Should `B1 ganti 2 D4` be unclear? It's taken as a plain swap of B1 for two D4, even with an emoji or `!` before the D4. A buyer who meant "make B1 two, and D4" would lose her B1, which falls short of rule 20.
 
 ## Rules that must always hold
 
@@ -20,7 +21,7 @@
 12. What a committed sale shows always agrees with its orders, unless it was committed before snapshots were stored.
 13. Only a void or an undo changes a committed sale's order lines, baskets, waiting lists and stock. No upgrade does, and its comments and revision never change.
 14. A void passes stock to the earliest claims waiting, and costs no other buyer a unit or a place.
-15. A void or an undo never takes away what a buyer has paid for.
+15. A void or an undo never lowers an order's amount to less than its buyer has paid. A payment protects that amount, and no particular unit.
 16. A payment, a void or an undo that's sent twice counts once.
 17. A ledger's entries never change, and are removed only with their sale.
 18. A void is undone at most once.
@@ -71,6 +72,7 @@
 - Who sends a payment isn't part of its contents, but an assistant who repeats the seller's refund still gets 403.
 - A void's preview may have an `id`. If that's in use, it gives the first entry's `changes` or `id_conflict`, as the void would.
 - A void that doesn't lower the buyer's amount, as when she only stops waiting, is allowed even if she has overpaid. So a free item may be voided from a paid order, or taken back by an undo.
+- An undo takes its units back from the buyers who gained them. If that would break rule 15 for any of them, all of it is refused.
 - Voids may be undone in any order. Two undos have the same contents if they name the same void.
 - A sale from before waiting lists were saved goes on showing what it does today, even where that disagrees with its orders. It has no voids, so an undo gets `no_such_void`.
 - A seller can name any account as an assistant, without its consent. Accounts can't be deleted, but sales can, even once they're committed.

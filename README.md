@@ -84,6 +84,18 @@ It's also unclear if the previous request was unclear, dismissed or for several 
 
 NOTES.md has the finer points, and src/vocabulary.stet the built-in words.
 
+### Misreadings to look for
+
+These get no warning. Among `applied` comments:
+
+- **A number that isn't a quantity may be taken for one,** as in a numbered list, `ambil 3: B1, B2, D4`, `mau kode 4`, `uk 6 - 7` or `uk 6~7`. So may shorthand that touches a word, as in `mau#2`.
+- **Second thoughts may be ordered.** `mau A3 merah eh biru` claims both, `ga jadi ganti 3` changes to three, and `batal A3, jadi B1 2 aja` adds two to any B1 that she has. `jadi ambil A3 biru` is a new claim, and `B1 ganti 2 🙏 D4` is a swap.
+- **A cancellation may take what she meant to keep,** as in `batal semua B1 aja`, `batal! B1 aja`, `merah aja, yg ini batal`, `batal semua yg ini` or `batal yg satu`. A bare `ga jadi` cancels her last request, even after a question about another item.
+- **A mention is a claim,** as in `B1 👎` or `makasih kak B1 nya`. So is an everyday word that's also a code, a color or shorthand. Shorthand for a cross or an arrow is skipped.
+- **A repeat counts again** after an unclear question, such as `jadi berapa?`.
+
+Among `ignored` comments, look for short requests in words that aren't built in, such as `ga usah`, `hapus`, `cancle`, `kurangi 1` or `+1`. Shorthand can give them a meaning.
+
 ## Routes
 
 `POST /join` and `POST /login` take a `name` and a `password`, and return a bearer token, which `POST /logout` ends. `POST /sales` opens a sale with you as its seller, and `GET /sales` lists those that you sell or assist at. The rest are under `/sales/:id`:
@@ -164,7 +176,7 @@ A commit also saves the sale's comments, baskets, waiting lists and stock as the
 
 **When claims are canceled,** whole or in part, no other claim in that queue gets less, and the first that's waiting gains all that was canceled ahead of it, up to what it waits for. That's proved of sharing out one queue. Comparing two whole replays is only tested.
 
-**What a request does,** if it isn't left unclear. These rules start from what the comment was read as. Nothing proves that this is what the buyer meant, and REVIEWS.md has comments that are misread.
+**What a request does,** if it isn't left unclear. These rules start from what the comment was read as. Nothing proves that this is what the buyer meant, and some comments are misread, as listed above.
 
 - A cancellation with a number takes just that many, from the one variant that fits. With no number, it takes all that fits what it names, and nothing else. `batal semua` takes everything.
 - A bare cancellation gives up the one variant of the item just claimed, or restores the totals from before an addition. After any other request it's unclear, unless the buyer has no claims.
@@ -216,10 +228,10 @@ A seller has at most 1,000 sales, and a sale's comments and ledger stay within t
 
 ### Only tested
 
-- Parsing, shorthand, the `aja` rules, crosses and arrows, which comments are repeats, which item is on screen, and what a claim, an addition or a swap comes to. So is which variant a correction is about.
+- Parsing, shorthand, the `aja` rules, crosses and arrows, the doubts about a change beside a claim, "this one", "the other one" and joined numbers, which comments are repeats, which item is on screen, and what a claim, an addition or a swap comes to. So is which variant a correction is about.
 - That the replay reads each comment against its own buyer's history, and applies just what that comes to.
 - The routes' own work: loading a sale's rows, passing them to the proved code, and making the replies, with their amounts and positions.
 - Which payments are refused, that no void or undo is refused without cause, which requests repeat a ledger entry, and an order's `due` and `status`.
 - Crashes, retries and races, and opening an earlier release's data.
 
-Generated sales are compared with a pencil-and-paper model in src/paper.tests, both as drafts and through the server. They have two items, showings, ties, late uploads, repeats, every kind of follow-up and every kind of resolution. Through the server, they go on to payments, refunds, voids and undos. Sizes, shorthand and comments with several clauses aren't in the model, and have tests of their own. In src/two_readings.tests, a comment that could be read in two ways has to do what its plain wording does, or be unclear.
+Generated sales are compared with a pencil-and-paper model in src/paper.tests, both as drafts and through the server. They have two items, showings, ties, late uploads, repeats, every kind of follow-up and every kind of resolution. Through the server, they go on to payments, refunds, voids and undos. Sizes, shorthand and comments with several clauses aren't in the model, and have tests of their own. In src/two_readings.tests and src/cautions.tests, a comment that could be read in two ways has to do what its plain wording does, or be unclear.

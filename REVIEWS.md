@@ -1,5 +1,7 @@
 # Reviews
 
+Bugs 1 and 2 of the first review, and 1, 2, 3 and 6 of the second, have been fixed since. README.md lists the misreadings that remain.
+
 ## 2027-01-08, at 7b657f0
 
 ### What was tried
