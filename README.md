@@ -89,7 +89,8 @@ NOTES.md has the finer points, and src/vocabulary.stet the built-in words.
 These get no warning. Among `applied` comments:
 
 - **A number that isn't a quantity may be taken for one,** as in a numbered list, `ambil 3: B1, B2, D4`, `mau kode 4`, `uk 6 - 7` or `uk 6~7`. So may shorthand that touches a word, as in `mau#2`.
-- **Second thoughts may be ordered.** `mau A3 merah eh biru` claims both, `ga jadi ganti 3` changes to three, and `batal A3, jadi B1 2 aja` adds two to any B1 that she has. `jadi ambil A3 biru` is a new claim, and `B1 ganti 2 🙏 D4` is a swap.
+- **Second thoughts may be ordered.** `mau A3 merah eh biru` claims both, `ga jadi ganti 3` changes to three, and `batal A3, jadi B1 2 aja` adds two to any B1 that she has. `jadi ambil A3 biru` is a new claim.
+- **A raise beside a claim may be taken for a swap.** `B1 ganti 2 D4` gives up B1 for two D4, with or without an emoji or `!` before the D4, though she may mean two B1 and a D4.
 - **A cancellation may take what she meant to keep,** as in `batal semua B1 aja`, `batal! B1 aja`, `merah aja, yg ini batal`, `batal semua yg ini` or `batal yg satu`. A bare `ga jadi` cancels her last request, even after a question about another item.
 - **A mention is a claim,** as in `B1 👎` or `makasih kak B1 nya`. So is an everyday word that's also a code, a color or shorthand. Shorthand for a cross or an arrow is skipped.
 - **A repeat counts again** after an unclear question, such as `jadi berapa?`.
