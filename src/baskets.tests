@@ -1,16 +1,12 @@
 import random
-import ./draft { Setup }
 import ./paper { Paper, Status }
-import ./samples
+import ./replays { replay }
+import ./samples { boutique }
 import ./script { Goods, Person, Script, Step }
 
-fn baskets_for(lines: [Str]) -> Baskets {
-  gather(Draft(Setup { items: samples.items() }, samples.entries(lines)))
-}
-
 test "a comparison shows who gains and who loses, and nobody else" {
-  before = baskets_for(["sari: hmm", "dewi: A3 biru", "rina: B1"])
-  after = baskets_for(["sari: A3 biru", "dewi: A3 biru", "rina: B1"])
+  before = gather(replay(boutique(), ["sari: hmm", "dewi: A3 biru", "rina: B1"]))
+  after = gather(replay(boutique(), ["sari: A3 biru", "dewi: A3 biru", "rina: B1"]))
   (has_it, waits) = (Holding { granted: 1 }, Holding { waiting: 1 })
   expect changes(before, after) == [
     Change { buyer: "dewi", variant: 1, before: has_it, after: waits },

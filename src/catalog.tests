@@ -1,4 +1,4 @@
-import ./samples
+import ./samples { item, variants }
 
 test "a description finds the variants that fit it" {
   sample = samples.catalog_of_items()
@@ -8,19 +8,16 @@ test "a description finds the variants that fit it" {
   expect sample.matching(describe("Z9", none, none)).is_empty()
 }
 
-fn item(code: Code, variants: [(Phrase?, Phrase?)]) -> Item {
-  stocked = variants.map(((color, size)) => Variant { color, size, stock: 1 })
-  Item { code, name: "Baju", price: 1, variants: stocked }
-}
-
 test "every variant has to have a name of its own" {
   expect first_flaw(samples.items()) is none
 
-  red = item("A1", [("merah", none)])
-  expect first_flaw([red, item("a1", [("biru", none)])]) is some((1, :duplicate_code))
-  expect first_flaw([item("A1", [("merah", "M"), ("Merah", "m")])]) is some((0, :duplicate_variant))
-  expect first_flaw([item("A1", [("merah", "M"), ("merah", none)])]) is some((0, :uneven_variants))
-  expect first_flaw([red, item("merah", [(none, none)])]) is some((1, :ambiguous_word))
+  red = item("A1", variants("merah"))
+  expect first_flaw([red, item("a1", variants("biru"))]) is some((1, :duplicate_code))
+  expect first_flaw([item("A1", variants("merah", "M") + variants("Merah", "m"))])
+    is some((0, :duplicate_variant))
+  expect first_flaw([item("A1", variants("merah", "M") + variants("merah"))])
+    is some((0, :uneven_variants))
+  expect first_flaw([red, item("merah")]) is some((1, :ambiguous_word))
 }
 
 expect is_code("GM12") and not is_code("") and not is_code("12") and not is_code("A 3")

@@ -1,56 +1,15 @@
 // What buyers are left with when they change their minds, from a log's text to its baskets.
 import ./baskets
-import ./draft { Draft, Setup }
+import ./draft { Setup }
+import ./replays { holdings, one_a3, replay, unclear }
 import ./resolution { Action, Operation, Resolution }
-import ./samples
-import ./vocabulary { Shorthand }
+import ./samples { boutique }
 
-// There are two of A3 merah, one of A3 biru and one of B1.
-fn scarce_setup() -> Setup {
-  var items = samples.items()
-  items[1].variants[0].stock = 1
-  Setup {
-    items,
-    shorthand: [
-      Shorthand { word: "aj", means: "aja" },
-      Shorthand { word: "n", means: "&" },
-      Shorthand { word: "sm", means: "sama" },
-      Shorthand { word: "gjd", means: "ga jadi" },
-    ],
-  }
-}
-
-// `resolved` has the seller's resolutions, each with its comment's position.
-fn replay(lines: [Text], resolved: [(Size, Resolution)] = []) -> Draft {
-  var entries = samples.entries(lines.map(it => it[..]))
-  for (at, actions) in resolved { entries[at].resolution = actions }
-  Draft(scarce_setup(), entries)
-}
-
-pub fn one_a3(do: Operation, color: Str) -> Action { Action { do, item: "A3", color, quantity: 1 } }
-
-// Lists each holding as "buyer variant granted+waiting".
-pub fn holdings(sale: Draft) -> List<Text> {
-  var found = List<Text>()
-  for buyer, basket in baskets.gather(sale) {
-    for variant, held in basket {
-      name = samples.short_name(sale.for_sale.listings[variant].label)
-      found.push("{buyer} {name} {held.granted}+{held.waiting}")
-    }
-  }
-
-  found.sorted()
-}
-
-// Returns the places of the comments that are unclear. All the others have to be applied.
-pub fn unclear(sale: Draft) -> List<Int> {
-  var places = List<Int>()
-  for place, outcome in sale.outcomes {
-    expect outcome is not :ignored | :dismissed
-    if outcome is :unclear(_) { places.push(place) }
-  }
-
-  places
+// The boutique with just one B1.
+const scarce: Setup = {
+  var setup = boutique([("aj", "aja"), ("n", "&"), ("sm", "sama"), ("gjd", "ga jadi")])
+  setup.items[1].variants[0].stock = 1
+  setup
 }
 
 const dewi_waits_for_b1: List<Text> = ["sari: mau A3 merah", "sari: mau B1", "dewi: mau B1"]
@@ -65,15 +24,15 @@ test "cancel that, just this one is left for the seller" {
   )
 
   lines = dewi_waits_for_b1 + ["sari: {text}"]
-  sale = replay(lines)
+  sale = replay(scarce, lines)
   expect holdings(sale) == ["dewi B1 0+1", "sari A3 merah 1+0", "sari B1 1+0"]
   expect unclear(sale) == [3]
-  expect holdings(replay(lines, [(3, [one_a3(:remove, "merah")])]))
+  expect holdings(replay(scarce, lines, [(3, [one_a3(:remove, "merah")])]))
     == ["dewi B1 0+1", "sari B1 1+0"]
 }
 
 test "so is cancel that color, just this one" {
-  sale = replay([
+  sale = replay(scarce, [
     "sari: mau A3 merah",
     "sari: mau A3 biru",
     "dewi: mau A3 biru",
@@ -85,12 +44,12 @@ test "so is cancel that color, just this one" {
 
 test "items that are joined, or that each have their own word, are all canceled" {
   text = each("batal A3 dan B1", "batal A3 & B1", "batal A3, batal B1")
-  sale = replay(dewi_waits_for_b1 + ["sari: {text}"])
+  sale = replay(scarce, dewi_waits_for_b1 + ["sari: {text}"])
   expect holdings(sale) == ["dewi B1 1+0"] and unclear(sale).is_empty()
 }
 
 test "one item is canceled, even with aja" {
-  sale = replay(dewi_waits_for_b1 + ["sari: batal A3 aja"])
+  sale = replay(scarce, dewi_waits_for_b1 + ["sari: batal A3 aja"])
   expect holdings(sale) == ["dewi B1 0+1", "sari B1 1+0"] and unclear(sale).is_empty()
 }
 
@@ -101,36 +60,37 @@ const dewi_waits_for_blue: List<Text> = [
 test "cancel the item, just the blue is left for the seller" {
   text = each("batal A3, biru aja", "A3 batal, biru aja", "batal A3 dan biru saja")
   lines = dewi_waits_for_blue + ["sari: {text}"]
-  sale = replay(lines)
+  sale = replay(scarce, lines)
   expect holdings(sale) == ["dewi A3 biru 0+1", "sari A3 biru 1+0", "sari A3 merah 1+0"]
   expect unclear(sale) == [3] and sale.outcomes[3] == :unclear(:cancel_or_keep)
-  expect holdings(replay(lines, [(3, [one_a3(:remove, "merah")])]))
+  expect holdings(replay(scarce, lines, [(3, [one_a3(:remove, "merah")])]))
     == ["dewi A3 biru 0+1", "sari A3 biru 1+0"]
 }
 
 test "so is cancel the item, just one" {
-  sale = replay(["sari: mau B1 3", "sari: batal B1, 1 aja"])
+  sale = replay(scarce, ["sari: mau B1 3", "sari: batal B1, 1 aja"])
   expect holdings(sale) == ["sari B1 1+2"] and unclear(sale) == [1]
 }
 
 test "a color is canceled if there's no aja, or no pause between it and its item" {
   text = each("batal A3 biru aja", "A3 biru, batal aja", "batal A3, biru")
-  sale = replay(dewi_waits_for_blue + ["sari: {text}"])
+  sale = replay(scarce, dewi_waits_for_blue + ["sari: {text}"])
   expect holdings(sale) == ["dewi A3 biru 1+0", "sari A3 merah 1+0"] and unclear(sale).is_empty()
 }
 
 test "cancel everything, just the blue is left for the seller" {
   text = each("batal semua, biru aja", "batal semuanya dan biru saja", "batal biru, semua aja")
-  sale = replay(dewi_waits_for_blue + ["sari: {text}"])
+  sale = replay(scarce, dewi_waits_for_blue + ["sari: {text}"])
   expect holdings(sale) == ["dewi A3 biru 0+1", "sari A3 biru 1+0", "sari A3 merah 1+0"]
   expect sale.outcomes[3] == :unclear(:cancel_or_keep)
 }
 
 test "with no pause, semua and aja still cancel, and an exclamation mark is no pause" {
-  expect holdings(replay(dewi_waits_for_blue + ["sari: batal semua aja"])) == ["dewi A3 biru 1+0"]
+  expect holdings(replay(scarce, dewi_waits_for_blue + ["sari: batal semua aja"]))
+    == ["dewi A3 biru 1+0"]
 
   text = each("batal semua biru aja", "batal A3! biru aja")
-  sale = replay(dewi_waits_for_blue + ["sari: {text}"])
+  sale = replay(scarce, dewi_waits_for_blue + ["sari: {text}"])
   expect holdings(sale) == ["dewi A3 biru 1+0", "sari A3 merah 1+0"]
 }
 
@@ -173,11 +133,11 @@ table Frame     | opening: Str   | closing: Str | says_only: Bool {
 test "a list is canceled only if each part is joined or has its own word, and else nobody moves" {
   (series, frame) = (each(Series.all), each(Frame.all))
   history: List<Text> = ["sari: mau {series.claims}", "dewi: mau {series.claims}"]
-  (untouched, only_dewi) = (replay(history), replay(history[1..]))
+  (untouched, only_dewi) = (replay(scarce, history), replay(scarce, history[1..]))
   for one in Gap.all {
     for two in Gap.all {
       list = "{series.first}{one.text}{series.second}{two.text}{series.third}"
-      sale = replay(history + ["sari: {frame.opening} {list} {frame.closing}"])
+      sale = replay(scarce, history + ["sari: {frame.opening} {list} {frame.closing}"])
       if [one, two].all(gap => gap.cancels or (gap.joins and not frame.says_only)) {
         expect holdings(sale) == holdings(only_dewi) and unclear(sale).is_empty()
       } else {
@@ -197,14 +157,14 @@ test "a cancellation with aja moves nobody if there's a break in what it names, 
   plain.insert(verb_at, "batal")
 
   history: List<Text> = ["dewi: A3 biru", "sari: A3 merah 2, biru 2, B1 3", "sari: C7 hitam M 2"]
-  untouched = replay(history)
+  untouched = replay(scarce, history)
   for gap in Gap.all.filter(it => not it.cancels) {
     for gap_at in 1..plain.size {
       var typed = copy plain
       typed[gap_at] = gap.text + typed[gap_at]
-      without = replay(history + ["sari: {typed.join(" ")}"])
+      without = replay(scarce, history + ["sari: {typed.join(" ")}"])
       typed.insert(only_at, ["aja", "saja", "aj"][gap_at % 3])
-      sale = replay(history + ["sari: {typed.join(" ")}"])
+      sale = replay(scarce, history + ["sari: {typed.join(" ")}"])
 
       is_between_names = [plain[..gap_at], plain[gap_at..]].all(it => it != ["batal"])
       if is_between_names and gap is not :space | :pleasantry {
@@ -218,11 +178,11 @@ test "a cancellation with aja moves nobody if there's a break in what it names, 
 
 test "aja counts for the part of a comment that it's in" {
   for text in ["batal A3, biru aja, mau B1", "mau B1, batal A3, biru aja"] {
-    expect unclear(replay(dewi_waits_for_blue + ["sari: {text}"])) == [3]
+    expect unclear(replay(scarce, dewi_waits_for_blue + ["sari: {text}"])) == [3]
   }
 
   for text in ["batal A3, mau A3 biru muda aja", "batal A3, biru, mau B1 aja", "mau B1, 2 aja"] {
-    expect unclear(replay(dewi_waits_for_blue + ["sari: {text}"])).is_empty()
+    expect unclear(replay(scarce, dewi_waits_for_blue + ["sari: {text}"])).is_empty()
   }
 }
 
@@ -234,13 +194,14 @@ test "a bare cancellation takes back just an addition, and only once" {
   if addition == "mau yg cabe" { resolved.push((2, [one_a3(:add, "merah")])) }
 
   lines = dewi_waits_for_red + ["sari: {addition}", "sari: ga jadi"]
-  (once, twice) = (replay(lines, resolved), replay(lines + ["sari: ga jadi"], resolved))
+  (once, twice) =
+    (replay(scarce, lines, resolved), replay(scarce, lines + ["sari: ga jadi"], resolved))
   expect holdings(once) == ["dewi A3 merah 0+1", "sari A3 merah 2+0"] and unclear(once).is_empty()
   expect twice.queues == once.queues and unclear(twice) == [4]
 }
 
 test "a cancellation that's repeated to be noticed takes nothing more" {
-  sale = replay([
+  sale = replay(scarce, [
     "sari: mau A3 merah 2",
     "sari: mau A3 biru",
     "dewi: mau A3 merah",
@@ -251,12 +212,13 @@ test "a cancellation that's repeated to be noticed takes nothing more" {
 }
 
 test "a bare cancellation after a swap is unclear" {
-  sale = replay(["sari: mau A3 merah", "sari: ganti biru", "sari: ga jadi"])
+  sale = replay(scarce, ["sari: mau A3 merah", "sari: ganti biru", "sari: ga jadi"])
   expect holdings(sale) == ["sari A3 biru 1+0"] and unclear(sale) == [2]
 }
 
 test "a bare cancellation takes all of a repeated claim, and then does nothing" {
-  sale = replay(dewi_waits_for_red + ["sari: mau A3 merah 2", "sari: ga jadi", "sari: ga jadi"])
+  sale =
+    replay(scarce, dewi_waits_for_red + ["sari: mau A3 merah 2", "sari: ga jadi", "sari: ga jadi"])
   expect holdings(sale) == ["dewi A3 merah 1+0"] and unclear(sale).is_empty()
 }
 
@@ -284,10 +246,11 @@ test "a bare cancellation puts every queue back as it was before an addition, or
   (earlier, last) = (each(Request.all), each(Request.all))
   history: List<Text> = ["sari: mau A3 merah 3", "dewi: A3 merah, B1", "sari: {earlier.text}"]
   lines = history + ["sari: {last.text}"]
-  (before, after) = (replay(lines), replay(lines + ["sari: halo kak", "sari: gjd ya"]))
+  (before, after) =
+    (replay(scarce, lines), replay(scarce, lines + ["sari: halo kak", "sari: gjd ya"]))
   is_repeat = last == earlier
   if last.can_be_taken_back and not is_repeat {
-    expect after.queues == replay(history).queues
+    expect after.queues == replay(scarce, history).queues
       and after.unclear_count() == before.unclear_count()
   } else {
     has_claims = baskets.gather(before).has("sari")
@@ -303,29 +266,29 @@ test "a bare cancellation takes back a resolution only if all of its actions add
   ]
 
   lines: List<Text> = ["sari: mau A3 merah 2, B1", "dewi: A3 merah", "sari: hmm", "sari: batal"]
-  sale = replay(lines, [(2, actions)])
+  sale = replay(scarce, lines, [(2, actions)])
   if first is :add and second is :add {
-    expect sale.queues == replay(lines[..2]).queues and unclear(sale).is_empty()
+    expect sale.queues == replay(scarce, lines[..2]).queues and unclear(sale).is_empty()
   } else {
-    expect sale.queues == replay(lines[..3], [(2, actions)]).queues and unclear(sale) == [3]
+    expect sale.queues == replay(scarce, lines[..3], [(2, actions)]).queues and unclear(sale) == [3]
   }
 }
 
 test "just the blue one is left for the seller, and keeps its place" {
   lines: List<Text> = ["sari: mau A3 merah", "sari: eh A3 biru aja", "dewi: mau A3 biru"]
-  sale = replay(lines)
+  sale = replay(scarce, lines)
   expect holdings(sale) == ["dewi A3 biru 1+0", "sari A3 merah 1+0"] and unclear(sale) == [1]
 
-  resolved = replay(lines, [(1, [one_a3(:remove, "merah"), one_a3(:add, "biru")])])
+  resolved = replay(scarce, lines, [(1, [one_a3(:remove, "merah"), one_a3(:add, "biru")])])
   expect holdings(resolved) == ["dewi A3 biru 0+1", "sari A3 biru 1+0"]
 }
 
 test "a claim is applied if it has no aja, or leaves no other color" {
   runs = [
-    replay(["sari: mau B1", "sari: mau A3 biru aja"]),
-    replay(["sari: mau A3 merah", "sari: batal A3 merah, mau A3 biru aja"]),
-    replay(["sari: mau A3 merah", "sari: mau A3 biru"]),
-    replay(["sari: mau A3 merah", "sari: B1 aja"]),
+    replay(scarce, ["sari: mau B1", "sari: mau A3 biru aja"]),
+    replay(scarce, ["sari: mau A3 merah", "sari: batal A3 merah, mau A3 biru aja"]),
+    replay(scarce, ["sari: mau A3 merah", "sari: mau A3 biru"]),
+    replay(scarce, ["sari: mau A3 merah", "sari: B1 aja"]),
   ]
 
   expect holdings(runs[0]) == ["sari A3 biru 1+0", "sari B1 1+0"]
@@ -353,10 +316,11 @@ fn claim_on(choices: [Choice]) -> Text {
 test "a claim with aja leaves its buyer just what it names of its items, or moves nobody" {
   (held, named) = (each_selection(), each_selection())
   history: List<Text> = [claim_on(held), "dewi: A3 biru, C7 2XL"]
-  sale = replay(history + ["{claim_on(named)} {["aja", "saja", "aj"][held.size % 3]}"])
+  sale = replay(scarce, history + ["{claim_on(named)} {["aja", "saja", "aj"][held.size % 3]}"])
   if held.any(kept => not named.has(kept) and named.any(it => it.item == kept.item)) {
-    expect sale.queues == replay(history).queues and sale.outcomes[2] is :unclear(_)
+    expect sale.queues == replay(scarce, history).queues and sale.outcomes[2] is :unclear(_)
   } else {
-    expect sale.queues == replay(history + [claim_on(named)]).queues and sale.unclear_count() == 0
+    expect sale.queues == replay(scarce, history + [claim_on(named)]).queues
+      and sale.unclear_count() == 0
   }
 }

@@ -1,14 +1,11 @@
 import codec
 import random
 import sha256
-import ./samples
+import ./replays { one_a3, replay }
+import ./samples { boutique }
 
 const red = 0   // A3 merah, of which there are two
 const blue = 1  // A3 biru, of which there's one
-
-fn sample_setup() -> Setup { Setup { items: samples.items() } }
-
-fn replay(lines: [Str]) -> Draft { Draft(sample_setup(), samples.entries(lines)) }
 
 // Lists each share as "buyer granted+waiting".
 fn Draft.queue(self, variant: Size) -> Text {
@@ -18,19 +15,21 @@ fn Draft.queue(self, variant: Size) -> Text {
 }
 
 test "a cancellation passes the stock to the next buyer waiting" {
-  claims: List<Str> = ["sari: mau A3 merah 2", "dewi: A3 merah", "rina: A3 merah 2"]
-  expect replay(claims).queue(red) == "sari 2+0, dewi 0+1, rina 0+2"
-  expect replay(claims + ["sari: batal"]).queue(red) == "dewi 1+0, rina 1+1"
-  expect replay(claims + ["sari: ralat 1"]).queue(red) == "sari 1+0, dewi 1+0, rina 0+2"
+  claims: List<Text> = ["sari: mau A3 merah 2", "dewi: A3 merah", "rina: A3 merah 2"]
+  expect replay(boutique(), claims).queue(red) == "sari 2+0, dewi 0+1, rina 0+2"
+  expect replay(boutique(), claims + ["sari: batal"]).queue(red) == "dewi 1+0, rina 1+1"
+  expect replay(boutique(), claims + ["sari: ralat 1"]).queue(red) == "sari 1+0, dewi 1+0, rina 0+2"
 }
 
 test "a buyer who changes color joins the back of the other queue" {
-  sale = replay(["sari: mau A3 merah", "dewi: mau A3 biru", "sari: halo", "sari: ganti biru"])
+  sale = replay(boutique(), [
+    "sari: mau A3 merah", "dewi: mau A3 biru", "sari: halo", "sari: ganti biru",
+  ])
   expect sale.queue(red) == "" and sale.queue(blue) == "dewi 1+0, sari 0+1"
 }
 
 test "after a swap, a follow-up is about the new item" {
-  expect replay(["sari: B1", "sari: B1 ganti A3 merah", "sari: tambah 1"]).queue(red)
+  expect replay(boutique(), ["sari: B1", "sari: B1 ganti A3 merah", "sari: tambah 1"]).queue(red)
     == "sari 1+0, sari 1+0"
 }
 
@@ -38,55 +37,51 @@ test "time decides the order, and then the order of upload" {
   var entries = samples.entries(["sari: A3 biru", "dewi: A3 biru", "ani: A3 biru"])
   entries[0].comment.at = Moment.from_seconds(99_999_999_999)
   entries[2].comment.at = entries[1].comment.at
-  expect Draft(sample_setup(), entries.reversed()).queue(blue) == "dewi 1+0, ani 0+1, sari 0+1"
+  expect Draft(boutique(), entries.reversed()).queue(blue) == "dewi 1+0, ani 0+1, sari 0+1"
 }
 
 test "an unclear comment holds no stock, and keeps its place until shorthand explains it" {
   entries = samples.entries(["sari: mau A3 br", "dewi: mau A3 biru"])
-  expect Draft(sample_setup(), entries).queue(blue) == "dewi 1+0"
+  expect Draft(boutique(), entries).queue(blue) == "dewi 1+0"
 
-  setup = Setup { ..sample_setup(), shorthand: [Shorthand { word: "br", means: "biru" }] }
+  setup = boutique([("br", "biru")])
   expect Draft(setup, entries).queue(blue) == "sari 1+0, dewi 0+1"
 }
 
 test "a claim with no code goes by the showing at its own time" {
   showing = Showing { item: "A3", from: Moment.from_seconds(30), until: Moment.from_seconds(90) }
   entries = samples.entries(["sari: mau biru", "dewi: mau biru", "rina: mau biru"])
-  sale = Draft(Setup { ..sample_setup(), showings: [showing] }, entries)
+  sale = Draft(Setup { ..boutique(), showings: [showing] }, entries)
   expect sale.queue(blue) == "dewi 1+0" and sale.unclear_count() == 2
 }
 
 test "a bare cancellation after an unclear comment doesn't cancel an older claim" {
-  sale = replay(["sari: mau A3 biru", "sari: mau yang tadi", "sari: ga jadi"])
+  sale = replay(boutique(), ["sari: mau A3 biru", "sari: mau yang tadi", "sari: ga jadi"])
   expect sale.queue(blue) == "sari 1+0" and sale.outcomes[2] == :unclear(:which_item)
-}
-
-fn one_blue() -> resolution.Resolution {
-  [resolution.Action { do: :add, item: "A3", color: "biru", quantity: 1 }]
 }
 
 test "a resolved comment has its original place, ahead of later claims and behind earlier ones" {
   var entries = samples.entries(["ani: A3 biru", "sari: mau yang tadi", "dewi: A3 biru"])
-  entries[1].resolution = one_blue()
-  expect Draft(sample_setup(), entries).queue(blue) == "ani 1+0, sari 0+1, dewi 0+1"
+  entries[1].resolution = some([one_a3(:add, "biru")])
+  expect Draft(boutique(), entries).queue(blue) == "ani 1+0, sari 0+1, dewi 0+1"
 }
 
 test "once a comment is resolved, the cancellation that followed it applies to it" {
   var entries = samples.entries(["sari: mau yang tadi", "dewi: A3 biru", "sari: ga jadi"])
-  entries[0].resolution = one_blue()
-  expect Draft(sample_setup(), entries).queue(blue) == "dewi 1+0"
+  entries[0].resolution = some([one_a3(:add, "biru")])
+  expect Draft(boutique(), entries).queue(blue) == "dewi 1+0"
 }
 
 test "the seller can overrule a comment that was understood" {
   var entries = samples.entries(["sari: A3 biru", "dewi: A3 biru"])
   entries[0].resolution = some([])
-  expect Draft(sample_setup(), entries).queue(blue) == "dewi 1+0"
+  expect Draft(boutique(), entries).queue(blue) == "dewi 1+0"
 }
 
 test "dismissing a comment doesn't turn the cancellation after it on an older claim" {
   var entries = samples.entries(["sari: mau A3 biru", "sari: mau yang tadi", "sari: ga jadi"])
   entries[1].resolution = some([])
-  expect Draft(sample_setup(), entries).queue(blue) == "sari 1+0"
+  expect Draft(boutique(), entries).queue(blue) == "sari 1+0"
 }
 
 const common_words: List<Text> = [
@@ -99,8 +94,8 @@ test "no jumble of words oversells, or takes stock from an earlier buyer" (jumbl
     "dewi: " + picks[..1 + picks[0] % 4].map(it => common_words[it % 18]).join(" ")
   })
 
-  opening: List<Str> = ["sari: A3 merah", "dewi: A3 merah 2"]
-  sale = replay(opening + lines.map(it => it[..]))
+  opening: List<Text> = ["sari: A3 merah", "dewi: A3 merah 2"]
+  sale = replay(boutique(), opening + lines)
   expect sale.queue(red).starts_with("sari 1+0")
   expect sale.queues[red].sum(it => it.granted) <= 2
 }
@@ -125,7 +120,7 @@ test "a release that reads comments differently has a new reading_version" {
   }
 
   version = each(version_without_snapshot, reading_version)
-  sale = Draft(sample_setup(), samples.entries(lines.map(it => it[..])), version)
+  sale = Draft(boutique(), samples.entries(lines.map(it => it[..])), version)
   fingerprint = codec.hex(sha256.sha256("{sale.outcomes} {sale.queues}"))
   expect fingerprint.first_bytes(16) == fingerprints[version - 1]
 }

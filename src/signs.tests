@@ -1,20 +1,21 @@
-import ./market { after, replay, stall }
+import ./replays { after, replay }
+import ./samples { stall }
 
 test "shorthand with a sign leaves plain numbers alone" {
   comments: List<Text> = ["mau D4 2", "dewi: mau B2 3", "rina: mau #1 2", "ani: mau #2"]
-  expect after(comments, stall([("#1", "B1"), ("#2", "B2")]))
+  expect after(stall([("#1", "B1"), ("#2", "B2")]), comments)
     == "ani B2 0+1, dewi B2 3+0, rina B1 2+0, sari D4 2+0"
 }
 
 test "it only applies as a word of its own" {
   setup = stall([("-1", "batal 1")])
   comments: List<Text> = ["mau B1", "dewi: mau B1 3", "B1 1", "mau B1-1"]
-  expect after(comments, setup) == "dewi B1 2+1, sari B1 1+0"
-  expect after(comments + ["B1 -1"], setup) == "dewi B1 3+0"
+  expect after(setup, comments) == "dewi B1 2+1, sari B1 1+0"
+  expect after(setup, comments + ["B1 -1"]) == "dewi B1 3+0"
 }
 
 test "shorthand that's a plain number stands for that number everywhere" {
-  expect after([each("mau 21 2", "mau #21 2")], stall([("21", "B1")])) == "sari B1 2+0"
+  expect after(stall([("21", "B1")]), [each("mau 21 2", "mau #21 2")]) == "sari B1 2+0"
 }
 
 // "N" stands for the number.
@@ -33,7 +34,7 @@ test "no shorthand with a sign changes how a plain number is read" {
     setup = stall([(form.replace("N", number), "B2")])
     for plain in plain_comments {
       comments: List<Text> = ["mau B1", plain.replace("N", number)]
-      expect replay(comments, setup).outcomes == replay(comments).outcomes
+      expect replay(setup, comments).outcomes == replay(stall(), comments).outcomes
     }
   }
 }
@@ -44,8 +45,8 @@ test "shorthand with a sign counts as its words wherever it's typed" {
     piece = form.replace("N", number)
     setup = stall([(piece, meaning), (number, "A3"), ("~{number}", "S1")], on_screen: "B1")
     for text in ["_", "mau _ 2", "B1 _", "mau D4, _!", "😍_😍", "_ berapa?", "mau\n_, D4"] {
-      expect replay(["mau B1", text.replace("_", piece)], setup).outcomes
-        == replay(["mau B1", text.replace("_", meaning)], stall(on_screen: "B1")).outcomes
+      expect replay(setup, ["mau B1", text.replace("_", piece)]).outcomes
+        == replay(stall(on_screen: "B1"), ["mau B1", text.replace("_", meaning)]).outcomes
     }
   }
 }
@@ -62,17 +63,17 @@ test "a piece isn't found inside a longer word" {
     "mau S1 37-38,5",
   )
   setup = stall([("#2", "B2"), ("-1", "batal 1"), (".2", "B2"), ("38,5", "39")])
-  expect replay(["mau B1", text], setup).outcomes == replay(["mau B1", text]).outcomes
+  expect replay(setup, ["mau B1", text]).outcomes == replay(stall(), ["mau B1", text]).outcomes
 }
 
 test "a longer piece may be typed in other ways, where that's no plain number" {
   setup = stall([("G-1", "B1"), ("no. 2", "B2"), ("kode #4", "D4"), ("38,5", "39")])
-  expect after(["mau G 1 2", "mau no.2", "mau KODE  #4", "mau S1 size 38.5"], setup)
+  expect after(setup, ["mau G 1 2", "mau no.2", "mau KODE  #4", "mau S1 size 38.5"])
     == "sari B1 2+0, sari B2 1+0, sari D4 1+0, sari S1 39 1+0"
 }
 
 test "a color that has a piece in its name is still that color" {
   var setup = stall([("#2", "B2")])
   setup.items[0].variants[1].color = "merah #2"
-  expect after(["mau A3 merah #2, #2"], setup) == "sari A3 merah #2 1+0, sari B2 1+0"
+  expect after(setup, ["mau A3 merah #2, #2"]) == "sari A3 merah #2 1+0, sari B2 1+0"
 }

@@ -58,7 +58,7 @@ fn may_revise(before: State, user_id: Str, make_edit: fn(edit State)) -> Bool {
 
 test "a setup changes in a new revision, and its items only by the seller" {
   user = each("ann", "bo", "cy")
-  (empty, stocked) = (Private("s", Setup {}), Private("s", Setup { items: samples.items() }))
+  (empty, stocked) = (Private("s", Setup {}), Private("s", samples.boutique()))
   expect may_revise(open_sale(), user, state => state.setups.put("s", empty)) == (user != "cy")
   expect may_revise(open_sale(), user, state => state.setups.put("s", stocked)) == (user == "ann")
   expect not is_allowed(open_sale(), user, state => state.setups.put("s", empty))
@@ -93,7 +93,7 @@ test "only the seller resolves a comment, in a new revision" {
 // There are two of variant 0 in stock.
 fn stocked_sale() -> State {
   var state = open_sale()
-  state.setups.put("s", Private("s", Setup { items: samples.items() }))
+  state.setups.put("s", Private("s", samples.boutique()))
   state
 }
 

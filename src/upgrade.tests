@@ -5,7 +5,6 @@ import server/saved_state
 import ./access { Viewer }
 import ./draft { Draft, Setup }
 import ./log { Entry }
-import ./market
 import ./orders { Plan }
 import ./samples
 import ./script
@@ -51,7 +50,7 @@ fn read_as(edit state: State, word: Str, means: Str) {
 
 test "a committed sale shows the same on a release that reads cabe as merah" {
   lines: List<Str> = ["sari: mau A3 biru", "dewi: mau A3 biru", "rina: mau A3 yg cabe"]
-  var state = open_sale(Setup { items: samples.items() }, samples.entries(lines))
+  var state = open_sale(samples.boutique(), samples.entries(lines))
   seen = ann(state).review(state)
   commit(edit state)
   read_as(edit state, "cabe", "merah")
@@ -63,7 +62,7 @@ test "a committed sale shows the same on a release that reads cabe as merah" {
 
 test "a sale that was committed without a snapshot isn't read by a later rule" {
   lines: List<Str> = ["sari: mau A3 merah", "sari: mau A3 biru", "sari: batal semua, biru aja"]
-  var state = open_sale(Setup { items: samples.items() }, samples.entries(lines))
+  var state = open_sale(samples.boutique(), samples.entries(lines))
   expect ann(state).review(state).shown.readings[2].status is :unclear
 
   state.sales.put("s", Private("s", Sale { ..ann(state).sale, committed_at: Moment.epoch() }))
@@ -79,7 +78,7 @@ test "nor does such a sale gain the warnings of version 3" {
     "mau S1 38,5",
     "batal yg satunya",
   )
-  var state = open_sale(market.stall(), samples.entries(["sari: mau B1", "sari: {text}"]))
+  var state = open_sale(samples.stall(), samples.entries(["sari: mau B1", "sari: {text}"]))
   expect ann(state).review(state).shown.readings[1].status is :unclear
 
   state.sales.put("s", Private("s", Sale { ..ann(state).sale, committed_at: Moment.epoch() }))
@@ -87,7 +86,7 @@ test "nor does such a sale gain the warnings of version 3" {
 }
 
 test "nor does its shorthand stop replacing plain numbers" {
-  setup = market.stall([(each("#2", "②"), "B2")])
+  setup = samples.stall([(each("#2", "②"), "B2")])
   var state = open_sale(setup, samples.entries(["sari: mau D4 2"]))
   expect ann(state).review(state).baskets()["sari"].size == 1
 

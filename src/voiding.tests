@@ -1,12 +1,12 @@
-import ./draft { Draft, Setup }
-import ./samples
+import ./draft { Draft }
+import ./replays { replay }
+import ./samples { boutique }
 
 const red = 0
 const hijab = 3
 
 fn committed_sale() -> Draft {
-  lines: List<Str> = ["sari: A3 merah 2, B1 4", "dewi: A3 merah", "rina: A3 merah 2"]
-  Draft(Setup { items: samples.items() }, samples.entries(lines))
+  replay(boutique(), ["sari: A3 merah 2, B1 4", "dewi: A3 merah", "rina: A3 merah 2"])
 }
 
 fn void_of(buyer: Str, asked: Removals?) -> Effect? {
