@@ -1,8 +1,9 @@
 // Payments and voids, through the real server.
 import tasks
 import server/scenarios { Reply, kill, start }
-import ./clients { Live, payment, sign_up, stocked_sale, void_of }
-import ./main
+import ./clients {
+  Live, b1, changes, conflict, merah, payment, sign_up, stocked_sale, void_of, with_committed_sale,
+}
 
 with scenarios
 
@@ -16,26 +17,9 @@ const comments: List<Text> = [
   "07 Ani: mau B1",
 ]
 
-pub fn with_sale(lines: [Text], scene: fn(Live)) {
-  scenarios.run(main.main, () => {
-    live = stocked_sale("ann")
-    _ = live.upload(lines.map(it => it[..]))
-    expect live.commit(4, skip_unclear: true).status() == 201
-    scene(live)
-  })
-}
-
-// Lists each order as its buyer, amount, paid, due and status.
-pub fn balances(live: Live) -> List<Text> { live.rows("orders", "buyer amount paid due status") }
-
-pub fn conflict(reply: Reply) -> Text {
-  expect reply.status() == 409
-  reply.text_at("error")
-}
-
 test "payments and refunds add up, and one that's sent twice counts once" {
-  with_sale(comments, live => {
-    expect balances(live) == ["dewi 70000 0 70000 unpaid", "sari 335000 0 335000 unpaid"]
+  with_committed_sale(comments, live => {
+    expect live.balances() == ["dewi 70000 0 70000 unpaid", "sari 335000 0 335000 unpaid"]
 
     first = live.pay("p1", "Dewi", 50_000)
     expect first.status() == 201 and first.text_at("at").starts_with("2027-03-01T09:")
@@ -44,14 +28,14 @@ test "payments and refunds add up, and one that's sent twice counts once" {
     expect conflict(live.pay("p1", "Dewi", 60_000)) == "id_conflict"
     expect conflict(live.pay("p1", "Sari", 50_000)) == "id_conflict"
     expect conflict(live.void("p1", "Sari")) == "id_conflict"
-    expect balances(live)[0] == "dewi 70000 50000 20000 unpaid"
+    expect live.balances()[0] == "dewi 70000 50000 20000 unpaid"
 
     _ = live.pay("p2", "Dewi", 25_000)
-    expect balances(live)[0] == "dewi 70000 75000 -5000 overpaid"
+    expect live.balances()[0] == "dewi 70000 75000 -5000 overpaid"
     expect live.pay("p3", "Dewi", -5_000).status() == 403
     expect live.refund("p3", "Dewi", 5_000).status() == 201
     expect live.pay("p3", "Dewi", -5_000).status() == 403
-    expect balances(live)[0] == "dewi 70000 70000 0 paid"
+    expect live.balances()[0] == "dewi 70000 70000 0 paid"
 
     expect conflict(live.refund("p4", "Dewi", 70_001)) == "refund_too_large"
     expect conflict(live.pay("p4", "Rina", 1)) == "no_order"
@@ -66,7 +50,7 @@ test "payments and refunds add up, and one that's sent twice counts once" {
 }
 
 test "an amount and an id have limits" {
-  with_sale(comments, live => {
+  with_committed_sale(comments, live => {
     for amount in [0, 10_000_000_001, -10_000_000_001] {
       expect live.seller.post("{live.path}/payments", payment("p", "Dewi", amount)).status() == 400
     }
@@ -78,7 +62,7 @@ test "an amount and an id have limits" {
 }
 
 test "the ledger is paged, oldest first, for the sale's people alone" {
-  with_sale(comments, live => {
+  with_committed_sale(comments, live => {
     replies = ["c", "b", "a"].map(id => live.pay(id, "Sari", 1))
     page = live.assistant.get("{live.path}/ledger?offset=1&limit=1")
     expect page.int_at("total") == 3 and page.json_at("results") == "[{replies[1].body}]"
@@ -92,7 +76,7 @@ test "the ledger is paged, oldest first, for the sale's people alone" {
 }
 
 test "an open sale records nothing, and each sale has its own ids" {
-  with_sale(comments, other => {
+  with_committed_sale(comments, other => {
     _ = other.pay("p1", "Sari", 1)
     live = stocked_sale("cyra")
     _ = live.upload(["01 Sari: mau B1"])
@@ -107,30 +91,14 @@ test "an open sale records nothing, and each sale has its own ids" {
   })
 }
 
-pub fn merah(quantity: Int) -> Text { `{"item":"A3","color":"merah","quantity":` + "{quantity}}" }
-
-pub fn b1(quantity: Int) -> Text { `{"item":"B1","quantity":` + "{quantity}}" }
-
-pub fn changes(reply: Reply) -> List<Text> {
-  fields = "buyer item quantity.before quantity.after waiting.before waiting.after"
-  clients.rows_at(reply, "changes", fields)
-}
-
 fn waiting(live: Live) -> List<Text> { live.rows("waiting", "item position buyer quantity") }
 
-// The first two are those that no void changes.
-pub fn views(live: Live) -> List<Text> {
-  ["", "/comments", "/baskets", "/waiting", "/stock", "/orders", "/ledger"].map(
-    view => live.seller.get("{live.path}{view}").body
-  )
-}
-
 test "a void passes an unpaid order to those who wait, as its preview showed" {
-  with_sale(comments, live => {
+  with_committed_sale(comments, live => {
     _ = live.pay("p1", "Dewi", 70_000)
-    before = views(live)
+    before = live.views()
     shown = live.preview_void("Sari")
-    expect views(live) == before
+    expect live.views() == before
 
     done = live.void("v1", "Sari")
     expect done.status() == 201 and done.json_at("changes") == shown.json_at("changes")
@@ -138,7 +106,7 @@ test "a void passes an unpaid order to those who wait, as its preview showed" {
       "dewi A3 0 1 1 0", "rina A3 0 1 2 1", "sari A3 2 0 0 0", "ani B1 0 1 1 0", "sari B1 1 0 1 0",
     ]
 
-    expect balances(live) == [
+    expect live.balances() == [
       "ani 35000 0 35000 unpaid",
       "dewi 220000 70000 150000 unpaid",
       "rina 150000 0 150000 unpaid",
@@ -147,15 +115,15 @@ test "a void passes an unpaid order to those who wait, as its preview showed" {
 
     expect live.rows("orders?status=void", "buyer lines.size") == ["sari 0"]
     expect live.column("baskets", "buyer") == ["ani", "dewi", "rina"]
-    expect waiting(live) == ["A3 1 rina 1"] and views(live)[..2] == before[..2]
+    expect waiting(live) == ["A3 1 rina 1"] and live.views()[..2] == before[..2]
   })
 }
 
 test "units pass on again, and repeats, a late payment and a restart move nothing" {
-  with_sale(comments, live => {
+  with_committed_sale(comments, live => {
     _ = live.pay("p1", "Dewi", 70_000)
     firsts = [live.void("v1", "Sari"), live.void("v2", "Dewi", [merah(1)])]
-    expect balances(live)[1..3] == ["dewi 70000 70000 0 paid", "rina 300000 0 300000 unpaid"]
+    expect live.balances()[1..3] == ["dewi 70000 70000 0 paid", "rina 300000 0 300000 unpaid"]
     for at, again in [live.void("v1", "@sari"), live.void("v2", "Dewi", [merah(1)])] {
       expect again.status() == 200 and again.body == firsts[at].body
     }
@@ -167,42 +135,42 @@ test "units pass on again, and repeats, a late payment and a restart move nothin
     expect live.rows("ledger", "id kind")
       == ["p1 payment", "v1 void", "v2 void", "v3 void", "p2 payment"]
 
-    before = views(live)
+    before = live.views()
     kill()
     start([])
-    expect live.pay("p2", "Sari", 335_000).status() == 200 and views(live) == before
+    expect live.pay("p2", "Sari", 335_000).status() == 200 and live.views() == before
     expect live.seller.delete(live.path).status() == 204
   })
 }
 
 test "what's paid for can't be voided until it's refunded" {
-  with_sale(comments, live => {
+  with_committed_sale(comments, live => {
     _ = live.pay("p1", "Sari", 335_000)
     expect changes(live.void("v1", "Sari", [b1(1)])) == ["sari B1 1 1 1 0"]
-    expect balances(live)[1] == "sari 335000 335000 0 paid" and waiting(live).has("B1 1 ani 1")
+    expect live.balances()[1] == "sari 335000 335000 0 paid" and waiting(live).has("B1 1 ani 1")
 
-    before = views(live)
+    before = live.views()
     expect conflict(live.void("v2", "Sari", [b1(1)])) == "already_paid"
     expect conflict(live.preview_void("Sari", [b1(1)])) == "already_paid"
-    expect views(live) == before
+    expect live.views() == before
 
     _ = live.refund("p2", "Sari", 35_000)
     expect live.void("v2", "Sari", [b1(1)]).status() == 201
-    expect balances(live)
+    expect live.balances()
       == ["ani 35000 0 35000 unpaid", "dewi 70000 0 70000 unpaid", "sari 300000 300000 0 paid"]
   })
 }
 
 test "a buyer who has overpaid can still stop waiting" {
-  with_sale(comments, live => {
+  with_committed_sale(comments, live => {
     _ = live.pay("p1", "Dewi", 70_001)
     expect changes(live.void("v1", "Dewi", [merah(1)])) == ["dewi A3 0 0 1 0"]
   })
 }
 
 test "a void and its preview need the seller, a commit, good lines and enough to remove" {
-  with_sale(comments, live => {
-    (before, open) = (views(live), stocked_sale("cyra"))
+  with_committed_sale(comments, live => {
+    (before, open) = (live.views(), stocked_sale("cyra"))
     route = each("voids", "voids/preview")
     path = "{live.path}/{route}"
     for body in [
@@ -223,12 +191,12 @@ test "a void and its preview need the seller, a commit, good lines and enough to
     expect live.assistant.post(path, whole).status() == 403
     expect open.seller.post(path, whole).status() == 404
     expect conflict(open.seller.post("{open.path}/{route}", whole)) == "sale_open"
-    expect views(live) == before
+    expect live.views() == before
   })
 }
 
 test "a buyer who only waited gets no order, and what nobody waits for is left in stock" {
-  with_sale(comments, live => {
+  with_committed_sale(comments, live => {
     expect live.void("v1", "Rina").status() == 201
     expect live.column("orders", "buyer") == ["dewi", "sari"]
     expect changes(live.void("v2", "Sari"))
@@ -239,7 +207,7 @@ test "a buyer who only waited gets no order, and what nobody waits for is left i
 }
 
 test "a void is a repeat if it asks for the same units, however it's written" {
-  with_sale(comments, live => {
+  with_committed_sale(comments, live => {
     first = live.void("v1", "Sari", [merah(2), b1(2)])
     path = "{live.path}/{each("voids", "voids/preview")}"
     again = live.seller.post(path, void_of("v1", "sari", [b1(2), merah(1), merah(1).lower_ascii()]))
@@ -260,7 +228,7 @@ const three_want_b1: List<Text> = [
 ]
 
 test "freed units go by claim, and not by buyer" {
-  with_sale(three_want_b1, live => {
+  with_committed_sale(three_want_b1, live => {
     _ = live.void("v1", "Sari", [b1(2)])
     expect live.rows("orders", "buyer lines.0.quantity") == ["dewi 1", "rina 1", "sari 1"]
     expect waiting(live) == ["B1 1 dewi 1"]
@@ -268,7 +236,7 @@ test "freed units go by claim, and not by buyer" {
 }
 
 test "of a payment and a void at once, the void only succeeds if it's first" {
-  with_sale(three_want_b1, live => {
+  with_committed_sale(three_want_b1, live => {
     replies = simulate(only: [], () => tasks.map_index(2, i => {
       if i == 0 { live.void("v1", "Sari") } else { live.pay("p1", "Sari", 105_000) }
     }))
@@ -294,7 +262,7 @@ fn expect_both_voided(live: Live) {
 }
 
 test "voids of one queue at once each see the other, and a twin counts once" {
-  with_sale(three_want_b1, live => {
+  with_committed_sale(three_want_b1, live => {
     statuses = simulate(only: [], () => tasks.map_index(3, i => send_void(live, i).status()))
     expect statuses.sorted() == [200, 201, 201]
     expect_both_voided(live)
@@ -306,7 +274,7 @@ fn send_entry(live: Live, which: Int) -> Reply {
 }
 
 test "whatever fails, payments, voids and their retries each count once" {
-  with_sale(three_want_b1, live => {
+  with_committed_sale(three_want_b1, live => {
     replies = simulate(() => tasks.map_index(3, i => send_entry(live, i)))
     for i, reply in replies {
       status = send_entry(live, i).status()
@@ -314,7 +282,7 @@ test "whatever fails, payments, voids and their retries each count once" {
     }
 
     expect live.column("ledger", "id").sorted() == ["p1", "v1", "v2"]
-    expect balances(live).last() == "sari 35000 1000 34000 unpaid"
+    expect live.balances().last() == "sari 35000 1000 34000 unpaid"
     expect_both_voided(live)
   })
 }

@@ -1,6 +1,7 @@
 // Helpers for the tests that call the server.
 import json
 import server/scenarios { Reply, TestClient, anonymous, as_user }
+import ./main
 import ./samples
 
 pub fn sign_up(name: Str) -> TestClient {
@@ -29,6 +30,16 @@ pub fn stocked_sale(name: Str) -> Live {
   live
 }
 
+// Starts the server, and commits a `stocked_sale` of Ann's with these comments.
+pub fn with_committed_sale(lines: [Text], scene: fn(Live)) {
+  scenarios.run(main.main, () => {
+    live = stocked_sale("ann")
+    _ = live.upload(lines.map(it => it[..]))
+    expect live.commit(4, skip_unclear: true).status() == 201
+    scene(live)
+  })
+}
+
 pub fn Live.revision(self) -> Int { @seller.get(@path).int_at("revision") }
 
 data Posted is json.Json { id: Text, buyer: Text, at: Text, text: Text }
@@ -45,10 +56,7 @@ pub fn Live.upload(self, lines: [Str]) -> Reply {
 }
 
 // Returns one field of each result in one of the sale's lists.
-pub fn Live.column(self, list: Str, field: Str) -> List<Text> {
-  page = @seller.get("{@path}/{list}")
-  List.filled_by(page.int_at("results.size"), at => page.text_at("results.{at}.{field}"))
-}
+pub fn Live.column(self, list: Str, field: Str) -> List<Text> { @rows(list, field) }
 
 pub fn Live.commit(self, revision: Int, skip_unclear: Bool = false) -> Reply {
   body = json.object().put("revision", revision).put("skip_unclear", skip_unclear).finish()
@@ -66,6 +74,26 @@ pub fn rows_at(reply: Reply, path: Str, fields: Str) -> List<Text> {
   })
 }
 
+// Lists each order as its buyer, amount, paid, due and status.
+pub fn Live.balances(self) -> List<Text> { @rows("orders", "buyer amount paid due status") }
+
+// The sale and each of its lists. The first two are those that no void changes.
+pub fn Live.views(self) -> List<Text> {
+  ["", "/comments", "/baskets", "/waiting", "/stock", "/orders", "/ledger"].map(
+    view => @seller.get("{@path}{view}").body
+  )
+}
+
+pub fn changes(reply: Reply) -> List<Text> {
+  fields = "buyer item quantity.before quantity.after waiting.before waiting.after"
+  rows_at(reply, "changes", fields)
+}
+
+pub fn conflict(reply: Reply) -> Text {
+  expect reply.status() == 409
+  reply.text_at("error")
+}
+
 pub fn payment(id: Str, buyer: Str, amount: Int) -> Text {
   json.object().put("id", id).put("buyer", buyer).put("amount", amount).finish()
 }
@@ -77,6 +105,11 @@ pub fn Live.pay(self, id: Str, buyer: Str, amount: Int) -> Reply {
 pub fn Live.refund(self, id: Str, buyer: Str, amount: Int) -> Reply {
   @seller.post("{@path}/payments", payment(id, buyer, -amount))
 }
+
+// This and `b1` are lines for a void.
+pub fn merah(quantity: Int) -> Text { `{"item":"A3","color":"merah","quantity":` + "{quantity}}" }
+
+pub fn b1(quantity: Int) -> Text { `{"item":"B1","quantity":` + "{quantity}}" }
 
 // Each of `lines` is JSON. With none, it's a void of everything.
 pub fn void_of(id: Str, buyer: Str, lines: [Text] = []) -> Text {

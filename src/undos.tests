@@ -1,8 +1,7 @@
 // Undoing voids, through the real server.
 import tasks
 import server/scenarios { Reply, kill, start }
-import ./after_commit { b1, balances, changes, conflict, merah, views, with_sale }
-import ./clients { Live, stocked_sale, undo_of }
+import ./clients { Live, b1, changes, conflict, merah, stocked_sale, undo_of, with_committed_sale }
 
 with scenarios
 
@@ -19,8 +18,8 @@ const comments: List<Text> = [
 fn waiting(live: Live) -> List<Text> { live.rows("waiting", "position buyer quantity comment") }
 
 test "an undo gives a buyer who paid late her order back, and outlasts a kill" {
-  with_sale(comments, live => {
-    committed = views(live)
+  with_committed_sale(comments, live => {
+    committed = live.views()
     (voided, paid) = (live.void("v1", "Sari"), live.pay("p1", "Sari", 220_000))
     expect live.rows("orders?status=overpaid", "buyer lines.size") == ["sari 0"]
 
@@ -30,10 +29,10 @@ test "an undo gives a buyer who paid late her order back, and outlasts a kill" {
       == "u1 undo sari ann v1"
     expect changes(done) == ["sari A3 0 1 0 0", "sari B1 0 2 0 0"]
     expect done.text_at("changes.0.color") == "biru"
-    expect balances(live)[1] == "sari 220000 220000 0 paid"
+    expect live.balances()[1] == "sari 220000 220000 0 paid"
 
     // The revision, comments, baskets, waiting lists and stock are as they were committed.
-    after = views(live)
+    after = live.views()
     expect after[..5] == committed[..5]
       and live.column("stock", "left")[..4] == ["0", "0", "5", "1"]
     expect live.seller.get("{live.path}/ledger").json_at("results")
@@ -41,16 +40,16 @@ test "an undo gives a buyer who paid late her order back, and outlasts a kill" {
 
     kill()
     start([])
-    expect views(live) == after and conflict(live.undo("u2", "v1")) == "cannot_undo"
+    expect live.views() == after and conflict(live.undo("u2", "v1")) == "cannot_undo"
   })
 }
 
 test "a void is undone once, and neither it nor its undo counts again" {
-  with_sale(comments, live => {
+  with_committed_sale(comments, live => {
     voided = live.void("v1", "Sari")
     _ = live.pay("p1", "Sari", 220_000)
     firsts = [live.undo("u1", "v1"), voided]
-    before = views(live)
+    before = live.views()
     for at, again in [live.undo("u1", "v1"), live.void("v1", "Sari")] {
       expect again.status() == 200 and again.body == firsts[at].body
     }
@@ -68,27 +67,28 @@ test "a void is undone once, and neither it nor its undo counts again" {
     expect conflict(second) == "cannot_undo" and second.contains("already been undone")
     for void in ["p1", "u1", "nope"] { expect conflict(live.undo("u2", void)) == "no_such_void" }
     expect conflict(live.void("v2", "Sari")) == "already_paid"
-    expect views(live) == before and live.column("ledger", "id") == ["v1", "p1", "u1"]
+    expect live.views() == before and live.column("ledger", "id") == ["v1", "p1", "u1"]
   })
 }
 
 test "each undo gives back what its own void removed, and the buyer can be voided afresh" {
-  with_sale(comments, live => {
-    committed = views(live)
+  with_committed_sale(comments, live => {
+    committed = live.views()
     _ = [live.void("v1", "Sari", [b1(1)]), live.void("v2", "Sari")]
     expect changes(live.undo("u1", "v1")) == ["sari B1 0 1 0 0"]
-    expect balances(live)[1] == "sari 35000 0 35000 unpaid"
+    expect live.balances()[1] == "sari 35000 0 35000 unpaid"
 
     _ = live.undo("u2", "v2")
-    expect views(live)[..6] == committed[..6] and balances(live)[1] == "sari 220000 0 220000 unpaid"
+    expect live.views()[..6] == committed[..6]
+      and live.balances()[1] == "sari 220000 0 220000 unpaid"
 
-    expect live.void("v3", "Sari").status() == 201 and balances(live)[1] == "sari 0 0 0 void"
-    expect live.undo("u2", "v2").status() == 200 and balances(live)[1] == "sari 0 0 0 void"
+    expect live.void("v3", "Sari").status() == 201 and live.balances()[1] == "sari 0 0 0 void"
+    expect live.undo("u2", "v2").status() == 200 and live.balances()[1] == "sari 0 0 0 void"
   })
 }
 
 test "a waiting buyer gets her earliest missing place back first, and no order" {
-  with_sale(comments, live => {
+  with_committed_sale(comments, live => {
     _ = [live.void("v1", "Rina", [merah(1)]), live.void("v2", "Rina", [merah(1)])]
     expect waiting(live) == ["1 ani 1 c05"]
     _ = live.undo("u1", "v1")
@@ -100,9 +100,9 @@ test "a waiting buyer gets her earliest missing place back first, and no order" 
 }
 
 test "an undo needs the seller, a commit and one of that sale's voids" {
-  with_sale(comments, live => {
+  with_committed_sale(comments, live => {
     _ = live.void("v1", "Sari")
-    (before, other, path) = (views(live), stocked_sale("cyra"), "{live.path}/undos")
+    (before, other, path) = (live.views(), stocked_sale("cyra"), "{live.path}/undos")
     expect live.assistant.post(path, undo_of("u1", "v1")).status() == 403
     expect other.seller.post(path, undo_of("u1", "v1")).status() == 404
     for body in [
@@ -118,7 +118,7 @@ test "an undo needs the seller, a commit and one of that sale's voids" {
     _ = [other.upload(["01 Sari: mau B1"]), other.commit(4)]
     expect conflict(other.undo("u1", "v1")) == "no_such_void"
     _ = other.void("v1", "Sari")
-    expect other.undo("u1", "v1").status() == 201 and views(live) == before
+    expect other.undo("u1", "v1").status() == 201 and live.views() == before
 
     expect live.undo("u1", "v1").status() == 201
     expect live.assistant.post(path, undo_of("u1", "v1")).status() == 403
@@ -126,24 +126,24 @@ test "an undo needs the seller, a commit and one of that sale's voids" {
 }
 
 test "an undo takes back unpaid units that were passed on, and their gainers wait again" {
-  with_sale(comments, live => {
-    committed = views(live)
+  with_committed_sale(comments, live => {
+    committed = live.views()
     _ = live.void("v1", "Dewi")
     expect changes(live.undo("u1", "v1"))
       == ["ani A3 1 0 0 1", "dewi A3 0 2 0 0", "rina A3 1 0 1 2"]
-    expect views(live)[..5] == committed[..5]
-    expect balances(live)[..3]
+    expect live.views()[..5] == committed[..5]
+    expect live.balances()[..3]
       == ["ani 0 0 0 void", "dewi 300000 0 300000 unpaid", "rina 0 0 0 void"]
   })
 }
 
 test "what another buyer has paid for, even in part, isn't taken back until it's refunded" {
-  with_sale(comments, live => {
+  with_committed_sale(comments, live => {
     amount = each(1, 150_000)
     _ = [live.void("v1", "Dewi"), live.pay("p1", "Ani", amount)]
-    (before, refused) = (views(live), live.undo("u1", "v1"))
+    (before, refused) = (live.views(), live.undo("u1", "v1"))
     expect conflict(refused) == "cannot_undo" and refused.contains("Another buyer has paid")
-    expect views(live) == before
+    expect live.views() == before
 
     _ = live.refund("p2", "Ani", amount)
     expect live.undo("u1", "v1").status() == 201
@@ -151,14 +151,14 @@ test "what another buyer has paid for, even in part, isn't taken back until it's
 }
 
 test "a gainer who has only paid for the rest of her order gives the unit back" {
-  with_sale(comments + ["07 Ani: mau B1"], live => {
+  with_committed_sale(comments + ["07 Ani: mau B1"], live => {
     _ = [live.pay("p1", "Ani", 35_000), live.void("v1", "Dewi")]
-    expect live.undo("u1", "v1").status() == 201 and balances(live)[0] == "ani 35000 35000 0 paid"
+    expect live.undo("u1", "v1").status() == 201 and live.balances()[0] == "ani 35000 35000 0 paid"
   })
 }
 
 test "a buyer who only waited gets what has been freed since, and other voids stand" {
-  with_sale(comments, live => {
+  with_committed_sale(comments, live => {
     _ = [live.void("v1", "Ani"), live.void("v2", "Dewi")]
     expect changes(live.undo("u1", "v1")) == ["ani A3 0 1 0 0", "rina A3 2 1 0 1"]
     expect live.rows("orders", "buyer amount")[..3] == ["ani 150000", "dewi 0", "rina 150000"]
@@ -167,7 +167,7 @@ test "a buyer who only waited gets what has been freed since, and other voids st
 }
 
 test "of two undos of one void at once, one is refused, and a twin counts once" {
-  with_sale(comments, live => {
+  with_committed_sale(comments, live => {
     _ = live.void("v1", "Sari")
     ids = ["u1", each("u1", "u2")]
     replies = simulate(only: [], () => tasks.map_index(2, i => live.undo(ids[i], "v1")))
@@ -178,12 +178,12 @@ test "of two undos of one void at once, one is refused, and a twin counts once" 
       expect conflict(other) == "cannot_undo"
     }
 
-    expect balances(live)[1] == "sari 220000 0 220000 unpaid"
+    expect live.balances()[1] == "sari 220000 0 220000 unpaid"
   })
 }
 
 test "of a gainer's payment and an undo at once, the undo only succeeds if it's first" {
-  with_sale(comments, live => {
+  with_committed_sale(comments, live => {
     _ = live.void("v1", "Dewi")
     replies = simulate(only: [], () => tasks.map_index(2, i => {
       if i == 0 { live.undo("u1", "v1") } else { live.pay("p1", "Ani", 150_000) }
@@ -191,10 +191,10 @@ test "of a gainer's payment and an undo at once, the undo only succeeds if it's 
 
     if replies[0].status() == 201 {
       expect live.column("ledger", "id") == ["v1", "u1", "p1"]
-      expect balances(live)[0] == "ani 0 150000 -150000 overpaid"
+      expect live.balances()[0] == "ani 0 150000 -150000 overpaid"
     } else {
       expect conflict(replies[0]) == "cannot_undo"
-      expect balances(live)[0] == "ani 150000 150000 0 paid"
+      expect live.balances()[0] == "ani 150000 150000 0 paid"
     }
   })
 }
@@ -205,7 +205,7 @@ fn undo_or_void(live: Live, which: Int) -> Reply {
 }
 
 test "whatever fails, an undo and a void of one queue each count once, and see the other" {
-  with_sale(comments, live => {
+  with_committed_sale(comments, live => {
     _ = live.void("v1", "Dewi")
     replies = simulate(() => tasks.map_index(2, i => undo_or_void(live, i)))
     for i, reply in replies {

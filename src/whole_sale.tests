@@ -2,7 +2,7 @@
 import json
 import random { Rng }
 import server/scenarios { Reply, kill, start }
-import ./clients { Live, open_sale }
+import ./clients { Live, open_sale, rows_at }
 import ./paper { Paper }
 import ./script { Goods, Person, Script }
 
@@ -90,7 +90,7 @@ fn expect_refusal(reply: Reply, code: Text?) {
 }
 
 fn expect_committed(live: Live, model: Paper) {
-  expect lines(live, "orders", ["quantity"]) == holdings(model, with_waiting: false)
+  expect lines(live, "orders", ["quantity"]) == lines_on_paper(model, with_waiting: false)
   expect live.rows("orders", "buyer paid due") == Person.all
     .filter(it => model.paid.has(it))
     .map(it => "{it.name} {model.paid[it]} {model.amount(it) - model.paid[it]}")
@@ -136,15 +136,14 @@ fn expect_changes(reply: Reply, before: Paper, after: Paper) {
   }
 
   fields = "buyer item color quantity.before waiting.before quantity.after waiting.after"
-  expect expected == List.filled_by(reply.int_at("changes.size"), at => {
-    fields.words().map(field => reply.text_at("changes.{at}.{field}")).join(" ")
-  })
+  expect expected == rows_at(reply, "changes", fields)
 }
 
 fn expect_draft(live: Live, model: Paper) {
   expect live.column("comments", "id") == model.statuses.map(it => it.0)
   expect live.column("comments", "status") == model.statuses.map(it => "{it.1.name}")
-  expect lines(live, "baskets", ["quantity", "waiting"]) == holdings(model, with_waiting: true)
+  expect lines(live, "baskets", ["quantity", "waiting"])
+    == lines_on_paper(model, with_waiting: true)
   expect live.column("stock", "left") == Goods.all.map(it => "{it.stock - model.served(it).size}")
   expect live.column("stock", "waiting") == Goods.all.map(it => "{model.waiting(it).size}")
 
@@ -157,12 +156,7 @@ fn expect_draft(live: Live, model: Paper) {
     }
   }
 
-  page = live.seller.get("{live.path}/waiting")
-  expect waiting == List.filled_by(page.int_at("results.size"), at => {
-    "item color position buyer comment quantity".words()
-      .map(field => page.text_at("results.{at}.{field}"))
-      .join(" ")
-  })
+  expect waiting == live.rows("waiting", "item color position buyer comment quantity")
 }
 
 // Lists each line of each basket or order, as its buyer, its variant and these fields.
@@ -186,7 +180,7 @@ fn lines(live: Live, list: Str, fields: [Str]) -> List<Text> {
   found
 }
 
-fn holdings(model: Paper, with_waiting: Bool) -> List<Text> {
+fn lines_on_paper(model: Paper, with_waiting: Bool) -> List<Text> {
   var found = List<Text>()
   for person in Person.all {
     for goods in Goods.all {
