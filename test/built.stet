@@ -1,5 +1,6 @@
 // Helpers for the scripts, which run the built server whose path is in PROGRAM.
 import exec
+import io
 import json
 import settings
 import web
@@ -11,6 +12,19 @@ pub fn start() -> exec.Child {
   :started(server) = exec.start(program, options) else panic("the server didn't start")
   if Exec.stream(server, :output)?.next() is none { panic("the server didn't start") }
   server
+}
+
+// Starts the server on an earlier release's store, and logs in as Ann. Returns the ids of her sales
+// too, oldest first.
+pub fn start_on(store: [(Str, [u8])]) -> (exec.Child, web.Client, List<Text>) {
+  io.make_folders("data")
+  for (name, contents) in store { io.save("data/{name}", contents) }
+
+  server = start()
+  api = sign_in("/login")
+  var ids = List<Text>()
+  for sale in call(api, "GET", "/sales").at("results").items() { ids.push(sale.at("id").text()) }
+  (server, api, ids.reversed())
 }
 
 pub fn call(api: web.Client, method: Str, path: Url, body: Str = "") -> json.Doc {
@@ -28,12 +42,30 @@ pub fn verify(reply: json.Doc, field: Str, expected: Int) {
 }
 
 pub fn verify_rows(list: json.Node, fields: [Str], expected: Str) {
+  verify_text(rows(list, fields), expected)
+}
+
+// Checks a list of baskets or orders, written as "dewi: B2 2; sari: B2 1, D4 1".
+pub fn verify_lines(page: json.Doc, expected: Str) {
+  var found = List<Text>()
+  for result in page.at("results").items() {
+    found.push("{result.at("buyer").text()}: {rows(result.at("lines"), ["item", "quantity"])}")
+  }
+
+  verify_text(found.join("; "), expected)
+}
+
+fn rows(list: json.Node, fields: [Str]) -> Text {
   var found = List<Text>()
   for row in list.items() {
     found.push(fields.map(field => row.at(field).json().replace(`"`, "")).join(" "))
   }
 
-  if found.join(", ") != expected { panic("found {found}, and should find {expected}") }
+  found.join(", ")
+}
+
+fn verify_text(found: Str, expected: Str) {
+  if found != expected { panic("found {found}, and should find {expected}") }
 }
 
 pub fn verify_conflict(api: web.Client, path: Url, body: Str, code: Str) {

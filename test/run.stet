@@ -2,7 +2,6 @@
 // and checks that its orders and views outlast a kill.
 import exec
 import json { Json }
-import settings
 import unix
 import web
 import ./built { call, start, verify }
@@ -103,11 +102,8 @@ fn send_largest_requests(api: web.Client) {
 }
 
 fn main() {
-  url = settings.url("URL") else panic("URL isn't set")
-  var api = web.Client { site: web.site(url), timeout: 2m }, server = start()
-  token =
-    call(api, "POST", "/join", `{"name":"ann","password":"a long password"}`).at("token").text()
-  api.auth = web.bearer_from_secret(copy token, url)
+  var server = start()
+  api = built.sign_in("/join")
   id = call(api, "POST", "/sales", `{"title":"Live"}`).at("id").text()
   run_sale(api, id)
   send_largest_requests(api)

@@ -4,9 +4,8 @@
 // first, which has the comments in src/after_commit.tests. In the second, Sari claimed A3 in red
 // and in blue, and wrote "batal semua, biru aja".
 import exec
-import io
 import web
-import ./built { call, start, verify, verify_conflict, verify_rows }
+import ./built { call, start_on, verify, verify_conflict, verify_rows }
 
 const old_store = embed "before_ledger/"
 
@@ -39,15 +38,10 @@ fn verify_committed(api: web.Client, id: Str) {
 }
 
 fn main() {
-  io.make_folders("data")
-  for (name, contents) in old_store { io.save("data/{name}", contents) }
+  (server, api, sales) = start_on(old_store)
+  [committed, open] = sales else panic("the store has two sales")
+  verify_committed(api, committed)
 
-  server = start()
-  api = built.sign_in("/login")
-  sales = call(api, "GET", "/sales")
-  verify_committed(api, sales.at("results").item(1).at("id").text())
-
-  open = sales.at("results").item(0).at("id").text()
   verify_conflict(api, "/sales/{open}/commit", `{"revision":2,"skip_unclear":true}`, "sale_changed")
   verify(call(api, "GET", "/sales/{open}/comments?status=unclear"), "total", 1)
   _ = exec.stop(server, :kill, 0s)

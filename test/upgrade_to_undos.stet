@@ -3,18 +3,13 @@
 // before_undos/ is that release's store. Ann committed a sale with the comments in src/undos.tests,
 // at revision 2. Then v1 voided Sari, and p1 recorded her 220,000.
 import exec
-import io
-import ./built { call, start, verify, verify_conflict, verify_rows }
+import ./built { call, start, start_on, verify, verify_conflict, verify_rows }
 
 const old_store = embed "before_undos/"
 
 fn main() {
-  io.make_folders("data")
-  for (name, contents) in old_store { io.save("data/{name}", contents) }
-
-  var server = start()
-  api = built.sign_in("/login")
-  id = call(api, "GET", "/sales").at("results").item(0).at("id").text()
+  var (server, api, sales) = start_on(old_store)
+  [id] = sales else panic("the store has one sale")
   comments = call(api, "GET", "/sales/{id}/comments").root().json()
   recorded = call(api, "GET", "/sales/{id}/ledger").at("results").json()
 
