@@ -4,6 +4,7 @@ import server/scenarios { Reply, kill, start }
 import ./clients {
   Live, b1, changes, conflict, merah, payment, sign_up, stocked_sale, void_of, with_committed_sale,
 }
+import ./main
 
 with scenarios
 
@@ -46,6 +47,20 @@ test "payments and refunds add up, and one that's sent twice counts once" {
     // A repeat isn't judged afresh, though nothing is left to refund.
     expect live.refund("p4", "Dewi", 70_000).status() == 201
     expect live.refund("p4", "Dewi", 70_000).status() == 200
+  })
+}
+
+test "an assistant may be named after the commit, and her payment stays hers if it's sent again" {
+  with_committed_sale(["01 Sari: mau B1"], live => {
+    budi = sign_up("budi")
+    named = live.seller.put("{live.path}/assistants", `{"names":["budi","ann","budi"]}`)
+    expect named.json_at("assistants") == `["budi"]` and named.int_at("revision") == 4
+
+    (path, body) = ("{live.path}/payments", payment("p1", "Sari", 35_000))
+    (first, again) = (budi.post(path, body), live.seller.post(path, body))
+    expect first.status() == 201 and again.status() == 200
+    expect again.body == first.body and again.text_at("by") == "budi"
+    expect live.balances() == ["sari 35000 35000 0 paid"]
   })
 }
 
@@ -192,6 +207,27 @@ test "a void and its preview need the seller, a commit, good lines and enough to
     expect open.seller.post(path, whole).status() == 404
     expect conflict(open.seller.post("{open.path}/{route}", whole)) == "sale_open"
     expect live.views() == before
+  })
+}
+
+test "a void's lines are checked after the commit, and before its id" {
+  scenarios.run(main.main, () => {
+    live = stocked_sale("ann")
+    _ = live.upload(["01 Sari: mau B1"])
+    no_color: List<Text> = [b1(1), `{"item":"A3","quantity":1}`]
+    expect conflict(live.void("v1", "Sari", no_color)) == "sale_open"
+
+    _ = live.commit(4)
+    refused = live.void("v1", "Sari", no_color)
+    expect refused.status() == 400 and refused.text_at("field") == "lines[1]"
+
+    expect live.void("v1", "Sari").status() == 201
+    null_lines = `{"id":"v1","buyer":"Sari","lines":null}`
+    expect live.seller.post("{live.path}/voids", null_lines).status() == 200
+
+    again = live.void("v1", "Sari", no_color)
+    expect again.status() == 400 and again.text_at("field") == "lines[1]"
+    expect conflict(live.void("v1", "Rina")) == "id_conflict"
   })
 }
 

@@ -1,6 +1,7 @@
 import ./catalog { Variant }
+import ./doubt { Doubt }
 import ./draft { Draft, Setup }
-import ./replays { after, replay }
+import ./replays { after, holdings, replay }
 import ./samples { stall }
 
 test "a correction beside a new claim is left for the seller" {
@@ -176,4 +177,20 @@ test "a request about the other one moves nobody, however it's spelled or shorte
   form = each("batal _", "_ ga jadi", "ganti _", "tambah _", "mau D4 _", "batal B1 dan D4 _")
   sale = replay(setup, has_b1_and_d4 + [form.replace("_", each(the_other))])
   expect is_left_for_seller(sale) and lineup(sale) == lineup(replay(stall(), has_b1_and_d4))
+}
+
+const doubts_shown: List<(Text, Doubt)> = [
+  ("B1 -> D4 ❌", :cross),
+  ("tambah B1 1 ->", :arrow),
+  ("tambah B1 1 yg ini", :repeated),
+  ("B1 jadi 3, mau D4 yg ini", :one_request_or_two),
+  ("mau D4 yg satunya ini", :this_one),
+  ("mau S1 38,5 dan D4 yg satunya", :the_other_one),
+  ("mau S1 38,5", :joined_numbers),
+]
+
+test "a comment with several reasons for doubt shows one" {
+  (text, reason) = each(doubts_shown)
+  sale = replay(stall(), ["mau B1", "tambah B1 1", text])
+  expect sale.outcomes[2] == :unclear(reason) and holdings(sale) == ["sari B1 2+0"]
 }

@@ -3,7 +3,7 @@ import json
 import tasks
 import server/access_test { Customer }
 import server/request_search
-import server/scenarios { Reply, anonymous, kill, set_disk_fault, start }
+import server/scenarios { Reply, anonymous, as_user, kill, set_disk_fault, start }
 import server/two_worlds
 import ./clients { Live, open_sale, sign_up, stocked_sale }
 import ./script
@@ -18,6 +18,20 @@ test "a member opens a sale, and a guest can't" {
   with_server(() => {
     expect sign_up("ann").post("/sales", `{"title":"Live"}`).text_at("title") == "Live"
     expect anonymous().post("/sales", `{"title":"Live"}`).status() == 401
+  })
+}
+
+test "logging out ends just that token, even after a restart" {
+  with_server(() => {
+    first = sign_up("ann")
+    login = anonymous().post("/login", "name=ann&password=ann+password", :form)
+    second = as_user("ann again").with_login(login)
+    _ = first.post("/logout", "")
+    for _ in 0..2 {
+      expect first.get("/sales").status() == 401 and second.get("/sales").status() == 200
+      kill()
+      start([])
+    }
   })
 }
 
@@ -105,6 +119,20 @@ test "shorthand may differ by just its sign, but can't pass for a plain number" 
     }
 
     expect live.put_shorthand(["#2", "-2", "+2", " 2 ", "Dua"]).int_at("revision") == 4
+  })
+}
+
+test "one piece of shorthand can't be defined in two spellings" {
+  with_server(() => {
+    live = stocked_sale("ann")
+    before = live.seller.get("{live.path}/setup").body
+    for (first, second) in [("38,5", "38.5"), ("G-1", "g-1"), ("a-b", "a b")] {
+      reply = live.put_shorthand([first, second])
+      expect reply.status() == 400 and reply.text_at("field") == "shorthand[1].word"
+    }
+
+    expect live.seller.get("{live.path}/setup").body == before and live.revision() == 3
+    expect live.put_shorthand(["G-1", "G 1"]).status() == 200
   })
 }
 

@@ -1,4 +1,4 @@
-import ./replays { after, replay }
+import ./replays { after, holdings, replay }
 import ./samples { stall }
 
 test "shorthand with a sign leaves plain numbers alone" {
@@ -12,6 +12,13 @@ test "it only applies as a word of its own" {
   comments: List<Text> = ["mau B1", "dewi: mau B1 3", "B1 1", "mau B1-1"]
   expect after(setup, comments) == "dewi B1 2+1, sari B1 1+0"
   expect after(setup, comments + ["B1 -1"]) == "dewi B1 3+0"
+}
+
+test "shorthand for an addition can be repeated or taken back, as the addition can" {
+  setup = stall([("+1", "tambah 1")])
+  repeated = replay(setup, ["mau D4", "+1", "tambah satu"])
+  expect repeated.outcomes[2] == :unclear(:repeated) and holdings(repeated) == ["sari D4 2+0"]
+  expect after(setup, ["mau D4", "+1", "ga jadi"]) == "sari D4 1+0"
 }
 
 test "shorthand that's a plain number stands for that number everywhere" {

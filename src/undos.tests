@@ -1,7 +1,12 @@
 // Undoing voids, through the real server.
+import json
 import tasks
 import server/scenarios { Reply, kill, start }
-import ./clients { Live, b1, changes, conflict, merah, stocked_sale, undo_of, with_committed_sale }
+import ./clients {
+  Live, b1, changes, conflict, merah, open_sale, stocked_sale, undo_of, with_committed_sale,
+}
+import ./main
+import ./samples { item, stall, variants }
 
 with scenarios
 
@@ -154,6 +159,23 @@ test "a gainer who has only paid for the rest of her order gives the unit back" 
   with_committed_sale(comments + ["07 Ani: mau B1"], live => {
     _ = [live.pay("p1", "Ani", 35_000), live.void("v1", "Dewi")]
     expect live.undo("u1", "v1").status() == 201 and live.balances()[0] == "ani 35000 35000 0 paid"
+  })
+}
+
+test "a free item can be voided from a paid order, and taken back from its gainer" {
+  scenarios.run(main.main, () => {
+    live = open_sale("ann")
+    items = stall().items + [item("F1", variants(stock: 1), price: 0)]
+    _ = live.seller.put("{live.path}/items", json.object().put("items", items).finish())
+    _ = live.upload(["01 Sari: mau B1, F1", "02 Dewi: mau F1"])
+    _ = [live.commit(2), live.pay("p1", "Sari", 35_000)]
+
+    expect live.void("v1", "Sari", [`{"item":"F1","quantity":1}`]).status() == 201
+    expect live.rows("orders", "buyer lines.size lines.0.item amount status")
+      == ["dewi 1 F1 0 paid", "sari 1 B1 35000 paid"]
+
+    expect live.undo("u1", "v1").status() == 201
+    expect live.rows("orders", "buyer lines.size status") == ["dewi 0 void", "sari 2 paid"]
   })
 }
 
