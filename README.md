@@ -158,7 +158,7 @@ When a release that reads comments differently first starts, it gives every open
 
 A commit also saves the sale's comments, baskets, waiting lists and stock as they're shown, and a void or an undo saves the orders and waiting lists that it changes. No later release works them out again. A sale that was committed before `reading_version` 1 has only its orders saved. Its other views are reread as version 1 read them, whatever the release, and may differ from its orders.
 
-**A release that could make a different draft of the same sale has to add 1 to `reading_version`** in src/draft.stet. That goes for a new word or rule, for a change to how stock is shared out, and for a version of Stet with other Unicode tables. It also has to keep version 1's reading for those old sales. A test in src/draft.tests notices many such changes, but not all.
+**A release that could make a different draft of the same sale has to add 1 to `reading_version`** in src/versions.stet. That goes for a new word or rule, for a change to how stock is shared out, and for a version of Stet with other Unicode tables. It also has to keep version 1's reading for those old sales. A test in src/draft.tests notices many such changes, but not all.
 
 ## What's proved, and what isn't
 

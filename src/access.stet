@@ -13,6 +13,7 @@ import ./log { Comment, Entry }
 import ./orders { Order }
 import ./snapshot { Review }
 import ./state { Role, Sale, State }
+import ./versions
 import ./voiding { Queues }
 
 pub type Task = view | upload | collect | decide
@@ -115,7 +116,7 @@ pub fn Viewer.review_before_ledger(self, state: State) -> Review {
   if not @sale.is_committed() { return Review(Draft(setup, entries)) }
 
   stored = state.snapshots.get(@sale_id())
-    else return Review(Draft(setup, entries, draft.version_without_snapshot))
+    else return Review(Draft(setup, entries, versions.without_snapshot))
   Review.restored(Catalog(setup.items), entries, @open(stored))
 }
 

@@ -12,15 +12,10 @@ import ./interpreter { Context, Previous }
 import ./log { Entry }
 import ./resolution
 import ./showings { Schedule, Showing }
+import ./versions { Version }
 import ./vocabulary { Shorthand, Verb, Vocabulary, Wording }
 import ./wishlist { Wish, Wishlist, only_lowers, only_raises }
 import ./words
-
-// Add 1 to this in any release that would make a different draft of the same sale.
-pub const reading_version = 3
-
-// How a sale that was committed without a snapshot is read, so that no upgrade changes its views.
-pub const version_without_snapshot = 1
 
 pub type Glossary = List<Shorthand> where it.size <= 1_000
 pub type Showings = List<Showing> where it.size <= 1_000
@@ -59,7 +54,11 @@ pub type Draft {
     }
   }
 
-pub fn Draft.new(setup: Setup, take entries: List<Entry>, version: Int = reading_version) -> Draft {
+pub fn Draft.new(
+  setup: Setup,
+  take entries: List<Entry>,
+  version: Version = versions.current,
+) -> Draft {
   claim is_permutation(result.entries, old entries)
   claim identical(result.for_sale, Catalog(setup.items))
   claim result.for_sale.listings.map(it => it.stock) == catalog.stocks_of(setup.items)
@@ -131,7 +130,7 @@ pub fn Draft.into_inputs(take self) -> (Catalog, List<Entry>) {
   (for_sale, entries)
 }
 
-type Reader { for_sale: read Catalog, known: Vocabulary, schedule: Schedule, version: Int }
+type Reader { for_sale: read Catalog, known: Vocabulary, schedule: Schedule, version: Version }
 
 fn Reader.outcome(self, entry: Entry, wording: Wording, is_repeat: Bool, buyer: Buyer) -> Outcome {
   proved require buyer.previous.can_be_taken_back(buyer.wanted)
@@ -191,7 +190,10 @@ fn Reader.outcome(self, entry: Entry, wording: Wording, is_repeat: Bool, buyer: 
   is_correction = sentence is :change(_, _) and wishes.size == 1
   has_effect = wishes.any(it => it.total != buyer.wanted.total(it.variant))
   if is_repeat and has_effect and not is_correction { fail Doubt.repeated }
-  if @version >= 3 and cautions.doubt_about(wording, wishes, context) is some(found) { fail found }
+  if @version.has(:phrase_cautions)
+      and cautions.doubt_about(wording, wishes, context) is some(found) {
+    fail found
+  }
 
   :applied(wishes, sentence.kind())
 }

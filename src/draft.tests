@@ -105,6 +105,8 @@ const rarer_words: List<Text> = [
 ]
 
 // One for each `reading_version` from 1. If the test fails, raise that and add one. Never edit one.
+// The first three are the same because none of these comments is of a kind that version 2 or 3
+// changed. versions.tests has one of each kind.
 const fingerprints: List<Text> = ["11e0632de7b46e63", "11e0632de7b46e63", "11e0632de7b46e63"]
 
 test "a release that reads comments differently has a new reading_version" {
@@ -119,8 +121,8 @@ test "a release that reads comments differently has a new reading_version" {
     lines.push("{at / 4}: {text}")
   }
 
-  version = each(version_without_snapshot, reading_version)
+  version = Version { number: each(1..=versions.reading_version) }
   sale = Draft(boutique(), samples.entries(lines.map(it => it[..])), version)
   fingerprint = codec.hex(sha256.sha256("{sale.outcomes} {sale.queues}"))
-  expect fingerprint.first_bytes(16) == fingerprints[version - 1]
+  expect fingerprint.first_bytes(16) == fingerprints[version.number - 1]
 }

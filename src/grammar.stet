@@ -2,11 +2,21 @@
 // unclear comment keeps its place, so anything that has two readings fails with a Doubt.
 import ./catalog { Description }
 import ./doubt { Doubt }
+import ./versions { Version }
 import ./vocabulary { Quantity, Token, Verb, max_usual_quantity }
 
 // What comes just before a clause: a word such as "dan", a comma, a word such as "batal", or none
 // of those.
 pub type Lead = joiner | pause | cancel | other
+
+// Where a pause or a joiner comes between two things that a clause names. "semua" has a case of its
+// own because version 1 doesn't count it as one of them.
+pub type Split = nowhere | at_semua | between_names
+
+// A split between names counts in every version, so it outranks the other.
+fn Split.along_with(self, other: Split) -> Split {
+  if self is :nowhere or other is :between_names { other } else { self }
+}
 
 pub data Clause {
   verb: Verb? = none,
@@ -16,9 +26,8 @@ pub data Clause {
   says_only: Bool = false,
   lead: Lead = :other,
   ahead_of_verb: Description = Description {},  // The part of `about` that came before the verb
-  has_late_code: Bool = false,  // The code came after a color or a size.
-  is_split: Bool = false,  // A pause or a joiner comes between two things that it names.
-  is_everything_split: Bool = false,  // It does if "semua" counts as one of them.
+  has_late_code: Bool = false,                  // The code came after a color or a size.
+  split: Split = :nowhere,
   may_share: Description = Description {},  // What its neighbors name, perhaps for it too
 }
 
@@ -28,6 +37,10 @@ pub fn Clause.is_bare(self) -> Bool {
 }
 
 fn Clause.names_something(self) -> Bool { not @about.is_empty() or @quantity is not none }
+
+fn Clause.is_split(self, version: Version) -> Bool {
+  @split is :between_names or (@split is :at_semua and version.has(:split_at_semua))
+}
 
 fn Clause.continues_item(self) -> Bool { @verb is none and @about.code is none }
 
@@ -50,8 +63,7 @@ pub fn Sentence.kind(self) -> Verb? {
 
 pub const max_clauses = 10
 
-// `version` is a `draft.reading_version`.
-pub fn parse(tokens: [Token], version: Int) -> Sentence {
+pub fn parse(tokens: [Token], version: Version) -> Sentence {
   if is_chatter(tokens) { return :chatter }
   if doubt_about_words(tokens) is some(found) { fail found }
 
@@ -96,7 +108,7 @@ fn doubt_about_words(tokens: [Token]) -> Doubt? {
 }
 
 // Returns the clauses, each with its verb filled in.
-fn requests_in(tokens: [Token], version: Int) -> List<Clause> {
+fn requests_in(tokens: [Token], version: Version) -> List<Clause> {
   var clauses = clauses_in(tokens)
   starts_by_canceling = tokens.first_where(it => it is not :only) is some(:verb(:cancel))
   if clauses.size > 1 and is_tangled(clauses, starts_by_canceling) { fail Doubt.tangled }
@@ -105,8 +117,9 @@ fn requests_in(tokens: [Token], version: Int) -> List<Clause> {
 
   // "batal A3, biru aja" and "batal semua, biru aja" may both mean to keep the blue.
   for clause in clauses {
-    is_split = clause.is_split or (version >= 2 and clause.is_everything_split)
-    if clause.verb == :cancel and clause.says_only and is_split { fail Doubt.cancel_or_keep }
+    if clause.verb == :cancel and clause.says_only and clause.is_split(version) {
+      fail Doubt.cancel_or_keep
+    }
   }
 
   fill_in(edit clauses)
@@ -297,18 +310,14 @@ fn clause_of(token: Token) -> Clause? {
 
 fn attach(edit clauses: List<Clause>, next: Clause, after_pause: Bool = false) {
   if clauses.last() is some(last) and not last.clashes_with(next) {
+    kept = last.split.along_with(next.split)
     clauses[clauses.size - 1] = Clause {
       verb: next.verb else last.verb,
       about: next.about.completed_by(last.about),
       quantity: next.quantity else last.quantity,
       is_everything: next.is_everything or last.is_everything,
       says_only: next.says_only or last.says_only,
-      is_split: last.is_split
-        or next.is_split
-        or (after_pause and last.names_something() and next.names_something()),
-      is_everything_split: last.is_everything_split
-        or next.is_everything_split
-        or (after_pause and not last.is_bare() and not next.is_bare()),
+      split: if after_pause { kept.along_with(last.split_from(next)) } else { kept },
       lead: last.lead,
       has_late_code: last.has_late_code
         or next.has_late_code
@@ -322,6 +331,12 @@ fn attach(edit clauses: List<Clause>, next: Clause, after_pause: Bool = false) {
   } else {
     clauses.push(next)
   }
+}
+
+// The split that a pause between the two would make.
+fn Clause.split_from(self, next: Clause) -> Split {
+  if @is_bare() or next.is_bare() { return :nowhere }
+  if @names_something() and next.names_something() { :between_names } else { :at_semua }
 }
 
 fn Clause.clashes_with(self, next: Clause) -> Bool {

@@ -1,4 +1,3 @@
-import ./draft
 import ./samples
 import ./vocabulary { Vocabulary }
 
@@ -15,8 +14,8 @@ fn Clause.summary(self) -> Text {
 
 fn parsed(text: Str) -> Text {
   match parse(
-    Vocabulary(samples.catalog_of_items(), [], draft.reading_version).tokens(text),
-    draft.reading_version,
+    Vocabulary(samples.catalog_of_items(), [], versions.current).tokens(text),
+    versions.current,
   ) {
     :chatter => "chatter"
     :requests(clauses) => clauses.map(it => it.summary()).join("; ")
@@ -118,7 +117,7 @@ test "a comment may have ten clauses, wherever its pauses are" {
 }
 
 test "every request has a verb and a usual quantity" (tokens: List<Token>) {
-  sentence = parse(tokens, draft.reading_version) catch _ { return }
+  sentence = parse(tokens, versions.current) catch _ { return }
   if sentence is :requests(clauses) {
     expect 1 <= clauses.size <= max_clauses
     expect clauses.all(it => it.verb is not none and 1 <= (it.quantity?.count else 1) <= 20)

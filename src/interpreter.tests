@@ -1,16 +1,16 @@
-import ./draft
 import ./samples
+import ./versions
 import ./vocabulary { Vocabulary }
 
 // Applies one buyer's comments to a wishlist, with no draft, and lists it. Each is read as if it
 // followed a claim, and changes_of_mind.tests has the other cases.
 fn wants(comments: [Str], topic: Text? = none, on_screen: OnScreen = :nothing) -> Text {
   for_sale = samples.catalog_of_items()
-  known = Vocabulary(for_sale, [], draft.reading_version)
+  known = Vocabulary(for_sale, [], versions.current)
   var wanted = Wishlist()
   for place, text in comments {
     wishes = Context { for_sale, wanted, topic, previous: :claimed, on_screen }.wishes(
-      grammar.parse(known.tokens(text), draft.reading_version)
+      grammar.parse(known.tokens(text), versions.current)
     )
     for wish in wishes { wanted.apply(wish, place) }
   }

@@ -7,12 +7,13 @@ import server/saved_state { Tx }
 import server/store
 import ./allocation { Share }
 import ./catalog { Item, stocks_of }
-import ./draft { Setup, reading_version }
+import ./draft { Setup }
 import ./ledger { LedgerEntry }
 import ./log { Comment }
 import ./orders { Order, Plan, are_within_stock, fits_stock }
 import ./resolution { Resolution }
 import ./snapshot { Snapshot }
+import ./versions { reading_version }
 import ./voiding { Queues }
 
 pub type Title = Text where 1 <= it.size <= 200
@@ -49,11 +50,11 @@ pub fn Sale.role_of(self, member: Str) -> Role? {
 
 // Returns whether the sale is open, and its revision dates from a release that read it differently.
 fn Sale.is_outdated(self) -> Bool {
-  not @is_committed() and @reading_version != draft.reading_version
+  not @is_committed() and @reading_version != versions.reading_version
 }
 
 fn Sale.renewed(self) -> Sale {
-  Sale { ..self, revision: @revision + 1, reading_version: draft.reading_version }
+  Sale { ..self, revision: @revision + 1, reading_version: versions.reading_version }
 }
 
 pub fn Sale.check_open(self) {

@@ -3,6 +3,7 @@
 import json { Json }
 import ./catalog { Catalog }
 import ./signs
+import ./versions { Version }
 import ./words { Phrase, Words }
 
 pub type Verb = want | add | cancel | change
@@ -90,8 +91,7 @@ fn indonesian() -> Vocabulary {
   known
 }
 
-// `version` is a `draft.reading_version`.
-pub fn Vocabulary.new(for_sale: Catalog, shorthand: [Shorthand], version: Int) -> Vocabulary {
+pub fn Vocabulary.new(for_sale: Catalog, shorthand: [Shorthand], version: Version) -> Vocabulary {
   var known = indonesian()
   for listing in for_sale.listings {
     named = listing.description
@@ -107,9 +107,9 @@ pub fn Vocabulary.new(for_sale: Catalog, shorthand: [Shorthand], version: Int) -
   var signed = List<Shorthand>()
   for entry in shorthand {
     // An earlier release accepted such pieces.
-    if version >= 3 and signs.mimics_plain_number(entry.word) { continue }
+    if version.has(:signed_shorthand) and signs.mimics_plain_number(entry.word) { continue }
 
-    if version >= 3 and signs.is_signed(entry.word) {
+    if version.has(:signed_shorthand) and signs.is_signed(entry.word) {
       signed.push(entry)
     } else {
       known.define_shorthand(words.key(entry.word), Words.of(entry.means))

@@ -1,9 +1,8 @@
-import ./draft
 import ./samples
 
 fn tokens(text: Str, shorthand: [(Phrase, Meaning)] = []) -> List<Token> {
   entries = shorthand.map(((word, means)) => Shorthand { word, means })
-  Vocabulary(samples.catalog_of_items(), entries, draft.reading_version).tokens(text)
+  Vocabulary(samples.catalog_of_items(), entries, versions.current).tokens(text)
 }
 
 const bare_two: Token = :quantity(Quantity { count: 2, is_bare: true })

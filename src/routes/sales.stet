@@ -5,8 +5,8 @@ import server/http { Created, Reply, Request, Response, SignedIn }
 import server/private_rows { Private }
 import server/verbs { Verbs }
 import /src/access
-import /src/draft { reading_version }
 import /src/state { Assistant, database, max_assistants, Role, Sale, Title }
+import /src/versions { reading_version }
 import ./limits
 import ./paging { Page, Paging }
 
