@@ -1,14 +1,31 @@
-// Reasons to leave a comment for the seller, though it has a reading that could be applied. They're
-// in parts of its wording that the grammar passes over.
+// Reasons to leave a comment for the seller, though it has a reading that could be applied. It may
+// be a repeat, or have wording that the grammar passes over.
 import ./doubt { Doubt }
 import ./grammar
 import ./interpreter { Context }
 import ./showings { OnScreen }
+import ./versions { Version }
 import ./vocabulary { Token, Wording }
-import ./wishlist { Wish }
+import ./wishlist { Wish, only_lowers, only_raises }
 
-// `wishes` is what the comment would do.
-pub fn doubt_about(wording: Wording, wishes: [Wish], context: Context) -> Doubt? {
+// A comment, and what it would do. A repeat of a correction is harmless, so it isn't `is_repeat`.
+pub data Candidate { text: Str, wording: read Wording, wishes: [Wish], is_repeat: Bool }
+
+// A comment shows just one doubt, which is the first of these that fits.
+pub fn doubt_about(candidate: Candidate, context: Context, version: Version) -> Doubt? {
+  claim if candidate.is_repeat and result is none {
+    only_lowers(candidate.wishes, context.wanted) and only_raises(candidate.wishes, context.wanted)
+  }
+
+  Candidate { text, wording, wishes, is_repeat } = candidate
+  if crosses.any(it => text.contains(it)) { return :cross }
+  if arrows.any(it => text.contains(it)) { return :arrow }
+  if is_repeat and wishes.any(it => it.total != context.wanted.total(it.variant)) {
+    return :repeated
+  }
+
+  if not version.has(:phrase_cautions) { return none }
+
   if may_be_two_requests(wording, wishes, context) { return :one_request_or_two }
   if may_point_elsewhere(wording, context.on_screen) { return :this_one }
   if says_the_other(wording) { return :the_other_one }
@@ -16,6 +33,10 @@ pub fn doubt_about(wording: Wording, wishes: [Wish], context: Context) -> Doubt?
 
   none
 }
+
+// `words.split` skips these, though they may turn a request around.
+const crosses: List<Text> = ["❌", "❎", "✖", "🚫"]
+const arrows: List<Text> = ["->", "=>", "→", "➡", "－＞", "＝＞"]
 
 // The grammar takes all that follows a word of change as one thing, so "B1 jadi 2, mau D4" would
 // swap B1 for two D4.

@@ -4,7 +4,7 @@ part proofs/draft
 
 import ./allocation { Claim, Share, units_before }
 import ./catalog { Catalog, Items }
-import ./cautions
+import ./cautions { Candidate }
 import ./doubt { Doubt }
 import ./gist { Gist }
 import ./grammar
@@ -15,7 +15,6 @@ import ./showings { Schedule, Showing }
 import ./versions { Version }
 import ./vocabulary { Shorthand, Verb, Vocabulary, Wording }
 import ./wishlist { Wish, Wishlist, only_lowers, only_raises }
-import ./words
 
 pub type Glossary = List<Shorthand> where it.size <= 1_000
 pub type Showings = List<Showing> where it.size <= 1_000
@@ -184,16 +183,15 @@ fn Reader.outcome(self, entry: Entry, wording: Wording, is_repeat: Bool, buyer: 
   }
 
   wishes = context.wishes(sentence)
-  if words.has_cross(entry.comment.text) { fail Doubt.cross }
-  if words.has_arrow(entry.comment.text) { fail Doubt.arrow }
-
   is_correction = sentence is :change(_, _) and wishes.size == 1
-  has_effect = wishes.any(it => it.total != buyer.wanted.total(it.variant))
-  if is_repeat and has_effect and not is_correction { fail Doubt.repeated }
-  if @version.has(:phrase_cautions)
-      and cautions.doubt_about(wording, wishes, context) is some(found) {
-    fail found
+  candidate = Candidate {
+    text: entry.comment.text,
+    wording,
+    wishes,
+    is_repeat: is_repeat and not is_correction,
   }
+
+  if cautions.doubt_about(candidate, context, @version) is some(found) { fail found }
 
   :applied(wishes, sentence.kind())
 }

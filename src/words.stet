@@ -103,14 +103,6 @@ fn replace_symbol(text: Str, symbol: Str, reading: Str) -> Text {
   replaced
 }
 
-// `split` skips these, though they may turn a request around.
-const crosses: List<Text> = ["❌", "❎", "✖", "🚫"]
-const arrows: List<Text> = ["->", "=>", "→", "➡", "－＞", "＝＞"]
-
-pub fn has_cross(text: Str) -> Bool { crosses.any(it => text.contains(it)) }
-
-pub fn has_arrow(text: Str) -> Bool { arrows.any(it => text.contains(it)) }
-
 table mark_for(c: Char) -> Str? {
   '?'                       => "?"
   ',' or '.' or ';' or '\n' => ","
