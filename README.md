@@ -82,7 +82,7 @@ It's also unclear if the previous request was unclear, dismissed or for several 
 
 **Shorthand with a sign and a number,** such as `#2`, `-1` or `+1`, applies just where it's typed that way, as a word of its own. So `-1` applies in `B1 -1`, and not in `B1 1` or `B1-1`. A piece that can't be told from a plain number, such as `2.` or `②`, gets 400 with its position in `field`, and has no effect in an open sale that already has it. A piece that is a plain number, such as `21`, replaces that number.
 
-NOTES.md has the finer points, and src/vocabulary.stet the built-in words.
+NOTES.md has the finer points, and src/indonesian.stet the built-in words.
 
 ### Misreadings to look for
 

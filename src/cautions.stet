@@ -4,8 +4,9 @@ import ./doubt { Doubt }
 import ./grammar
 import ./interpreter { Context }
 import ./showings { OnScreen }
+import ./token { Token }
 import ./versions { Version }
-import ./vocabulary { Token, Wording }
+import ./vocabulary { Wording }
 import ./wishlist { Wish, only_lowers, only_raises }
 
 // A comment, and what it would do. A repeat of a correction is harmless, so it isn't `is_repeat`.

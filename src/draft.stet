@@ -12,8 +12,9 @@ import ./interpreter { Context, Previous }
 import ./log { Entry }
 import ./resolution
 import ./showings { Schedule, Showing }
+import ./token { Verb }
 import ./versions { Version }
-import ./vocabulary { Shorthand, Verb, Vocabulary, Wording }
+import ./vocabulary { Shorthand, Vocabulary, Wording }
 import ./wishlist { Wish, Wishlist, only_lowers, only_raises }
 
 pub type Glossary = List<Shorthand> where it.size <= 1_000

@@ -1,7 +1,7 @@
 // What a comment's words come to, however they're spelled, shortened or decorated. A request
 // repeats another if the two have the same gist. Even a comment that can't be parsed has one.
 import ./grammar { Clause }
-import ./vocabulary { Token, Verb }
+import ./token { Token, Verb }
 
 // Each thing is listed once. Their order tells "merah ganti biru" from "biru ganti merah", and
 // "batal A3, mau B1" from "batal B1, mau A3".

@@ -2,8 +2,8 @@
 // unclear comment keeps its place, so anything that has two readings fails with a Doubt.
 import ./catalog { Description }
 import ./doubt { Doubt }
+import ./token { Quantity, Token, Verb, max_usual_quantity }
 import ./versions { Version }
-import ./vocabulary { Quantity, Token, Verb, max_usual_quantity }
 
 // What comes just before a clause: a word such as "dan", a comma, a word such as "batal", or none
 // of those.

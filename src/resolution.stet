@@ -3,7 +3,7 @@
 import json { Json }
 import ./catalog { Catalog, Code }
 import ./doubt { Doubt }
-import ./vocabulary { Verb }
+import ./token { Verb }
 import ./wishlist { Wish, Wishlist, only_raises }
 import ./words { Phrase }
 

@@ -2,32 +2,11 @@
 // Indonesian, in that order of priority.
 import json { Json }
 import ./catalog { Catalog }
+import ./indonesian
 import ./signs
+import ./token { Token, max_usual_quantity }
 import ./versions { Version }
 import ./words { Phrase, Words }
-
-pub type Verb = want | add | cancel | change
-
-// A bare number has no unit such as "pcs", so it could also be a size.
-pub data Quantity { count: Size, is_bare: Bool = false, is_extra: Bool = false }
-
-// A larger number in a comment is more likely a price, a weight or a size than a quantity.
-pub const max_usual_quantity = 20
-
-pub type Token =
-  | verb(Verb)
-  | code(Text)
-  | color(Text)
-  | size(Text)
-  | quantity(Quantity)
-  | everything
-  | toward  // "ke", as in "ganti merah ke biru"
-  | question
-  | pause
-  | joiner  // A pause such as "dan", which also joins what's on either side of it
-  | only    // "aja"
-  | unlisted_code
-  | unknown
 
 // What a piece of shorthand stands for. If it's empty, the shorthand is skipped.
 pub type Meaning = Text where is_meaning(it), "must be at most 8 words, in at most 100 bytes"
@@ -57,42 +36,9 @@ fn Vocabulary.note_length(edit self, phrase: Str) {
   longest = max(longest, phrase.words().count())
 }
 
-fn Vocabulary.define_each(edit self, phrases: Str, tokens: [Token]) {
-  for phrase in phrases.split('|') { @define(phrase, tokens) }
-}
-
-fn indonesian() -> Vocabulary {
-  var known = Vocabulary {}
-  known.define_each("mau|mo|mw|ambil|pesan|pesen|order|beli|keep|fix|booking", [:verb(:want)])
-  known.define_each("jadi ambil|jadi beli|jadi pesan|jadi order", [:verb(:want)])
-  known.define_each("tambah|nambah|tambahin", [:verb(:add)])
-  known.define_each("ganti|ralat|ubah|tukar|tuker|jadi|jd|jadinya|maksudnya", [:verb(:change)])
-  known.define_each("batal|btl|batalin|batalkan|cancel|cansel", [:verb(:cancel)])
-  for no in "g ga gk gak nggak ngga engga enggak tidak tdk ndak".words() {
-    for rest in "jadi|jd|jadi ambil|jadi beli|jadi pesan|jadi order".split('|') {
-      known.define_each("{no} {rest}|{no}{rest}", [:verb(:cancel)])
-    }
-  }
-
-  for at, word in words.one_to_ten {
-    known.define(word, [:quantity(Quantity { count: at + 1, is_bare: true })])
-  }
-
-  known.define_each("semua|semuanya", [:everything])
-  known.define_each("ke", [:toward])
-  known.define_each("?|berapa|brp|harga|harganya|apa|ada|ready|bisa|muat|spill", [:question])
-  known.define_each("tanya|mau tanya|lihat|mau lihat|liat|mau liat", [:question])
-  known.define_each(",", [:pause])
-  known.define_each("dan|sama|&|+", [:joiner])
-  known.define_each("aja|saja", [:only])
-  known.define_each("kak|ka|kk|kakak|sis|min|bun|bunda|mbak|mba|bu|saya|sy|aku|aq", [])
-  known.define_each("ya|yah|dong|donk|deh|nih|eh|maaf|tolong|makasih|terima kasih", [])
-  known.define_each("yang|yg|ini|nya|kode", [])
-  known
-}
-
 pub fn Vocabulary.new(for_sale: Catalog, shorthand: [Shorthand], version: Version) -> Vocabulary {
-  var known = indonesian()
+  var known = Vocabulary {}
+  for phrase, tokens in indonesian.phrases { known.define(phrase, tokens) }
   for listing in for_sale.listings {
     named = listing.description
     if named.code is some(code) {
@@ -119,7 +65,7 @@ pub fn Vocabulary.new(for_sale: Catalog, shorthand: [Shorthand], version: Versio
   if not signed.is_empty() { known.define_all_signed(signed, for_sale) }
 
   // If there's an item G, "g jadi 2" may be a correction or a cancellation.
-  for phrase, tokens in indonesian().phrases {
+  for phrase, tokens in indonesian.phrases {
     (first, rest) = phrase.cut(' ')
     if rest is not none
         and known.tokens(first).any(it => it is :code(_) | :color(_) | :size(_))
@@ -270,7 +216,7 @@ fn Vocabulary.tokens_of(self, spelled: [Text]) -> List<Token> {
       tokens.extend(@phrases[phrase])
       at += word_count
     } else {
-      add_unlisted(edit tokens, spelled[at])
+      indonesian.add_unlisted(edit tokens, spelled[at])
       at += 1
     }
   }
@@ -282,7 +228,9 @@ fn Vocabulary.tokens_of(self, spelled: [Text]) -> List<Token> {
 fn Vocabulary.phrase_at(self, typed: [Text], is_known: fn(Str) -> Bool) -> (Text, Int)? {
   first = typed[0]
   next = typed.get(1) else ""
-  if first == "+" and quantity_in(next) is not none { return none }  // One more, or "me too"?
+
+  // One more, or "me too"?
+  if first == "+" and indonesian.quantity_in(next) is not none { return none }
 
   for count in reverse 1..=min(@longest.get(first) else 0, typed.size) {
     key = words.key_of_words(typed[..count])
@@ -304,40 +252,3 @@ fn without_drawl(word: Str) -> Str {
   while end > 2 and word[end - 1].is_letter() and word[end - 1] == word[end - 2] { end -= 1 }
   word[..end]
 }
-
-// Reads a word that isn't in the vocabulary. A unit or "lagi" joins the number before it, even in
-// "1 aja lagi".
-fn add_unlisted(edit tokens: List<Token>, word: Str) {
-  if (is_unit(word) or word == "lagi")
-      and tokens.find_last_where(it => it is not :only) is some(at)
-      and tokens[at] is :quantity(number) {
-    is_extra = number.is_extra or word == "lagi"
-    tokens[at] = :quantity(Quantity { count: number.count, is_extra })
-  } else if quantity_in(word) is some(number) {
-    tokens.push(:quantity(number))
-  } else {
-    if buried_verb(word) is some(verb) { tokens.push(:verb(verb)) }
-    tokens.push(if looks_like_code(word) { :unlisted_code } else { :unknown })
-  }
-}
-
-// "mauA3", "dibatalin" and "jadilah" aren't understood, but mustn't pass for chatter.
-fn buried_verb(word: Str) -> Verb? {
-  if word.contains("batal") or word.contains("cancel") { return :cancel }
-  if word.contains("ganti") or word.contains("jadi") { return :change }
-  if word.contains("tambah") { return :add }
-  if word.starts_with("mau") { :want } else { none }
-}
-
-fn is_unit(word: Str) -> Bool { word is "pcs" | "pc" | "biji" | "buah" | "potong" | "x" }
-
-// Reads "2", "2pcs" or "x2".
-fn quantity_in(word: Str) -> Quantity? {
-  number = word.trim_prefix("x")
-  end = number.bytes.find_where(b => not b.is_digit()) else number.size
-  if end < number.size and not is_unit(number[end..]) { return none }
-  Quantity { count: try Size.of(try number[..end].to_int()), is_bare: end == word.size }
-}
-
-// A longer word with a digit is usually a doubled one, as "hati2" is for "hati-hati".
-fn looks_like_code(word: Str) -> Bool { word.bytes.find_where(b => b.is_digit()) is some(1..=2) }

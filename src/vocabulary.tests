@@ -1,4 +1,5 @@
 import ./samples
+import ./token { Quantity }
 
 fn tokens(text: Str, shorthand: [(Phrase, Meaning)] = []) -> List<Token> {
   entries = shorthand.map(((word, means)) => Shorthand { word, means })
