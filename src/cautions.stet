@@ -6,8 +6,8 @@ import ./interpreter { Context }
 import ./showings { OnScreen }
 import ./token { Token }
 import ./versions { Version }
-import ./vocabulary { Wording }
 import ./wishlist { Wish, only_lowers, only_raises }
+import ./wording { Wording }
 
 // A comment, and what it would do. A repeat of a correction is harmless, so it isn't `is_repeat`.
 pub data Candidate { text: Str, wording: read Wording, wishes: [Wish], is_repeat: Bool }

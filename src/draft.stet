@@ -14,8 +14,9 @@ import ./resolution
 import ./showings { Schedule, Showing }
 import ./token { Verb }
 import ./versions { Version }
-import ./vocabulary { Shorthand, Vocabulary, Wording }
+import ./vocabulary { Shorthand, Vocabulary }
 import ./wishlist { Wish, Wishlist, only_lowers, only_raises }
+import ./wording { Wording }
 
 pub type Glossary = List<Shorthand> where it.size <= 1_000
 pub type Showings = List<Showing> where it.size <= 1_000

@@ -121,6 +121,13 @@ pub fn is_letter_or_digit(c: Char) -> Bool { unicode.is_letter(c) or unicode.is_
 
 pub fn is_mark(word: Str) -> Bool { not word.chars.any(is_letter_or_digit) }
 
+// Turns "mauuu" into "mau".
+pub fn without_drawl(word: Str) -> Str {
+  var end = word.size
+  while end > 2 and word[end - 1].is_letter() and word[end - 1] == word[end - 2] { end -= 1 }
+  word[..end]
+}
+
 pub const one_to_ten: List<Text> = [
   "satu", "dua", "tiga", "empat", "lima", "enam", "tujuh", "delapan", "sembilan", "sepuluh",
 ]
