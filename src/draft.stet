@@ -11,10 +11,11 @@ import ./grammar
 import ./interpreter { Context, Previous }
 import ./log { Entry }
 import ./resolution
+import ./shorthand { Shorthand }
 import ./showings { Schedule, Showing }
 import ./token { Verb }
 import ./versions { Version }
-import ./vocabulary { Shorthand, Vocabulary }
+import ./vocabulary { Vocabulary }
 import ./wishlist { Wish, Wishlist, only_lowers, only_raises }
 import ./wording { Wording }
 

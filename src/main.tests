@@ -7,7 +7,7 @@ import server/scenarios { Reply, anonymous, as_user, kill, set_disk_fault, start
 import server/two_worlds
 import ./clients { Live, open_sale, sign_up, stocked_sale }
 import ./script
-import ./vocabulary { Shorthand }
+import ./shorthand { Shorthand }
 import ./whole_sale
 
 with scenarios

@@ -3,8 +3,8 @@ import json
 import ./catalog { Catalog, Item, Label, Variant }
 import ./draft { Setup }
 import ./log { Comment, Entry }
+import ./shorthand { Shorthand }
 import ./showings { Showing }
-import ./vocabulary { Shorthand }
 
 // The boutique's items, which most tests use.
 pub const items_json = `[{"code":"A3","name":"Gamis","price":150000,"variants":[`

@@ -8,8 +8,8 @@ import ./log { Entry }
 import ./orders { Plan }
 import ./samples
 import ./script
+import ./shorthand { Shorthand }
 import ./state { Sale, State }
-import ./vocabulary { Shorthand }
 
 // Returns a State with Ann's sale "s".
 fn open_sale(setup: Setup, entries: [Entry]) -> State {

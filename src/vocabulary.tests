@@ -1,9 +1,11 @@
 import ./samples
+import ./shorthand { Meaning }
 import ./token { Quantity }
+import ./words { Phrase }
 
 fn tokens(text: Str, shorthand: [(Phrase, Meaning)] = []) -> List<Token> {
-  entries = shorthand.map(((word, means)) => Shorthand { word, means })
-  Vocabulary(samples.catalog_of_items(), entries, versions.current).tokens(text)
+  pieces = shorthand.map(((word, means)) => Shorthand { word, means })
+  Vocabulary(samples.catalog_of_items(), pieces, versions.current).tokens(text)
 }
 
 const bare_two: Token = :quantity(Quantity { count: 2, is_bare: true })
@@ -68,14 +70,4 @@ test "a phrase may have an ampersand" {
 
 test "any text can be read" (text: Text) {
   expect tokens(text).size <= 2 * words.split_comment(text).all.size
-}
-
-// Stored shorthand was accepted by its number of words, so that mustn't change.
-test "a meaning may have up to eight words" (text: Text, picks: List<u8>) {
-  parts: List<Str> = ["a", "é", " ", "\n", "&", ",", "?", "+", "\u{a0}", "😍"]
-  for meaning in [text, picks.map(it => parts[it % 10]).join("")] {
-    expect is_meaning(meaning) == (meaning.size <= 100 and words.split(meaning).size <= 8)
-  }
-
-  expect is_meaning("") and is_meaning("a b&c d e f g") and not is_meaning("a b&c d e f g?")
 }

@@ -5,11 +5,10 @@ import server/http { Request, Response, SignedIn }
 import server/private_rows { Private }
 import server/verbs { Verbs }
 import /src/access { Viewer }
-import /src/catalog { Flaw, Items }
+import /src/catalog { Items }
 import /src/draft { Glossary, Setup, Showings }
-import /src/signs
+import /src/shorthand
 import /src/state { database, State }
-import /src/words
 import ./limits
 
 pub fn add_routes(edit router: http.Router<Text>) {
@@ -34,7 +33,7 @@ data NewItems is Json { items: Items }
 
 fn set_items(caller: SignedIn<Text>, request: Request, id: Str, new: NewItems) -> Response {
   if catalog.first_flaw(new.items) is some((at, flaw)) {
-    fail error.with_field(refusal(flaw), "items[{at}]")
+    fail error.with_field(item_refusal(flaw), "items[{at}]")
   }
 
   database.write(request, caller, (state, tx) => {
@@ -43,7 +42,7 @@ fn set_items(caller: SignedIn<Text>, request: Request, id: Str, new: NewItems) -
   })
 }
 
-fn refusal(flaw: Flaw) -> error.Error {
+fn item_refusal(flaw: catalog.Flaw) -> error.Error {
   match flaw {
     :duplicate_code => error.bad_request("has the same code as an earlier item")
     :duplicate_variant => error.bad_request("has two variants with the same color and size")
@@ -56,23 +55,21 @@ fn refusal(flaw: Flaw) -> error.Error {
 data NewShorthand is Json { shorthand: Glossary }
 
 fn set_shorthand(caller: SignedIn<Text>, request: Request, id: Str, new: NewShorthand) -> Response {
-  var defined = Set<Text>()
-  for at, entry in new.shorthand {
-    field = "shorthand[{at}].word"
-    if signs.mimics_plain_number(entry.word) {
-      fail error.with_field(error.bad_request("can't be told from a plain number"), field)
-    }
-
-    key = if signs.is_signed(entry.word) { signs.key(entry.word) } else { words.key(entry.word) }
-    if not defined.add(key) {
-      fail error.with_field(error.bad_request("is defined twice"), field)
-    }
+  if shorthand.first_flaw(new.shorthand) is some((at, flaw)) {
+    fail error.with_field(shorthand_refusal(flaw), "shorthand[{at}].word")
   }
 
   database.write(request, caller, (state, tx) => {
     viewer = access.editor_for(state, tx, id, :upload)
     save(edit state, viewer, Setup { ..viewer.setup(state), shorthand: new.shorthand })
   })
+}
+
+fn shorthand_refusal(flaw: shorthand.Flaw) -> error.Error {
+  match flaw {
+    :like_a_number => error.bad_request("can't be told from a plain number")
+    :defined_twice => error.bad_request("is defined twice")
+  }
 }
 
 data NewShowings is Json { showings: Showings }
