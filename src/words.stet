@@ -4,10 +4,10 @@ import unicode
 // Returns the words in lower case. "?", "+" and "/" are words too, and a mark that ends a clause
 // becomes ",". A run of such marks is one word, which is "&" if that's among them.
 pub fn split(text: Str) -> List<Text> {
-  plain = if text.is_ascii() { text.lower_ascii() } else { unicode.lower(unicode.nfkc(text)) }
+  plain = plain_letters(text)
   var found = List<Text>(), word = ""
   for c in plain.chars {
-    if unicode.is_letter(c) or unicode.is_digit(c) {
+    if is_letter_or_digit(c) {
       word.push_char(c)
       continue
     }
@@ -112,7 +112,7 @@ table mark_for(c: Char) -> Str? {
   else                      => none
 }
 
-// The text as `split` sees it, in lower case and ordinary lettering.
+// The text in lower case and ordinary lettering.
 pub fn plain_letters(text: Str) -> Text {
   if text.is_ascii() { text.lower_ascii() } else { unicode.lower(unicode.nfkc(text)) }
 }
