@@ -6,5 +6,5 @@ limits src/main.stet
   may read $BACKUP_SENT
   // `including` lets an operator link a subfolder to another disk, which they name in MORE_DATA.
   may edit ($DATA or data) including $MORE_DATA
-  // A change that skipped its proof would leave the rules in src/state.stet only checked.
+  // A change that skipped its proof would leave the rules in src/state_rules.stet only checked.
   nobody may use saved_state.Tx.skip_proof
