@@ -146,6 +146,6 @@ pub fn Viewer.ledger_entries(self, state: State, offset: Size, limit: Size) -> L
   rows.map(row => @open(row.value()))
 }
 
-pub fn Viewer.record(self, edit state: State, entry: LedgerEntry, queues: Queues = Map()) {
+pub fn Viewer.record(self, edit state: State, entry: LedgerEntry, queues: Queues) {
   state.record(@reader, entry, queues)
 }

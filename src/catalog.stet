@@ -149,6 +149,18 @@ pub fn Catalog.matching(self, wanted: Description) -> [Size] {
   variants
 }
 
+// Returns none unless exactly one variant fits.
+pub fn Catalog.only_match(self, wanted: Description) -> Size? {
+  claim every position in 0..@listings.size {
+    (result == position) == every other, listing in @listings {
+      listing.description.fits(wanted) == (other == position)
+    }
+  }
+
+  [variant] = @matching(wanted) else return none
+  variant
+}
+
 // Returns whether the item has a size or a color that's written as this number.
 pub fn Catalog.has_numbered_variant(self, code: Text?, number: Int) -> Bool {
   @numbered.has((code else return false, number))

@@ -32,8 +32,7 @@ pub fn Action.variant(self, for_sale: Catalog) -> Size? {
     }
   }
 
-  [variant] = for_sale.matching(catalog.describe(@item, @color, @size)) else return none
-  variant
+  for_sale.only_match(catalog.describe(@item, @color, @size))
 }
 
 // Fills in a color or a size that was left out, so that the action means the same variant whatever

@@ -4,11 +4,10 @@ import json { Json }
 import server/http { Request, Response, SignedIn }
 import server/saved_state { Tx }
 import server/verbs { Verbs }
-import /src/access { Viewer }
+import /src/access { Task, Viewer }
 import /src/catalog { Catalog, Code }
 import /src/ledger { Amount, Deed, EntryId, LedgerEntry, Refusal }
 import /src/log { Entry, Handle }
-import /src/resolution { Action }
 import /src/snapshot { Review }
 import /src/state { database, State }
 import /src/voiding { Effect, Queues, Removals }
@@ -25,25 +24,49 @@ pub fn add_routes(edit router: http.Router<Text>) {
   router.read("GET /sales/:id/ledger", list)
 }
 
+// What a request asks to have recorded. An undo names no buyer.
+data Submission { id: EntryId, buyer: Text?, deed: Deed }
+
+// Adds an entry to the sale's ledger, unless the submission repeats one. `work_out` returns the new
+// entry's buyer and effect, or refuses it.
+fn record(
+  edit state: State,
+  tx: Tx,
+  id: Str,
+  sent: Submission,
+  for_sale: Catalog,
+  work_out: pure fn(State, Viewer) -> (Text, Effect) fails error.Error,
+) -> Response {
+  task: Task = if sent.deed is :payment(amount) and amount > 0 { :collect } else { :decide }
+  viewer = access.writer_for(state, tx, id, task)
+  viewer.sale.check_committed()
+  if first_entry(state, viewer, sent) is some(first) {
+    return http.json_of(200, view(first, for_sale))
+  }
+
+  check_room(state, viewer)
+  (buyer, Effect { queues, difference }) = work_out(state, viewer)
+  (at, by) = (tx.now, account_name(tx))
+  entry = LedgerEntry { id: sent.id, buyer, deed: sent.deed, at, by, difference }
+  viewer.record(edit state, entry, queues)
+  http.json_of(201, view(entry, for_sale))
+}
+
 data NewPayment is Json { id: EntryId, buyer: Handle, amount: Amount }
 
 fn record_payment(caller: SignedIn<Text>, request: Request, id: Str, new: NewPayment) -> Response {
-  (buyer, deed) = (log.buyer_for(new.buyer), Deed.payment(new.amount))
+  buyer = log.buyer_for(new.buyer)
   database.write(request, caller, (state, tx) => {
-    viewer = access.writer_for(state, tx, id, if new.amount < 0 { :decide } else { :collect })
-    viewer.sale.check_committed()
-    if first_entry(state, viewer, new.id, buyer, deed) is some(first) {
-      return http.json_of(200, payment_view(first, new.amount))
-    }
+    sent = Submission { id: new.id, buyer, deed: :payment(new.amount) }
 
-    check_room(state, viewer)
-    if ledger.payment_refusal(viewer.order(state, buyer), new.amount) is some(reason) {
-      fail refusal(reason)
-    }
+    // A payment's view names no variant, so the sale's catalog isn't loaded.
+    record(edit state, tx, id, sent, Catalog([]), (current, viewer) => {
+      if ledger.payment_refusal(viewer.order(current, buyer), new.amount) is some(reason) {
+        fail refusal(reason)
+      }
 
-    entry = LedgerEntry { id: new.id, buyer, deed, at: tx.now, by: account_name(tx) }
-    viewer.record(edit state, entry)
-    http.json_of(201, payment_view(entry, new.amount))
+      (buyer, Effect {})
+    })
   })
 }
 
@@ -57,18 +80,11 @@ fn record_void(caller: SignedIn<Text>, request: Request, id: Str, new: NewVoid) 
     Proposal(state, access.viewer_for(state, caller, id, :decide), new.buyer, new.lines)
   })
 
-  (buyer, deed) = (proposal.buyer, Deed.void(proposal.asked))
   database.write(request, caller, (state, tx) => {
-    viewer = access.writer_for(state, tx, id, :decide)
-    viewer.sale.check_committed()
-    if first_entry(state, viewer, new.id, buyer, deed) is some(first) {
-      return http.json_of(200, view(first, proposal.for_sale))
-    }
-
-    Effect { queues, difference } = proposal.work_out(state, viewer)
-    entry = LedgerEntry { id: new.id, buyer, deed, at: tx.now, by: account_name(tx), difference }
-    viewer.record(edit state, entry, queues)
-    http.json_of(201, view(entry, proposal.for_sale))
+    sent = proposal.submission(new.id)
+    record(edit state, tx, id, sent, proposal.for_sale, (current, viewer) => {
+      (proposal.buyer, proposal.work_out(current, viewer))
+    })
   })
 }
 
@@ -79,11 +95,11 @@ fn preview_void(caller: SignedIn<Text>, request: Request, id: Str, trial: TrialV
   database.read(request, state => {
     viewer = access.viewer_for(state, caller, id, :decide)
     proposal = Proposal(state, viewer, trial.buyer, trial.lines)
-    (buyer, deed) = (proposal.buyer, Deed.void(proposal.asked))
     difference = if trial.id is some(entry_id)
-        and first_entry(state, viewer, entry_id, buyer, deed) is some(first) {
+        and first_entry(state, viewer, proposal.submission(entry_id)) is some(first) {
       first.difference
     } else {
+      check_room(state, viewer)
       proposal.work_out(state, viewer).difference
     }
 
@@ -117,7 +133,7 @@ fn Proposal.new(state: State, viewer: Viewer, handle: Str, lines: VoidLines?) ->
 fn removals(lines: [VoidLine], for_sale: Catalog) -> Removals {
   var asked: Removals = Map()
   for at, VoidLine { item, color, size, quantity } in lines {
-    named = Action { do: :remove, item, color, size, quantity }.variant(for_sale)
+    named = for_sale.only_match(catalog.describe(item, color, size))
     variant = error.check_field("lines[{at}]", named, "must name one variant")
     asked.get_or_insert(variant, 0) += quantity
   }
@@ -125,9 +141,11 @@ fn removals(lines: [VoidLine], for_sale: Catalog) -> Removals {
   asked
 }
 
-fn Proposal.work_out(self, state: State, viewer: Viewer) -> Effect {
-  check_room(state, viewer)
+fn Proposal.submission(self, id: EntryId) -> Submission {
+  Submission { id, buyer: @buyer, deed: :void(@asked) }
+}
 
+fn Proposal.work_out(self, state: State, viewer: Viewer) -> Effect {
   var queues: Queues = Map()
   for variant, queue in @queues {
     queues[variant] = viewer.changed_queue(state, variant) else queue
@@ -149,20 +167,12 @@ fn record_undo(caller: SignedIn<Text>, request: Request, id: Str, new: NewUndo) 
     viewer.review_before_ledger(state)
   })
 
-  deed = Deed.undo(new.void)
   database.write(request, caller, (state, tx) => {
-    viewer = access.writer_for(state, tx, id, :decide)
-    viewer.sale.check_committed()
-    if first_entry(state, viewer, new.id, none, deed) is some(first) {
-      return http.json_of(200, view(first, committed.for_sale))
-    }
-
-    check_room(state, viewer)
-    (buyer, removed) = void_to_undo(state, viewer, new.void)
-    Effect { queues, difference } = work_out_undo(state, viewer, committed, buyer, removed)
-    entry = LedgerEntry { id: new.id, buyer, deed, at: tx.now, by: account_name(tx), difference }
-    viewer.record(edit state, entry, queues)
-    http.json_of(201, view(entry, committed.for_sale))
+    sent = Submission { id: new.id, buyer: none, deed: :undo(new.void) }
+    record(edit state, tx, id, sent, committed.for_sale, (current, viewer) => {
+      (buyer, removed) = void_to_undo(current, viewer, new.void)
+      (buyer, work_out_undo(current, viewer, committed, buyer, removed))
+    })
   })
 }
 
@@ -194,10 +204,10 @@ fn work_out_undo(
   }
 }
 
-// Returns the entry that a request repeats, or none if its id is new. An undo names no buyer.
-fn first_entry(state: State, viewer: Viewer, id: Str, buyer: Str?, deed: Deed) -> LedgerEntry? {
-  first = try viewer.ledger_entry(state, id)
-  if (buyer is some(name) and first.buyer != name) or first.deed != deed {
+// Returns the entry that a submission repeats, or none if its id is new.
+fn first_entry(state: State, viewer: Viewer, sent: Submission) -> LedgerEntry? {
+  first = try viewer.ledger_entry(state, sent.id)
+  if (sent.buyer is some(name) and first.buyer != name) or first.deed != sent.deed {
     fail error.conflict("That id was used for something else.", code: "id_conflict")
   }
 
@@ -254,24 +264,11 @@ data EntryView is Json {
 }
 
 fn view(entry: LedgerEntry, for_sale: Catalog) -> EntryView {
-  if entry.deed is :payment(amount) { return payment_view(entry, amount) }
-
   LedgerEntry { id, buyer, at, by, difference, deed } = entry
   changes = change_view.between(difference.before, difference.after, for_sale)
-  if deed is :undo(void) {
-    return EntryView { id, kind: "undo", buyer, at, by, void, changes }
-  }
-
-  EntryView { id, kind: "void", buyer, at, by, changes }
-}
-
-fn payment_view(entry: LedgerEntry, amount: Amount) -> EntryView {
-  EntryView {
-    id: entry.id,
-    kind: "payment",
-    buyer: entry.buyer,
-    at: entry.at,
-    by: entry.by,
-    amount,
+  match deed {
+    :payment(amount) => EntryView { id, kind: "payment", buyer, at, by, amount }
+    :void(_) => EntryView { id, kind: "void", buyer, at, by, changes }
+    :undo(void) => EntryView { id, kind: "undo", buyer, at, by, void, changes }
   }
 }
