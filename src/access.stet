@@ -9,7 +9,7 @@ import ./allocation { Share }
 import ./catalog { Catalog }
 import ./draft { Draft, Setup }
 import ./ledger { LedgerEntry }
-import ./log { Comment, Entry }
+import ./log { Comment, LoggedComment }
 import ./orders { Order }
 import ./snapshot { Review }
 import ./state { Role, Sale, State }
@@ -89,14 +89,14 @@ pub fn Viewer.comment(self, state: State, id: Str) -> Comment? {
   @open(try state.comments.get((@sale_id(), id)))
 }
 
-pub fn Viewer.entries(self, state: State) -> List<Entry> {
-  var entries = List<Entry>()
+pub fn Viewer.comments(self, state: State) -> List<LoggedComment> {
+  var comments = List<LoggedComment>()
   for row in state.comments.all().under(@sale_id()) {
     resolution = state.resolutions.get(row.key()).map(it => @open(it))
-    entries.push(Entry { id: row.key().1, comment: @open(row.value()), resolution })
+    comments.push(LoggedComment { id: row.key().1, comment: @open(row.value()), resolution })
   }
 
-  entries
+  comments
 }
 
 // What the sale's comments, baskets, waiting lists and stock show.
@@ -112,12 +112,12 @@ pub fn Viewer.review(self, state: State) -> Review {
 // What they showed before any void. The log is replayed if the sale is open, or was committed by a
 // release that stored no snapshot.
 pub fn Viewer.review_before_ledger(self, state: State) -> Review {
-  (setup, entries) = (@setup(state), @entries(state))
-  if not @sale.is_committed() { return Review(Draft(setup, entries)) }
+  (setup, comments) = (@setup(state), @comments(state))
+  if not @sale.is_committed() { return Review(Draft(setup, comments)) }
 
   stored = state.snapshots.get(@sale_id())
-    else return Review(Draft(setup, entries, versions.without_snapshot))
-  Review.restored(Catalog(setup.items), entries, @open(stored))
+    else return Review(Draft(setup, comments, versions.without_snapshot))
+  Review.restored(Catalog(setup.items), comments, @open(stored))
 }
 
 // Returns none unless a void or an undo has changed the queue.

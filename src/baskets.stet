@@ -1,7 +1,7 @@
 // Gathers a draft's queues by buyer, and compares two drafts.
 import ./allocation { Share }
 import ./draft { Draft, is_by }
-import ./log { Entry }
+import ./log { LoggedComment }
 
 pub data Holding { granted: Size = 0, waiting: Size = 0 }
 
@@ -13,47 +13,47 @@ pub type Baskets = Map<Text, Basket>
 
 pub fn gather(sale: Draft) -> Baskets {
   claim every variant: Size {
-    has_queue(result, variant, queue_of(sale.queues, variant), sale.entries)
+    has_queue(result, variant, queue_of(sale.queues, variant), sale.comments)
   }
 
   // What a buyer has and waits for adds up to what their applied comments leave them wanting.
   claim every buyer: Text {
     every variant in 0..sale.queues.size {
       holding_of(result, buyer, variant).granted + holding_of(result, buyer, variant).waiting
-        == draft.standing(sale.entries, sale.outcomes, buyer, variant, sale.entries.size)
+        == draft.standing(sale.comments, sale.outcomes, buyer, variant, sale.comments.size)
     }
   }
 
   // A buyer's shares of a queue are the units that the draft's claims count.
   prove every buyer: Text {
     every queue in sale.queues {
-      granted_to(queue, sale.entries, buyer) + awaited_by(queue, sale.entries, buyer)
-        == draft.queued(queue, sale.entries, buyer, sale.entries.size)
+      granted_to(queue, sale.comments, buyer) + awaited_by(queue, sale.comments, buyer)
+        == draft.queued(queue, sale.comments, buyer, sale.comments.size)
     }
   }
 
-  from_queues(sale.queues, sale.entries)
+  from_queues(sale.queues, sale.comments)
 }
 
-pub fn from_queues(queues: [List<Share>], entries: [Entry]) -> Baskets {
+pub fn from_queues(queues: [List<Share>], comments: [LoggedComment]) -> Baskets {
   claim every variant: Size {
-    has_queue(result, variant, queue_of(queues, variant), entries)
+    has_queue(result, variant, queue_of(queues, variant), comments)
   }
 
   var baskets = Map<Text, Basket>()
   for variant, queue in queues {
     invariant every other: Size {
-      has_queue(baskets, other, queue_of(queues[..variant], other), entries)
+      has_queue(baskets, other, queue_of(queues[..variant], other), comments)
     }
 
     for at, share in queue {
       invariant every other: Size {
-        other == variant or has_queue(baskets, other, queue_of(queues[..variant], other), entries)
+        other == variant or has_queue(baskets, other, queue_of(queues[..variant], other), comments)
       }
 
-      invariant has_queue(baskets, variant, queue[..at], entries)
+      invariant has_queue(baskets, variant, queue[..at], comments)
 
-      buyer = entries[share.place].comment.buyer
+      buyer = comments[share.place].comment.buyer
       edit holding = baskets.get_or_insert(buyer, Map()).get_or_insert(variant, Holding {})
       holding.granted += share.granted
       holding.waiting += share.waiting
@@ -153,19 +153,24 @@ pub spec fn queue_of(queues: [List<Share>], variant: Size) -> [Share] {
   if variant < queues.size { queues[variant] } else { [] }
 }
 
-pub spec fn granted_to(queue: [Share], entries: [Entry], buyer: Str) -> Int {
-  queue.sum(it => if is_by(entries, it.place, buyer) { it.granted } else { 0 })
+pub spec fn granted_to(queue: [Share], comments: [LoggedComment], buyer: Str) -> Int {
+  queue.sum(it => if is_by(comments, it.place, buyer) { it.granted } else { 0 })
 }
 
-pub spec fn awaited_by(queue: [Share], entries: [Entry], buyer: Str) -> Int {
-  queue.sum(it => if is_by(entries, it.place, buyer) { it.waiting } else { 0 })
+pub spec fn awaited_by(queue: [Share], comments: [LoggedComment], buyer: Str) -> Int {
+  queue.sum(it => if is_by(comments, it.place, buyer) { it.waiting } else { 0 })
 }
 
 // Each buyer holds the sum of their own shares of the queue, and nobody holds more.
-pub spec fn has_queue(baskets: Baskets, variant: Size, queue: [Share], entries: [Entry]) -> Bool {
+pub spec fn has_queue(
+  baskets: Baskets,
+  variant: Size,
+  queue: [Share],
+  comments: [LoggedComment],
+) -> Bool {
   granted_in_all(baskets, variant) == queue.sum(it => it.granted) and every buyer: Text {
-    holding_of(baskets, buyer, variant).granted == granted_to(queue, entries, buyer)
-      and holding_of(baskets, buyer, variant).waiting == awaited_by(queue, entries, buyer)
+    holding_of(baskets, buyer, variant).granted == granted_to(queue, comments, buyer)
+      and holding_of(baskets, buyer, variant).waiting == awaited_by(queue, comments, buyer)
   }
 }
 

@@ -18,12 +18,12 @@ test "a comparison shows who gains and who loses, and nobody else" {
 
 fn expect_as_on_paper(steps: [Step], seed: u64) {
   generated = Script(steps)
-  var entries = generated.entries(), rng = random.new(seed)
-  rng.shuffle(edit entries)
-  (sale, model) = (Draft(generated.setup(), entries), Paper(generated))
+  var comments = generated.comments(), rng = random.new(seed)
+  rng.shuffle(edit comments)
+  (sale, model) = (Draft(generated.setup(), comments), Paper(generated))
 
   for place, (id, status) in model.statuses {
-    expect sale.entries[place].id == id
+    expect sale.comments[place].id == id
       and status == match sale.outcomes[place] {
         :applied(_, _) => Status.applied
         :ignored | :dismissed => :ignored
@@ -34,7 +34,7 @@ fn expect_as_on_paper(steps: [Step], seed: u64) {
   gathered = gather(sale)
   for variant, goods in Goods.all {
     in_line = sale.queues[variant].flat_map(
-      share => List.filled(share.granted + share.waiting, sale.entries[share.place].id)
+      share => List.filled(share.granted + share.waiting, sale.comments[share.place].id)
     )
     expect in_line == (model.served(goods) + model.waiting(goods)).map(it => it.comment)
 

@@ -31,7 +31,7 @@ test "a plain swap or correction is applied" {
 fn lineup(sale: Draft) -> List<Text> {
   sale.queues.map(
     queue => queue
-      .map(it => "{sale.entries[it.place].comment.buyer} ".repeat(it.granted + it.waiting))
+      .map(it => "{sale.comments[it.place].comment.buyer} ".repeat(it.granted + it.waiting))
       .join("")
   )
 }

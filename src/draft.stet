@@ -9,7 +9,7 @@ import ./doubt { Doubt }
 import ./gist { Gist }
 import ./grammar
 import ./interpreter { Context, Previous }
-import ./log { Entry }
+import ./log { LoggedComment }
 import ./resolution
 import ./shorthand { Shorthand }
 import ./showings { Schedule, Showing }
@@ -29,48 +29,48 @@ pub data Setup { items: Items = [], shorthand: Glossary = [], showings: Showings
 // applied comment has no kind if it mixes kinds of request.
 pub type Outcome = ignored | dismissed | unclear(Doubt) | applied(wishes: List<Wish>, kind: Verb?)
 
-// `entries` and `outcomes` are by place, and `queues` is by variant.
+// `comments` and `outcomes` are by place, and `queues` is by variant.
 pub type Draft {
   pub readonly for_sale: Catalog,
-  pub readonly entries: List<Entry>,
+  pub readonly comments: List<LoggedComment>,
   pub readonly outcomes: List<Outcome>,
   pub readonly queues: List<List<Share>>,
 }
-  claim @queues.size == @for_sale.listings.size and @outcomes.size == @entries.size
+  claim @queues.size == @for_sale.listings.size and @outcomes.size == @comments.size
   claim every variant, queue in @queues {
     queue.sum(it => it.granted) <= @for_sale.listings[variant].stock
   }
   // The stock goes to the earliest comments.
-  claim log.is_in_order(@entries)
+  claim log.is_in_order(@comments)
   claim every variant, queue in @queues {
     allocation.is_served_in_order(@for_sale.listings[variant].stock, queue)
   }
   // A queue has just the units that each buyer's applied comments leave them, each in its place.
-  claim every queue in @queues { queue.all(it => it.place < @entries.size) }
+  claim every queue in @queues { queue.all(it => it.place < @comments.size) }
   claim every variant, queue in @queues {
     every buyer: Text {
       every cutoff: Size {
-        queued(queue, @entries, buyer, cutoff)
-          == standing(@entries, @outcomes, buyer, variant, cutoff)
+        queued(queue, @comments, buyer, cutoff)
+          == standing(@comments, @outcomes, buyer, variant, cutoff)
       }
     }
   }
 
 pub fn Draft.new(
   setup: Setup,
-  take entries: List<Entry>,
+  take comments: List<LoggedComment>,
   version: Version = versions.current,
 ) -> Draft {
-  claim is_permutation(result.entries, old entries)
+  claim is_permutation(result.comments, old comments)
   claim identical(result.for_sale, Catalog(setup.items))
   claim result.for_sale.listings.map(it => it.stock) == catalog.stocks_of(setup.items)
 
   // A resolved comment is dismissed or applied in its own place, unless the catalog has changed.
-  claim every place, entry in result.entries {
-    follows_resolution(entry, result.outcomes[place], result.for_sale)
+  claim every place, logged in result.comments {
+    follows_resolution(logged, result.outcomes[place], result.for_sale)
   }
 
-  log.sort(edit entries)
+  log.sort(edit comments)
   for_sale = Catalog(setup.items)
   reader = Reader {
     for_sale,
@@ -80,22 +80,22 @@ pub fn Draft.new(
   }
 
   var buyers = Map<Text, Buyer>(), outcomes = List<Outcome>()
-  for place, entry in entries {
+  for place, logged in comments {
     invariant outcomes.size == place
     invariant every _, known in buyers { known.wanted.is_up_to(place) }
     invariant every _, known in buyers { known.previous.can_be_taken_back(known.wanted) }
-    invariant every name, known in buyers { is_own(known.wanted, entries, name) }
+    invariant every name, known in buyers { is_own(known.wanted, comments, name) }
     invariant every done, outcome in outcomes {
-      follows_resolution(entries[done], outcome, for_sale)
+      follows_resolution(comments[done], outcome, for_sale)
     }
 
-    invariant has_replayed(buyers, entries, outcomes)
+    invariant has_replayed(buyers, comments, outcomes)
 
-    edit buyer = buyers.get_or_insert_by(entry.comment.buyer, () => Buyer { wanted: Wishlist() })
-    wording = reader.known.wording(entry.comment.text)
+    edit buyer = buyers.get_or_insert_by(logged.comment.buyer, () => Buyer { wanted: Wishlist() })
+    wording = reader.known.wording(logged.comment.text)
     said = Gist.of(wording.tokens)
     is_repeat = said is not none and said == buyer.last_said
-    outcome = reader.outcome(entry, wording, is_repeat, buyer) catch reason {
+    outcome = reader.outcome(logged, wording, is_repeat, buyer) catch reason {
       Outcome.unclear(reason)
     }
 
@@ -110,35 +110,41 @@ pub fn Draft.new(
     outcomes.push(outcome)
   }
 
-  claims = claims_by_variant(buyers, for_sale.listings.size, proof_only(entries))
+  claims = claims_by_variant(buyers, for_sale.listings.size, proof_only(comments))
   queues = queues_for(for_sale, claims)
   prove every variant, queue in queues {
     every buyer: Text {
       every cutoff: Size {
-        queued(queue, entries, buyer, cutoff) == claimed(claims[variant], entries, buyer, cutoff)
+        queued(queue, comments, buyer, cutoff) == claimed(claims[variant], comments, buyer, cutoff)
       }
     }
   } by {
-    queue_has_the_claims(queue, claims[variant], entries, buyer, cutoff)
+    queue_has_the_claims(queue, claims[variant], comments, buyer, cutoff)
   }
 
-  Draft { for_sale, entries, outcomes, queues }
+  Draft { for_sale, comments, outcomes, queues }
 }
 
 pub fn Draft.unclear_count(self) -> Int { @outcomes.count(it => it is :unclear(_)) }
 
-pub fn Draft.into_inputs(take self) -> (Catalog, List<Entry>) {
-  Draft { for_sale, entries, .. } = take self
-  (for_sale, entries)
+pub fn Draft.into_inputs(take self) -> (Catalog, List<LoggedComment>) {
+  Draft { for_sale, comments, .. } = take self
+  (for_sale, comments)
 }
 
 type Reader { for_sale: read Catalog, known: Vocabulary, schedule: Schedule, version: Version }
 
-fn Reader.outcome(self, entry: Entry, wording: Wording, is_repeat: Bool, buyer: Buyer) -> Outcome {
+fn Reader.outcome(
+  self,
+  logged: LoggedComment,
+  wording: Wording,
+  is_repeat: Bool,
+  buyer: Buyer,
+) -> Outcome {
   proved require buyer.previous.can_be_taken_back(buyer.wanted)
 
   // A resolved comment does what the seller said, whatever its text is.
-  claim if entry.resolution is some(actions) {
+  claim if logged.resolution is some(actions) {
     if actions.is_empty() {
       succeeds and result is :dismissed
     } else if actions.all(it => it.variant(@for_sale) is not none) {
@@ -158,14 +164,14 @@ fn Reader.outcome(self, entry: Entry, wording: Wording, is_repeat: Bool, buyer: 
 
   // A repeat leaves its buyer's totals alone, unless it's a correction or the seller resolves it.
   claim if is_repeat
-      and entry.resolution is none
+      and logged.resolution is none
       and succeeds
       and result is :applied(wishes, kind) {
     (kind == :change and wishes.size == 1)
       or (only_lowers(wishes, buyer.wanted) and only_raises(wishes, buyer.wanted))
   }
 
-  if entry.resolution is some(actions) {
+  if logged.resolution is some(actions) {
     if actions.is_empty() { return :dismissed }
     return :applied(resolution.wishes(actions, @for_sale, buyer.wanted), resolution.kind(actions))
   }
@@ -176,7 +182,7 @@ fn Reader.outcome(self, entry: Entry, wording: Wording, is_repeat: Bool, buyer: 
   // A third "tambah 1" has no item to go by, since the second is unclear, but that's not the point.
   if is_repeat and buyer.is_repeating { fail Doubt.repeated }
 
-  on_screen = @schedule.on_screen(entry.comment.at)
+  on_screen = @schedule.on_screen(logged.comment.at)
   context = Context {
     for_sale: @for_sale,
     wanted: buyer.wanted,
@@ -188,7 +194,7 @@ fn Reader.outcome(self, entry: Entry, wording: Wording, is_repeat: Bool, buyer: 
   wishes = context.wishes(sentence)
   is_correction = sentence is :change(_, _) and wishes.size == 1
   candidate = Candidate {
-    text: entry.comment.text,
+    text: logged.comment.text,
     wording,
     wishes,
     is_repeat: is_repeat and not is_correction,
@@ -281,15 +287,15 @@ fn topic_of(wishes: [Wish], for_sale: Catalog) -> Text? {
 fn claims_by_variant(
   buyers: Map<Text, Buyer>,
   variant_count: Size,
-  entries: ProofOnly<List<Entry>>,
+  comments: ProofOnly<List<LoggedComment>>,
 ) -> List<List<Claim>> {
-  proved require every name, buyer in buyers { is_own(buyer.wanted, entries, name) }
+  proved require every name, buyer in buyers { is_own(buyer.wanted, comments, name) }
   claim result.size == variant_count
-  claim every listed in result { listed.all(it => it.place < entries.size) }
+  claim every listed in result { listed.all(it => it.place < comments.size) }
   claim every variant, listed in result {
     every name: Text {
       every cutoff: Size {
-        claimed(listed, entries, name, cutoff) == wished(buyers, name, variant, cutoff)
+        claimed(listed, comments, name, cutoff) == wished(buyers, name, variant, cutoff)
       }
     }
   }
@@ -297,11 +303,11 @@ fn claims_by_variant(
   var claims = List.filled(variant_count, List<Claim>())
   for owner, buyer in buyers {
     invariant claims.size == variant_count
-    invariant every listed in claims { listed.all(it => it.place < entries.size) }
+    invariant every listed in claims { listed.all(it => it.place < comments.size) }
     invariant every variant, listed in claims {
       every name: Text {
         every cutoff: Size {
-          claimed(listed, entries, name, cutoff)
+          claimed(listed, comments, name, cutoff)
             == if _rest.has(name) { 0 } else { wished(buyers, name, variant, cutoff) }
         }
       }
@@ -312,13 +318,13 @@ fn claims_by_variant(
     prove every variant, listed in claims {
       every name: Text {
         every cutoff: Size {
-          claimed(listed, entries, name, cutoff)
-            == claimed(before[variant], entries, name, cutoff)
+          claimed(listed, comments, name, cutoff)
+            == claimed(before[variant], comments, name, cutoff)
               + if name == owner { wished(buyers, name, variant, cutoff) } else { 0 }
         }
       }
     } by {
-      own_claims(before[variant], buyer.wanted.claims(variant), entries, owner, name, cutoff)
+      own_claims(before[variant], buyer.wanted.claims(variant), comments, owner, name, cutoff)
     }
   }
 
@@ -360,19 +366,19 @@ fn queues_for(for_sale: Catalog, claims: [List<Claim>]) -> List<List<Share>> {
 
 // ## The terms of a Draft's claims
 
-spec fn follows_resolution(entry: Entry, outcome: Outcome, for_sale: Catalog) -> Bool {
-  actions = entry.resolution else return true
+spec fn follows_resolution(logged: LoggedComment, outcome: Outcome, for_sale: Catalog) -> Bool {
+  actions = logged.resolution else return true
   if actions.is_empty() { return outcome is :dismissed }
   actions.any(it => it.variant(for_sale) is none) or outcome is :applied(_, _)
 }
 
-pub spec fn is_by(entries: [Entry], place: Int, buyer: Str) -> Bool {
-  entries.get(place) is some(entry) and entry.comment.buyer == buyer
+pub spec fn is_by(comments: [LoggedComment], place: Int, buyer: Str) -> Bool {
+  comments.get(place) is some(logged) and logged.comment.buyer == buyer
 }
 
 // The buyer's units in the queue, granted or waiting, whose places are before `cutoff`.
-pub spec fn queued(queue: [Share], entries: [Entry], buyer: Str, cutoff: Int) -> Int {
-  queue.sum(it => if it.place < cutoff and is_by(entries, it.place, buyer) {
+pub spec fn queued(queue: [Share], comments: [LoggedComment], buyer: Str, cutoff: Int) -> Int {
+  queue.sum(it => if it.place < cutoff and is_by(comments, it.place, buyer) {
     it.granted + it.waiting
   } else {
     0
@@ -381,7 +387,7 @@ pub spec fn queued(queue: [Share], entries: [Entry], buyer: Str, cutoff: Int) ->
 
 // How many of those there should be. Only the buyer's own applied comments count.
 pub spec fn standing(
-  entries: [Entry],
+  comments: [LoggedComment],
   outcomes: [Outcome],
   buyer: Str,
   variant: Int,
@@ -391,8 +397,8 @@ pub spec fn standing(
 
   last = outcomes.last() else return 0
   place = outcomes.size - 1
-  earlier = standing(entries, outcomes[..place], buyer, variant, cutoff)
-  if last is :applied(wishes, _) and is_by(entries, place, buyer) {
+  earlier = standing(comments, outcomes[..place], buyer, variant, cutoff)
+  if last is :applied(wishes, _) and is_by(comments, place, buyer) {
     after_wishes(earlier, wishes, variant, place < cutoff)
   } else {
     earlier

@@ -10,7 +10,7 @@ const blue = 1  // A3 biru, of which there's one
 // Lists each share as "buyer granted+waiting".
 fn Draft.queue(self, variant: Size) -> Text {
   @queues[variant]
-    .map(it => "{@entries[it.place].comment.buyer} {it.granted}+{it.waiting}")
+    .map(it => "{@comments[it.place].comment.buyer} {it.granted}+{it.waiting}")
     .join(", ")
 }
 
@@ -34,24 +34,24 @@ test "after a swap, a follow-up is about the new item" {
 }
 
 test "time decides the order, and then the order of upload" {
-  var entries = samples.entries(["sari: A3 biru", "dewi: A3 biru", "ani: A3 biru"])
-  entries[0].comment.at = Moment.from_seconds(99_999_999_999)
-  entries[2].comment.at = entries[1].comment.at
-  expect Draft(boutique(), entries.reversed()).queue(blue) == "dewi 1+0, ani 0+1, sari 0+1"
+  var comments = samples.comments(["sari: A3 biru", "dewi: A3 biru", "ani: A3 biru"])
+  comments[0].comment.at = Moment.from_seconds(99_999_999_999)
+  comments[2].comment.at = comments[1].comment.at
+  expect Draft(boutique(), comments.reversed()).queue(blue) == "dewi 1+0, ani 0+1, sari 0+1"
 }
 
 test "an unclear comment holds no stock, and keeps its place until shorthand explains it" {
-  entries = samples.entries(["sari: mau A3 br", "dewi: mau A3 biru"])
-  expect Draft(boutique(), entries).queue(blue) == "dewi 1+0"
+  comments = samples.comments(["sari: mau A3 br", "dewi: mau A3 biru"])
+  expect Draft(boutique(), comments).queue(blue) == "dewi 1+0"
 
   setup = boutique([("br", "biru")])
-  expect Draft(setup, entries).queue(blue) == "sari 1+0, dewi 0+1"
+  expect Draft(setup, comments).queue(blue) == "sari 1+0, dewi 0+1"
 }
 
 test "a claim with no code goes by the showing at its own time" {
   showing = Showing { item: "A3", from: Moment.from_seconds(30), until: Moment.from_seconds(90) }
-  entries = samples.entries(["sari: mau biru", "dewi: mau biru", "rina: mau biru"])
-  sale = Draft(Setup { ..boutique(), showings: [showing] }, entries)
+  comments = samples.comments(["sari: mau biru", "dewi: mau biru", "rina: mau biru"])
+  sale = Draft(Setup { ..boutique(), showings: [showing] }, comments)
   expect sale.queue(blue) == "dewi 1+0" and sale.unclear_count() == 2
 }
 
@@ -61,27 +61,27 @@ test "a bare cancellation after an unclear comment doesn't cancel an older claim
 }
 
 test "a resolved comment has its original place, ahead of later claims and behind earlier ones" {
-  var entries = samples.entries(["ani: A3 biru", "sari: mau yang tadi", "dewi: A3 biru"])
-  entries[1].resolution = some([one_a3(:add, "biru")])
-  expect Draft(boutique(), entries).queue(blue) == "ani 1+0, sari 0+1, dewi 0+1"
+  var comments = samples.comments(["ani: A3 biru", "sari: mau yang tadi", "dewi: A3 biru"])
+  comments[1].resolution = some([one_a3(:add, "biru")])
+  expect Draft(boutique(), comments).queue(blue) == "ani 1+0, sari 0+1, dewi 0+1"
 }
 
 test "once a comment is resolved, the cancellation that followed it applies to it" {
-  var entries = samples.entries(["sari: mau yang tadi", "dewi: A3 biru", "sari: ga jadi"])
-  entries[0].resolution = some([one_a3(:add, "biru")])
-  expect Draft(boutique(), entries).queue(blue) == "dewi 1+0"
+  var comments = samples.comments(["sari: mau yang tadi", "dewi: A3 biru", "sari: ga jadi"])
+  comments[0].resolution = some([one_a3(:add, "biru")])
+  expect Draft(boutique(), comments).queue(blue) == "dewi 1+0"
 }
 
 test "the seller can overrule a comment that was understood" {
-  var entries = samples.entries(["sari: A3 biru", "dewi: A3 biru"])
-  entries[0].resolution = some([])
-  expect Draft(boutique(), entries).queue(blue) == "dewi 1+0"
+  var comments = samples.comments(["sari: A3 biru", "dewi: A3 biru"])
+  comments[0].resolution = some([])
+  expect Draft(boutique(), comments).queue(blue) == "dewi 1+0"
 }
 
 test "dismissing a comment doesn't turn the cancellation after it on an older claim" {
-  var entries = samples.entries(["sari: mau A3 biru", "sari: mau yang tadi", "sari: ga jadi"])
-  entries[1].resolution = some([])
-  expect Draft(boutique(), entries).queue(blue) == "sari 1+0"
+  var comments = samples.comments(["sari: mau A3 biru", "sari: mau yang tadi", "sari: ga jadi"])
+  comments[1].resolution = some([])
+  expect Draft(boutique(), comments).queue(blue) == "sari 1+0"
 }
 
 const common_words: List<Text> = [
@@ -122,7 +122,7 @@ test "a release that reads comments differently has a new reading_version" {
   }
 
   version = Version { number: each(1..=versions.reading_version) }
-  sale = Draft(boutique(), samples.entries(lines.map(it => it[..])), version)
+  sale = Draft(boutique(), samples.comments(lines.map(it => it[..])), version)
   fingerprint = codec.hex(sha256.sha256("{sale.outcomes} {sale.queues}"))
   expect fingerprint.first_bytes(16) == fingerprints[version.number - 1]
 }

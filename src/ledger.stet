@@ -2,7 +2,7 @@
 import ./allocation { Share }
 import ./baskets { Basket }
 import ./catalog { Catalog }
-import ./log { Entry }
+import ./log { LoggedComment }
 import ./orders { Order }
 import ./voiding { Difference, Effect, Queues, Removals }
 
@@ -44,7 +44,7 @@ pub fn payment_refusal(order: Order?, amount: Amount) -> Refusal? {
 // Works out a void of the buyer whose order this is, or fails with a Refusal.
 pub fn void(
   queues: Queues,
-  entries: [Entry],
+  comments: [LoggedComment],
   for_sale: Catalog,
   buyer: Str,
   order: Order?,
@@ -55,7 +55,7 @@ pub fn void(
     placed.updated(held).amount(for_sale) >= min(placed.paid, placed.amount(for_sale))
   }
 
-  voided = voiding.remove(queues, entries, buyer, asked) else fail Refusal.no_such_claim
+  voided = voiding.remove(queues, comments, buyer, asked) else fail Refusal.no_such_claim
   if order is some(placed)
       and loses_what_is_paid(placed, voided.difference.after[buyer], for_sale) {
     fail Refusal.already_paid
@@ -68,7 +68,7 @@ pub fn void(
 pub fn undo(
   queues: Queues,
   committed: [List<Share>],
-  entries: [Entry],
+  comments: [LoggedComment],
   for_sale: Catalog,
   buyer: Str,
   removed: Removals,
@@ -83,7 +83,7 @@ pub fn undo(
     }
   }
 
-  undone = voiding.put_back(queues, committed, entries, for_sale, buyer, removed)
+  undone = voiding.put_back(queues, committed, comments, for_sale, buyer, removed)
 
   // To let someone keep a unit because she has paid would put a later claim first.
   for name, held in undone.difference.after {

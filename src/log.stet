@@ -18,25 +18,26 @@ pub fn Comment.is_repeated_by(self, other: Comment) -> Bool {
   @buyer == other.buyer and @at == other.at and @text == other.text
 }
 
-pub data Entry { id: Text, comment: Comment, resolution: Resolution? = none }
+// A comment with its id, and any resolution of it.
+pub data LoggedComment { id: Text, comment: Comment, resolution: Resolution? = none }
 
 // Earlier comments come first. Of two with the same time, the one that was uploaded first does.
-pub spec fn is_in_order(entries: [Entry]) -> Bool {
-  every late in 0..entries.size {
+pub spec fn is_in_order(comments: [LoggedComment]) -> Bool {
+  every late in 0..comments.size {
     every early in 0..late {
-      entries[early].comment.at < entries[late].comment.at
-        or (entries[early].comment.at == entries[late].comment.at
-          and entries[early].comment.arrival <= entries[late].comment.arrival)
+      comments[early].comment.at < comments[late].comment.at
+        or (comments[early].comment.at == comments[late].comment.at
+          and comments[early].comment.arrival <= comments[late].comment.arrival)
     }
   }
 }
 
 // A comment's place is its position after this sort.
-pub fn sort(edit entries: List<Entry>) {
-  claim is_permutation(entries, old entries)
-  claim is_in_order(entries)
+pub fn sort(edit comments: List<LoggedComment>) {
+  claim is_permutation(comments, old comments)
+  claim is_in_order(comments)
 
-  entries.sort_by(entry => (entry.comment.at, entry.comment.arrival))
+  comments.sort_by(logged => (logged.comment.at, logged.comment.arrival))
 }
 
 expect buyer_for(" @Sari_88 ") == "sari_88"

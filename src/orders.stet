@@ -70,7 +70,7 @@ pub fn Plan.new(sale: Draft, take items: Items) -> Plan {
   claim every buyer: Text {
     every variant: Size {
       units_in(lines_for(result.by_buyer, buyer), variant)
-        == baskets.granted_to(baskets.queue_of(sale.queues, variant), sale.entries, buyer)
+        == baskets.granted_to(baskets.queue_of(sale.queues, variant), sale.comments, buyer)
     }
   }
 
@@ -78,7 +78,7 @@ pub fn Plan.new(sale: Draft, take items: Items) -> Plan {
   claim every buyer: Text {
     every variant: Size {
       baskets.holding_of(
-        baskets.from_queues(result.shown.queues, sale.entries),
+        baskets.from_queues(result.shown.queues, sale.comments),
         buyer,
         variant,
       ).granted == units_in(lines_for(result.by_buyer, buyer), variant)

@@ -15,7 +15,7 @@ test "a repeated addition is left for the seller, and keeps its place" {
 
   resolved = replay(boutique(), lines + ["rina: mau A3 merah"], [(4, [one_a3(:add, "merah")])])
   waiting = resolved.queues[0].filter(it => it.waiting > 0)
-  expect waiting.map(it => resolved.entries[it.place].comment.buyer) == ["dewi", "sari", "rina"]
+  expect waiting.map(it => resolved.comments[it.place].comment.buyer) == ["dewi", "sari", "rina"]
 }
 
 test "an addition that names another number, or names more, counts again" {

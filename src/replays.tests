@@ -9,9 +9,9 @@ import ./samples
 // seller's resolutions, each with its comment's position.
 pub fn replay(setup: Setup, comments: [Text], resolved: [(Size, Resolution)] = []) -> Draft {
   lines = comments.map(it => if it.contains(": ") { it } else { "sari: {it}" })
-  var entries = samples.entries(lines.map(it => it[..]))
-  for (at, actions) in resolved { entries[at].resolution = actions }
-  Draft(setup, entries)
+  var logged = samples.comments(lines.map(it => it[..]))
+  for (at, actions) in resolved { logged[at].resolution = actions }
+  Draft(setup, logged)
 }
 
 // Lists the holdings, and then what became of each comment that wasn't applied.

@@ -3,7 +3,7 @@ import ./allocation {
   Claim, Share, Stock, granted_at, is_served_in_order, units_at, units_before, waiting_at,
 }
 import ./draft { is_by, queued }
-import ./log { Entry }
+import ./log { LoggedComment }
 import ./withdrawal { claimed_by }
 
 // Brings her claims up to the first `total` units that she had or waited for at the commit, and
@@ -12,63 +12,68 @@ pub fn restore(
   queue: [Share],
   committed: [Share],
   stock: Stock,
-  entries: [Entry],
+  comments: [LoggedComment],
   buyer: Str,
   total: Size,
 ) -> List<Share> {
-  claim is_restored(queue, result, committed, stock, entries, buyer, total)
+  claim is_restored(queue, result, committed, stock, comments, buyer, total)
 
   var claims = queue
-    .filter(it => entries[it.place].comment.buyer != buyer)
+    .filter(it => comments[it.place].comment.buyer != buyer)
     .map(it => Claim { place: it.place, quantity: it.granted + it.waiting })
   prove every place: Int {
-    is_by(entries, place, buyer) or units_at(claims, place) == claimed_at(queue, place)
+    is_by(comments, place, buyer) or units_at(claims, place) == claimed_at(queue, place)
   }
 
-  prove every cutoff: Size { draft.claimed(claims, entries, buyer, cutoff) == 0 }
+  prove every cutoff: Size { draft.claimed(claims, comments, buyer, cutoff) == 0 }
   spec others = claims
 
-  hers = earliest_claims(committed, entries, buyer, total)
-  prove every place: Int { is_by(entries, place, buyer) or units_at(hers, place) == 0 }
+  hers = earliest_claims(committed, comments, buyer, total)
+  prove every place: Int { is_by(comments, place, buyer) or units_at(hers, place) == 0 }
   claims.extend(hers)
   restored = allocation.allocate(stock, claims)
 
   prove every cutoff: Size {
-    queued(restored, entries, buyer, cutoff) == units_before(hers, cutoff)
+    queued(restored, comments, buyer, cutoff) == units_before(hers, cutoff)
   } by {
-    draft.own_claims(others, hers, entries, buyer, buyer, cutoff)
-    draft.queue_has_the_claims(restored, claims, entries, buyer, cutoff)
+    draft.own_claims(others, hers, comments, buyer, buyer, cutoff)
+    draft.queue_has_the_claims(restored, claims, comments, buyer, cutoff)
   }
 
-  prove claimed_by(restored, entries, buyer) == queued(restored, entries, buyer, entries.size)
-  prove units_before(hers, entries.size) == total
+  prove claimed_by(restored, comments, buyer) == queued(restored, comments, buyer, comments.size)
+  prove units_before(hers, comments.size) == total
   prove every place: Int {
-    is_by(entries, place, buyer) or claimed_at(restored, place) == claimed_at(queue, place)
+    is_by(comments, place, buyer) or claimed_at(restored, place) == claimed_at(queue, place)
   }
 
   restored
 }
 
-fn earliest_claims(committed: [Share], entries: [Entry], buyer: Str, total: Size) -> List<Claim> {
-  claim result.all(it => is_by(entries, it.place, buyer))
+fn earliest_claims(
+  committed: [Share],
+  comments: [LoggedComment],
+  buyer: Str,
+  total: Size,
+) -> List<Claim> {
+  claim result.all(it => is_by(comments, it.place, buyer))
   claim result.sum(it => it.quantity) == total
   claim if is_by_place(committed) {
     every cutoff: Size {
-      units_before(result, cutoff) == min(queued(committed, entries, buyer, cutoff), total)
+      units_before(result, cutoff) == min(queued(committed, comments, buyer, cutoff), total)
     }
   }
 
   var claims = List<Claim>(), left = total
   for at, share in committed {
     invariant claims.sum(it => it.quantity) == total - left
-    invariant left == max(total - claimed_by(committed[..at], entries, buyer), 0)
+    invariant left == max(total - claimed_by(committed[..at], comments, buyer), 0)
     invariant if is_by_place(committed) {
       every cutoff: Size {
-        units_before(claims, cutoff) == min(queued(committed[..at], entries, buyer, cutoff), total)
+        units_before(claims, cutoff) == min(queued(committed[..at], comments, buyer, cutoff), total)
       }
     }
 
-    if left > 0 and entries[share.place].comment.buyer == buyer {
+    if left > 0 and comments[share.place].comment.buyer == buyer {
       quantity = min(left, share.granted + share.waiting)
       claims.push(Claim { place: share.place, quantity })
       left -= quantity
@@ -88,19 +93,19 @@ pub spec fn is_restored(
   after: [Share],
   committed: [Share],
   stock: Int,
-  entries: [Entry],
+  comments: [LoggedComment],
   buyer: Str,
   total: Int,
 ) -> Bool {
-  claimed_by(after, entries, buyer) == total
+  claimed_by(after, comments, buyer) == total
     and (if is_by_place(committed) {
       every cutoff: Size {
-        queued(after, entries, buyer, cutoff)
-          == min(queued(committed, entries, buyer, cutoff), total)
+        queued(after, comments, buyer, cutoff)
+          == min(queued(committed, comments, buyer, cutoff), total)
       }
     })
     and (every place: Int {
-      is_by(entries, place, buyer) or claimed_at(after, place) == claimed_at(before, place)
+      is_by(comments, place, buyer) or claimed_at(after, place) == claimed_at(before, place)
     })
     and is_served_in_order(stock, after)
 }

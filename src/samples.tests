@@ -2,7 +2,7 @@
 import json
 import ./catalog { Catalog, Item, Label, Variant }
 import ./draft { Setup }
-import ./log { Comment, Entry }
+import ./log { Comment, LoggedComment }
 import ./shorthand { Shorthand }
 import ./showings { Showing }
 
@@ -73,10 +73,10 @@ pub fn short_name(label: Label) -> Text {
 }
 
 // Turns lines such as "sari: mau B1" into comments that are a minute apart.
-pub fn entries(lines: [Str]) -> List<Entry> {
+pub fn comments(lines: [Str]) -> List<LoggedComment> {
   List.filled_by(lines.size, at => {
     (buyer, text) = lines[at].cut(':')
     comment = Comment { buyer, at: Moment.from_seconds(at * 60), text: text else "", arrival: at }
-    Entry { id: "c{at}", comment }
+    LoggedComment { id: "c{at}", comment }
   })
 }

@@ -2,7 +2,7 @@
 import random { Rng }
 import ./catalog { Item, Variant }
 import ./draft { Setup }
-import ./log { Comment, Entry }
+import ./log { Comment, LoggedComment }
 import ./resolution { Action, Operation, Resolution }
 import ./showings { Showing }
 
@@ -106,12 +106,12 @@ pub fn Script.setup(self) -> Setup {
   Setup { items, showings: @showings }
 }
 
-pub fn Script.entries(self) -> List<Entry> {
+pub fn Script.comments(self) -> List<LoggedComment> {
   List.filled_by(@cards.size, arrival => {
     card = @cards[arrival]
     at = Moment.from_seconds(card.second)
     comment = Comment { buyer: card.person.name, at, text: card.move.text(), arrival }
-    Entry { id: card.id, comment, resolution: card.move.resolution() }
+    LoggedComment { id: card.id, comment, resolution: card.move.resolution() }
   })
 }
 

@@ -5,7 +5,7 @@ import ./baskets { Baskets }
 import ./catalog { Catalog }
 import ./doubt { Doubt }
 import ./draft { Draft, Outcome }
-import ./log { Entry }
+import ./log { LoggedComment }
 import ./wishlist { Wish }
 
 pub type Status = applied | ignored | unclear
@@ -27,14 +27,14 @@ pub fn Snapshot.new(sale: Draft) -> Snapshot {
   claim result.queues == sale.queues
 
   readings =
-    List.filled_by(sale.entries.size, at => reading_of(sale.entries[at], sale.outcomes[at]))
+    List.filled_by(sale.comments.size, at => reading_of(sale.comments[at], sale.outcomes[at]))
   Snapshot { readings, queues: sale.queues }
 }
 
-fn reading_of(entry: Entry, outcome: Outcome) -> Reading {
+fn reading_of(logged: LoggedComment, outcome: Outcome) -> Reading {
   reason: Doubt? = if outcome is :unclear(found) { found } else { none }
   Reading {
-    arrival: entry.comment.arrival,
+    arrival: logged.comment.arrival,
     status: status_of(outcome),
     doubt: reason?.name,
     explanation: reason?.explanation,
@@ -48,25 +48,25 @@ table status_of(outcome: Outcome) -> Status {
   :unclear(_)            => :unclear
 }
 
-// A snapshot, with the variants and the comments that it refers to. `entries` is by place.
-pub data Review { for_sale: Catalog, entries: List<Entry>, shown: Snapshot }
+// A snapshot, with the variants and the comments that it refers to. `comments` is by place.
+pub data Review { for_sale: Catalog, comments: List<LoggedComment>, shown: Snapshot }
 
 pub fn Review.new(take sale: Draft) -> Review {
   shown = Snapshot(sale)
-  (for_sale, entries) = sale.into_inputs()
-  Review { for_sale, entries, shown }
+  (for_sale, comments) = sale.into_inputs()
+  Review { for_sale, comments, shown }
 }
 
-// Puts a committed sale's entries back in the places that they had.
+// Puts a committed sale's comments back in the places that they had.
 pub fn Review.restored(
   take for_sale: Catalog,
-  take entries: List<Entry>,
+  take comments: List<LoggedComment>,
   take shown: Snapshot,
 ) -> Review {
-  var places = List<Int>.filled(entries.size, 0)
+  var places = List<Int>.filled(comments.size, 0)
   for place, reading in shown.readings { places[reading.arrival] = place }
-  entries.sort_by_int(it => places[it.comment.arrival])
-  Review { for_sale, entries, shown }
+  comments.sort_by_int(it => places[it.comment.arrival])
+  Review { for_sale, comments, shown }
 }
 
-pub fn Review.baskets(self) -> Baskets { baskets.from_queues(@shown.queues, @entries) }
+pub fn Review.baskets(self) -> Baskets { baskets.from_queues(@shown.queues, @comments) }

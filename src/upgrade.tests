@@ -4,7 +4,7 @@ import server/private_rows { Private }
 import server/saved_state
 import ./access { Viewer }
 import ./draft { Draft, Setup }
-import ./log { Entry }
+import ./log { LoggedComment }
 import ./orders { Plan }
 import ./samples
 import ./script
@@ -12,7 +12,7 @@ import ./shorthand { Shorthand }
 import ./state { Sale, State }
 
 // Returns a State with Ann's sale "s".
-fn open_sale(setup: Setup, entries: [Entry]) -> State {
+fn open_sale(setup: Setup, comments: [LoggedComment]) -> State {
   var state = State {}
   state.sales.put("s", Private("s", Sale {
     title: "Live",
@@ -21,10 +21,10 @@ fn open_sale(setup: Setup, entries: [Entry]) -> State {
   }))
 
   state.setups.put("s", Private("s", setup))
-  for entry in entries {
-    state.comments.put(("s", entry.id), Private("s", entry.comment))
-    if entry.resolution is some(actions) {
-      state.resolutions.put(("s", entry.id), Private("s", actions))
+  for logged in comments {
+    state.comments.put(("s", logged.id), Private("s", logged.comment))
+    if logged.resolution is some(actions) {
+      state.resolutions.put(("s", logged.id), Private("s", actions))
     }
   }
 
@@ -38,7 +38,7 @@ fn ann(state: State) -> Viewer {
 fn commit(edit state: State) {
   viewer = ann(state)
   setup = viewer.setup(state)
-  plan = Plan(Draft(setup, viewer.entries(state)), setup.items)
+  plan = Plan(Draft(setup, viewer.comments(state)), setup.items)
   state.close_sale("s", viewer.sale, plan, Moment.epoch())
 }
 
@@ -50,7 +50,7 @@ fn read_as(edit state: State, word: Str, means: Str) {
 
 test "a committed sale shows the same on a release that reads cabe as merah" {
   lines: List<Str> = ["sari: mau A3 biru", "dewi: mau A3 biru", "rina: mau A3 yg cabe"]
-  var state = open_sale(samples.boutique(), samples.entries(lines))
+  var state = open_sale(samples.boutique(), samples.comments(lines))
   seen = ann(state).review(state)
   commit(edit state)
   read_as(edit state, "cabe", "merah")
@@ -62,7 +62,7 @@ test "a committed sale shows the same on a release that reads cabe as merah" {
 
 test "a sale that was committed without a snapshot isn't read by a later rule" {
   lines: List<Str> = ["sari: mau A3 merah", "sari: mau A3 biru", "sari: batal semua, biru aja"]
-  var state = open_sale(samples.boutique(), samples.entries(lines))
+  var state = open_sale(samples.boutique(), samples.comments(lines))
   expect ann(state).review(state).shown.readings[2].status is :unclear
 
   state.sales.put("s", Private("s", Sale { ..ann(state).sale, committed_at: Moment.epoch() }))
@@ -78,7 +78,7 @@ test "nor does such a sale gain the warnings of version 3" {
     "mau S1 38,5",
     "batal yg satunya",
   )
-  var state = open_sale(samples.stall(), samples.entries(["sari: mau B1", "sari: {text}"]))
+  var state = open_sale(samples.stall(), samples.comments(["sari: mau B1", "sari: {text}"]))
   expect ann(state).review(state).shown.readings[1].status is :unclear
 
   state.sales.put("s", Private("s", Sale { ..ann(state).sale, committed_at: Moment.epoch() }))
@@ -87,7 +87,7 @@ test "nor does such a sale gain the warnings of version 3" {
 
 test "nor does its shorthand stop replacing plain numbers" {
   setup = samples.stall([(each("#2", "②"), "B2")])
-  var state = open_sale(setup, samples.entries(["sari: mau D4 2"]))
+  var state = open_sale(setup, samples.comments(["sari: mau D4 2"]))
   expect ann(state).review(state).baskets()["sari"].size == 1
 
   state.sales.put("s", Private("s", Sale { ..ann(state).sale, committed_at: Moment.epoch() }))
@@ -98,13 +98,13 @@ test "however a later release reads a committed sale, it shows what was seen and
   seed: u64,
 ) {
   generated = script.Script(script.busy_steps(seed, 40))
-  var state = open_sale(generated.setup(), generated.entries())
+  var state = open_sale(generated.setup(), generated.comments())
   seen = ann(state).review(state)
   commit(edit state)
   for (word, means) in [("tadi", "B1"), ("batal", "mau"), ("merah", "biru"), ("mau", "berapa")] {
     read_as(edit state, word, means)
     review = ann(state).review(state)
-    expect review.shown == seen.shown and review.entries == seen.entries
+    expect review.shown == seen.shown and review.comments == seen.comments
 
     var in_baskets = Set<(Text, Size, Size)>(), ordered = Set<(Text, Size, Size)>()
     for buyer, basket in review.baskets() {

@@ -10,11 +10,11 @@ table example(amendment: Amendment) -> Str {
 
 test "an amendment changes how comments are read in its own version, and in no other" {
   amendment = each(Amendment.all)
-  entries = samples.entries(["sari: mau A3 merah, biru", "sari: {example(amendment)}"])
+  comments = samples.comments(["sari: mau A3 merah, biru", "sari: {example(amendment)}"])
   setup = stall([("#2", "B2")])
   for number in 2..=reading_version {
-    earlier = Draft(setup, entries, Version { number: number - 1 })
-    later = Draft(setup, entries, Version { number })
+    earlier = Draft(setup, comments, Version { number: number - 1 })
+    later = Draft(setup, comments, Version { number })
     expect (later.outcomes != earlier.outcomes) == (number == amendment.since)
   }
 }

@@ -3,7 +3,7 @@ import ./allocation { Share }
 import ./baskets { Baskets, Holding, awaited_by, granted_to }
 import ./catalog { Catalog }
 import ./draft
-import ./log { Entry }
+import ./log { LoggedComment }
 import ./restoration
 import ./withdrawal { claimed_by }
 
@@ -20,12 +20,17 @@ pub data Difference { before: Baskets = Map(), after: Baskets = Map() }
 pub data Effect { queues: Queues = Map(), difference: Difference = Difference {} }
 
 // Returns the queues of the variants that are asked for, or else all that the buyer is in.
-pub fn queues_for(all: [List<Share>], entries: [Entry], buyer: Str, asked: Removals?) -> Queues {
+pub fn queues_for(
+  all: [List<Share>],
+  comments: [LoggedComment],
+  buyer: Str,
+  asked: Removals?,
+) -> Queues {
   if asked is some(removals) { return Map.of(removals.keys(), it => (it, all[it])) }
 
   var queues: Queues = Map()
   for variant, queue in all {
-    if units_of(queue, entries, buyer) > 0 { queues[variant] = queue }
+    if units_of(queue, comments, buyer) > 0 { queues[variant] = queue }
   }
 
   queues
@@ -33,44 +38,44 @@ pub fn queues_for(all: [List<Share>], entries: [Entry], buyer: Str, asked: Remov
 
 // Removes what's asked from these queues, or else all that the buyer has or waits for in them.
 // Returns none if that's nothing, or more than she has and waits for.
-pub fn remove(queues: Queues, entries: [Entry], buyer: Str, asked: Removals?) -> Effect? {
+pub fn remove(queues: Queues, comments: [LoggedComment], buyer: Str, asked: Removals?) -> Effect? {
   claim (result is none)
     == (queues.any(
-      (variant, queue) => units_for(variant, queue, entries, buyer, asked)
-        > claimed_by(queue, entries, buyer)
-    ) or queues.all((variant, queue) => units_for(variant, queue, entries, buyer, asked) == 0))
+      (variant, queue) => units_for(variant, queue, comments, buyer, asked)
+        > claimed_by(queue, comments, buyer)
+    ) or queues.all((variant, queue) => units_for(variant, queue, comments, buyer, asked) == 0))
 
   // She gives up just what's asked.
   claim if result is some(done) {
     every variant, queue in queues {
-      claimed_by(done.queues.get(variant) else queue, entries, buyer)
-        == claimed_by(queue, entries, buyer) - units_for(variant, queue, entries, buyer, asked)
+      claimed_by(done.queues.get(variant) else queue, comments, buyer)
+        == claimed_by(queue, comments, buyer) - units_for(variant, queue, comments, buyer, asked)
     }
   }
 
-  claim if result is some(done) { done.is_fair(queues, entries, buyer) }
-  claim if result is some(done) { done.is_accurate(queues, entries) }
+  claim if result is some(done) { done.is_fair(queues, comments, buyer) }
+  claim if result is some(done) { done.is_accurate(queues, comments) }
 
   var voided = Effect {}
   for variant, queue in queues {
-    invariant voided.is_fair(queues, entries, buyer)
-    invariant voided.is_accurate(queues, entries)
+    invariant voided.is_fair(queues, comments, buyer)
+    invariant voided.is_accurate(queues, comments)
     invariant every other, _ in voided.queues { queues.has(other) and not _rest.has(other) }
     invariant every other, earlier in queues {
       _rest.has(other)
-        or (voided.queues.has(other) == (units_for(other, earlier, entries, buyer, asked) > 0)
-          and claimed_by(voided.queues.get(other) else earlier, entries, buyer)
-            == claimed_by(earlier, entries, buyer)
-              - units_for(other, earlier, entries, buyer, asked))
+        or (voided.queues.has(other) == (units_for(other, earlier, comments, buyer, asked) > 0)
+          and claimed_by(voided.queues.get(other) else earlier, comments, buyer)
+            == claimed_by(earlier, comments, buyer)
+              - units_for(other, earlier, comments, buyer, asked))
     }
 
-    claimed = units_of(queue, entries, buyer)
+    claimed = units_of(queue, comments, buyer)
     units = if asked is some(removals) { removals[variant] } else { claimed }
     if units > claimed { return none }
     if units == 0 { continue }
 
-    rest = withdrawal.withdraw(queue, entries, buyer, units)
-    voided.difference.add(variant, holders(queue, entries), holders(rest, entries))
+    rest = withdrawal.withdraw(queue, comments, buyer, units)
+    voided.difference.add(variant, holders(queue, comments), holders(rest, comments))
     voided.queues[variant] = rest
   }
 
@@ -103,7 +108,7 @@ pub fn Difference.removed_from(self, buyer: Str) -> Removals {
 pub fn put_back(
   queues: Queues,
   committed: [List<Share>],
-  entries: [Entry],
+  comments: [LoggedComment],
   for_sale: Catalog,
   buyer: Str,
   removed: Removals,
@@ -119,24 +124,24 @@ pub fn put_back(
         now,
         committed[variant],
         for_sale.listings[variant].stock,
-        entries,
+        comments,
         buyer,
-        claimed_by(queue, entries, buyer) + removed[variant],
+        claimed_by(queue, comments, buyer) + removed[variant],
       )
   }
 
   claim every variant, _ in result.queues { queues.has(variant) }
-  claim result.is_accurate(queues, entries)
+  claim result.is_accurate(queues, comments)
 
   var undone = Effect {}
   for variant, queue in queues {
-    invariant undone.is_accurate(queues, entries)
+    invariant undone.is_accurate(queues, comments)
     invariant every other, _ in undone.queues { queues.has(other) and not _rest.has(other) }
 
     stock = for_sale.listings[variant].stock
-    total = units_of(queue, entries, buyer) + removed[variant]
-    restored = restoration.restore(queue, committed[variant], stock, entries, buyer, total)
-    undone.difference.add(variant, holders(queue, entries), holders(restored, entries))
+    total = units_of(queue, comments, buyer) + removed[variant]
+    restored = restoration.restore(queue, committed[variant], stock, comments, buyer, total)
+    undone.difference.add(variant, holders(queue, comments), holders(restored, comments))
     undone.queues[variant] = restored
   }
 
@@ -144,12 +149,12 @@ pub fn put_back(
 }
 
 // How many the buyer has and waits for.
-fn units_of(queue: [Share], entries: [Entry], buyer: Str) -> Size {
-  claim result == claimed_by(queue, entries, buyer)
+fn units_of(queue: [Share], comments: [LoggedComment], buyer: Str) -> Size {
+  claim result == claimed_by(queue, comments, buyer)
 
   var units: Size = 0
   for share in queue {
-    if entries[share.place].comment.buyer == buyer { units += share.granted + share.waiting }
+    if comments[share.place].comment.buyer == buyer { units += share.granted + share.waiting }
   }
 
   units
@@ -158,14 +163,14 @@ fn units_of(queue: [Share], entries: [Entry], buyer: Str) -> Size {
 // What each buyer has of one variant.
 type Holders = Map<Text, Holding>
 
-fn holders(queue: [Share], entries: [Entry]) -> Holders {
-  claim are_holders(result, queue, entries)
+fn holders(queue: [Share], comments: [LoggedComment]) -> Holders {
+  claim are_holders(result, queue, comments)
 
   var found: Holders = Map()
   for at, share in queue {
-    invariant are_holders(found, queue[..at], entries)
+    invariant are_holders(found, queue[..at], comments)
 
-    edit holding = found.get_or_insert(entries[share.place].comment.buyer, Holding {})
+    edit holding = found.get_or_insert(comments[share.place].comment.buyer, Holding {})
     holding.granted += share.granted
     holding.waiting += share.waiting
   }
@@ -208,23 +213,23 @@ fn Difference.note(edit self, buyer: Str, variant: Size, held: Holding, now: Hol
 spec fn units_for(
   variant: Size,
   queue: [Share],
-  entries: [Entry],
+  comments: [LoggedComment],
   buyer: Str,
   asked: Removals?,
 ) -> Int {
-  removals = asked else return claimed_by(queue, entries, buyer)
+  removals = asked else return claimed_by(queue, comments, buyer)
   removals.get(variant) else 0
 }
 
-spec fn is_share_of(held: Holding, queue: [Share], entries: [Entry], buyer: Str) -> Bool {
-  held.granted == granted_to(queue, entries, buyer)
-    and held.waiting == awaited_by(queue, entries, buyer)
+spec fn is_share_of(held: Holding, queue: [Share], comments: [LoggedComment], buyer: Str) -> Bool {
+  held.granted == granted_to(queue, comments, buyer)
+    and held.waiting == awaited_by(queue, comments, buyer)
 }
 
-spec fn are_holders(found: Holders, queue: [Share], entries: [Entry]) -> Bool {
+spec fn are_holders(found: Holders, queue: [Share], comments: [LoggedComment]) -> Bool {
   every buyer: Text {
-    is_share_of(found.get(buyer) else Holding {}, queue, entries, buyer)
-      and found.has(buyer) == queue.any(it => draft.is_by(entries, it.place, buyer))
+    is_share_of(found.get(buyer) else Holding {}, queue, comments, buyer)
+      and found.has(buyer) == queue.any(it => draft.is_by(comments, it.place, buyer))
   }
 }
 
@@ -233,14 +238,14 @@ spec fn listed(by_buyer: Baskets, buyer: Str, variant: Size) -> Holding? {
   basket.get(variant)
 }
 
-spec fn Effect.is_fair(self, earlier: Queues, entries: [Entry], buyer: Str) -> Bool {
+spec fn Effect.is_fair(self, earlier: Queues, comments: [LoggedComment], buyer: Str) -> Bool {
   every variant, queue in @queues {
-    earlier.get(variant) is some(was) and withdrawal.is_fair(was, queue, entries, buyer)
+    earlier.get(variant) is some(was) and withdrawal.is_fair(was, queue, comments, buyer)
   }
 }
 
 // The difference has each holding that the new queues change, as it was and is, and no other.
-spec fn Effect.is_accurate(self, earlier: Queues, entries: [Entry]) -> Bool {
+spec fn Effect.is_accurate(self, earlier: Queues, comments: [LoggedComment]) -> Bool {
   every buyer: Text {
     every variant: Size {
       @difference.describes(
@@ -248,7 +253,7 @@ spec fn Effect.is_accurate(self, earlier: Queues, entries: [Entry]) -> Bool {
         variant,
         earlier.get(variant) else [],
         @queues.get(variant) else earlier.get(variant) else [],
-        entries,
+        comments,
       )
     }
   }
@@ -260,13 +265,14 @@ spec fn Difference.describes(
   variant: Size,
   was: [Share],
   now: [Share],
-  entries: [Entry],
+  comments: [LoggedComment],
 ) -> Bool {
   match (listed(@before, buyer, variant), listed(@after, buyer, variant)) {
-    (some(had), some(has)) =>
-      had != has and is_share_of(had, was, entries, buyer) and is_share_of(has, now, entries, buyer)
-    (none, none) => granted_to(was, entries, buyer) == granted_to(now, entries, buyer)
-      and awaited_by(was, entries, buyer) == awaited_by(now, entries, buyer)
+    (some(had), some(has)) => had != has
+      and is_share_of(had, was, comments, buyer)
+      and is_share_of(has, now, comments, buyer)
+    (none, none) => granted_to(was, comments, buyer) == granted_to(now, comments, buyer)
+      and awaited_by(was, comments, buyer) == awaited_by(now, comments, buyer)
     else => false
   }
 }

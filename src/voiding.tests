@@ -12,7 +12,7 @@ fn committed_sale() -> Draft {
 fn void_of(buyer: Str, asked: Removals?) -> Effect? {
   sale = committed_sale()
   queues = Map.of(asked?.keys() else [red, hijab], it => (it, sale.queues[it]))
-  remove(queues, sale.entries, buyer, asked)
+  remove(queues, sale.comments, buyer, asked)
 }
 
 // Lists each change as "buyer variant before>after", where a holding is "granted+waiting".
@@ -42,7 +42,7 @@ test "an undo straight after its void reverses each of its changes" {
   one_red: Removals = Map.of_pairs([(red, 1)])
   voided = void_of(buyer, each(none, some(one_red))) else panic("each of them claimed a red")
   removed = voided.difference.removed_from(buyer)
-  undone = put_back(voided.queues, sale.queues, sale.entries, sale.for_sale, buyer, removed)
+  undone = put_back(voided.queues, sale.queues, sale.comments, sale.for_sale, buyer, removed)
 
   expect undone.queues == Map.of(voided.queues.keys(), it => (it, sale.queues[it]))
   expect undone.difference

@@ -101,7 +101,7 @@ data Sent is json.Json { id: Text, buyer: Text, at: Moment, text: Text }
 
 // The setup comes between an upload of half of the log and one of it all.
 fn upload_twice(live: Live, generated: Script) {
-  sent = generated.entries().map(it => Sent {
+  sent = generated.comments().map(it => Sent {
     id: it.id,
     buyer: it.comment.buyer,
     at: it.comment.at,

@@ -1,16 +1,16 @@
 // Takes one buyer's units out of a queue whose stock has already been shared out.
 import ./allocation { Share, granted_at, is_served_in_order, waiting_at }
 import ./draft { is_by }
-import ./log { Entry }
+import ./log { LoggedComment }
 
 // Her latest units go first. Those that she held go down the waiting list.
-pub fn withdraw(queue: [Share], entries: [Entry], buyer: Str, units: Size) -> List<Share> {
-  claim is_fair(queue, result, entries, buyer)
-  claim claimed_by(result, entries, buyer) == max(claimed_by(queue, entries, buyer) - units, 0)
+pub fn withdraw(queue: [Share], comments: [LoggedComment], buyer: Str, units: Size) -> List<Share> {
+  claim is_fair(queue, result, comments, buyer)
+  claim claimed_by(result, comments, buyer) == max(claimed_by(queue, comments, buyer) - units, 0)
   claim every share in result { queue.any(it => it.place == share.place) }
 
   var shares = copy queue
-  freed = remove_latest(edit shares, entries, buyer, units)
+  freed = remove_latest(edit shares, comments, buyer, units)
 
   // Removing units keeps the turns, so what remains is to count how many are given out.
   prove if is_in_turn(queue) { is_in_turn(shares) }
@@ -24,23 +24,28 @@ pub fn withdraw(queue: [Share], entries: [Entry], buyer: Str, units: Size) -> Li
 }
 
 // Returns how many of the removed units she held.
-fn remove_latest(edit queue: List<Share>, entries: [Entry], buyer: Str, units: Size) -> Size {
+fn remove_latest(
+  edit queue: List<Share>,
+  comments: [LoggedComment],
+  buyer: Str,
+  units: Size,
+) -> Size {
   claim only_shrinks(old queue, queue)
   claim queue.sum(it => it.granted) == (old queue).sum(it => it.granted) - result
   claim queue.sum(it => it.waiting) <= (old queue).sum(it => it.waiting)
-  claim claimed_by(queue, entries, buyer) == max(claimed_by(old queue, entries, buyer) - units, 0)
+  claim claimed_by(queue, comments, buyer) == max(claimed_by(old queue, comments, buyer) - units, 0)
   claim every place: Int {
-    is_by(entries, place, buyer) or is_no_worse(old queue, queue, place)
+    is_by(comments, place, buyer) or is_no_worse(old queue, queue, place)
   }
 
   var left = units, freed: Size = 0
   for at in reverse 0..queue.size {
-    invariant claimed_by(queue, entries, buyer) - left
-      == claimed_by(old queue, entries, buyer) - units
-    invariant left == 0 or claimed_by(queue[at..], entries, buyer) == 0
+    invariant claimed_by(queue, comments, buyer) - left
+      == claimed_by(old queue, comments, buyer) - units
+    invariant left == 0 or claimed_by(queue[at..], comments, buyer) == 0
 
     Share { place, granted, waiting } = queue[at]
-    if entries[place].comment.buyer == buyer {
+    if comments[place].comment.buyer == buyer {
       awaited = min(left, waiting)
       held = min(left - awaited, granted)
       queue[at] = Share { place, granted: granted - held, waiting: waiting - awaited }
@@ -83,15 +88,20 @@ fn without_empty(queue: [Share]) -> List<Share> {
 
 // ## The terms of the claims
 
-pub spec fn claimed_by(queue: [Share], entries: [Entry], buyer: Str) -> Int {
-  queue.sum(it => if is_by(entries, it.place, buyer) { it.granted + it.waiting } else { 0 })
+pub spec fn claimed_by(queue: [Share], comments: [LoggedComment], buyer: Str) -> Int {
+  queue.sum(it => if is_by(comments, it.place, buyer) { it.granted + it.waiting } else { 0 })
 }
 
 // Nobody but the buyer loses a unit or a place, no more of the stock is given out than before, and
 // it still goes to the earliest claims.
-pub spec fn is_fair(before: [Share], after: [Share], entries: [Entry], buyer: Str) -> Bool {
+pub spec fn is_fair(
+  before: [Share],
+  after: [Share],
+  comments: [LoggedComment],
+  buyer: Str,
+) -> Bool {
   (every place: Int {
-    is_by(entries, place, buyer) or is_no_worse(before, after, place)
+    is_by(comments, place, buyer) or is_no_worse(before, after, place)
   })
     and after.sum(it => it.granted) <= before.sum(it => it.granted)
     and every stock: Int {

@@ -3,9 +3,9 @@ import ./samples
 import ./script { Few, Person }
 
 test "a buyer's waiting units go before her held ones, which go to the first in line" {
-  entries = samples.entries(["sari:", "dewi:", "sari:", "rina:"])
+  comments = samples.comments(["sari:", "dewi:", "sari:", "rina:"])
   queue = allocation.allocate(2, List.filled_by(4, place => Claim { place, quantity: 2 }))
-  expect withdraw(queue, entries, "sari", 3) == [
+  expect withdraw(queue, comments, "sari", 3) == [
     Share { place: 0, granted: 1, waiting: 0 },
     Share { place: 1, granted: 1, waiting: 1 },
     Share { place: 3, granted: 0, waiting: 2 },
@@ -28,6 +28,6 @@ test "a queue ends up as if the units had never been claimed" (
     claims.retain(it => it.quantity > 0)
   }
 
-  expect withdraw(queue, samples.entries(lines.map(it => it[..])), "sari", units)
+  expect withdraw(queue, samples.comments(lines.map(it => it[..])), "sari", units)
     == allocation.allocate(stock, claims)
 }

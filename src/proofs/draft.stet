@@ -2,9 +2,9 @@
 part of draft
 
 // Each claim is at the place of one of the buyer's own comments.
-spec fn is_own(wanted: Wishlist, entries: [Entry], buyer: Str) -> Bool {
+spec fn is_own(wanted: Wishlist, comments: [LoggedComment], buyer: Str) -> Bool {
   every variant: Size {
-    wanted.claims(variant).all(it => is_by(entries, it.place, buyer))
+    wanted.claims(variant).all(it => is_by(comments, it.place, buyer))
   }
 }
 
@@ -14,11 +14,15 @@ spec fn wished(buyers: Map<Text, Buyer>, name: Str, variant: Size, cutoff: Int) 
 }
 
 // The wishlists so far agree with the comments so far.
-spec fn has_replayed(buyers: Map<Text, Buyer>, entries: [Entry], outcomes: [Outcome]) -> Bool {
+spec fn has_replayed(
+  buyers: Map<Text, Buyer>,
+  comments: [LoggedComment],
+  outcomes: [Outcome],
+) -> Bool {
   every name: Text {
     every variant: Size {
       every cutoff: Size {
-        wished(buyers, name, variant, cutoff) == standing(entries, outcomes, name, variant, cutoff)
+        wished(buyers, name, variant, cutoff) == standing(comments, outcomes, name, variant, cutoff)
       }
     }
   }
@@ -42,8 +46,8 @@ spec fn has_followed(before: Wishlist, after: Wishlist, wishes: [Wish], place: I
 }
 
 // Like `queued`, before the stock is shared out.
-pub spec fn claimed(claims: [Claim], entries: [Entry], buyer: Str, cutoff: Int) -> Int {
-  claims.sum(it => if it.place < cutoff and is_by(entries, it.place, buyer) {
+pub spec fn claimed(claims: [Claim], comments: [LoggedComment], buyer: Str, cutoff: Int) -> Int {
+  claims.sum(it => if it.place < cutoff and is_by(comments, it.place, buyer) {
     it.quantity
   } else {
     0
@@ -53,21 +57,21 @@ pub spec fn claimed(claims: [Claim], entries: [Entry], buyer: Str, cutoff: Int) 
 pub proof fn own_claims(
   others: [Claim],
   own: [Claim],
-  entries: [Entry],
+  comments: [LoggedComment],
   owner: Str,
   name: Str,
   cutoff: Int,
 ) {
-  require own.all(it => is_by(entries, it.place, owner))
-  claim claimed(others + own, entries, name, cutoff)
-    == claimed(others, entries, name, cutoff)
+  require own.all(it => is_by(comments, it.place, owner))
+  claim claimed(others + own, comments, name, cutoff)
+    == claimed(others, comments, name, cutoff)
       + if name == owner { units_before(own, cutoff) } else { 0 }
 }
 
 pub proof fn queue_has_the_claims(
   queue: [Share],
   claims: [Claim],
-  entries: [Entry],
+  comments: [LoggedComment],
   buyer: Str,
   cutoff: Size,
 ) {
@@ -76,22 +80,22 @@ pub proof fn queue_has_the_claims(
       == allocation.units_at(claims, place)
   }
 
-  claim queued(queue, entries, buyer, cutoff) == claimed(claims, entries, buyer, cutoff)
+  claim queued(queue, comments, buyer, cutoff) == claimed(claims, comments, buyer, cutoff)
 
   if cutoff > 0 {
     place = cutoff - 1
-    queue_has_the_claims(queue, claims, entries, buyer, place)
-    prove queued(queue, entries, buyer, cutoff)
-      == queued(queue, entries, buyer, place)
-        + if is_by(entries, place, buyer) {
+    queue_has_the_claims(queue, claims, comments, buyer, place)
+    prove queued(queue, comments, buyer, cutoff)
+      == queued(queue, comments, buyer, place)
+        + if is_by(comments, place, buyer) {
           allocation.granted_at(queue, place) + allocation.waiting_at(queue, place)
         } else {
           0
         }
 
     // The claims grow by the same units as the queue does.
-    prove claimed(claims, entries, buyer, cutoff)
-      == claimed(claims, entries, buyer, place)
-        + if is_by(entries, place, buyer) { allocation.units_at(claims, place) } else { 0 }
+    prove claimed(claims, comments, buyer, cutoff)
+      == claimed(claims, comments, buyer, place)
+        + if is_by(comments, place, buyer) { allocation.units_at(claims, place) } else { 0 }
   }
 }

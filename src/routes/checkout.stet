@@ -8,7 +8,7 @@ import /src/access
 import /src/baskets
 import /src/catalog { Catalog, Label }
 import /src/draft { Draft, Setup }
-import /src/log { Entry }
+import /src/log { LoggedComment }
 import /src/orders { Plan, Standing }
 import /src/state { database }
 import ./paging { Page, Paging }
@@ -25,7 +25,7 @@ data Summary is Json { revision: Int, orders: Int, amount: Int, skipped_unclear:
 fn commit(caller: SignedIn<Text>, request: Request, id: Str, approval: Approval) -> Response {
   (planned, summary) = database.read(request, state => {
     viewer = access.viewer_for(state, caller, id, :decide)
-    plan(viewer.setup(state), viewer.entries(state), viewer.sale.revision)
+    plan(viewer.setup(state), viewer.comments(state), viewer.sale.revision)
   })
 
   database.write(request, caller, (state, tx) => {
@@ -45,8 +45,8 @@ fn commit(caller: SignedIn<Text>, request: Request, id: Str, approval: Approval)
   })
 }
 
-fn plan(setup: Setup, take entries: List<Entry>, revision: Int) -> (Plan, Summary) {
-  sale = Draft(setup, entries)
+fn plan(setup: Setup, take comments: List<LoggedComment>, revision: Int) -> (Plan, Summary) {
+  sale = Draft(setup, comments)
   planned = Plan(sale, setup.items)
   amount = planned.by_buyer.map((_, order) => order.amount(sale.for_sale)).sum()
   summary = Summary {

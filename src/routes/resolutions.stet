@@ -38,13 +38,13 @@ fn preview(caller: SignedIn<Text>, request: Request, id: Str, decision: Decision
 // Returns the decision's effect, and its actions as they're to be stored.
 fn try_out(state: State, viewer: Viewer, decision: Decision) -> (Effect, Resolution) {
   setup = viewer.setup(state)
-  var entries = viewer.entries(state)
-  at = error.found(entries.find_where(it => it.id == decision.comment))
+  var comments = viewer.comments(state)
+  at = error.found(comments.find_where(it => it.id == decision.comment))
   actions = in_full(decision.actions, Catalog(setup.items))
   before = viewer.review(state).baskets()
 
-  entries[at].resolution = actions
-  sale = Draft(setup, entries)
+  comments[at].resolution = actions
+  sale = Draft(setup, comments)
   changes = change_view.between(before, baskets.gather(sale), sale.for_sale)
   (Effect { revision: viewer.sale.revision, unclear: sale.unclear_count(), changes }, actions)
 }

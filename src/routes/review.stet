@@ -64,14 +64,14 @@ fn list_comments(
 }
 
 fn comment_view(sale: Review, place: Size) -> CommentView {
-  (entry, reading) = (sale.entries[place], sale.shown.readings[place])
+  (logged, reading) = (sale.comments[place], sale.shown.readings[place])
   CommentView {
-    id: entry.id,
-    buyer: entry.comment.buyer,
-    at: entry.comment.at,
-    text: entry.comment.text,
+    id: logged.id,
+    buyer: logged.comment.buyer,
+    at: logged.comment.at,
+    text: logged.comment.text,
     status: reading.status,
-    resolved: entry.resolution is not none,
+    resolved: logged.resolution is not none,
     doubt: reading.doubt,
     explanation: reading.explanation,
     effects: reading.wishes.map(it => WishView {
@@ -138,9 +138,9 @@ fn list_waiting(
     wanted.page(waiters, waiter => WaitingView {
       variant: label(sale, waiter.variant),
       position: waiter.position,
-      buyer: sale.entries[waiter.share.place].comment.buyer,
+      buyer: sale.comments[waiter.share.place].comment.buyer,
       quantity: waiter.share.waiting,
-      comment: sale.entries[waiter.share.place].id,
+      comment: sale.comments[waiter.share.place].id,
     })
   })
 }

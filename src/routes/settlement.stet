@@ -7,7 +7,7 @@ import server/verbs { Verbs }
 import /src/access { Task, Viewer }
 import /src/catalog { Catalog, Code }
 import /src/ledger { Amount, Deed, EntryId, LedgerEntry, Refusal }
-import /src/log { Entry, Handle }
+import /src/log { LoggedComment, Handle }
 import /src/snapshot { Review }
 import /src/state { database, State }
 import /src/voiding { Effect, Queues, Removals }
@@ -114,7 +114,7 @@ type Proposal {
   asked: Removals?,
   queues: Queues,
   for_sale: Catalog,
-  entries: List<Entry>,
+  comments: List<LoggedComment>,
 }
 
 fn Proposal.new(state: State, viewer: Viewer, handle: Str, lines: VoidLines?) -> Proposal {
@@ -123,11 +123,11 @@ fn Proposal.new(state: State, viewer: Viewer, handle: Str, lines: VoidLines?) ->
     fail error.conflict("The sale's waiting lists were never saved.", code: "no_waiting_lists")
   }
 
-  Review { for_sale, entries, shown } = viewer.review(state)
+  Review { for_sale, comments, shown } = viewer.review(state)
   buyer = log.buyer_for(handle)
   asked: Removals? = if lines is some(listed) { removals(listed, for_sale) } else { none }
-  queues = voiding.queues_for(shown.queues, entries, buyer, asked)
-  Proposal { buyer, asked, queues, for_sale, entries }
+  queues = voiding.queues_for(shown.queues, comments, buyer, asked)
+  Proposal { buyer, asked, queues, for_sale, comments }
 }
 
 fn removals(lines: [VoidLine], for_sale: Catalog) -> Removals {
@@ -152,7 +152,7 @@ fn Proposal.work_out(self, state: State, viewer: Viewer) -> Effect {
   }
 
   order = viewer.order(state, @buyer)
-  ledger.void(queues, @entries, @for_sale, @buyer, order, @asked) catch reason {
+  ledger.void(queues, @comments, @for_sale, @buyer, order, @asked) catch reason {
     fail refusal(reason)
   }
 }
@@ -191,13 +191,13 @@ fn work_out_undo(
   buyer: Str,
   removed: Removals,
 ) -> Effect {
-  Review { for_sale, entries, shown } = committed
+  Review { for_sale, comments, shown } = committed
   var queues: Queues = Map()
   for variant, _ in removed {
     queues[variant] = viewer.changed_queue(state, variant) else shown.queues[variant]
   }
 
-  ledger.undo(queues, shown.queues, entries, for_sale, buyer, removed, name => {
+  ledger.undo(queues, shown.queues, comments, for_sale, buyer, removed, name => {
     viewer.order(state, name)
   }) catch reason {
     fail refusal(reason)
