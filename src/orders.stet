@@ -129,11 +129,11 @@ pub fn Order.updated(self, held: Basket) -> Order {
   Order { lines, paid: @paid }
 }
 
-pub type Standing = unpaid | overpaid | paid | void
+pub type OrderStatus = unpaid | overpaid | paid | void
 
 pub fn Order.due(self, for_sale: Catalog) -> Int { @amount(for_sale) - @paid }
 
-pub fn Order.standing(self, for_sale: Catalog) -> Standing {
+pub fn Order.status(self, for_sale: Catalog) -> OrderStatus {
   due = @due(for_sale)
   if due > 0 { return :unpaid }
   if due < 0 { return :overpaid }

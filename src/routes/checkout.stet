@@ -9,7 +9,7 @@ import /src/baskets
 import /src/catalog { Catalog, Label }
 import /src/draft { Draft, Setup }
 import /src/log { LoggedComment }
-import /src/orders { Plan, Standing }
+import /src/orders { OrderStatus, Plan }
 import /src/state { database }
 import ./paging { Page, Paging }
 
@@ -67,10 +67,10 @@ data OrderView is Json {
   amount: Int,
   paid: Int,
   due: Int,
-  status: Standing,
+  status: OrderStatus,
 }
 
-data Filter is http.Query { status: Standing? = none }
+data Filter is http.Query { status: OrderStatus? = none }
 
 fn list(
   caller: SignedIn<Text>,
@@ -83,7 +83,7 @@ fn list(
     viewer = access.viewer_for(state, caller, id, :view)
     for_sale = Catalog(viewer.setup(state).items)
     var placed = viewer.orders(state)
-    if filter.status is some(status) { placed.retain(it => it.1.standing(for_sale) == status) }
+    if filter.status is some(status) { placed.retain(it => it.1.status(for_sale) == status) }
 
     wanted.page(placed, ((buyer, order)) => {
       lines = order.lines.map(line => {
@@ -97,7 +97,7 @@ fn list(
         amount: order.amount(for_sale),
         paid: order.paid,
         due: order.due(for_sale),
-        status: order.standing(for_sale),
+        status: order.status(for_sale),
       }
     })
   })

@@ -25,9 +25,9 @@ pub fn add_routes(edit router: http.Router<Text>) {
 data Decision is Json { comment: CommentId, actions: Resolution, revision: Int? = none }
 
 // `unclear` is how many comments are unclear afterward.
-data Effect is Json { revision: Int, unclear: Int, changes: List<ChangeView> }
+data DecisionView is Json { revision: Int, unclear: Int, changes: List<ChangeView> }
 
-fn preview(caller: SignedIn<Text>, request: Request, id: Str, decision: Decision) -> Effect {
+fn preview(caller: SignedIn<Text>, request: Request, id: Str, decision: Decision) -> DecisionView {
   database.read(request, state => {
     viewer = access.viewer_for(state, caller, id, :decide)
     viewer.sale.check_open()
@@ -35,8 +35,8 @@ fn preview(caller: SignedIn<Text>, request: Request, id: Str, decision: Decision
   })
 }
 
-// Returns the decision's effect, and its actions as they're to be stored.
-fn try_out(state: State, viewer: Viewer, decision: Decision) -> (Effect, Resolution) {
+// Returns what the decision would do, and its actions as they're to be stored.
+fn try_out(state: State, viewer: Viewer, decision: Decision) -> (DecisionView, Resolution) {
   setup = viewer.setup(state)
   var comments = viewer.comments(state)
   at = error.found(comments.find_where(it => it.id == decision.comment))
@@ -46,7 +46,7 @@ fn try_out(state: State, viewer: Viewer, decision: Decision) -> (Effect, Resolut
   comments[at].resolution = actions
   sale = Draft(setup, comments)
   changes = change_view.between(before, baskets.gather(sale), sale.for_sale)
-  (Effect { revision: viewer.sale.revision, unclear: sale.unclear_count(), changes }, actions)
+  (DecisionView { revision: viewer.sale.revision, unclear: sale.unclear_count(), changes }, actions)
 }
 
 fn in_full(take actions: Resolution, for_sale: Catalog) -> Resolution {
@@ -61,18 +61,18 @@ fn in_full(take actions: Resolution, for_sale: Catalog) -> Resolution {
 // The replays come before the change, so that they don't hold up other writers. The revision shows
 // that their answer still holds.
 fn resolve(caller: SignedIn<Text>, request: Request, id: Str, decision: Decision) -> Response {
-  (effect, actions) = database.read(request, state => {
+  (shown, actions) = database.read(request, state => {
     try_out(state, access.viewer_for(state, caller, id, :decide), decision)
   })
 
-  reply = http.json_of(200, Effect { ..effect, revision: effect.revision + 1 })
+  reply = http.json_of(200, DecisionView { ..shown, revision: shown.revision + 1 })
   database.write(request, caller, (state, tx) => {
     viewer = access.editor_for(state, tx, id, :decide)
-    viewer.sale.check_revision(effect.revision)
+    viewer.sale.check_revision(shown.revision)
     if decision.revision is some(seen) { viewer.sale.check_revision(seen) }
 
     state.resolutions.put((id, decision.comment), Private(id, actions))
-    state.sales.put(id, Private(id, Sale { ..viewer.sale, revision: effect.revision + 1 }))
+    state.sales.put(id, Private(id, Sale { ..viewer.sale, revision: shown.revision + 1 }))
     reply
   })
 }
