@@ -1,7 +1,5 @@
 # Notes
 
-README.md gives the English for the Indonesian words below.
-
 ## Rules that must always hold
 
 1. Orders never exceed stock.
