@@ -122,6 +122,11 @@ Lists take `offset` and `limit` (100, and at most 1,000), and return `total` and
 
 A seller may have 1,000 sales. A sale may have 20 assistants, 500 items of 100 variants, 1,000 pieces of shorthand, 1,000 showings, and 50,000 comments with 5 MB of text. An upload may have 5,000 comments, each of up to 2,000 bytes. A catalog or an upload may be 8 MB of JSON. Every view of an open sale replays the log, which takes a second or two at those limits, or several if most of the text is shorthand.
 
+There are two known snags:
+
+- A name that's uploaded as `@@sari` shows as `@sari`, and a payment or a void with that name reaches `sari`.
+- A resolution can get `sale_changed` during a busy stream, even with no `revision`, if anything else changes the sale while it's being worked out.
+
 ## Payments, voids and undos
 
 An order is `unpaid` if something is due, and `overpaid` if `due` is negative. Otherwise it's `paid`, or `void` if it has no lines. A buyer who is only waiting has no order until a void or an undo gives her a unit. An emptied order stays listed, and can still take a payment.
@@ -209,6 +214,8 @@ These get no warning. Look for the following among `applied` comments:
 - **A cancellation may take what she meant to keep,** as in `batal semua B1 aja`, `batal! B1 aja` or `batal yg satu` (cancel the one). A bare `ga jadi` cancels her last request, even after a question about another item.
 - **"This one" with no item's code is skipped.** So `merah aja, yg ini batal` (just the red, cancel this one) cancels the red, and `batal semua yg ini` (cancel all of this one) cancels every item.
 - **A mention is a claim,** as in `B1 👎` or `makasih kak B1 nya` (thanks for the B1). So is an everyday word that's also a code, a color or shorthand. Shorthand for a cross or an arrow is skipped.
+- **A correction sets her whole total.** After an addition, `eh maksudnya 1` (oops, I meant 1) leaves her one in all, though she may mean to add just one.
+- **Some catalogs give a comment two readings.** `3-XL` claims three XL even if there's a size 3XL, and `mau B1 x2` claims one B1 and one X2 if there's an item X2.
 - **A repeat counts again** after an unclear question, such as `jadi berapa?` (so how much?).
 
 Among `ignored` comments, look for short requests in words that aren't built in, such as `ga usah` (no need), `hapus` (delete), a misspelled `cancle`, `kurangi 1` (take off 1) or `+1`. Shorthand can give them a meaning.
